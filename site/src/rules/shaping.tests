@@ -1,0 +1,19 @@
+fn places(shaping: Shaping, first_side: Side) -> List<(Int, Edge)> {
+  shaping.changes(first_side).map(change => (change.row, change.edge))
+}
+
+test "every fourth row, three times" {
+  armhole = Shaping { id: 1, name: "Armhole", edges: :left, first_row: 3, interval: 4, times: 3 }
+  expect places(armhole, :right_side) == [(3, :left), (7, :left), (11, :left)]
+}
+
+test "a decrease at each edge is made in one row" {
+  waist = Shaping { id: 1, name: "Waist", edges: :both, first_row: 2 }
+  expect places(waist, :right_side) == [(2, :right), (2, :left)]
+}
+
+test "binding off at each edge begins the next two rows" {
+  underarm = Shaping { id: 1, name: "Underarm", action: :bind_off, edges: :both, first_row: 5 }
+  expect places(underarm, :right_side) == [(5, :right), (6, :left)]
+  expect places(underarm, :wrong_side) == [(5, :left), (6, :right)]
+}
