@@ -9,13 +9,9 @@ pub type RowNumber = Int where 1 <= it <= max_rows, "Enter a number from 1 to 60
 // The edges are named as they're seen from the right side.
 pub type Edge = right | left
 
-pub fn Edge.other(self) -> Edge {
-  if self == :right { :left } else { :right }
-}
-
-pub table Side | label: Str   | short: Str | first_edge: Edge {
-  right_side   | "Right side" | "RS"       | :right
-  wrong_side   | "Wrong side" | "WS"       | :left
+pub table Side | label: Str   | short: Str | first_edge: Edge | last_edge: Edge {
+  right_side   | "Right side" | "RS"       | :right           | :left
+  wrong_side   | "Wrong side" | "WS"       | :left            | :right
 }
 
 // The side that faces the knitter in `row`, if this one does in row 1.
@@ -33,4 +29,11 @@ pub fn Needle.count(self) -> Int { @right + @left }
 // How many stitches lie between an edge and the marker.
 pub fn Needle.reach(self, edge: Edge) -> Int {
   if edge == :right { @right } else { @left }
+}
+
+pub fn Needle.grown(self, edge: Edge, growth: Int) -> Needle {
+  match edge {
+    :right => Needle { ..self, right: @right + growth }
+    :left => Needle { ..self, left: @left + growth }
+  }
 }

@@ -1,10 +1,13 @@
 // One row of a decorative repeat, and how it's fitted between the edges.
 import ./stitch { Stitch }
 
+pub const max_width = 100
+
+pub type Width = Int where 1 <= it <= max_width
+
 // A repeat gives back as many stitches as it takes. That's what lets plain stitches stand in for it
 // without changing the count.
-pub type Repeat { pub readonly stitches: List<Stitch>, pub readonly width: Int }
-  claim @width >= 1
+pub type Repeat { pub readonly stitches: List<Stitch>, pub readonly width: Width }
   claim @stitches.sum(stitch => stitch.uses) == @width
   claim @stitches.sum(stitch => stitch.makes) == @width
 
@@ -15,7 +18,7 @@ pub fn Repeat.new(take stitches: List<Stitch>) -> Repeat {
 
   used: Int = stitches.sum(stitch => stitch.uses)
   made: Int = stitches.sum(stitch => stitch.makes)
-  if used != made or used < 1 { fail Unbalanced { used, made } }
+  if used != made or not 1 <= used <= max_width { fail Unbalanced { used, made } }
   Repeat { stitches, width: used }
 }
 

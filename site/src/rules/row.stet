@@ -1,0 +1,162 @@
+// Merges all the shaping that's due in one row with that row of the stitch pattern.
+import ./needle { Edge, Needle, Side }
+import ./repeat { Repeat, fit }
+import ./shaping { Action, Change }
+import ./step { Step, add, are_workable, made_by, used_by }
+
+// A row is the steps before its repeats, the repeats, and the steps after them.
+pub type Row {
+  pub readonly side: Side,
+  pub readonly changes: List<Change>,
+  pub readonly before: Needle,
+  pub readonly after: Needle,
+  pub readonly opening: List<Step>,
+  pub readonly repeat: Repeat,
+  pub readonly repeats: Int,
+  pub readonly closing: List<Step>,
+}
+  claim are_workable(@opening) and @repeats >= 0 and are_workable(@closing)
+  claim used_by(@opening) + @repeats * @repeat.width + used_by(@closing) == @before.count()
+  claim made_by(@opening) + @repeats * @repeat.width + made_by(@closing) == @after.count()
+  // Each edge moves by all that the row's changes ask of it.
+  claim @after.reach(@side.first_edge) - @before.reach(@side.first_edge)
+    == total(@changes, @side.first_edge, :increase)
+      - total(@changes, @side.first_edge, :decrease)
+      + total(@changes, @side.first_edge, :cast_on)
+      - total(@changes, @side.first_edge, :bind_off)
+  claim @after.reach(@side.last_edge) - @before.reach(@side.last_edge)
+    == total(@changes, @side.last_edge, :increase) - total(@changes, @side.last_edge, :decrease)
+  // The repeats begin a whole number of repeats from the marker, on both needles.
+  claim @repeats == 0
+    or (@before.reach(@side.first_edge) - used_by(@opening)).floor_mod(@repeat.width) == 0
+  claim @before.reach(@side.first_edge) - used_by(@opening)
+    == @after.reach(@side.first_edge) - made_by(@opening)
+
+pub data TooFewStitches { needed: Int }
+
+// Decreases and increases are made inside a border of `edge_stitches` plain stitches, as far as
+// there's room for one. Casting on and binding off at the same edge cancel out.
+pub fn Row.new(
+  side: Side,
+  before: Needle,
+  take changes: List<Change>,
+  take repeat: Repeat,
+  edge_stitches: Size,
+) -> Row {
+  claim if succeeds {
+    result.side == side
+      and result.before == before
+      and result.changes == changes
+      and result.repeat == repeat
+  }
+
+  // Beyond what its border and its shaping take up, an edge has less than one repeat in plain.
+  claim if succeeds {
+    used_by(result.opening) < taken_up(changes, side.first_edge, edge_stitches) + repeat.width
+      and used_by(result.closing) < taken_up(changes, side.last_edge, edge_stitches) + repeat.width
+  }
+
+  (first, last) = (side.first_edge, side.last_edge)
+  (start, end) = (Taper.at(first, changes), Taper.at(last, changes))
+  added = total(changes, first, :cast_on) - total(changes, first, :bind_off)
+  begun = beginning(first, added, before.count())
+  needed = begun.uses() + start.uses() + end.uses()
+  if needed > before.count() { fail TooFewStitches { needed } }
+
+  spare = before.count() - needed
+  first_border = min(max(edge_stitches - begun.makes(), 0), spare)
+  last_border = min(edge_stitches, spare - first_border)
+  marker = before.reach(first) - begun.uses() - first_border - start.uses()
+  middle = fit(spare - first_border - last_border, marker, repeat.width)
+
+  opening = start.inward(begun, first_border, middle.before)
+  closing = end.outward(middle.after, last_border)
+  after = before.grown(first, added + start.growth()).grown(last, end.growth())
+  Row { side, changes, before, after, opening, repeat, repeats: middle.repeats, closing }
+}
+
+spec fn taken_up(changes: [Change], edge: Edge, edge_stitches: Int) -> Int {
+  bound_off = total(changes, edge, :bind_off)
+  border = if bound_off > 0 { bound_off + max(edge_stitches, 1) } else { edge_stitches }
+  border + 2 * total(changes, edge, :decrease) + total(changes, edge, :increase)
+}
+
+fn total(changes: [Change], edge: Edge, action: Action) -> Int {
+  claim result >= 0
+
+  changes.sum(change => if change.edge == edge and change.action == action {
+    change.stitches
+  } else {
+    0
+  })
+}
+
+// How many decreases and increases are made at one edge.
+data Taper { edge: Edge, fewer: Int, more: Int } where fewer >= 0 and more >= 0
+
+fn Taper.at(edge: Edge, changes: [Change]) -> Taper {
+  Taper { edge, fewer: total(changes, edge, :decrease), more: total(changes, edge, :increase) }
+}
+
+fn Taper.uses(self) -> Int { 2 * @fewer + @more }
+fn Taper.growth(self) -> Int { @more - @fewer }
+
+// The steps from the start of a row to its repeats.
+fn Taper.inward(self, take begun: Step, border: Int, plain: Int) -> List<Step> {
+  proved require begun.is_sound() and border >= 0 and plain >= 0
+  claim are_workable(result)
+  claim used_by(result) == begun.uses() + border + @uses() + plain
+  claim made_by(result) == begun.makes() + border + @uses() + @growth() + plain
+
+  var steps = List<Step>()
+  add(edit steps, begun)
+  add(edit steps, :plain(border))
+  add(edit steps, :decrease(@edge, @fewer))
+  add(edit steps, :increase(@edge, @more))
+  add(edit steps, :plain(plain))
+  steps
+}
+
+// The steps from the repeats to the end of a row.
+fn Taper.outward(self, plain: Int, border: Int) -> List<Step> {
+  proved require border >= 0 and plain >= 0
+  claim are_workable(result)
+  claim used_by(result) == plain + @uses() + border
+  claim made_by(result) == plain + @uses() + @growth() + border
+
+  var steps = List<Step>()
+  add(edit steps, :plain(plain))
+  add(edit steps, :increase(@edge, @more))
+  add(edit steps, :decrease(@edge, @fewer))
+  add(edit steps, :plain(border))
+  steps
+}
+
+// The casting on or binding off that begins a row. It's an empty step if there is none.
+fn beginning(edge: Edge, added: Int, on_needle: Int) -> Step {
+  if added >= 0 { return :cast_on(edge, added) }
+  if -added == on_needle { :bind_off_all(edge, on_needle) } else { :bind_off(edge, -added) }
+}
+
+// The whole row, in the order that it's worked.
+pub fn Row.steps(self) -> List<Step> {
+  claim used_by(result) == @before.count() and made_by(result) == @after.count()
+  claim are_workable(result)
+  claim if @repeats > 0 {
+    result == @opening + [Step.repeat(@repeat, @repeats)] + @closing
+  }
+
+  if @repeats > 0 {
+    return @opening + [Step.repeat(@repeat, @repeats)] + @closing
+  }
+
+  var steps = @opening
+  for at, step in @closing {
+    invariant used_by(steps) == used_by(@opening) + @closing[..at].sum(done => done.uses())
+    invariant made_by(steps) == made_by(@opening) + @closing[..at].sum(done => done.makes())
+
+    add(edit steps, step)
+  }
+
+  steps
+}
