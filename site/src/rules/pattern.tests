@@ -1,0 +1,21 @@
+fn complaint(text: Str) -> Text {
+  _ = read_pattern(text) catch found { return found.message }
+  ""
+}
+
+test "each line is a row, with or without its label" {
+  rows = read_pattern("Row 1 (RS): k2, yo, k2tog\r\n\n  purl\n3: k1, p1")
+  expect rows.map(row => row.width) == [4, 1, 2]
+  expect read_pattern(" \n").is_empty()
+}
+
+expect complaint("purl\nk2, k2tog")
+  == "Pattern row 2 uses 4 and makes 3. A repeat has to make as many stitches as it uses."
+
+expect complaint("k8\np7")
+  == "Pattern row 2 is 7 stitches wide, so it won't line up with the row of 8."
+
+expect complaint("Row 1: k4\nRow 3: p4").starts_with("Pattern row 2 is labeled “Row 3”.")
+expect complaint("Row 1:") == "Pattern row 1 has no stitches."
+expect complaint("k101") == "Pattern row 1 is more than 100 stitches wide."
+expect complaint("k100") == ""
