@@ -22,6 +22,13 @@ pub fn Repeat.new(take stitches: List<Stitch>) -> Repeat {
   Repeat { stitches, width: used }
 }
 
+// A repeat of one stitch, for a piece that has no stitch pattern.
+pub fn Repeat.plain(stitch: Stitch) -> Repeat {
+  require stitch.uses == 1 and stitch.makes == 1
+
+  Repeat { stitches: [stitch], width: 1 }
+}
+
 // A stretch of a row: some plain stitches, some whole repeats, and some more plain stitches.
 pub data Fit { before: Int, repeats: Int, after: Int }
 

@@ -50,6 +50,11 @@ pub fn Row.new(
       and result.repeat == repeat
   }
 
+  // A row is refused only if its shaping alone, with no border, needs more stitches than there are.
+  claim if fails {
+    taken_up(changes, side.first_edge, 0) + taken_up(changes, side.last_edge, 0) > before.count()
+  }
+
   // Beyond what its border and its shaping take up, an edge has less than one repeat in plain.
   claim if succeeds {
     used_by(result.opening) < taken_up(changes, side.first_edge, edge_stitches) + repeat.width

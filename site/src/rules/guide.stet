@@ -1,0 +1,95 @@
+// Works a whole plan out into rows.
+import ./needle { Needle, max_rows, max_stitches }
+import ./pattern { read_pattern, repeat_width }
+import ./plan { Plan }
+import ./repeat { Repeat }
+import ./row { Row }
+import ./shaping { Change }
+import ./step { made_by, used_by }
+
+// Why the row after a guide's last one can't be knitted.
+pub type Snag = unreadable(message: Text) | too_few(needed: Int) | too_many | too_long
+
+pub type Guide {
+  pub readonly plan: Plan,
+  pub readonly changes: List<Change>,
+  pub readonly pattern: List<Repeat>,
+  pub readonly start: Needle,
+  pub readonly rows: List<Row> = [],
+  pub readonly snag: Snag? = none,
+}
+  claim @start.count() == @plan.stitches
+  // Each row begins with the very needle that the row before it left, marker and all.
+  claim every i, row in @rows {
+    row.before == if i == 0 { @start } else { @rows[i - 1].after }
+  }
+  // Each row has all the changes that are due in it, and no others.
+  claim every i, row in @rows {
+    row.changes == @changes.filter(change => change.row == i + 1)
+  }
+
+// The guide runs to the plan's last row, or on to the last change if that's later. It ends sooner
+// only when everything has been bound off, or with a snag that says why.
+pub fn Guide.new(take plan: Plan, take changes: List<Change>) -> Guide {
+  pattern = read_pattern(plan.pattern) catch problem {
+    return Guide {
+      start: plan.start(1),
+      plan,
+      changes,
+      pattern: [],
+      snag: :unreadable(problem.message),
+    }
+  }
+
+  last_change = changes.map(change => change.row).max() else 0
+  last_row = max(plan.rows, last_change)
+  var guide = Guide { start: plan.start(repeat_width(pattern)), plan, changes, pattern }
+  while guide.rows.size < last_row and guide.snag is none {
+    if guide.end().count() == 0 and guide.rows.size >= last_change { break }
+    guide.snag = guide.add_row()
+  }
+
+  guide
+}
+
+fn Guide.add_row(edit self) -> Snag? {
+  number = @rows.size + 1
+  if number > max_rows { return :too_long }
+  if @end().count() == 0 { return :too_few(1) }
+
+  side = @plan.first_side.in_row(number)
+  repeat = if @pattern_row(number) is some(line) {
+    @pattern[line - 1]
+  } else {
+    Repeat.plain(@plan.ground.stitch(side))
+  }
+
+  due = @changes.filter(change => change.row == number)
+  row = Row(side, @end(), due, repeat, @plan.edge_stitches) catch short {
+    return :too_few(short.needed)
+  }
+
+  if row.after.count() > max_stitches { return :too_many }
+  @rows.push(row)
+  none
+}
+
+// Which line of the stitch pattern a row follows, counting both from 1.
+pub fn Guide.pattern_row(self, number: Int) -> Int? {
+  if @pattern.is_empty() { return none }
+  (number + @plan.first_pattern_row - 2).floor_mod(@pattern.size) + 1
+}
+
+pub fn Guide.needle_after(self, rows: Int) -> Needle {
+  if rows == 0 { @start } else { @rows[rows - 1].after }
+}
+
+pub fn Guide.end(self) -> Needle { @needle_after(@rows.size) }
+
+// The steps of each row use exactly the stitches that the steps of the row before it made.
+pub proof fn rows_meet(guide: Guide, index: Int) {
+  require 1 <= index < guide.rows.size
+  claim if guide.rows[index - 1].steps() returns earlier {
+    if guide.rows[index].steps() returns later { used_by(later) == made_by(earlier) }
+  }
+}

@@ -1,0 +1,61 @@
+import ./shaping { Shaping }
+
+fn guide_to(plan: Plan) -> Guide { Guide(plan, plan.changes()) }
+
+const armhole = Shaping {
+  id: 1,
+  name: "Armhole",
+  edges: :right,
+  first_row: 1,
+  interval: 4,
+  times: 4,
+}
+
+const neck = Shaping { id: 2, name: "Neck", edges: :left, first_row: 1, interval: 6, times: 3 }
+
+const top = Shaping {
+  id: 3,
+  name: "Top",
+  action: :bind_off,
+  stitches: 20,
+  edges: :right,
+  first_row: 3,
+}
+
+test "the armhole every fourth row and the neck every sixth meet in rows 1 and 13" {
+  guide = guide_to(Plan { stitches: 20, rows: 14, shapings: [armhole, neck] })
+  expect guide.rows.map(row => row.after.count())
+    == [18, 18, 18, 18, 17, 17, 16, 16, 15, 15, 15, 15, 13, 13]
+  expect guide.snag is none
+}
+
+test "the guide runs on until the shaping is done" {
+  expect guide_to(Plan { rows: 2, shapings: [neck] }).rows.size == 13
+}
+
+test "the stitch pattern can begin partway through, and goes round" {
+  guide = guide_to(Plan { rows: 4, pattern: "k1\nk2\nk4", first_pattern_row: 3 })
+  expect guide.rows.map(row => row.repeat.width) == [4, 1, 2, 4]
+}
+
+test "repeats are centered unless the plan says where one begins" {
+  plan = Plan { stitches: 22, pattern: "k4, p4" }
+  expect guide_to(plan).rows[0].opening == [:plain(3)]
+  expect guide_to(Plan { ..plan, repeat_start: 6 }).rows[0].opening == [:plain(5)]
+}
+
+test "binding off the last stitch ends the guide" {
+  guide = guide_to(Plan { stitches: 20, shapings: [top] })
+  expect guide.rows.size == 3 and guide.snag is none
+}
+
+test "the guide stops before a row that can't be knitted" {
+  short = guide_to(Plan { stitches: 4, shapings: [armhole, neck] })
+  expect short.rows.size == 6 and short.snag == :too_few(2)
+  late = Shaping { ..neck, first_row: 9 }
+  expect guide_to(Plan { stitches: 20, shapings: [top, late] }).snag == :too_few(1)
+  wide = Shaping { ..top, action: :cast_on, stitches: 461 }
+  expect guide_to(Plan { shapings: [wide] }).snag == :too_many
+  expect guide_to(Plan { shapings: [Shaping { ..neck, interval: 300 }] }).snag == :too_long
+  expect guide_to(Plan { pattern: "k2tog" }).snag is some(:unreadable(_))
+}

@@ -1,0 +1,45 @@
+// Everything that the knitter copies from her pattern.
+import ./needle { Needle, RowNumber, Side, StitchCount }
+import ./shaping { Change, Shaping }
+import ./stitch { Stitch }
+
+pub type EdgeStitches = Int where 0 <= it <= 10, "Enter from 0 to 10 stitches."
+
+// What the plain stitches are, on each side.
+pub table Ground      | label: Str            | front: Stitch | back: Stitch {
+  stockinette         | "Stockinette"         | :k            | :p
+  reverse_stockinette | "Reverse stockinette" | :p            | :k
+  garter              | "Garter stitch"       | :k            | :k
+}
+
+pub fn Ground.stitch(self, side: Side) -> Stitch {
+  if side == :right_side { @front } else { @back }
+}
+
+pub data Plan {
+  stitches: StitchCount = 40,
+  rows: RowNumber = 40,
+  first_side: Side = :right_side,
+  edge_stitches: EdgeStitches = 1,
+  ground: Ground = :stockinette,
+  // This is kept as it was typed, even while it can't be read, so that no typing is lost.
+  pattern: Text = "",
+  first_pattern_row: RowNumber = 1,
+  // A stitch at which a repeat begins, counted from the right edge. With none, they're centered.
+  repeat_start: StitchCount? = none,
+  shapings: List<Shaping> = [],
+}
+
+pub fn Plan.changes(self) -> List<Change> {
+  @shapings.flat_map(shaping => shaping.changes(@first_side))
+}
+
+// The needle before the first row, for a repeat of this width.
+pub fn Plan.start(self, width: Int) -> Needle {
+  require width >= 1
+  claim result.count() == @stitches
+
+  left_over = (@stitches - 2 * @edge_stitches).floor_mod(width)
+  right = if @repeat_start is some(stitch) { stitch - 1 } else { @edge_stitches + left_over / 2 }
+  Needle { right, left: @stitches - right }
+}
