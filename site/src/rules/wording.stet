@@ -1,0 +1,98 @@
+// Puts rows and shaping instructions into a knitter's words.
+import ./guide { Guide }
+import ./needle { Edge, max_rows, max_stitches }
+import ./notation { with_times, write_run, write_stitches }
+import ./row { Row }
+import ./shaping { Shaping }
+import ./step { Step, add, are_workable, made_by, used_by }
+import ./stitch { Stitch }
+
+// The steps as they're shown. A repeat of nothing but plain stitches joins its neighbors, so that a
+// row reads "p40" and not "p1, p38, p1".
+pub fn shown_steps(row: Row, plain: Stitch) -> List<Step> {
+  claim used_by(result) == row.before.count() and made_by(result) == row.after.count()
+  claim are_workable(result)
+  claim if row.repeats > 0 and row.repeat.stitches.any(stitch => stitch != plain) {
+    result == row.opening + [Step.repeat(row.repeat, row.repeats)] + row.closing
+  }
+
+  steps = row.steps()
+  if row.repeat.stitches.any(stitch => stitch != plain) { return steps }
+  var joined = List<Step>()
+  for at, step in steps {
+    invariant used_by(joined) == used_by(steps[..at]) and made_by(joined) == made_by(steps[..at])
+
+    add(edit joined, if step is :repeat(_, _) { :plain(step.uses()) } else { step })
+  }
+
+  joined
+}
+
+// A decrease leans the way that its edge slopes.
+table decrease_stitch(edge: Edge, plain: Stitch) -> Stitch {
+  :right | :p => :ssp
+  :right | _  => :ssk
+  :left  | :p => :p2tog
+  :left  | _  => :k2tog
+}
+
+// The stitches that a step works, as many times over as its count.
+pub fn stitches_of(step: Step, plain: Stitch) -> List<Stitch> {
+  match step {
+    :plain(_) | :cast_on(_, _) | :bind_off(_, _) | :bind_off_all(_, _) => [plain]
+    :repeat(repeat, _) => repeat.stitches
+    :decrease(edge, _) => [decrease_stitch(edge, plain)]
+    :increase(_, _) => [if plain == :p { :pfb } else { :kfb }]
+  }
+}
+
+pub fn write_step(step: Step, plain: Stitch) -> Text {
+  stitches = stitches_of(step, plain)
+  match step {
+    :cast_on(_, count) => "cast on {count}"
+    :bind_off(_, count) => "bind off {count}"
+    :bind_off_all(_, count) => "bind off the last {count}"
+    :repeat(_, times) if stitches.any(stitch => stitch != stitches[0]) => {
+      group = "[{write_stitches(stitches)}]"
+      if times == 1 { "{group} once" } else { with_times(group, times) }
+    }
+    :plain(count) | :repeat(_, count) | :decrease(_, count) | :increase(_, count) =>
+      write_run(stitches[0], count * stitches.size)
+  }
+}
+
+pub fn write_shaping(shaping: Shaping) -> Text {
+  what = "{shaping.action.label} {write_count(shaping.stitches)} at {shaping.edges.label}"
+  if shaping.times == 1 { return "{what} in row {shaping.first_row}." }
+  which = if shaping.interval == 1 { "row" } else { "{ordinal(shaping.interval)} row" }
+  "{with_times("{what} every {which},", shaping.times)}, from row {shaping.first_row}."
+}
+
+// Why the guide stops short, if it does.
+pub fn write_snag(guide: Guide) -> Text? {
+  (row, left) = (guide.rows.size + 1, guide.end().count())
+  match try guide.snag {
+    :unreadable(message) => message
+    :too_few(_) if left == 0 =>
+      "Row {row - 1} binds off the last stitch, but there is still shaping to come."
+    :too_few(needed) =>
+      "The shaping in row {row} needs {write_count(needed)}, but the needle has only {left}."
+    :too_many =>
+      "Row {row} would leave more than {max_stitches} stitches, which is this guide's limit."
+    :too_long => "The shaping runs past row {max_rows}, which is this guide's limit."
+  }
+}
+
+pub fn write_count(stitches: Int) -> Text { stitches.with_noun("stitch", "stitches") }
+
+fn ordinal(number: Int) -> Text {
+  suffix = match number % 10 {
+    _ if 11 <= number % 100 <= 13 => "th"
+    1 => "st"
+    2 => "nd"
+    3 => "rd"
+    else => "th"
+  }
+
+  "{number}{suffix}"
+}

@@ -1,0 +1,30 @@
+import ./plan { Plan }
+
+const sides = Shaping { id: 1, name: "Sides", edges: :both, first_row: 2, interval: 1, times: 2 }
+
+fn written(plan: Plan) -> List<Text> {
+  Guide(plan, plan.changes()).rows.map(row => {
+    plain = plan.ground.stitch(row.side)
+    shown_steps(row, plain).map(step => write_step(step, plain)).join(", ")
+  })
+}
+
+test "rows are spelled out for the side that they're on" {
+  pattern = "k2, yo, k2tog\npurl\nk2, yo, k2tog\nknit"
+  expect written(Plan { stitches: 14, rows: 6, pattern, shapings: [sides] }) == [
+    "k1, [k2, yo, k2tog] 3 times, k1",
+    "p1, p2tog, p8, ssp, p1",
+    "k1, ssk, k1, [k2, yo, k2tog] once, k1, k2tog, k1",
+    "p1, k8, p1",
+    "k3, [k2, yo, k2tog] once, k3",
+    "p10",
+  ]
+}
+
+expect write_shaping(sides) == "Decrease 1 stitch at each edge every row, twice, from row 2."
+
+expect write_shaping(Shaping { ..sides, action: :bind_off, stitches: 4, edges: :left, times: 1 })
+  == "Bind off 4 stitches at the left edge in row 2."
+
+expect [2, 3, 4, 11, 12, 21, 113].map(ordinal)
+  == ["2nd", "3rd", "4th", "11th", "12th", "21st", "113th"]
