@@ -1,0 +1,45 @@
+import ./plan { Plan }
+
+fn sleeve() -> Guide {
+  plan = Plan {
+    stitches: 30,
+    rows: 20,
+    shapings: [
+      Shaping {
+        id: 1,
+        name: "Underarm",
+        action: :bind_off,
+        stitches: 3,
+        edges: :both,
+        first_row: 1,
+      },
+      Shaping { id: 2, name: "Cap", edges: :both, first_row: 3, interval: 4, times: 3 },
+    ],
+  }
+
+  Guide(plan, plan.changes())
+}
+
+test "each instruction has its own tally" {
+  var progress = Progress()
+  progress.knit_to(7)
+  counters = count(sleeve(), progress)
+  expect counters.stitches == 20
+  expect counters.tallies.map(it => (it.done, it.total)) == [(6, 6), (4, 6)]
+  expect counters.tallies[0].next_row is none and counters.tallies[1].next_row == 11
+  expect counters.tallies[1].rows == [3, 7, 11]
+}
+
+test "unpicking shows the counters that were written down on the way up" (moves: List<Bool>) {
+  guide = sleeve()
+  var progress = Progress(), notebook = List<Counters>()
+  for is_knitting in moves {
+    if is_knitting {
+      notebook.push(count(guide, progress))
+      progress.knit_to(notebook.size)
+    } else if notebook.pop() is some(written) {
+      progress.unpick_to(notebook.size)
+      expect count(guide, progress) == written
+    }
+  }
+}
