@@ -1,7 +1,9 @@
 // The knitter's place in a piece. No counter is kept here. They're all worked out from this, in
 // counters.stet, so none can be left behind when she unpicks.
+import json { Json }
 
 pub type Progress { pub readonly rows_done: Size = 0 }
+pub Progress is Json
 
 pub fn Progress.new() -> Progress { Progress {} }
 

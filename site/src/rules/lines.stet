@@ -1,0 +1,66 @@
+// A row as the lines of a checklist.
+import ./plan { Plan }
+import ./row { Row }
+import ./shaping { Action, Change }
+import ./step { Step }
+import ./stitch { Stitch }
+import ./wording { shown_steps, stitches_of, write_step }
+
+// `made` is how many stitches are on the right needle once the line has been worked.
+pub data Line { step: Step, text: Text, note: Text, shaping_id: Int?, made: Int }
+
+pub fn lines_of(row: Row, plan: Plan) -> List<Line> {
+  plain = plan.ground.stitch(row.side)
+  var lines = List<Line>(), made = 0
+  for step in shown_steps(row, plain) {
+    made += step.makes()
+    causes = row.changes.filter(change => is_cause(change, step))
+    lines.push(Line {
+      step,
+      text: write_step(step, plain),
+      note: note(step, names(causes, plan)),
+      shaping_id: causes.first()?.shaping_id,
+      made,
+    })
+  }
+
+  lines
+}
+
+pub fn write_row(row: Row, plan: Plan) -> Text {
+  lines_of(row, plan).map(line => line.text).join(", ")
+}
+
+// The names of the instructions that these changes come from.
+pub fn names(changes: [Change], plan: Plan) -> Text {
+  involved = plan.shapings.filter(shaping => changes.any(change => change.shaping_id == shaping.id))
+  involved.map(shaping => shaping.name).join(" and ")
+}
+
+// The stitches in a row that may need explaining.
+pub fn glossary(row: Row, plan: Plan) -> List<Stitch> {
+  worked = row.steps().flat_map(step => stitches_of(step, plan.ground.stitch(row.side)))
+  Stitch.all.filter(stitch => stitch is not :k | :p and worked.has(stitch))
+}
+
+fn is_cause(change: Change, step: Step) -> Bool {
+  (edge, action) = match step {
+    :plain(_) | :repeat(_, _) => return false
+    :decrease(at, _) => (at, Action.decrease)
+    :increase(at, _) => (at, Action.increase)
+    :cast_on(at, _) => (at, Action.cast_on)
+    :bind_off(at, _) | :bind_off_all(at, _) => (at, Action.bind_off)
+  }
+
+  change.edge == edge and change.action == action
+}
+
+fn note(step: Step, causes: Str) -> Text {
+  match step {
+    :plain(_) | :repeat(_, _) => ""
+    :decrease(_, count) | :bind_off_all(_, count) => "{causes} −{count}"
+    :increase(_, count) => "{causes} +{count}"
+    :cast_on(_, count) => "{causes} +{count}, and work them plain"
+    :bind_off(_, count) => "{causes} −{count}, which leaves 1 on the right needle"
+  }
+}

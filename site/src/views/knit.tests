@@ -1,0 +1,55 @@
+// The first visit opens the example front at row 27. It began with 50 stitches, and has lost 5 at
+// the underarm, 3 at the armhole (rows 15, 19 and 23) and 2 at the neck (rows 15 and 21).
+import test_tabs { css, open_tab }
+
+with test_tabs
+
+test "the armhole, the neck and the lace are merged into one row" {
+  tab = open_tab("/")
+  expect tab.texts(css(".row-card h2")) == ["Row 27 of 69"]
+  expect tab.texts(css(".whereabouts")) == ["Right side · pattern row 3 of 8"]
+  expect tab.texts(css(".counts dd")) == ["40", "38"]
+  expect tab.texts(css(".steps strong"))
+    == ["k1", "ssk", "k6", "[k2, k2tog, yo, k1, yo, ssk, k1] 3 times", "k4", "k2tog", "k1"]
+  expect tab.texts(css(".steps .made")) == ["1", "2", "8", "32", "36", "37", "38"]
+  expect tab.texts(css(".steps .tag")) == ["Armhole −1", "Neck −1"]
+  expect tab.texts(css(".row-card .glossary dt")) == ["yo", "k2tog", "ssk"]
+}
+
+test "finishing a row moves every counter on, and a reload keeps the place" {
+  tab = open_tab("/")
+  expect tab.texts(css(".bead.current")) == ["27", "27"]
+  tab.click("Row done")
+  tab.reload()
+  expect tab.texts(css(".whereabouts")) == ["Wrong side · pattern row 4 of 8"]
+  expect tab.texts(css(".steps strong")) == ["p38"]
+  expect tab.texts(css(".tally")) == [
+    "5 of 5 bound off · done",
+    "4 of 6 decreased · next in row 31",
+    "3 of 9 decreased · next in row 33",
+    "0 of 30 bound off · next in row 65",
+  ]
+  expect tab.texts(css(".bead.done")) == ["13", "15", "19", "23", "27", "15", "21", "27"]
+}
+
+test "unpicking brings back each screen that was shown before" {
+  tab = open_tab("/")
+  var screens = List<Text>()
+  for _ in 0..8 {
+    screens.push(tab.screen())
+    tab.click("Row done")
+  }
+
+  for screen in reverse screens {
+    tab.click("Unpick a row")
+    expect tab.screen() == screen
+  }
+}
+
+test "two tabs count the same rows" {
+  (first, second) = (open_tab("/"), open_tab("/"))
+  first.click("Row done")
+  second.click("Row done")
+  first.click("Row done")
+  expect second.texts(css(".row-card h2")) == ["Row 30 of 69"]
+}

@@ -1,0 +1,33 @@
+header { display: flex; flex-wrap: wrap; gap: 1rem; justify-content: space-between; align-items: start }
+h2 { font-size: 2.4rem; line-height: 1.05 }
+h2 small { font-size: 1.1rem; font-weight: 400; color: var(--muted-foreground); letter-spacing: 0 }
+
+.moves { display: flex; gap: .5rem }
+.moves button { min-height: 3rem; padding-inline: 1rem; font-size: 1rem }
+.moves .primary { padding-inline: 1.75rem }
+
+.counts { display: flex; gap: 2rem; margin: 0 }
+.counts dt, .step-headings { font-size: .8rem; font-weight: 400; color: var(--muted-foreground) }
+.counts dd { margin: 0; font: 600 1.9rem/1.1 var(--font-heading) }
+
+.step-headings { display: flex; justify-content: space-between; margin-bottom: .25rem }
+.steps { list-style: none; margin: 0; padding: 0; display: grid; gap: 3px }
+.steps li { margin: 0; border-radius: 6px; background: color-mix(in srgb, var(--thread) 11%, transparent) }
+.steps .repeat { --thread: var(--yarn); background: color-mix(in srgb, var(--yarn) 26%, transparent) }
+.step { display: flex; align-items: center; gap: .75rem; padding: .4rem .75rem }
+.words { flex: 1; display: flex; flex-wrap: wrap; align-items: baseline; gap: 0 .75rem }
+.words strong { font: 500 1.35rem/1.3 var(--font-heading) }
+.tag { color: var(--thread); font-size: .85rem; font-weight: 600 }
+.made { color: var(--muted-foreground); font-variant-numeric: tabular-nums }
+
+.ending { font: 1.25rem/1.45 var(--font-heading) }
+
+@media (max-width: 40rem) {
+  /* The buttons stay under a thumb, however long the row is. */
+  .moves {
+    position: fixed; inset: auto 0 0; z-index: 2; padding: .6rem .75rem;
+    background: var(--card); border-top: 1px solid var(--border);
+  }
+  .moves .primary { flex: 1 }
+  .counts { gap: 1rem }
+}

@@ -1,0 +1,107 @@
+// The row that's to be knitted next, spelled out.
+import icons { Icon }
+import ../rules/lines { glossary, lines_of }
+import ../rules/row { Row }
+import ../rules/wording { write_count, write_snag }
+import ../work
+import ./threads { thread }
+
+pub view RowCard() {
+  <section class="card stack row-card" aria-label="This row">
+    <header>
+      <Heading/>
+      <div class="moves">
+        <button disabled={work.rows_done == 0} on.click={work.unpick_row()}>
+          <Icon name={icons.undo_2}/>"Unpick a row"
+        </button>
+        <button class="primary" disabled={work.current_row is none} on.click={work.finish_row()}>
+          <Icon name={icons.check}/>"Row done"
+        </button>
+      </div>
+    </header>
+    if work.current_row is some(row) {
+      <Counts row={row}/>
+      <Steps row={row}/>
+      <Glossary row={row}/>
+    } else if write_snag(work.guide) is some(snag) {
+      <p class="alert danger" role="alert">"{snag} You can mend that under Instructions."</p>
+    } else {
+      <Ending/>
+    }
+  </section>
+}
+
+view Heading() {
+  number = work.rows_done + 1
+
+  <hgroup aria-live="polite">
+    if work.current_row is some(row) {
+      <h2>"Row {number} " <small>"of {work.guide.rows.size}"</small></h2>
+      <p class="whereabouts">
+        {row.side.label}
+        if work.guide.pattern_row(number) is some(line) {
+          " · pattern row {line} of {work.guide.pattern.size}"
+        }
+      </p>
+    } else if work.guide.snag is none {
+      <h2>"Finished"</h2>
+    } else {
+      <h2>"A snag"</h2>
+    }
+  </hgroup>
+}
+
+view Counts(row: Row) {
+  <dl class="counts">
+    <div><dt>"On the needle now"</dt><dd>{row.before.count()}</dd></div>
+    <div><dt>"After this row"</dt><dd>{row.after.count()}</dd></div>
+  </dl>
+}
+
+view Steps(row: Row) {
+  <div>
+    <p class="step-headings" aria-hidden="true">
+      <span>"Work"</span><span>"On the right needle"</span>
+    </p>
+    <ol class="steps">
+      for index, line in lines_of(row, work.plan) key index {
+        <li
+          class="thread-{line.shaping_id.map(thread) else 0}"
+          class.repeat={line.step is :repeat(_, _)}
+        >
+          <div class="step">
+            <span class="words">
+              <strong>{line.text}</strong>
+              if not line.note.is_empty() { <span class="tag">{line.note}</span> }
+            </span>
+            <span class="made">{line.made}</span>
+          </div>
+        </li>
+      }
+    </ol>
+  </div>
+}
+
+view Glossary(row: Row) {
+  stitches = glossary(row, work.plan)
+
+  if stitches.is_empty() { return }
+  <dl class="glossary">
+    for stitch in stitches {
+      <div><dt>{stitch.label}</dt><dd>{stitch.meaning}</dd></div>
+    }
+  </dl>
+}
+
+view Ending() {
+  left = work.counters.stitches
+
+  <p class="ending">
+    "You've knitted {work.rows_done.with_noun("row", "rows")}, and "
+    if left == 0 {
+      "every stitch is bound off. Break the yarn and draw it through the last loop."
+    } else {
+      "should have {write_count(left)} on the needle."
+    }
+  </p>
+}
