@@ -31,6 +31,9 @@ h2 { font-size: 1.3rem }
 .workbench { display: grid; grid-template-columns: minmax(0, 7fr) minmax(0, 5fr); gap: 1rem; align-items: start }
 .workbench > aside { position: sticky; top: 1rem }
 
+.rod { fill: #c49a62; stroke: #94703f; stroke-width: .8 }
+.loops { fill: none; stroke: color-mix(in srgb, var(--yarn) 84%, black); stroke-width: 6; stroke-linecap: round }
+
 .glossary { display: flex; flex-wrap: wrap; gap: .15rem 1.1rem; margin: 0; font-size: .82rem }
 .glossary dt { display: inline; font-weight: 600; color: var(--foreground) }
 .glossary dd { display: inline; margin-inline-start: .35rem; color: var(--muted-foreground) }

@@ -53,3 +53,15 @@ test "two tabs count the same rows" {
   first.click("Row done")
   expect second.texts(css(".row-card h2")) == ["Row 30 of 69"]
 }
+
+test "the pictures show the rows that are done and the stitches on the needle" {
+  tab = open_tab("/")
+  expect tab.texts(css(".needle-strip text")) == ["1", "2", "6", "3 × 8", "4", "2", "1"]
+  expect tab.count(css(".course")) == 69 and tab.count(css(".course.ahead")) == 43
+  expect tab.count(css(".pin")) == 1 + 6 + 9 + 3
+
+  // The marker began 49 stitches from the left edge, and the neck will have taken 3 of those.
+  tab.click("Row done")
+  loops = tab.attribute(css(".fabric .loops"), "d") else ""
+  expect loops.starts_with("M-455-") and loops.bytes.count(byte => byte == 'M') == 38
+}

@@ -6,7 +6,8 @@ h2 small { font-size: 1.1rem; font-weight: 400; color: var(--muted-foreground); 
 .moves button { min-height: 3rem; padding-inline: 1rem; font-size: 1rem }
 .moves .primary { padding-inline: 1.75rem }
 
-.counts { display: flex; gap: 2rem; margin: 0 }
+.needle { display: flex; flex-wrap: wrap; align-items: center; gap: .5rem 1.5rem }
+.counts { display: flex; gap: 1.25rem; margin: 0 }
 .counts dt, .step-headings { font-size: .8rem; font-weight: 400; color: var(--muted-foreground) }
 .counts dd { margin: 0; font: 600 1.9rem/1.1 var(--font-heading) }
 
@@ -29,5 +30,4 @@ h2 small { font-size: 1.1rem; font-weight: 400; color: var(--muted-foreground); 
     background: var(--card); border-top: 1px solid var(--border);
   }
   .moves .primary { flex: 1 }
-  .counts { gap: 1rem }
 }

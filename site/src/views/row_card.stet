@@ -4,6 +4,7 @@ import ../rules/lines { glossary, lines_of }
 import ../rules/row { Row }
 import ../rules/wording { write_count, write_snag }
 import ../work
+import ./needle_strip { NeedleStrip }
 import ./threads { thread }
 
 pub view RowCard() {
@@ -20,7 +21,7 @@ pub view RowCard() {
       </div>
     </header>
     if work.current_row is some(row) {
-      <Counts row={row}/>
+      <div class="needle"><Counts row={row}/><NeedleStrip lines={lines_of(row, work.plan)}/></div>
       <Steps row={row}/>
       <Glossary row={row}/>
     } else if write_snag(work.guide) is some(snag) {

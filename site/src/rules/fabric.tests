@@ -1,0 +1,38 @@
+import ./guide { Guide }
+import ./plan { Plan }
+import ./shaping { Shaping }
+
+table symbol(look: Look) -> u8 {
+  :smooth      => 'v'
+  :bump        => '-'
+  :hole        => 'o'
+  :leans_left  => '<'
+  :leans_right => '>'
+  else         => '?'
+}
+
+// The last row is on top, and the marker is one stitch in from the right.
+fn chart(plan: Plan) -> List<Text> {
+  Guide(plan, plan.changes()).rows.reversed().map(row => {
+    var line = List.filled(plan.stitches, u8(32))
+    for mark in marks(row, plan.ground.stitch(row.side)) {
+      line[mark.x + plan.stitches - 1] = symbol(mark.look)
+    }
+
+    line.utf8_lossy()
+  })
+}
+
+test "eyelets and ridges stay in their columns as both edges move in" {
+  shapings: List<Shaping> = [
+    Shaping { id: 1, name: "Armhole", edges: :right, first_row: 3, times: 2 },
+    Shaping { id: 2, name: "Neck", action: :bind_off, stitches: 2, edges: :left, first_row: 4 },
+  ]
+  expect chart(Plan { stitches: 14, rows: 5, pattern: "k2, yo, k2tog\np3, k1", shapings }) == [
+    "  vvv>ovvv<v  ",
+    "  vvvvvv-vvvv ",
+    "v>ovv>ovvvv<v ",
+    "vvvv-vvv-vvv-v",
+    "v>ovv>ovv>ovvv",
+  ]
+}

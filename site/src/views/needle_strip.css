@@ -1,0 +1,4 @@
+.needle-strip { flex: 1 1 20rem; min-width: 0; max-height: 3.4rem }
+.repeat { --thread: var(--yarn) }
+.needle-strip .loops { stroke: var(--thread) }
+text { fill: var(--muted-foreground); font-size: 11px; text-anchor: middle }

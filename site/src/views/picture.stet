@@ -1,0 +1,78 @@
+// The piece as knitted fabric, seen from the right side. It grows upward from y = 0.
+import ../rules/fabric { marks }
+import ../rules/needle { Needle }
+import ../rules/row { Row }
+import ../rules/stitch { Stitch }
+import ../work
+import ./glyphs { Layer, layer_path, loops_path, row_height, stitch_width }
+import ./threads { thread }
+
+// Any more stitches than this would be too small to see, and slow to draw.
+const max_detailed_stitches = 25_000
+
+const margin = 44
+
+// Draws the rows after `from`, up to `to`. With `rows_done`, there's a needle there, and the rows
+// above it are faint.
+pub view Picture(from: Int, to: Int, rows_done: Int? = none) {
+  rows = work.guide.rows[from..to]
+  needles = rows.map(row => row.before) + [work.guide.needle_after(to)]
+  left = (needles.map(needle => -needle.left).min() else 0) * stitch_width - margin
+  right = (needles.map(needle => needle.right).max() else 0) * stitch_width + margin
+  is_detailed = rows.sum(row => row.after.count()) <= max_detailed_stitches
+
+  <svg
+    class="fabric"
+    role="img"
+    aria-label="The fabric from row {from + 1} to row {to}"
+    viewBox="{left} {-to * row_height - 16} {right - left} {rows.size * row_height + 32}"
+  >
+    for index, row in rows key from + index {
+      number = from + index + 1
+      <g
+        class="course"
+        class.ahead={number > (rows_done else to)}
+        transform="translate(0 {-number * row_height})"
+      >
+        <Course row={row} plain={work.plan.ground.stitch(row.side)} is_detailed={is_detailed}/>
+        if number % 10 == 0 { <text x={right} y="8">{number}</text> }
+      </g>
+    }
+    if rows_done is some(done) and work.guide.needle_after(done).count() > 0 {
+      <g transform="translate(0 {-done * row_height + 6})">
+        <HeldStitches needle={work.guide.needle_after(done)}/>
+      </g>
+    }
+  </svg>
+  <p class="edges">
+    <span>"← Left edge"</span><span>"Seen from the right side"</span><span>"Right edge →"</span>
+  </p>
+}
+
+view Course(row: Row, plain: Stitch, is_detailed: Bool) {
+  live drawn = if is_detailed { marks(row, plain) } else { [] }
+
+  (left, right) = (-row.after.left * stitch_width, row.after.right * stitch_width)
+
+  <rect x={left} width={right - left} height={row_height}/>
+  for layer in Layer.all {
+    <path class="layer-{layer.name}" d={layer_path(@drawn, layer)}/>
+  }
+  for index, change in row.changes key index {
+    gap = 9 + 9 * row.changes[..index].count(other => other.edge == change.edge)
+    <circle
+      class="pin thread-{thread(change.shaping_id)}"
+      cx={if change.edge == :right { right + gap } else { left - gap }}
+      cy="3"
+      r="4"
+    />
+  }
+}
+
+view HeldStitches(needle: Needle) {
+  (left, right) = (-needle.left * stitch_width, needle.right * stitch_width)
+
+  <path class="rod" d="M{left - 30} -3.5H{right + 10}l18 3.5l-18 3.5H{left - 30}z"/>
+  <circle class="rod" cx={left - 30} r="7"/>
+  <path class="loops" d={loops_path(-needle.left, needle.count())}/>
+}
