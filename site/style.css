@@ -31,6 +31,13 @@ h2 { font-size: 1.3rem }
 .workbench { display: grid; grid-template-columns: minmax(0, 7fr) minmax(0, 5fr); gap: 1rem; align-items: start }
 .workbench > aside { position: sticky; top: 1rem }
 
+[role=tabpanel] { padding: 0 }
+.card > header { display: flex; flex-wrap: wrap; gap: .5rem 1rem; justify-content: space-between; align-items: center }
+
+.fields { display: grid; grid-template-columns: repeat(3, minmax(0, 1fr)); gap: 1rem; align-items: start }
+.fields.pairs { grid-template-columns: repeat(2, minmax(0, 1fr)) }
+.fields .double { grid-column: span 2 }
+
 .rod { fill: #c49a62; stroke: #94703f; stroke-width: .8 }
 .loops { fill: none; stroke: color-mix(in srgb, var(--yarn) 84%, black); stroke-width: 6; stroke-linecap: round }
 
@@ -45,4 +52,6 @@ h2 { font-size: 1.3rem }
 
 @media (max-width: 40rem) {
   .page { padding: 0 .75rem 6rem }
+  .fields { grid-template-columns: repeat(2, minmax(0, 1fr)) }
+  .toasts { --toasts-inset: auto .75rem 5rem auto }
 }

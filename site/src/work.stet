@@ -1,9 +1,11 @@
 // The page's state: the saved pieces, and the guide to the one that's open. Views read it here, and
 // change it only through these functions.
 import storage
+import widgets/toasts
+import ./rules/basket { Basket, Piece }
 import ./rules/counters { count }
 import ./rules/guide { Guide }
-import ./rules/samples
+import ./rules/samples { Swatch }
 
 live store = storage.slot("knitting-basket", samples.first_basket())
 
@@ -17,16 +19,50 @@ pub live rows_done = @counters.rows_done
 // This is none once there are no more rows to knit.
 pub live current_row = @guide.rows.get(@rows_done)
 
+pub fn change_piece(change: pure fn(edit Piece)) {
+  @store.change(it => change(edit it.pieces[it.open]))
+}
+
 pub fn finish_row() {
   if @current_row is none { return }
   row = @rows_done + 1
-  @store.change(it => it.pieces[it.open].progress.knit_to(row))
+  change_piece(it => it.progress.knit_to(row))
 }
 
 pub fn unpick_row() {
   if @rows_done > 0 { unpick_to(@rows_done - 1) }
 }
 
-pub fn unpick_to(row: Size) {
-  @store.change(it => it.pieces[it.open].progress.unpick_to(row))
+pub fn unpick_to(row: Size) { change_piece(it => it.progress.unpick_to(row)) }
+
+pub fn use_swatch(swatch: Swatch) {
+  before = copy @basket
+  change_piece(it => {
+    it.plan.pattern = swatch.pattern()
+    it.plan.ground = swatch.ground
+    it.plan.first_pattern_row = 1
+  })
+
+  offer_undo("The stitch pattern is now {swatch.label.lower_ascii()}.", before)
+}
+
+// A change that would be a nuisance to reverse by hand.
+data Undoable { message: Text, before: Basket, after: Basket }
+
+var undoable: Undoable? = none
+
+fn offer_undo(message: Str, take before: Basket) {
+  if before != @basket { @undoable = Undoable { message, before, after: @basket } }
+}
+
+// The offer is withdrawn at the next change, here or in another tab, so it can't erase later work.
+task show_undo {
+  restart on @undoable, @basket
+
+  offer = copy @undoable else return
+  if offer.after == @basket and await toasts.show_with_button(offer.message, "Undo") {
+    @store.set(offer.before)
+  }
+
+  @undoable = none
 }

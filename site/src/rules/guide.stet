@@ -8,7 +8,7 @@ import ./shaping { Change }
 import ./step { made_by, used_by }
 
 // Why the row after a guide's last one can't be knitted.
-pub type Snag = unreadable(message: Text) | too_few(needed: Int) | too_many | too_long
+pub type Snag = unreadable(message: Text) | too_few | too_many | too_long
 
 pub type Guide {
   pub readonly plan: Plan,
@@ -55,7 +55,7 @@ pub fn Guide.new(take plan: Plan, take changes: List<Change>) -> Guide {
 fn Guide.add_row(edit self) -> Snag? {
   number = @rows.size + 1
   if number > max_rows { return :too_long }
-  if @end().count() == 0 { return :too_few(1) }
+  if @end().count() == 0 { return :too_few }
 
   side = @plan.first_side.in_row(number)
   repeat = if @pattern_row(number) is some(line) {
@@ -65,9 +65,7 @@ fn Guide.add_row(edit self) -> Snag? {
   }
 
   due = @changes.filter(change => change.row == number)
-  row = Row(side, @end(), due, repeat, @plan.edge_stitches) catch short {
-    return :too_few(short.needed)
-  }
+  row = Row(side, @end(), due, repeat, @plan.edge_stitches) catch _ { return :too_few }
 
   if row.after.count() > max_stitches { return :too_many }
   @rows.push(row)

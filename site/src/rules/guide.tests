@@ -51,9 +51,9 @@ test "binding off the last stitch ends the guide" {
 
 test "the guide stops before a row that can't be knitted" {
   short = guide_to(Plan { stitches: 4, shapings: [armhole, neck] })
-  expect short.rows.size == 6 and short.snag == :too_few(2)
+  expect short.rows.size == 6 and short.snag == :too_few
   late = Shaping { ..neck, first_row: 9 }
-  expect guide_to(Plan { stitches: 20, shapings: [top, late] }).snag == :too_few(1)
+  expect guide_to(Plan { stitches: 20, shapings: [top, late] }).snag == :too_few
   wide = Shaping { ..top, action: :cast_on, stitches: 461 }
   expect guide_to(Plan { shapings: [wide] }).snag == :too_many
   expect guide_to(Plan { shapings: [Shaping { ..neck, interval: 300 }] }).snag == :too_long

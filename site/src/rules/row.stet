@@ -32,7 +32,7 @@ pub type Row {
   claim @before.reach(@side.first_edge) - used_by(@opening)
     == @after.reach(@side.first_edge) - made_by(@opening)
 
-pub data TooFewStitches { needed: Int }
+pub data TooFewStitches {}
 
 // Decreases and increases are made inside a border of `edge_stitches` plain stitches, as far as
 // there's room for one. Casting on and binding off at the same edge cancel out.
@@ -66,7 +66,7 @@ pub fn Row.new(
   added = total(changes, first, :cast_on) - total(changes, first, :bind_off)
   begun = beginning(first, added, before.count())
   needed = begun.uses() + start.uses() + end.uses()
-  if needed > before.count() { fail TooFewStitches { needed } }
+  if needed > before.count() { fail TooFewStitches {} }
 
   spare = before.count() - needed
   first_border = min(max(edge_stitches - begun.makes(), 0), spare)

@@ -40,16 +40,14 @@ test "the last row can bind off every stitch, but no more" {
     [change(:right, :bind_off, 15)],
     eyelets(),
     1,
-  ) fails TooFewStitches { .. }
+  ) fails TooFewStitches {}
 }
 
 test "edge stitches give way to decreases at a point" {
   both = [change(:right, :decrease, 1), change(:left, :decrease, 1)]
   row = Row(:right_side, Needle { right: 1, left: 3 }, both, eyelets(), 2)
   expect row.steps() == [:decrease(:right, 1), :decrease(:left, 1)]
-  expect Row(:right_side, Needle { right: 1, left: 2 }, both, eyelets(), 2) fails TooFewStitches {
-    needed: 4,
-  }
+  expect Row(:right_side, Needle { right: 1, left: 2 }, both, eyelets(), 2) fails TooFewStitches {}
 }
 
 test "a row with no room for a repeat is one run of plain stitches" {

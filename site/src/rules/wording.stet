@@ -73,10 +73,9 @@ pub fn write_snag(guide: Guide) -> Text? {
   (row, left) = (guide.rows.size + 1, guide.end().count())
   match try guide.snag {
     :unreadable(message) => message
-    :too_few(_) if left == 0 =>
+    :too_few if left == 0 =>
       "Row {row - 1} binds off the last stitch, but there is still shaping to come."
-    :too_few(needed) =>
-      "The shaping in row {row} needs {write_count(needed)}, but the needle has only {left}."
+    :too_few => "The shaping in row {row} needs more stitches than the {left} on the needle."
     :too_many =>
       "Row {row} would leave more than {max_stitches} stitches, which is this guide's limit."
     :too_long => "The shaping runs past row {max_rows}, which is this guide's limit."

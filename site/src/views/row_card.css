@@ -1,4 +1,3 @@
-header { display: flex; flex-wrap: wrap; gap: 1rem; justify-content: space-between; align-items: start }
 h2 { font-size: 2.4rem; line-height: 1.05 }
 h2 small { font-size: 1.1rem; font-weight: 400; color: var(--muted-foreground); letter-spacing: 0 }
 
