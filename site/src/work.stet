@@ -6,6 +6,7 @@ import ./rules/basket { Basket, Piece }
 import ./rules/counters { count }
 import ./rules/guide { Guide }
 import ./rules/samples { Swatch }
+import ./rules/shaping { Shaping }
 
 live store = storage.slot("knitting-basket", samples.first_basket())
 
@@ -44,6 +45,12 @@ pub fn use_swatch(swatch: Swatch) {
   })
 
   offer_undo("The stitch pattern is now {swatch.label.lower_ascii()}.", before)
+}
+
+pub fn remove_shaping(shaping: Shaping) {
+  before = copy @basket
+  change_piece(it => it.plan.shapings.retain(other => other.id != shaping.id))
+  offer_undo("Removed “{shaping.name}”.", before)
 }
 
 // A change that would be a nuisance to reverse by hand.

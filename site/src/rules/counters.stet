@@ -1,7 +1,7 @@
 // The counters that a knitter would otherwise keep on paper.
 import ./guide { Guide }
 import ./progress { Progress }
-import ./shaping { Change, Shaping }
+import ./shaping { Change, Shaping, rows_of }
 
 pub data Counters { rows_done: Size, stitches: Int, tallies: List<Tally> }
 
@@ -22,13 +22,9 @@ pub fn count(guide: Guide, progress: Progress) -> Counters {
 }
 
 fn tally(shaping: Shaping, changes: [Change], rows_done: Int) -> Tally {
-  var found = Tally { shaping, done: 0, total: 0, rows: [], next_row: none }
-  for change in changes.filter(it => it.shaping_id == shaping.id).sorted_by(it => it.row) {
-    found.total += change.stitches
-    if change.row <= rows_done { found.done += change.stitches }
-    if found.rows.last() != change.row { found.rows.push(change.row) }
-  }
-
-  found.next_row = found.rows.first_where(row => row > rows_done)
-  found
+  own = changes.filter(change => change.shaping_id == shaping.id)
+  done = own.filter(change => change.row <= rows_done).sum(change => change.stitches)
+  rows = rows_of(own)
+  next_row = rows.first_where(row => row > rows_done)
+  Tally { shaping, done, total: own.sum(change => change.stitches), next_row, rows }
 }

@@ -43,3 +43,13 @@ pub fn Plan.start(self, width: Int) -> Needle {
   right = if @repeat_start is some(stitch) { stitch - 1 } else { @edge_stitches + left_over / 2 }
   Needle { right, left: @stitches - right }
 }
+
+pub fn Plan.unused_id(self) -> Int { (@shapings.map(shaping => shaping.id).max() else 0) + 1 }
+
+// Adds an instruction, or replaces the one that has its id.
+pub fn Plan.put(edit self, shaping: Shaping) {
+  match @shapings.find_where(other => other.id == shaping.id) {
+    some(at) => @shapings[at] = shaping
+    none => @shapings.push(shaping)
+  }
+}

@@ -61,3 +61,13 @@ pub fn Shaping.changes(self, first_side: Side) -> List<Change> {
 
   changes.sorted_by(change => change.row)
 }
+
+// The rows that have any of these changes, in order.
+pub fn rows_of(changes: [Change]) -> List<Int> {
+  var rows = List<Int>()
+  for row in changes.map(change => change.row).sorted() {
+    if rows.last() != row { rows.push(row) }
+  }
+
+  rows
+}

@@ -82,6 +82,19 @@ pub fn write_snag(guide: Guide) -> Text? {
   }
 }
 
+// Of a long list, only the first rows and the last are named.
+pub fn write_rows(rows: [Int]) -> Text {
+  require not rows.is_empty()
+
+  last = rows[rows.size - 1]
+  others = rows[..rows.size - 1].map(row => "{row}")
+  match others.size {
+    0 => "row {last}"
+    1..=11 => "rows {others.join(", ")} and {last}"
+    else => "rows {others[..4].join(", ")} and so on to {last}"
+  }
+}
+
 pub fn write_count(stitches: Int) -> Text { stitches.with_noun("stitch", "stitches") }
 
 fn ordinal(number: Int) -> Text {

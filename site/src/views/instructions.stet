@@ -5,6 +5,7 @@ import ../rules/wording { write_count, write_snag }
 import ../work
 import ./pattern_form { PatternForm }
 import ./picture { Picture }
+import ./shaping_list { ShapingList }
 
 pub view InstructionsScreen() {
   <div class="workbench">
@@ -15,6 +16,7 @@ pub view InstructionsScreen() {
         </p>
       }
       <Start/>
+      <ShapingList/>
       <PatternForm/>
     </div>
     <Preview/>

@@ -1,0 +1,56 @@
+import test_tabs { css, open_tab }
+
+with test_tabs
+
+test "a new instruction is read back, and joins the others in a row" {
+  tab = open_tab("/")
+  tab.click("Instructions")
+  tab.click("Remove Shoulder")
+  tab.click("Add shaping")
+  tab.type("Name", "Dart")
+  tab.type("Where", "Left edge (end of RS rows)")
+  tab.type("Every … rows", "3")
+  tab.type("Times in all", "3")
+  expect tab.texts(css(".read-back")) == [
+    "Decrease 1 stitch at the left edge every 3rd row, 3 times, from row 27. You'll work it in rows 27, 30 and 33.",
+  ]
+  tab.click("Save")
+  expect tab.texts(css(".outcome")) == ["69 rows, from 50 stitches to 27"]
+  tab.click("Knit")
+  expect tab.texts(css(".steps strong"))[4..] == ["k2", "k2tog twice", "k1"]
+  expect tab.texts(css(".steps .tag")) == ["Armhole −1", "Neck and Dart −2"]
+}
+
+test "a bind-off says which row it will really be in" {
+  tab = open_tab("/")
+  tab.click("Instructions")
+  tab.click("Edit Underarm")
+  tab.type("First in row", "10")
+  expect tab.has_text(css(".read-back"), "in row 10. You'll work it in row 11.")
+  tab.click("Save")
+  expect tab.texts(css(".shapings h3")) == ["Underarm", "Armhole", "Neck", "Shoulder"]
+  expect tab.texts(css(".shapings p"))[0] == "Bind off 5 stitches at the right edge in row 10."
+}
+
+test "a half-filled form can't be saved, and leaves nothing behind when it's canceled" {
+  tab = open_tab("/")
+  tab.click("Instructions")
+  tab.click("Edit Neck")
+  for typed in ["", "0", "200"] {
+    tab.type("Times in all", typed)
+    expect tab.is_disabled("Save")
+  }
+
+  tab.click("Cancel")
+  tab.click("Edit Neck")
+  expect tab.value("Times in all") == "9" and not tab.is_disabled("Save")
+}
+
+test "a removed instruction can be put back" {
+  tab = open_tab("/")
+  tab.click("Instructions")
+  tab.click("Remove Armhole")
+  expect tab.texts(css(".outcome")) == ["69 rows, from 50 stitches to 6"]
+  tab.click("Undo")
+  expect tab.texts(css(".shapings h3")) == ["Underarm", "Armhole", "Neck", "Shoulder"]
+}
