@@ -3,7 +3,7 @@ import ./needle { Needle, max_rows, max_stitches }
 import ./pattern { read_pattern, repeat_width }
 import ./plan { Plan }
 import ./repeat { Repeat }
-import ./row { Row }
+import ./row { Margins, Row }
 import ./shaping { Change }
 import ./step { made_by, used_by }
 
@@ -65,7 +65,8 @@ fn Guide.add_row(edit self) -> Snag? {
   }
 
   due = @changes.filter(change => change.row == number)
-  row = Row(side, @end(), due, repeat, @plan.edge_stitches) catch _ { return :too_few }
+  margins = Margins.after(@rows, @plan.edge_stitches)
+  row = Row(side, @end(), due, repeat, margins) catch _ { return :too_few }
 
   if row.after.count() > max_stitches { return :too_many }
   @rows.push(row)

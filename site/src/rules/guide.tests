@@ -59,3 +59,23 @@ test "the guide stops before a row that can't be knitted" {
   expect guide_to(Plan { shapings: [Shaping { ..neck, interval: 300 }] }).snag == :too_long
   expect guide_to(Plan { pattern: "k2tog" }).snag is some(:unreadable(_))
 }
+
+test "a repeat that a decrease has broken doesn't come back" {
+  sides = Shaping { ..armhole, edges: :both, interval: each(1..=4), times: 9 }
+  plan = Plan {
+    stitches: each(24..28),
+    edge_stitches: each(0..=2),
+    pattern: "k2, p2",
+    shapings: [sides],
+  }
+
+  repeats = guide_to(plan).rows.map(row => row.repeats)
+  expect repeats == repeats.sorted().reversed()
+}
+
+test "increasing in the edge stitch never breaks a repeat" {
+  sides = Shaping { ..armhole, action: :increase, edges: :both, first_row: 3, times: 9 }
+  plan = Plan { stitches: each(24..28), pattern: "k2, p2", shapings: [sides] }
+  repeats = guide_to(plan).rows.map(row => row.repeats)
+  expect repeats == repeats.sorted() and repeats[39] >= repeats[0] + 4
+}

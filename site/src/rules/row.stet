@@ -34,14 +34,34 @@ pub type Row {
 
 pub data TooFewStitches {}
 
-// Decreases and increases are made inside a border of `edge_stitches` plain stitches, as far as
-// there's room for one. Casting on and binding off at the same edge cancel out.
+// Decreases are made inside a `border` of plain stitches, as far as there's room for one. Increases
+// are made in the border itself, so that they don't break a repeat. `right` and `left` are how many
+// stitches at each edge are kept out of the repeats, even in a row that has no shaping.
+pub data Margins { border: Size, right: Int, left: Int }
+
+fn Margins.at(self, edge: Edge) -> Int {
+  if edge == :right { @right } else { @left }
+}
+
+// The stitch that a decrease leaves stays plain. Otherwise the repeat that it broke into could fit
+// again in the next row, and the fabric would have a plain bar across it, one row high.
+pub fn Margins.after(rows: [Row], border: Size) -> Margins {
+  Margins { border, right: margin(rows, :right, border), left: margin(rows, :left, border) }
+}
+
+fn margin(rows: [Row], edge: Edge, border: Size) -> Int {
+  shaped = rows.last_where(row => row.changes.any(change => change.edge == edge)) else return border
+  taper = Taper.at(edge, shaped.changes)
+  max(border, taper.more) + taper.fewer
+}
+
+// Casting on and binding off at the same edge cancel out.
 pub fn Row.new(
   side: Side,
   before: Needle,
   take changes: List<Change>,
   take repeat: Repeat,
-  edge_stitches: Size,
+  margins: Margins,
 ) -> Row {
   claim if succeeds {
     result.side == side
@@ -55,29 +75,41 @@ pub fn Row.new(
     taken_up(changes, side.first_edge, 0) + taken_up(changes, side.last_edge, 0) > before.count()
   }
 
-  // Beyond what its border and its shaping take up, an edge has less than one repeat in plain.
+  // Beyond its margin, or what its shaping takes up, an edge has less than one repeat in plain.
   claim if succeeds {
-    used_by(result.opening) < taken_up(changes, side.first_edge, edge_stitches) + repeat.width
-      and used_by(result.closing) < taken_up(changes, side.last_edge, edge_stitches) + repeat.width
+    used_by(result.opening) < reserved(changes, side.first_edge, margins) + repeat.width
+      and used_by(result.closing) < reserved(changes, side.last_edge, margins) + repeat.width
   }
 
   (first, last) = (side.first_edge, side.last_edge)
   (start, end) = (Taper.at(first, changes), Taper.at(last, changes))
   added = total(changes, first, :cast_on) - total(changes, first, :bind_off)
   begun = beginning(first, added, before.count())
-  needed = begun.uses() + start.uses() + end.uses()
-  if needed > before.count() { fail TooFewStitches {} }
+  var spare = before.count() - begun.uses() - start.uses() - end.uses()
+  if spare < 0 { fail TooFewStitches {} }
 
-  spare = before.count() - needed
-  first_border = min(max(edge_stitches - begun.makes(), 0), spare)
-  last_border = min(edge_stitches, spare - first_border)
-  marker = before.reach(first) - begun.uses() - first_border - start.uses()
-  middle = fit(spare - first_border - last_border, marker, repeat.width)
+  first_border = set_aside(edit spare, margins.border - begun.makes() - start.more)
+  last_border = set_aside(edit spare, margins.border - end.more)
+  first_used = begun.uses() + first_border + start.uses()
+  first_gap = set_aside(edit spare, margins.at(first) - first_used)
+  last_gap = set_aside(edit spare, margins.at(last) - last_border - end.uses())
+  middle = fit(spare, before.reach(first) - first_used - first_gap, repeat.width)
 
-  opening = start.inward(begun, first_border, middle.before)
-  closing = end.outward(middle.after, last_border)
+  opening = start.inward(begun, first_border, first_gap + middle.before)
+  closing = end.outward(middle.after + last_gap, last_border)
   after = before.grown(first, added + start.growth()).grown(last, end.growth())
   Row { side, changes, before, after, opening, repeat, repeats: middle.repeats, closing }
+}
+
+// Takes as many of the wanted stitches as can be spared.
+fn set_aside(edit spare: Int, wanted: Int) -> Int {
+  taken = min(max(wanted, 0), spare)
+  spare -= taken
+  taken
+}
+
+spec fn reserved(changes: [Change], edge: Edge, margins: Margins) -> Int {
+  max(taken_up(changes, edge, margins.border), margins.at(edge))
 }
 
 spec fn taken_up(changes: [Change], edge: Edge, edge_stitches: Int) -> Int {
