@@ -32,7 +32,7 @@ h2 { font-size: 1.3rem }
 .workbench > aside { position: sticky; top: 1rem }
 
 [role=tabpanel] { padding: 0 }
-.card > header { display: flex; flex-wrap: wrap; gap: .5rem 1rem; justify-content: space-between; align-items: center }
+.card > header { margin: 0; display: flex; flex-wrap: wrap; gap: .5rem 1rem; justify-content: space-between; align-items: center }
 
 .fields { display: grid; grid-template-columns: repeat(3, minmax(0, 1fr)); gap: 1rem; align-items: start }
 .fields.pairs { grid-template-columns: repeat(2, minmax(0, 1fr)) }

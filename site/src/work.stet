@@ -25,16 +25,27 @@ pub fn change_piece(change: pure fn(edit Piece)) {
 }
 
 pub fn finish_row() {
-  if @current_row is none { return }
-  row = @rows_done + 1
-  change_piece(it => it.progress.knit_to(row))
+  if @current_row is not none { set_rows_done(@rows_done + 1) }
 }
 
 pub fn unpick_row() {
-  if @rows_done > 0 { unpick_to(@rows_done - 1) }
+  if @rows_done > 0 { set_rows_done(@rows_done - 1) }
 }
 
-pub fn unpick_to(row: Size) { change_piece(it => it.progress.unpick_to(row)) }
+// Makes this the next row to knit.
+pub fn go_to_row(row: Int) {
+  before = copy @basket
+  set_rows_done(row - 1)
+  offer_undo("You're now at row {row}.", before)
+}
+
+fn set_rows_done(rows: Size) {
+  change_piece(it => if rows > it.progress.rows_done {
+    it.progress.knit_to(rows)
+  } else {
+    it.progress.unpick_to(rows)
+  })
+}
 
 pub fn use_swatch(swatch: Swatch) {
   before = copy @basket

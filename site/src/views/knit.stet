@@ -1,5 +1,6 @@
 // The screen that stays open beside the knitting.
 import ../work
+import ./count_check { CountCheck }
 import ./picture { Picture }
 import ./row_card { RowCard }
 import ./tallies { Tallies }
@@ -8,9 +9,13 @@ pub view KnitScreen() {
   <div class="workbench">
     <div class="stack">
       <RowCard/>
+      // A count is only good for the row that it was made in.
+      <CountCheck key={work.rows_done}/>
+    </div>
+    <div class="stack">
+      if not work.guide.rows.is_empty() { <WorkSoFar/> }
       if not work.plan.shapings.is_empty() { <Tallies/> }
     </div>
-    if not work.guide.rows.is_empty() { <WorkSoFar/> }
   </div>
 }
 

@@ -1,0 +1,77 @@
+// Works out where a wrong stitch count may have come from. `surplus` is how many more stitches were
+// counted than expected, and is below zero if there are too few.
+import ./guide { Guide }
+import ./pattern { repeat_width }
+import ./row { Row }
+import ./shaping { Change, rows_of }
+
+// A row, and those of its changes that would put the count off in this direction if missed.
+pub data Suspect { key row: Int, changes: List<Change> }
+
+pub fn Suspect.stitches(self) -> Int { @changes.sum(change => change.stitches) }
+
+pub data Diagnosis {
+  suspects: List<Suspect>,
+  // The rows whose repeats have decreases and increases of their own, the latest first.
+  lace_rows: List<Int>,
+  // Whether everything here, if it was all missed, would be enough.
+  is_explained: Bool,
+}
+
+// Looks at the rows after `since`, up to `rows_done`. Rows that match exactly come first, and then
+// the later ones.
+pub fn diagnose(guide: Guide, since: Size, rows_done: Size, surplus: Int) -> Diagnosis {
+  missed = could_be_missed(guide.changes, since, rows_done, surplus)
+  suspects =
+    rows_of(missed).map(row => Suspect { row, changes: missed.filter(it => it.row == row) })
+  in_lace = guide.rows[since..rows_done].sum(lace_decreases)
+  latest_first = List.filled_by(rows_done - since, back => rows_done - back)
+  Diagnosis {
+    suspects: suspects.sorted_by(suspect => (not is_exact(suspect, surplus.abs()), -suspect.row)),
+    lace_rows: latest_first.filter(row => lace_decreases(guide.rows[row - 1]) > 0),
+    is_explained: missed.sum(change => change.stitches) + in_lace >= surplus.abs(),
+  }
+}
+
+fn could_be_missed(changes: [Change], since: Int, rows_done: Int, surplus: Int) -> List<Change> {
+  // If she did leave out a recent change, and nothing else went wrong, it's on the list.
+  claim every change in changes {
+    if since < change.row <= rows_done and surplus == -change.growth() { result.has(change) }
+  }
+
+  // She's never sent to a row that she hasn't knitted, or to a slip that has the opposite effect.
+  claim every change in result {
+    change.row <= rows_done and if change.growth() < 0 { surplus > 0 } else { surplus < 0 }
+  }
+
+  if surplus == 0 { return [] }
+  changes.filter(change => since < change.row <= rows_done and change.action.adds == (surplus < 0))
+}
+
+fn is_exact(suspect: Suspect, off_by: Int) -> Bool {
+  suspect.stitches() == off_by or suspect.changes.any(change => change.stitches == off_by)
+}
+
+// A repeat is balanced, so its increases come to the same number.
+fn lace_decreases(row: Row) -> Int {
+  row.repeats * row.repeat.stitches.sum(stitch => max(0, Int(stitch.uses) - stitch.makes))
+}
+
+// How many stitches should now lie between each edge and the repeats that were knitted in `row`.
+pub data Landmark { row: Int, right: Int, left: Int }
+
+// Counting from the latest repeats out to each edge shows which edge has the mistake.
+pub fn landmark(guide: Guide, rows_done: Size) -> Landmark? {
+  width = repeat_width(guide.pattern)
+  if width == 1 { return none }
+  index = try guide.rows[..rows_done].find_last_where(
+    row => row.repeats > 0 and row.repeat.width == width
+  )
+  (row, needle) = (guide.rows[index], guide.needle_after(rows_done))
+  edge = row.side.first_edge
+  first = row.opening.sum(step => step.makes()) + needle.reach(edge) - row.after.reach(edge)
+  last = needle.count() - first - row.repeats * width
+  if first < 0 or last < 0 { return none }
+  (right, left) = if edge == :right { (first, last) } else { (last, first) }
+  Landmark { row: index + 1, right, left }
+}

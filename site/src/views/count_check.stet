@@ -1,0 +1,121 @@
+// The knitter says how many stitches she has, and is told where to look if that's wrong.
+import ../rules/lines { names }
+import ../rules/miscount { Suspect, diagnose, landmark }
+import ../rules/wording { write_count, write_rows }
+import ../work
+import ./threads { thread }
+
+// How many rows are searched at first, and how many more each time she asks.
+const recent_rows = 12
+
+type Counted = Int where 0 <= it <= 9999, "Enter a number of stitches."
+
+pub view CountCheck() {
+  var typed: Counted? = none
+  var counted: Counted? = none
+
+  <section class="card stack">
+    <header>
+      <h2>"Is your count off?"</h2>
+      <form on.submit={@counted = @typed}>
+        <label for="counted">"Between rows, I count"</label>
+        <input
+          id="counted"
+          required
+          inputmode="numeric"
+          autocomplete="off"
+          value={edit @typed}
+          on.input={@counted = none}
+        />
+        <button>"Check"</button>
+      </form>
+    </header>
+    if @counted is some(count) {
+      if count == work.counters.stitches {
+        <p class="alert success finding" role="alert">
+          "That's just what the guide expects. Carry on."
+        </p>
+      } else {
+        <Findings surplus={count - work.counters.stitches}/>
+      }
+    }
+  </section>
+}
+
+view Findings(surplus: Int) {
+  var depth = recent_rows
+  live since = max(0, work.rows_done - @depth)
+  live found = diagnose(work.guide, @since, work.rows_done, surplus)
+
+  slip = if surplus > 0 { "decrease" } else { "increase" }
+
+  <p class="alert warning finding" role="alert">
+    "That's {write_count(surplus.abs())} too {if surplus > 0 { "many" } else { "few" }}. "
+    if work.rows_done == 0 {
+      "No rows are done yet, so check your starting count."
+    } else if @found.is_explained {
+      "Look for a missed {slip} in these rows."
+    } else {
+      "Missed {slip}s from row {@since + 1} on can't account for that."
+    }
+  </p>
+  if not @found.suspects.is_empty() {
+    <ul class="suspects">
+      for suspect in @found.suspects { <SuspectRow suspect={suspect} off_by={surplus.abs()}/> }
+    </ul>
+  }
+  <OtherPlaces surplus={surplus} lace_rows={@found.lace_rows}/>
+  if @since > 0 {
+    <p><button on.click={@depth += recent_rows}>"Look before row {@since + 1}"</button></p>
+  }
+}
+
+view SuspectRow(suspect: Suspect, off_by: Int) {
+  <li>
+    <div>
+      <h3>"Row {suspect.row}"</h3>
+      <small class="share muted">
+        if suspect.stitches() >= off_by {
+          "Could explain it"
+        } else {
+          "Could be {suspect.stitches()} of the {off_by}"
+        }
+      </small>
+    </div>
+    <div class="slips">
+      for index, change in suspect.changes key index {
+        <p>
+          <span class="slip thread-{thread(change.shaping_id)}">
+            <b>{names([change], work.plan)}</b>
+            ": {change.action.label.lower_ascii()} {change.stitches}, {change.edge.name} edge"
+          </span>
+        </p>
+      }
+    </div>
+    <button class="small" on.click={work.go_to_row(suspect.row)}>
+      "Unpick {(work.rows_done - suspect.row + 1).with_noun("row", "rows")}"
+    </button>
+  </li>
+}
+
+view OtherPlaces(surplus: Int, lace_rows: [Int]) {
+  <ul class="hints">
+    if landmark(work.guide, work.rows_done) is some(mark) {
+      <li>
+        "To tell which edge is off, count outward from the repeats of row {mark.row}. "
+        "You should find {mark.right} at the right edge and {mark.left} at the left, seen from the right side."
+      </li>
+    }
+    if not lace_rows.is_empty() {
+      slip = if surplus > 0 { "decrease" } else { "yarn over or increase" }
+      <li>"It could be a missed {slip} inside a repeat, in {write_rows(lace_rows)}."</li>
+    }
+    <li>
+      if surplus > 0 {
+        "A stray yarn over, or a split stitch, adds one in any row."
+      } else {
+        "A dropped stitch, or a decrease that wasn't called for, loses one in any row."
+      }
+    </li>
+  </ul>
+}
