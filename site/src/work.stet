@@ -6,14 +6,17 @@ import ./rules/basket { Basket, Piece }
 import ./rules/counters { count }
 import ./rules/guide { Guide }
 import ./rules/samples { Swatch }
-import ./rules/shaping { Shaping }
+import ./rules/shaping { Change, Shaping }
 
 live store = storage.slot("knitting-basket", samples.first_basket())
 
 pub live basket = @store.value
 pub live piece = @basket.pieces[@basket.open]
 pub live plan = @piece.plan
-pub live guide = Guide(@plan, @plan.changes())
+live make_ups = @piece.progress.make_ups
+
+// This doesn't read the whole piece, so it isn't worked out again for each row that's knitted.
+pub live guide = Guide(@plan, @make_ups)
 pub live counters = count(@guide, @piece.progress)
 pub live rows_done = @counters.rows_done
 
@@ -45,6 +48,15 @@ fn set_rows_done(rows: Size) {
   } else {
     it.progress.unpick_to(rows)
   })
+}
+
+pub fn make_up(missed: Change) {
+  if not @store.change(it => it.pieces[it.open].make_up(missed)) {
+    toasts.show(
+      "Row {@rows_done + 1} has no room for that. Unpick a row, and make it up there.",
+      kind: :warning,
+    )
+  }
 }
 
 pub fn use_swatch(swatch: Swatch) {

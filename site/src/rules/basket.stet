@@ -1,7 +1,9 @@
 // The knitter's pieces, and which of them she has open. This is what the browser saves.
 import json { Json }
+import ./guide { Guide }
 import ./plan { Plan }
 import ./progress { Progress }
+import ./shaping { Change }
 
 pub table Yarn | label: Str | color: Literal {
   sage         | "Sage"     | "#7fa487"
@@ -21,6 +23,17 @@ pub data Piece {
 
 pub fn Piece.title(self) -> Text {
   if @name.is_blank() { "Untitled piece" } else { @name.trim() }
+}
+
+fn Piece.guide(self) -> Guide { Guide(@plan, @progress.make_ups) }
+
+// Returns false, and changes nothing, if the next row has no room for more shaping.
+pub fn Piece.make_up(edit self, missed: Change) -> Bool {
+  var mended = copy self
+  mended.progress.make_up(missed)
+  if mended.guide().rows.size < @guide().rows.size { return false }
+  @progress = mended.progress
+  true
 }
 
 pub data Basket { pieces: List<Piece>, open: Size = 0 } where open < pieces.size

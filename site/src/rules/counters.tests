@@ -17,7 +17,7 @@ fn sleeve() -> Guide {
     ],
   }
 
-  Guide(plan, plan.changes())
+  Guide(plan)
 }
 
 test "each instruction has its own tally" {

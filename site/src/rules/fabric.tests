@@ -13,7 +13,7 @@ table symbol(look: Look) -> u8 {
 
 // The last row is on top, and the marker is one stitch in from the right.
 fn chart(plan: Plan) -> List<Text> {
-  Guide(plan, plan.changes()).rows.reversed().map(row => {
+  Guide(plan).rows.reversed().map(row => {
     var line = List.filled(plan.stitches, u8(32))
     for mark in marks(row, plan.ground.stitch(row.side)) {
       line[mark.x + plan.stitches - 1] = symbol(mark.look)

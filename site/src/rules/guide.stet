@@ -1,9 +1,11 @@
 // Works a whole plan out into rows.
+import ./margins { Margins }
 import ./needle { Needle, max_rows, max_stitches }
 import ./pattern { read_pattern, repeat_width }
 import ./plan { Plan }
+import ./progress { MakeUp, as_worked }
 import ./repeat { Repeat }
-import ./row { Margins, Row }
+import ./row { Row }
 import ./shaping { Change }
 import ./step { made_by, used_by }
 
@@ -30,7 +32,8 @@ pub type Guide {
 
 // The guide runs to the plan's last row, or on to the last change if that's later. It ends sooner
 // only when everything has been bound off, or with a snag that says why.
-pub fn Guide.new(take plan: Plan, take changes: List<Change>) -> Guide {
+pub fn Guide.new(take plan: Plan, make_ups: [MakeUp] = []) -> Guide {
+  changes = as_worked(plan.changes(), make_ups)
   pattern = read_pattern(plan.pattern) catch problem {
     return Guide {
       start: plan.start(1),
@@ -46,13 +49,13 @@ pub fn Guide.new(take plan: Plan, take changes: List<Change>) -> Guide {
   var guide = Guide { start: plan.start(repeat_width(pattern)), plan, changes, pattern }
   while guide.rows.size < last_row and guide.snag is none {
     if guide.end().count() == 0 and guide.rows.size >= last_change { break }
-    guide.snag = guide.add_row()
+    guide.snag = guide.add_row(make_ups)
   }
 
   guide
 }
 
-fn Guide.add_row(edit self) -> Snag? {
+fn Guide.add_row(edit self, make_ups: [MakeUp]) -> Snag? {
   number = @rows.size + 1
   if number > max_rows { return :too_long }
   if @end().count() == 0 { return :too_few }
@@ -65,7 +68,8 @@ fn Guide.add_row(edit self) -> Snag? {
   }
 
   due = @changes.filter(change => change.row == number)
-  margins = Margins.after(@rows, @plan.edge_stitches)
+  owed = make_ups.filter(it => it.missed.row <= number < it.row).map(it => it.missed)
+  margins = Margins.after(@rows, owed, @plan.edge_stitches)
   row = Row(side, @end(), due, repeat, margins) catch _ { return :too_few }
 
   if row.after.count() > max_stitches { return :too_many }

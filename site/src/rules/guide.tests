@@ -1,7 +1,5 @@
 import ./shaping { Shaping }
 
-fn guide_to(plan: Plan) -> Guide { Guide(plan, plan.changes()) }
-
 const armhole = Shaping {
   id: 1,
   name: "Armhole",
@@ -23,41 +21,41 @@ const top = Shaping {
 }
 
 test "the armhole every fourth row and the neck every sixth meet in rows 1 and 13" {
-  guide = guide_to(Plan { stitches: 20, rows: 14, shapings: [armhole, neck] })
+  guide = Guide(Plan { stitches: 20, rows: 14, shapings: [armhole, neck] })
   expect guide.rows.map(row => row.after.count())
     == [18, 18, 18, 18, 17, 17, 16, 16, 15, 15, 15, 15, 13, 13]
   expect guide.snag is none
 }
 
 test "the guide runs on until the shaping is done" {
-  expect guide_to(Plan { rows: 2, shapings: [neck] }).rows.size == 13
+  expect Guide(Plan { rows: 2, shapings: [neck] }).rows.size == 13
 }
 
 test "the stitch pattern can begin partway through, and goes round" {
-  guide = guide_to(Plan { rows: 4, pattern: "k1\nk2\nk4", first_pattern_row: 3 })
+  guide = Guide(Plan { rows: 4, pattern: "k1\nk2\nk4", first_pattern_row: 3 })
   expect guide.rows.map(row => row.repeat.width) == [4, 1, 2, 4]
 }
 
 test "repeats are centered unless the plan says where one begins" {
   plan = Plan { stitches: 22, pattern: "k4, p4" }
-  expect guide_to(plan).rows[0].opening == [:plain(3)]
-  expect guide_to(Plan { ..plan, repeat_start: 6 }).rows[0].opening == [:plain(5)]
+  expect Guide(plan).rows[0].opening == [:plain(3)]
+  expect Guide(Plan { ..plan, repeat_start: 6 }).rows[0].opening == [:plain(5)]
 }
 
 test "binding off the last stitch ends the guide" {
-  guide = guide_to(Plan { stitches: 20, shapings: [top] })
+  guide = Guide(Plan { stitches: 20, shapings: [top] })
   expect guide.rows.size == 3 and guide.snag is none
 }
 
 test "the guide stops before a row that can't be knitted" {
-  short = guide_to(Plan { stitches: 4, shapings: [armhole, neck] })
+  short = Guide(Plan { stitches: 4, shapings: [armhole, neck] })
   expect short.rows.size == 6 and short.snag == :too_few
   late = Shaping { ..neck, first_row: 9 }
-  expect guide_to(Plan { stitches: 20, shapings: [top, late] }).snag == :too_few
+  expect Guide(Plan { stitches: 20, shapings: [top, late] }).snag == :too_few
   wide = Shaping { ..top, action: :cast_on, stitches: 461 }
-  expect guide_to(Plan { shapings: [wide] }).snag == :too_many
-  expect guide_to(Plan { shapings: [Shaping { ..neck, interval: 300 }] }).snag == :too_long
-  expect guide_to(Plan { pattern: "k2tog" }).snag is some(:unreadable(_))
+  expect Guide(Plan { shapings: [wide] }).snag == :too_many
+  expect Guide(Plan { shapings: [Shaping { ..neck, interval: 300 }] }).snag == :too_long
+  expect Guide(Plan { pattern: "k2tog" }).snag is some(:unreadable(_))
 }
 
 test "a repeat that a decrease has broken doesn't come back" {
@@ -69,13 +67,13 @@ test "a repeat that a decrease has broken doesn't come back" {
     shapings: [sides],
   }
 
-  repeats = guide_to(plan).rows.map(row => row.repeats)
+  repeats = Guide(plan).rows.map(row => row.repeats)
   expect repeats == repeats.sorted().reversed()
 }
 
 test "increasing in the edge stitch never breaks a repeat" {
   sides = Shaping { ..armhole, action: :increase, edges: :both, first_row: 3, times: 9 }
   plan = Plan { stitches: each(24..28), pattern: "k2, p2", shapings: [sides] }
-  repeats = guide_to(plan).rows.map(row => row.repeats)
+  repeats = Guide(plan).rows.map(row => row.repeats)
   expect repeats == repeats.sorted() and repeats[39] >= repeats[0] + 4
 }

@@ -86,7 +86,7 @@ fn columns_after(plan: Plan, row: Int) -> List<Int> {
 }
 
 fn knit(plan: Plan, repeat_column: Int) {
-  for index, row in Guide(plan, plan.changes()).rows {
+  for index, row in Guide(plan).rows {
     is_turned = (index % 2 == 0) != (plan.first_side == :right_side)
     var needles = Needles { left: columns_after(plan, index) }
     var wanted = columns_after(plan, index + 1)

@@ -3,11 +3,10 @@
 import ./plan { Plan }
 import ./samples
 
-fn guide_to(plan: Plan) -> Guide { Guide(plan, plan.changes()) }
 fn front() -> Plan { samples.cardigan_front().plan }
 
 fn suspect_rows(since: Size, rows_done: Size, surplus: Int) -> List<Int> {
-  diagnose(guide_to(front()), since, rows_done, surplus).suspects.map(suspect => suspect.row)
+  diagnose(Guide(front()), since, rows_done, surplus).suspects.map(suspect => suspect.row)
 }
 
 expect suspect_rows(14, 26, 1) == [23, 21, 19, 15]
@@ -19,15 +18,15 @@ expect suspect_rows(0, 0, 1).is_empty()
 
 test "lace is suspected too, but only for as many stitches as it decreases" {
   // Rows 1 and 3 have six repeats, with one decrease and then two.
-  found = diagnose(guide_to(front()), 0, 4, 18)
+  found = diagnose(Guide(front()), 0, 4, 18)
   expect found.lace_rows == [3, 1] and found.is_explained
-  expect not diagnose(guide_to(front()), 0, 4, 19).is_explained
-  expect not diagnose(guide_to(Plan { ..front(), pattern: "p2, C4F" }), 0, 4, 1).is_explained
+  expect not diagnose(Guide(front()), 0, 4, 19).is_explained
+  expect not diagnose(Guide(Plan { ..front(), pattern: "p2, C4F" }), 0, 4, 1).is_explained
 }
 
 test "the landmark counts from the latest repeats to each edge" {
-  expect landmark(guide_to(front()), 28) == Landmark { row: 27, right: 8, left: 6 }
-  ribbed = guide_to(Plan { ..front(), pattern: "k4, p4" })
+  expect landmark(Guide(front()), 28) == Landmark { row: 27, right: 8, left: 6 }
+  ribbed = Guide(Plan { ..front(), pattern: "k4, p4" })
   expect landmark(ribbed, 28) == Landmark { row: 28, right: 8, left: 6 }
-  expect landmark(guide_to(Plan { ..front(), pattern: "" }), 28) is none
+  expect landmark(Guide(Plan { ..front(), pattern: "" }), 28) is none
 }

@@ -1,8 +1,15 @@
 // The knitter's place in a piece. No counter is kept here. They're all worked out from this, in
 // counters.stet, so none can be left behind when she unpicks.
 import json { Json }
+import ./shaping { Change }
 
-pub type Progress { pub readonly rows_done: Size = 0 }
+// A decrease or an increase that was missed, and the later row that it's worked in instead.
+pub data MakeUp { missed: Change, row: Int } where missed.row < row and not missed.action.begins_row
+
+pub type Progress { pub readonly rows_done: Size = 0, pub readonly make_ups: List<MakeUp> = [] }
+  // A mistake is remembered only while it's in the fabric.
+  claim every make_up in @make_ups { make_up.missed.row <= @rows_done }
+
 pub Progress is Json
 
 pub fn Progress.new() -> Progress { Progress {} }
@@ -20,6 +27,47 @@ pub fn Progress.unpick_to(edit self, row: Size) {
 
   if row >= @rows_done { return }
   @rows_done = row
+  @make_ups = @make_ups.filter(make_up => make_up.missed.row <= row)
+}
+
+// Moves a change that was missed to the next row.
+pub fn Progress.make_up(edit self, missed: Change) {
+  require missed.row <= @rows_done and not missed.action.begins_row
+
+  @make_ups.push(MakeUp { missed, row: @rows_done + 1 })
+}
+
+pub fn Progress.take_back(edit self, make_up: MakeUp) {
+  if @make_ups.find(make_up) is some(at) { _ = @make_ups.remove(at) }
+}
+
+// The changes as they're really worked. A make-up does nothing if its instruction has been edited
+// so that it no longer asks for what was missed.
+pub fn as_worked(planned: [Change], make_ups: [MakeUp]) -> List<Change> {
+  // No shaping is lost or doubled. It's only put off.
+  claim result.size == planned.size
+  claim every i, change in planned {
+    result[i] == Change { ..change, row: result[i].row } and result[i].row >= change.row
+  }
+
+  var changes: List<Change> = planned
+  for make_up in make_ups {
+    if changes.find(make_up.missed) is some(at) { changes[at].row = make_up.row }
+  }
+
+  changes
+}
+
+// The make-ups that take effect in the next row.
+pub fn Progress.make_ups_due(self, planned: [Change]) -> List<MakeUp> {
+  var due = List<MakeUp>()
+  for at, make_up in @make_ups {
+    if make_up.row == @rows_done + 1 and as_worked(planned, @make_ups[..at]).has(make_up.missed) {
+      due.push(make_up)
+    }
+  }
+
+  due
 }
 
 spec fn knitted(progress: Progress, row: Size) -> Progress {

@@ -1,8 +1,10 @@
 // Merges all the shaping that's due in one row with that row of the stitch pattern.
+import ./margins { Margins }
 import ./needle { Edge, Needle, Side }
 import ./repeat { Repeat, fit }
-import ./shaping { Action, Change }
+import ./shaping { Change, total }
 import ./step { Step, add, are_workable, made_by, used_by }
+import ./taper { Taper }
 
 // A row is the steps before its repeats, the repeats, and the steps after them.
 pub type Row {
@@ -33,27 +35,6 @@ pub type Row {
     == @after.reach(@side.first_edge) - made_by(@opening)
 
 pub data TooFewStitches {}
-
-// Decreases are made inside a `border` of plain stitches, as far as there's room for one. Increases
-// are made in the border itself, so that they don't break a repeat. `right` and `left` are how many
-// stitches at each edge are kept out of the repeats, even in a row that has no shaping.
-pub data Margins { border: Size, right: Int, left: Int }
-
-fn Margins.at(self, edge: Edge) -> Int {
-  if edge == :right { @right } else { @left }
-}
-
-// The stitch that a decrease leaves stays plain. Otherwise the repeat that it broke into could fit
-// again in the next row, and the fabric would have a plain bar across it, one row high.
-pub fn Margins.after(rows: [Row], border: Size) -> Margins {
-  Margins { border, right: margin(rows, :right, border), left: margin(rows, :left, border) }
-}
-
-fn margin(rows: [Row], edge: Edge, border: Size) -> Int {
-  shaped = rows.last_where(row => row.changes.any(change => change.edge == edge)) else return border
-  taper = Taper.at(edge, shaped.changes)
-  max(border, taper.more) + taper.fewer
-}
 
 // Casting on and binding off at the same edge cancel out.
 pub fn Row.new(
@@ -116,57 +97,6 @@ spec fn taken_up(changes: [Change], edge: Edge, edge_stitches: Int) -> Int {
   bound_off = total(changes, edge, :bind_off)
   border = if bound_off > 0 { bound_off + max(edge_stitches, 1) } else { edge_stitches }
   border + 2 * total(changes, edge, :decrease) + total(changes, edge, :increase)
-}
-
-fn total(changes: [Change], edge: Edge, action: Action) -> Int {
-  claim result >= 0
-
-  changes.sum(change => if change.edge == edge and change.action == action {
-    change.stitches
-  } else {
-    0
-  })
-}
-
-// How many decreases and increases are made at one edge.
-data Taper { edge: Edge, fewer: Int, more: Int } where fewer >= 0 and more >= 0
-
-fn Taper.at(edge: Edge, changes: [Change]) -> Taper {
-  Taper { edge, fewer: total(changes, edge, :decrease), more: total(changes, edge, :increase) }
-}
-
-fn Taper.uses(self) -> Int { 2 * @fewer + @more }
-fn Taper.growth(self) -> Int { @more - @fewer }
-
-// The steps from the start of a row to its repeats.
-fn Taper.inward(self, take begun: Step, border: Int, plain: Int) -> List<Step> {
-  proved require begun.is_sound() and border >= 0 and plain >= 0
-  claim are_workable(result)
-  claim used_by(result) == begun.uses() + border + @uses() + plain
-  claim made_by(result) == begun.makes() + border + @uses() + @growth() + plain
-
-  var steps = List<Step>()
-  add(edit steps, begun)
-  add(edit steps, :plain(border))
-  add(edit steps, :decrease(@edge, @fewer))
-  add(edit steps, :increase(@edge, @more))
-  add(edit steps, :plain(plain))
-  steps
-}
-
-// The steps from the repeats to the end of a row.
-fn Taper.outward(self, plain: Int, border: Int) -> List<Step> {
-  proved require border >= 0 and plain >= 0
-  claim are_workable(result)
-  claim used_by(result) == plain + @uses() + border
-  claim made_by(result) == plain + @uses() + @growth() + border
-
-  var steps = List<Step>()
-  add(edit steps, :plain(plain))
-  add(edit steps, :increase(@edge, @more))
-  add(edit steps, :decrease(@edge, @fewer))
-  add(edit steps, :plain(border))
-  steps
 }
 
 // The casting on or binding off that begins a row. It's an empty step if there is none.

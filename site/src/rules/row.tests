@@ -1,8 +1,8 @@
 fn eyelets() -> Repeat { Repeat([:k, :yo, :k2tog, :k]) }
 
-fn bordered(border: Size) -> Margins { Margins.after([], border) }
+fn bordered(border: Size) -> Margins { Margins.after([], [], border) }
 
-fn change(edge: Edge, action: Action, stitches: Int) -> Change {
+fn change(edge: Edge, action: shaping.Action, stitches: Int) -> Change {
   Change { shaping_id: 1, row: 1, edge, action, stitches }
 }
 

@@ -7,7 +7,7 @@ test "every ready-made pattern can be read" {
 
 test "every example ends with its last stitch bound off" {
   for piece in first_basket().pieces {
-    guide = Guide(piece.plan, piece.plan.changes())
+    guide = Guide(piece.plan)
     expect guide.snag is none and guide.end().count() == 0
   }
 }

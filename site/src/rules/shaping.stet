@@ -71,3 +71,14 @@ pub fn rows_of(changes: [Change]) -> List<Int> {
 
   rows
 }
+
+// How many stitches these changes ask for, of one kind and at one edge.
+pub fn total(changes: [Change], edge: Edge, action: Action) -> Int {
+  claim result >= 0
+
+  changes.sum(change => if change.edge == edge and change.action == action {
+    change.stitches
+  } else {
+    0
+  })
+}

@@ -3,7 +3,7 @@ import ./plan { Plan }
 const sides = Shaping { id: 1, name: "Sides", edges: :both, first_row: 2, interval: 1, times: 2 }
 
 fn written(plan: Plan) -> List<Text> {
-  Guide(plan, plan.changes()).rows.map(row => {
+  Guide(plan).rows.map(row => {
     plain = plan.ground.stitch(row.side)
     shown_steps(row, plain).map(step => write_step(step, plain)).join(", ")
   })

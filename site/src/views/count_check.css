@@ -4,7 +4,7 @@ form input { width: 4.5rem }
 
 .suspects { list-style: none; margin: 0; padding: 0 }
 .suspects li {
-  display: grid; grid-template-columns: 7.5rem 1fr auto; align-items: center; gap: .25rem .75rem;
+  display: grid; grid-template-columns: 7.5rem 1fr 8rem; align-items: center; gap: .25rem .75rem;
   margin: 0; padding-block: .5rem; border-bottom: 1px solid var(--border);
 }
 h3 { font: 600 1.15rem/1.1 var(--font-heading) }

@@ -89,6 +89,17 @@ view SuspectRow(suspect: Suspect, off_by: Int) {
             <b>{names([change], work.plan)}</b>
             ": {change.action.label.lower_ascii()} {change.stitches}, {change.edge.name} edge"
           </span>
+          if not change.action.begins_row
+              and change.stitches <= off_by
+              and work.current_row is not none {
+            <button
+              class="small"
+              aria-label="Make it up now: {names([change], work.plan)}, row {change.row}, {change.edge.name} edge"
+              on.click={work.make_up(change)}
+            >
+              "Make it up now"
+            </button>
+          }
         </p>
       }
     </div>
@@ -102,7 +113,7 @@ view OtherPlaces(surplus: Int, lace_rows: [Int]) {
   <ul class="hints">
     if landmark(work.guide, work.rows_done) is some(mark) {
       <li>
-        "To tell which edge is off, count outward from the repeats of row {mark.row}. "
+        "If your repeats still line up, count outward from those of row {mark.row}. "
         "You should find {mark.right} at the right edge and {mark.left} at the left, seen from the right side."
       </li>
     }

@@ -56,3 +56,53 @@ test "unpicking to a suspect makes it the next row" {
   tab.click("Undo")
   expect tab.texts(css(".row-card h2")) == ["Row 27 of 69"]
 }
+
+const armhole_23 = "Make it up now: Armhole, row 23, right edge"
+
+test "a missed decrease can be made up in the next row, and the lace stays where it was" {
+  tab = open_tab("/")
+  check(tab, "41")
+  tab.click(armhole_23)
+  expect tab.has_text(css(".finding"), "just what the guide expects")
+  tab.reload()
+  expect tab.texts(css(".counts dd")) == ["41", "38"]
+  expect tab.texts(css(".steps strong"))[..3] == ["k1", "ssk twice", "k5"]
+  expect tab.texts(css(".tally"))[1] == "2 of 6 decreased · this row"
+  check(tab, "42")
+  expect tab.has_text(css(".hints"), "You should find 10 at the right edge and 7 at the left")
+  tab.click("It wasn't missed")
+  expect tab.texts(css(".counts dd")) == ["40", "38"]
+}
+
+test "the extra stitch is counted until the row that missed it is unpicked" {
+  tab = open_tab("/")
+  untouched = tab.screen()
+  check(tab, "41")
+  tab.click(armhole_23)
+  for _ in 0..3 { tab.click("Unpick a row") }
+  expect tab.texts(css(".counts dd")) == ["41", "41"]
+  tab.click("Unpick a row")
+  expect tab.texts(css(".counts dd")) == ["41", "40"]
+  for _ in 0..4 { tab.click("Row done") }
+  expect tab.screen() == untouched
+}
+
+test "a make-up goes with the instruction that it belongs to" {
+  tab = open_tab("/")
+  check(tab, "41")
+  tab.click(armhole_23)
+  expect tab.has_text(css(".make-up"), "the Armhole decrease that was missed in row 23")
+  tab.click("Instructions")
+  tab.click("Remove Armhole")
+  tab.click("Knit")
+  expect tab.count(css(".make-up")) == 0 and tab.texts(css(".counts dd")) == ["43", "42"]
+}
+
+test "a decrease can't be made up in a row that binds everything off" {
+  tab = open_tab("/")
+  for _ in 27..69 { tab.click("Row done") }
+  check(tab, "11")
+  tab.click("Make it up now: Neck, row 63, left edge")
+  expect tab.has_text(css(".toast"), "Row 69 has no room for that.")
+  expect tab.texts(css(".steps strong")) == ["bind off the last 10"]
+}

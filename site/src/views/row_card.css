@@ -20,6 +20,7 @@ h2 small { font-size: 1.1rem; font-weight: 400; color: var(--muted-foreground); 
 .tag { color: var(--thread); font-size: .85rem; font-weight: 600 }
 .made { color: var(--muted-foreground); font-variant-numeric: tabular-nums }
 
+.make-up { display: flex; flex-wrap: wrap; justify-content: space-between; gap: .25rem 1rem }
 .ending { font: 1.25rem/1.45 var(--font-heading) }
 
 @media (max-width: 40rem) {

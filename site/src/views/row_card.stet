@@ -1,6 +1,6 @@
 // The row that's to be knitted next, spelled out.
 import icons { Icon }
-import ../rules/lines { glossary, lines_of }
+import ../rules/lines { glossary, lines_of, names }
 import ../rules/row { Row }
 import ../rules/wording { write_count, write_snag }
 import ../work
@@ -22,6 +22,7 @@ pub view RowCard() {
     </header>
     if work.current_row is some(row) {
       <div class="needle"><Counts row={row}/><NeedleStrip lines={lines_of(row, work.plan)}/></div>
+      <MakeUps/>
       <Steps row={row}/>
       <Glossary row={row}/>
     } else if write_snag(work.guide) is some(snag) {
@@ -57,6 +58,20 @@ view Counts(row: Row) {
     <div><dt>"On the needle now"</dt><dd>{row.before.count()}</dd></div>
     <div><dt>"After this row"</dt><dd>{row.after.count()}</dd></div>
   </dl>
+}
+
+view MakeUps() {
+  for index, make_up in work.piece.progress.make_ups_due(work.plan.changes()) key index {
+    missed = make_up.missed
+    <div class="alert make-up">
+      <span>
+        "This row makes up the {names([missed], work.plan)} {missed.action.label.lower_ascii()} that was missed in row {missed.row}."
+      </span>
+      <button class="link" on.click={work.change_piece(it => it.progress.take_back(make_up))}>
+        "It wasn't missed"
+      </button>
+    </div>
+  }
 }
 
 view Steps(row: Row) {

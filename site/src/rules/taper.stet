@@ -1,0 +1,44 @@
+// The decreases and increases at one edge of one row, and the steps that make them.
+import ./needle { Edge }
+import ./shaping { Change, total }
+import ./step { Step, add, are_workable, made_by, used_by }
+
+pub data Taper { edge: Edge, fewer: Int, more: Int } where fewer >= 0 and more >= 0
+
+pub fn Taper.at(edge: Edge, changes: [Change]) -> Taper {
+  Taper { edge, fewer: total(changes, edge, :decrease), more: total(changes, edge, :increase) }
+}
+
+pub fn Taper.uses(self) -> Int { 2 * @fewer + @more }
+pub fn Taper.growth(self) -> Int { @more - @fewer }
+
+// The steps from the start of a row to its repeats.
+pub fn Taper.inward(self, take begun: Step, border: Int, plain: Int) -> List<Step> {
+  proved require begun.is_sound() and border >= 0 and plain >= 0
+  claim are_workable(result)
+  claim used_by(result) == begun.uses() + border + @uses() + plain
+  claim made_by(result) == begun.makes() + border + @uses() + @growth() + plain
+
+  var steps = List<Step>()
+  add(edit steps, begun)
+  add(edit steps, :plain(border))
+  add(edit steps, :decrease(@edge, @fewer))
+  add(edit steps, :increase(@edge, @more))
+  add(edit steps, :plain(plain))
+  steps
+}
+
+// The steps from the repeats to the end of a row.
+pub fn Taper.outward(self, plain: Int, border: Int) -> List<Step> {
+  proved require border >= 0 and plain >= 0
+  claim are_workable(result)
+  claim used_by(result) == plain + @uses() + border
+  claim made_by(result) == plain + @uses() + @growth() + border
+
+  var steps = List<Step>()
+  add(edit steps, :plain(plain))
+  add(edit steps, :increase(@edge, @more))
+  add(edit steps, :decrease(@edge, @fewer))
+  add(edit steps, :plain(border))
+  steps
+}
