@@ -45,6 +45,16 @@ h2 { font-size: 1.3rem }
 .glossary dt { display: inline; font-weight: 600; color: var(--foreground) }
 .glossary dd { display: inline; margin-inline-start: .35rem; color: var(--muted-foreground) }
 
+.all-rows td.written { white-space: normal; font: 1.1rem/1.35 var(--font-heading) }
+.all-rows tr:has([aria-current]) { --row-background: color-mix(in srgb, var(--yarn) 26%, var(--card)) }
+.all-rows tr:has(.knitted) :is(td, button) { color: var(--muted-foreground) }
+
+@media print {
+  body { background: none }
+  .masthead, .screen-only { display: none }
+  .page, .all-rows { padding: 0; border: 0 }
+}
+
 @media (max-width: 60rem) {
   .workbench { grid-template-columns: minmax(0, 1fr) }
   .workbench > aside { position: static }

@@ -4,6 +4,7 @@ import icons { Icon }
 import site
 import widgets/tabs
 import widgets/toasts
+import ./views/all_rows { AllRowsScreen }
 import ./views/instructions { InstructionsScreen }
 import ./views/knit { KnitScreen }
 import ./work
@@ -13,9 +14,16 @@ const config = site.Config { base: "./" }
 table Screen   | label: Str {
   knit         | "Knit"
   instructions | "Instructions"
+  all_rows     | "All rows"
 }
 
 var screen = Screen.knit
+
+fn knit_from(row: Int) {
+  work.go_to_row(row)
+  @screen = :knit
+  Window.scroll("html", 0, 0)
+}
 
 view Page() {
   <div class="page" style.--yarn={work.piece.yarn.color}>
@@ -36,6 +44,7 @@ view Page() {
         match @screen {
           :knit => <KnitScreen/>
           :instructions => <InstructionsScreen/>
+          :all_rows => <AllRowsScreen on.choose={knit_from(value)}/>
         }
       </tabs.Panel>
     </main>

@@ -27,8 +27,13 @@ pub fn lines_of(row: Row, plan: Plan) -> List<Line> {
   lines
 }
 
+// The row as one sentence. Without its aside, a bind-off would seem to be a stitch short.
 pub fn write_row(row: Row, plan: Plan) -> Text {
-  lines_of(row, plan).map(line => line.text).join(", ")
+  parts = lines_of(row, plan).map(line => {
+    if line.step is :bind_off(_, _) { "{line.text} (1 on the right needle)" } else { line.text }
+  })
+
+  parts.join(", ")
 }
 
 // The names of the instructions that these changes come from.
