@@ -26,6 +26,10 @@ h2 { font-size: 1.3rem }
 .masthead { display: flex; flex-wrap: wrap; align-items: center; gap: .5rem 2rem; padding-block: 1rem }
 .masthead h1 { display: flex; align-items: center; gap: .5rem; font-size: 1.4rem; white-space: nowrap }
 .masthead h1 svg { color: var(--primary-text) }
+.pieces { flex: 1 1 14rem; display: flex; justify-content: end; gap: .5rem; min-width: 0 }
+.pieces > button { background: var(--card); border: 1px solid var(--border) }
+.piece-menu { flex: 0 1 auto; min-width: 0 }
+.piece-menu span { overflow: hidden; text-overflow: ellipsis; white-space: nowrap }
 
 /* The words are on the left, and the picture stays in view on the right. */
 .workbench { display: grid; grid-template-columns: minmax(0, 7fr) minmax(0, 5fr); gap: 1rem; align-items: start }

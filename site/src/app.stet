@@ -4,9 +4,11 @@ import icons { Icon }
 import site
 import widgets/tabs
 import widgets/toasts
+import ./rules/basket { Piece }
 import ./views/all_rows { AllRowsScreen }
 import ./views/instructions { InstructionsScreen }
 import ./views/knit { KnitScreen }
+import ./views/piece_menu { PieceMenu }
 import ./work
 
 const config = site.Config { base: "./" }
@@ -25,6 +27,12 @@ fn knit_from(row: Int) {
   Window.scroll("html", 0, 0)
 }
 
+fn begin_piece() {
+  work.add_piece(Piece { name: "" })
+  @screen = :instructions
+  Window.focus("piece-name")
+}
+
 view Page() {
   <div class="page" style.--yarn={work.piece.yarn.color}>
     <header class="masthead">
@@ -38,8 +46,13 @@ view Page() {
       >
         view label(tab) { {tab.label} }
       </tabs.Tabs>
+      <div class="pieces">
+        <PieceMenu/>
+        <button on.click={begin_piece()}><Icon name={icons.plus}/>"New piece"</button>
+      </div>
     </header>
-    <main>
+    // What's been typed for one piece mustn't be left over for another.
+    <main key={(work.basket.open, work.basket.pieces.size)}>
       <tabs.Panel id="screens">
         match @screen {
           :knit => <KnitScreen/>

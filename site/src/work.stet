@@ -23,6 +23,18 @@ pub live rows_done = @counters.rows_done
 // This is none once there are no more rows to knit.
 pub live current_row = @guide.rows.get(@rows_done)
 
+pub fn open_piece(index: Size) {
+  @store.change(it => if index < it.pieces.size { it.open = index })
+}
+
+pub fn add_piece(added: Piece) { @store.change(it => it.add(added)) }
+
+pub fn remove_piece() {
+  (before, title) = (copy @basket, @piece.title())
+  @store.change(it => it.remove_open())
+  offer_undo("Deleted “{title}”.", before)
+}
+
 pub fn change_piece(change: pure fn(edit Piece)) {
   @store.change(it => change(edit it.pieces[it.open]))
 }

@@ -38,3 +38,15 @@ pub fn Piece.make_up(edit self, missed: Change) -> Bool {
 
 pub data Basket { pieces: List<Piece>, open: Size = 0 } where open < pieces.size
 pub Basket is Json
+
+pub fn Basket.add(edit self, take piece: Piece) {
+  @pieces.push(piece)
+  @open = @pieces.size - 1
+}
+
+// There's always a piece to show, so a blank one takes the place of the last.
+pub fn Basket.remove_open(edit self) {
+  if @pieces.size == 1 { @pieces.push(Piece { name: "" }) }
+  removed = replace(edit @open, 0)
+  _ = @pieces.remove(removed)
+}

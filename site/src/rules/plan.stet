@@ -1,5 +1,6 @@
 // Everything that the knitter copies from her pattern.
 import ./needle { Needle, RowNumber, Side, StitchCount }
+import ./pattern { read_pattern, repeat_width }
 import ./shaping { Change, Shaping }
 import ./stitch { Stitch }
 
@@ -52,4 +53,15 @@ pub fn Plan.put(edit self, shaping: Shaping) {
     some(at) => @shapings[at] = shaping
     none => @shapings.push(shaping)
   }
+}
+
+// The plan for the opposite front or shoulder. The repeats move to match, but their own stitches
+// aren't reversed.
+pub fn Plan.mirrored(self) -> Plan {
+  shapings = @shapings.map(shaping => Shaping { ..shaping, edges: shaping.edges.opposite() })
+  pattern = read_pattern(@pattern) catch _ { return Plan { ..self, shapings } }
+  width = repeat_width(pattern)
+  start = @start(width)
+  if (start.left - start.right) % width == 0 { return Plan { ..self, shapings } }
+  Plan { ..self, shapings, repeat_start: start.left.floor_mod(width) + 1 }
 }

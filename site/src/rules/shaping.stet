@@ -16,6 +16,14 @@ pub table Edges | label: Str       | list: List<Edge> {
   both          | "each edge"      | [:right, :left]
 }
 
+pub fn Edges.opposite(self) -> Edges {
+  match self {
+    :right => :left
+    :left => :right
+    :both => :both
+  }
+}
+
 pub data Shaping {
   key id: Int,
   name: Text,

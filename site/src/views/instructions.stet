@@ -30,6 +30,8 @@ view Start() {
       <label class="double">
         "Name of the piece"
         <input
+          id="piece-name"
+          placeholder="Left front"
           maxlength="60"
           value={work.piece.name}
           on.input={work.change_piece(it => it.name = copy value)}
