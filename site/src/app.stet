@@ -28,7 +28,7 @@ fn knit_from(row: Int) {
 }
 
 fn begin_piece() {
-  work.add_piece(Piece { name: "" })
+  work.add_piece(Piece.blank())
   @screen = :instructions
   Window.focus("piece-name")
 }

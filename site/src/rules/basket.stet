@@ -14,12 +14,11 @@ pub table Yarn | label: Str | color: Literal {
   oatmeal      | "Oatmeal"  | "#c9b79b"
 }
 
-pub data Piece {
-  name: Text,
-  yarn: Yarn = :sage,
-  plan: Plan = Plan {},
-  progress: Progress = Progress(),
-}
+pub data Piece { name: Text, yarn: Yarn = :sage, plan: Plan, progress: Progress = Progress() }
+
+pub Piece is Json { is_saved = true }
+
+pub fn Piece.blank() -> Piece { Piece { name: "", plan: Plan {} } }
 
 pub fn Piece.title(self) -> Text {
   if @name.is_blank() { "Untitled piece" } else { @name.trim() }
@@ -46,7 +45,7 @@ pub fn Basket.add(edit self, take piece: Piece) {
 
 // There's always a piece to show, so a blank one takes the place of the last.
 pub fn Basket.remove_open(edit self) {
-  if @pieces.size == 1 { @pieces.push(Piece { name: "" }) }
+  if @pieces.size == 1 { @pieces.push(Piece.blank()) }
   removed = replace(edit @open, 0)
   _ = @pieces.remove(removed)
 }

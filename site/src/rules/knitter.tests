@@ -124,15 +124,9 @@ test "following the words uses every stitch, moves each edge as asked, and stack
   first_side: Side,
   ground: Ground,
 ) {
-  shapings = instructions[..min(instructions.size, 4)].map(it => Shaping {
-    id: 0,
-    name: "",
-    action: it.action,
-    edges: it.edges,
-    stitches: it.stitches,
-    first_row: it.first_row,
-    interval: it.interval,
-    times: it.times,
+  shapings = List.filled_by(min(instructions.size, 4), id => {
+    Instruction { action, edges, stitches, first_row, interval, times } = instructions[id]
+    Shaping { id, name: "", action, edges, stitches, first_row, interval, times }
   })
 
   plan = Plan {

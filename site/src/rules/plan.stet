@@ -29,7 +29,7 @@ pub data Plan {
   // A stitch at which a repeat begins, counted from the right edge. With none, they're centered.
   repeat_start: StitchCount? = none,
   shapings: List<Shaping> = [],
-}
+} where shapings.all(shaping => shapings.count(other => other.id == shaping.id) == 1)
 
 pub fn Plan.changes(self) -> List<Change> {
   @shapings.flat_map(shaping => shaping.changes(@first_side))
