@@ -54,13 +54,7 @@ pub fn go_to_row(row: Int) {
   offer_undo("You're now at row {row}.", before)
 }
 
-fn set_rows_done(rows: Size) {
-  change_piece(it => if rows > it.progress.rows_done {
-    it.progress.knit_to(rows)
-  } else {
-    it.progress.unpick_to(rows)
-  })
-}
+fn set_rows_done(rows: Size) { change_piece(it => it.set_rows_done(rows)) }
 
 pub fn make_up(missed: Change) {
   if not @store.change(it => it.pieces[it.open].make_up(missed)) {

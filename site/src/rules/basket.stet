@@ -14,7 +14,15 @@ pub table Yarn | label: Str | color: Literal {
   oatmeal      | "Oatmeal"  | "#c9b79b"
 }
 
-pub data Piece { name: Text, yarn: Yarn = :sage, plan: Plan, progress: Progress = Progress() }
+pub data Piece {
+  name: Text,
+  yarn: Yarn = :sage,
+  plan: Plan,
+  progress: Progress = Progress(),
+  // The words of the steps that are ticked off in the current row. If an edit changes a step, it no
+  // longer matches, and so isn't shown as done.
+  ticked: List<Text> = [],
+}
 
 pub Piece is Json { is_saved = true }
 
@@ -22,6 +30,11 @@ pub fn Piece.blank() -> Piece { Piece { name: "", plan: Plan {} } }
 
 pub fn Piece.title(self) -> Text {
   if @name.is_blank() { "Untitled piece" } else { @name.trim() }
+}
+
+pub fn Piece.set_rows_done(edit self, rows: Size) {
+  if rows > @progress.rows_done { @progress.knit_to(rows) } else { @progress.unpick_to(rows) }
+  @ticked.clear()
 }
 
 fn Piece.guide(self) -> Guide { Guide(@plan, @progress.make_ups) }

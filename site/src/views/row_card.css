@@ -7,18 +7,8 @@ h2 small { font-size: 1.1rem; font-weight: 400; color: var(--muted-foreground); 
 
 .needle { display: flex; flex-wrap: wrap; align-items: center; gap: .5rem 1.5rem }
 .counts { display: flex; gap: 1.25rem; margin: 0 }
-.counts dt, .step-headings { font-size: .8rem; font-weight: 400; color: var(--muted-foreground) }
+.counts dt { font-size: .8rem; font-weight: 400; color: var(--muted-foreground) }
 .counts dd { margin: 0; font: 600 1.9rem/1.1 var(--font-heading) }
-
-.step-headings { display: flex; justify-content: space-between; margin-bottom: .25rem }
-.steps { list-style: none; margin: 0; padding: 0; display: grid; gap: 3px }
-.steps li { margin: 0; border-radius: 6px; background: color-mix(in srgb, var(--thread) 11%, transparent) }
-.steps .repeat { --thread: var(--yarn); background: color-mix(in srgb, var(--yarn) 26%, transparent) }
-.step { display: flex; align-items: center; gap: .75rem; padding: .4rem .75rem }
-.words { flex: 1; display: flex; flex-wrap: wrap; align-items: baseline; gap: 0 .75rem }
-.words strong { font: 500 1.35rem/1.3 var(--font-heading) }
-.tag { color: var(--thread); font-size: .85rem; font-weight: 600 }
-.made { color: var(--muted-foreground); font-variant-numeric: tabular-nums }
 
 .make-up { display: flex; flex-wrap: wrap; justify-content: space-between; gap: .25rem 1rem }
 .ending { font: 1.25rem/1.45 var(--font-heading) }

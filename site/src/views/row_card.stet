@@ -4,8 +4,8 @@ import ../rules/lines { glossary, lines_of, names }
 import ../rules/row { Row }
 import ../rules/wording { write_count, write_snag }
 import ../work
+import ./checklist { Checklist }
 import ./needle_strip { NeedleStrip }
-import ./threads { thread }
 
 pub view RowCard() {
   <section class="card stack row-card" aria-label="This row">
@@ -23,7 +23,7 @@ pub view RowCard() {
     if work.current_row is some(row) {
       <div class="needle"><Counts row={row}/><NeedleStrip lines={lines_of(row, work.plan)}/></div>
       <MakeUps/>
-      <Steps row={row}/>
+      <Checklist lines={lines_of(row, work.plan)}/>
       <Glossary row={row}/>
     } else if write_snag(work.guide) is some(snag) {
       <p class="alert danger" role="alert">"{snag} You can mend that under Instructions."</p>
@@ -72,30 +72,6 @@ view MakeUps() {
       </button>
     </div>
   }
-}
-
-view Steps(row: Row) {
-  <div>
-    <p class="step-headings" aria-hidden="true">
-      <span>"Work"</span><span>"On the right needle"</span>
-    </p>
-    <ol class="steps">
-      for index, line in lines_of(row, work.plan) key index {
-        <li
-          class="thread-{line.shaping_id.map(thread) else 0}"
-          class.repeat={line.step is :repeat(_, _)}
-        >
-          <div class="step">
-            <span class="words">
-              <strong>{line.text}</strong>
-              if not line.note.is_empty() { <span class="tag">{line.note}</span> }
-            </span>
-            <span class="made">{line.made}</span>
-          </div>
-        </li>
-      }
-    </ol>
-  </div>
 }
 
 view Glossary(row: Row) {
