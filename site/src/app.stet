@@ -6,6 +6,7 @@ import widgets/tabs
 import widgets/toasts
 import ./rules/basket { Piece }
 import ./views/all_rows { AllRowsScreen }
+import ./views/hands_free
 import ./views/instructions { InstructionsScreen }
 import ./views/knit { KnitScreen }
 import ./views/piece_menu { PieceMenu }
@@ -34,7 +35,11 @@ fn begin_piece() {
 }
 
 view Page() {
-  <div class="page" style.--yarn={work.piece.yarn.color}>
+  <div
+    class="page"
+    style.--yarn={work.piece.yarn.color}
+    on.keydown={if @screen == :knit { hands_free.press(event) }}
+  >
     <header class="masthead">
       <h1><Icon name={icons.volleyball}/>"Knitting Row Guide"</h1>
       <tabs.Tabs

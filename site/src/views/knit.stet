@@ -1,6 +1,7 @@
 // The screen that stays open beside the knitting.
 import ../work
 import ./count_check { CountCheck }
+import ./hands_free { HandsFree }
 import ./picture { Picture }
 import ./row_card { RowCard }
 import ./tallies { Tallies }
@@ -11,6 +12,7 @@ pub view KnitScreen() {
       <RowCard/>
       // A count is only good for the row that it was made in.
       <CountCheck key={work.rows_done}/>
+      <HandsFree/>
     </div>
     <div class="stack">
       if not work.guide.rows.is_empty() { <WorkSoFar/> }
