@@ -24,12 +24,13 @@ h2 { font-size: 1.3rem }
 
 .page { max-width: 78rem; margin-inline: auto; padding: 0 1.5rem 3rem }
 .masthead { display: flex; flex-wrap: wrap; align-items: center; gap: .5rem 2rem; padding-block: 1rem }
-.masthead h1 { display: flex; align-items: center; gap: .5rem; font-size: 1.4rem; white-space: nowrap }
+.masthead h1 { display: flex; align-items: center; gap: .5rem; margin: 0; font-size: 1.4rem; white-space: nowrap }
 .masthead h1 svg { color: var(--primary-text) }
 .pieces { flex: 1 1 14rem; display: flex; justify-content: end; gap: .5rem; min-width: 0 }
 .pieces > button { background: var(--card); border: 1px solid var(--border) }
 .piece-menu { flex: 0 1 auto; min-width: 0 }
 .piece-menu span { overflow: hidden; text-overflow: ellipsis; white-space: nowrap }
+.welcome { margin-block: -.25rem .85rem; color: var(--muted-foreground) }
 
 /* The words are on the left, and the picture stays in view on the right. */
 .workbench { display: grid; grid-template-columns: minmax(0, 7fr) minmax(0, 5fr); gap: 1rem; align-items: start }
@@ -42,13 +43,16 @@ h2 { font-size: 1.3rem }
 .fields.pairs { grid-template-columns: repeat(2, minmax(0, 1fr)) }
 .fields .double { grid-column: span 2 }
 
+button[aria-pressed=true] { background: color-mix(in srgb, var(--yarn) 45%, var(--card)) }
+
 .rod { fill: #c49a62; stroke: #94703f; stroke-width: .8 }
-.loops { fill: none; stroke: color-mix(in srgb, var(--yarn) 84%, black); stroke-width: 6; stroke-linecap: round }
+.loops { fill: none; stroke: color-mix(in srgb, var(--yarn) 62%, black); stroke-width: 6; stroke-linecap: round }
 
 .glossary { display: flex; flex-wrap: wrap; gap: .15rem 1.1rem; margin: 0; font-size: .82rem }
 .glossary dt { display: inline; font-weight: 600; color: var(--foreground) }
 .glossary dd { display: inline; margin-inline-start: .35rem; color: var(--muted-foreground) }
 
+.all-rows h2, .tag, .slip { overflow-wrap: anywhere }
 .all-rows td.written { white-space: normal; font: 1.1rem/1.35 var(--font-heading) }
 .all-rows tr:has([aria-current]) { --row-background: color-mix(in srgb, var(--yarn) 26%, var(--card)) }
 .all-rows tr:has(.knitted) :is(td, button) { color: var(--muted-foreground) }
@@ -66,6 +70,10 @@ h2 { font-size: 1.3rem }
 
 @media (max-width: 40rem) {
   .page { padding: 0 .75rem 6rem }
+  .masthead { row-gap: .6rem; padding-block: .75rem }
+  .piece-menu { flex: 1; justify-content: space-between }
   .fields { grid-template-columns: repeat(2, minmax(0, 1fr)) }
+  .fields.pairs { grid-template-columns: minmax(0, 1fr) }
+  .all-rows td.written { grid-column: 1 / -1 }
   .toasts { --toasts-inset: auto .75rem 5rem auto }
 }

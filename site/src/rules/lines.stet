@@ -27,10 +27,14 @@ pub fn lines_of(row: Row, plan: Plan) -> List<Line> {
   lines
 }
 
-// The row as one sentence. Without its aside, a bind-off would seem to be a stitch short.
+// The row as one sentence. Without the asides, it wouldn't seem to add up.
 pub fn write_row(row: Row, plan: Plan) -> Text {
   parts = lines_of(row, plan).map(line => {
-    if line.step is :bind_off(_, _) { "{line.text} (1 on the right needle)" } else { line.text }
+    match line.step {
+      :bind_off(_, _) => "{line.text} (1 on the right needle)"
+      :cast_on(_, _) => "{line.text} (and work them plain)"
+      else => line.text
+    }
   })
 
   parts.join(", ")

@@ -42,6 +42,8 @@ fn with_return_rows(back: Str, fronts: [Str]) -> List<Text> {
 
 pub fn first_basket() -> Basket { Basket { pieces: [cardigan_front(), sleeve()] } }
 
+pub fn is_example(plan: Plan) -> Bool { first_basket().pieces.any(piece => piece.plan == plan) }
+
 // This opens at row 27, where the armhole, the neck and the lace all happen at once.
 pub fn cardigan_front() -> Piece {
   var progress = Progress()

@@ -7,8 +7,9 @@ form input { width: 4.5rem }
   display: grid; grid-template-columns: 7.5rem 1fr 8rem; align-items: center; gap: .25rem .75rem;
   margin: 0; padding-block: .5rem; border-bottom: 1px solid var(--border);
 }
-h3 { font: 600 1.15rem/1.1 var(--font-heading) }
-.slips p { display: flex; flex-wrap: wrap; align-items: center; justify-content: space-between; gap: 0 .5rem; margin: .15rem 0 }
+h3 { margin: 0; font: 600 1.15rem/1.1 var(--font-heading) }
+.slips p { display: flex; align-items: center; justify-content: space-between; gap: 0 .5rem; margin: .15rem 0 }
+.slips button { flex: none }
 .slip b { color: var(--thread) }
 .hints { margin: 0; padding-inline-start: 1.1rem; color: var(--muted-foreground) }
 

@@ -12,7 +12,7 @@ pub view InstructionsScreen() {
   <div class="workbench">
     <div class="stack">
       if work.rows_done > 0 {
-        <p class="alert">
+        <p class="alert warning">
           "You've knitted {work.rows_done.with_noun("row", "rows")}. A change here can alter what the guide says about them, too."
         </p>
       }

@@ -1,4 +1,5 @@
 // The screen that stays open beside the knitting.
+import ../rules/samples { is_example }
 import ../work
 import ./count_check { CountCheck }
 import ./hands_free { HandsFree }
@@ -7,6 +8,11 @@ import ./row_card { RowCard }
 import ./tallies { Tallies }
 
 pub view KnitScreen() {
+  if is_example(work.plan) {
+    <p class="welcome">
+      "All of a pattern's “at the same time” instructions, merged into one row at a time. Try this example, or enter your own with New piece."
+    </p>
+  }
   <div class="workbench">
     <div class="stack">
       <RowCard/>

@@ -4,4 +4,4 @@ li {
   border-radius: 6px; background: color-mix(in srgb, var(--thread) 9%, transparent);
 }
 li > div { flex: 1; min-width: 0 }
-h3 { color: var(--thread); font: 600 .95rem/1.4 var(--font-sans); overflow-wrap: anywhere }
+h3 { margin: 0; color: var(--thread); font: 600 .95rem/1.4 var(--font-sans); overflow-wrap: anywhere }

@@ -1,7 +1,7 @@
 ul, ol { list-style: none; margin: 0; padding: 0 }
-ul { display: grid; gap: .75rem }
+ul { display: grid; gap: .9rem }
 ul > li { display: grid; grid-template-columns: 1fr auto; align-items: baseline; gap: .25rem 1rem; margin: 0 }
-h3 { color: var(--thread); font: 600 .95rem/1.3 var(--font-sans); overflow-wrap: anywhere }
+h3 { margin: 0; color: var(--thread); font: 600 .95rem/1.3 var(--font-sans); overflow-wrap: anywhere }
 .tally { margin: 0; color: var(--muted-foreground); font-size: .85rem }
 .tally strong { color: var(--foreground) }
 
