@@ -56,6 +56,11 @@ view Page() {
         <button on.click={begin_piece()}><Icon name={icons.plus}/>"New piece"</button>
       </div>
     </header>
+    if work.is_unreadable {
+      <p class="alert danger welcome" role="alert">
+        "The pieces that were saved in this browser couldn't be read, so these are the examples."
+      </p>
+    }
     // What's been typed for one piece mustn't be left over for another.
     <main key={(work.basket.open, work.basket.pieces.size)}>
       <tabs.Panel id="screens">

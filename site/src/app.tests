@@ -17,3 +17,42 @@ test "every screen fits a phone, even with a long name" {
   tab.press_in("Between rows, I count", "enter")
   expect tab.is_visible("Row 15") and not tab.overflows_horizontally(css("html"))
 }
+
+test "a snag is announced before the knitter gets to it" {
+  tab = open_tab("/")
+  tab.click("Instructions")
+  tab.type("Starting stitches", "40")
+  tab.click("Knit")
+  expect tab.texts(css(".snag-ahead")) == [
+    "There's a snag ahead. Row 67 binds off the last stitch, but there is still shaping to come.",
+  ]
+}
+
+test "damaged storage is reported, and the page still works" {
+  tab = open_tab("/")
+  tab.store(:local, "knitting-basket", `{"pieces":[],"open":3}`)
+  tab.reload()
+  expect tab.has_text(css(".alert"), "couldn't be read")
+  tab.click("Row done")
+  expect tab.texts(css(".row-card h2")) == ["Row 28 of 69"]
+}
+
+test "the largest piece can be drawn, listed and knitted" {
+  set_time_limit(120s)
+  tab = open_tab("/")
+  tab.click("New piece")
+  tab.click("Horseshoe lace")
+  tab.type("Starting stitches", "500")
+  tab.type("Rows, at least", "600")
+  tab.click("All rows")
+  tab.click("Knit from row 599")
+  expect tab.texts(css(".steps strong")) == ["k5", "[k4, yo, sk2p, yo, k3] 49 times", "k5"]
+  expect tab.count(css(".course")) == 100 and tab.count(css(".course.ahead")) == 2
+}
+
+test "nothing breaks when things are pressed at random" {
+  set_time_limit(120s)
+  tab = open_tab("/")
+  tab.click(each("Knit", "Instructions"))
+  tab.run_random_steps(60)
+}

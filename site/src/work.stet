@@ -11,6 +11,7 @@ import ./rules/shaping { Change, Shaping }
 live store = storage.slot("knitting-basket", samples.first_basket())
 
 pub live basket = @store.value
+pub live is_unreadable = @store.is_unreadable
 pub live piece = @basket.pieces[@basket.open]
 pub live plan = @piece.plan
 live make_ups = @piece.progress.make_ups

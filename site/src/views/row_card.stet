@@ -25,6 +25,9 @@ pub view RowCard() {
       <MakeUps/>
       <Checklist lines={lines_of(row, work.plan)}/>
       <Glossary row={row}/>
+      if write_snag(work.guide) is some(snag) {
+        <p class="alert warning snag-ahead">"There's a snag ahead. {snag}"</p>
+      }
     } else if write_snag(work.guide) is some(snag) {
       <p class="alert danger" role="alert">"{snag} You can mend that under Instructions."</p>
     } else {
