@@ -9,7 +9,7 @@
   --paper: light-dark(#f7f2e9, #171412);
 }
 
-body { background: var(--paper) }
+html, body { background: var(--paper) }
 h1, h2 { font-family: var(--font-heading) }
 h2 { font-size: 1.3rem }
 
@@ -58,7 +58,7 @@ button[aria-pressed=true] { background: color-mix(in srgb, var(--yarn) 45%, var(
 .all-rows tr:has(.knitted) :is(td, button) { color: var(--muted-foreground) }
 
 @media print {
-  body { background: none }
+  html, body { background: none }
   .masthead, .screen-only { display: none }
   .page, .all-rows { padding: 0; border: 0 }
 }

@@ -47,6 +47,8 @@ test "the largest piece can be drawn, listed and knitted" {
   tab.click("All rows")
   tab.click("Knit from row 599")
   expect tab.texts(css(".steps strong")) == ["k5", "[k4, yo, sk2p, yo, k3] 49 times", "k5"]
+  expect tab.texts(css(".needle-strip text")) == ["5", "49 × 10", "5"]
+  expect tab.count(css(".needle-strip .break")) == 1
   expect tab.count(css(".course")) == 100 and tab.count(css(".course.ahead")) == 2
 }
 

@@ -12,6 +12,6 @@ rect { fill: var(--shadow); shape-rendering: crispEdges }
 .layer-holes { fill: var(--card) }
 .pin { fill: var(--thread); stroke: var(--thread); stroke-width: 1.5 }
 .ahead .pin { fill: var(--card) }
-text { fill: var(--muted-foreground); font-size: 12px; text-anchor: end }
+text { fill: var(--muted-foreground); text-anchor: end }
 
 .edges { display: flex; justify-content: space-between; gap: .5rem; color: var(--muted-foreground); font-size: .8rem }

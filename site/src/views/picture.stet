@@ -10,22 +10,26 @@ import ./threads { thread }
 // Any more stitches than this would be too small to see, and slow to draw.
 const max_detailed_stitches = 25_000
 
-const margin = 44
-
 // Draws the rows after `from`, up to `to`. With `rows_done`, there's a needle there, and the rows
 // above it are faint.
 pub view Picture(from: Int, to: Int, rows_done: Int? = none) {
   rows = work.guide.rows[from..to]
   needles = rows.map(row => row.before) + [work.guide.needle_after(to)]
-  left = (needles.map(needle => -needle.left).min() else 0) * stitch_width - margin
-  right = (needles.map(needle => needle.right).max() else 0) * stitch_width + margin
+  left = (needles.map(needle => -needle.left).min() else 0) * stitch_width
+  right = (needles.map(needle => needle.right).max() else 0) * stitch_width
+  height = rows.size * row_height
+
+  // The row numbers grow with the drawing, so that they come out about the same size on the screen.
+  font_size = max(12, max(right - left, height) / 38)
+  margin = 22 + 2 * font_size
+  numbered_every = 10 * font_size.ceil_div(40)
   is_detailed = rows.sum(row => row.after.count()) <= max_detailed_stitches
 
   <svg
     class="fabric"
     role="img"
     aria-label="The fabric from row {from + 1} to row {to}"
-    viewBox="{left} {-to * row_height - 16} {right - left} {rows.size * row_height + 32}"
+    viewBox="{left - margin} {-to * row_height - font_size} {right - left + 2 * margin} {height + font_size + 16}"
   >
     for index, row in rows key from + index {
       number = from + index + 1
@@ -35,7 +39,9 @@ pub view Picture(from: Int, to: Int, rows_done: Int? = none) {
         transform="translate(0 {-number * row_height})"
       >
         <Course row={row} plain={work.plan.ground.stitch(row.side)} is_detailed={is_detailed}/>
-        if number % 10 == 0 { <text x={right} y="8">{number}</text> }
+        if number % numbered_every == 0 {
+          <text x={right + margin} y="8" font-size={font_size}>{number}</text>
+        }
       </g>
     }
     if rows_done is some(done) and work.guide.needle_after(done).count() > 0 {
