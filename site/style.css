@@ -54,6 +54,7 @@ button[aria-pressed=true] { background: color-mix(in srgb, var(--yarn) 45%, var(
 
 .all-rows h2, .tag, .slip { overflow-wrap: anywhere }
 .all-rows td.written { white-space: normal; font: 1.1rem/1.35 var(--font-heading) }
+.all-rows button { white-space: nowrap }
 .all-rows tr:has([aria-current]) { --row-background: color-mix(in srgb, var(--yarn) 26%, var(--card)) }
 .all-rows tr:has(.knitted) :is(td, button) { color: var(--muted-foreground) }
 
@@ -74,6 +75,6 @@ button[aria-pressed=true] { background: color-mix(in srgb, var(--yarn) 45%, var(
   .piece-menu { flex: 1; justify-content: space-between }
   .fields { grid-template-columns: repeat(2, minmax(0, 1fr)) }
   .fields.pairs { grid-template-columns: minmax(0, 1fr) }
-  .all-rows td.written { grid-column: 1 / -1 }
+  .all-rows td.written { flex-basis: 100% }
   .toasts { --toasts-inset: auto .75rem 5rem auto }
 }
