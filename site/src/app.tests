@@ -58,3 +58,18 @@ test "nothing breaks when things are pressed at random" {
   tab.click(each("Knit", "Instructions"))
   tab.run_random_steps(60)
 }
+
+test "a tab that missed a change catches up, and doesn't knit a row of the wrong piece" {
+  tab = open_tab("/")
+  tab.store(:local, "knitting-basket", `{"pieces":[{"name":"Back","plan":{}}]}`, is_heard: false)
+  tab.click("Row done")
+  expect tab.texts(css(".row-card h2")) == ["Row 1 of 40"]
+}
+
+test "rows can still be counted when the browser's storage is full" {
+  tab = open_tab("/")
+  tab.click("Row done")
+  tab.set_storage_full(true)
+  for _ in 0..3 { tab.click("Row done") }
+  expect tab.texts(css(".row-card h2")) == ["Row 31 of 69"]
+}

@@ -31,13 +31,29 @@ pub fn open_piece(index: Size) {
 pub fn add_piece(added: Piece) { @store.change(it => it.add(added)) }
 
 pub fn remove_piece() {
+  if has_fallen_behind() { return }
   (before, title) = (copy @basket, @piece.title())
   @store.change(it => it.remove_open())
   offer_undo("Deleted “{title}”.", before)
 }
 
 pub fn change_piece(change: pure fn(edit Piece)) {
-  @store.change(it => change(edit it.pieces[it.open]))
+  if not has_fallen_behind() { @store.change(it => change(edit it.pieces[it.open])) }
+}
+
+fn change_with_undo(message: Str, change: pure fn(edit Piece)) {
+  if has_fallen_behind() { return }
+  before = copy @basket
+  change_piece(change)
+  offer_undo(message, before)
+}
+
+// A tab that has been asleep may show an old row, or the wrong piece. A press there only brings it
+// up to date, since it was meant for what was on the screen.
+fn has_fallen_behind() -> Bool {
+  shown = copy @basket
+  @store.read_again()
+  @basket != shown
 }
 
 pub fn finish_row() {
@@ -50,14 +66,13 @@ pub fn unpick_row() {
 
 // Makes this the next row to knit.
 pub fn go_to_row(row: Int) {
-  before = copy @basket
-  set_rows_done(row - 1)
-  offer_undo("You're now at row {row}.", before)
+  change_with_undo("You're now at row {row}.", it => it.set_rows_done(row - 1))
 }
 
 fn set_rows_done(rows: Size) { change_piece(it => it.set_rows_done(rows)) }
 
 pub fn make_up(missed: Change) {
+  if has_fallen_behind() { return }
   if not @store.change(it => it.pieces[it.open].make_up(missed)) {
     toasts.show(
       "Row {@rows_done + 1} has no room for that. Unpick a row, and make it up there.",
@@ -67,20 +82,18 @@ pub fn make_up(missed: Change) {
 }
 
 pub fn use_swatch(swatch: Swatch) {
-  before = copy @basket
-  change_piece(it => {
+  change_with_undo("The stitch pattern is now {swatch.label.lower_ascii()}.", it => {
     it.plan.pattern = swatch.pattern()
     it.plan.ground = swatch.ground
     it.plan.first_pattern_row = 1
   })
-
-  offer_undo("The stitch pattern is now {swatch.label.lower_ascii()}.", before)
 }
 
 pub fn remove_shaping(shaping: Shaping) {
-  before = copy @basket
-  change_piece(it => it.plan.shapings.retain(other => other.id != shaping.id))
-  offer_undo("Removed “{shaping.name}”.", before)
+  change_with_undo(
+    "Removed “{shaping.name}”.",
+    it => it.plan.shapings.retain(other => other.id != shaping.id),
+  )
 }
 
 // A change that would be a nuisance to reverse by hand.
