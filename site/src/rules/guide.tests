@@ -77,3 +77,11 @@ test "increasing in the edge stitch never breaks a repeat" {
   repeats = Guide(plan).rows.map(row => row.repeats)
   expect repeats == repeats.sorted() and repeats[39] >= repeats[0] + 4
 }
+
+test "making a decrease up two rows late leaves every row with the repeats that it had" {
+  plan = Plan { stitches: each(24..28), pattern: "k2, p2", shapings: [armhole, neck] }
+  for missed in plan.changes() {
+    mended = Guide(plan, [MakeUp { missed, row: missed.row + 2 }])
+    expect mended.rows.map(row => row.repeats) == Guide(plan).rows.map(row => row.repeats)
+  }
+}

@@ -106,3 +106,17 @@ test "a decrease can't be made up in a row that binds everything off" {
   expect tab.has_text(css(".toast"), "Row 69 has no room for that.")
   expect tab.texts(css(".steps strong")) == ["bind off the last 10"]
 }
+
+test "no make-up is offered for a bind-off, or for more stitches than are over" {
+  tab = open_tab("/")
+  tab.click("Instructions")
+  tab.click("Edit Armhole")
+  tab.type("Stitches", "2")
+  tab.click("Save")
+  tab.click("Knit")
+  check(tab, "38")
+  expect tab.count(css(".slip")) == 5 and tab.count(css(".slips button")) == 2
+  check(tab, "42")
+  tab.click("Look before row 15")
+  expect tab.count(css(".slip")) == 6 and tab.count(css(".slips button")) == 5
+}

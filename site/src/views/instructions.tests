@@ -64,3 +64,13 @@ test "a ready-made pattern can be undone, until something else changes" {
   tab.type("Name of the piece", "Back")
   expect not tab.is_visible("Undo")
 }
+
+test "a piece that begins on the wrong side meets the neck first in its odd rows" {
+  tab = open_tab("/")
+  tab.click("Instructions")
+  tab.type("Row 1 is on the", "Wrong side")
+  tab.type(pattern_field, "")
+  tab.click("Knit")
+  expect tab.texts(css(".steps strong")) == ["p1", "p2tog", "p34", "ssp", "p1"]
+  expect tab.texts(css(".steps .tag")) == ["Neck −1", "Armhole −1"]
+}

@@ -65,3 +65,15 @@ test "the pictures show the rows that are done and the stitches on the needle" {
   loops = tab.attribute(css(".fabric .loops"), "d") else ""
   expect loops.starts_with("M-455-") and loops.bytes.count(byte => byte == 'M') == 38
 }
+
+test "the fabric has its eyelets, its smooth rows and its pins in the right places" {
+  tab = open_tab("/")
+  holes = tab.attribute(css(".course:nth-of-type(1) .layer-holes"), "d") else ""
+  expect holes.starts_with("M-50 0") and holes.bytes.count(byte => byte == 'M') == 6
+
+  // Row 2 is purled on the wrong side, so from the front it's fifty smooth stitches.
+  smooth = tab.attribute(css(".course:nth-of-type(2) .layer-flat"), "d") else ""
+  expect smooth.replace("m5 10", "V").bytes.count(byte => byte == 'V') == 50
+  expect tab.attribute(css(".course:nth-of-type(15) .thread-2"), "cx") == "-41"
+  expect tab.attribute(css(".course:nth-of-type(15) .thread-3"), "cx") == "-489"
+}

@@ -51,6 +51,7 @@ test "a sleeve that's a stitch short is sent to its increases" {
   expect tab.texts(css(".suspects h3")) == ["Row 5"]
   tab.click("Make it up now: Arm, row 5, left edge")
   expect tab.texts(css(".steps strong")) == ["p2", "[p2, k4, p2] 4 times", "pfb"]
+  expect tab.texts(css(".steps .tag")) == ["Arm +1"]
 }
 
 test "deleting the last piece leaves a blank one, and can be undone" {
