@@ -3,7 +3,7 @@ import ./margins { Margins }
 import ./needle { Needle, max_rows, max_stitches }
 import ./pattern { read_pattern, repeat_width }
 import ./plan { Plan }
-import ./progress { MakeUp, as_worked }
+import ./progress { MakeUp, as_worked, in_effect }
 import ./repeat { Repeat }
 import ./row { Row }
 import ./shaping { Change }
@@ -33,7 +33,9 @@ pub type Guide {
 // The guide runs to the plan's last row, or on to the last change if that's later. It ends sooner
 // only when everything has been bound off, or with a snag that says why.
 pub fn Guide.new(take plan: Plan, make_ups: [MakeUp] = []) -> Guide {
-  changes = as_worked(plan.changes(), make_ups)
+  planned = plan.changes()
+  put_off = in_effect(planned, make_ups)
+  changes = as_worked(planned, put_off)
   pattern = read_pattern(plan.pattern) catch problem {
     return Guide {
       start: plan.start(1),
@@ -49,7 +51,7 @@ pub fn Guide.new(take plan: Plan, make_ups: [MakeUp] = []) -> Guide {
   var guide = Guide { start: plan.start(repeat_width(pattern)), plan, changes, pattern }
   while guide.rows.size < last_row and guide.snag is none {
     if guide.end().count() == 0 and guide.rows.size >= last_change { break }
-    guide.snag = guide.add_row(make_ups)
+    guide.snag = guide.add_row(put_off)
   }
 
   guide

@@ -85,3 +85,9 @@ test "making a decrease up two rows late leaves every row with the repeats that 
     expect mended.rows.map(row => row.repeats) == Guide(plan).rows.map(row => row.repeats)
   }
 }
+
+test "a make-up for an instruction that's been removed changes nothing" {
+  plan = Plan { stitches: 26, pattern: "k2, p2" }
+  stale = MakeUp { missed: armhole.changes(:right_side)[0], row: 5 }
+  expect Guide(plan, [stale]).rows == Guide(plan).rows
+}

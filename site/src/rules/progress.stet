@@ -58,16 +58,18 @@ pub fn as_worked(planned: [Change], make_ups: [MakeUp]) -> List<Change> {
   changes
 }
 
-// The make-ups that take effect in the next row.
-pub fn Progress.make_ups_due(self, planned: [Change]) -> List<MakeUp> {
-  var due = List<MakeUp>()
-  for at, make_up in @make_ups {
-    if make_up.row == @rows_done + 1 and as_worked(planned, @make_ups[..at]).has(make_up.missed) {
-      due.push(make_up)
-    }
+// The make-ups whose instructions still ask for what was missed.
+pub fn in_effect(planned: [Change], make_ups: [MakeUp]) -> List<MakeUp> {
+  var kept = List<MakeUp>()
+  for make_up in make_ups {
+    if as_worked(planned, kept).has(make_up.missed) { kept.push(make_up) }
   }
 
-  due
+  kept
+}
+
+pub fn Progress.make_ups_due(self, planned: [Change]) -> List<MakeUp> {
+  in_effect(planned, @make_ups).filter(make_up => make_up.row == @rows_done + 1)
 }
 
 spec fn knitted(progress: Progress, row: Size) -> Progress {
