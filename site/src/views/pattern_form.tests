@@ -1,0 +1,85 @@
+import test_tabs { BrowserTab, css, open_tab }
+
+with test_tabs
+
+const pattern_field = "One repeat, with a line for each row"
+const side_field = "Row 1 is on the"
+const begin_field = "Begin at pattern row"
+
+fn enter(tab: BrowserTab, field: Str, text: Str) {
+  tab.type(field, text)
+  tab.focus("Name of the piece")
+}
+
+fn new_piece() -> BrowserTab {
+  tab = open_tab("/")
+  tab.click("New piece")
+  enter(tab, "Starting stitches", "18")
+  tab
+}
+
+// The rows that are offered, as in "Row 1 (WS): p18".
+fn rows(tab: BrowserTab) -> List<Text> {
+  tab.click("All rows")
+  (names, words) = (tab.texts(css("td button")), tab.texts(css("td.written")))
+  tab.click("Instructions")
+  List.filled_by(words.size, at => "{names[at]}: {words[at]}")
+}
+
+// Expects that no row is offered, and returns the reason that's given.
+fn refusal(tab: BrowserTab) -> Text {
+  expect rows(tab).size == 0
+  reason = tab.texts(css(".verdict .danger"))[0]
+  tab.click("Knit")
+  expect tab.has_text(css(".row-card .danger"), reason)
+  expect tab.is_disabled("Row done") and tab.count(css(".steps")) == 0
+  tab.click("Instructions")
+  reason
+}
+
+test "a pattern that would be inside out is refused until either setting is changed" {
+  tab = new_piece()
+  typed =
+    each("Row 1 (WS): purl\nRow 2 (RS): k2, yo, k2tog", "Row 1 (Wrong Side): purl\nk2, yo, k2tog")
+  enter(tab, pattern_field, typed)
+  expect refusal(tab)
+    == "Pattern row 1 is labeled for the wrong side, but would fall on the right side. Set “Row 1 is on the” to Wrong side, or “Begin at pattern row” to an even number."
+  expect tab.value(pattern_field) == typed
+  expect tab.value(side_field) == "right_side" and tab.value(begin_field) == "1"
+
+  enter(tab, side_field, "Wrong side")
+  expect rows(tab)[..2] == ["Row 1 (WS): p18", "Row 2 (RS): k1, [k2, yo, k2tog] 4 times, k1"]
+  enter(tab, begin_field, "2")
+  expect refusal(tab).ends_with("to Right side, or “Begin at pattern row” to an odd number.")
+  enter(tab, side_field, "Right side")
+  expect rows(tab)[..2] == ["Row 1 (RS): k1, [k2, yo, k2tog] 4 times, k1", "Row 2 (WS): p18"]
+}
+
+test "an odd number of lines is refused, even in a piece that ends before they come round" {
+  tab = new_piece()
+  typed = "Row 1: yo, k2tog\nRow 2 and all WS rows: purl\nRow 3: k2tog, yo"
+  enter(tab, pattern_field, typed)
+  for length in ["3", "40"] {
+    enter(tab, "Rows, at least", length)
+    expect refusal(tab)
+      == "Pattern row 2 is labeled for the wrong side. With an odd number of lines, the repeat would change sides the second time round. Add a line to make the number even."
+  }
+
+  enter(tab, pattern_field, "{typed}\nRow 4: purl")
+  expect rows(tab)[3..5] == ["Row 4 (WS): p18", "Row 5 (RS): k1, [yo, k2tog] 8 times, k1"]
+}
+
+test "labels that can't alternate are refused, whichever side row 1 is on" {
+  tab = new_piece()
+  enter(tab, side_field, each("Right side", "Wrong side"))
+  enter(tab, pattern_field, "Row 1 (RS): knit\nRow 2 (RS): purl")
+  expect refusal(tab)
+    == "Pattern row 1 is labeled for the right side, and row 2 for the right side, so the labels can't alternate. Correct one of them, or add any row that's missing between them."
+}
+
+test "a pattern that names no side is worked on both" {
+  tab = new_piece()
+  enter(tab, pattern_field, each("k2, p2", "Row 1 (RS and WS): k2, p2"))
+  expect rows(tab)[..2]
+    == ["Row 1 (RS): k1, [k2, p2] 4 times, k1", "Row 2 (WS): p1, [k2, p2] 4 times, p1"]
+}
