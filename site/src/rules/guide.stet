@@ -1,7 +1,7 @@
 // Works a whole plan out into rows.
 import ./margins { Margins }
 import ./needle { Needle, max_rows, max_stitches }
-import ./pattern { read_pattern, repeat_width }
+import ./pattern { PatternRow, read_pattern, repeat_width }
 import ./plan { Plan }
 import ./progress { MakeUp, as_worked, in_effect }
 import ./repeat { Repeat }
@@ -15,7 +15,7 @@ pub type Snag = unreadable(message: Text) | too_few | too_many | too_long
 pub type Guide {
   pub readonly plan: Plan,
   pub readonly changes: List<Change>,
-  pub readonly pattern: List<Repeat>,
+  pub readonly pattern: List<PatternRow>,
   pub readonly start: Needle,
   pub readonly rows: List<Row> = [],
   pub readonly snag: Snag? = none,
@@ -29,6 +29,18 @@ pub type Guide {
   claim every i, row in @rows {
     row.changes == @changes.filter(change => change.row == i + 1)
   }
+  // The rows alternate sides, and take the pattern's lines in turn. A line that's labeled for one
+  // side is never given on the other.
+  claim every i, row in @rows { row.side == @plan.first_side.in_row(i + 1) }
+  claim every i, row in @rows {
+    if not @pattern.is_empty() {
+      follows(row, @pattern[(i + @plan.first_pattern_row - 1).floor_mod(@pattern.size)])
+    }
+  }
+
+spec fn follows(row: Row, line: PatternRow) -> Bool {
+  row.repeat == line.repeat and (line.side is none or line.side == row.side)
+}
 
 // The guide runs to the plan's last row, or on to the last change if that's later. It ends sooner
 // only when everything has been bound off, or with a snag that says why.
@@ -64,7 +76,7 @@ fn Guide.add_row(edit self, make_ups: [MakeUp]) -> Snag? {
 
   side = @plan.first_side.in_row(number)
   repeat = if @pattern_row(number) is some(line) {
-    @pattern[line - 1]
+    @pattern[line - 1].repeat
   } else {
     Repeat.plain(@plan.ground.stitch(side))
   }

@@ -1,3 +1,4 @@
+import ./needle { Side }
 import ./shaping { Shaping }
 
 const armhole = Shaping {
@@ -90,4 +91,39 @@ test "a make-up for an instruction that's been removed changes nothing" {
   plan = Plan { stitches: 26, pattern: "k2, p2" }
   stale = MakeUp { missed: armhole.changes(:right_side)[0], row: 5 }
   expect Guide(plan, [stale]).rows == Guide(plan).rows
+}
+
+// Every way to label up to five lines.
+fn labelings() -> List<List<Text>> {
+  labels: List<Text> = ["", "RS", "WS"]
+  var all = List<List<Text>>()
+  for size in 1..=5 {
+    for choice in 0..3.pow(size) {
+      all.push(List.filled_by(size, at => labels[choice / 3.pow(at) % 3]))
+    }
+  }
+
+  all
+}
+
+// Each line has a stitch of its own, by which a row shows which line it came from.
+const telltales: List<Text> = ["k", "p", "sl", "k1tbl", "p1tbl"]
+
+test "labels change no row, and a pattern is refused just when a line would defy its label" {
+  bare = Plan { stitches: 4, rows: 10, first_side: each(Side.all), first_pattern_row: each(1..=6) }
+  for labels in labelings() {
+    unlabeled = Guide(Plan { ..bare, pattern: telltales[..labels.size].join("\n") }).rows
+    expect unlabeled.size == 10
+    is_sound = unlabeled.all(row => {
+      line = telltales.find(row.repeat.stitches[0].label) else panic("no line has this stitch")
+      labels[line] == "" or labels[line] == row.side.short
+    })
+
+    lines = List.filled_by(labels.size, at => "Row {at + 1} {labels[at]}: {telltales[at]}")
+    for rows in [1, 10] {
+      guide = Guide(Plan { ..bare, rows, pattern: lines.join("\n") })
+      expect (guide.snag is none) == is_sound
+      expect guide.rows == unlabeled[..if is_sound { rows } else { 0 }]
+    }
+  }
 }

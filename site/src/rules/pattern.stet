@@ -1,38 +1,44 @@
 // A stitch pattern is written with one row of the repeat on each line, in the order that it's
 // knitted.
+import unicode
+import ./needle { Side }
 import ./notation { Misprint, read_stitches }
 import ./repeat { Repeat, max_width }
+
+// A line of the pattern, and the side that its label names.
+pub data PatternRow { repeat: Repeat, side: Side? }
 
 // Why a pattern can't be knitted, in words for the knitter.
 pub data PatternProblem { message: Text }
 
 // Blank text has no rows, and stands for plain knitting.
-pub fn read_pattern(text: Str) -> List<Repeat> {
-  var rows = List<Repeat>()
+pub fn read_pattern(text: Str) -> List<PatternRow> {
+  var rows = List<PatternRow>()
   for line in text.lines() {
     if not line.is_blank() { rows.push(read_row(line, rows.size + 1)) }
   }
 
   // A narrower row, such as "purl", is fine if it comes out even. Any other is likely a slip.
   widest = repeat_width(rows)
-  if rows.find_where(row => widest % row.width != 0) is some(at) {
+  if rows.find_where(row => widest % row.repeat.width != 0) is some(at) {
     fail problem(
       at + 1,
-      "is {rows[at].width} stitches wide, so it won't line up with the row of {widest}.",
+      "is {rows[at].repeat.width} stitches wide, so it won't line up with the row of {widest}.",
     )
   }
 
   rows
 }
 
-pub fn repeat_width(rows: [Repeat]) -> Int { rows.map(row => row.width).max() else 1 }
+pub fn repeat_width(rows: [PatternRow]) -> Int { rows.map(row => row.repeat.width).max() else 1 }
 
-fn read_row(line: Str, number: Int) -> Repeat {
-  stitches = read_stitches(without_label(line, number)) catch Misprint(misprint) {
+fn read_row(line: Str, number: Int) -> PatternRow {
+  (label, words) = split_label(line, number)
+  stitches = read_stitches(words) catch Misprint(misprint) {
     fail problem(number, explain(misprint))
   }
 
-  Repeat(stitches) catch counts {
+  repeat = Repeat(stitches) catch counts {
     if counts.used > max_width { fail problem(number, explain(:too_long)) }
     if counts.made == 0 { fail problem(number, "has no stitches.") }
     fail problem(
@@ -40,12 +46,14 @@ fn read_row(line: Str, number: Int) -> Repeat {
       "uses {counts.used} and makes {counts.made}. A repeat has to make as many stitches as it uses.",
     )
   }
+
+  PatternRow { repeat, side: side_named(label) }
 }
 
 // Patterns often print only the odd rows. Reading "Row 3" as the second row would put it on the
 // wrong side, so a label has to have the line's own number.
-fn without_label(line: Str, number: Int) -> Str {
-  (label, some(rest)) = line.cut(':') else return line
+fn split_label(line: Str, number: Int) -> (Str, Str) {
+  (label, some(rest)) = line.cut(':') else return ("", line)
   if label.bytes.filter(byte => byte.is_digit()) != "{number}".bytes {
     fail problem(
       number,
@@ -53,7 +61,20 @@ fn without_label(line: Str, number: Int) -> Str {
     )
   }
 
-  rest
+  (label, rest)
+}
+
+// A label with both sides names neither.
+fn side_named(label: Str) -> Side? {
+  lowered = label.lower_ascii()
+  words = unicode.split_where(lowered, character => not unicode.is_word_char(character))
+
+  // The spaces keep each name to whole words.
+  spaced = " {words.filter(word => not word.is_empty()).join(" ")} "
+  is_right = spaced.contains(" rs ") or spaced.contains(" right side ")
+  is_wrong = spaced.contains(" ws ") or spaced.contains(" wrong side ")
+  if is_right == is_wrong { return none }
+  if is_right { :right_side } else { :wrong_side }
 }
 
 fn problem(row: Int, complaint: Str) -> PatternProblem {

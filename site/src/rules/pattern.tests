@@ -5,8 +5,30 @@ fn complaint(text: Str) -> Text {
 
 test "each line is a row, with or without its label" {
   rows = read_pattern("Row 1 (RS): k2, yo, k2tog\r\n\n  purl\n3: k1, p1")
-  expect rows.map(row => row.width) == [4, 1, 2]
+  expect rows.map(row => row.repeat.width) == [4, 1, 2]
+  expect rows.map(row => row.side) == [some(Side.right_side), none, none]
   expect read_pattern(" \n").is_empty()
+}
+
+test side_named {
+  "Row 1 (RS)"                     => :right_side
+  "rs row 1"                       => :right_side
+  "Row 1, RIGHT SIDE"              => :right_side
+  "Row 1 (a right-side row)"       => :right_side
+  "Row 1 (RS, the right side)"     => :right_side
+  "Row 1 and all RS rows"          => :right_side
+  "Row 2 and all WS rows"          => :wrong_side
+  "Row 2—“Ws”"                     => :wrong_side
+  "Row 2 (Wrong \u{a0}Side)"       => :wrong_side
+  "Row 2 (WS, both colors)"        => :wrong_side
+  ""                               => none
+  "Row 1 (RS and WS)"              => none
+  "Row 1 (ws/right side)"          => none
+  "Rows 1 and others"              => none
+  "Row 1 (bright side)"            => none
+  "Row 1 (wrong sideways)"         => none
+  "Row 1 (right front, side seam)" => none
+  "1 års"                          => none
 }
 
 expect complaint("purl\nk2, k2tog")
