@@ -23,7 +23,11 @@ It opens partway through an example. Press **New piece** to enter your own.
 
 **Each row uses exactly the stitches that the row before it left.** It's proved that a row's steps use up the needle, make the count that's given for them, and never ask for zero or fewer of anything. It's also proved that a row has all the shaping that's scheduled for it. Making that schedule from "every 4th row, 6 times", deciding where the guide ends, and putting steps into words are only tested.
 
-**A repeat that no longer fits at an edge becomes plain stitches, without shifting the rest.** It's proved that repeats are whole, that they always begin a whole number of repeats from one fixed point in the fabric, and that less than one repeat is left plain beyond an edge's margin and shaping. The margin's width, reading the stitch pattern, and choosing its line for each row are only tested.
+**A repeat that no longer fits at an edge becomes plain stitches, without shifting the rest.** It's proved that repeats are whole, that they always begin a whole number of repeats from one fixed point in the fabric, and that less than one repeat is left plain beyond an edge's margin and shaping. The margin's width and reading the stitch pattern are only tested.
+
+**A line that's labeled for one side is never given on the other.** It's proved that the rows alternate sides, take the pattern's lines in turn, and are each on the side that was read from their line's label. It's also proved that the check of the sides objects only if some line would fall on the other side, and that it blames the two settings just when changing either would put every line on its side. Reading the side from a label, and wording the refusal, are only tested.
+
+**A refusal never loses your place.** That's only tested.
 
 **Unpicking restores every counter.** No counter is stored: they're all worked out from your place. It's proved that knitting any number of rows and unpicking them gives back the same place. The tally for each instruction is only tested, and so is unpicking after a make-up.
 
@@ -35,6 +39,9 @@ The proofs take on trust how many stitches each kind of stitch and step uses. As
 
 - A piece is knitted flat and shaped at its edges, with up to 500 stitches and 600 rows. For a divided neck, enter each shoulder as a piece. Right and left are as seen from the right side.
 - Each line of a repeat has to make as many stitches as it uses, up to 100. A shorter line, such as `purl`, has to divide evenly into the widest, and is fitted by its own width.
+- A line may have a label with its own number, as in `Row 2 (WS): purl`. A label names a side if it has the whole words RS, WS, right side or wrong side, in any letter case. Punctuation counts as a space, so "right-side" does too. A label with both sides names neither.
+- If a line would ever fall on the side opposite to its label, however short the piece, the pattern is refused and no row is offered. Your typing, settings and place stay as they are. The refusal names a line and its side, and says what would mend it: "Row 1 is on the" or "Begin at pattern row" where changing one would help, and otherwise an even number of lines, labels that alternate, or both.
+- A pattern that names no side isn't checked. Its lines are worked in turn on whichever side comes, so it can come out on the inside. That goes for saved pieces too.
 - Decreases are made just inside the edge stitches, and the stitch that one leaves stays plain. That's the margin, which stops a broken cable from coming back a row later. Increases are a kfb or pfb in the edge stitch.
 - Binding off and casting on begin a row, so they wait one row if the yarn is at the other edge.
 - If the shaping can't be knitted, the guide stops before that row and says why.

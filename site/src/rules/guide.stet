@@ -1,4 +1,5 @@
 // Works a whole plan out into rows.
+import ./clash { Clash, find_clash, sides_hold }
 import ./margins { Margins }
 import ./needle { Needle, max_rows, max_stitches }
 import ./pattern { PatternRow, read_pattern, repeat_width }
@@ -10,7 +11,7 @@ import ./shaping { Change }
 import ./step { made_by, used_by }
 
 // Why the row after a guide's last one can't be knitted.
-pub type Snag = unreadable(message: Text) | too_few | too_many | too_long
+pub type Snag = unreadable(message: Text) | clash(Clash) | too_few | too_many | too_long
 
 pub type Guide {
   pub readonly plan: Plan,
@@ -58,9 +59,14 @@ pub fn Guide.new(take plan: Plan, make_ups: [MakeUp] = []) -> Guide {
     }
   }
 
+  start = plan.start(repeat_width(pattern))
+  if find_clash(pattern, plan.first_side, plan.first_pattern_row) is some(clash) {
+    return Guide { start, plan, changes, pattern, snag: :clash(clash) }
+  }
+
   last_change = changes.map(change => change.row).max() else 0
   last_row = max(plan.rows, last_change)
-  var guide = Guide { start: plan.start(repeat_width(pattern)), plan, changes, pattern }
+  var guide = Guide { start, plan, changes, pattern }
   while guide.rows.size < last_row and guide.snag is none {
     if guide.end().count() == 0 and guide.rows.size >= last_change { break }
     guide.snag = guide.add_row(put_off)
@@ -70,6 +76,8 @@ pub fn Guide.new(take plan: Plan, make_ups: [MakeUp] = []) -> Guide {
 }
 
 fn Guide.add_row(edit self, make_ups: [MakeUp]) -> Snag? {
+  proved require find_clash(@pattern, @plan.first_side, @plan.first_pattern_row) is none
+
   number = @rows.size + 1
   if number > max_rows { return :too_long }
   if @end().count() == 0 { return :too_few }
@@ -87,6 +95,7 @@ fn Guide.add_row(edit self, make_ups: [MakeUp]) -> Snag? {
   row = Row(side, @end(), due, repeat, margins) catch _ { return :too_few }
 
   if row.after.count() > max_stitches { return :too_many }
+  proof sides_hold(@pattern, @plan.first_side, @plan.first_pattern_row, @rows.size)
   @rows.push(row)
   none
 }

@@ -14,9 +14,13 @@ pub table Side | label: Str   | short: Str | first_edge: Edge | last_edge: Edge 
   wrong_side   | "Wrong side" | "WS"       | :left            | :right
 }
 
+pub fn Side.opposite(self) -> Side {
+  if self == :right_side { :wrong_side } else { :right_side }
+}
+
 // The side that faces the knitter in `row`, if this one does in row 1.
 pub fn Side.in_row(self, row: Int) -> Side {
-  if row % 2 == 1 { self } else if self == :right_side { :wrong_side } else { :right_side }
+  if row % 2 == 1 { self } else { @opposite() }
 }
 
 // Think of a marker that's put between two repeats at the start, and slipped on every row. The

@@ -1,7 +1,9 @@
 // Puts rows and shaping instructions into a knitter's words.
+import ./clash { Clash, Label }
 import ./guide { Guide }
-import ./needle { Edge, max_rows, max_stitches }
+import ./needle { Edge, Side, max_rows, max_stitches }
 import ./notation { with_times, write_run, write_stitches }
+import ./plan { Plan }
 import ./row { Row }
 import ./shaping { Shaping }
 import ./step { Step, add, are_workable, made_by, used_by }
@@ -73,6 +75,7 @@ pub fn write_snag(guide: Guide) -> Text? {
   (row, left) = (guide.rows.size + 1, guide.end().count())
   match try guide.snag {
     :unreadable(message) => message
+    :clash(clash) => write_clash(clash, guide.plan)
     :too_few if left == 0 =>
       "Row {row - 1} binds off the last stitch, but there is still shaping to come."
     :too_few => "The shaping in row {row} needs more stitches than the {left} on the needle."
@@ -81,6 +84,32 @@ pub fn write_snag(guide: Guide) -> Text? {
     :too_long => "The shaping runs past row {max_rows}, which is this guide's limit."
   }
 }
+
+const odd_length_advice = "With an odd number of lines, the repeat would change sides the second time round. Add a line to make the number even."
+
+fn write_clash(clash: Clash, plan: Plan) -> Text {
+  match clash {
+    :out_of_step(label) => {
+      parity = if plan.first_pattern_row % 2 == 1 { "even" } else { "odd" }
+      "{write_label(label)}, but would fall on the {write_side(label.side.opposite())}. "
+        + "Set “Row 1 is on the” to {plan.first_side.opposite().label}, "
+        + "or “Begin at pattern row” to an {parity} number."
+    }
+    :odd_length(label) => "{write_label(label)}. {odd_length_advice}"
+    :cannot_alternate(first, second, is_odd_length) => {
+      advice = "{write_label(first)}, and row {second.line} for the {write_side(second.side)}, "
+        + "so the labels can't alternate. "
+        + "Correct one of them, or add any row that's missing between them."
+      if is_odd_length { "{advice} {odd_length_advice}" } else { advice }
+    }
+  }
+}
+
+fn write_label(label: Label) -> Text {
+  "Pattern row {label.line} is labeled for the {write_side(label.side)}"
+}
+
+fn write_side(side: Side) -> Text { side.label.lower_ascii() }
 
 // Of a long list, only the first rows and the last are named.
 pub fn write_rows(rows: [Int]) -> Text {

@@ -1,5 +1,3 @@
-import ./plan { Plan }
-
 const sides = Shaping { id: 1, name: "Sides", edges: :both, first_row: 2, interval: 1, times: 2 }
 
 fn written(plan: Plan) -> List<Text> {
@@ -28,3 +26,15 @@ expect write_shaping(Shaping { ..sides, action: :bind_off, stitches: 4, edges: :
 
 expect [2, 3, 4, 11, 12, 21, 113].map(ordinal)
   == ["2nd", "3rd", "4th", "11th", "12th", "21st", "113th"]
+
+fn refusal(pattern: Str) -> Text? { write_snag(Guide(Plan { pattern })) }
+
+expect refusal("knit\n\nRow 2 (RS): purl")
+  == "Pattern row 2 is labeled for the right side, but would fall on the wrong side. Set “Row 1 is on the” to Wrong side, or “Begin at pattern row” to an even number."
+
+// Another setting would put this right in row 1, but not in row 2, so none is named.
+expect refusal("Row 1 (WS): purl")
+  == "Pattern row 1 is labeled for the wrong side. {odd_length_advice}"
+
+expect refusal("Row 1 (WS): purl\nknit\nRow 3 (RS): knit")
+  == "Pattern row 1 is labeled for the wrong side, and row 3 for the right side, so the labels can't alternate. Correct one of them, or add any row that's missing between them. {odd_length_advice}"

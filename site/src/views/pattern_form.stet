@@ -3,7 +3,7 @@ import ../rules/pattern { repeat_width }
 import ../rules/plan { Ground }
 import ../rules/samples { Swatch }
 import ../rules/stitch { Stitch }
-import ../rules/wording { write_count }
+import ../rules/wording { write_count, write_snag }
 import ../work
 
 pub view PatternForm() {
@@ -47,7 +47,8 @@ view Verdict() {
   pattern = work.guide.pattern
 
   <p class="verdict muted" role="status">
-    if work.guide.snag is some(:unreadable(message)) {
+    if work.guide.snag is some(:unreadable(_) | :clash(_))
+        and write_snag(work.guide) is some(message) {
       <span class="danger">{message}</span>
     } else if work.guide.pattern_row(1) is some(line) {
       "The repeat is {write_count(repeat_width(pattern))} by {pattern.size.with_noun("row", "rows")}. "
