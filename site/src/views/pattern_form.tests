@@ -83,3 +83,40 @@ test "a pattern that names no side is worked on both" {
   expect rows(tab)[..2]
     == ["Row 1 (RS): k1, [k2, p2] 4 times, k1", "Row 2 (WS): p1, [k2, p2] 4 times, p1"]
 }
+
+test "ready-made lace is on the outside of a piece that begins on the wrong side" {
+  tab = new_piece()
+  enter(tab, side_field, "Wrong side")
+  tab.click("Diamond lace")
+  expect rows(tab)[..2] == ["Row 1 (WS): p18", "Row 2 (RS): k1, [k4, yo, ssk, k2] twice, k1"]
+  expect tab.value(begin_field) == "8"
+}
+
+test "a ready-made cable crosses on the outside of a piece that begins on the wrong side" {
+  tab = new_piece()
+  enter(tab, side_field, "Wrong side")
+  tab.click("Rope cable")
+  written = rows(tab)
+  expect written[0] == "Row 1 (WS): k1, [k2, p4, k2] twice, k1"
+  expect written[3] == "Row 4 (RS): p1, [p2, C4F, p2] twice, p1"
+  expect tab.value(begin_field) == "6"
+}
+
+test "an example can't be turned inside out, and keeps its place while it's refused" {
+  tab = open_tab("/")
+  tab.click("Step 2: ssk")
+  tab.click("Instructions")
+  enter(tab, begin_field, "2")
+  expect refusal(tab).starts_with("Pattern row 1 is labeled for the right side, but")
+  tab.reload()
+  expect tab.is_visible("A snag") and tab.is_disabled("Unpick a row")
+  for key in ["n", "u", "u"] { tab.press_in("Knit", key) }
+  tab.click("Instructions")
+  expect tab.value(begin_field) == "2"
+  enter(tab, begin_field, "3")
+  tab.click("Knit")
+  expect tab.texts(css(".row-card h2")) == ["Row 27 of 69"]
+  expect tab.texts(css(".counts dd")) == ["40", "38"] and tab.count(css(".steps :checked")) == 2
+  expect tab.texts(css(".steps strong")).join(", ")
+    == "k1, ssk, k6, [k1, k2tog, yo, k3, yo, ssk] 3 times, k4, k2tog, k1"
+}
