@@ -82,11 +82,7 @@ pub fn make_up(missed: Change) {
 }
 
 pub fn use_swatch(swatch: Swatch) {
-  change_with_undo("The stitch pattern is now {swatch.label.lower_ascii()}.", it => {
-    it.plan.pattern = swatch.pattern()
-    it.plan.ground = swatch.ground
-    it.plan.first_pattern_row = 1
-  })
+  change_with_undo("The stitch pattern is now {swatch.label.lower_ascii()}.", it => swatch.put_in(edit it.plan))
 }
 
 pub fn remove_shaping(shaping: Shaping) {

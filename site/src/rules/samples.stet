@@ -40,6 +40,12 @@ fn with_return_rows(back: Str, fronts: [Str]) -> List<Text> {
   rows
 }
 
+pub fn Swatch.put_in(self, edit plan: Plan) {
+  plan.pattern = @pattern()
+  plan.ground = @ground
+  plan.first_pattern_row = 1
+}
+
 pub fn first_basket() -> Basket { Basket { pieces: [cardigan_front(), sleeve()] } }
 
 pub fn is_example(plan: Plan) -> Bool { first_basket().pieces.any(piece => piece.plan == plan) }
