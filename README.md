@@ -13,7 +13,7 @@ It's written in Stet, whose pages are experimental. It has been tried only in Ch
 
 It opens partway through an example. Press **New piece** to enter your own.
 
-- **Instructions** takes the starting count, each shaping instruction by itself, and one repeat of the stitch pattern, with a line for each row, such as `k2, (yo, k2tog) twice`. You can download a piece there, or open one.
+- **Instructions** takes the starting count, each shaping instruction by itself, and one repeat of the stitch pattern, with a line for each row, such as `Row 1 (RS): k2, (yo, k2tog) twice`. You can download a piece there, or open one.
 - **Knit** shows the next row. Press **Row done** (N) or **Unpick a row** (U), and tick a step if you have to stop partway.
 - **Is your count off?** (C) lists the rows, of the last 12, where a missed decrease or increase would explain what you counted. You can look further back, unpick to one of them, or make it up in the next row.
 - **All rows** writes out the whole piece, to print or to pick up from.
@@ -41,7 +41,8 @@ The proofs take on trust how many stitches each kind of stitch and step uses. As
 - Each line of a repeat has to make as many stitches as it uses, up to 100. A shorter line, such as `purl`, has to divide evenly into the widest, and is fitted by its own width.
 - A line may have a label with its own number, as in `Row 2 (WS): purl`. A label names a side if it has the whole words RS, WS, right side or wrong side, in any letter case. Punctuation counts as a space, so "right-side" does too. A label with both sides names neither.
 - If a line would ever fall on the side opposite to its label, however short the piece, the pattern is refused and no row is offered. Your typing, settings and place stay as they are. The refusal names a line and its side, and says what would mend it: "Row 1 is on the" or "Begin at pattern row" where changing one would help, and otherwise an even number of lines, labels that alternate, or both.
-- A pattern that names no side isn't checked. Its lines are worked in turn on whichever side comes, so it can come out on the inside. That goes for saved pieces too.
+- A pattern that names no side isn't checked. Its lines are worked in turn on whichever side comes, so it can come out on the inside. That goes for saved pieces too, including one that has a ready-made pattern with no label. Label a line, or choose the pattern again, to have it checked.
+- The ready-made patterns and the examples have their first line labeled as a right-side row. Choosing a ready-made pattern begins at its row 1, or at its last row if the piece begins on the wrong side.
 - Decreases are made just inside the edge stitches, and the stitch that one leaves stays plain. That's the margin, which stops a broken cable from coming back a row later. Increases are a kfb or pfb in the edge stitch.
 - Binding off and casting on begin a row, so they wait one row if the yarn is at the other edge.
 - If the shaping can't be knitted, the guide stops before that row and says why.

@@ -12,6 +12,9 @@ pub table Swatch  | label: Str        | ground: Ground {
   basketweave     | "Basketweave"     | :stockinette
 }
 
+// One label settles the side of every line.
+const first_label = "Row 1 (RS): "
+
 pub fn Swatch.pattern(self) -> Text {
   rows: List<Text> = match self {
     :diamonds => with_return_rows("purl", [
@@ -31,7 +34,7 @@ pub fn Swatch.pattern(self) -> Text {
     :basketweave => List.filled(4, "k4, p4") + List.filled(4, "p4, k4")
   }
 
-  rows.join("\n")
+  first_label + rows.join("\n")
 }
 
 fn with_return_rows(back: Str, fronts: [Str]) -> List<Text> {
@@ -43,12 +46,26 @@ fn with_return_rows(back: Str, fronts: [Str]) -> List<Text> {
 pub fn Swatch.put_in(self, edit plan: Plan) {
   plan.pattern = @pattern()
   plan.ground = @ground
-  plan.first_pattern_row = 1
+  plan.first_pattern_row = if plan.first_side == :right_side {
+    1
+  } else {
+    plan.pattern.lines().size
+  }
+}
+
+pub fn Swatch.is_in(self, plan: Plan) -> Bool { labeled(plan.pattern) == @pattern() }
+
+// A saved piece may have a ready-made pattern without its label, and is still recognized.
+fn labeled(pattern: Str) -> Text {
+  if pattern.starts_with(first_label) { pattern } else { first_label + pattern }
 }
 
 pub fn first_basket() -> Basket { Basket { pieces: [cardigan_front(), sleeve()] } }
 
-pub fn is_example(plan: Plan) -> Bool { first_basket().pieces.any(piece => piece.plan == plan) }
+pub fn is_example(plan: Plan) -> Bool {
+  with_label = Plan { ..plan, pattern: labeled(plan.pattern) }
+  first_basket().pieces.any(piece => piece.plan == with_label)
+}
 
 // This opens at row 27, where the armhole, the neck and the lace all happen at once.
 pub fn cardigan_front() -> Piece {

@@ -13,7 +13,7 @@ pub view PatternForm() {
       for swatch in Swatch.all {
         <button
           class="small"
-          aria-pressed={work.plan.pattern == swatch.pattern()}
+          aria-pressed={swatch.is_in(work.plan)}
           on.click={work.use_swatch(swatch)}
         >
           {swatch.label}
@@ -25,7 +25,7 @@ pub view PatternForm() {
       <textarea
         spellcheck="false"
         autocapitalize="none"
-        placeholder="k2, (yo, k2tog) twice\npurl"
+        placeholder="Row 1 (RS): k2, (yo, k2tog) twice\npurl"
         value={work.plan.pattern}
         on.input={work.change_piece(it => it.plan.pattern = copy value)}
       ></textarea>

@@ -120,3 +120,39 @@ test "an example can't be turned inside out, and keeps its place while it's refu
   expect tab.texts(css(".steps strong")).join(", ")
     == "k1, ssk, k6, [k1, k2tog, yo, k3, yo, ssk] 3 times, k4, k2tog, k1"
 }
+
+test "changing sides after choosing a pattern is refused, and changes no other setting" {
+  tab = new_piece()
+  tab.click("Diamond lace")
+  enter(tab, side_field, "Wrong side")
+  expect refusal(tab).ends_with("to Right side, or “Begin at pattern row” to an even number.")
+  expect tab.value(side_field) == "wrong_side" and tab.value(begin_field) == "1"
+}
+
+test "an example that was saved with no label is recognized, and is worked on either side" {
+  tab = open_tab("/")
+  tab.click("Row done")
+  saved = tab.stored(:local, "knitting-basket") else panic("nothing was saved")
+  tab.store(:local, "knitting-basket", saved.replace("Row 1 (RS): ", ""))
+  tab.reload()
+  expect tab.has_text(css(".welcome"), "Try this example")
+  tab.click("Instructions")
+  expect tab.value(pattern_field).starts_with("k4, yo")
+  expect tab.texts(css("[aria-pressed=true]")) == ["Diamond lace"]
+  enter(tab, begin_field, "8")
+  expect rows(tab)[..2]
+    == ["Row 1 (RS): k1, p48, k1", "Row 2 (WS): p1, [k4, yo, ssk, k2] 6 times, p1"]
+}
+
+test "a saved piece that defies its labels opens refused, with its place kept" {
+  tab = open_tab("/")
+  pattern = each(`1 WS: purl\nknit`, `1 RS: knit`, `1 RS: knit\n2 RS: purl`)
+  piece = `{"name":"Back","progress":{"rows_done":7},"plan":{"pattern":"` + pattern + `"}}`
+  tab.store(:local, "knitting-basket", `{"pieces":[` + piece + `]}`)
+  tab.reload()
+  tab.press(each("n", "u"))
+  expect refusal(tab).starts_with("Pattern row 1 is labeled for the")
+  enter(tab, pattern_field, "1 RS: knit\npurl")
+  tab.click("Knit")
+  expect tab.texts(css(".row-card h2")) == ["Row 8 of 40"]
+}
