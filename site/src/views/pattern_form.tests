@@ -156,3 +156,16 @@ test "a saved piece that defies its labels opens refused, with its place kept" {
   tab.click("Knit")
   expect tab.texts(css(".row-card h2")) == ["Row 8 of 40"]
 }
+
+test "a refusal doesn't count as if no rows were done" {
+  tab = open_tab("/")
+  expect tab.count(css(".tally")) == 4
+  tab.click("Instructions")
+  enter(tab, pattern_field, "1 WS: purl\nknit")
+  tab.click("Knit")
+  tab.type("Between rows, I count", "40")
+  tab.click("Check")
+  expect tab.texts(css(".finding"))
+    == ["Your place is kept, but a count can't be checked until the stitch pattern is mended."]
+  expect tab.count(css(".tally")) == 0
+}
