@@ -161,9 +161,15 @@ test "a refusal doesn't count as if no rows were done" {
   tab = open_tab("/")
   expect tab.count(css(".tally")) == 4
   tab.click("Instructions")
-  enter(tab, pattern_field, "1 WS: purl\nknit")
+  enter(
+    tab,
+    pattern_field,
+    each("k2, yo", "1 WS: purl\nknit", "1 RS: knit", "1 RS: knit\n2 RS: purl"),
+  )
   tab.click("Knit")
-  tab.type("Between rows, I count", "40")
+
+  // She began with 50 stitches, and should have 40.
+  tab.type("Between rows, I count", each("50", "40"))
   tab.click("Check")
   expect tab.texts(css(".finding"))
     == ["Your place is kept, but a count can't be checked until the stitch pattern is mended."]
