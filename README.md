@@ -27,7 +27,7 @@ It opens partway through an example. Press **New piece** to enter your own.
 
 **A line that's labeled for one side is never given on the other.** It's proved that the rows alternate sides, take the pattern's lines in turn, and are each on the side that was read from their line's label. It's also proved that the check of the sides objects only if some line would fall on the other side, and that it blames the two settings just when changing either would put every line on its side. Reading the side from a label, and wording the refusal, are only tested.
 
-**A refusal never loses your place.** That's only tested.
+**A refusal never loses your place.** That's only tested. If you've knitted any rows, the tallies and the count check wait until the pattern is mended.
 
 **Unpicking restores every counter.** No counter is stored: they're all worked out from your place. It's proved that knitting any number of rows and unpicking them gives back the same place. The tally for each instruction is only tested, and so is unpicking after a make-up.
 

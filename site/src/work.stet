@@ -21,6 +21,9 @@ pub live guide = Guide(@plan, @make_ups)
 pub live counters = count(@guide, @piece.progress)
 pub live rows_done = @counters.rows_done
 
+// A refused pattern has no rows to count, so the counters say nothing of those that she has knitted.
+pub live are_counters_behind = @guide.is_refused() and @piece.progress.rows_done > 0
+
 // This is none once there are no more rows to knit.
 pub live current_row = @guide.rows.get(@rows_done)
 

@@ -100,6 +100,9 @@ fn Guide.add_row(edit self, make_ups: [MakeUp]) -> Snag? {
   none
 }
 
+// Whether the stitch pattern is at fault, which leaves the guide with no rows at all.
+pub fn Guide.is_refused(self) -> Bool { @snag is some(:unreadable(_) | :clash(_)) }
+
 // Which line of the stitch pattern a row follows, counting both from 1.
 pub fn Guide.pattern_row(self, number: Int) -> Int? {
   if @pattern.is_empty() { return none }

@@ -31,7 +31,11 @@ pub view CountCheck() {
       </form>
     </header>
     if @counted is some(count) {
-      if count == work.counters.stitches {
+      if work.are_counters_behind {
+        <p class="alert warning finding" role="alert">
+          "Your place is kept, but a count can't be checked until the stitch pattern is mended."
+        </p>
+      } else if count == work.counters.stitches {
         <p class="alert success finding" role="alert">
           "That's just what the guide expects. Carry on."
         </p>

@@ -22,7 +22,7 @@ pub view KnitScreen() {
     </div>
     <div class="stack">
       if not work.guide.rows.is_empty() { <WorkSoFar/> }
-      if not work.plan.shapings.is_empty() { <Tallies/> }
+      if not work.plan.shapings.is_empty() and not work.are_counters_behind { <Tallies/> }
     </div>
   </div>
 }

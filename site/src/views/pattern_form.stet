@@ -47,8 +47,7 @@ view Verdict() {
   pattern = work.guide.pattern
 
   <p class="verdict muted" role="status">
-    if work.guide.snag is some(:unreadable(_) | :clash(_))
-        and write_snag(work.guide) is some(message) {
+    if work.guide.is_refused() and write_snag(work.guide) is some(message) {
       <span class="danger">{message}</span>
     } else if work.guide.pattern_row(1) is some(line) {
       "The repeat is {write_count(repeat_width(pattern))} by {pattern.size.with_noun("row", "rows")}. "
