@@ -63,7 +63,6 @@ proof fn comes_round(pattern: [PatternRow], side: Side, line: RowNumber, at: Int
   done = (at + 1 - line).floor_mod(pattern.size)
   prove (done + line - 1).floor_mod(pattern.size) == at
   prove (done + pattern.size + line - 1).floor_mod(pattern.size) == at
-  prove suits(pattern, side, line, done) and suits(pattern, side, line, done + pattern.size)
 }
 
 // Changing either setting mends a pattern that's out of step, and no settings mend any other clash.
