@@ -21,7 +21,8 @@ pub live guide = Guide(@plan, @make_ups)
 pub live counters = count(@guide, @piece.progress)
 pub live rows_done = @counters.rows_done
 
-// A refused pattern has no rows to count, so the counters say nothing of those that she has knitted.
+// A refused pattern has no rows to count, so the counters say nothing of those that she has
+// knitted.
 pub live are_counters_behind = @guide.is_refused() and @piece.progress.rows_done > 0
 
 // This is none once there are no more rows to knit.
@@ -85,7 +86,10 @@ pub fn make_up(missed: Change) {
 }
 
 pub fn use_swatch(swatch: Swatch) {
-  change_with_undo("The stitch pattern is now {swatch.label.lower_ascii()}.", it => swatch.put_in(edit it.plan))
+  change_with_undo(
+    "The stitch pattern is now {swatch.label.lower_ascii()}.",
+    it => swatch.put_in(edit it.plan),
+  )
 }
 
 pub fn remove_shaping(shaping: Shaping) {

@@ -37,7 +37,12 @@ pub spec fn suits(pattern: [PatternRow], first_side: Side, first_line: Int, done
 }
 
 // Without a clash, every line stays on its side, however long the piece is.
-pub proof fn sides_hold(pattern: [PatternRow], first_side: Side, first_line: RowNumber, done: Size) {
+pub proof fn sides_hold(
+  pattern: [PatternRow],
+  first_side: Side,
+  first_line: RowNumber,
+  done: Size,
+) {
   require find_clash(pattern, first_side, first_line) is none
   claim suits(pattern, first_side, first_line, done)
 }
@@ -50,7 +55,9 @@ pub proof fn clash_is_real(pattern: [PatternRow], side: Side, line: RowNumber) {
   prove every at in 0..pattern.size {
     pattern[at].side is none
       or (pattern.size % 2 == 0 and pattern[at].side == side.in_row(at + line))
-  } by { comes_round(pattern, side, line, at) }
+  } by {
+    comes_round(pattern, side, line, at)
+  }
 }
 
 // A line is worked once in the first round of the repeat, and again a whole round later.
@@ -74,9 +81,8 @@ pub proof fn settings_help(
   other_line: RowNumber,
 ) {
   claim match find_clash(pattern, side, line) {
-    some(:out_of_step(_)) =>
-      find_clash(pattern, side.opposite(), line) is none
-        and (other_line % 2 == line % 2 or find_clash(pattern, side, other_line) is none)
+    some(:out_of_step(_)) => find_clash(pattern, side.opposite(), line) is none
+      and (other_line % 2 == line % 2 or find_clash(pattern, side, other_line) is none)
     some(_) => find_clash(pattern, other_side, other_line) is not none
     none => true
   }
