@@ -32,7 +32,35 @@ pub data Plan {
 } where shapings.all(shaping => shapings.count(other => other.id == shaping.id) == 1)
 
 pub fn Plan.changes(self) -> List<Change> {
-  @shapings.flat_map(shaping => shaping.changes(@first_side))
+  // Merging the instructions leaves each with just its own changes, and adds none.
+  claim every shaping in @shapings {
+    shaping.comes_to(result.filter(change => change.shaping_id == shaping.id), @first_side)
+  }
+  claim every change in result { any shaping in @shapings { shaping.owns(change) } }
+  claim every change in result { change.is_in_reach(@first_side) }
+
+  changes = @shapings.flat_map(shaping => shaping.changes(@first_side))
+  prove every shaping in @shapings {
+    changes.filter(change => change.shaping_id == shaping.id) == shaping.changes(@first_side)
+  } by { merging_keeps(@shapings, shaping, @first_side) }
+  changes
+}
+
+// An instruction's id picks its own changes back out of the merged list.
+proof fn merging_keeps(shapings: [Shaping], one: Shaping, side: Side) {
+  require every shaping in shapings { shaping.changes(side) returns _ }
+  require shapings.count(other => other.id == one.id) == if shapings.has(one) { 1 } else { 0 }
+  spec picked = shapings.flat_map(shaping => shaping.changes(side)).filter(change => change.shaping_id == one.id)
+  claim if shapings.has(one) { picked == one.changes(side) } else { picked.is_empty() }
+
+  if shapings.last() is some(last) {
+    rest = shapings[..shapings.size - 1]
+    prove shapings == rest + [last]
+    merging_keeps(rest, one, side)
+    flat_map_join(rest, [last], shaping => shaping.changes(side))
+    filter_join(rest.flat_map(shaping => shaping.changes(side)), last.changes(side), change => change.shaping_id == one.id)
+    if last.id == one.id { filter_all(last.changes(side), change => change.shaping_id == one.id) } else { filter_none(last.changes(side), change => change.shaping_id == one.id) }
+  }
 }
 
 // The needle before the first row, for a repeat of this width.

@@ -42,6 +42,11 @@ pub fn Change.growth(self) -> Int {
   if @action.adds { @stitches } else { -@stitches }
 }
 
+// A change would be passed over if it came before row 1, or needed the yarn at the other edge.
+pub spec fn Change.is_in_reach(self, first_side: Side) -> Bool {
+  @row >= 1 and (not @action.begins_row or first_side.in_row(@row).first_edge == @edge)
+}
+
 // The change that's made at an edge for the `time`th time, counting from 0. One that has to begin a
 // row, but falls on a row that ends at its edge, waits for the next.
 fn Shaping.change(self, time: Int, edge: Edge, first_side: Side) -> Change {
@@ -60,14 +65,85 @@ fn Shaping.change(self, time: Int, edge: Edge, first_side: Side) -> Change {
   Change { shaping_id: @id, row, edge, action: @action, stitches: @stitches }
 }
 
+// The rows in which the instruction shapes an edge, the first `times` times.
+pub spec fn Shaping.rows_asked(self, edge: Edge, first_side: Side, times: Int) -> [Int] {
+  if @edges == if edge == :right { Edges.left } else { :right } { return [] }
+  range_list(0, times).map(time => @row_asked(time, edge, first_side))
+}
+
+spec fn Shaping.row_asked(self, time: Int, edge: Edge, first_side: Side) -> Int {
+  row = @first_row + time * @interval
+  begins_at_right = (row % 2 == 1) == (first_side == :right_side)
+  if @action is :bind_off | :cast_on and begins_at_right != (edge == :right) {
+    row + 1
+  } else {
+    row
+  }
+}
+
+spec fn rows_at(changes: [Change], edge: Edge) -> [Int] {
+  changes.filter(change => change.edge == edge).map(change => change.row)
+}
+
+pub spec fn Shaping.owns(self, change: Change) -> Bool {
+  change.shaping_id == @id and change.action == @action and change.stitches == @stitches
+}
+
+// Whether these are all the changes that the instruction asks for, and no others.
+pub spec fn Shaping.comes_to(self, changes: [Change], first_side: Side) -> Bool {
+  changes.all(change => @owns(change))
+    and is_permutation(rows_at(changes, :right), @rows_asked(:right, first_side, @times))
+    and is_permutation(rows_at(changes, :left), @rows_asked(:left, first_side, @times))
+}
+
 // Everything that the instruction asks for, in the order of its rows.
 pub fn Shaping.changes(self, first_side: Side) -> List<Change> {
+  claim @comes_to(result, first_side)
+  claim result.size == if @edges == :both { 2 * @times } else { @times }
+  claim every i in 1..result.size { result[i - 1].row <= result[i].row }
+  claim every change in result { change.is_in_reach(first_side) }
+
   var changes = List<Change>()
   for time in 0..@times {
-    for edge in @edges.list { changes.push(@change(time, edge, first_side)) }
+    invariant changes.all(change => @owns(change))
+    invariant rows_at(changes, :right) == @rows_asked(:right, first_side, time)
+    invariant rows_at(changes, :left) == @rows_asked(:left, first_side, time)
+
+    spec earlier = changes
+    for at, edge in @edges.list {
+      invariant changes == earlier + @edges.list[..at].map(done => @change(time, done, first_side))
+
+      changes.push(@change(time, edge, first_side))
+    }
+
+    spec right = @change(time, :right, first_side)
+    spec left = @change(time, :left, first_side)
+    prove right.row == @row_asked(time, :right, first_side)
+      and left.row == @row_asked(time, :left, first_side)
+    prove match @edges {
+      :right => changes == earlier + [right]
+      :left => changes == earlier + [left]
+      :both => changes == earlier + [right] + [left]
+    }
   }
 
-  changes.sorted_by(change => change.row)
+  spec unsorted = changes
+  sorted = changes.sorted_by(change => change.row)
+  proof reordering_keeps_rows(sorted, unsorted, :right)
+  proof reordering_keeps_rows(sorted, unsorted, :left)
+  sorted
+}
+
+proof fn reordering_keeps_rows(reordered: [Change], changes: [Change], edge: Edge) {
+  require is_permutation(reordered, changes)
+  claim is_permutation(rows_at(reordered, edge), rows_at(changes, edge))
+
+  permutation_filter(reordered, changes, change => change.edge == edge)
+  permutation_map(
+    reordered.filter(change => change.edge == edge),
+    changes.filter(change => change.edge == edge),
+    change => change.row,
+  )
 }
 
 // The rows that have any of these changes, in order.

@@ -17,3 +17,23 @@ test "binding off at each edge begins the next two rows" {
   expect places(underarm, :right_side) == [(5, :right), (6, :left)]
   expect places(underarm, :wrong_side) == [(5, :left), (6, :right)]
 }
+
+test "every fourth row, six times, gives all six at each edge" {
+  sides = Shaping { id: 1, name: "Sides", edges: :both, first_row: 3, interval: 4, times: 6 }
+  (found, edge) = (places(sides, each(Side.all)), each(Edge.all))
+  expect found.filter(place => place.1 == edge).map(place => place.0) == [3, 7, 11, 15, 19, 23]
+}
+
+test "bind-offs that wait for the same row are both kept" {
+  steep = Shaping {
+    id: 1,
+    name: "Shoulder",
+    action: :bind_off,
+    edges: :right,
+    first_row: 1,
+    interval: 1,
+    times: 4,
+  }
+
+  expect places(steep, :right_side).map(place => place.0) == [1, 3, 3, 5]
+}
