@@ -30,6 +30,8 @@ pub type Guide {
   claim every i, row in @rows {
     row.changes == @changes.filter(change => change.row == i + 1)
   }
+  // The edge stitches stay out of the repeats.
+  claim every row in @rows { row.keeps_clear(@plan.edge_stitches) }
   // The rows alternate sides, and take the pattern's lines in turn. A line that's labeled for one
   // side is never given on the other.
   claim every i, row in @rows { row.side == @plan.first_side.in_row(i + 1) }

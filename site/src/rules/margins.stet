@@ -16,6 +16,8 @@ pub fn Margins.at(self, edge: Edge) -> Int {
 // The margins for the row after `rows`. `owed` has the changes that were missed and aren't yet made
 // up.
 pub fn Margins.after(rows: [Row], owed: [Change], border: Size) -> Margins {
+  claim result.border == border and result.right >= border and result.left >= border
+
   Margins {
     border,
     right: margin(rows, owed, :right, border),

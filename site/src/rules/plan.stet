@@ -36,13 +36,20 @@ pub fn Plan.changes(self) -> List<Change> {
   claim every shaping in @shapings {
     shaping.comes_to(result.filter(change => change.shaping_id == shaping.id), @first_side)
   }
-  claim every change in result { any shaping in @shapings { shaping.owns(change) } }
+
+  claim every change in result {
+    any shaping in @shapings { shaping.owns(change) }
+  }
+
   claim every change in result { change.is_in_reach(@first_side) }
 
   changes = @shapings.flat_map(shaping => shaping.changes(@first_side))
   prove every shaping in @shapings {
     changes.filter(change => change.shaping_id == shaping.id) == shaping.changes(@first_side)
-  } by { merging_keeps(@shapings, shaping, @first_side) }
+  } by {
+    merging_keeps(@shapings, shaping, @first_side)
+  }
+
   changes
 }
 
@@ -50,7 +57,10 @@ pub fn Plan.changes(self) -> List<Change> {
 proof fn merging_keeps(shapings: [Shaping], one: Shaping, side: Side) {
   require every shaping in shapings { shaping.changes(side) returns _ }
   require shapings.count(other => other.id == one.id) == if shapings.has(one) { 1 } else { 0 }
-  spec picked = shapings.flat_map(shaping => shaping.changes(side)).filter(change => change.shaping_id == one.id)
+
+  spec picked = shapings
+    .flat_map(shaping => shaping.changes(side))
+    .filter(change => change.shaping_id == one.id)
   claim if shapings.has(one) { picked == one.changes(side) } else { picked.is_empty() }
 
   if shapings.last() is some(last) {
@@ -58,8 +68,16 @@ proof fn merging_keeps(shapings: [Shaping], one: Shaping, side: Side) {
     prove shapings == rest + [last]
     merging_keeps(rest, one, side)
     flat_map_join(rest, [last], shaping => shaping.changes(side))
-    filter_join(rest.flat_map(shaping => shaping.changes(side)), last.changes(side), change => change.shaping_id == one.id)
-    if last.id == one.id { filter_all(last.changes(side), change => change.shaping_id == one.id) } else { filter_none(last.changes(side), change => change.shaping_id == one.id) }
+    filter_join(
+      rest.flat_map(shaping => shaping.changes(side)),
+      last.changes(side),
+      change => change.shaping_id == one.id,
+    )
+    if last.id == one.id {
+      filter_all(last.changes(side), change => change.shaping_id == one.id)
+    } else {
+      filter_none(last.changes(side), change => change.shaping_id == one.id)
+    }
   }
 }
 

@@ -3,7 +3,7 @@ import ./margins { Margins }
 import ./needle { Edge, Needle, Side }
 import ./repeat { Repeat, fit }
 import ./shaping { Change, total }
-import ./step { Step, add, are_workable, made_by, used_by }
+import ./step { Step, add, are_workable, has_no_repeat, made_by, used_by }
 import ./taper { Taper }
 
 // A row is the steps before its repeats, the repeats, and the steps after them.
@@ -18,6 +18,7 @@ pub type Row {
   pub readonly closing: List<Step>,
 }
   claim are_workable(@opening) and @repeats >= 0 and are_workable(@closing)
+  claim has_no_repeat(@opening) and has_no_repeat(@closing)
   claim used_by(@opening) + @repeats * @repeat.width + used_by(@closing) == @before.count()
   claim made_by(@opening) + @repeats * @repeat.width + made_by(@closing) == @after.count()
   // Each edge moves by all that the row's changes ask of it.
@@ -33,6 +34,13 @@ pub type Row {
     or (@before.reach(@side.first_edge) - used_by(@opening)).floor_mod(@repeat.width) == 0
   claim @before.reach(@side.first_edge) - used_by(@opening)
     == @after.reach(@side.first_edge) - made_by(@opening)
+
+// Whether this many stitches at each end are outside the repeats, both before the row and after it.
+pub spec fn Row.keeps_clear(self, edge_stitches: Int) -> Bool {
+  @repeats == 0
+    or (min(used_by(@opening), used_by(@closing)) >= edge_stitches
+      and min(made_by(@opening), made_by(@closing)) >= edge_stitches)
+}
 
 pub data TooFewStitches {}
 
@@ -60,6 +68,21 @@ pub fn Row.new(
   claim if succeeds {
     used_by(result.opening) < reserved(changes, side.first_edge, margins) + repeat.width
       and used_by(result.closing) < reserved(changes, side.last_edge, margins) + repeat.width
+  }
+
+  // No repeat reaches into a margin, or makes one of the stitches of the border.
+  claim if succeeds and result.repeats > 0 {
+    used_by(result.opening) >= margins.at(side.first_edge)
+      and used_by(result.closing) >= margins.at(side.last_edge)
+      and made_by(result.opening) >= margins.border + total(changes, side.first_edge, :decrease)
+      and made_by(result.closing) >= margins.border + total(changes, side.last_edge, :decrease)
+  }
+
+  // A row goes without repeats only if the first one that could begin has no room to end.
+  spec inside = reserved(old changes, side.first_edge, margins)
+  claim if succeeds and result.repeats == 0 {
+    inside + (before.reach(side.first_edge) - inside).floor_mod(repeat.width) + repeat.width
+      > before.count() - reserved(changes, side.last_edge, margins)
   }
 
   (first, last) = (side.first_edge, side.last_edge)

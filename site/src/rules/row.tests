@@ -61,3 +61,8 @@ test "a row with no room for a repeat is one run of plain stitches" {
   expect Row(:right_side, Needle { right: 3, left: 4 }, [], eyelets(), bordered(1)).steps()
     == [:plain(7)]
 }
+
+test "a repeat that would fit but for the edge stitches is left plain" {
+  row = Row(each(Side.all), full, [], eyelets(), bordered(2))
+  expect row.steps() == [:plain(5), :repeat(eyelets(), 1), :plain(5)]
+}

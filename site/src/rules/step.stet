@@ -48,6 +48,8 @@ pub spec fn made_by(steps: [Step]) -> Int { steps.sum(step => step.makes()) }
 // Nobody can knit minus two stitches, however well that would make a row add up.
 pub spec fn are_workable(steps: [Step]) -> Bool { steps.all(step => step.count() >= 1) }
 
+pub spec fn has_no_repeat(steps: [Step]) -> Bool { steps.all(step => step is not :repeat(_, _)) }
+
 // The step is either workable or empty.
 pub spec fn Step.is_sound(self) -> Bool { @count() >= 1 or (@uses() == 0 and @makes() == 0) }
 
@@ -57,6 +59,7 @@ pub fn add(edit steps: List<Step>, take step: Step) {
   claim used_by(steps) == used_by(old steps) + step.uses()
   claim made_by(steps) == made_by(old steps) + step.makes()
   claim if are_workable(old steps) { are_workable(steps) }
+  claim if has_no_repeat(old steps) and step is not :repeat(_, _) { has_no_repeat(steps) }
 
   if step.count() < 1 { return }
   if step is :plain(count) and steps.last() is some(:plain(earlier)) {

@@ -1,7 +1,7 @@
 // The decreases and increases at one edge of one row, and the steps that make them.
 import ./needle { Edge }
 import ./shaping { Change, total }
-import ./step { Step, add, are_workable, made_by, used_by }
+import ./step { Step, add, are_workable, has_no_repeat, made_by, used_by }
 
 pub data Taper { edge: Edge, fewer: Int, more: Int } where fewer >= 0 and more >= 0
 
@@ -16,6 +16,7 @@ pub fn Taper.growth(self) -> Int { @more - @fewer }
 pub fn Taper.inward(self, take begun: Step, border: Int, plain: Int) -> List<Step> {
   proved require begun.is_sound() and border >= 0 and plain >= 0
   claim are_workable(result)
+  claim if begun is not :repeat(_, _) { has_no_repeat(result) }
   claim used_by(result) == begun.uses() + border + @uses() + plain
   claim made_by(result) == begun.makes() + border + @uses() + @growth() + plain
 
@@ -31,7 +32,7 @@ pub fn Taper.inward(self, take begun: Step, border: Int, plain: Int) -> List<Ste
 // The steps from the repeats to the end of a row.
 pub fn Taper.outward(self, plain: Int, border: Int) -> List<Step> {
   proved require border >= 0 and plain >= 0
-  claim are_workable(result)
+  claim are_workable(result) and has_no_repeat(result)
   claim used_by(result) == plain + @uses() + border
   claim made_by(result) == plain + @uses() + @growth() + border
 
