@@ -4,7 +4,7 @@ import ./margins { Margins }
 import ./needle { Needle, max_rows, max_stitches }
 import ./pattern { PatternRow, read_pattern, repeat_width }
 import ./plan { Plan }
-import ./progress { MakeUp, as_worked, in_effect }
+import ./progress { MakeUp, after_make_ups, as_worked, in_effect }
 import ./repeat { Repeat }
 import ./row { Row }
 import ./shaping { Change }
@@ -38,6 +38,8 @@ pub type Guide {
   claim every i, row in @rows {
     if not @pattern.is_empty() {
       follows(row, @pattern[(i + @plan.first_pattern_row - 1).floor_mod(@pattern.size)])
+    } else {
+      row.repeat.stitches == [@plan.ground.stitch(row.side)]
     }
   }
 
@@ -48,6 +50,17 @@ spec fn follows(row: Row, line: PatternRow) -> Bool {
 // The guide runs to the plan's last row, or on to the last change if that's later. It ends sooner
 // only when everything has been bound off, or with a snag that says why.
 pub fn Guide.new(take plan: Plan, make_ups: [MakeUp] = []) -> Guide {
+  // Its changes, its pattern and its first needle are those of the plan.
+  claim result.plan == plan
+  claim result.changes == after_make_ups(plan.changes(), make_ups)
+  claim if read_pattern(plan.pattern) returns lines {
+    result.pattern == lines
+  } else {
+    result.pattern.is_empty()
+  }
+
+  claim result.start == plan.start(repeat_width(result.pattern))
+
   planned = plan.changes()
   put_off = in_effect(planned, make_ups)
   changes = as_worked(planned, put_off)
@@ -79,6 +92,7 @@ pub fn Guide.new(take plan: Plan, make_ups: [MakeUp] = []) -> Guide {
 
 fn Guide.add_row(edit self, make_ups: [MakeUp]) -> Snag? {
   proved require find_clash(@pattern, @plan.first_side, @plan.first_pattern_row) is none
+  claim identical(self, Guide { ..old self, rows: @rows })
 
   number = @rows.size + 1
   if number > max_rows { return :too_long }
@@ -107,6 +121,11 @@ pub fn Guide.is_refused(self) -> Bool { @snag is some(:unreadable(_) | :clash(_)
 
 // Which line of the stitch pattern a row follows, counting both from 1.
 pub fn Guide.pattern_row(self, number: Int) -> Int? {
+  claim (result is none) == @pattern.is_empty()
+  claim if result is some(line) and 1 <= number <= @rows.size {
+    follows(@rows[number - 1], @pattern[line - 1])
+  }
+
   if @pattern.is_empty() { return none }
   (number + @plan.first_pattern_row - 2).floor_mod(@pattern.size) + 1
 }

@@ -85,6 +85,14 @@ proof fn merging_keeps(shapings: [Shaping], one: Shaping, side: Side) {
 pub fn Plan.start(self, width: Int) -> Needle {
   require width >= 1
   claim result.count() == @stitches
+  claim if @repeat_start is some(stitch) { result.right == stitch - 1 }
+
+  // Centered repeats leave as few stitches over as they can, and any odd one is on the left.
+  claim if @repeat_start is none {
+    on_right = (result.right - @edge_stitches).floor_mod(width)
+    on_left = (result.left - @edge_stitches).floor_mod(width)
+    on_right <= on_left <= on_right + 1 and on_right + on_left < width
+  }
 
   left_over = (@stitches - 2 * @edge_stitches).floor_mod(width)
   right = if @repeat_start is some(stitch) { stitch - 1 } else { @edge_stitches + left_over / 2 }

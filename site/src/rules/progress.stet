@@ -50,18 +50,39 @@ pub fn as_worked(planned: [Change], make_ups: [MakeUp]) -> List<Change> {
     result[i] == Change { ..change, row: result[i].row } and result[i].row >= change.row
   }
 
+  claim result == after_make_ups(planned, make_ups)
+
+  // A change that nobody missed stays in its row.
+  claim every i, change in planned {
+    result[i] == change or any make_up in make_ups { make_up.missed == change }
+  }
+
   var changes: List<Change> = planned
-  for make_up in make_ups {
+  for done, make_up in make_ups {
+    invariant changes == after_make_ups(planned, make_ups[..done])
+
     if changes.find(make_up.missed) is some(at) { changes[at].row = make_up.row }
   }
 
   changes
 }
 
+// Each make-up, in turn, moves one change to its own row.
+pub spec fn after_make_ups(planned: [Change], make_ups: [MakeUp]) -> [Change] {
+  last = make_ups.last() else return planned
+  earlier = after_make_ups(planned, make_ups[..make_ups.size - 1])
+  at = earlier.find(last.missed) else return earlier
+  earlier.with_item_at(at, Change { ..last.missed, row: last.row })
+}
+
 // The make-ups whose instructions still ask for what was missed.
 pub fn in_effect(planned: [Change], make_ups: [MakeUp]) -> List<MakeUp> {
+  claim after_make_ups(planned, result) == after_make_ups(planned, make_ups)
+
   var kept = List<MakeUp>()
-  for make_up in make_ups {
+  for done, make_up in make_ups {
+    invariant after_make_ups(planned, kept) == after_make_ups(planned, make_ups[..done])
+
     if as_worked(planned, kept).has(make_up.missed) { kept.push(make_up) }
   }
 
