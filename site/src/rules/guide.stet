@@ -6,8 +6,8 @@ import ./pattern { PatternRow, read_pattern, repeat_width }
 import ./plan { Plan }
 import ./progress { MakeUp, after_make_ups, as_worked, in_effect }
 import ./repeat { Repeat }
-import ./row { Row }
-import ./shaping { Change }
+import ./row { Row, has_room }
+import ./shaping { Change, growth_of, totals_add_up }
 import ./step { made_by, used_by }
 
 // Why the row after a guide's last one can't be knitted.
@@ -22,6 +22,11 @@ pub type Guide {
   pub readonly snag: Snag? = none,
 }
   claim @start.count() == @plan.stitches
+  claim every change in @changes { change.is_in_reach(@plan.first_side) }
+  claim @rows.size <= max_rows
+  claim every row in @rows {
+    row.before.count() >= 1 and 0 <= row.after.count() <= max_stitches
+  }
   // Each row begins with the very needle that the row before it left, marker and all.
   claim every i, row in @rows {
     row.before == if i == 0 { @start } else { @rows[i - 1].after }
@@ -29,6 +34,9 @@ pub type Guide {
   // Each row has all the changes that are due in it, and no others.
   claim every i, row in @rows {
     row.changes == @changes.filter(change => change.row == i + 1)
+  }
+  claim every row in @rows {
+    row.after.count() == row.before.count() + growth_of(row.changes)
   }
   // The edge stitches stay out of the repeats.
   claim every row in @rows { row.keeps_clear(@plan.edge_stitches) }
@@ -61,6 +69,16 @@ pub fn Guide.new(take plan: Plan, make_ups: [MakeUp] = []) -> Guide {
 
   claim result.start == plan.start(repeat_width(result.pattern))
 
+  // It stops only when it's finished or has met a real snag, and has no row that isn't called for.
+  claim if result.snag is some(snag) { result.is_stopped_by(snag) } else { result.is_finished() }
+  claim result.rows.size <= plan.rows or result.has_shaping_after(result.rows.size - 1)
+  claim if read_pattern(plan.pattern) fails problem { result.snag == :unreadable(problem.message) }
+  claim if find_clash(result.pattern, plan.first_side, plan.first_pattern_row) is some(clash) {
+    result.snag == :clash(clash)
+  }
+
+  claim if result.is_refused() { result.rows.is_empty() }
+
   planned = plan.changes()
   put_off = in_effect(planned, make_ups)
   changes = as_worked(planned, put_off)
@@ -90,9 +108,35 @@ pub fn Guide.new(take plan: Plan, make_ups: [MakeUp] = []) -> Guide {
   guide
 }
 
+spec fn Guide.has_shaping_after(self, row: Int) -> Bool { @changes.any(change => change.row > row) }
+
+spec fn Guide.is_finished(self) -> Bool {
+  not @has_shaping_after(@rows.size) and (@rows.size >= @plan.rows or @end().count() == 0)
+}
+
+// Whether what the snag says of the pattern, or of the next row, is true.
+spec fn Guide.is_stopped_by(self, snag: Snag) -> Bool {
+  due = @changes.filter(change => change.row == @rows.size + 1)
+  side = @plan.first_side.in_row(@rows.size + 1)
+  left = @end().count()
+  not @is_finished() and match snag {
+    :unreadable(_) => read_pattern(@plan.pattern) fails _
+    :clash(clash) => find_clash(@pattern, @plan.first_side, @plan.first_pattern_row) == clash
+    :too_few => left == 0 or not has_room(left, due, side)
+    :too_many => left + growth_of(due) > max_stitches
+    :too_long => @rows.size == max_rows and @has_shaping_after(max_rows)
+  }
+}
+
 fn Guide.add_row(edit self, make_ups: [MakeUp]) -> Snag? {
   proved require find_clash(@pattern, @plan.first_side, @plan.first_pattern_row) is none
+  proved require not @is_finished()
   claim identical(self, Guide { ..old self, rows: @rows })
+  claim if result is some(snag) {
+    identical(self, old self) and @is_stopped_by(snag) and snag is :too_few | :too_many | :too_long
+  } else {
+    @rows.size == old @rows.size + 1
+  }
 
   number = @rows.size + 1
   if number > max_rows { return :too_long }
@@ -110,6 +154,7 @@ fn Guide.add_row(edit self, make_ups: [MakeUp]) -> Snag? {
   margins = Margins.after(@rows, owed, @plan.edge_stitches)
   row = Row(side, @end(), due, repeat, margins) catch _ { return :too_few }
 
+  proof totals_add_up(row.changes, side)
   if row.after.count() > max_stitches { return :too_many }
   proof sides_hold(@pattern, @plan.first_side, @plan.first_pattern_row, @rows.size)
   @rows.push(row)

@@ -59,6 +59,18 @@ test "the guide stops before a row that can't be knitted" {
   expect Guide(Plan { pattern: "k2tog" }).snag is some(:unreadable(_))
 }
 
+test "a guide can reach 500 stitches and 600 rows, and go no further" {
+  over = each(0, 1)
+  wide = Guide(Plan { shapings: [Shaping { ..top, action: :cast_on, stitches: 460 + over }] })
+  long = Guide(Plan { shapings: [Shaping { ..neck, interval: 599 + over, times: 2 }] })
+  expect long.rows.size == 600
+  if over == 0 {
+    expect wide.snag is none and wide.end().count() == 500 and long.snag is none
+  } else {
+    expect wide.snag == :too_many and wide.rows.size == 2 and long.snag == :too_long
+  }
+}
+
 test "a repeat that a decrease has broken doesn't come back" {
   sides = Shaping { ..armhole, edges: :both, interval: each(1..=4), times: 9 }
   plan = Plan {

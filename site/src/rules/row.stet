@@ -59,7 +59,8 @@ pub fn Row.new(
       and result.repeat == repeat
   }
 
-  // A row is refused only if its shaping alone, with no border, needs more stitches than there are.
+  // A row is refused just if its shaping alone, with no border, needs more stitches than there are.
+  claim succeeds == has_room(before.count(), changes, side)
   claim if fails {
     taken_up(changes, side.first_edge, 0) + taken_up(changes, side.last_edge, 0) > before.count()
   }
@@ -103,6 +104,17 @@ pub fn Row.new(
   closing = end.outward(middle.after + last_gap, last_border)
   after = before.grown(first, added + start.growth()).grown(last, end.growth())
   Row { side, changes, before, after, opening, repeat, repeats: middle.repeats, closing }
+}
+
+// A decrease needs two stitches, and an increase one. Binding off needs one more than it takes
+// away, unless it takes them all.
+pub spec fn has_room(on_needle: Int, changes: [Change], side: Side) -> Bool {
+  (first, last) = (side.first_edge, side.last_edge)
+  fewer = total(changes, first, :decrease) + total(changes, last, :decrease)
+  more = total(changes, first, :increase) + total(changes, last, :increase)
+  bound_off = max(0, total(changes, first, :bind_off) - total(changes, first, :cast_on))
+  kept = if 0 < bound_off < on_needle { 1 } else { 0 }
+  bound_off + kept + 2 * fewer + more <= on_needle
 }
 
 // Takes as many of the wanted stitches as can be spared.

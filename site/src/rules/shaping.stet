@@ -42,6 +42,8 @@ pub fn Change.growth(self) -> Int {
   if @action.adds { @stitches } else { -@stitches }
 }
 
+pub spec fn growth_of(changes: [Change]) -> Int { changes.sum(change => change.growth()) }
+
 // A change would be passed over if it came before row 1, or needed the yarn at the other edge.
 pub spec fn Change.is_in_reach(self, first_side: Side) -> Bool {
   @row >= 1 and (not @action.begins_row or first_side.in_row(@row).first_edge == @edge)
@@ -165,4 +167,16 @@ pub fn total(changes: [Change], edge: Edge, action: Action) -> Int {
   } else {
     0
   })
+}
+
+// A row's totals leave out none of its changes.
+pub proof fn totals_add_up(changes: [Change], side: Side) {
+  require changes.all(change => not change.action.begins_row or change.edge == side.first_edge)
+  claim growth_of(changes)
+    == total(changes, side.first_edge, :cast_on)
+      - total(changes, side.first_edge, :bind_off)
+      + total(changes, :right, :increase)
+      - total(changes, :right, :decrease)
+      + total(changes, :left, :increase)
+      - total(changes, :left, :decrease)
 }
