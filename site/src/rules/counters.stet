@@ -1,19 +1,51 @@
 // The counters that a knitter would otherwise keep on paper.
 import ./guide { Guide }
 import ./progress { Progress }
-import ./shaping { Change, Shaping, rows_of }
+import ./shaping { Change, Shaping, growth_of, rows_of }
+
+part proofs/counters
 
 pub data Counters { rows_done: Size, stitches: Int, tallies: List<Tally> }
 
 // How far one instruction has got. `done` and `total` count stitches.
 pub data Tally { shaping: Shaping, done: Int, total: Int, rows: List<Int>, next_row: Int? }
 
+spec fn Tally.growth(self) -> Int {
+  if @shaping.action.adds { @done } else { -@done }
+}
+
+spec fn Tally.is_true_of(self, changes: [Change], rows_done: Int) -> Bool {
+  own = changes.filter(change => change.shaping_id == @shaping.id)
+  @done == own.sum(change => if change.row <= rows_done { change.stitches } else { 0 })
+    and own.all(change => @rows.has(change.row))
+    and @rows.all(row => own.any(change => change.row == row))
+    and match @next_row {
+      some(next) =>
+        next > rows_done and @rows.has(next) and not @rows.any(row => rows_done < row < next)
+      none => @rows.all(row => row <= rows_done)
+    }
+}
+
 pub fn count(guide: Guide, progress: Progress) -> Counters {
   claim result.rows_done == min(progress.rows_done, guide.rows.size)
   claim if guide.rows.get(result.rows_done) is some(next) { result.stitches == next.before.count() }
+  claim result.tallies.map(tally => tally.shaping) == guide.plan.shapings
+  claim every tally in result.tallies { tally.is_true_of(guide.changes, result.rows_done) }
+
+  // Each tally counts up to what she entered, and reads "done" just when it has got there.
+  claim every tally in result.tallies {
+    tally.total == tally.shaping.changes_asked() * tally.shaping.stitches
+      and 0 <= tally.done <= tally.total
+      and (tally.next_row is none) == (tally.done == tally.total)
+  }
+
+  // The tallies never disagree with the needle.
+  claim result.stitches == guide.plan.stitches + result.tallies.sum(tally => tally.growth())
 
   // A plan that's being edited may be too short for a moment, and that mustn't lose her place.
   rows_done = min(progress.rows_done, guide.rows.size)
+  proof needle_follows_changes(guide, rows_done)
+  proof shares_add_up(guide.plan.shapings, guide.changes, rows_done)
   Counters {
     rows_done,
     stitches: guide.needle_after(rows_done).count(),
@@ -22,6 +54,14 @@ pub fn count(guide: Guide, progress: Progress) -> Counters {
 }
 
 fn tally(shaping: Shaping, changes: [Change], rows_done: Int) -> Tally {
+  proved require every change in changes { change.shaping_id != shaping.id or shaping.owns(change) }
+  claim result.shaping == shaping and result.is_true_of(changes, rows_done)
+  claim result.total == changes.count(change => change.shaping_id == shaping.id) * shaping.stitches
+  claim 0 <= result.done <= result.total
+  claim (result.next_row is none) == (result.done == result.total)
+  claim result.growth() == share(shaping, changes, rows_done)
+
+  proof changes_are_alike(shaping, changes, rows_done)
   own = changes.filter(change => change.shaping_id == shaping.id)
   done = own.filter(change => change.row <= rows_done).sum(change => change.stitches)
   rows = rows_of(own)

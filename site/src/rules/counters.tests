@@ -30,6 +30,17 @@ test "each instruction has its own tally" {
   expect counters.tallies[1].rows == [3, 7, 11]
 }
 
+test "a missed decrease leaves its tally until it's made up, and the total stays" {
+  plan = sleeve().plan
+  var progress = Progress()
+  progress.knit_to(8)
+  progress.make_up(Change { shaping_id: 2, row: 7, edge: :left, action: :decrease, stitches: 1 })
+  counters = count(Guide(plan, progress.make_ups), progress)
+  cap = counters.tallies[1]
+  expect counters.stitches == 21 and (cap.done, cap.total) == (3, 6)
+  expect cap.next_row == 9 and cap.rows == [3, 7, 9, 11]
+}
+
 test "unpicking shows the counters that were written down on the way up" (moves: List<Bool>) {
   guide = sleeve()
   var progress = Progress(), notebook = List<Counters>()

@@ -22,6 +22,13 @@ pub type Guide {
   pub readonly snag: Snag? = none,
 }
   claim @start.count() == @plan.stitches
+  // Make-ups or not, each instruction has as many changes as it asks for, and there are no others.
+  claim every shaping in @plan.shapings {
+    @changes.count(change => change.shaping_id == shaping.id) == shaping.changes_asked()
+  }
+  claim every change in @changes {
+    any shaping in @plan.shapings { shaping.owns(change) }
+  }
   claim every change in @changes { change.is_in_reach(@plan.first_side) }
   claim @rows.size <= max_rows
   claim every row in @rows {

@@ -41,6 +41,10 @@ pub fn Plan.changes(self) -> List<Change> {
     any shaping in @shapings { shaping.owns(change) }
   }
 
+  claim every shaping in @shapings {
+    result.count(change => change.shaping_id == shaping.id) == shaping.changes_asked()
+  }
+
   claim every change in result { change.is_in_reach(@first_side) }
 
   changes = @shapings.flat_map(shaping => shaping.changes(@first_side))

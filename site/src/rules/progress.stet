@@ -69,6 +69,11 @@ pub fn as_worked(planned: [Change], make_ups: [MakeUp]) -> List<Change> {
 
 // Each make-up, in turn, moves one change to its own row.
 pub spec fn after_make_ups(planned: [Change], make_ups: [MakeUp]) -> [Change] {
+  claim every id: Int {
+    result.count(change => change.shaping_id == id)
+      == planned.count(change => change.shaping_id == id)
+  }
+
   last = make_ups.last() else return planned
   earlier = after_make_ups(planned, make_ups[..make_ups.size - 1])
   at = earlier.find(last.missed) else return earlier

@@ -83,6 +83,10 @@ spec fn Shaping.row_asked(self, time: Int, edge: Edge, first_side: Side) -> Int 
   }
 }
 
+pub spec fn Shaping.changes_asked(self) -> Int {
+  if @edges == :both { 2 * @times } else { @times }
+}
+
 spec fn rows_at(changes: [Change], edge: Edge) -> [Int] {
   changes.filter(change => change.edge == edge).map(change => change.row)
 }
@@ -101,7 +105,7 @@ pub spec fn Shaping.comes_to(self, changes: [Change], first_side: Side) -> Bool 
 // Everything that the instruction asks for, in the order of its rows.
 pub fn Shaping.changes(self, first_side: Side) -> List<Change> {
   claim @comes_to(result, first_side)
-  claim result.size == if @edges == :both { 2 * @times } else { @times }
+  claim result.size == @changes_asked()
   claim every i in 1..result.size { result[i - 1].row <= result[i].row }
   claim every change in result { change.is_in_reach(first_side) }
 
@@ -150,6 +154,15 @@ proof fn reordering_keeps_rows(reordered: [Change], changes: [Change], edge: Edg
 
 // The rows that have any of these changes, in order.
 pub fn rows_of(changes: [Change]) -> List<Int> {
+  claim every change in changes { result.has(change.row) }
+  claim every row in result {
+    any change in changes { change.row == row }
+  }
+
+  claim every later, row in result {
+    every earlier in 0..later { result[earlier] < row }
+  }
+
   var rows = List<Int>()
   for row in changes.map(change => change.row).sorted() {
     if rows.last() != row { rows.push(row) }
