@@ -1,9 +1,12 @@
 // The knitter's pieces, and which of them she has open. This is what the browser saves.
 import json { Json }
+import ./counters { Counters, count }
 import ./guide { Guide }
 import ./plan { Plan }
-import ./progress { Progress }
+import ./progress { MakeUp, Progress }
 import ./shaping { Change }
+
+part proofs/basket
 
 pub table Yarn | label: Str | color: Literal {
   sage         | "Sage"     | "#7fa487"
@@ -33,6 +36,12 @@ pub fn Piece.title(self) -> Text {
 }
 
 pub fn Piece.set_rows_done(edit self, rows: Size) {
+  claim @progress.rows_done == rows and @ticked.is_empty()
+  claim identical(self, Piece { ..old self, progress: @progress, ticked: @ticked })
+
+  // A mistake is forgotten just when its row is unpicked.
+  claim @progress.make_ups == (old @progress.make_ups).filter(it => it.missed.row <= rows)
+
   if rows > @progress.rows_done { @progress.knit_to(rows) } else { @progress.unpick_to(rows) }
   @ticked.clear()
 }
@@ -41,11 +50,26 @@ fn Piece.guide(self) -> Guide { Guide(@plan, @progress.make_ups) }
 
 // Returns false, and changes nothing, if the next row has no room for more shaping.
 pub fn Piece.make_up(edit self, missed: Change) -> Bool {
+  spec with_it = old @progress.make_ups + [MakeUp { missed, row: old @progress.rows_done + 1 }]
+  claim if result { @progress.make_ups == with_it } else { identical(self, old self) }
+  claim identical(self, Piece { ..old self, progress: @progress })
+
+  // It keeps her place, and is refused just when it would cut the guide short.
+  claim @progress.rows_done == old @progress.rows_done
+  claim @guide().rows.size >= (old self).guide().rows.size
+  claim result or (old self).with_make_up(missed).guide().rows.size < @guide().rows.size
+
   var mended = copy self
   mended.progress.make_up(missed)
   if mended.guide().rows.size < @guide().rows.size { return false }
   @progress = mended.progress
   true
+}
+
+spec fn Piece.with_make_up(self, missed: Change) -> Piece {
+  var changed = self
+  changed.progress.make_up(missed)
+  changed
 }
 
 pub data Basket { pieces: List<Piece>, open: Size = 0 } where open < pieces.size

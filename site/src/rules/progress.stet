@@ -16,6 +16,7 @@ pub fn Progress.new() -> Progress { Progress {} }
 
 pub fn Progress.knit_to(edit self, row: Size) {
   claim @rows_done == max(old @rows_done, row)
+  claim @make_ups == old @make_ups
 
   if row <= @rows_done { return }
   @rows_done = row
@@ -24,6 +25,7 @@ pub fn Progress.knit_to(edit self, row: Size) {
 // Leaves `row` as the last one on the needle.
 pub fn Progress.unpick_to(edit self, row: Size) {
   claim @rows_done == min(old @rows_done, row)
+  claim @make_ups == (old @make_ups).filter(make_up => make_up.missed.row <= row)
 
   if row >= @rows_done { return }
   @rows_done = row
@@ -33,11 +35,19 @@ pub fn Progress.unpick_to(edit self, row: Size) {
 // Moves a change that was missed to the next row.
 pub fn Progress.make_up(edit self, missed: Change) {
   require missed.row <= @rows_done and not missed.action.begins_row
+  claim @rows_done == old @rows_done
+  claim @make_ups == old @make_ups + [MakeUp { missed, row: @rows_done + 1 }]
 
   @make_ups.push(MakeUp { missed, row: @rows_done + 1 })
 }
 
 pub fn Progress.take_back(edit self, make_up: MakeUp) {
+  claim @rows_done == old @rows_done
+  claim @make_ups == match (old @make_ups).find(make_up) {
+    some(at) => (old @make_ups).without(at)
+    none => old @make_ups
+  }
+
   if @make_ups.find(make_up) is some(at) { _ = @make_ups.remove(at) }
 }
 
