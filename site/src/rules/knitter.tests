@@ -1,15 +1,41 @@
 // A model knitter, who knows nothing of how the guide works. She reads the words of each row and
 // works them, stitch by stitch, on a needle whose stitches remember which column they stand in.
 import ./guide { Guide }
-import ./plan { Ground, Plan }
-import ./needle { Side }
-import ./shaping { Action, Edges, Shaping }
-import ./wording { shown_steps, write_step }
+import ./lines { lines_of }
+import ./plan { EdgeStitches, Ground, Plan }
+import ./needle { Edge, Side }
+import ./progress { MakeUp }
+import ./shaping { Action, Change, Edges, Shaping }
 
-// The repeats of six differ from row to row, so that a row out of turn would show.
-const lace: List<Text> = ["k1, yo, ssk, k3", "p2, k4", "yo, sk2p, yo, k3", "p1, p2tog, yo, p3"]
+// A line of a stitch pattern, and its width as she counts it.
+data Motif { words: Text, width: Int }
 
-data Needles { left: List<Int>, right: List<Int> = [], repeats_at: List<Int> = [] }
+type Chart = lace | cable | rib | fan | blank
+
+// The repeats differ from row to row, so that a row out of turn would show.
+fn Chart.motifs(self) -> List<Motif> {
+  lines: List<(Text, Int)> = match self {
+    :lace => [
+      ("k1, yo, ssk, k3", 6), ("p2, k4", 6), ("yo, sk2p, yo, k3", 6), ("p1, p2tog, yo, p3", 6),
+    ]
+    :cable => [("p2, C4F, p2", 8), ("k1, p1", 2), ("k3, p1", 4)]
+    :rib => [("k2, p1", 3)]
+    :fan => [("k5, yo, cdd, yo, k5", 13), ("p6, k7", 13)]
+    :blank => []
+  }
+
+  lines.map(((words, width)) => Motif { words, width })
+}
+
+fn Chart.text(self) -> Text { @motifs().map(motif => motif.words).join("\n") }
+
+// `plain` has the columns that she has worked plain.
+data Needles {
+  left: List<Int>,
+  right: List<Int> = [],
+  repeats_at: List<Int> = [],
+  plain: List<Int> = [],
+}
 
 fn Needles.take_next(edit self, count: Int) -> List<Int> {
   taken: List<Int> = @left[..count]
@@ -28,12 +54,13 @@ fn number_after(words: Str, prefix: Str) -> Int? { (try words.strip_prefix(prefi
 // Shaping leaves stitches that stand in no column until the fabric settles.
 const unsettled = 1_000_000
 
-fn Needles.work(edit self, words: Str, repeat: Str) {
+fn Needles.work(edit self, words: Str, motif: Motif?, plain_stitch: Str) {
   if words.starts_with("[") {
-    expect words.starts_with("[{repeat}]")
+    repeat = motif else panic("a repeat in a piece that has no pattern")
+    expect words.starts_with("[{repeat.words}]")
     for _ in 0..times_in(words) {
       @repeats_at.push(@right.size)
-      columns = @take_next(6)
+      columns = @take_next(repeat.width)
       @right.extend(columns)
     }
 
@@ -47,6 +74,8 @@ fn Needles.work(edit self, words: Str, repeat: Str) {
   } else if number_after(words, "cast on ") is some(count) {
     (0, count)
   } else if words[1..].to_int() is some(count) {
+    expect words[..1] == plain_stitch
+    @plain.extend(@left[..count])
     (count, count)
   } else if words[1..].starts_with("fb") {
     (times_in(words), 2 * times_in(words))
@@ -58,54 +87,150 @@ fn Needles.work(edit self, words: Str, repeat: Str) {
   @right.grow_by(made, unsettled)
 }
 
-// How far the instructions have moved an edge outward by the end of a row.
-fn moved(plan: Plan, edge: Edges, row: Int) -> Int {
-  var total = 0
+// She writes out her own list of what's to be done, and corrects it when she misses something.
+data Knitter { plan: Plan, motifs: List<Motif>, jobs: List<Change>, make_ups: List<MakeUp> = [] }
+
+fn Knitter.new(plan: Plan, chart: Chart) -> Knitter {
+  var jobs = List<Change>()
   for shaping in plan.shapings {
-    if shaping.edges != edge and shaping.edges != :both { continue }
-    for time in 0..shaping.times {
-      var due = shaping.first_row + time * shaping.interval
-      starts_at_right = (due % 2 == 1) == (plan.first_side == :right_side)
-      if shaping.action is :bind_off | :cast_on and starts_at_right != (edge == :right) { due += 1 }
-      if due > row { continue }
-      total += if shaping.action is :increase | :cast_on {
-        shaping.stitches
-      } else {
-        -shaping.stitches
+    Shaping { id, action, stitches, .. } = shaping
+    for edge in Edge.all {
+      if shaping.edges.name != edge.name and shaping.edges != :both { continue }
+      for time in 0..shaping.times {
+        var row = shaping.first_row + time * shaping.interval
+        if action is :bind_off | :cast_on and is_turned(plan, row) == (edge == :right) { row += 1 }
+        jobs.push(Change { shaping_id: id, row, edge, action, stitches })
       }
     }
   }
 
-  total
+  Knitter { plan: Plan { ..plan, pattern: chart.text() }, motifs: chart.motifs(), jobs }
+}
+
+fn is_turned(plan: Plan, row: Int) -> Bool { (row % 2 == 1) != (plan.first_side == :right_side) }
+
+fn is_taper(job: Change) -> Bool { job.action is :decrease | :increase }
+fn widens(job: Change) -> Bool { job.action is :increase | :cast_on }
+
+type Few = Int where 1 <= it <= 5
+
+// Picks one of her decreases and increases, which she works some rows late.
+data Slip { pick: u8, rows_late: Few }
+
+fn Knitter.miss(edit self, slip: Slip) {
+  tapers = List.filled_by(@jobs.size, at => at).filter(at => is_taper(@jobs[at]))
+  if tapers.is_empty() { return }
+  edit job = @jobs[tapers[slip.pick % tapers.size]]
+  @make_ups.push(MakeUp { missed: job, row: job.row + slip.rows_late })
+  job.row += slip.rows_late
+}
+
+// How far the instructions have moved an edge outward by the end of a row.
+fn Knitter.moved(self, edge: Edge, row: Int) -> Int {
+  done = @jobs.filter(job => job.edge == edge and job.row <= row)
+  done.sum(job => if widens(job) { job.stitches } else { -job.stitches })
 }
 
 // The columns that should be on the needle after a row, from the right edge.
-fn columns_after(plan: Plan, row: Int) -> List<Int> {
-  first = -moved(plan, :right, row)
-  List.filled_by(plan.stitches + moved(plan, :left, row) - first, i => first + i)
+fn Knitter.columns_after(self, row: Int) -> List<Int> {
+  first = -@moved(:right, row)
+  List.filled_by(@plan.stitches + @moved(:left, row) - first, i => first + i)
 }
 
-fn knit(plan: Plan, repeat_column: Int) {
-  for index, row in Guide(plan).rows {
-    is_turned = (index % 2 == 0) != (plan.first_side == :right_side)
-    var needles = Needles { left: columns_after(plan, index) }
-    var wanted = columns_after(plan, index + 1)
-    if is_turned {
+// To center the repeats, she fits in as many as she can and halves the other stitches.
+fn Knitter.repeat_column(self) -> Int {
+  if @plan.repeat_start is some(stitch) { return stitch - 1 }
+  width = @motifs.map(motif => motif.width).max() else 1
+  repeats = (@plan.stitches - 2 * @plan.edge_stitches).floor_div(width)
+  (@plan.stitches - repeats * width) / 2
+}
+
+// Returns how many rows she was given.
+fn Knitter.knit(self) -> Int {
+  guide = Guide(@plan, @make_ups)
+  for index, row in guide.rows {
+    number = index + 1
+    var needles = Needles { left: @columns_after(index) }
+    var wanted = @columns_after(number)
+    if is_turned(@plan, number) {
       needles.left.reverse()
       wanted.reverse()
     }
 
-    plain = plan.ground.stitch(row.side)
-    for step in shown_steps(row, plain) { needles.work(write_step(step, plain), lace[index % 4]) }
-    expect needles.left.is_empty() and needles.right.size == wanted.size
-    for at in needles.repeats_at {
-      expect needles.right[at..at + 6] == wanted[at..at + 6]
-      expect (min(wanted[at], wanted[at + 5]) - repeat_column) % 6 == 0
+    motif = @motif_for(number)
+    for line in lines_of(row, @plan) {
+      needles.work(line.text, motif, plain_stitch(@plan.ground, is_turned(@plan, number)))
+      expect line.made == needles.right.size
     }
+
+    expect needles.left.is_empty() and needles.right.size == wanted.size
+    if motif is some(repeat) {
+      @check_repeats(needles, wanted, repeat.width)
+      @check_plain(needles.plain.sorted(), number, repeat.width)
+    }
+  }
+
+  @check_ending(guide.rows.size, guide.snag is none)
+  guide.rows.size
+}
+
+fn Knitter.motif_for(self, row: Int) -> Motif? {
+  if @motifs.is_empty() { return none }
+  @motifs[(row - 1 + @plan.first_pattern_row - 1) % @motifs.size]
+}
+
+table plain_stitch(ground: Ground, is_wrong_side: Bool) -> Str {
+  :stockinette         | true  => "p"
+  :reverse_stockinette | false => "p"
+  _                    | _     => "k"
+}
+
+// Each repeat stands on the one below it, and inside the edge stitches.
+fn Knitter.check_repeats(self, needles: Needles, wanted: [Int], width: Int) {
+  for at in needles.repeats_at {
+    expect needles.right[at..at + width] == wanted[at..at + width]
+    expect (min(wanted[at], wanted[at + width - 1]) - @repeat_column()) % width == 0
+    expect @plan.edge_stitches <= at <= wanted.size - width - @plan.edge_stitches
   }
 }
 
-type Few = Int where 1 <= it <= 5
+// No whole repeat is worked plain, unless it's near enough to an edge to have an excuse.
+fn Knitter.check_plain(self, plain: [Int], row: Int, width: Int) {
+  first = @excused(:right, row) - min(@moved(:right, row - 1), @moved(:right, row))
+  end = @plan.stitches + min(@moved(:left, row - 1), @moved(:left, row)) - @excused(:left, row)
+  for at, column in plain {
+    is_whole =
+      (column - @repeat_column()) % width == 0 and plain.get(at + width - 1) == column + width - 1
+    expect not (is_whole and first <= column <= end - width)
+  }
+}
+
+// She'll excuse the edge stitches, those of the largest decrease or increase so far, and those that
+// a decrease which is still owed would have used.
+fn Knitter.excused(self, edge: Edge, row: Int) -> Int {
+  var tapered = List.filled(row, 0)
+  for job in @jobs {
+    if is_taper(job) and job.edge == edge and job.row < row { tapered[job.row] += job.stitches }
+  }
+
+  owed = @make_ups.filter(it => it.missed.row <= row < it.row).map(it => it.missed)
+  extra = owed.filter(job => job.edge == edge and not widens(job)).sum(job => job.stitches)
+  @plan.edge_stitches + (tapered.max() else 0) + 2 * extra
+}
+
+// She has done everything, or else has run short of stitches.
+fn Knitter.check_ending(self, rows: Int, is_finished: Bool) {
+  left = @columns_after(rows).size
+  last_job = @jobs.map(job => job.row).max() else 0
+  if is_finished {
+    expect rows == if left == 0 { last_job } else { max(@plan.rows, last_job) }
+  } else {
+    expect rows < last_job
+    expect left <= 2 * @jobs.filter(job => job.row == rows + 1).sum(job => job.stitches)
+  }
+}
+
+type Rows = Int where 1 <= it <= 40
 
 data Instruction {
   action: Action,
@@ -118,9 +243,12 @@ data Instruction {
 
 test "following the words uses every stitch, moves each edge as asked, and stacks the repeats" (
   instructions: List<Instruction>,
+  slips: List<Slip>,
   extra: u8,
-  border: Few,
-  start: Few,
+  rows: Rows,
+  edge_stitches: EdgeStitches,
+  start: u8?,
+  first_pattern_row: Few,
   first_side: Side,
   ground: Ground,
 ) {
@@ -129,16 +257,40 @@ test "following the words uses every stitch, moves each edge as asked, and stack
     Shaping { id, name: "", action, edges, stitches, first_row, interval, times }
   })
 
-  plan = Plan {
+  var plan = Plan {
     stitches: 1 + Int(extra),
-    rows: 12,
+    rows,
     first_side,
-    edge_stitches: border - 1,
+    edge_stitches,
     ground,
-    pattern: lace.join("\n"),
-    repeat_start: start,
+    first_pattern_row,
     shapings,
   }
 
-  knit(plan, start - 1)
+  if start is some(column) { plan.repeat_start = 1 + Int(column) }
+  for chart in Chart.all {
+    var knitter = Knitter(plan, chart)
+    _ = knitter.knit()
+    for slip in slips[..min(slips.size, 4)] { knitter.miss(slip) }
+    _ = knitter.knit()
+  }
+}
+
+test "she can knit the largest piece, with shaping all the way and a late make-up" {
+  shapings: List<Shaping> = [
+    Shaping { id: 1, name: "", edges: :both, first_row: 1, interval: 4, times: 150 },
+    Shaping {
+      id: 2,
+      name: "",
+      action: :increase,
+      edges: :left,
+      first_row: 6,
+      interval: 6,
+      times: 100,
+    },
+  ]
+
+  var knitter = Knitter(Plan { stitches: 500, rows: 600, edge_stitches: 10, shapings }, :fan)
+  knitter.miss(Slip { pick: 149, rows_late: 3 })
+  expect knitter.knit() == 600
 }
