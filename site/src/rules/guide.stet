@@ -107,9 +107,10 @@ pub fn Guide.new(take plan: Plan, make_ups: [MakeUp] = []) -> Guide {
   last_change = changes.map(change => change.row).max() else 0
   last_row = max(plan.rows, last_change)
   var guide = Guide { start, plan, changes, pattern }
+  var margins = Margins(guide.plan.edge_stitches)
   while guide.rows.size < last_row and guide.snag is none {
     if guide.end().count() == 0 and guide.rows.size >= last_change { break }
-    guide.snag = guide.add_row(put_off)
+    guide.snag = guide.add_row(edit margins, put_off)
   }
 
   guide
@@ -135,9 +136,10 @@ spec fn Guide.is_stopped_by(self, snag: Snag) -> Bool {
   }
 }
 
-fn Guide.add_row(edit self, make_ups: [MakeUp]) -> Snag? {
+fn Guide.add_row(edit self, edit margins: Margins, make_ups: [MakeUp]) -> Snag? {
   proved require find_clash(@pattern, @plan.first_side, @plan.first_pattern_row) is none
-  proved require not @is_finished()
+  proved require not @is_finished() and margins.border == @plan.edge_stitches
+  claim margins.border == @plan.edge_stitches
   claim identical(self, Guide { ..old self, rows: @rows })
   claim if result is some(snag) {
     identical(self, old self) and @is_stopped_by(snag) and snag is :too_few | :too_many | :too_long
@@ -158,12 +160,13 @@ fn Guide.add_row(edit self, make_ups: [MakeUp]) -> Snag? {
 
   due = @changes.filter(change => change.row == number)
   owed = make_ups.filter(it => it.missed.row <= number < it.row).map(it => it.missed)
-  margins = Margins.after(@rows, owed, @plan.edge_stitches)
+  margins = margins.owing(owed, due, number)
   row = Row(side, @end(), due, repeat, margins) catch _ { return :too_few }
 
   proof totals_add_up(row.changes, side)
   if row.after.count() > max_stitches { return :too_many }
   proof sides_hold(@pattern, @plan.first_side, @plan.first_pattern_row, @rows.size)
+  margins = margins.after(row.changes)
   @rows.push(row)
   none
 }

@@ -1,5 +1,5 @@
 import ./needle { Side }
-import ./shaping { Shaping }
+import ./shaping { Action, Shaping }
 
 const armhole = Shaping {
   id: 1,
@@ -84,6 +84,32 @@ test "a repeat that a decrease has broken doesn't come back" {
   expect repeats == repeats.sorted().reversed()
 }
 
+test "nor does it come back when a large decrease is followed by smaller shaping" {
+  large = Shaping { ..armhole, stitches: each(1..=4), times: 1 }
+  small = Shaping {
+    ..large,
+    id: 2,
+    action: each(Action.decrease, Action.bind_off),
+    stitches: 1,
+    first_row: 3,
+  }
+
+  for start in 1..=8 {
+    plan = Plan { rows: 6, pattern: "p2, C4F, p2", repeat_start: start, shapings: [large, small] }
+    repeats = Guide(plan).rows.map(row => row.repeats)
+    expect repeats == repeats.sorted().reversed()
+  }
+}
+
+test "nor when the decrease follows a bind-off, with no edge stitches" {
+  shapings: List<Shaping> = [
+    Shaping { ..armhole, times: 1 },
+    Shaping { ..top, stitches: 2, first_row: 1 },
+  ]
+  plan = Plan { stitches: 16, rows: 2, edge_stitches: 0, pattern: "k2, p2", shapings }
+  expect Guide(plan).rows.map(row => row.repeats) == [2, 2]
+}
+
 test "increasing in the edge stitch never breaks a repeat" {
   sides = Shaping { ..armhole, action: :increase, edges: :both, first_row: 3, times: 9 }
   plan = Plan { stitches: each(24..28), pattern: "k2, p2", shapings: [sides] }
@@ -92,11 +118,30 @@ test "increasing in the edge stitch never breaks a repeat" {
 }
 
 test "making a decrease up two rows late leaves every row with the repeats that it had" {
-  plan = Plan { stitches: each(24..28), pattern: "k2, p2", shapings: [armhole, neck] }
+  steeper = Shaping { ..armhole, stitches: each(1..=3) }
+  plan = Plan { stitches: each(24..28), pattern: "k2, p2", shapings: [steeper, neck] }
   for missed in plan.changes() {
     mended = Guide(plan, [MakeUp { missed, row: missed.row + 2 }])
     expect mended.rows.map(row => row.repeats) == Guide(plan).rows.map(row => row.repeats)
   }
+}
+
+test "however late a decrease is made up, the rows that she has knitted keep their repeats" {
+  steeper = Shaping { ..armhole, stitches: each(1..=3) }
+  step = Shaping { ..top, stitches: 2, first_row: 7 }
+  plan = Plan { stitches: each(32..36), pattern: "k2, p2", shapings: [steeper, neck, step] }
+  for missed in plan.changes().filter(change => change.action == :decrease) {
+    mended = Guide(plan, [MakeUp { missed, row: 15 }])
+    expect mended.rows[..14].map(row => row.repeats)
+      == Guide(plan).rows[..14].map(row => row.repeats)
+  }
+}
+
+test "a bind-off that a cast-on cancels costs no repeat while a decrease is owed" {
+  shapings: List<Shaping> = [armhole, top, Shaping { ..top, id: 4, action: :cast_on }]
+  plan = Plan { pattern: "k2, p2", shapings }
+  mended = Guide(plan, [MakeUp { missed: plan.changes()[0], row: 4 }])
+  expect mended.rows[2].repeats == Guide(plan).rows[2].repeats
 }
 
 test "a make-up for an instruction that's been removed changes nothing" {

@@ -35,6 +35,7 @@ data Needles {
   right: List<Int> = [],
   repeats_at: List<Int> = [],
   plain: List<Int> = [],
+  decreases_at: List<(Edge, Int)> = [],
 }
 
 fn Needles.take_next(edit self, count: Int) -> List<Int> {
@@ -80,6 +81,9 @@ fn Needles.work(edit self, words: Str, motif: Motif?, plain_stitch: Str) {
   } else if words[1..].starts_with("fb") {
     (times_in(words), 2 * times_in(words))
   } else {
+    // An ssk or an ssp belongs at the right edge, and a k2tog or a p2tog at the left.
+    edge = if words.starts_with("ss") { Edge.right } else { :left }
+    for time in 0..times_in(words) { @decreases_at.push((edge, @right.size + time)) }
     (2 * times_in(words), times_in(words))
   }
 
@@ -131,6 +135,16 @@ fn Knitter.moved(self, edge: Edge, row: Int) -> Int {
   done.sum(job => if widens(job) { job.stitches } else { -job.stitches })
 }
 
+fn Knitter.decreased(self, edge: Edge, row: Int) -> Int {
+  due = @jobs.filter(job => job.action == :decrease and job.edge == edge and job.row == row)
+  due.sum(job => job.stitches)
+}
+
+// Where an edge would be without the stitches that this row adds.
+fn Knitter.least_moved(self, edge: Edge, row: Int) -> Int {
+  min(@moved(edge, row - 1) - @decreased(edge, row), @moved(edge, row))
+}
+
 // The columns that should be on the needle after a row, from the right edge.
 fn Knitter.columns_after(self, row: Int) -> List<Int> {
   first = -@moved(:right, row)
@@ -145,9 +159,13 @@ fn Knitter.repeat_column(self) -> Int {
   (@plan.stitches - repeats * width) / 2
 }
 
+// The stitch that a decrease left, at an edge that hasn't been widened since.
+data Scar { edge: Edge, column: Int }
+
 // Returns how many rows she was given.
 fn Knitter.knit(self) -> Int {
   guide = Guide(@plan, @make_ups)
+  var scars = List<Scar>()
   for index, row in guide.rows {
     number = index + 1
     var needles = Needles { left: @columns_after(index) }
@@ -164,8 +182,16 @@ fn Knitter.knit(self) -> Int {
     }
 
     expect needles.left.is_empty() and needles.right.size == wanted.size
+    for (edge, at) in needles.decreases_at { scars.push(Scar { edge, column: wanted[at] }) }
+    for edge in Edge.all {
+      expect needles.decreases_at.count(it => it.0 == edge) == @decreased(edge, number)
+      if @jobs.any(job => widens(job) and job.edge == edge and job.row == number) {
+        scars.retain(scar => scar.edge != edge)
+      }
+    }
+
     if motif is some(repeat) {
-      @check_repeats(needles, wanted, repeat.width)
+      @check_repeats(needles, wanted, repeat.width, scars)
       @check_plain(needles.plain.sorted(), number, repeat.width)
     }
   }
@@ -185,19 +211,20 @@ table plain_stitch(ground: Ground, is_wrong_side: Bool) -> Str {
   _                    | _     => "k"
 }
 
-// Each repeat stands on the one below it, and inside the edge stitches.
-fn Knitter.check_repeats(self, needles: Needles, wanted: [Int], width: Int) {
+// Each repeat stands on the one below it, inside the edge stitches, and clear of the scars.
+fn Knitter.check_repeats(self, needles: Needles, wanted: [Int], width: Int, scars: [Scar]) {
   for at in needles.repeats_at {
     expect needles.right[at..at + width] == wanted[at..at + width]
     expect (min(wanted[at], wanted[at + width - 1]) - @repeat_column()) % width == 0
     expect @plan.edge_stitches <= at <= wanted.size - width - @plan.edge_stitches
+    expect not scars.any(scar => wanted[at..at + width].has(scar.column))
   }
 }
 
 // No whole repeat is worked plain, unless it's near enough to an edge to have an excuse.
 fn Knitter.check_plain(self, plain: [Int], row: Int, width: Int) {
-  first = @excused(:right, row) - min(@moved(:right, row - 1), @moved(:right, row))
-  end = @plan.stitches + min(@moved(:left, row - 1), @moved(:left, row)) - @excused(:left, row)
+  first = @excused(:right, row) - @least_moved(:right, row)
+  end = @plan.stitches + @least_moved(:left, row) - @excused(:left, row)
   for at, column in plain {
     is_whole =
       (column - @repeat_column()) % width == 0 and plain.get(at + width - 1) == column + width - 1
@@ -205,17 +232,23 @@ fn Knitter.check_plain(self, plain: [Int], row: Int, width: Int) {
   }
 }
 
-// She'll excuse the edge stitches, those of the largest decrease or increase so far, and those that
-// a decrease which is still owed would have used.
+// She'll excuse the edge stitches, those of the largest decrease or increase so far, even if she
+// missed it, and the extra ones that she still has to decrease.
 fn Knitter.excused(self, edge: Edge, row: Int) -> Int {
-  var tapered = List.filled(row, 0)
-  for job in @jobs {
-    if is_taper(job) and job.edge == edge and job.row < row { tapered[job.row] += job.stitches }
+  var tapered = List.filled(row + 1, 0)
+  for job in @jobs + @make_ups.map(it => it.missed) {
+    if is_taper(job) and job.edge == edge and job.row <= row { tapered[job.row] += job.stitches }
+  }
+
+  // With no edge stitches, the one that's left from binding off pushes the decreases inward.
+  for at in 1..=row {
+    binds_off = @jobs.any(job => job.action == :bind_off and job.edge == edge and job.row == at)
+    if binds_off and tapered[at] > 0 and @plan.edge_stitches == 0 { tapered[at] += 1 }
   }
 
   owed = @make_ups.filter(it => it.missed.row <= row < it.row).map(it => it.missed)
   extra = owed.filter(job => job.edge == edge and not widens(job)).sum(job => job.stitches)
-  @plan.edge_stitches + (tapered.max() else 0) + 2 * extra
+  @plan.edge_stitches + (tapered.max() else 0) + extra
 }
 
 // She has done everything, or else has run short of stitches.

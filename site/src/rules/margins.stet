@@ -1,43 +1,79 @@
 // How many stitches at each edge are kept out of the repeats.
 import ./needle { Edge }
-import ./row { Row }
 import ./shaping { Change, total }
 import ./taper { Taper }
 
 // Decreases are made inside a `border` of plain stitches, as far as there's room for one. Increases
 // are made in the border itself, so that they don't break a repeat. `right` and `left` hold even in
 // a row that has no shaping.
-pub data Margins { border: Size, right: Int, left: Int }
+pub data Margins { border: Size, right: Int, left: Int } where right >= border and left >= border
+
+pub fn Margins.new(border: Size) -> Margins {
+  claim result.border == border and every edge: Edge { result.at(edge) == border }
+
+  Margins { border, right: border, left: border }
+}
 
 pub fn Margins.at(self, edge: Edge) -> Int {
   if edge == :right { @right } else { @left }
 }
 
-// The margins for the row after `rows`. `owed` has the changes that were missed and aren't yet made
-// up.
-pub fn Margins.after(rows: [Row], owed: [Change], border: Size) -> Margins {
-  claim result.border == border and result.right >= border and result.left >= border
+// The margins for the next row, once these changes have been worked.
+pub fn Margins.after(self, changes: [Change]) -> Margins {
+  claim result.border == @border
+
+  // The stitches that a decrease leaves stay plain. Otherwise the repeat that it broke into could
+  // fit again in the next row, and the fabric would have a plain bar across it.
+  claim every edge: Edge { result.at(edge) >= @border + total(changes, edge, :decrease) }
+
+  // Until an edge is widened, a stitch leaves its margin only by leaving the needle.
+  claim every edge: Edge {
+    if total(changes, edge, :increase) + total(changes, edge, :cast_on) == 0 {
+      @at(edge) - result.at(edge)
+        <= total(changes, edge, :decrease) + total(changes, edge, :bind_off)
+    }
+  }
+
+  // A margin grows no further than this row's shaping calls for.
+  claim every edge: Edge {
+    shaped = total(changes, edge, :decrease) + total(changes, edge, :increase)
+    left_by_bind_off = min(total(changes, edge, :bind_off), 1)
+    result.at(edge) <= max(@at(edge), max(@border, left_by_bind_off) + shaped)
+  }
+
+  Margins { ..self, right: @margin_after(changes, :right), left: @margin_after(changes, :left) }
+}
+
+fn Margins.margin_after(self, changes: [Change], edge: Edge) -> Int {
+  taper = Taper.at(edge, changes)
+  if taper.more > 0 or total(changes, edge, :cast_on) > 0 {
+    return max(@border, taper.more) + taper.fewer
+  }
+
+  // Binding off leaves a stitch outside the decreases, even where there's no border.
+  bound_off = total(changes, edge, :bind_off)
+  outside = if bound_off > 0 and taper.fewer > 0 { max(@border, 1) } else { @border }
+  max(outside + taper.fewer, @at(edge) - taper.fewer - bound_off)
+}
+
+// The margins for a row in which `due` is worked, while `owed` has been missed and not yet made up.
+pub fn Margins.owing(self, owed: [Change], due: [Change], row: Int) -> Margins {
+  claim result.border == @border and every edge: Edge { result.at(edge) >= @at(edge) }
+  claim if owed.is_empty() { result == self }
 
   Margins {
-    border,
-    right: margin(rows, owed, :right, border),
-    left: margin(rows, owed, :left, border),
+    ..self,
+    right: @margin_owing(owed, due, row, :right),
+    left: @margin_owing(owed, due, row, :left),
   }
 }
 
-fn margin(rows: [Row], owed: [Change], edge: Edge, border: Size) -> Int {
-  usual = usual_margin(rows, edge, border)
+// She knitted the row as if every decrease had been made, so a missed one makes no room for a
+// repeat. It keeps out both of its stitches in its own row, and the extra one after that.
+fn Margins.margin_owing(self, owed: [Change], due: [Change], row: Int, edge: Edge) -> Int {
   extra = total(owed, edge, :decrease)
-
-  // She knitted these rows as if the decrease had been made, so its stitch makes no room for a
-  // repeat.
-  if extra == 0 { usual } else { max(usual, border + 1) + extra }
-}
-
-// The stitch that a decrease leaves stays plain. Otherwise the repeat that it broke into could fit
-// again in the next row, and the fabric would have a plain bar across it, one row high.
-fn usual_margin(rows: [Row], edge: Edge, border: Size) -> Int {
-  shaped = rows.last_where(row => row.changes.any(change => change.edge == edge)) else return border
-  taper = Taper.at(edge, shaped.changes)
-  max(border, taper.more) + taper.fewer
+  if extra == 0 { return @at(edge) }
+  just_missed = total(owed.filter(change => change.row == row), edge, :decrease)
+  bound_off = max(0, total(due, edge, :bind_off) - total(due, edge, :cast_on))
+  max(@at(edge), @border + bound_off + 2 * total(due, edge, :decrease) + just_missed + extra)
 }

@@ -1,6 +1,6 @@
 fn eyelets() -> Repeat { Repeat([:k, :yo, :k2tog, :k]) }
 
-fn bordered(border: Size) -> Margins { Margins.after([], [], border) }
+fn bordered(border: Size) -> Margins { Margins(border) }
 
 fn change(edge: Edge, action: shaping.Action, stitches: Int) -> Change {
   Change { shaping_id: 1, row: 1, edge, action, stitches }
