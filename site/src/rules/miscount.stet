@@ -21,9 +21,32 @@ pub data Diagnosis {
 // Looks at the rows after `since`, up to `rows_done`. Rows that match exactly come first, and then
 // the later ones.
 pub fn diagnose(guide: Guide, since: Size, rows_done: Size, surplus: Int) -> Diagnosis {
+  // Grouping and ordering lose nothing that the search found, and put it under the right row.
+  claim every change in guide.changes {
+    if since < change.row <= rows_done and surplus == -change.growth() {
+      any suspect in result.suspects { suspect.row == change.row and suspect.changes.has(change) }
+    }
+  }
+
+  claim every suspect in result.suspects {
+    since < suspect.row <= rows_done and every change in suspect.changes {
+      guide.changes.has(change)
+        and change.row == suspect.row
+        and if change.growth() < 0 { surplus > 0 } else { surplus < 0 }
+    }
+  }
+
   missed = could_be_missed(guide.changes, since, rows_done, surplus)
   suspects =
     rows_of(missed).map(row => Suspect { row, changes: missed.filter(it => it.row == row) })
+  prove every change in missed {
+    suspects.any(suspect => suspect.row == change.row and suspect.changes.has(change))
+  } by {
+    if rows_of(missed).find(change.row) is some(at) {
+      prove suspects[at].row == change.row and suspects[at].changes.has(change)
+    }
+  }
+
   in_lace = guide.rows[since..rows_done].sum(lace_decreases)
   latest_first = List.filled_by(rows_done - since, back => rows_done - back)
   Diagnosis {
