@@ -41,10 +41,6 @@ pub fn diagnose(guide: Guide, since: Size, rows_done: Size, surplus: Int) -> Dia
     rows_of(missed).map(row => Suspect { row, changes: missed.filter(it => it.row == row) })
   prove every change in missed {
     suspects.any(suspect => suspect.row == change.row and suspect.changes.has(change))
-  } by {
-    if rows_of(missed).find(change.row) is some(at) {
-      prove suspects[at].row == change.row and suspects[at].changes.has(change)
-    }
   }
 
   in_lace = guide.rows[since..rows_done].sum(lace_decreases)

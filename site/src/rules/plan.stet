@@ -69,14 +69,7 @@ proof fn merging_keeps(shapings: [Shaping], one: Shaping, side: Side) {
 
   if shapings.last() is some(last) {
     rest = shapings[..shapings.size - 1]
-    prove shapings == rest + [last]
     merging_keeps(rest, one, side)
-    flat_map_join(rest, [last], shaping => shaping.changes(side))
-    filter_join(
-      rest.flat_map(shaping => shaping.changes(side)),
-      last.changes(side),
-      change => change.shaping_id == one.id,
-    )
     if last.id == one.id {
       filter_all(last.changes(side), change => change.shaping_id == one.id)
     } else {

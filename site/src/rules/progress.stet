@@ -68,9 +68,7 @@ pub fn as_worked(planned: [Change], make_ups: [MakeUp]) -> List<Change> {
   }
 
   var changes: List<Change> = planned
-  for done, make_up in make_ups {
-    invariant changes == after_make_ups(planned, make_ups[..done])
-
+  for make_up in make_ups {
     if changes.find(make_up.missed) is some(at) { changes[at].row = make_up.row }
   }
 
@@ -95,9 +93,7 @@ pub fn in_effect(planned: [Change], make_ups: [MakeUp]) -> List<MakeUp> {
   claim after_make_ups(planned, result) == after_make_ups(planned, make_ups)
 
   var kept = List<MakeUp>()
-  for done, make_up in make_ups {
-    invariant after_make_ups(planned, kept) == after_make_ups(planned, make_ups[..done])
-
+  for make_up in make_ups {
     if as_worked(planned, kept).has(make_up.missed) { kept.push(make_up) }
   }
 

@@ -126,11 +126,6 @@ pub fn Shaping.changes(self, first_side: Side) -> List<Change> {
     spec left = @change(time, :left, first_side)
     prove right.row == @row_asked(time, :right, first_side)
       and left.row == @row_asked(time, :left, first_side)
-    prove match @edges {
-      :right => changes == earlier + [right]
-      :left => changes == earlier + [left]
-      :both => changes == earlier + [right] + [left]
-    }
   }
 
   spec unsorted = changes
@@ -143,13 +138,6 @@ pub fn Shaping.changes(self, first_side: Side) -> List<Change> {
 proof fn reordering_keeps_rows(reordered: [Change], changes: [Change], edge: Edge) {
   require is_permutation(reordered, changes)
   claim is_permutation(rows_at(reordered, edge), rows_at(changes, edge))
-
-  permutation_filter(reordered, changes, change => change.edge == edge)
-  permutation_map(
-    reordered.filter(change => change.edge == edge),
-    changes.filter(change => change.edge == edge),
-    change => change.row,
-  )
 }
 
 // The rows that have any of these changes, in order.

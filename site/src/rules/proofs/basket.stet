@@ -70,6 +70,4 @@ proof fn forgetting_in_stages(make_ups: [MakeUp], partway: Int, row: Int) {
 proof fn forgotten_anyway(make_ups: [MakeUp], at: Int, row: Int) {
   require 0 <= at < make_ups.size and make_ups[at].missed.row > row
   claim missed_by(make_ups.without(at), row) == missed_by(make_ups, row)
-
-  prove make_ups == make_ups[..at] + [make_ups[at]] + make_ups[at + 1..]
 }

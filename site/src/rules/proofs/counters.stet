@@ -14,8 +14,6 @@ proof fn needle_follows_changes(guide: Guide, row: Int) {
   if row > 0 {
     needle_follows_changes(guide, row - 1)
     one_more_row(guide.changes, row)
-  } else {
-    sum_same(guide.changes, change => if change.row <= row { change.growth() } else { 0 }, _ => 0)
   }
 }
 
@@ -42,7 +40,6 @@ proof fn shares_add_up(shapings: [Shaping], changes: [Change], row: Int) {
 
   if changes.last() is some(last) {
     rest = changes[..changes.size - 1]
-    prove changes == rest + [last]
     shares_add_up(shapings, rest, row)
     one_more_change(shapings, rest, last, row)
   }
