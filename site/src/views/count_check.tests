@@ -87,6 +87,21 @@ test "the extra stitch is counted until the row that missed it is unpicked" {
   expect tab.screen() == untouched
 }
 
+test "a make-up is announced only in its own row, and unpicking brings that row back whole" {
+  tab = open_tab("/")
+  check(tab, "41")
+  tab.click(armhole_23)
+  tab.reload()
+  made_up = tab.screen()
+  expect tab.count(css(".make-up")) == 1
+  for (away, back) in [("Row done", "Unpick a row"), ("Unpick a row", "Row done")] {
+    tab.click(away)
+    expect tab.count(css(".make-up")) == 0
+    tab.click(back)
+    expect tab.screen() == made_up
+  }
+}
+
 test "a make-up goes with the instruction that it belongs to" {
   tab = open_tab("/")
   check(tab, "41")

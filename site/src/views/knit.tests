@@ -46,6 +46,19 @@ test "unpicking brings back each screen that was shown before" {
   }
 }
 
+test "when a snag cuts the guide short of her place, unpicking begins at the snag" {
+  tab = open_tab("/")
+  tab.click("Instructions")
+  tab.type("Starting stitches", "8")
+  tab.click("Knit")
+  expect tab.has_text(
+    css(".row-card .alert"),
+    "row 15 needs more stitches than the 3 on the needle",
+  )
+  tab.click("Unpick a row")
+  expect tab.texts(css(".row-card h2")) == ["Row 14 of 14"]
+}
+
 test "two tabs count the same rows" {
   (first, second) = (open_tab("/"), open_tab("/"))
   first.click("Row done")
