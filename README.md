@@ -21,19 +21,27 @@ It opens partway through an example. Press **New piece** to enter your own.
 
 ## The rules that it keeps
 
-**Each row uses exactly the stitches that the row before it left.** It's proved that a row's steps use up the needle, make the count that's given for them, and never ask for zero or fewer of anything. It's also proved that a row has all the shaping that's scheduled for it. Making that schedule from "every 4th row, 6 times", deciding where the guide ends, and putting steps into words are only tested.
+**Each row uses exactly the stitches that the row before it left.** It's proved that a row's steps use up the needle, make the count that's given for them, and never ask for zero or fewer of anything. Putting steps into words is only tested.
 
-**A repeat that no longer fits at an edge becomes plain stitches, without shifting the rest.** It's proved that repeats are whole, that they always begin a whole number of repeats from one fixed point in the fabric, and that less than one repeat is left plain beyond an edge's margin and shaping. The margin's width and reading the stitch pattern are only tested.
+**You get all the shaping that you entered, and no other.** It's proved that "every 4th row, 6 times" is scheduled six times at each of its edges, in the right rows, and that merging the instructions loses and adds nothing. It's also proved that the guide follows that schedule, apart from your make-ups, and that each row moves each edge by just what's due. Which steps move it, and their order, are only tested.
+
+**The guide stops only when it's finished, or at a real snag.** It's proved that a guide with no snag has all the shaping, and all your rows unless every stitch is bound off first, and that no guide runs on beyond those. It's also proved that a snag is real: the pattern couldn't be read or has a clash, the next row has too few stitches, or it would pass 500 stitches or 600 rows. The snag's wording is only tested.
+
+**A repeat that no longer fits at an edge becomes plain stitches, without shifting the rest.** It's proved that the repeats are the ones that were read from your pattern, that they're whole, and that they always begin a whole number of repeats from one fixed point in the fabric, which is where you put it or else centers them. It's also proved that they stay out of the edge stitches and the margins, that less than one repeat is left plain beyond an edge's margin and shaping, and that a row goes without repeats only if none fits. Reading the stitch pattern, and finding its widest line, are only tested.
+
+**A repeat that a decrease has broken doesn't come back until that edge is widened.** That's only tested as a whole. For a single row, it's proved that the next margin has room for the edge stitches and those that decreases left, shrinks no faster than the edge unless that's widened, and grows no further than the shaping calls for. Handing margins from row to row, and how much a missed decrease adds, aren't proved.
 
 **A line that's labeled for one side is never given on the other.** It's proved that the rows alternate sides, take the pattern's lines in turn, and are each on the side that was read from their line's label. It's also proved that the check of the sides objects only if some line would fall on the other side, and that it blames the two settings just when changing either would put every line on its side. Reading the side from a label, and wording the refusal, are only tested.
 
 **A refusal never loses your place.** That's only tested. If you've knitted any rows, the tallies and the count check wait until the pattern is mended.
 
-**Unpicking restores every counter.** No counter is stored: they're all worked out from your place. It's proved that knitting any number of rows and unpicking them gives back the same place. The tally for each instruction is only tested, and so is unpicking after a make-up.
+**The tallies agree with the needle.** It's proved that each instruction has a tally, which counts just its own stitches in the rows that are done, out of the total that you entered, and gives its next row until it reaches that total. It's also proved that the starting count and the tallies add up to what's on the needle. All of that holds with make-ups too.
 
-For a wrong count, it's proved that the search finds any one recent shaping change that was left out, and never one that's still to come or would have the opposite effect. Grouping and ordering those, and the hints about lace, are only tested. It's proved that a make-up only puts shaping off, and never loses or doubles it.
+**Unpicking restores every counter.** No counter is stored: they're all worked out from your place. It's proved that however you knit on from a place, unpick, and make up or take back mistakes in those later rows, unpicking to that place gives back the same piece and counters, with no steps ticked. That supposes that you haven't edited the instructions meanwhile. It's also proved that a mistake is forgotten just when its own row is unpicked.
 
-The proofs take on trust how many stitches each kind of stitch and step uses. As a second opinion on the steps, a model knitter (`knitter.tests`) follows the printed words of generated plans. The screens, pictures, saving and files are only tested. Printing and "Keep the screen on" have no tests.
+For a wrong count, it's proved that the list has any one recent shaping change that was left out, under its own row, and never one that's still to come or would have the opposite effect. The list's order, and the hints, are only tested. It's proved that a make-up only puts shaping off, never loses or doubles it, and is refused just when it would cut the guide short.
+
+The proofs cover calls that return, so they don't rule out a panic. They take on trust how many stitches each kind of stitch and step uses. As a second opinion, a model knitter (`knitter.tests`) follows the printed words of generated plans of up to 40 rows, and of one of the largest size. She tries four stitch patterns and none, centered or not, with and without make-ups. No proof reaches `work.stet` or the views, so which rule a button calls, and the screens, pictures, mirroring, saving and files, are only tested. Printing and "Keep the screen on" have no tests.
 
 ## Decisions and limits
 
@@ -43,7 +51,7 @@ The proofs take on trust how many stitches each kind of stitch and step uses. As
 - If a line would ever fall on the side opposite to its label, however short the piece, the pattern is refused and no row is offered. Your typing, settings and place stay as they are. The refusal names a line and its side, and says what would mend it: "Row 1 is on the" or "Begin at pattern row" where changing one would help, and otherwise an even number of lines, labels that alternate, or both.
 - A pattern that names no side isn't checked. Its lines are worked in turn on whichever side comes, so it can come out on the inside. That goes for saved pieces too, including one that has a ready-made pattern with no label. Label a line, or choose the pattern again, to have it checked.
 - The ready-made patterns and the examples have their first line labeled as a right-side row. Choosing a ready-made pattern begins at its row 1, or at its last row if the piece begins on the wrong side.
-- Decreases are made just inside the edge stitches, and the stitch that one leaves stays plain. That's the margin, which stops a broken cable from coming back a row later. Increases are a kfb or pfb in the edge stitch.
+- Decreases are made just inside the edge stitches, and the stitch that one leaves stays plain until that edge is widened. That's the margin, which stops a broken cable from coming back a row later. Increases are a kfb or pfb in the edge stitch.
 - Binding off and casting on begin a row, so they wait one row if the yarn is at the other edge.
 - If the shaping can't be knitted, the guide stops before that row and says why.
 - Once you've made up a missed decrease, the rows since then count the extra stitch, since it's really there. Unpicking the row that missed it forgets the mistake.
@@ -51,6 +59,6 @@ The proofs take on trust how many stitches each kind of stitch and step uses. As
 
 ## The code
 
-`site/src/rules` has the rules and their claims, with no vars or views. Start at `row.stet` and `guide.stet`. `site/src/work.stet` has the state, and `site/src/views` has the screens.
+`site/src/rules` has the rules and their claims, with no vars or views. Start at `row.stet` and `guide.stet`. Its folder `proofs` has the lemmas about tallies and unpicking. `site/src/work.stet` has the state, and `site/src/views` has the screens.
 
 The page uses Stet's look, icons, tabs, menus, dialog, toasts, shortcuts, uploads and data table. It leaves out `sortable`, since the order of instructions means nothing; `zoomable`, since the picture is an overview and isn't knitted from; `tooltips`, since abbreviations are spelled out under the row, where a touch screen shows them too; and `panes` and `combobox`, since there's nothing to resize and every list of choices is short.
