@@ -46,7 +46,7 @@ test "unpicking brings back each screen that was shown before" {
   }
 }
 
-test "when a snag cuts the guide short of her place, unpicking begins at the snag" {
+test "when a snag cuts the guide short of her place, one unpick doesn't lose many rows" {
   tab = open_tab("/")
   tab.click("Instructions")
   tab.type("Starting stitches", "8")
@@ -55,7 +55,24 @@ test "when a snag cuts the guide short of her place, unpicking begins at the sna
     css(".row-card .alert"),
     "row 15 needs more stitches than the 3 on the needle",
   )
-  tab.click("Unpick a row")
+  tab.press("u")
+  tab.click("Instructions")
+  tab.type("Starting stitches", "50")
+  tab.click("Knit")
+  expect tab.texts(css(".row-card h2")) == ["Row 27 of 69"]
+}
+
+test "nor is her count checked against the row where the guide stops" {
+  tab = open_tab("/")
+  tab.click("Instructions")
+  tab.type("Starting stitches", "8")
+  tab.click("Knit")
+  tab.type("Between rows, I count", "3")
+  tab.click("Check")
+  expect tab.texts(css(".finding"))
+    == ["Your place is kept, but a count can't be checked until the guide reaches it."]
+  tab.click("All rows")
+  tab.click("Knit from row 14")
   expect tab.texts(css(".row-card h2")) == ["Row 14 of 14"]
 }
 
