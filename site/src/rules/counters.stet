@@ -27,7 +27,8 @@ spec fn Tally.is_true_of(self, changes: [Change], rows_done: Int) -> Bool {
 }
 
 pub fn count(guide: Guide, progress: Progress) -> Counters {
-  claim result.rows_done == min(progress.rows_done, guide.rows.size)
+  // The counters are never those of some other row than hers.
+  claim result.rows_done == progress.rows_done
   claim if guide.rows.get(result.rows_done) is some(next) { result.stitches == next.before.count() }
   claim result.tallies.map(tally => tally.shaping) == guide.plan.shapings
   claim every tally in result.tallies { tally.is_true_of(guide.changes, result.rows_done) }
