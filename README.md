@@ -33,7 +33,7 @@ It opens partway through an example. Press **New piece** to enter your own.
 
 **A line that's labeled for one side is never given on the other.** It's proved that the rows alternate sides, take the pattern's lines in turn, and are each on the side that was read from their line's label. It's also proved that the check of the sides objects only if some line would fall on the other side, and that it blames the two settings just when changing either would put every line on its side. Reading the side from a label, and wording the refusal, are only tested.
 
-**A refusal never loses your place.** That's only tested. If you've knitted any rows, the tallies and the count check wait until the pattern is mended.
+**A refusal never loses your place,** and nor does a snag or an edit that ends the guide before it. That's only tested. Unpicking, the tallies and the count check wait until the guide reaches your place again, or you choose an earlier row under All rows. It's proved that the counters are never those of another row than yours.
 
 **The tallies agree with the needle.** It's proved that each instruction has a tally, which counts just its own stitches in the rows that are done, out of the total that you entered, and gives its next row until it reaches that total. It's also proved that the starting count and the tallies add up to what's on the needle. All of that holds with make-ups too.
 

@@ -18,12 +18,11 @@ live make_ups = @piece.progress.make_ups
 
 // This doesn't read the whole piece, so it isn't worked out again for each row that's knitted.
 pub live guide = Guide(@plan, @make_ups)
-pub live counters = count(@guide, @piece.progress)
-pub live rows_done = @counters.rows_done
+pub live rows_done = @piece.progress.rows_done
 
-// A refused pattern has no rows to count, so the counters say nothing of those that she has
-// knitted.
-pub live are_counters_behind = @guide.is_refused() and @piece.progress.rows_done > 0
+// This is none while the guide stops short of her place.
+pub live counters = count(@guide, @piece.progress)
+pub live can_unpick = @rows_done > 0 and @counters is not none
 
 // This is none once there are no more rows to knit.
 pub live current_row = @guide.rows.get(@rows_done)
@@ -65,7 +64,7 @@ pub fn finish_row() {
 }
 
 pub fn unpick_row() {
-  if @rows_done > 0 { set_rows_done(@rows_done - 1) }
+  if @can_unpick { set_rows_done(@rows_done - 1) }
 }
 
 // Makes this the next row to knit.

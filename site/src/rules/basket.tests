@@ -5,9 +5,9 @@ fn armhole(row: Int) -> Change {
   Change { shaping_id: 2, row, edge: :right, action: :decrease, stitches: 1 }
 }
 
-fn stitches_at(edit piece: Piece, rows_done: Size) -> Int {
+fn stitches_at(edit piece: Piece, rows_done: Size) -> Int? {
   piece.set_rows_done(rows_done)
-  count(piece.guide(), piece.progress).stitches
+  count(piece.guide(), piece.progress)?.stitches
 }
 
 test "a make-up that's missed in its turn is unpicked one mistake at a time" {

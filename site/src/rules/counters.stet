@@ -26,9 +26,20 @@ spec fn Tally.is_true_of(self, changes: [Change], rows_done: Int) -> Bool {
     }
 }
 
-pub fn count(guide: Guide, progress: Progress) -> Counters {
+// An edit may leave the guide short of her place. She keeps the place, but it has no counters.
+pub fn count(guide: Guide, progress: Progress) -> Counters? {
+  claim (result is none) == (progress.rows_done > guide.rows.size)
+
   // The counters are never those of some other row than hers.
-  claim result.rows_done == progress.rows_done
+  claim if result is some(counters) { counters == count_at(guide, progress.rows_done) }
+
+  if progress.rows_done > guide.rows.size { return none }
+  count_at(guide, progress.rows_done)
+}
+
+fn count_at(guide: Guide, rows_done: Size) -> Counters {
+  proved require rows_done <= guide.rows.size
+  claim result.rows_done == rows_done
   claim if guide.rows.get(result.rows_done) is some(next) { result.stitches == next.before.count() }
   claim result.tallies.map(tally => tally.shaping) == guide.plan.shapings
   claim every tally in result.tallies { tally.is_true_of(guide.changes, result.rows_done) }
@@ -43,8 +54,6 @@ pub fn count(guide: Guide, progress: Progress) -> Counters {
   // The tallies never disagree with the needle.
   claim result.stitches == guide.plan.stitches + result.tallies.sum(tally => tally.growth())
 
-  // A plan that's being edited may be too short for a moment, and that mustn't lose her place.
-  rows_done = min(progress.rows_done, guide.rows.size)
   proof needle_follows_changes(guide, rows_done)
   proof shares_add_up(guide.plan.shapings, guide.changes, rows_done)
   Counters {

@@ -20,10 +20,14 @@ fn sleeve() -> Guide {
   Guide(plan)
 }
 
+fn counted(guide: Guide, progress: Progress) -> Counters {
+  count(guide, progress) else panic("the guide stops short of this place")
+}
+
 test "each instruction has its own tally" {
   var progress = Progress()
   progress.knit_to(7)
-  counters = count(sleeve(), progress)
+  counters = counted(sleeve(), progress)
   expect counters.stitches == 20
   expect counters.tallies.map(it => (it.done, it.total)) == [(6, 6), (4, 6)]
   expect counters.tallies[0].next_row is none and counters.tallies[1].next_row == 11
@@ -35,7 +39,7 @@ test "a missed decrease leaves its tally until it's made up, and the total stays
   var progress = Progress()
   progress.knit_to(8)
   progress.make_up(Change { shaping_id: 2, row: 7, edge: :left, action: :decrease, stitches: 1 })
-  counters = count(Guide(plan, progress.make_ups), progress)
+  counters = counted(Guide(plan, progress.make_ups), progress)
   cap = counters.tallies[1]
   expect counters.stitches == 21 and (cap.done, cap.total) == (3, 6)
   expect cap.next_row == 9 and cap.rows == [3, 7, 9, 11]
@@ -43,7 +47,7 @@ test "a missed decrease leaves its tally until it's made up, and the total stays
 
 test "unpicking shows the counters that were written down on the way up" (moves: List<Bool>) {
   guide = sleeve()
-  var progress = Progress(), notebook = List<Counters>()
+  var progress = Progress(), notebook = List<Counters?>()
   for is_knitting in moves {
     if is_knitting {
       notebook.push(count(guide, progress))

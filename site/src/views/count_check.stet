@@ -31,19 +31,24 @@ pub view CountCheck() {
       </form>
     </header>
     if @counted is some(count) {
-      if work.are_counters_behind {
-        <p class="alert warning finding" role="alert">
-          "Your place is kept, but a count can't be checked until the stitch pattern is mended."
-        </p>
-      } else if count == work.counters.stitches {
-        <p class="alert success finding" role="alert">
+      match work.counters {
+        none => <CannotCheck/>
+        some(counters) if count != counters.stitches => <Findings
+          surplus={count - counters.stitches}
+        />
+        some(_) => <p class="alert success finding" role="alert">
           "That's just what the guide expects. Carry on."
         </p>
-      } else {
-        <Findings surplus={count - work.counters.stitches}/>
       }
     }
   </section>
+}
+
+view CannotCheck() {
+  <p class="alert warning finding" role="alert">
+    "Your place is kept, but a count can't be checked until "
+    if work.guide.is_refused() { "the stitch pattern is mended." } else { "the guide reaches it." }
+  </p>
 }
 
 view Findings(surplus: Int) {

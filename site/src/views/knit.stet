@@ -22,7 +22,9 @@ pub view KnitScreen() {
     </div>
     <div class="stack">
       if not work.guide.rows.is_empty() { <WorkSoFar/> }
-      if not work.plan.shapings.is_empty() and not work.are_counters_behind { <Tallies/> }
+      if work.counters is some(counters) and not counters.tallies.is_empty() {
+        <Tallies tallies={counters.tallies}/>
+      }
     </div>
   </div>
 }
@@ -34,6 +36,6 @@ view WorkSoFar() {
   to = min(work.guide.rows.size, max(rows_in_view, work.rows_done + rows_in_view / 2))
 
   <aside class="card" aria-label="Your knitting so far">
-    <Picture from={max(0, to - rows_in_view)} to={to} rows_done={work.rows_done}/>
+    <Picture from={max(0, to - rows_in_view)} to={to} rows_done={work.counters?.rows_done}/>
   </aside>
 }

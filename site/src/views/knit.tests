@@ -76,6 +76,23 @@ test "nor is her count checked against the row where the guide stops" {
   expect tab.texts(css(".row-card h2")) == ["Row 14 of 14"]
 }
 
+test "a piece that's shortened in another tab isn't called finished, and loses its findings" {
+  (tab, other) = (open_tab("/"), open_tab("/"))
+  other.click("New piece")
+  for _ in 0..3 { tab.click("Row done") }
+  tab.type("Between rows, I count", "41")
+  tab.click("Check")
+  other.type("Rows, at least", "2")
+  other.focus("Name of the piece")
+  expect other.has_text(css(".alert.warning"), "You've knitted 3 rows.")
+  expect tab.texts(css(".row-card h2")) == ["Past the end"] and tab.is_disabled("Unpick a row")
+  expect tab.has_text(
+    css(".kept-place"),
+    "3 rows, and your place is kept. The guide stops at row 2,",
+  )
+  expect tab.has_text(css(".finding"), "can't be checked")
+}
+
 test "two tabs count the same rows" {
   (first, second) = (open_tab("/"), open_tab("/"))
   first.click("Row done")

@@ -12,7 +12,7 @@ pub view RowCard() {
     <header>
       <Heading/>
       <div class="moves">
-        <button disabled={work.rows_done == 0} on.click={work.unpick_row()}>
+        <button disabled={not work.can_unpick} on.click={work.unpick_row()}>
           <Icon name={icons.undo_2}/>"Unpick a row"
         </button>
         <button class="primary" disabled={work.current_row is none} on.click={work.finish_row()}>
@@ -30,9 +30,10 @@ pub view RowCard() {
       }
     } else if write_snag(work.guide) is some(snag) {
       <p class="alert danger" role="alert">"{snag} You can mend that under Instructions."</p>
-    } else {
-      <Ending/>
+    } else if work.counters is some(counters) {
+      <Ending left={counters.stitches}/>
     }
+    if work.counters is none { <KeptPlace/> }
   </section>
 }
 
@@ -48,10 +49,12 @@ view Heading() {
           " · pattern row {line} of {work.guide.pattern.size}"
         }
       </p>
-    } else if work.guide.snag is none {
-      <h2>"Finished"</h2>
-    } else {
+    } else if work.guide.snag is not none {
       <h2>"A snag"</h2>
+    } else if work.counters is none {
+      <h2>"Past the end"</h2>
+    } else {
+      <h2>"Finished"</h2>
     }
   </hgroup>
 }
@@ -88,9 +91,16 @@ view Glossary(row: Row) {
   </dl>
 }
 
-view Ending() {
-  left = work.counters.stitches
+view KeptPlace() {
+  <p class="kept-place">
+    "You've knitted {work.rows_done.with_noun("row", "rows")}, and your place is kept."
+    if not work.guide.rows.is_empty() {
+      " The guide stops at row {work.guide.rows.size}, so change the instructions, or choose an earlier row under All rows."
+    }
+  </p>
+}
 
+view Ending(left: Int) {
   <p class="ending">
     "You've knitted {work.rows_done.with_noun("row", "rows")}, and "
     if left == 0 {

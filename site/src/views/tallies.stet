@@ -3,11 +3,11 @@ import ../rules/counters { Tally }
 import ../work
 import ./threads { thread }
 
-pub view Tallies() {
+pub view Tallies(tallies: [Tally]) {
   <section class="card stack">
     <h2>"At the same time"</h2>
     <ul>
-      for tally in work.counters.tallies key tally.shaping.id { <TallyLine tally={tally}/> }
+      for tally in tallies key tally.shaping.id { <TallyLine tally={tally}/> }
     </ul>
   </section>
 }

@@ -27,7 +27,7 @@ spec fn Piece.unpicks_to(self, earlier: Piece) -> Bool {
     and identical(@moved_to(earlier.progress.rows_done), Piece { ..earlier, ticked: [] })
 }
 
-spec fn Piece.counters(self) -> Counters { count(@guide(), @progress) }
+spec fn Piece.counters(self) -> Counters? { count(@guide(), @progress) }
 
 pub proof fn unpicking_restores_counters(earlier: Piece, now: Piece) {
   claim earlier.unpicks_to(earlier)
