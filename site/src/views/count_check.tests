@@ -122,6 +122,28 @@ test "a decrease can't be made up in a row that binds everything off" {
   expect tab.texts(css(".steps strong")) == ["bind off the last 10"]
 }
 
+// The armhole's decrease from row 23 is to be made up in row 27.
+fn with_make_up() -> BrowserTab {
+  tab = open_tab("/")
+  check(tab, "41")
+  tab.click(armhole_23)
+  tab
+}
+
+fn start_with(tab: BrowserTab, stitches: Int) {
+  tab.click("Instructions")
+  tab.type("Starting stitches", "{stitches}")
+  tab.click("Knit")
+}
+
+test "a make-up that an edit has left no room for can be taken back" {
+  tab = with_make_up()
+  start_with(tab, 14)
+  expect tab.has_text(css(".row-card .danger"), "row 27 needs more stitches than the 5")
+  tab.click("It wasn't missed")
+  expect tab.texts(css(".steps strong")) == ["ssk", "k2tog"]
+}
+
 test "no make-up is offered for a bind-off, or for more stitches than are over" {
   tab = open_tab("/")
   tab.click("Instructions")
