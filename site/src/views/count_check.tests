@@ -144,6 +144,16 @@ test "a make-up that an edit has left no room for can be taken back" {
   expect tab.texts(css(".steps strong")) == ["ssk", "k2tog"]
 }
 
+test "a make-up is announced just when the guide gets as far as her place" {
+  tab = with_make_up()
+  for stitches in 8..=18 {
+    start_with(tab, stitches)
+
+    // Row 21 decreases, and eight stitches have gone by then.
+    expect tab.is_visible("It wasn't missed") == (stitches >= 10)
+  }
+}
+
 test "no make-up is offered for a bind-off, or for more stitches than are over" {
   tab = open_tab("/")
   tab.click("Instructions")
