@@ -30,6 +30,7 @@ pub view RowCard() {
       }
     } else if write_snag(work.guide) is some(snag) {
       <p class="alert danger" role="alert">"{snag} You can mend that under Instructions."</p>
+      if work.counters is not none { <MakeUps/> }
     } else if work.counters is some(counters) {
       <Ending left={counters.stitches}/>
     }
