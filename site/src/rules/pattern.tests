@@ -41,3 +41,15 @@ expect complaint("Row 1: k4\nRow 3: p4").starts_with("Pattern row 2 is labeled â
 expect complaint("Row 1:") == "Pattern row 1 has no stitches."
 expect complaint("k101") == "Pattern row 1 is more than 100 stitches wide."
 expect complaint("k100") == ""
+
+test "a line isn't read as some other repeat than the one that it describes" {
+  line = each(
+    "k1, (yo, k2tog) across",
+    "k1, purl across",
+    "(k1, p1) across, k1",
+    "k2, 3 x (yo, k2tog)",
+    "k2, p2, 3 times",
+    "k2, 2 p",
+  )
+  expect complaint(line).starts_with("Pattern row 1 has ")
+}
