@@ -6,6 +6,7 @@ expect read_stitches("[p, (yo, ssk) twice] x 2")
 
 expect read_stitches("k2tog 3 times, k2 ×2") == [:k2tog, :k2tog, :k2tog, :k, :k, :k, :k]
 expect read_stitches("yfwd, sl 1, k2tog, psso, k1 tbl") == [:yo, :sk2p, :k1tbl]
+expect read_stitches("k2, p2 across") == [:k, :k, :p, :p]
 
 expect read_stitches("k2 tog") fails :unknown("tog")
 expect read_stitches("(k1") fails :unmatched_bracket
@@ -27,6 +28,48 @@ test "what's written reads back as the same stitches" (
   for _ in 0..=times % 4 { stitches.extend(group[..min(group.size, 40)]) }
   stitches.push(last)
   expect read_stitches(write_stitches(stitches)) == stitches
+}
+
+// The stitches before a repeated group, the group, and those after it.
+data Printed { lead: List<Stitch>, group: List<Stitch>, tail: List<Stitch> }
+
+fn printed_lines() -> List<Printed> {
+  runs: List<List<Stitch>> = [[], [:p], [:k, :k], [:yo, :k2tog], [:k, :p, :k, :p], [:c4f, :p, :p]]
+  var lines = List<Printed>()
+  for group in runs[1..] {
+    for lead in runs {
+      for tail in runs { lines.push(Printed { lead, group, tail }) }
+    }
+  }
+
+  lines
+}
+
+// G stands for the group in `style`. This is none if the line is refused.
+fn Printed.read_in(self, style: Str) -> List<Stitch>? {
+  parts = [write_stitches(@lead), style.replace("G", write_stitches(@group)), write_stitches(@tail)]
+  read_stitches(parts.filter(part => not part.is_empty()).join(", ")) catch _ { return none }
+}
+
+test "wherever a count is printed, it repeats its own group or the line is refused" {
+  for line in printed_lines() {
+    meant = line.lead + line.group + line.group + line.tail
+    for style in ["(G) twice", "[G] 2 times", "(G) x2", "(G) × 2", "(G), twice", "(G), 2 times"] {
+      expect line.read_in(style) == meant
+    }
+
+    for style in ["2 x (G)", "2(G)", "2 times (G)", "twice (G)", "x2 (G)", "G, twice", "G; × 2"] {
+      expect (line.read_in(style) else meant) == meant
+    }
+  }
+}
+
+test "what's worked across is the whole repeat, or the line is refused" {
+  for line in printed_lines() {
+    meant = if line.lead.is_empty() and line.tail.is_empty() { some(line.group) } else { none }
+    for style in ["(G) across", "[G], across."] { expect line.read_in(style) == meant }
+    if line.group == [:p] { expect line.read_in("purl across") == meant }
+  }
 }
 
 test "any text is either read or refused" (text: Text) {
