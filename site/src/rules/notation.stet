@@ -6,6 +6,8 @@ pub type Misprint =
   | unknown(word: Text)
   | unmatched_bracket
   | nothing_to_repeat
+  | loose_count
+  | partly_across
   | asterisk
   | too_long
 
@@ -15,7 +17,7 @@ const synonyms: List<(Text, Text)> = [
   (" p 1 ", " p1 "), (" sl1 k1 psso ", " skp "), (" skpo ", " skp "),
   (" sl1 k2tog psso ", " sk2p "), (" s2kp ", " cdd "), (" k1 tbl ", " k1tbl "),
   (" p1 tbl ", " p1tbl "), (" ktbl ", " k1tbl "), (" ptbl ", " p1tbl "), (" yfwd ", " yo "),
-  (" yrn ", " yo "), (" twice ", " x2 "), (" across ", " "),
+  (" yrn ", " yo "), (" twice ", " x2 "),
 ]
 
 // Yarn overs take up no width, so a repeat may have more stitches than it is wide.
@@ -26,7 +28,8 @@ pub fn read_stitches(text: Str) -> List<Stitch> {
 
   // Where the stitch or the group that was just read begins, since a count may follow it.
   var latest: Size? = none
-  for word in words(text) {
+  line = words(text)
+  for at, word in line {
     match word {
       "(" => {
         open_groups.push(stitches.size)
@@ -34,7 +37,14 @@ pub fn read_stitches(text: Str) -> List<Stitch> {
       }
       ")" => latest = open_groups.pop() else fail Misprint.unmatched_bracket
       "x" | "times" => {}
-      else => if (word.strip_prefix("x") else word).parse_digits(10) is some(times) {
+      "across" => {
+        // "k2, p2 across" repeats it all, but "k2, purl across" and "k2, (p1, k1) across" don't.
+        repeats_only_latest = at > 0 and line[at - 1] is ")" | "k" | "p"
+        if at < line.size - 1 or (repeats_only_latest and latest != 0) {
+          fail Misprint.partly_across
+        }
+      }
+      else => if read_count(word) is some(times) {
         repeat_from(edit stitches, latest.take() else fail Misprint.nothing_to_repeat, times)
       } else {
         (stitch, times) = read_word(word) else fail Misprint.unknown(word)
@@ -57,12 +67,18 @@ fn words(text: Str) -> List<Text> {
       '(' | '[' => spaced.add(" ( ")
       ')' | ']' => spaced.add(" ) ")
       '×' => spaced.add(" x")
-      ',' | ';' | '.' | '\t' | '\u{a0}' => spaced.add(" ")
+      ',' | ';' | '.' => spaced.add(",")
+      '\t' | '\u{a0}' => spaced.add(" ")
       else => spaced.push_char(character)
     }
   }
 
-  var line = " {pieces(spaced).join(" ")} "
+  clauses = spaced.split(',').list().map(pieces).filter(clause => not clause.is_empty())
+  for at in 1..clauses.size {
+    if has_loose_count(clauses[at], clauses[at - 1]) { fail Misprint.loose_count }
+  }
+
+  var line = " {clauses.map(clause => clause.join(" ")).join(" ")} "
   for (theirs, ours) in synonyms {
     // Neighbors share a space, so one pass replaces only every other one.
     while line.contains(theirs) { line = line.replace(theirs, ours) }
@@ -70,6 +86,19 @@ fn words(text: Str) -> List<Text> {
 
   pieces(line)
 }
+
+// After a comma, a count could be meant for the last stitch, for several, or for what follows it.
+// It's clear only if it stands alone after a bracket, as in "(yo, k2tog), 3 times".
+fn has_loose_count(clause: [Text], previous: [Text]) -> Bool {
+  stands_alone = clause.all(word => is_count(word) or word == ")")
+  is_count(clause[0]) and not (stands_alone and previous.last() == ")")
+}
+
+fn is_count(word: Str) -> Bool {
+  word is "x" | "times" | "twice" or read_count(word) is not none
+}
+
+fn read_count(word: Str) -> Int? { (word.strip_prefix("x") else word).parse_digits(10) }
 
 fn pieces(text: Str) -> List<Text> {
   var found = List<Text>()

@@ -86,6 +86,9 @@ fn explain(misprint: Misprint) -> Text {
     :unknown(word) => "has “{word}”, which isn't a stitch that this guide knows."
     :unmatched_bracket => "has a bracket with no partner."
     :nothing_to_repeat => "has a number with no stitch before it."
+    :loose_count =>
+      "has a count after a comma. Put it just after what it repeats, as in “(yo, k2tog) 3 times”."
+    :partly_across => "has “across” for only some of its stitches. Enter only the part that repeats, and the edges are worked out for you."
     :asterisk =>
       "has an asterisk. Enter only the part that repeats, and the edges are worked out for you."
     :too_long => "is more than {max_width} stitches wide."
