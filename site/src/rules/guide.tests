@@ -110,6 +110,22 @@ test "nor when the decrease follows a bind-off, with no edge stitches" {
   expect Guide(plan).rows.map(row => row.repeats) == [2, 2]
 }
 
+test "nor when an edge gains stitches in a row that leaves it no wider" {
+  large = Shaping { ..armhole, stitches: 3, times: 1 }
+  off = Shaping { ..top, stitches: 2 }
+  shapings: List<Shaping> = [large, off, Shaping { ..off, id: 4, action: :cast_on }]
+  plan = Plan { stitches: 24, rows: 5, pattern: "p2, C4F, p2", repeat_start: 6, shapings }
+  expect Guide(plan).rows.map(row => row.repeats) == [1, 1, 1, 1, 1]
+}
+
+test "where an increase meets a decrease, the increase has the edge stitch" {
+  fewer = Shaping { ..armhole, first_row: 3, times: 1 }
+  shapings: List<Shaping> = [fewer, Shaping { ..fewer, id: 2, action: :increase }]
+  guide = Guide(Plan { stitches: 20, rows: 5, pattern: "p2, C4F, p2", repeat_start: 3, shapings })
+  expect guide.rows[2].opening == [:increase(:right, 1), :decrease(:right, 1), :plain(7)]
+  expect guide.rows.map(row => row.repeats) == [2, 2, 1, 1, 1]
+}
+
 test "increasing in the edge stitch never breaks a repeat" {
   sides = Shaping { ..armhole, action: :increase, edges: :both, first_row: 3, times: 9 }
   plan = Plan { stitches: each(24..28), pattern: "k2, p2", shapings: [sides] }
