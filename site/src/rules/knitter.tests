@@ -185,12 +185,11 @@ fn Knitter.knit(self) -> Int {
     for (edge, at) in needles.decreases_at { scars.push(Scar { edge, column: wanted[at] }) }
     for edge in Edge.all {
       expect needles.decreases_at.count(it => it.0 == edge) == @decreased(edge, number)
-      if @jobs.any(job => widens(job) and job.edge == edge and job.row == number) {
-        scars.retain(scar => scar.edge != edge)
-      }
+      if @moved(edge, number) > @moved(edge, index) { scars.retain(scar => scar.edge != edge) }
     }
 
     if motif is some(repeat) {
+      @check_decreases(needles)
       @check_repeats(needles, wanted, repeat.width, scars)
       @check_plain(needles.plain.sorted(), number, repeat.width)
     }
@@ -209,6 +208,14 @@ table plain_stitch(ground: Ground, is_wrong_side: Bool) -> Str {
   :stockinette         | true  => "p"
   :reverse_stockinette | false => "p"
   _                    | _     => "k"
+}
+
+// A row that has room for a repeat has room for its edge stitches, outside the decreases.
+fn Knitter.check_decreases(self, needles: Needles) {
+  if needles.repeats_at.is_empty() { return }
+  for (_, at) in needles.decreases_at {
+    expect @plan.edge_stitches <= at < needles.right.size - @plan.edge_stitches
+  }
 }
 
 // Each repeat stands on the one below it, inside the edge stitches, and clear of the scars.

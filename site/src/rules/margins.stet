@@ -28,10 +28,9 @@ pub fn Margins.after(self, changes: [Change]) -> Margins {
 
   // Until an edge is widened, a stitch leaves its margin only by leaving the needle.
   claim every edge: Edge {
-    if total(changes, edge, :increase) + total(changes, edge, :cast_on) == 0 {
-      @at(edge) - result.at(edge)
-        <= total(changes, edge, :decrease) + total(changes, edge, :bind_off)
-    }
+    gained = total(changes, edge, :increase) + total(changes, edge, :cast_on)
+    lost = total(changes, edge, :decrease) + total(changes, edge, :bind_off)
+    if gained <= lost { @at(edge) - result.at(edge) <= lost - gained }
   }
 
   // A margin grows no further than this row's shaping calls for.
