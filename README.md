@@ -52,7 +52,7 @@ The proofs cover calls that return, so they don't rule out a panic. They take on
 - If a line would ever fall on the side opposite to its label, however short the piece, the pattern is refused and no row is offered. Your typing, settings and place stay as they are. The refusal names a line and its side, and says what would mend it: "Row 1 is on the" or "Begin at pattern row" where changing one would help, and otherwise an even number of lines, labels that alternate, or both.
 - A pattern that names no side isn't checked. Its lines are worked in turn on whichever side comes, so it can come out on the inside. That goes for saved pieces too, including one that has a ready-made pattern with no label. Label a line, or choose the pattern again, to have it checked.
 - The ready-made patterns and the examples have their first line labeled as a right-side row. Choosing a ready-made pattern begins at its row 1, or at its last row if the piece begins on the wrong side.
-- Decreases are made just inside the edge stitches, and the stitch that one leaves stays plain until that edge is widened. That's the margin, which stops a broken cable from coming back a row later. Increases are a kfb or pfb in the edge stitch.
+- Decreases are made just inside the edge stitches, and the stitch that one leaves stays plain until that edge is widened, by a row that adds more there than it takes away. That's the margin, which stops a broken cable from coming back a row later. Increases are a kfb or pfb in the edge stitch, outside any decrease.
 - Binding off and casting on begin a row, so they wait one row if the yarn is at the other edge.
 - If the shaping can't be knitted, the guide stops before that row and says why.
 - Once you've made up a missed decrease, the rows since then count the extra stitch, since it's really there. Unpicking the row that missed it forgets the mistake.

@@ -135,6 +135,10 @@ fn Knitter.moved(self, edge: Edge, row: Int) -> Int {
   done.sum(job => if widens(job) { job.stitches } else { -job.stitches })
 }
 
+fn Knitter.is_widened(self, edge: Edge, row: Int) -> Bool {
+  @moved(edge, row) > @moved(edge, row - 1)
+}
+
 fn Knitter.decreased(self, edge: Edge, row: Int) -> Int {
   due = @jobs.filter(job => job.action == :decrease and job.edge == edge and job.row == row)
   due.sum(job => job.stitches)
@@ -166,6 +170,9 @@ data Scar { edge: Edge, column: Int }
 fn Knitter.knit(self) -> Int {
   guide = Guide(@plan, @make_ups)
   var scars = List<Scar>()
+
+  // The columns that have no excuse to be plain. An excuse lasts until its edge is widened.
+  var first = Int.min_value(), end = Int.max_value()
   for index, row in guide.rows {
     number = index + 1
     var needles = Needles { left: @columns_after(index) }
@@ -185,14 +192,24 @@ fn Knitter.knit(self) -> Int {
     for (edge, at) in needles.decreases_at { scars.push(Scar { edge, column: wanted[at] }) }
     for edge in Edge.all {
       expect needles.decreases_at.count(it => it.0 == edge) == @decreased(edge, number)
-      if @moved(edge, number) > @moved(edge, index) { scars.retain(scar => scar.edge != edge) }
+      if @is_widened(edge, number) { scars.retain(scar => scar.edge != edge) }
     }
 
+    first = max(first, @excused(:right, number) - @least_moved(:right, number))
+    end = min(end, @plan.stitches + @least_moved(:left, number) - @excused(:left, number))
     if motif is some(repeat) {
       @check_decreases(needles)
       @check_repeats(needles, wanted, repeat.width, scars)
-      @check_plain(needles.plain.sorted(), number, repeat.width)
+      @check_plain(needles.plain.sorted(), first, end, repeat.width)
     }
+
+    for scar in scars {
+      if scar.edge == :right { first = max(first, scar.column + 1) }
+      if scar.edge == :left { end = min(end, scar.column) }
+    }
+
+    if @is_widened(:right, number) { first = Int.min_value() }
+    if @is_widened(:left, number) { end = Int.max_value() }
   }
 
   @check_ending(guide.rows.size, guide.snag is none)
@@ -229,9 +246,7 @@ fn Knitter.check_repeats(self, needles: Needles, wanted: [Int], width: Int, scar
 }
 
 // No whole repeat is worked plain, unless it's near enough to an edge to have an excuse.
-fn Knitter.check_plain(self, plain: [Int], row: Int, width: Int) {
-  first = @excused(:right, row) - @least_moved(:right, row)
-  end = @plan.stitches + @least_moved(:left, row) - @excused(:left, row)
+fn Knitter.check_plain(self, plain: [Int], first: Int, end: Int, width: Int) {
   for at, column in plain {
     is_whole =
       (column - @repeat_column()) % width == 0 and plain.get(at + width - 1) == column + width - 1

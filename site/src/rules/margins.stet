@@ -33,11 +33,13 @@ pub fn Margins.after(self, changes: [Change]) -> Margins {
     if gained <= lost { @at(edge) - result.at(edge) <= lost - gained }
   }
 
-  // A margin grows no further than this row's shaping calls for.
+  // A margin grows no further than this row's shaping calls for. New stitches push a decrease inward.
   claim every edge: Edge {
+    gained = total(changes, edge, :increase) + total(changes, edge, :cast_on)
+    pushed = if total(changes, edge, :decrease) > 0 { gained } else { 0 }
     shaped = total(changes, edge, :decrease) + total(changes, edge, :increase)
     left_by_bind_off = min(total(changes, edge, :bind_off), 1)
-    result.at(edge) <= max(@at(edge), max(@border, left_by_bind_off) + shaped)
+    result.at(edge) <= max(@at(edge), max(@border, left_by_bind_off) + shaped + pushed)
   }
 
   Margins { ..self, right: @margin_after(changes, :right), left: @margin_after(changes, :left) }
@@ -45,14 +47,17 @@ pub fn Margins.after(self, changes: [Change]) -> Margins {
 
 fn Margins.margin_after(self, changes: [Change], edge: Edge) -> Int {
   taper = Taper.at(edge, changes)
-  if taper.more > 0 or total(changes, edge, :cast_on) > 0 {
-    return max(@border, taper.more) + taper.fewer
-  }
+  added = total(changes, edge, :cast_on) - total(changes, edge, :bind_off)
+  growth = added + taper.growth()
+  if growth > 0 { return max(@border, taper.more) + taper.fewer }
 
-  // Binding off leaves a stitch outside the decreases, even where there's no border.
-  bound_off = total(changes, edge, :bind_off)
-  outside = if bound_off > 0 and taper.fewer > 0 { max(@border, 1) } else { @border }
-  max(outside + taper.fewer, @at(edge) - taper.fewer - bound_off)
+  carried = max(@border, @at(edge) + growth)
+  if taper.fewer == 0 { return carried }
+
+  // The row's other shaping leaves its stitches outside the decreases, even where there's no border.
+  begun = if added < 0 { 1 } else { added }
+  outside = max(@border, begun + taper.more) + taper.more
+  max(outside + taper.fewer, carried)
 }
 
 // The margins for a row in which `due` is worked, while `owed` has been missed and not yet made up.

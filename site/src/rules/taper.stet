@@ -23,8 +23,8 @@ pub fn Taper.inward(self, take begun: Step, border: Int, plain: Int) -> List<Ste
   var steps = List<Step>()
   add(edit steps, begun)
   add(edit steps, :plain(border))
-  add(edit steps, :decrease(@edge, @fewer))
   add(edit steps, :increase(@edge, @more))
+  add(edit steps, :decrease(@edge, @fewer))
   add(edit steps, :plain(plain))
   steps
 }
@@ -38,8 +38,8 @@ pub fn Taper.outward(self, plain: Int, border: Int) -> List<Step> {
 
   var steps = List<Step>()
   add(edit steps, :plain(plain))
-  add(edit steps, :increase(@edge, @more))
   add(edit steps, :decrease(@edge, @fewer))
+  add(edit steps, :increase(@edge, @more))
   add(edit steps, :plain(border))
   steps
 }
