@@ -1,4 +1,4 @@
-import test_tabs { css, open_tab }
+import test_tabs { BrowserTab, css, open_tab }
 
 with test_tabs
 
@@ -53,4 +53,44 @@ test "a removed instruction can be put back" {
   expect tab.texts(css(".outcome")) == ["69 rows, from 50 stitches to 6"]
   tab.click("Undo")
   expect tab.texts(css(".shapings h3")) == ["Underarm", "Armhole", "Neck", "Shoulder"]
+}
+
+test "two tabs that each add an instruction keep both" {
+  (first, second) = (open_tab("/"), open_tab("/"))
+  for (tab, name) in [(first, "Dart"), (second, "Waist")] {
+    tab.click("Instructions")
+    tab.click("Add shaping")
+    tab.type("Name", name)
+  }
+
+  second.click("Save")
+  first.click("Save")
+  expect first.texts(css(".shapings h3"))[4..] == ["Waist", "Dart"]
+}
+
+// Another tab renames the piece, and this one doesn't hear of it.
+fn miss_a_change(tab: BrowserTab) {
+  saved = tab.stored(:local, "knitting-basket") else panic("nothing was saved")
+  renamed = saved.replace("Example: cardigan front", "Left front")
+  tab.store(:local, "knitting-basket", renamed, is_heard: false)
+}
+
+test "an instruction isn't thrown away when its tab has to catch up" {
+  tab = open_tab("/")
+  for control in ["Row done", "Instructions", "Add shaping"] { tab.click(control) }
+  tab.type("Name", "Dart")
+  miss_a_change(tab)
+  tab.click("Save")
+  expect tab.value("Name") == "Dart"
+  tab.click("Save")
+  expect tab.texts(css(".shapings h3"))[4..] == ["Dart"]
+  expect tab.texts(css(".piece-menu")) == ["Left front"]
+}
+
+test "Undo doesn't erase a change that its tab has missed" {
+  tab = open_tab("/")
+  for control in ["Instructions", "Remove Armhole"] { tab.click(control) }
+  miss_a_change(tab)
+  tab.click("Undo")
+  expect tab.texts(css(".piece-menu")) == ["Left front"]
 }
