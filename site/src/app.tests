@@ -1,4 +1,7 @@
+import json
 import test_tabs { css, open_tab }
+import ./rules/basket { Basket }
+import ./rules/samples
 
 with test_tabs
 
@@ -64,6 +67,42 @@ test "a tab that missed a change catches up, and doesn't knit a row of the wrong
   tab.store(:local, "knitting-basket", `{"pieces":[{"name":"Back","plan":{}}]}`, is_heard: false)
   tab.click("Row done")
   expect tab.texts(css(".row-card h2")) == ["Row 1 of 40"]
+}
+
+test "no press in a tab that has fallen behind changes what another tab saved" {
+  journey = each(
+    "Row done",
+    "Unpick a row",
+    "Step 2: ssk",
+    "New piece",
+    "All rows/Knit from row 3",
+    "All rows/Knit from row 3/Undo",
+    "Instructions/Rope cable",
+    "Instructions/Rope cable/Undo",
+    "Instructions/Remove Neck",
+    "Instructions/Add shaping/Save",
+    "Instructions/Edit Neck/Save",
+    "Pieces: Example: cardigan front/Make a copy",
+    "Pieces: Example: cardigan front/Delete this piece",
+    "Pieces: Example: cardigan front/Delete this piece/Undo",
+  )
+  presses = journey.split('/').list()
+  theirs = Piece { ..samples.cardigan_front(), name: "Back" }
+  tab = open_tab("/")
+  for at, control in presses {
+    if at == presses.size - 1 {
+      tab.store(
+        :local,
+        "knitting-basket",
+        json.encode(Basket { pieces: [theirs] }),
+        is_heard: false,
+      )
+    }
+
+    tab.click(control)
+  }
+
+  expect json.decode<Basket>(tab.stored(:local, "knitting-basket") else "").pieces[0] == theirs
 }
 
 test "rows can still be counted when the browser's storage is full" {
