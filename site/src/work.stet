@@ -40,15 +40,16 @@ pub fn remove_piece() {
   offer_undo("Deleted “{title}”.", before)
 }
 
-pub fn change_piece(change: pure fn(edit Piece)) {
-  if not has_fallen_behind() { @store.change(it => change(edit it.pieces[it.open])) }
+// Returns false, and changes nothing, if this tab had fallen behind.
+pub fn change_piece(change: pure fn(edit Piece)) -> ignorable Bool {
+  if has_fallen_behind() { return false }
+  @store.change(it => change(edit it.pieces[it.open]))
+  true
 }
 
 fn change_with_undo(message: Str, change: pure fn(edit Piece)) {
-  if has_fallen_behind() { return }
   before = copy @basket
-  change_piece(change)
-  offer_undo(message, before)
+  if change_piece(change) { offer_undo(message, before) }
 }
 
 // A tab that has been asleep may show an old row, or the wrong piece. A press there only brings it
@@ -113,7 +114,7 @@ task show_undo {
 
   offer = copy @undoable else return
   if offer.after == @basket and await toasts.show_with_button(offer.message, "Undo") {
-    @store.set(offer.before)
+    if not has_fallen_behind() { @store.set(offer.before) }
   }
 
   @undoable = none

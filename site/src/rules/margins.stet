@@ -33,7 +33,8 @@ pub fn Margins.after(self, changes: [Change]) -> Margins {
     if gained <= lost { @at(edge) - result.at(edge) <= lost - gained }
   }
 
-  // A margin grows no further than this row's shaping calls for. New stitches push a decrease inward.
+  // A margin grows no further than this row's shaping calls for. New stitches push a decrease
+  // inward.
   claim every edge: Edge {
     gained = total(changes, edge, :increase) + total(changes, edge, :cast_on)
     pushed = if total(changes, edge, :decrease) > 0 { gained } else { 0 }
@@ -54,7 +55,8 @@ fn Margins.margin_after(self, changes: [Change], edge: Edge) -> Int {
   carried = max(@border, @at(edge) + growth)
   if taper.fewer == 0 { return carried }
 
-  // The row's other shaping leaves its stitches outside the decreases, even where there's no border.
+  // The row's other shaping leaves its stitches outside the decreases, even where there's no
+  // border.
   begun = if added < 0 { 1 } else { added }
   outside = max(@border, begun + taper.more) + taper.more
   max(outside + taper.fewer, carried)

@@ -6,6 +6,7 @@ import ../rules/wording { write_rows, write_shaping }
 import ../work
 
 pub view ShapingForm(draft: Shaping, on.close) {
+  var is_new = not work.plan.shapings.has(draft)
   var name = draft.name
   var kind = draft.action
   var edges = draft.edges
@@ -16,9 +17,11 @@ pub view ShapingForm(draft: Shaping, on.close) {
 
   // This is none while a number is missing.
   fn entered() -> Shaping? {
+    // Another tab may have used the draft's id since the form was opened.
+    id = if @is_new { work.plan.unused_id() } else { draft.id }
     Shaping {
-      id: draft.id,
-      name: if @name.is_blank() { "Shaping {draft.id}" } else { @name.trim() },
+      id,
+      name: if @name.is_blank() { "Shaping {id}" } else { @name.trim() },
       action: @kind,
       edges: @edges,
       stitches: try @stitches,
@@ -31,8 +34,7 @@ pub view ShapingForm(draft: Shaping, on.close) {
   fn save() {
     shaping = entered() else return
     if not fits(shaping) { return }
-    work.change_piece(it => it.plan.put(shaping))
-    on.close()
+    if work.change_piece(it => it.plan.put(shaping)) { on.close() }
   }
 
   <dialog.AlertDialog aria-label="Shaping instruction" on.close={on.close()}>
