@@ -30,3 +30,10 @@ test "the landmark counts from the latest repeats to each edge" {
   expect landmark(ribbed, 28) == Landmark { row: 28, right: 8, left: 6 }
   expect landmark(Guide(Plan { ..front(), pattern: "" }), 28) is none
 }
+
+test "the landmark passes over a row that's all plain, however it was typed" {
+  arm = shaping.Shaping { id: 1, name: "Arm", action: :increase, edges: :right, first_row: 1 }
+  pattern = "k4, yo, ssk, k2\n{each("purl", "p8")}"
+  plan = Plan { stitches: 17, repeat_start: 9, pattern, shapings: [arm] }
+  expect landmark(Guide(plan), 2) == Landmark { row: 1, right: 9, left: 1 }
+}
