@@ -81,6 +81,16 @@ pub data Landmark { row: Int, right: Int, left: Int }
 
 // Counting from the latest repeats out to each edge shows which edge has the mistake.
 pub fn landmark(guide: Guide, rows_done: Size) -> Landmark? {
+  // She has knitted those repeats and can tell them from plain, and the counts fill the needle.
+  claim if result is some(mark) {
+    marked = guide.rows[mark.row - 1]
+    mark.row <= rows_done
+      and marked.repeats > 0
+      and marked.repeat.stitches.any(stitch => stitch != guide.plan.ground.stitch(marked.side))
+      and mark.right + marked.repeats * marked.repeat.width + mark.left
+        == guide.needle_after(rows_done).count()
+  }
+
   width = repeat_width(guide.pattern)
   if width == 1 { return none }
   index = try guide.rows[..rows_done].find_last_where(
