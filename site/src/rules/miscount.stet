@@ -93,9 +93,11 @@ pub fn landmark(guide: Guide, rows_done: Size) -> Landmark? {
 
   width = repeat_width(guide.pattern)
   if width == 1 { return none }
-  index = try guide.rows[..rows_done].find_last_where(
-    row => row.repeats > 0 and row.repeat.width == width
-  )
+  index = try guide.rows[..rows_done].find_last_where(row => {
+    plain = guide.plan.ground.stitch(row.side)
+    row.repeats > 0 and row.repeat.width == width and row.repeat.stitches.any(it => it != plain)
+  })
+
   (row, needle) = (guide.rows[index], guide.needle_after(rows_done))
   edge = row.side.first_edge
   first = row.opening.sum(step => step.makes()) + needle.reach(edge) - row.after.reach(edge)
