@@ -42,6 +42,16 @@ test "a mirrored copy has the neck first, and its repeats where a mirror would p
   expect tab.texts(css(".needle-strip text")) == ["1", "2", "3", "3 × 8", "7", "2", "1"]
 }
 
+test "a piece isn't mirrored while its repeats can't be read" {
+  tab = open_tab("/")
+  tab.click("Instructions")
+  tab.type("A repeat begins at stitch", "3")
+  tab.type("One repeat, with a line for each row", "k2, yo, k2to")
+  choose(tab, "Make a mirrored copy")
+  expect tab.texts(css(".piece-menu")) == ["Example: cardigan front"]
+  expect tab.has_text(css(".toast"), "Mend the stitch pattern first")
+}
+
 test "a sleeve that's a stitch short is sent to its increases" {
   tab = open_tab("/")
   choose(tab, "Example: cabled sleeve")
