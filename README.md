@@ -17,7 +17,7 @@ It opens partway through an example. Press **New piece** to enter your own.
 - **Knit** shows the next row. Press **Row done** (N) or **Unpick a row** (U), and tick a step if you have to stop partway.
 - **Is your count off?** (C) lists the rows, of the last 12, where a missed decrease or increase would explain what you counted. You can look further back, unpick to one of them, or make it up in the next row.
 - **All rows** writes out the whole piece, to print or to pick up from.
-- The menu of pieces can make a mirrored copy, for the other front.
+- The menu of pieces can make a mirrored copy, for the other front, once the stitch pattern can be read. The shaping and the repeats change places, but each repeat's own stitches aren't reversed.
 
 ## The rules that it keeps
 

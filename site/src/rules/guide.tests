@@ -203,5 +203,5 @@ test "labels change no row, and a pattern is refused just when a line would defy
 
 test "a piece that's refused for its sides is mirrored as it would be once mended" {
   plan = Plan { stitches: 21, pattern: "Row 1 (WS): purl\nk2, yo, k2tog" }
-  expect Guide(plan).snag is some(:clash(_)) and plan.mirrored().repeat_start == 4
+  expect Guide(plan).snag is some(:clash(_)) and plan.mirrored()?.repeat_start == 4
 }

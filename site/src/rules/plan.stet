@@ -107,10 +107,10 @@ pub fn Plan.put(edit self, shaping: Shaping) {
 }
 
 // The plan for the opposite front or shoulder. The repeats move to match, but their own stitches
-// aren't reversed.
-pub fn Plan.mirrored(self) -> Plan {
+// aren't reversed. That takes their width, so this is none if the pattern can't be read.
+pub fn Plan.mirrored(self) -> Plan? {
   shapings = @shapings.map(shaping => Shaping { ..shaping, edges: shaping.edges.opposite() })
-  pattern = read_pattern(@pattern) catch _ { return Plan { ..self, shapings } }
+  pattern = read_pattern(@pattern) catch _ { return none }
   width = repeat_width(pattern)
   start = @start(width)
   if (start.left - start.right) % width == 0 { return Plan { ..self, shapings } }

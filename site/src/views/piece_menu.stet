@@ -1,6 +1,7 @@
 // Chooses among the knitter's pieces.
 import icons { Icon }
 import widgets/menus
+import widgets/toasts
 import ../rules/basket { Piece }
 import ../rules/plan { Plan }
 import ../work
@@ -18,9 +19,7 @@ pub view PieceMenu() {
     }
     <hr/>
     <menus.MenuItem on.click={add_copy("copy", work.plan)}>"Make a copy"</menus.MenuItem>
-    <menus.MenuItem on.click={add_copy("mirrored", work.plan.mirrored())}>
-      "Make a mirrored copy"
-    </menus.MenuItem>
+    <menus.MenuItem on.click={add_mirrored_copy()}>"Make a mirrored copy"</menus.MenuItem>
     <hr/>
     <menus.MenuItem class="danger" on.click={work.remove_piece()}>
       "Delete this piece"
@@ -31,4 +30,11 @@ pub view PieceMenu() {
 // A copy begins again at row 1.
 fn add_copy(kind: Str, plan: Plan) {
   work.add_piece(Piece { name: "{work.piece.title()} ({kind})", yarn: work.piece.yarn, plan })
+}
+
+fn add_mirrored_copy() {
+  match work.plan.mirrored() {
+    some(plan) => add_copy("mirrored", plan)
+    none => toasts.show("Mend the stitch pattern first, so it can be mirrored too.", kind: :warning)
+  }
 }
