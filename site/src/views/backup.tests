@@ -1,4 +1,6 @@
 import test_tabs { BrowserTab, css, open_tab }
+import ../rules/plan { Plan }
+import ../rules/shaping { Shaping }
 
 with test_tabs
 
@@ -29,4 +31,20 @@ test "any other file is refused" {
     expect tab.is_visible("That file isn't a piece from this guide.")
     expect tab.texts(css(".piece-menu")) == ["Example: cardigan front"]
   }
+}
+
+// Opens a piece whose one instruction has this id, and adds another.
+fn names_after_adding_to(id: Int) -> List<Text> {
+  tab = open_tab("/")
+  neck = Shaping { id, name: "Neck", edges: :left, first_row: 1 }
+  open(tab, json.encode(Piece { name: "Back", plan: Plan { shapings: [neck] } }))
+  tab.click("Add shaping")
+  tab.type("Name", "Dart")
+  tab.click("Save")
+  tab.click("Knit")
+  tab.texts(css(".steps .tag"))
+}
+
+test "a file's instruction may have the highest or the lowest id" {
+  expect names_after_adding_to(each(Int.max_value(), Int.min_value())) == ["Dart −1", "Neck −1"]
 }
