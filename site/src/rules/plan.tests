@@ -8,3 +8,15 @@ test "once its pattern is mended, a mirrored plan has its repeats as far in from
     expect read_pattern(pattern) fails _
   }
 }
+
+test "whatever ids a plan has, a new instruction replaces none" (
+  shapings: List<Shaping>,
+  added: Shaping,
+) {
+  var plan = Plan {}
+  for shaping in shapings { plan.put(shaping) }
+  earlier = copy plan.shapings
+  numbered = Shaping { ..added, id: plan.unused_id() }
+  plan.put(numbered)
+  expect plan.shapings == earlier + [numbered]
+}

@@ -1,4 +1,5 @@
 // Each shaping instruction has a color of its own, wherever it appears on the page.
+must not panic
 
 const colors = 6
 
