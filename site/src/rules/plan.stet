@@ -96,7 +96,12 @@ pub fn Plan.start(self, width: Int) -> Needle {
   Needle { right, left: @stitches - right }
 }
 
-pub fn Plan.unused_id(self) -> Int { (@shapings.map(shaping => shaping.id).max() else 0) + 1 }
+// A file may have any ids, so there may be none above the highest.
+pub fn Plan.unused_id(self) -> Int {
+  var id = @shapings.size + 1
+  while @shapings.any(shaping => shaping.id == id) { id += 1 }
+  id
+}
 
 // Adds an instruction, or replaces the one that has its id.
 pub fn Plan.put(edit self, shaping: Shaping) {

@@ -4,4 +4,4 @@ must not panic
 const colors = 6
 
 // The number in the instruction's class, from thread-1 to thread-6.
-pub fn thread(shaping_id: Int) -> Int { (shaping_id - 1).floor_mod(colors) + 1 }
+pub fn thread(shaping_id: Int) -> Int { (shaping_id % colors - 1).floor_mod(colors) + 1 }
