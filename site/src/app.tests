@@ -112,3 +112,11 @@ test "rows can still be counted when the browser's storage is full" {
   for _ in 0..3 { tab.click("Row done") }
   expect tab.texts(css(".row-card h2")) == ["Row 31 of 69"]
 }
+
+// A test can't kill the browser, so this checks for the one area that outlasts that.
+test "a finished row is saved where a crash can't take it" {
+  tab = open_tab("/")
+  tab.click("Row done")
+  saved = json.try_decode<Basket>(tab.stored(:unsent, "knitting-basket") else "")
+  expect saved.map(it => it.pieces[0].progress.rows_done) == 27
+}
