@@ -56,6 +56,7 @@ The proofs cover calls that return, so they don't rule out a panic. They take on
 - Binding off and casting on begin a row, so they wait one row if the yarn is at the other edge.
 - If the shaping can't be knitted, the guide stops before that row and says why.
 - Once you've made up a missed decrease, the rows since then count the extra stitch, since it's really there. Unpicking the row that missed it forgets the mistake.
+- Pieces are saved in the storage area `:unsent`, which outlasts a killed browser. Any in `:local` are shown until the first change, and are then left as they were, so a build that only knows `:local` wouldn't see later work.
 - A picture of more than 25,000 stitches shows only the outline.
 
 ## The code

@@ -58,7 +58,7 @@ view Page() {
     </header>
     if work.is_unreadable {
       <p class="alert danger welcome" role="alert">
-        "The pieces that were saved in this browser couldn't be read, so these are the examples."
+        "The pieces that were saved in this browser couldn't be read, so these are older ones, or the examples."
       </p>
     }
     // What's been typed for one piece mustn't be left over for another.

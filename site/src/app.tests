@@ -5,6 +5,9 @@ import ./rules/samples
 
 with test_tabs
 
+// Pieces are saved in the first, and may have been left in the second.
+const areas: List<test_tabs.TabStorageArea> = [:unsent, :local]
+
 test "every screen fits a phone, even with a long name" {
   set_time_limit(120s)
   tab = open_tab("/")
@@ -33,11 +36,12 @@ test "a snag is announced before the knitter gets to it" {
 
 test "damaged storage is reported, and the page still works" {
   tab = open_tab("/")
-  tab.store(:local, "knitting-basket", `{"pieces":[],"open":3}`)
+  tab.store(each(areas), "knitting-basket", `{"pieces":[],"open":3}`)
   tab.reload()
   expect tab.has_text(css(".alert"), "couldn't be read")
   tab.click("Row done")
   expect tab.texts(css(".row-card h2")) == ["Row 28 of 69"]
+  expect tab.count(css(".alert")) == 0
 }
 
 test "the largest piece can be drawn, listed and knitted" {
@@ -64,7 +68,12 @@ test "nothing breaks when things are pressed at random" {
 
 test "a tab that missed a change catches up, and doesn't knit a row of the wrong piece" {
   tab = open_tab("/")
-  tab.store(:local, "knitting-basket", `{"pieces":[{"name":"Back","plan":{}}]}`, is_heard: false)
+  tab.store(
+    each(areas),
+    "knitting-basket",
+    `{"pieces":[{"name":"Back","plan":{}}]}`,
+    is_heard: false,
+  )
   tab.click("Row done")
   expect tab.texts(css(".row-card h2")) == ["Row 1 of 40"]
 }
@@ -92,7 +101,7 @@ test "no press in a tab that has fallen behind changes what another tab saved" {
   for at, control in presses {
     if at == presses.size - 1 {
       tab.store(
-        :local,
+        :unsent,
         "knitting-basket",
         json.encode(Basket { pieces: [theirs] }),
         is_heard: false,
@@ -102,7 +111,7 @@ test "no press in a tab that has fallen behind changes what another tab saved" {
     tab.click(control)
   }
 
-  expect json.decode<Basket>(tab.stored(:local, "knitting-basket") else "").pieces[0] == theirs
+  expect json.decode<Basket>(tab.stored(:unsent, "knitting-basket") else "").pieces[0] == theirs
 }
 
 test "rows can still be counted when the browser's storage is full" {
@@ -119,4 +128,16 @@ test "a finished row is saved where a crash can't take it" {
   tab.click("Row done")
   saved = json.try_decode<Basket>(tab.stored(:unsent, "knitting-basket") else "")
   expect saved.map(it => it.pieces[0].progress.rows_done) == 27
+}
+
+test "the pieces that an earlier version saved are all carried on" {
+  tab = open_tab("/")
+  pieces = `{"name":"Back","plan":{},"progress":{"rows_done":7}},{"name":"Front","plan":{}}`
+  tab.store(:local, "knitting-basket", `{"pieces":[` + pieces + `]}`)
+  tab.reload()
+  tab.click("Row done")
+  tab.reload()
+  expect tab.texts(css(".row-card h2")) == ["Row 9 of 40"]
+  tab.click(css(".piece-menu"))
+  expect tab.texts(test_tabs.role(:menuitemradio)) == ["Back", "Front"]
 }

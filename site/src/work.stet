@@ -8,10 +8,16 @@ import ./rules/guide { Guide }
 import ./rules/samples { Swatch }
 import ./rules/shaping { Change, Shaping }
 
-live store = storage.slot("knitting-basket", samples.first_basket())
+// The area :unsent outlasts a crash. Earlier versions saved in :local, whose pieces stand in until
+// the first change.
+live earlier_store = storage.slot("knitting-basket", samples.first_basket())
+live store = storage.slot("knitting-basket", @earlier_store.value, area: :unsent)
 
 pub live basket = @store.value
-pub live is_unreadable = @store.is_unreadable
+
+pub live is_unreadable =
+  @store.is_unreadable or (@store.found is none and @earlier_store.is_unreadable)
+
 pub live piece = @basket.pieces[@basket.open]
 pub live plan = @piece.plan
 live make_ups = @piece.progress.make_ups
@@ -56,6 +62,7 @@ fn change_with_undo(message: Str, change: pure fn(edit Piece)) {
 // up to date, since it was meant for what was on the screen.
 fn has_fallen_behind() -> Bool {
   shown = copy @basket
+  @earlier_store.read_again()
   @store.read_again()
   @basket != shown
 }

@@ -132,8 +132,8 @@ test "changing sides after choosing a pattern is refused, and changes no other s
 test "an example that was saved with no label is recognized, and is worked on either side" {
   tab = open_tab("/")
   tab.click("Row done")
-  saved = tab.stored(:local, "knitting-basket") else panic("nothing was saved")
-  tab.store(:local, "knitting-basket", saved.replace("Row 1 (RS): ", ""))
+  saved = tab.stored(:unsent, "knitting-basket") else panic("nothing was saved")
+  tab.store(:unsent, "knitting-basket", saved.replace("Row 1 (RS): ", ""))
   tab.reload()
   expect tab.has_text(css(".welcome"), "Try this example")
   tab.click("Instructions")

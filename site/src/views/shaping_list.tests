@@ -70,9 +70,9 @@ test "two tabs that each add an instruction keep both" {
 
 // Another tab renames the piece, and this one doesn't hear of it.
 fn miss_a_change(tab: BrowserTab) {
-  saved = tab.stored(:local, "knitting-basket") else panic("nothing was saved")
+  saved = tab.stored(:unsent, "knitting-basket") else panic("nothing was saved")
   renamed = saved.replace("Example: cardigan front", "Left front")
-  tab.store(:local, "knitting-basket", renamed, is_heard: false)
+  tab.store(:unsent, "knitting-basket", renamed, is_heard: false)
 }
 
 test "an instruction isn't thrown away when its tab has to catch up" {
