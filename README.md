@@ -39,7 +39,7 @@ It opens partway through an example. Press **New piece** to enter your own.
 
 **Unpicking restores every counter.** No counter is stored: they're all worked out from your place. It's proved that however you knit on from a place, unpick, and make up or take back mistakes in those later rows, unpicking to that place gives back the same piece and counters, with no steps ticked. That supposes that you haven't edited the instructions meanwhile. It's also proved that a mistake is forgotten just when its own row is unpicked.
 
-For a wrong count, it's proved that the list has any one recent shaping change that was left out, under its own row, and never one that's still to come or would have the opposite effect. The list's order, and the hints, are only tested. It's proved that a make-up only puts shaping off, never loses or doubles it, and is refused just when it would cut the guide short.
+For a wrong count, it's proved that the list has any one recent shaping change that was left out, wholly or in part, under its own row, and never one that's still to come or would have the opposite effect. The list's order, and the hints, are only tested. It's proved that a make-up only puts shaping off, never loses or doubles it, and is refused just when it would cut the guide short.
 
 The proofs cover calls that return, so they don't rule out a panic. They take on trust how many stitches each kind of stitch and step uses. As a second opinion, a model knitter (`knitter.tests`) follows the printed words of generated plans of up to 40 rows, and of one of the largest size. She tries four stitch patterns and none, centered or not, with and without make-ups. No proof reaches `work.stet` or the views, so which rule a button calls, and the screens, pictures, mirroring, saving and files, are only tested. Printing and "Keep the screen on" have no tests.
 

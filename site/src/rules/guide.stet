@@ -45,6 +45,11 @@ pub type Guide {
   claim every row in @rows {
     row.after.count() == row.before.count() + growth_of(row.changes)
   }
+  // Shaping is never made at the other edge.
+  claim every row in @rows {
+    row.after.right
+      == row.before.right + growth_of(row.changes.filter(change => change.edge == :right))
+  }
   // The edge stitches stay out of the repeats.
   claim every row in @rows { row.keeps_clear(@plan.edge_stitches) }
   // The rows alternate sides, and take the pattern's lines in turn. A line that's labeled for one

@@ -23,7 +23,7 @@ pub data Diagnosis {
 pub fn diagnose(guide: Guide, since: Size, rows_done: Size, surplus: Int) -> Diagnosis {
   // Grouping and ordering lose nothing that the search found, and put it under the right row.
   claim every change in guide.changes {
-    if since < change.row <= rows_done and surplus == -change.growth() {
+    if since < change.row <= rows_done and could_explain(change, surplus) {
       any suspect in result.suspects { suspect.row == change.row and suspect.changes.has(change) }
     }
   }
@@ -52,10 +52,14 @@ pub fn diagnose(guide: Guide, since: Size, rows_done: Size, surplus: Int) -> Dia
   }
 }
 
+spec fn could_explain(change: Change, surplus: Int) -> Bool {
+  0 < surplus <= -change.growth() or 0 < -surplus <= change.growth()
+}
+
 fn could_be_missed(changes: [Change], since: Int, rows_done: Int, surplus: Int) -> List<Change> {
-  // If she did leave out a recent change, and nothing else went wrong, it's on the list.
+  // If she did leave out all or part of a recent change, it's on the list.
   claim every change in changes {
-    if since < change.row <= rows_done and surplus == -change.growth() { result.has(change) }
+    if since < change.row <= rows_done and could_explain(change, surplus) { result.has(change) }
   }
 
   // She's never sent to a row that she hasn't knitted, or to a slip that has the opposite effect.

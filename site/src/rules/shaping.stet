@@ -170,7 +170,7 @@ pub fn total(changes: [Change], edge: Edge, action: Action) -> Int {
   })
 }
 
-// A row's totals leave out none of its changes.
+// A row's totals leave out none of its changes, and put each at its own edge.
 pub proof fn totals_add_up(changes: [Change], side: Side) {
   require changes.all(change => not change.action.begins_row or change.edge == side.first_edge)
   claim growth_of(changes)
@@ -180,4 +180,10 @@ pub proof fn totals_add_up(changes: [Change], side: Side) {
       - total(changes, :right, :decrease)
       + total(changes, :left, :increase)
       - total(changes, :left, :decrease)
+  claim growth_of(changes.filter(change => change.edge == :right))
+    == total(changes, :right, :cast_on)
+      - total(changes, :right, :bind_off)
+      + total(changes, :right, :increase)
+      - total(changes, :right, :decrease)
+  claim total(changes, side.last_edge, :cast_on) + total(changes, side.last_edge, :bind_off) == 0
 }
