@@ -9,6 +9,15 @@ It's written in Stet, whose pages are experimental. It has been tried only in Ch
     stet prove
     stet release        # writes the site to site/dist
 
+## Open questions for the owner
+
+- **Should a repeat that a bind-off or an increase breaks stay plain?** It's plain for that one row, and then comes back, so a cable can miss a crossing. That takes no edge stitches, or more increases in a row than there are edge stitches. Keeping it plain, as after a decrease, would give up a repeat that fits.
+- **Should an increased stitch join a repeat at once?** With no edge stitches, the outermost stitch stays plain after an increase, even if it would complete a repeat. Otherwise the next increase would break that repeat again.
+- **Should a cast-on and a bind-off at one edge of one row cancel out?** They do, and the tallies count both. The row could be a snag instead.
+- **Should a mirrored copy reverse each repeat?** It doesn't, so cables twist the same way on both fronts, and an off-center motif, such as Diamond lace's, sits a stitch away from its mirror image.
+- **Should deleting a piece ask first?** There's only an Undo, for ten seconds or until the next change, which includes opening another piece.
+- **Should pieces that can't be read be offered as a download?** The page warns of them until the next change, and the browser keeps their text, but the page has no way to get it back.
+
 ## Using it
 
 It opens partway through an example. Press **New piece** to enter your own.
