@@ -11,7 +11,7 @@ It's written in Stet, whose pages are experimental. It has been tried only in Ch
 
 ## Open questions for the owner
 
-- **Should a repeat that a bind-off or an increase breaks stay plain?** It's plain for that one row, and then comes back, so a cable can miss a crossing. That takes no edge stitches, or more increases in a row than there are edge stitches. Keeping it plain, as after a decrease, would give up a repeat that fits.
+- **Should a repeat that a bind-off or an increase breaks stay plain?** It's plain for that one row, and then comes back, so a cable can miss a crossing. That happens when the shaping reaches past the edge stitches, as it always does if there are none. Keeping it plain, as after a decrease, would give up a repeat that fits.
 - **Should an increased stitch join a repeat at once?** With no edge stitches, the outermost stitch stays plain after an increase, even if it would complete a repeat. Otherwise the next increase would break that repeat again.
 - **Should a cast-on and a bind-off at one edge of one row cancel out?** They do, and the tallies count both. The row could be a snag instead.
 - **Should a mirrored copy reverse each repeat?** It doesn't, so cables twist the same way on both fronts, and an off-center motif, such as Diamond lace's, sits a stitch away from its mirror image.
@@ -48,7 +48,7 @@ It opens partway through an example. Press **New piece** to enter your own.
 
 **Unpicking restores every counter.** No counter is stored: they're all worked out from your place. It's proved that however you knit on from a place, unpick, and make up or take back mistakes in those later rows, unpicking to that place gives back the same piece and counters, with no steps ticked. That supposes that you haven't edited the instructions meanwhile. It's also proved that a mistake is forgotten just when its own row is unpicked.
 
-For a wrong count, it's proved that the list has any one recent shaping change that was left out, wholly or in part, under its own row, and never one that's still to come or would have the opposite effect. The list's order, and the hints, are only tested. It's proved that a make-up only puts shaping off, never loses or doubles it, and is refused just when it would cut the guide short.
+For a wrong count, it's proved that the list has any one recent shaping change that was left out, wholly or in part, under its own row, and never one that's still to come or would have the opposite effect. It's proved that the repeats that you're told to count from were knitted and aren't plain. The list's order, and the rest of the hints, are only tested. It's proved that a make-up only puts shaping off, never loses or doubles it, and is refused just when it would cut the guide short.
 
 The proofs cover calls that return, so they don't rule out a panic. They take on trust how many stitches each kind of stitch and step uses. As a second opinion, a model knitter (`knitter.tests`) follows the printed words of generated plans of up to 40 rows, and of one of the largest size. She tries four stitch patterns and none, centered or not, with and without make-ups. No proof reaches `work.stet` or the views, so which rule a button calls, and the screens, pictures, mirroring, saving and files, are only tested. Printing and "Keep the screen on" have no tests.
 
