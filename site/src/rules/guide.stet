@@ -157,16 +157,17 @@ fn Guide.add_row(edit self, edit margins: Margins, make_ups: [MakeUp]) -> Snag? 
   if @end().count() == 0 { return :too_few }
 
   side = @plan.first_side.in_row(number)
+  plain = @plan.ground.stitch(side)
   repeat = if @pattern_row(number) is some(line) {
     @pattern[line - 1].repeat
   } else {
-    Repeat.plain(@plan.ground.stitch(side))
+    Repeat.plain(plain)
   }
 
   due = @changes.filter(change => change.row == number)
   owed = make_ups.filter(it => it.missed.row <= number < it.row).map(it => it.missed)
   margins = margins.owing(owed, due, number)
-  row = Row(side, @end(), due, repeat, margins) catch _ { return :too_few }
+  row = Row(side, @end(), due, repeat, plain, margins) catch _ { return :too_few }
 
   proof totals_add_up(row.changes, side)
   if row.after.count() > max_stitches { return :too_many }

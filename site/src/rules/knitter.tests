@@ -29,12 +29,14 @@ fn Chart.motifs(self) -> List<Motif> {
 
 fn Chart.text(self) -> Text { @motifs().map(motif => motif.words).join("\n") }
 
-// `plain` has the columns that she has worked plain.
+// `plain` has the columns that she has worked plain, and `shaped` those that she has increased in,
+// or was left with after binding off.
 data Needles {
   left: List<Int>,
   right: List<Int> = [],
   repeats_at: List<Int> = [],
   plain: List<Int> = [],
+  shaped: List<Int> = [],
   decreases_at: List<(Edge, Int)> = [],
 }
 
@@ -70,15 +72,24 @@ fn Needles.work(edit self, words: Str, motif: Motif?, plain_stitch: Str) {
 
   (used, made) = if number_after(words, "bind off the last ") is some(count) {
     (count, 0)
+  } else if words.strip_suffix(" and slip 1 back") is some(binding) {
+    count = number_after(binding, "bind off ") else panic("nothing to slip back")
+    expect count < @left.size
+    (count, 0)
   } else if number_after(words, "bind off ") is some(count) {
+    @shaped.push(@left[count])
     (count + 1, 1)
   } else if number_after(words, "cast on ") is some(count) {
+    (0, count)
+  } else if number_after(words, "loop on ") is some(count) {
+    expect @right.is_empty() or @left.is_empty()
     (0, count)
   } else if words[1..].to_int() is some(count) {
     expect words[..1] == plain_stitch
     @plain.extend(@left[..count])
     (count, count)
   } else if words[1..].starts_with("fb") {
+    @shaped.extend(@left[..times_in(words)])
     (times_in(words), 2 * times_in(words))
   } else {
     // An ssk or an ssp belongs at the right edge, and a k2tog or a p2tog at the left.
@@ -144,6 +155,11 @@ fn Knitter.decreased(self, edge: Edge, row: Int) -> Int {
   due.sum(job => job.stitches)
 }
 
+fn Knitter.has_two_kinds(self, edge: Edge, row: Int) -> Bool {
+  due = @jobs.filter(job => job.edge == edge and job.row == row)
+  due.any(job => job.action != due[0].action)
+}
+
 // Where an edge would be without the stitches that this row adds.
 fn Knitter.least_moved(self, edge: Edge, row: Int) -> Int {
   min(@moved(edge, row - 1) - @decreased(edge, row), @moved(edge, row))
@@ -197,6 +213,7 @@ fn Knitter.knit(self) -> Int {
 
     first = max(first, @excused(:right, number) - @least_moved(:right, number))
     end = min(end, @plan.stitches + @least_moved(:left, number) - @excused(:left, number))
+    if not Edge.all.any(edge => @has_two_kinds(edge, number)) { needles.plain += needles.shaped }
     if motif is some(repeat) {
       @check_decreases(needles)
       @check_repeats(needles, wanted, repeat.width, scars)
@@ -255,10 +272,12 @@ fn Knitter.check_plain(self, plain: [Int], first: Int, end: Int, width: Int) {
 }
 
 // She'll excuse the edge stitches, those of the largest decrease or increase so far, even if she
-// missed it, and the extra ones that she still has to decrease.
+// missed it, and the extra ones that she still has to decrease. An increase that has an edge to
+// itself is no excuse in its own row.
 fn Knitter.excused(self, edge: Edge, row: Int) -> Int {
   var tapered = List.filled(row + 1, 0)
   for job in @jobs + @make_ups.map(it => it.missed) {
+    if job.action == :increase and job.row == row and not @has_two_kinds(edge, row) { continue }
     if is_taper(job) and job.edge == edge and job.row <= row { tapered[job.row] += job.stitches }
   }
 

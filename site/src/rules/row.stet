@@ -4,6 +4,7 @@ import ./needle { Edge, Needle, Side }
 import ./repeat { Repeat, fit }
 import ./shaping { Change, total }
 import ./step { Step, add, are_workable, has_no_repeat, made_by, used_by }
+import ./stitch { Stitch }
 import ./taper { Taper }
 
 // A row is the steps before its repeats, the repeats, and the steps after them.
@@ -50,6 +51,7 @@ pub fn Row.new(
   before: Needle,
   take changes: List<Change>,
   take repeat: Repeat,
+  plain: Stitch,
   margins: Margins,
 ) -> Row {
   claim if succeeds {
@@ -71,6 +73,15 @@ pub fn Row.new(
       and used_by(result.closing) < reserved(changes, side.last_edge, margins) + repeat.width
   }
 
+  // The repeats reach as near to each edge as they may.
+  spec is_patterned = (old repeat).stitches.any(stitch => stitch != plain)
+  spec at_start = off_limits(old changes, side.first_edge, margins, is_patterned)
+  spec at_end = off_limits(old changes, side.last_edge, margins, is_patterned)
+  claim if succeeds and result.repeats > 0 {
+    used_by(result.opening) < at_start + repeat.width
+      and used_by(result.closing) < at_end + repeat.width
+  }
+
   // No repeat reaches into a margin, or makes one of the stitches of the border.
   claim if succeeds and result.repeats > 0 {
     used_by(result.opening) >= margins.at(side.first_edge)
@@ -80,10 +91,9 @@ pub fn Row.new(
   }
 
   // A row goes without repeats only if the first one that could begin has no room to end.
-  spec inside = reserved(old changes, side.first_edge, margins)
   claim if succeeds and result.repeats == 0 {
-    inside + (before.reach(side.first_edge) - inside).floor_mod(repeat.width) + repeat.width
-      > before.count() - reserved(changes, side.last_edge, margins)
+    at_start + (before.reach(side.first_edge) - at_start).floor_mod(repeat.width) + repeat.width
+      > before.count() - at_end
   }
 
   (first, last) = (side.first_edge, side.last_edge)
@@ -126,6 +136,16 @@ fn set_aside(edit spare: Int, wanted: Int) -> Int {
 
 spec fn reserved(changes: [Change], edge: Edge, margins: Margins) -> Int {
   max(taken_up(changes, edge, margins.border), margins.at(edge))
+}
+
+// The stitches at an edge that a repeat can't have. Binding off or increasing, by itself, costs a
+// pattern only those that are bound off or become the border.
+spec fn off_limits(changes: [Change], edge: Edge, margins: Margins, is_patterned: Bool) -> Int {
+  bound_off = total(changes, edge, :bind_off)
+  is_alone = total(changes, edge, :decrease) + total(changes, edge, :cast_on) == 0
+    and min(bound_off, total(changes, edge, :increase)) == 0
+  if is_patterned and is_alone { return max(bound_off + margins.border, margins.at(edge)) }
+  reserved(changes, edge, margins)
 }
 
 spec fn taken_up(changes: [Change], edge: Edge, edge_stitches: Int) -> Int {

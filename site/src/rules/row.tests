@@ -10,59 +10,61 @@ fn change(edge: Edge, action: shaping.Action, stitches: Int) -> Change {
 const full = Needle { right: 1, left: 13 }
 
 test "a row without shaping is whole repeats between the edge stitches" {
-  row = Row(:right_side, full, [], eyelets(), bordered(1))
+  row = Row(:right_side, full, [], eyelets(), :k, bordered(1))
   expect row.steps() == [:plain(1), :repeat(eyelets(), 3), :plain(1)]
 }
 
 test "a decrease turns the repeat that it bites into plain, and leaves the others in place" {
-  row = Row(:right_side, full, [change(:right, :decrease, 1)], eyelets(), bordered(1))
+  row = Row(:right_side, full, [change(:right, :decrease, 1)], eyelets(), :k, bordered(1))
   expect row.steps()
     == [:plain(1), :decrease(:right, 1), :plain(2), :repeat(eyelets(), 2), :plain(1)]
   expect row.after == Needle { right: 0, left: 13 }
 }
 
 test "a wrong-side row begins at the left edge, and an increase is made in the edge stitch" {
-  row = Row(:wrong_side, full, [change(:right, :increase, 1)], eyelets(), bordered(1))
+  row = Row(:wrong_side, full, [change(:right, :increase, 1)], eyelets(), :k, bordered(1))
   expect row.steps() == [:plain(1), :repeat(eyelets(), 3), :increase(:right, 1)]
   expect row.after == Needle { right: 2, left: 13 }
 }
 
 test "the stitch that's left from binding off is the edge stitch" {
-  row = Row(:right_side, full, [change(:right, :bind_off, 4)], eyelets(), bordered(1))
+  row = Row(:right_side, full, [change(:right, :bind_off, 4)], eyelets(), :k, bordered(1))
   expect row.steps() == [:bind_off(:right, 4), :repeat(eyelets(), 2), :plain(1)]
 }
 
 test "the last row can bind off every stitch, but no more" {
-  row = Row(:right_side, full, [change(:right, :bind_off, 14)], eyelets(), bordered(1))
+  row = Row(:right_side, full, [change(:right, :bind_off, 14)], eyelets(), :k, bordered(1))
   expect row.steps() == [:bind_off_all(:right, 14)]
   expect Row(
     :right_side,
     full,
     [change(:right, :bind_off, 15)],
     eyelets(),
+    :k,
     bordered(1),
   ) fails TooFewStitches {}
 }
 
 test "edge stitches give way to decreases at a point" {
   both = [change(:right, :decrease, 1), change(:left, :decrease, 1)]
-  row = Row(:right_side, Needle { right: 1, left: 3 }, both, eyelets(), bordered(2))
+  row = Row(:right_side, Needle { right: 1, left: 3 }, both, eyelets(), :k, bordered(2))
   expect row.steps() == [:decrease(:right, 1), :decrease(:left, 1)]
   expect Row(
     :right_side,
     Needle { right: 1, left: 2 },
     both,
     eyelets(),
+    :k,
     bordered(2),
   ) fails TooFewStitches {}
 }
 
 test "a row with no room for a repeat is one run of plain stitches" {
-  expect Row(:right_side, Needle { right: 3, left: 4 }, [], eyelets(), bordered(1)).steps()
+  expect Row(:right_side, Needle { right: 3, left: 4 }, [], eyelets(), :k, bordered(1)).steps()
     == [:plain(7)]
 }
 
 test "a repeat that would fit but for the edge stitches is left plain" {
-  row = Row(each(Side.all), full, [], eyelets(), bordered(2))
+  row = Row(each(Side.all), full, [], eyelets(), :k, bordered(2))
   expect row.steps() == [:plain(5), :repeat(eyelets(), 1), :plain(5)]
 }
