@@ -11,7 +11,6 @@ It's written in Stet, whose pages are experimental. It has been tried only in Ch
 
 ## Open questions for the owner
 
-- **Should a repeat that a bind-off or an increase breaks stay plain?** It's plain for that one row, and then comes back, so a cable can miss a crossing. That happens when the shaping reaches past the edge stitches, as it always does if there are none. Keeping it plain, as after a decrease, would give up a repeat that fits.
 - **Should an increased stitch join a repeat at once?** With no edge stitches, the outermost stitch stays plain after an increase, even if it would complete a repeat. Otherwise the next increase would break that repeat again.
 - **Should a cast-on and a bind-off at one edge of one row cancel out?** They do, and the tallies count both. The row could be a snag instead.
 - **Should a mirrored copy reverse each repeat?** It doesn't, so cables twist the same way on both fronts, and an off-center motif, such as Diamond lace's, sits a stitch away from its mirror image.
@@ -38,6 +37,8 @@ It opens partway through an example. Press **New piece** to enter your own.
 
 **A repeat that no longer fits at an edge becomes plain stitches, without shifting the rest.** It's proved that the repeats are the ones that were read from your pattern, that they're whole, and that they always begin a whole number of repeats from one fixed point in the fabric, which is where you put it or else centers them. It's also proved that they stay out of the edge stitches and the margins, that less than one repeat is left plain beyond an edge's margin and shaping, and that a row goes without repeats only if none fits. Reading the stitch pattern, and finding its widest line, are only tested.
 
+**Binding off or increasing doesn't turn a repeat plain,** where that's the edge's only shaping in the row, unless some of the repeat's own stitches are bound off or become edge stitches. For a single row whose line isn't all plain, it's proved that such an edge costs no repeat beyond those stitches and its margin. That the guide tells each row the right plain stitch and margins is only tested, as are the choice between a kfb and a loop, and that other rows have no loop or slip.
+
 **A repeat that a decrease has broken doesn't come back until that edge is widened.** That's only tested as a whole. For a single row, it's proved that the next margin has room for the edge stitches and those that decreases left, shrinks no faster than the edge unless that's widened, and grows no further than the shaping calls for. Handing margins from row to row, and how much a missed decrease adds, aren't proved.
 
 **A line that's labeled for one side is never given on the other.** It's proved that the rows alternate sides, take the pattern's lines in turn, and are each on the side that was read from their line's label. It's also proved that the check of the sides objects only if some line would fall on the other side, and that it blames the two settings just when changing either would put every line on its side. Reading the side from a label, and wording the refusal, are only tested.
@@ -61,9 +62,12 @@ The proofs cover calls that return, so they don't rule out a panic. They take on
 - If a line would ever fall on the side opposite to its label, however short the piece, the pattern is refused and no row is offered. Your typing, settings and place stay as they are. The refusal names a line and its side, and says what would mend it: "Row 1 is on the" or "Begin at pattern row" where changing one would help, and otherwise an even number of lines, labels that alternate, or both.
 - A pattern that names no side isn't checked. Its lines are worked in turn on whichever side comes, so it can come out on the inside. That goes for saved pieces too, including one that has a ready-made pattern with no label. Label a line, or choose the pattern again, to have it checked.
 - The ready-made patterns and the examples have their first line labeled as a right-side row. Choosing a ready-made pattern begins at its row 1, or at its last row if the piece begins on the wrong side.
-- Decreases are made just inside the edge stitches, and the stitch that one leaves stays plain until that edge is widened, by a row that adds more there than it takes away. That's the margin, which stops a broken cable from coming back a row later. Increases are a kfb or pfb in the edge stitch, outside any decrease.
+- Decreases are made just inside the edge stitches, and the stitch that one leaves stays plain until that edge is widened, by a row that adds more there than it takes away. That's the margin, which stops a broken cable from coming back a row later.
+- An increase is a kfb or pfb, outside any decrease, in an edge stitch or another that would be plain in that row anyway. If there are too few of those, the rest are backward loops at the very edge: "loop on 1". A loop uses no stitch, is drawn as a plain one, and is an increase to the tallies, the count check and make-ups.
+- If the stitch that a bind-off leaves on the right needle is the first of a repeat that would otherwise be worked, it's slipped back and the repeat is worked: "bind off 6 and slip 1 back".
+- Nothing is looped on or slipped back in a row whose pattern line is all plain stitches. Nor is it at an edge that has two kinds of shaping in that row, counting make-ups, so a repeat there can still turn plain for that one row.
 - Binding off and casting on begin a row, so they wait one row if the yarn is at the other edge.
-- If the shaping can't be knitted, the guide stops before that row and says why.
+- If the shaping can't be knitted, the guide stops before that row and says why. In judging that, each increase needs a stitch, even if it could be looped on.
 - Once you've made up a missed decrease, the rows since then count the extra stitch, since it's really there. Unpicking the row that missed it forgets the mistake.
 - Pieces are saved in the storage area `:unsent`, which outlasts a killed browser. Any in `:local` are shown until the first change, and are then left as they were, so a build that only knows `:local` wouldn't see later work.
 - A picture of more than 25,000 stitches shows only the outline.

@@ -44,7 +44,8 @@ fn worked_stitches(row: Row, plain: Stitch) -> List<Stitch> {
   var stitches = List<Stitch>()
   for step in row.steps() {
     // Stitches that are bound off are no longer in the row.
-    times = if step is :bind_off(_, _) | :bind_off_all(_, _) { step.makes() } else { step.count() }
+    binds_off = step is :bind_off(_, _) | :bind_off_and_slip(_, _) | :bind_off_all(_, _)
+    times = if binds_off { step.makes() } else { step.count() }
     for _ in 0..times { stitches.extend(stitches_of(step, plain)) }
   }
 

@@ -36,3 +36,16 @@ test "eyelets and ridges stay in their columns as both edges move in" {
     "v>ovv>ovv>ovvv",
   ]
 }
+
+test "a loop is drawn at its edge, and a stitch that's slipped back only in its repeat" {
+  shapings: List<Shaping> = [
+    Shaping { id: 1, name: "Step", action: :bind_off, stitches: 5, edges: :both, first_row: 1 },
+    Shaping { id: 2, name: "Flare", action: :increase, stitches: 2, edges: :both, first_row: 3 },
+  ]
+  pattern = "k2, yo, k2tog\np3, k1"
+  expect chart(Plan { stitches: 18, rows: 3, edge_stitches: 0, pattern, shapings }) == [
+    "   vv>ovv>ovvvv   ",
+    "     vvv-vvv-     ",
+    "v>ovv>ovv>ovv     ",
+  ]
+}

@@ -56,9 +56,9 @@ fn is_cause(change: Change, step: Step) -> Bool {
   (edge, action) = match step {
     :plain(_) | :repeat(_, _) => return false
     :decrease(at, _) => (at, Action.decrease)
-    :increase(at, _) => (at, Action.increase)
+    :increase(at, _) | :loop_on(at, _) => (at, Action.increase)
     :cast_on(at, _) => (at, Action.cast_on)
-    :bind_off(at, _) | :bind_off_all(at, _) => (at, Action.bind_off)
+    :bind_off(at, _) | :bind_off_and_slip(at, _) | :bind_off_all(at, _) => (at, Action.bind_off)
   }
 
   change.edge == edge and change.action == action
@@ -67,8 +67,9 @@ fn is_cause(change: Change, step: Step) -> Bool {
 fn note(step: Step, causes: Str) -> Text {
   match step {
     :plain(_) | :repeat(_, _) => ""
-    :decrease(_, count) | :bind_off_all(_, count) => "{causes} −{count}"
-    :increase(_, count) => "{causes} +{count}"
+    :decrease(_, count) | :bind_off_and_slip(_, count) | :bind_off_all(_, count) =>
+      "{causes} −{count}"
+    :increase(_, count) | :loop_on(_, count) => "{causes} +{count}"
     :cast_on(_, count) => "{causes} +{count}, and work them plain"
     :bind_off(_, count) => "{causes} −{count}, which leaves 1 on the right needle"
   }

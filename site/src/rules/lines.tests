@@ -68,3 +68,46 @@ test "nothing is looped on in a row whose line is all plain" {
   expect written(plan, 2) == "pfb, p14, pfb = 18"
   expect written(plan, 3) == "k1, [k4, yo, ssk, k2] twice, k1 = 18"
 }
+
+test "a ridge isn't a plain line, so it runs right up to the shaping" {
+  shapings: List<Shaping> = [in_row_3(:bind_off, 3, :right), in_row_3(:increase, 2, :left)]
+  expect written(Plan { ..cable, pattern: "knit", shapings }, 3)
+    == "bind off 3 and slip 1 back, k21, loop on 2 = 23"
+  expect written(Plan { ..cable, pattern: each("purl", "p3", ""), shapings }, 3)
+    == "bind off 3 (1 on the right needle), p18, pfb twice = 23"
+}
+
+test "two kinds of shaping at one edge don't break the repeat at the other" {
+  shapings: List<Shaping> = [in_row_3(:increase, 1, :both), in_row_3(:cast_on, 2, :right)]
+  expect written(Plan { ..cable, shapings }, 3)
+    == "cast on 2 (and work them plain), pfb, p5, [p1, C4F, p1] 3 times, loop on 1 = 28"
+}
+
+test "a lone repeat is spared by both edges, or by neither" {
+  narrow = Plan { ..cable, stitches: 6, shapings: [in_row_3(:increase, 3, :both)] }
+  expect written(narrow, 3) == "loop on 3, [p1, C4F, p1] once, loop on 3 = 12"
+  fewer = in_row_3(:decrease, 1, :left)
+  expect written(Plan { ..narrow, shapings: [in_row_3(:increase, 1, :right), fewer] }, 3)
+    == "pfb, p3, p2tog = 6"
+  expect written(Plan { ..cable, shapings: [in_row_3(:bind_off, 18, :right), fewer] }, 3)
+    == "bind off 18 (1 on the right needle), p3, p2tog = 5"
+}
+
+test "more increases than stitches are a snag, though they could be looped on" {
+  guide = Guide(Plan { ..cable, stitches: 6, shapings: [in_row_3(:increase, 7, :right)] })
+  expect guide.snag == :too_few and guide.rows.size == 2
+}
+
+test "nothing is slipped back for a repeat that a decrease has broken" {
+  earlier = Shaping { ..in_row_3(:decrease, 4, :right), first_row: 1 }
+  expect written(Plan { ..cable, shapings: [earlier, in_row_3(:bind_off, 2, :right)] }, 3)
+    == "bind off 2 (1 on the right needle), p5, [p1, C4F, p1] twice = 18"
+}
+
+test "edge stitches that increases would crowd out are kept, if looping on makes room for a repeat" {
+  shapings: List<Shaping> = [
+    in_row_3(:bind_off, 1, :right), in_row_3(:decrease, 1, :right), in_row_3(:increase, 10, :left),
+  ]
+  expect written(Plan { ..cable, stitches: 14, edge_stitches: 2, shapings }, 3)
+    == "bind off 1 (1 on the right needle), p1, ssp, p1, [p1, C4F, p1] once, pfb twice, loop on 8 = 22"
+}

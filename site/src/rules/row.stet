@@ -97,27 +97,39 @@ pub fn Row.new(
   }
 
   (first, last) = (side.first_edge, side.last_edge)
-  (start, end) = (Taper.at(first, changes), Taper.at(last, changes))
+  var start = Taper.at(first, changes), end = Taper.at(last, changes)
   added = total(changes, first, :cast_on) - total(changes, first, :bind_off)
-  begun = beginning(first, added, before.count())
-  var spare = before.count() - begun.uses() - start.uses() - end.uses()
-  if spare < 0 { fail TooFewStitches {} }
+  var begun = beginning(first, added, before.count())
+  if begun.uses() + start.uses() + end.uses() > before.count() { fail TooFewStitches {} }
 
+  is_plain = repeat.stitches.all(stitch => stitch == plain)
+  first_clear = clearance(begun, start, margins, not is_plain and can_give_way(changes, first))
+  last_clear = clearance(:plain(0), end, margins, not is_plain and can_give_way(changes, last))
+  room = max(0, before.count() - first_clear - last_clear)
+  middle = fit(room, before.reach(first) - first_clear, repeat.width)
+  lead = first_clear + middle.before
+
+  // The shaping makes do with the stitches that the repeats leave it.
+  if middle.repeats > 0 {
+    if begun is :bind_off(_, _) and lead == -added { begun = :bind_off_and_slip(first, lead) }
+    start = start.within(lead)
+    end = end.within(middle.after + last_clear)
+  }
+
+  var spare =
+    before.count() - begun.uses() - start.uses() - middle.repeats * repeat.width - end.uses()
   first_border = set_aside(edit spare, margins.border - begun.makes() - start.more)
   last_border = set_aside(edit spare, margins.border - end.more)
-  first_used = begun.uses() + first_border + start.uses()
-  first_gap = set_aside(edit spare, margins.at(first) - first_used)
-  last_gap = set_aside(edit spare, margins.at(last) - last_border - end.uses())
-  middle = fit(spare, before.reach(first) - first_used - first_gap, repeat.width)
+  first_gap = set_aside(edit spare, lead - begun.uses() - first_border - start.uses())
 
-  opening = start.inward(begun, first_border, first_gap + middle.before)
-  closing = end.outward(middle.after + last_gap, last_border)
+  opening = start.inward(begun, first_border, first_gap)
+  closing = end.outward(spare, last_border)
   after = before.grown(first, added + start.growth()).grown(last, end.growth())
   Row { side, changes, before, after, opening, repeat, repeats: middle.repeats, closing }
 }
 
-// A decrease needs two stitches, and an increase one. Binding off needs one more than it takes
-// away, unless it takes them all.
+// A decrease needs two stitches, and an increase one, even if it's looped on. Binding off needs one
+// more than it takes away, unless it takes them all.
 pub spec fn has_room(on_needle: Int, changes: [Change], side: Side) -> Bool {
   (first, last) = (side.first_edge, side.last_edge)
   fewer = total(changes, first, :decrease) + total(changes, last, :decrease)
@@ -125,6 +137,25 @@ pub spec fn has_room(on_needle: Int, changes: [Change], side: Side) -> Bool {
   bound_off = max(0, total(changes, first, :bind_off) - total(changes, first, :cast_on))
   kept = if 0 < bound_off < on_needle { 1 } else { 0 }
   bound_off + kept + 2 * fewer + more <= on_needle
+}
+
+// Binding off and increasing can be done without a repeat's stitches, if they have an edge to
+// themselves.
+fn can_give_way(changes: [Change], edge: Edge) -> Bool {
+  total(changes, edge, :decrease) == 0
+    and total(changes, edge, :cast_on) == 0
+    and (total(changes, edge, :bind_off) == 0 or total(changes, edge, :increase) == 0)
+}
+
+// How many stitches at an edge are kept out of this row's repeats.
+fn clearance(begun: Step, taper: Taper, margins: Margins, gives_way: Bool) -> Int {
+  needed = if gives_way {
+    begun.uses() - begun.makes() + margins.border
+  } else {
+    begun.uses() + max(0, margins.border - begun.makes() - taper.more) + taper.uses()
+  }
+
+  max(needed, margins.at(taper.edge))
 }
 
 // Takes as many of the wanted stitches as can be spared.

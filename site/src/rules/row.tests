@@ -68,3 +68,32 @@ test "a repeat that would fit but for the edge stitches is left plain" {
   row = Row(each(Side.all), full, [], eyelets(), :k, bordered(2))
   expect row.steps() == [:plain(5), :repeat(eyelets(), 1), :plain(5)]
 }
+
+test "increases are made in the stitches that would be plain anyway, and the rest are looped on" {
+  (side, margins) = (each(Side.all), bordered(each(0..=2)))
+  for right in 4..8 {
+    for left in 4..8 {
+      unshaped = Row(side, Needle { right, left }, [], eyelets(), :k, margins)
+      if unshaped.repeats == 0 { continue }
+      for more in 1..=4 {
+        both = [change(:right, :increase, more), change(:left, :increase, more)]
+        row = Row(side, unshaped.before, both, eyelets(), :k, margins)
+        expect row.repeats == unshaped.repeats
+        check_increases(row.opening, unshaped.opening, side.first_edge, more)
+        check_increases(row.closing.reversed(), unshaped.closing, side.last_edge, more)
+      }
+    }
+  }
+}
+
+fn check_increases(inward: [Step], unshaped: [Step], edge: Edge, more: Int) {
+  plain = unshaped.sum(step => step.uses())
+  expect inward.sum(step => step.uses()) == plain
+  if more <= plain {
+    expect inward.filter(step => step is not :plain(_)) == [:increase(edge, more)]
+  } else if plain == 0 {
+    expect inward == [:loop_on(edge, more)]
+  } else {
+    expect inward == [:loop_on(edge, more - plain), :increase(edge, plain)]
+  }
+}

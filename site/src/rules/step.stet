@@ -7,18 +7,22 @@ pub type Step =
   | repeat(repeat: Repeat, times: Size)
   | decrease(edge: Edge, count: Size)
   | increase(edge: Edge, count: Size)
+  | loop_on(edge: Edge, count: Size)
   | cast_on(edge: Edge, count: Size)
   | bind_off(edge: Edge, count: Size)
+  | bind_off_and_slip(edge: Edge, count: Size)
   | bind_off_all(edge: Edge, count: Size)
 
 // How many stitches the step takes from the left needle. To bind a stitch off, it's passed over the
-// next one, so binding off four works five stitches and leaves one. An increase is a kfb or a pfb.
+// next one, so binding off four works five stitches and leaves one, unless that's slipped back. An
+// increase is a kfb or a pfb, and looping on increases without a stitch to work into.
 pub fn Step.uses(self) -> Int {
   match self {
-    :plain(count) | :increase(_, count) | :bind_off_all(_, count) => count
+    :plain(count) | :increase(_, count) => count
+    :bind_off_and_slip(_, count) | :bind_off_all(_, count) => count
     :repeat(repeat, times) => times * repeat.width
     :decrease(_, count) => 2 * count
-    :cast_on(_, _) => 0
+    :loop_on(_, _) | :cast_on(_, _) => 0
     :bind_off(_, count) => count + 1
   }
 }
@@ -26,11 +30,11 @@ pub fn Step.uses(self) -> Int {
 // How many stitches the step leaves on the right needle.
 pub fn Step.makes(self) -> Int {
   match self {
-    :plain(count) | :decrease(_, count) | :cast_on(_, count) => count
+    :plain(count) | :decrease(_, count) | :loop_on(_, count) | :cast_on(_, count) => count
     :repeat(repeat, times) => times * repeat.width
     :increase(_, count) => 2 * count
     :bind_off(_, _) => 1
-    :bind_off_all(_, _) => 0
+    :bind_off_and_slip(_, _) | :bind_off_all(_, _) => 0
   }
 }
 
@@ -38,7 +42,8 @@ pub fn Step.makes(self) -> Int {
 pub fn Step.count(self) -> Int {
   match self {
     :plain(count) | :repeat(_, count) | :decrease(_, count) | :increase(_, count) => count
-    :cast_on(_, count) | :bind_off(_, count) | :bind_off_all(_, count) => count
+    :loop_on(_, count) | :cast_on(_, count) => count
+    :bind_off(_, count) | :bind_off_and_slip(_, count) | :bind_off_all(_, count) => count
   }
 }
 

@@ -3,13 +3,19 @@ import ./needle { Edge }
 import ./shaping { Change, total }
 import ./step { Step, add, are_workable, has_no_repeat, made_by, used_by }
 
-pub data Taper { edge: Edge, fewer: Int, more: Int } where fewer >= 0 and more >= 0
+// `looped` is how many of the increases are backward loops.
+pub data Taper { edge: Edge, fewer: Int, more: Int, looped: Int = 0 } where fewer >= 0 and 0 <= looped <= more
 
 pub fn Taper.at(edge: Edge, changes: [Change]) -> Taper {
   Taper { edge, fewer: total(changes, edge, :decrease), more: total(changes, edge, :increase) }
 }
 
-pub fn Taper.uses(self) -> Int { 2 * @fewer + @more }
+// Loops on the increases that this many plain stitches are too few for.
+pub fn Taper.within(self, plain: Int) -> Taper {
+  Taper { ..self, looped: max(0, @more - plain) }
+}
+
+pub fn Taper.uses(self) -> Int { 2 * @fewer + @more - @looped }
 pub fn Taper.growth(self) -> Int { @more - @fewer }
 
 // The steps from the start of a row to its repeats.
@@ -22,8 +28,9 @@ pub fn Taper.inward(self, take begun: Step, border: Int, plain: Int) -> List<Ste
 
   var steps = List<Step>()
   add(edit steps, begun)
+  add(edit steps, :loop_on(@edge, @looped))
   add(edit steps, :plain(border))
-  add(edit steps, :increase(@edge, @more))
+  add(edit steps, :increase(@edge, @more - @looped))
   add(edit steps, :decrease(@edge, @fewer))
   add(edit steps, :plain(plain))
   steps
@@ -39,7 +46,8 @@ pub fn Taper.outward(self, plain: Int, border: Int) -> List<Step> {
   var steps = List<Step>()
   add(edit steps, :plain(plain))
   add(edit steps, :decrease(@edge, @fewer))
-  add(edit steps, :increase(@edge, @more))
+  add(edit steps, :increase(@edge, @more - @looped))
   add(edit steps, :plain(border))
+  add(edit steps, :loop_on(@edge, @looped))
   steps
 }

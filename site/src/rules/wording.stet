@@ -38,10 +38,11 @@ table decrease_stitch(edge: Edge, plain: Stitch) -> Stitch {
   :left  | _  => :k2tog
 }
 
-// The stitches that a step works, as many times over as its count.
+// The stitches that a step works, as many times over as its count. A loop passes for a plain one.
 pub fn stitches_of(step: Step, plain: Stitch) -> List<Stitch> {
   match step {
-    :plain(_) | :cast_on(_, _) | :bind_off(_, _) | :bind_off_all(_, _) => [plain]
+    :plain(_) | :loop_on(_, _) | :cast_on(_, _) => [plain]
+    :bind_off(_, _) | :bind_off_and_slip(_, _) | :bind_off_all(_, _) => [plain]
     :repeat(repeat, _) => repeat.stitches
     :decrease(edge, _) => [decrease_stitch(edge, plain)]
     :increase(_, _) => [if plain == :p { :pfb } else { :kfb }]
@@ -51,8 +52,10 @@ pub fn stitches_of(step: Step, plain: Stitch) -> List<Stitch> {
 pub fn write_step(step: Step, plain: Stitch) -> Text {
   stitches = stitches_of(step, plain)
   match step {
+    :loop_on(_, count) => "loop on {count}"
     :cast_on(_, count) => "cast on {count}"
     :bind_off(_, count) => "bind off {count}"
+    :bind_off_and_slip(_, count) => "bind off {count} and slip 1 back"
     :bind_off_all(_, count) => "bind off the last {count}"
     :repeat(_, times) if stitches.any(stitch => stitch != stitches[0]) => {
       group = "[{write_stitches(stitches)}]"
