@@ -46,10 +46,27 @@ pub fn names(changes: [Change], plan: Plan) -> Text {
   involved.map(shaping => shaping.name).join(" and ")
 }
 
-// The stitches in a row that may need explaining.
-pub fn glossary(row: Row, plan: Plan) -> List<Stitch> {
-  worked = row.steps().flat_map(step => stitches_of(step, plan.ground.stitch(row.side)))
-  Stitch.all.filter(stitch => stitch is not :k | :p and worked.has(stitch))
+pub data Term { key label: Text, meaning: Text }
+
+const slip_back = Term {
+  label: "slip 1 back",
+  meaning: "after binding off, slip the stitch on the right needle back to the left, and begin the repeat with it",
+}
+
+const loop_on = Term {
+  label: "loop on",
+  meaning: "for each new stitch, put a backward loop of yarn on the right needle, using no stitch from the left",
+}
+
+// The stitches and steps in a row that may need explaining.
+pub fn glossary(row: Row, plan: Plan) -> List<Term> {
+  steps = row.steps()
+  worked = steps.flat_map(step => stitches_of(step, plan.ground.stitch(row.side)))
+  stitches = Stitch.all.filter(stitch => stitch is not :k | :p and worked.has(stitch))
+  var terms = stitches.map(stitch => Term { label: stitch.label, meaning: stitch.meaning })
+  if steps.any(step => step is :bind_off_and_slip(_, _)) { terms.push(slip_back) }
+  if steps.any(step => step is :loop_on(_, _)) { terms.push(loop_on) }
+  terms
 }
 
 fn is_cause(change: Change, step: Step) -> Bool {

@@ -1,6 +1,10 @@
 // The first visit opens the example front at row 27. It began with 50 stitches, and has lost 5 at
 // the underarm, 3 at the armhole (rows 15, 19 and 23) and 2 at the neck (rows 15 and 21).
-import test_tabs { css, open_tab }
+import json
+import test_tabs { BrowserTab, css, open_tab }
+import ../rules/basket { Basket, Piece }
+import ../rules/plan { Plan }
+import ../rules/shaping { Shaping }
 
 with test_tabs
 
@@ -123,4 +127,75 @@ test "the fabric has its eyelets, its smooth rows and its pins in the right plac
   expect smooth.replace("m5 10", "V").bytes.count(byte => byte == 'V') == 50
   expect tab.attribute(css(".course:nth-of-type(15) .thread-2"), "cx") == "-41"
   expect tab.attribute(css(".course:nth-of-type(15) .thread-3"), "cx") == "-489"
+}
+
+const sides = Shaping {
+  id: 1,
+  name: "Sides",
+  action: :increase,
+  edges: :both,
+  first_row: 3,
+  interval: 4,
+  times: 2,
+}
+
+// Four cables with no edge stitches, opened at row 3, where they cross.
+fn open_cables(shaping: Shaping) -> BrowserTab {
+  plan = Plan {
+    stitches: 24,
+    rows: 8,
+    edge_stitches: 0,
+    ground: :reverse_stockinette,
+    pattern: "Row 1 (RS): p1, k4, p1\nk1, p4, k1\np1, C4F, p1\nk1, p4, k1",
+    repeat_start: 1,
+    shapings: [shaping],
+  }
+
+  tab = open_tab("/")
+  tab.store(:unsent, "knitting-basket", json.encode(Basket {
+    pieces: [Piece { name: "Cables", plan }],
+  }))
+
+  tab.reload()
+  for _ in 0..2 { tab.click("Row done") }
+  tab
+}
+
+test "slipping a stitch back is spelled out, explained and drawn" {
+  tab = open_cables(Shaping { ..sides, action: :bind_off, stitches: 6, times: 1 })
+  expect tab.texts(css(".steps strong")) == ["bind off 6 and slip 1 back", "[p1, C4F, p1] 3 times"]
+  expect tab.texts(css(".steps .made")) == ["0", "18"]
+  expect tab.texts(css(".steps .tag")) == ["Sides −6"]
+  expect tab.texts(css(".row-card .glossary dt")) == ["C4F", "slip 1 back"]
+  expect tab.has_text(css(".row-card .glossary"), "on the right needle back to the left")
+  expect tab.texts(css(".needle-strip text")) == ["6", "3 × 6"]
+  crossings = tab.attribute(css(".course:nth-of-type(3) .layer-raised"), "d") else ""
+  expect crossings.starts_with("M-110 0") and crossings.count("M") == 3
+}
+
+test "looping on is spelled out, explained and drawn" {
+  tab = open_cables(sides)
+  expect tab.texts(css(".steps strong")) == ["loop on 1", "[p1, C4F, p1] 4 times", "loop on 1"]
+  expect tab.texts(css(".steps .made")) == ["1", "25", "26"]
+  expect tab.texts(css(".steps .tag")) == ["Sides +1", "Sides +1"]
+  expect tab.texts(css(".row-card .glossary dt")) == ["C4F", "loop on"]
+  expect tab.has_text(css(".row-card .glossary"), "backward loop")
+  expect tab.texts(css(".needle-strip text")) == ["4 × 6"]
+  flat = tab.attribute(css(".course:nth-of-type(3) .layer-flat"), "d") else ""
+  expect flat.starts_with("M0 0") and flat.contains("M-250 0") and flat.count("M") == 10
+  for _ in 3..7 { tab.click("Row done") }
+  expect tab.texts(css(".row-card .glossary dt")) == ["pfb", "C4F"]
+}
+
+test "a loop is an increase to the tallies, the count check and make-ups" {
+  tab = open_cables(sides)
+  for _ in 3..5 { tab.click("Row done") }
+  expect tab.texts(css(".tally")) == ["2 of 4 increased · next in row 7"]
+  tab.type("Between rows, I count", "25")
+  tab.click("Check")
+  expect tab.texts(css(".suspects h3")) == ["Row 3"]
+  expect tab.has_text(css(".hints"), "You should find 1 at the right edge and 1 at the left")
+  tab.click("Make it up now: Sides, row 3, right edge")
+  expect tab.texts(css(".counts dd")) == ["25", "26"]
+  expect tab.texts(css(".steps strong")) == ["loop on 1", "[p1, k4, p1] 4 times", "p1"]
 }

@@ -82,12 +82,12 @@ view MakeUps() {
 }
 
 view Glossary(row: Row) {
-  stitches = glossary(row, work.plan)
+  terms = glossary(row, work.plan)
 
-  if stitches.is_empty() { return }
+  if terms.is_empty() { return }
   <dl class="glossary">
-    for stitch in stitches {
-      <div><dt>{stitch.label}</dt><dd>{stitch.meaning}</dd></div>
+    for term in terms {
+      <div><dt>{term.label}</dt><dd>{term.meaning}</dd></div>
     }
   </dl>
 }
