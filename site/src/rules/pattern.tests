@@ -53,3 +53,17 @@ test "a line isn't read as some other repeat than the one that it describes" {
   )
   expect complaint(line).starts_with("Pattern row 1 has ")
 }
+
+test "a count that runs into a bracket is refused, with advice" {
+  line = each("k2 3(yo, k2tog)", "k2 3 x [yo, k2tog]", "(k1, p1) twice (yo, k2tog)", "3(yo, k2tog)")
+  expect complaint("purl\n{line}")
+    == "Pattern row 2 has a count that runs into a bracket. Put the count just after what it repeats, and then a comma, as in “k2, (yo, k2tog) 3 times, k1”."
+}
+
+test "a comma before a bracket, or a stitch's own number, leaves no doubt" {
+  line = each("k2, (yo, k2tog) 3 times", "k 2 (yo, k2tog) 3 times")
+  repeat = read_pattern(line)[0].repeat
+  expect repeat.stitches == [:k, :k, :yo, :k2tog, :yo, :k2tog, :yo, :k2tog] and repeat.width == 8
+}
+
+expect complaint("k2, 3(yo, k2tog)").starts_with("Pattern row 1 has a count after a comma.")

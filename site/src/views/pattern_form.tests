@@ -175,3 +175,16 @@ test "a refusal doesn't count as if no rows were done" {
     == ["Your place is kept, but a count can't be checked until the stitch pattern is mended."]
   expect tab.count(css(".tally")) == 0
 }
+
+test "a saved piece whose count runs into a bracket keeps its typing and its place" {
+  tab = open_tab("/")
+  piece = `{"name":"Back","progress":{"rows_done":7},"plan":{"pattern":"k2 3(yo, k2tog)"}}`
+  tab.store(:unsent, "knitting-basket", `{"pieces":[` + piece + `]}`)
+  tab.reload()
+  tab.press(each("n", "u"))
+  expect refusal(tab).starts_with("Pattern row 1 has a count that runs into a bracket.")
+  expect tab.value(pattern_field) == "k2 3(yo, k2tog)"
+  enter(tab, pattern_field, "k2, (yo, k2tog) 3 times")
+  tab.click("Knit")
+  expect tab.texts(css(".row-card h2")) == ["Row 8 of 40"]
+}
