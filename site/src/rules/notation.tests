@@ -46,9 +46,9 @@ fn printed_lines() -> List<Printed> {
 }
 
 // G stands for the group in `style`. This is none if the line is refused.
-fn Printed.read_in(self, style: Str) -> List<Stitch>? {
+fn Printed.read_in(self, style: Str, between: Str = ", ") -> List<Stitch>? {
   parts = [write_stitches(@lead), style.replace("G", write_stitches(@group)), write_stitches(@tail)]
-  read_stitches(parts.filter(part => not part.is_empty()).join(", ")) catch _ { return none }
+  read_stitches(parts.filter(part => not part.is_empty()).join(between)) catch _ { return none }
 }
 
 test "wherever a count is printed, it repeats its own group or the line is refused" {
@@ -60,6 +60,37 @@ test "wherever a count is printed, it repeats its own group or the line is refus
 
     for style in ["2 x (G)", "2(G)", "2 times (G)", "twice (G)", "x2 (G)", "G, twice", "G; × 2"] {
       expect (line.read_in(style) else meant) == meant
+    }
+  }
+}
+
+test "with no comma, a count is read after its group and refused before it" {
+  between = each(" ", "\t", "\u{a0} ")
+  for line in printed_lines() {
+    for count in ["2", "2 x", "2×", "x2", "× 2", "2 times", "Twice"] {
+      for group in ["(G)", " [G] ", "[(G)]"] {
+        expect line.read_in("{group}{count}", between)
+          == line.lead + line.group + line.group + line.tail
+        expect line.read_in("{count}{group}", between) is none
+      }
+    }
+  }
+}
+
+test "a number before a bracket is a stitch's own only if it follows knit, purl or slip" {
+  spellings: List<(Text, Stitch)> = [
+    ("k", :k), ("Knit", :k), ("p", :p), ("purl", :p), ("sl", :sl), ("slip", :sl),
+  ]
+  for times in [1, 2, 12] {
+    for (word, stitch) in spellings {
+      expect read_stitches("{word} {times}(mb)") == List.filled(times, stitch) + [Stitch.mb]
+      for count in ["{times} x", "{times} times", "x{times}", "{times} 3", "twice"] {
+        expect read_stitches("{word} {count} (mb)") fails _
+      }
+    }
+
+    for stitch in Stitch.all.filter(it => it is not :k | :p | :sl) {
+      expect read_stitches("{stitch.label} {times} (mb)") fails _
     }
   }
 }
