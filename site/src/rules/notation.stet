@@ -7,6 +7,7 @@ pub type Misprint =
   | unmatched_bracket
   | nothing_to_repeat
   | loose_count
+  | count_before_bracket
   | partly_across
   | asterisk
   | too_long
@@ -78,7 +79,12 @@ fn words(text: Str) -> List<Text> {
     if has_loose_count(clauses[at], clauses[at - 1]) { fail Misprint.loose_count }
   }
 
-  var line = " {clauses.map(clause => clause.join(" ")).join(" ")} "
+  if clauses.any(has_count_before_bracket) { fail Misprint.count_before_bracket }
+  respelled(clauses.map(clause => clause.join(" ")).join(" "))
+}
+
+fn respelled(text: Str) -> List<Text> {
+  var line = " {text} "
   for (theirs, ours) in synonyms {
     // Neighbors share a space, so one pass replaces only every other one.
     while line.contains(theirs) { line = line.replace(theirs, ours) }
@@ -92,6 +98,18 @@ fn words(text: Str) -> List<Text> {
 fn has_loose_count(clause: [Text], previous: [Text]) -> Bool {
   stands_alone = clause.all(word => is_count(word) or word == ")")
   is_count(clause[0]) and not (stands_alone and previous.last() == ")")
+}
+
+// A count that runs into a bracket could belong to either neighbor. But "k 2" only spells k2.
+fn has_count_before_bracket(clause: [Text]) -> Bool {
+  line = respelled(clause.join(" "))
+  for at in 1..line.size {
+    if line[at] != "(" or not is_count(line[at - 1]) { continue }
+    follows_counted = at >= 2 and counted.any(stitch => stitch.label == line[at - 2])
+    if not follows_counted or line[at - 1].parse_digits(10) is none { return true }
+  }
+
+  false
 }
 
 fn is_count(word: Str) -> Bool {

@@ -67,10 +67,13 @@ test "wherever a count is printed, it repeats its own group or the line is refus
 test "with no comma, a count is read after its group and refused before it" {
   between = each(" ", "\t", "\u{a0} ")
   for line in printed_lines() {
+    // A neighbor that's a counted group also puts a count before a bracket.
+    runs_on =
+      write_stitches(line.lead).ends_with("twice") or write_stitches(line.tail).starts_with("(")
+    meant = if runs_on { none } else { some(line.lead + line.group + line.group + line.tail) }
     for count in ["2", "2 x", "2×", "x2", "× 2", "2 times", "Twice"] {
       for group in ["(G)", " [G] ", "[(G)]"] {
-        expect line.read_in("{group}{count}", between)
-          == line.lead + line.group + line.group + line.tail
+        expect line.read_in("{group}{count}", between) == meant
         expect line.read_in("{count}{group}", between) is none
       }
     }

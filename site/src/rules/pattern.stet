@@ -88,6 +88,7 @@ fn explain(misprint: Misprint) -> Text {
     :nothing_to_repeat => "has a number with no stitch before it."
     :loose_count =>
       "has a count after a comma. Put it just after what it repeats, as in “(yo, k2tog) 3 times”."
+    :count_before_bracket => "has a count that runs into a bracket. Put the count just after what it repeats, and then a comma, as in “k2, (yo, k2tog) 3 times, k1”."
     :partly_across => "has “across” for only some of its stitches. Enter only the part that repeats, and the edges are worked out for you."
     :asterisk =>
       "has an asterisk. Enter only the part that repeats, and the edges are worked out for you."
