@@ -67,3 +67,12 @@ test "a comma before a bracket, or a stitch's own number, leaves no doubt" {
 }
 
 expect complaint("k2, 3(yo, k2tog)").starts_with("Pattern row 1 has a count after a comma.")
+
+test "a label may give a stitch count beside its own number" {
+  rows = read_pattern("Row 1 (RS, 8 sts): k4, yo, ssk, k2\nRow 2 (WS, 8 Stitches): purl")
+  expect repeat_width(rows) == 8
+  expect rows.map(row => row.side) == [some(Side.right_side), some(Side.wrong_side)]
+}
+
+expect complaint("Row 3 (8 sts): k8").starts_with("Pattern row 1 is labeled “Row 3 (8 sts)”.")
+expect complaint("Rows 1 and 3: k8").starts_with("Pattern row 1 is labeled “Rows 1 and 3”.")

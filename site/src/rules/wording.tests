@@ -38,3 +38,11 @@ expect refusal("Row 1 (WS): purl")
 
 expect refusal("Row 1 (WS): purl\nknit\nRow 3 (RS): knit")
   == "Pattern row 1 is labeled for the wrong side, and row 3 for the right side, so the labels can't alternate. Correct one of them, or add any row that's missing between them. {odd_length_advice}"
+
+test "a label that has a stitch count is still held to its side" {
+  pattern = "Row 1 (RS, 8 sts): k4, yo, ssk, k2\nRow 2 (WS, 8 Stitches): purl"
+  snag = write_snag(Guide(Plan { pattern, first_side: :wrong_side })) else ""
+  expect snag.starts_with(
+    "Pattern row 1 is labeled for the right side, but would fall on the wrong"
+  )
+}
