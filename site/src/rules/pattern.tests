@@ -76,3 +76,49 @@ test "a label may give a stitch count beside its own number" {
 
 expect complaint("Row 3 (8 sts): k8").starts_with("Pattern row 1 is labeled “Row 3 (8 sts)”.")
 expect complaint("Rows 1 and 3: k8").starts_with("Pattern row 1 is labeled “Rows 1 and 3”.")
+
+// Whether this label is accepted on the line that has this number.
+fn suits(label: Str, number: Int) -> Bool {
+  complaint("k8\n".repeat(number - 1) + "{label}: k8").is_empty()
+}
+
+// N stands for a row's number, and C for a stitch count.
+const label_styles: List<Text> = [
+  "Row N (C)", "Row N, C", "C, row N", "N C", "RN [RS—C.]", "Row N (C → C)",
+]
+
+test "however a stitch count is written, a label is judged by its other number alone" (
+  stitches: u8,
+) {
+  for word in ["st", "sts", "STS", "stitch", "Stitches"] {
+    for gap in ["", " ", "  ", "\u{a0}"] {
+      for style in label_styles {
+        for number in [1, 2, 12] {
+          label = style.replace("N", "{number}").replace("C", "{stitches}{gap}{word}")
+          expect suits(label, number) and not suits(label, number + 1)
+        }
+      }
+
+      expect not suits("Row (8{gap}{word})", 8)
+    }
+  }
+}
+
+test suits {
+  "Row 1 (8 stripes)", 1   => false
+  "Row 1 (8 stitched)", 1  => false
+  "Row 1 (8 stés)", 1      => false
+  "Row 1 (sts 8)", 1       => false
+  "Row 1 starts here", 1   => true
+  "Row 1 (st st)", 1       => true
+  "Row 1, stitch chart", 1 => true
+  "Row 1 (2 sts)", 12      => false
+  "Row (1 st)", 1          => false
+  "1st row (RS)", 1        => true
+  "1ST ROW (8 STS)", 1     => true
+  "21st row", 21           => true
+  "2nd row (8 sts)", 2     => true
+  "1st row", 2             => false
+  "1st and 3rd rows", 1    => false
+  "Row (11st)", 11         => false
+}
