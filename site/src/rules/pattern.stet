@@ -54,7 +54,7 @@ fn read_row(line: Str, number: Int) -> PatternRow {
 // wrong side, so a label has to have the line's own number.
 fn split_label(line: Str, number: Int) -> (Str, Str) {
   (label, some(rest)) = line.cut(':') else return ("", line)
-  if label.bytes.filter(byte => byte.is_digit()) != "{number}".bytes {
+  if not is_numbered(label.lower_ascii(), number) {
     fail problem(
       number,
       "is labeled “{label.trim()}”. Give every row a line of its own, even a plain one.",
@@ -64,13 +64,39 @@ fn split_label(line: Str, number: Int) -> (Str, Str) {
   (label, rest)
 }
 
+fn is_numbered(label: Str, number: Int) -> Bool {
+  digits = digits_outside_counts(label)
+  if not digits.is_empty() { return digits == "{number}" }
+
+  // With no other number, the "st" of "1st row" makes an ordinal, and isn't the word for a stitch.
+  words_of(label).filter(word => word.ends_with("1st")) == ["{number}st"] and number % 100 != 11
+}
+
+// Leaves out the digits of any stitch count, such as "8 sts".
+fn digits_outside_counts(label: Str) -> Text {
+  var digits = "", run = ""
+  for (at, character) in unicode.char_indices(label) {
+    if character.is_digit() {
+      run.push_char(character)
+    } else if not run.is_empty() {
+      (word, _) = unicode.split_prefix_where(unicode.trim(label[at..]), unicode.is_word_char)
+      if word is not "st" | "sts" | "stitch" | "stitches" { digits.add(run) }
+      run.clear()
+    }
+  }
+
+  digits + run
+}
+
+fn words_of(label: Str) -> List<Str> {
+  parts = unicode.split_where(label, character => not unicode.is_word_char(character))
+  parts.filter(part => not part.is_empty())
+}
+
 // A label with both sides names neither.
 fn side_named(label: Str) -> Side? {
-  lowered = label.lower_ascii()
-  words = unicode.split_where(lowered, character => not unicode.is_word_char(character))
-
   // The spaces keep each name to whole words.
-  spaced = " {words.filter(word => not word.is_empty()).join(" ")} "
+  spaced = " {words_of(label.lower_ascii()).join(" ")} "
   is_right = spaced.contains(" rs ") or spaced.contains(" right side ")
   is_wrong = spaced.contains(" ws ") or spaced.contains(" wrong side ")
   if is_right == is_wrong { return none }
