@@ -9,14 +9,6 @@ It's written in Stet, whose pages are experimental. It has been tried only in Ch
     stet prove
     stet release        # writes the site to site/dist
 
-## Open questions for the owner
-
-- **Should an increased stitch join a repeat at once?** With no edge stitches, the outermost stitch stays plain after an increase, even if it would complete a repeat. Otherwise the next increase would break that repeat again.
-- **Should a cast-on and a bind-off at one edge of one row cancel out?** They do, and the tallies count both. The row could be a snag instead.
-- **Should a mirrored copy reverse each repeat?** It doesn't, so cables twist the same way on both fronts, and an off-center motif, such as Diamond lace's, sits a stitch away from its mirror image.
-- **Should deleting a piece ask first?** There's only an Undo, for ten seconds or until the next change, which includes opening another piece.
-- **Should pieces that can't be read be offered as a download?** The page warns of them until the next change, and the browser keeps their text, but the page has no way to get it back.
-
 ## Using it
 
 It opens partway through an example. Press **New piece** to enter your own.
@@ -65,11 +57,15 @@ The proofs cover calls that return, so they don't rule out a panic. They take on
 - The ready-made patterns and the examples have their first line labeled as a right-side row. Choosing a ready-made pattern begins at its row 1, or at its last row if the piece begins on the wrong side.
 - Decreases are made just inside the edge stitches, and the stitch that one leaves stays plain until that edge is widened, by a row that adds more there than it takes away. That's the margin, which stops a broken cable from coming back a row later.
 - An increase is a kfb or pfb, outside any decrease, in an edge stitch or another that would be plain in that row anyway. If there are too few of those, the rest are backward loops at the very edge: "loop on 1". A loop uses no stitch, is drawn as a plain one, and is an increase to the tallies, the count check and make-ups.
+- With no edge stitches, the outermost stitch stays plain after an increase, even if it would complete a repeat.
 - If the stitch that a bind-off leaves on the right needle is the first of a repeat that would otherwise be worked, it's slipped back and the repeat is worked: "bind off 6 and slip 1 back".
 - Nothing is looped on or slipped back in a row whose pattern line is all plain stitches. Nor is it at an edge that has two kinds of shaping in that row, counting make-ups, so a repeat there can still turn plain for that one row.
-- Binding off and casting on begin a row, so they wait one row if the yarn is at the other edge.
+- Binding off and casting on begin a row, so they wait one row if the yarn is at the other edge. A cast-on and a bind-off at one edge of one row cancel out, and the tallies count both.
 - If the shaping can't be knitted, the guide stops before that row and says why. In judging that, each increase needs a stitch, even if it could be looped on.
-- Once you've made up a missed decrease, the rows since then count the extra stitch, since it's really there. Unpicking the row that missed it forgets the mistake.
+- Once you've made up a missed decrease, the rows since then count the extra stitch, since it's really there. It makes no room for a repeat, so one that a bind-off would have cut into stays plain. Unpicking the row that missed it forgets the mistake.
+- A mirrored copy doesn't reverse its repeats. So cables twist the same way on both fronts, and an off-center motif, such as Diamond lace's, sits a stitch away from its mirror image.
+- Deleting a piece doesn't ask first. It has an Undo, for ten seconds or until the next change, which includes opening another piece.
+- Pieces that can't be read get a warning until the next change, and no download. The browser keeps their text, but the page has no way to get it back.
 - Pieces are saved in the storage area `:unsent`, which outlasts a killed browser. Any in `:local` are shown until the first change, and are then left as they were, so a build that only knows `:local` wouldn't see later work.
 - A picture of more than 25,000 stitches shows only the outline.
 
