@@ -4,16 +4,15 @@ import ./shaping { Change, total }
 import ./step { Step, add, are_workable, has_no_repeat, made_by, used_by }
 
 // `looped` is how many of the increases are backward loops.
-pub data Taper { edge: Edge, fewer: Int, more: Int, looped: Int = 0 } where fewer >= 0 and 0 <= looped <= more
+pub data Taper { edge: Edge, fewer: Int, more: Int, looped: Int = 0 }
+  where fewer >= 0 and 0 <= looped <= more
 
 pub fn Taper.at(edge: Edge, changes: [Change]) -> Taper {
   Taper { edge, fewer: total(changes, edge, :decrease), more: total(changes, edge, :increase) }
 }
 
 // Loops on the increases that this many plain stitches are too few for.
-pub fn Taper.within(self, plain: Int) -> Taper {
-  Taper { ..self, looped: max(0, @more - plain) }
-}
+pub fn Taper.within(self, plain: Int) -> Taper { Taper { ..self, looped: max(0, @more - plain) } }
 
 pub fn Taper.uses(self) -> Int { 2 * @fewer + @more - @looped }
 pub fn Taper.growth(self) -> Int { @more - @fewer }
