@@ -13,11 +13,11 @@ It's written in Stet, whose pages are experimental. It has been tried only in Ch
 
 It opens partway through an example. Press **New piece** to enter your own.
 
-- **Instructions** takes the starting count, each shaping instruction by itself, and one repeat of the stitch pattern, with a line for each row, such as `Row 1 (RS): k2, (yo, k2tog) twice`. You can download a piece there, or open one.
-- **Knit** shows the next row. Press **Row done** (N) or **Unpick a row** (U), and tick a step if you have to stop partway.
-- **Is your count off?** (C) lists the rows, of the last 12, where a missed decrease or increase would explain what you counted. You can look further back, unpick to one of them, or make it up in the next row.
+- **Instructions** takes the starting count, each shaping instruction by itself, and one repeat of the stitch pattern, with a line for each row, such as `Row 1 (RS): k2, (yo, k2tog) twice`. It also takes a division for the neck: its row, and how many stitches it binds off. You can download a piece there, or open one.
+- **Knit** shows the next row. Press **Row done** (N) or **Unpick a row** (U), and tick a step if you have to stop partway. From the dividing row on, a row has each half's steps and count under its name.
+- **Is your count off?** (C) lists the rows, of the last 12, where a missed decrease or increase would explain what you counted. You can look further back, unpick to one of them, or make it up in the next row. Once the dividing row is done, you say which half you counted.
 - **All rows** writes out the whole piece, to print or to pick up from.
-- The menu of pieces can make a mirrored copy, for the other front, once the stitch pattern can be read. The shaping and the repeats change places, but each repeat's own stitches aren't reversed.
+- The menu of pieces can make a mirrored copy, for the other front, once the stitch pattern can be read. The shaping, the repeats and any halves change places, but each repeat's own stitches aren't reversed.
 
 ## The rules that it keeps
 
@@ -47,7 +47,7 @@ The proofs cover calls that return, so they don't rule out a panic. They take on
 
 ## Decisions and limits
 
-- A piece is knitted flat and shaped at its edges, with up to 500 stitches and 600 rows. For a divided neck, enter each shoulder as a piece. Right and left are as seen from the right side.
+- A piece is knitted flat and shaped at its edges, with up to 500 stitches and 600 rows. Right and left are as seen from the right side.
 - Each line of a repeat has to make as many stitches as it uses, up to 100. A shorter line, such as `purl`, has to divide evenly into the widest, and is fitted by its own width.
 - A count repeats the one stitch or bracketed group just before it. After a comma it's refused, unless it stands alone after a group. It's also refused if it runs into an opening bracket with no comma between, as in `k2 3(yo, k2tog)`. `k 2` and `knit 2` are only spellings of k2, and likewise for purl and slip, so a bracket may follow those. `across` has to end a line and cover all of it, so `k2, p2 across` is read, and `k1, (yo, k2tog) across` is refused.
 - A line may have a label with its own number, as in `Row 2 (WS): purl`. A number there is ignored if it's followed by the whole word st, sts, stitch or stitches, in any letter case, with or without a space, as in `Row 1 (8 sts)`. It needn't match the line's width. In a label with no other number for its row, `1st` or `21st` is that number.
@@ -68,6 +68,19 @@ The proofs cover calls that return, so they don't rule out a panic. They take on
 - Pieces that can't be read get a warning until the next change, and no download. The browser keeps their text, but the page has no way to get it back.
 - Pieces are saved in the storage area `:unsent`, which outlasts a killed browser. Any in `:local` are shown until the first change, and are then left as they were, so a build that only knows `:local` wouldn't see later work.
 - A picture of more than 25,000 stitches shows only the outline.
+
+### Dividing for the neck
+
+- A piece has at most one division. It's centered, and both halves are worked at once, each with its own ball. The 500 stitches are for both halves together.
+- The neck is centered on the starting stitches, and stays at that place in the fabric, whatever shaping or make-ups come first. Any odd stitch goes to the left half. A mirrored copy gives it to the other half, and goes on doing so when its division is edited.
+- The guide runs at least to the dividing row. From there on, the right half is first on the right side, and the left half on the wrong side. Once a half is all bound off, rows have only the other.
+- Each half follows all the rules for a row, with edge stitches and a margin at its neck edge too. Both take the same pattern line. If an outer edge's margin reaches past the place where the piece divides, the rest of it becomes the other half's neck margin.
+- In the dividing row, the second half begins with "join a second ball". The neck is an ordinary bind-off at that half's neck edge, named "Center neck". So it's among that half's stitches until that row is done, another bind-off there joins it, and a cast-on cancels it. It has a tally, unless it binds off nothing.
+- "Right edge", "Left edge" and "Each edge" are the outer edges. The right half's neck is a left edge, and the left half's is a right edge, for the lean of a decrease and for waiting a row.
+- The guide stops before a row that shapes a neck edge that isn't there yet, that would divide off a half with no stitches, or in which a half has too few for its shaping. A bind-off or cast-on that waits is judged by the row that it waits for. A half may be all bound off by its own shaping, even in the dividing row, and any later shaping for it is a snag in that shaping's row.
+- Ticks run through both halves in the order that they're worked. Row done and Unpick take the whole row.
+- A wrong count in one half lists that half's shaping, and the other outer edge's from before the dividing row, which can't be made up in this half. The neck's bind-off is listed for the half that worked it. Repeats from before the dividing row are suspected for either half, but aren't counted from unless they all lie in this one.
+- The picture keeps every stitch in its column, so halves that are widened past each other at the neck overlap, as the fabric would.
 
 ## The code
 
