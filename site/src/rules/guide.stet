@@ -11,7 +11,7 @@ import ./shaping { Change, growth_of, totals_add_up }
 import ./step { made_by, used_by }
 
 // Why the row after a guide's last one can't be knitted.
-pub type Snag = unreadable(message: Text) | clash(Clash) | too_few | too_many | too_long
+pub type Snag = unreadable(message: Text) | clash(Clash) | too_few | too_many | too_long | no_neck
 
 pub type Guide {
   pub readonly plan: Plan,
@@ -137,6 +137,7 @@ spec fn Guide.is_stopped_by(self, snag: Snag) -> Bool {
     :clash(clash) => find_clash(@pattern, @plan.first_side, @plan.first_pattern_row) == clash
     :too_few => left == 0 or not has_room(left, due, side)
     :too_many => left + growth_of(due) > max_stitches
+    :no_neck => due.any(change => change.at_neck)
     :too_long => @rows.size == max_rows and @has_shaping_after(max_rows)
   }
 }
@@ -147,7 +148,7 @@ fn Guide.add_row(edit self, edit margins: Margins, make_ups: [MakeUp]) -> Snag? 
   claim margins.border == @plan.edge_stitches
   claim identical(self, Guide { ..old self, rows: @rows })
   claim if result is some(snag) {
-    identical(self, old self) and @is_stopped_by(snag) and snag is :too_few | :too_many | :too_long
+    identical(self, old self) and @is_stopped_by(snag) and snag is not :unreadable(_) | :clash(_)
   } else {
     @rows.size == old @rows.size + 1
   }
@@ -165,6 +166,7 @@ fn Guide.add_row(edit self, edit margins: Margins, make_ups: [MakeUp]) -> Snag? 
   }
 
   due = @changes.filter(change => change.row == number)
+  if due.any(change => change.at_neck) { return :no_neck }
   owed = make_ups.filter(it => it.missed.row <= number < it.row).map(it => it.missed)
   margins = margins.owing(owed, due, number)
   row = Row(side, @end(), due, repeat, plain, margins) catch _ { return :too_few }

@@ -306,9 +306,11 @@ fn Knitter.check_ending(self, rows: Int, is_finished: Bool) {
 
 type Rows = Int where 1 <= it <= 40
 
+type OuterEdges = Edges where not it.at_neck
+
 data Instruction {
   action: Action,
-  edges: Edges,
+  edges: OuterEdges,
   stitches: Few,
   first_row: Few,
   interval: Few,

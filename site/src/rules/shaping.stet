@@ -10,17 +10,23 @@ pub table Action | label: Str | past: Str   | adds: Bool | begins_row: Bool {
   cast_on        | "Cast on"  | "cast on"   | true       | true
 }
 
-pub table Edges | label: Str       | list: List<Edge> {
-  right         | "the right edge" | [:right]
-  left          | "the left edge"  | [:left]
-  both          | "each edge"      | [:right, :left]
+// The first three are the outer edges. The right half's neck is on its left, so it's a left edge.
+pub table Edges | label: Str                   | list: List<Edge> | at_neck: Bool {
+  right         | "the right edge"             | [:right]         | false
+  left          | "the left edge"              | [:left]          | false
+  both          | "each edge"                  | [:right, :left]  | false
+  right_neck    | "the right half's neck edge" | [:left]          | true
+  left_neck     | "the left half's neck edge"  | [:right]         | true
+  both_necks    | "each neck edge"             | [:right, :left]  | true
 }
 
 pub fn Edges.opposite(self) -> Edges {
   match self {
     :right => :left
     :left => :right
-    :both => :both
+    :right_neck => :left_neck
+    :left_neck => :right_neck
+    :both | :both_necks => self
   }
 }
 
@@ -36,7 +42,14 @@ pub data Shaping {
 }
 
 // What one instruction does to one edge in one row.
-pub data Change { shaping_id: Int, row: Int, edge: Edge, action: Action, stitches: StitchCount }
+pub data Change {
+  shaping_id: Int,
+  row: Int,
+  edge: Edge,
+  action: Action,
+  stitches: StitchCount,
+  at_neck: Bool = false,
+}
 
 pub fn Change.growth(self) -> Int {
   if @action.adds { @stitches } else { -@stitches }
@@ -64,12 +77,20 @@ fn Shaping.change(self, time: Int, edge: Edge, first_side: Side) -> Change {
   due = @first_row + time * @interval
   has_to_wait = @action.begins_row and first_side.in_row(due).first_edge != edge
   row = if has_to_wait { due + 1 } else { due }
-  Change { shaping_id: @id, row, edge, action: @action, stitches: @stitches }
+  Change {
+    shaping_id: @id,
+    row,
+    edge,
+    action: @action,
+    stitches: @stitches,
+    at_neck: @edges.at_neck,
+  }
 }
 
 // The rows in which the instruction shapes an edge, the first `times` times.
 pub spec fn Shaping.rows_asked(self, edge: Edge, first_side: Side, times: Int) -> [Int] {
-  if @edges == if edge == :right { Edges.left } else { :right } { return [] }
+  if edge == :right and @edges is :left | :right_neck { return [] }
+  if edge == :left and @edges is :right | :left_neck { return [] }
   range_list(0, times).map(time => @row_asked(time, edge, first_side))
 }
 
@@ -84,7 +105,7 @@ spec fn Shaping.row_asked(self, time: Int, edge: Edge, first_side: Side) -> Int 
 }
 
 pub spec fn Shaping.changes_asked(self) -> Int {
-  if @edges == :both { 2 * @times } else { @times }
+  if @edges is :both | :both_necks { 2 * @times } else { @times }
 }
 
 spec fn rows_at(changes: [Change], edge: Edge) -> [Int] {
@@ -92,7 +113,10 @@ spec fn rows_at(changes: [Change], edge: Edge) -> [Int] {
 }
 
 pub spec fn Shaping.owns(self, change: Change) -> Bool {
-  change.shaping_id == @id and change.action == @action and change.stitches == @stitches
+  change.shaping_id == @id
+    and change.action == @action
+    and change.stitches == @stitches
+    and change.at_neck == (@edges is :right_neck | :left_neck | :both_necks)
 }
 
 // Whether these are all the changes that the instruction asks for, and no others.

@@ -37,3 +37,10 @@ test "bind-offs that wait for the same row are both kept" {
 
   expect places(steep, :right_side).map(place => place.0) == [1, 3, 3, 5]
 }
+
+test "the right half's neck is a left edge, so a bind-off there waits for a wrong-side row" {
+  neck = Shaping { id: 1, name: "Neck", action: :bind_off, edges: :right_neck, first_row: 5 }
+  expect places(neck, :right_side) == [(6, :left)]
+  expect places(Shaping { ..neck, edges: :left_neck }, :right_side) == [(5, :right)]
+  expect places(Shaping { ..neck, edges: :both_necks }, :right_side) == [(5, :right), (6, :left)]
+}

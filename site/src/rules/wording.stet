@@ -85,6 +85,7 @@ pub fn write_snag(guide: Guide) -> Text? {
     :too_many =>
       "Row {row} would leave more than {max_stitches} stitches, which is this guide's limit."
     :too_long => "The shaping runs past row {max_rows}, which is this guide's limit."
+    :no_neck => "Row {row} shapes a neck edge, but the piece isn't divided."
   }
 }
 

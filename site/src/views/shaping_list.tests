@@ -94,3 +94,14 @@ test "Undo doesn't erase a change that its tab has missed" {
   tab.click("Undo")
   expect tab.texts(css(".piece-menu")) == ["Left front"]
 }
+
+test "shaping at a neck edge is a snag in a piece that isn't divided" {
+  tab = open_tab("/")
+  tab.click("Instructions")
+  tab.click("Edit Neck")
+  tab.type("Where", "Right half's neck edge")
+  tab.click("Save")
+  expect tab.texts(css(".shapings p"))[2]
+    == "Decrease 1 stitch at the right half's neck edge every 6th row, 9 times, from row 15."
+  expect tab.texts(css(".outcome")) == ["Row 15 shapes a neck edge, but the piece isn't divided."]
+}
