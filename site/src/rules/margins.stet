@@ -1,4 +1,5 @@
 // How many stitches at each edge are kept out of the repeats.
+import ./held { Held, Part }
 import ./needle { Edge }
 import ./shaping { Change, total }
 import ./taper { Taper }
@@ -83,3 +84,39 @@ fn Margins.margin_owing(self, owed: [Change], due: [Change], row: Int, edge: Edg
   bound_off = max(0, total(due, edge, :bind_off) - total(due, edge, :cast_on))
   max(@at(edge), @border + bound_off + 2 * total(due, edge, :decrease) + just_missed + extra)
 }
+
+// The margins at the two outer edges, and at the two neck edges.
+pub data HeldMargins { outer: Margins, neck: Margins } where outer.border == neck.border
+
+pub fn HeldMargins.new(border: Size) -> HeldMargins {
+  HeldMargins { outer: Margins(border), neck: Margins(border) }
+}
+
+pub fn HeldMargins.of(self, part: Part) -> Margins {
+  match part {
+    :whole => @outer
+    :right_half => Margins { ..@outer, left: @neck.left }
+    :left_half => Margins { ..@outer, right: @neck.right }
+  }
+}
+
+// A margin that's wider than its half runs on into the other, where its stitches stay plain.
+pub fn HeldMargins.divided(self, halves: Held) -> HeldMargins {
+  right = max(@outer.border, @outer.right - halves.of(:right_half).count())
+  left = max(@outer.border, @outer.left - halves.of(:left_half).count())
+  HeldMargins { ..self, neck: Margins { ..@neck, right, left } }
+}
+
+pub fn HeldMargins.after(self, changes: [Change]) -> HeldMargins {
+  HeldMargins { outer: @outer.after(at_outer(changes)), neck: @neck.after(at_neck(changes)) }
+}
+
+pub fn HeldMargins.owing(self, owed: [Change], due: [Change], row: Int) -> HeldMargins {
+  HeldMargins {
+    outer: @outer.owing(at_outer(owed), at_outer(due), row),
+    neck: @neck.owing(at_neck(owed), at_neck(due), row),
+  }
+}
+
+fn at_outer(changes: [Change]) -> List<Change> { changes.filter(change => not change.at_neck) }
+fn at_neck(changes: [Change]) -> List<Change> { changes.filter(change => change.at_neck) }

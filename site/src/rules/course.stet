@@ -1,0 +1,89 @@
+// One row across all that's on the needle. Once that's divided, each half has a Row of its own.
+import ./held { Held, Part, halves_in_order }
+import ./margins { HeldMargins }
+import ./needle { Side }
+import ./repeat { Repeat }
+import ./row { Row, has_room }
+import ./shaping { Change, growth_of }
+import ./stitch { Stitch }
+
+pub data Section { key part: Part, row: Row, joins_ball: Bool }
+
+pub type Course {
+  pub readonly side: Side,
+  pub readonly changes: List<Change>,
+  pub readonly before: Held,
+  pub readonly after: Held,
+  pub readonly sections: List<Section>,
+}
+  // Every part that has stitches is worked, once and in its turn.
+  claim @sections.map(section => section.part)
+    == @before.parts(@side).filter(part => @before.of(part).count() != 0)
+  // It uses just its own stitches, and has all of its own shaping and no other.
+  claim every section in @sections {
+    section.row.side == @side
+      and section.row.before == @before.of(section.part)
+      and section.row.after == @after.of(section.part)
+      and section.row.changes == @changes.filter(change => section.part.has(change))
+  }
+  // A half that's all bound off stays so.
+  claim (@after is :whole(_)) == (@before is :whole(_))
+  claim every part in @before.parts(@side) {
+    @before.of(part).count() != 0 or @after.of(part) == @before.of(part)
+  }
+  claim @after.count() == @before.count() + growth_of(@changes)
+
+pub data Shortage { part: Part }
+
+pub fn Course.new(
+  side: Side,
+  before: Held,
+  take changes: List<Change>,
+  repeat: Repeat,
+  plain: Stitch,
+  margins: HeldMargins,
+  is_dividing: Bool,
+) -> Course {
+  proved require before is :halves(_, _) or changes.all(change => not change.at_neck)
+  claim if succeeds {
+    result.side == side and result.before == before and result.changes == changes
+  }
+
+  claim if fails shortage { is_short(before, shortage.part, changes, side) }
+
+  var sections = List<Section>(), after = before
+  for part in before.parts(side) {
+    own = changes.filter(change => part.has(change))
+    if before.of(part).count() == 0 {
+      if own.is_empty() { continue }
+      fail Shortage { part }
+    }
+
+    row = Row(side, before.of(part), own, repeat, plain, margins.of(part)) catch _ {
+      fail Shortage { part }
+    }
+
+    after = after.replacing(part, row.after)
+    sections.push(Section {
+      part,
+      row,
+      joins_ball: is_dividing and part == halves_in_order(side).1,
+    })
+  }
+
+  Course { side, changes, before, after, sections }
+}
+
+// Whether a part has too few stitches for its shaping. Nothing can be added to one that has none.
+pub spec fn is_short(held: Held, part: Part, changes: [Change], side: Side) -> Bool {
+  own = changes.filter(change => part.has(change))
+  left = held.of(part).count()
+  held.parts(side).has(part)
+    and if left == 0 { not own.is_empty() } else { not has_room(left, own, side) }
+}
+
+// The row that works a part's stitches, which is the whole one if they aren't divided yet.
+pub fn Course.row_of(self, part: Part) -> read Row? {
+  at = try @sections.find_where(section => section.part == :whole or section.part == part)
+  @sections[at].row
+}
