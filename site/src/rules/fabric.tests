@@ -15,7 +15,7 @@ table symbol(look: Look) -> u8 {
 fn chart(plan: Plan) -> List<Text> {
   Guide(plan).rows.reversed().map(row => {
     var line = List.filled(plan.stitches, u8(32))
-    for mark in marks(row, plan.ground.stitch(row.side)) {
+    for mark in marks(row.sections[0].row, plan.ground.stitch(row.side)) {
       line[mark.x + plan.stitches - 1] = symbol(mark.look)
     }
 

@@ -1,24 +1,32 @@
 // Works a whole plan out into rows.
 import ./clash { Clash, find_clash, sides_hold }
-import ./margins { Margins }
+import ./course { Course, is_short }
+import ./held { Held, Part }
+import ./margins { HeldMargins }
 import ./needle { Needle, max_rows, max_stitches }
 import ./pattern { PatternRow, read_pattern, repeat_width }
 import ./plan { Plan }
 import ./progress { MakeUp, after_make_ups, as_worked, in_effect }
 import ./repeat { Repeat }
-import ./row { Row, has_room }
-import ./shaping { Change, growth_of, totals_add_up }
+import ./row { Row }
+import ./shaping { Change, growth_of }
 import ./step { made_by, used_by }
 
 // Why the row after a guide's last one can't be knitted.
-pub type Snag = unreadable(message: Text) | clash(Clash) | too_few | too_many | too_long | no_neck
+pub type Snag =
+  | unreadable(message: Text)
+  | clash(Clash)
+  | too_few(Part)
+  | too_many
+  | too_long
+  | no_neck
 
 pub type Guide {
   pub readonly plan: Plan,
   pub readonly changes: List<Change>,
   pub readonly pattern: List<PatternRow>,
   pub readonly start: Needle,
-  pub readonly rows: List<Row> = [],
+  pub readonly rows: List<Course> = [],
   pub readonly snag: Snag? = none,
 }
   claim @start.count() == @plan.stitches
@@ -36,7 +44,7 @@ pub type Guide {
   }
   // Each row begins with the very needle that the row before it left, marker and all.
   claim every i, row in @rows {
-    row.before == if i == 0 { @start } else { @rows[i - 1].after }
+    row.before == if i == 0 { Held.whole(@start) } else { @rows[i - 1].after }
   }
   // Each row has all the changes that are due in it, and no others.
   claim every i, row in @rows {
@@ -47,11 +55,12 @@ pub type Guide {
   }
   // Shaping is never made at the other edge.
   claim every row in @rows {
-    row.after.right
-      == row.before.right + growth_of(row.changes.filter(change => change.edge == :right))
+    every section in row.sections { moves_right_edge(section.row) }
   }
   // The edge stitches stay out of the repeats.
-  claim every row in @rows { row.keeps_clear(@plan.edge_stitches) }
+  claim every row in @rows {
+    every section in row.sections { section.row.keeps_clear(@plan.edge_stitches) }
+  }
   // The rows alternate sides, and take the pattern's lines in turn. A line that's labeled for one
   // side is never given on the other.
   claim every i, row in @rows { row.side == @plan.first_side.in_row(i + 1) }
@@ -59,12 +68,20 @@ pub type Guide {
     if not @pattern.is_empty() {
       follows(row, @pattern[(i + @plan.first_pattern_row - 1).floor_mod(@pattern.size)])
     } else {
-      row.repeat.stitches == [@plan.ground.stitch(row.side)]
+      every section in row.sections {
+        section.row.repeat.stitches == [@plan.ground.stitch(row.side)]
+      }
     }
   }
 
-spec fn follows(row: Row, line: PatternRow) -> Bool {
-  row.repeat == line.repeat and (line.side is none or line.side == row.side)
+spec fn moves_right_edge(row: Row) -> Bool {
+  row.after.right
+    == row.before.right + growth_of(row.changes.filter(change => change.edge == :right))
+}
+
+spec fn follows(row: Course, line: PatternRow) -> Bool {
+  row.sections.all(section => section.row.repeat == line.repeat)
+    and (line.side is none or line.side == row.side)
 }
 
 // The guide runs to the plan's last row, or on to the last change if that's later. It ends sooner
@@ -112,7 +129,7 @@ pub fn Guide.new(take plan: Plan, make_ups: [MakeUp] = []) -> Guide {
   last_change = changes.map(change => change.row).max() else 0
   last_row = max(plan.rows, last_change)
   var guide = Guide { start, plan, changes, pattern }
-  var margins = Margins(guide.plan.edge_stitches)
+  var margins = HeldMargins(guide.plan.edge_stitches)
   while guide.rows.size < last_row and guide.snag is none {
     if guide.end().count() == 0 and guide.rows.size >= last_change { break }
     guide.snag = guide.add_row(edit margins, put_off)
@@ -135,17 +152,17 @@ spec fn Guide.is_stopped_by(self, snag: Snag) -> Bool {
   not @is_finished() and match snag {
     :unreadable(_) => read_pattern(@plan.pattern) fails _
     :clash(clash) => find_clash(@pattern, @plan.first_side, @plan.first_pattern_row) == clash
-    :too_few => left == 0 or not has_room(left, due, side)
+    :too_few(part) => (part == :whole and left == 0) or is_short(@end(), part, due, side)
     :too_many => left + growth_of(due) > max_stitches
     :no_neck => due.any(change => change.at_neck)
     :too_long => @rows.size == max_rows and @has_shaping_after(max_rows)
   }
 }
 
-fn Guide.add_row(edit self, edit margins: Margins, make_ups: [MakeUp]) -> Snag? {
+fn Guide.add_row(edit self, edit margins: HeldMargins, make_ups: [MakeUp]) -> Snag? {
   proved require find_clash(@pattern, @plan.first_side, @plan.first_pattern_row) is none
-  proved require not @is_finished() and margins.border == @plan.edge_stitches
-  claim margins.border == @plan.edge_stitches
+  proved require not @is_finished() and margins.outer.border == @plan.edge_stitches
+  claim margins.outer.border == @plan.edge_stitches
   claim identical(self, Guide { ..old self, rows: @rows })
   claim if result is some(snag) {
     identical(self, old self) and @is_stopped_by(snag) and snag is not :unreadable(_) | :clash(_)
@@ -155,7 +172,7 @@ fn Guide.add_row(edit self, edit margins: Margins, make_ups: [MakeUp]) -> Snag? 
 
   number = @rows.size + 1
   if number > max_rows { return :too_long }
-  if @end().count() == 0 { return :too_few }
+  if @end().count() == 0 { return :too_few(:whole) }
 
   side = @plan.first_side.in_row(number)
   plain = @plan.ground.stitch(side)
@@ -169,9 +186,10 @@ fn Guide.add_row(edit self, edit margins: Margins, make_ups: [MakeUp]) -> Snag? 
   if due.any(change => change.at_neck) { return :no_neck }
   owed = make_ups.filter(it => it.missed.row <= number < it.row).map(it => it.missed)
   margins = margins.owing(owed, due, number)
-  row = Row(side, @end(), due, repeat, plain, margins) catch _ { return :too_few }
+  row = Course(side, @end(), due, repeat, plain, margins, false) catch shortage {
+    return :too_few(shortage.part)
+  }
 
-  proof totals_add_up(row.changes, side)
   if row.after.count() > max_stitches { return :too_many }
   proof sides_hold(@pattern, @plan.first_side, @plan.first_pattern_row, @rows.size)
   margins = margins.after(row.changes)
@@ -193,16 +211,20 @@ pub fn Guide.pattern_row(self, number: Int) -> Int? {
   (number + @plan.first_pattern_row - 2).floor_mod(@pattern.size) + 1
 }
 
-pub fn Guide.needle_after(self, rows: Int) -> Needle {
-  if rows == 0 { @start } else { @rows[rows - 1].after }
+pub fn Guide.needle_after(self, rows: Int) -> Held {
+  if rows == 0 { :whole(@start) } else { @rows[rows - 1].after }
 }
 
-pub fn Guide.end(self) -> Needle { @needle_after(@rows.size) }
+pub fn Guide.end(self) -> Held { @needle_after(@rows.size) }
 
 // The steps of each row use exactly the stitches that the steps of the row before it made.
 pub proof fn rows_meet(guide: Guide, index: Int) {
   require 1 <= index < guide.rows.size
-  claim if guide.rows[index - 1].steps() returns earlier {
-    if guide.rows[index].steps() returns later { used_by(later) == made_by(earlier) }
+  claim every before in guide.rows[index - 1].sections {
+    every after in guide.rows[index].sections {
+      if before.part == after.part and before.row.steps() returns earlier {
+        if after.row.steps() returns later { used_by(later) == made_by(earlier) }
+      }
+    }
   }
 }

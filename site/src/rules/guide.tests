@@ -21,6 +21,8 @@ const top = Shaping {
   first_row: 3,
 }
 
+fn Guide.whole_rows(self) -> List<Row> { @rows.map(row => row.sections[0].row) }
+
 test "the armhole every fourth row and the neck every sixth meet in rows 1 and 13" {
   guide = Guide(Plan { stitches: 20, rows: 14, shapings: [armhole, neck] })
   expect guide.rows.map(row => row.after.count())
@@ -34,13 +36,13 @@ test "the guide runs on until the shaping is done" {
 
 test "the stitch pattern can begin partway through, and goes round" {
   guide = Guide(Plan { rows: 4, pattern: "k1\nk2\nk4", first_pattern_row: 3 })
-  expect guide.rows.map(row => row.repeat.width) == [4, 1, 2, 4]
+  expect guide.whole_rows().map(row => row.repeat.width) == [4, 1, 2, 4]
 }
 
 test "repeats are centered unless the plan says where one begins" {
   plan = Plan { stitches: 22, pattern: "k4, p4" }
-  expect Guide(plan).rows[0].opening == [:plain(3)]
-  expect Guide(Plan { ..plan, repeat_start: 6 }).rows[0].opening == [:plain(5)]
+  expect Guide(plan).whole_rows()[0].opening == [:plain(3)]
+  expect Guide(Plan { ..plan, repeat_start: 6 }).whole_rows()[0].opening == [:plain(5)]
 }
 
 test "binding off the last stitch ends the guide" {
@@ -50,9 +52,9 @@ test "binding off the last stitch ends the guide" {
 
 test "the guide stops before a row that can't be knitted" {
   short = Guide(Plan { stitches: 4, shapings: [armhole, neck] })
-  expect short.rows.size == 6 and short.snag == :too_few
+  expect short.rows.size == 6 and short.snag == :too_few(:whole)
   late = Shaping { ..neck, first_row: 9 }
-  expect Guide(Plan { stitches: 20, shapings: [top, late] }).snag == :too_few
+  expect Guide(Plan { stitches: 20, shapings: [top, late] }).snag == :too_few(:whole)
   wide = Shaping { ..top, action: :cast_on, stitches: 461 }
   expect Guide(Plan { shapings: [wide] }).snag == :too_many
   expect Guide(Plan { shapings: [Shaping { ..neck, interval: 300 }] }).snag == :too_long
@@ -80,7 +82,7 @@ test "a repeat that a decrease has broken doesn't come back" {
     shapings: [sides],
   }
 
-  repeats = Guide(plan).rows.map(row => row.repeats)
+  repeats = Guide(plan).whole_rows().map(row => row.repeats)
   expect repeats == repeats.sorted().reversed()
 }
 
@@ -96,7 +98,7 @@ test "nor does it come back when a large decrease is followed by smaller shaping
 
   for start in 1..=8 {
     plan = Plan { rows: 6, pattern: "p2, C4F, p2", repeat_start: start, shapings: [large, small] }
-    repeats = Guide(plan).rows.map(row => row.repeats)
+    repeats = Guide(plan).whole_rows().map(row => row.repeats)
     expect repeats == repeats.sorted().reversed()
   }
 }
@@ -107,7 +109,7 @@ test "nor when the decrease follows a bind-off, with no edge stitches" {
     Shaping { ..top, stitches: 2, first_row: 1 },
   ]
   plan = Plan { stitches: 16, rows: 2, edge_stitches: 0, pattern: "k2, p2", shapings }
-  expect Guide(plan).rows.map(row => row.repeats) == [2, 2]
+  expect Guide(plan).whole_rows().map(row => row.repeats) == [2, 2]
 }
 
 test "nor when an edge gains stitches in a row that leaves it no wider" {
@@ -115,21 +117,21 @@ test "nor when an edge gains stitches in a row that leaves it no wider" {
   off = Shaping { ..top, stitches: 2 }
   shapings: List<Shaping> = [large, off, Shaping { ..off, id: 4, action: :cast_on }]
   plan = Plan { stitches: 24, rows: 5, pattern: "p2, C4F, p2", repeat_start: 6, shapings }
-  expect Guide(plan).rows.map(row => row.repeats) == [1, 1, 1, 1, 1]
+  expect Guide(plan).whole_rows().map(row => row.repeats) == [1, 1, 1, 1, 1]
 }
 
 test "where an increase meets a decrease, the increase has the edge stitch" {
   fewer = Shaping { ..armhole, first_row: 3, times: 1 }
   shapings: List<Shaping> = [fewer, Shaping { ..fewer, id: 2, action: :increase }]
   guide = Guide(Plan { stitches: 20, rows: 5, pattern: "p2, C4F, p2", repeat_start: 3, shapings })
-  expect guide.rows[2].opening == [:increase(:right, 1), :decrease(:right, 1), :plain(7)]
-  expect guide.rows.map(row => row.repeats) == [2, 2, 1, 1, 1]
+  expect guide.whole_rows()[2].opening == [:increase(:right, 1), :decrease(:right, 1), :plain(7)]
+  expect guide.whole_rows().map(row => row.repeats) == [2, 2, 1, 1, 1]
 }
 
 test "increasing in the edge stitch never breaks a repeat" {
   sides = Shaping { ..armhole, action: :increase, edges: :both, first_row: 3, times: 9 }
   plan = Plan { stitches: each(24..28), pattern: "k2, p2", shapings: [sides] }
-  repeats = Guide(plan).rows.map(row => row.repeats)
+  repeats = Guide(plan).whole_rows().map(row => row.repeats)
   expect repeats == repeats.sorted() and repeats[39] >= repeats[0] + 4
 }
 
@@ -138,7 +140,8 @@ test "making a decrease up two rows late leaves every row with the repeats that 
   plan = Plan { stitches: each(24..28), pattern: "k2, p2", shapings: [steeper, neck] }
   for missed in plan.changes() {
     mended = Guide(plan, [MakeUp { missed, row: missed.row + 2 }])
-    expect mended.rows.map(row => row.repeats) == Guide(plan).rows.map(row => row.repeats)
+    expect mended.whole_rows().map(row => row.repeats)
+      == Guide(plan).whole_rows().map(row => row.repeats)
   }
 }
 
@@ -148,8 +151,8 @@ test "however late a decrease is made up, the rows that she has knitted keep the
   plan = Plan { stitches: each(32..36), pattern: "k2, p2", shapings: [steeper, neck, step] }
   for missed in plan.changes().filter(change => change.action == :decrease) {
     mended = Guide(plan, [MakeUp { missed, row: 15 }])
-    expect mended.rows[..14].map(row => row.repeats)
-      == Guide(plan).rows[..14].map(row => row.repeats)
+    expect mended.whole_rows()[..14].map(row => row.repeats)
+      == Guide(plan).whole_rows()[..14].map(row => row.repeats)
   }
 }
 
@@ -157,7 +160,7 @@ test "a bind-off that a cast-on cancels costs no repeat while a decrease is owed
   shapings: List<Shaping> = [armhole, top, Shaping { ..top, id: 4, action: :cast_on }]
   plan = Plan { pattern: "k2, p2", shapings }
   mended = Guide(plan, [MakeUp { missed: plan.changes()[0], row: 4 }])
-  expect mended.rows[2].repeats == Guide(plan).rows[2].repeats
+  expect mended.whole_rows()[2].repeats == Guide(plan).whole_rows()[2].repeats
 }
 
 test "a make-up for an instruction that's been removed changes nothing" {
@@ -188,7 +191,8 @@ test "labels change no row, and a pattern is refused just when a line would defy
     unlabeled = Guide(Plan { ..bare, pattern: telltales[..labels.size].join("\n") }).rows
     expect unlabeled.size == 10
     is_sound = unlabeled.all(row => {
-      line = telltales.find(row.repeat.stitches[0].label) else panic("no line has this stitch")
+      line = telltales.find(row.sections[0].row.repeat.stitches[0].label)
+        else panic("no line has this stitch")
       labels[line] == "" or labels[line] == row.side.short
     })
 

@@ -3,10 +3,10 @@ import ./needle { Edge, Needle, Side }
 import ./shaping { Change }
 
 // The stitches that are worked with one ball. `neck` is which of their edges is at the neck.
-pub table Part | label: Str | neck: Edge? {
-  whole | "Whole piece" | none
-  right_half | "Right half" | :left
-  left_half | "Left half" | :right
+pub table Part | label: Str    | neck: Edge? {
+  whole        | "Whole piece" | none
+  right_half   | "Right half"  | :left
+  left_half    | "Left half"   | :right
 }
 
 // Whether the change is at one of this part's two edges.

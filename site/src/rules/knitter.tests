@@ -199,7 +199,7 @@ fn Knitter.knit(self) -> Int {
     }
 
     motif = @motif_for(number)
-    for line in lines_of(row, @plan) {
+    for line in lines_of(row.sections[0], @plan) {
       needles.work(line.text, motif, plain_stitch(@plan.ground, is_turned(@plan, number)))
       expect line.made == needles.right.size
     }

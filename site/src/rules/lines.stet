@@ -1,6 +1,6 @@
 // A row as the lines of a checklist.
+import ./course { Course, Section }
 import ./plan { Plan }
-import ./row { Row }
 import ./shaping { Action, Change }
 import ./step { Step }
 import ./stitch { Stitch }
@@ -9,7 +9,8 @@ import ./wording { shown_steps, stitches_of, write_step }
 // `made` is how many stitches are on the right needle once the line has been worked.
 pub data Line { step: Step, text: Text, note: Text, shaping_id: Int?, made: Int }
 
-pub fn lines_of(row: Row, plan: Plan) -> List<Line> {
+pub fn lines_of(section: Section, plan: Plan) -> List<Line> {
+  row = section.row
   plain = plan.ground.stitch(row.side)
   var lines = List<Line>(), made = 0
   for step in shown_steps(row, plain) {
@@ -28,8 +29,8 @@ pub fn lines_of(row: Row, plan: Plan) -> List<Line> {
 }
 
 // The row as one sentence. Without the asides, it wouldn't seem to add up.
-pub fn write_row(row: Row, plan: Plan) -> Text {
-  parts = lines_of(row, plan).map(line => {
+pub fn write_row(section: Section, plan: Plan) -> Text {
+  parts = lines_of(section, plan).map(line => {
     match line.step {
       :bind_off(_, _) => "{line.text} (1 on the right needle)"
       :cast_on(_, _) => "{line.text} (and work them plain)"
@@ -59,8 +60,8 @@ const loop_on = Term {
 }
 
 // The stitches and steps in a row that may need explaining.
-pub fn glossary(row: Row, plan: Plan) -> List<Term> {
-  steps = row.steps()
+pub fn glossary(row: Course, plan: Plan) -> List<Term> {
+  steps = row.sections.flat_map(section => section.row.steps())
   worked = steps.flat_map(step => stitches_of(step, plan.ground.stitch(row.side)))
   stitches = Stitch.all.filter(stitch => stitch is not :k | :p and worked.has(stitch))
   var terms = stitches.map(stitch => Term { label: stitch.label, meaning: stitch.meaning })

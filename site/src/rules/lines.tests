@@ -17,7 +17,7 @@ fn in_row_3(action: Action, stitches: Int, edges: Edges) -> Shaping {
 // A row's words, and how many stitches it leaves.
 fn written(plan: Plan, number: Int) -> Text {
   row = Guide(plan).rows[number - 1]
-  "{write_row(row, plan)} = {row.after.count()}"
+  "{write_row(row.sections[0], plan)} = {row.after.count()}"
 }
 
 test "binding off exactly one repeat leaves the next one whole" {
@@ -95,7 +95,7 @@ test "a lone repeat is spared by both edges, or by neither" {
 
 test "more increases than stitches are a snag, though they could be looped on" {
   guide = Guide(Plan { ..cable, stitches: 6, shapings: [in_row_3(:increase, 7, :right)] })
-  expect guide.snag == :too_few and guide.rows.size == 2
+  expect guide.snag == :too_few(:whole) and guide.rows.size == 2
 }
 
 test "nothing is slipped back for a repeat that a decrease has broken" {

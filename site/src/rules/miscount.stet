@@ -1,8 +1,8 @@
 // Works out where a wrong stitch count may have come from. `surplus` is how many more stitches were
 // counted than expected, and is below zero if there are too few.
+import ./course { Course }
 import ./guide { Guide }
 import ./pattern { repeat_width }
-import ./row { Row }
 import ./shaping { Change, rows_of }
 
 // A row, and those of its changes that would put the count off in this direction if missed.
@@ -76,7 +76,8 @@ fn is_exact(suspect: Suspect, off_by: Int) -> Bool {
 }
 
 // A repeat is balanced, so its increases come to the same number.
-fn lace_decreases(row: Row) -> Int {
+fn lace_decreases(course: Course) -> Int {
+  row = course.row_of(:whole) else return 0
   row.repeats * row.repeat.stitches.sum(stitch => max(0, Int(stitch.uses) - stitch.makes))
 }
 
@@ -87,8 +88,8 @@ pub data Landmark { row: Int, right: Int, left: Int }
 pub fn landmark(guide: Guide, rows_done: Size) -> Landmark? {
   // She has knitted those repeats and can tell them from plain, and the counts fill the needle.
   claim if result is some(mark) {
-    marked = guide.rows[mark.row - 1]
     mark.row <= rows_done
+      and guide.rows[mark.row - 1].row_of(:whole) is some(marked)
       and marked.repeats > 0
       and marked.repeat.stitches.any(stitch => stitch != guide.plan.ground.stitch(marked.side))
       and mark.right + marked.repeats * marked.repeat.width + mark.left
@@ -97,12 +98,14 @@ pub fn landmark(guide: Guide, rows_done: Size) -> Landmark? {
 
   width = repeat_width(guide.pattern)
   if width == 1 { return none }
-  index = try guide.rows[..rows_done].find_last_where(row => {
+  index = try guide.rows[..rows_done].find_last_where(course => {
+    row = course.row_of(:whole) else return false
     plain = guide.plan.ground.stitch(row.side)
     row.repeats > 0 and row.repeat.width == width and row.repeat.stitches.any(it => it != plain)
   })
 
-  (row, needle) = (guide.rows[index], guide.needle_after(rows_done))
+  row = try guide.rows[index].row_of(:whole)
+  needle = guide.needle_after(rows_done).of(:whole)
   edge = row.side.first_edge
   first = row.opening.sum(step => step.makes()) + needle.reach(edge) - row.after.reach(edge)
   last = needle.count() - first - row.repeats * width

@@ -79,9 +79,9 @@ pub fn write_snag(guide: Guide) -> Text? {
   match try guide.snag {
     :unreadable(message) => message
     :clash(clash) => write_clash(clash, guide.plan)
-    :too_few if left == 0 =>
+    :too_few(_) if left == 0 =>
       "Row {row - 1} binds off the last stitch, but there is still shaping to come."
-    :too_few => "The shaping in row {row} needs more stitches than the {left} on the needle."
+    :too_few(_) => "The shaping in row {row} needs more stitches than the {left} on the needle."
     :too_many =>
       "Row {row} would leave more than {max_stitches} stitches, which is this guide's limit."
     :too_long => "The shaping runs past row {max_rows}, which is this guide's limit."

@@ -3,7 +3,7 @@ const sides = Shaping { id: 1, name: "Sides", edges: :both, first_row: 2, interv
 fn written(plan: Plan) -> List<Text> {
   Guide(plan).rows.map(row => {
     plain = plan.ground.stitch(row.side)
-    shown_steps(row, plain).map(step => write_step(step, plain)).join(", ")
+    shown_steps(row.sections[0].row, plain).map(step => write_step(step, plain)).join(", ")
   })
 }
 

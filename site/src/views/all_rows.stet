@@ -15,7 +15,7 @@ fn written_row(number: Int) -> WrittenRow {
   WrittenRow {
     number,
     side: row.side.short,
-    words: write_row(row, work.plan),
+    words: write_row(row.sections[0], work.plan),
     shaping: names(row.changes, work.plan),
     stitches: row.after.count(),
   }

@@ -14,7 +14,8 @@ const max_detailed_stitches = 25_000
 // above it are faint.
 pub view Picture(from: Int, to: Int, rows_done: Int? = none) {
   rows = work.guide.rows[from..to]
-  needles = rows.map(row => row.before) + [work.guide.needle_after(to)]
+  needles =
+    (rows.map(row => row.before) + [work.guide.needle_after(to)]).map(held => held.of(:whole))
   left = (needles.map(needle => -needle.left).min() else 0) * stitch_width
   right = (needles.map(needle => needle.right).max() else 0) * stitch_width
   height = rows.size * row_height
@@ -38,7 +39,13 @@ pub view Picture(from: Int, to: Int, rows_done: Int? = none) {
         class.ahead={number > (rows_done else to)}
         transform="translate(0 {-number * row_height})"
       >
-        <Course row={row} plain={work.plan.ground.stitch(row.side)} is_detailed={is_detailed}/>
+        for section in row.sections {
+          <Stitches
+            row={section.row}
+            plain={work.plan.ground.stitch(row.side)}
+            is_detailed={is_detailed}
+          />
+        }
         if number % numbered_every == 0 {
           <text x={right + margin} y="8" font-size={font_size}>{number}</text>
         }
@@ -46,7 +53,7 @@ pub view Picture(from: Int, to: Int, rows_done: Int? = none) {
     }
     if rows_done is some(done) and work.guide.needle_after(done).count() > 0 {
       <g transform="translate(0 {-done * row_height + 6})">
-        <HeldStitches needle={work.guide.needle_after(done)}/>
+        <HeldStitches needle={work.guide.needle_after(done).of(:whole)}/>
       </g>
     }
   </svg>
@@ -55,7 +62,7 @@ pub view Picture(from: Int, to: Int, rows_done: Int? = none) {
   </p>
 }
 
-view Course(row: Row, plain: Stitch, is_detailed: Bool) {
+view Stitches(row: Row, plain: Stitch, is_detailed: Bool) {
   live drawn = if is_detailed { marks(row, plain) } else { [] }
 
   (left, right) = (-row.after.left * stitch_width, row.after.right * stitch_width)

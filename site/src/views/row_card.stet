@@ -1,7 +1,7 @@
 // The row that's to be knitted next, spelled out.
 import icons { Icon }
 import ../rules/lines { glossary, lines_of, names }
-import ../rules/row { Row }
+import ../rules/course { Course }
 import ../rules/wording { write_count, write_snag }
 import ../work
 import ./checklist { Checklist }
@@ -21,9 +21,11 @@ pub view RowCard() {
       </div>
     </header>
     if work.current_row is some(row) {
-      <div class="needle"><Counts row={row}/><NeedleStrip lines={lines_of(row, work.plan)}/></div>
+      <div class="needle">
+        <Counts row={row}/><NeedleStrip lines={lines_of(row.sections[0], work.plan)}/>
+      </div>
       <MakeUps/>
-      <Checklist lines={lines_of(row, work.plan)}/>
+      <Checklist lines={lines_of(row.sections[0], work.plan)}/>
       <Glossary row={row}/>
       if write_snag(work.guide) is some(snag) {
         <p class="alert warning snag-ahead">"There's a snag ahead. {snag}"</p>
@@ -60,7 +62,7 @@ view Heading() {
   </hgroup>
 }
 
-view Counts(row: Row) {
+view Counts(row: Course) {
   <dl class="counts">
     <div><dt>"On the needle now"</dt><dd>{row.before.count()}</dd></div>
     <div><dt>"After this row"</dt><dd>{row.after.count()}</dd></div>
@@ -81,7 +83,7 @@ view MakeUps() {
   }
 }
 
-view Glossary(row: Row) {
+view Glossary(row: Course) {
   terms = glossary(row, work.plan)
 
   if terms.is_empty() { return }

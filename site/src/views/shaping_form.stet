@@ -75,11 +75,11 @@ pub view ShapingForm(draft: Shaping, on.close) {
 }
 
 table place(edges: Edges) -> Str {
-  :right => "Right edge (start of RS rows)"
-  :left  => "Left edge (end of RS rows)"
-  :both  => "Each edge"
+  :right      => "Right edge (start of RS rows)"
+  :left       => "Left edge (end of RS rows)"
+  :both       => "Each edge"
   :right_neck => "Right half's neck edge"
-  :left_neck => "Left half's neck edge"
+  :left_neck  => "Left half's neck edge"
   :both_necks => "Each neck edge"
 }
 

@@ -8,8 +8,7 @@ spec fn growth_by(changes: [Change], row: Int) -> Int {
 // The needle has grown by all the changes up to a row.
 proof fn needle_follows_changes(guide: Guide, row: Int) {
   require 0 <= row <= guide.rows.size
-  claim guide.needle_after(row).right + guide.needle_after(row).left
-    == guide.plan.stitches + growth_by(guide.changes, row)
+  claim guide.needle_after(row).count() == guide.plan.stitches + growth_by(guide.changes, row)
 
   if row > 0 {
     needle_follows_changes(guide, row - 1)
