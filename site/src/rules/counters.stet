@@ -41,7 +41,7 @@ fn count_at(guide: Guide, rows_done: Size) -> Counters {
   proved require rows_done <= guide.rows.size
   claim result.rows_done == rows_done
   claim if guide.rows.get(result.rows_done) is some(next) { result.stitches == next.before.count() }
-  claim result.tallies.map(tally => tally.shaping) == guide.plan.shapings
+  claim result.tallies.map(tally => tally.shaping) == guide.plan.instructions()
   claim every tally in result.tallies { tally.is_true_of(guide.changes, result.rows_done) }
 
   // Each tally counts up to what she entered, and reads "done" just when it has got there.
@@ -55,11 +55,11 @@ fn count_at(guide: Guide, rows_done: Size) -> Counters {
   claim result.stitches == guide.plan.stitches + result.tallies.sum(tally => tally.growth())
 
   proof needle_follows_changes(guide, rows_done)
-  proof shares_add_up(guide.plan.shapings, guide.changes, rows_done)
+  proof shares_add_up(guide.plan.instructions(), guide.changes, rows_done)
   Counters {
     rows_done,
     stitches: guide.needle_after(rows_done).count(),
-    tallies: guide.plan.shapings.map(shaping => tally(shaping, guide.changes, rows_done)),
+    tallies: guide.plan.instructions().map(shaping => tally(shaping, guide.changes, rows_done)),
   }
 }
 

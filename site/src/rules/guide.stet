@@ -20,6 +20,7 @@ pub type Snag =
   | too_many
   | too_long
   | no_neck
+  | empty_half(Part)
 
 pub type Guide {
   pub readonly plan: Plan,
@@ -31,21 +32,27 @@ pub type Guide {
 }
   claim @start.count() == @plan.stitches
   // Make-ups or not, each instruction has as many changes as it asks for, and there are no others.
-  claim every shaping in @plan.shapings {
+  claim every shaping in @plan.instructions() {
     @changes.count(change => change.shaping_id == shaping.id) == shaping.changes_asked()
   }
   claim every change in @changes {
-    any shaping in @plan.shapings { shaping.owns(change) }
+    any shaping in @plan.instructions() { shaping.owns(change) }
   }
   claim every change in @changes { change.is_in_reach(@plan.first_side) }
   claim @rows.size <= max_rows
   claim every row in @rows {
     row.before.count() >= 1 and 0 <= row.after.count() <= max_stitches
   }
-  // Each row begins with the very needle that the row before it left, marker and all.
+  // Each row begins with the very needle that the row before it left, marker and all. The
+  // dividing row parts it, and every row from there on has two halves.
   claim every i, row in @rows {
-    row.before == if i == 0 { Held.whole(@start) } else { @rows[i - 1].after }
+    row.before == @plan.needle_for(
+      i + 1,
+      if i == 0 { Held.whole(@start) } else { @rows[i - 1].after },
+      @start,
+    )
   }
+  claim every i, row in @rows { (row.before is :halves(_, _)) == @plan.is_divided_in(i + 1) }
   // Each row has all the changes that are due in it, and no others.
   claim every i, row in @rows {
     row.changes == @changes.filter(change => change.row == i + 1)
@@ -84,8 +91,8 @@ spec fn follows(row: Course, line: PatternRow) -> Bool {
     and (line.side is none or line.side == row.side)
 }
 
-// The guide runs to the plan's last row, or on to the last change if that's later. It ends sooner
-// only when everything has been bound off, or with a snag that says why.
+// The guide runs to the plan's last row, or on to the last change or the division if that's later.
+// It ends sooner only when everything has been bound off, or with a snag that says why.
 pub fn Guide.new(take plan: Plan, make_ups: [MakeUp] = []) -> Guide {
   // Its changes, its pattern and its first needle are those of the plan.
   claim result.plan == plan
@@ -126,7 +133,7 @@ pub fn Guide.new(take plan: Plan, make_ups: [MakeUp] = []) -> Guide {
     return Guide { start, plan, changes, pattern, snag: :clash(clash) }
   }
 
-  last_change = changes.map(change => change.row).max() else 0
+  last_change = max(changes.map(change => change.row).max() else 0, plan.division?.row else 0)
   last_row = max(plan.rows, last_change)
   var guide = Guide { start, plan, changes, pattern }
   var margins = HeldMargins(guide.plan.edge_stitches)
@@ -138,7 +145,10 @@ pub fn Guide.new(take plan: Plan, make_ups: [MakeUp] = []) -> Guide {
   guide
 }
 
-spec fn Guide.has_shaping_after(self, row: Int) -> Bool { @changes.any(change => change.row > row) }
+spec fn Guide.has_shaping_after(self, row: Int) -> Bool {
+  @changes.any(change => change.row > row)
+    or (@plan.division is some(division) and division.row > row)
+}
 
 spec fn Guide.is_finished(self) -> Bool {
   not @has_shaping_after(@rows.size) and (@rows.size >= @plan.rows or @end().count() == 0)
@@ -148,13 +158,17 @@ spec fn Guide.is_finished(self) -> Bool {
 spec fn Guide.is_stopped_by(self, snag: Snag) -> Bool {
   due = @changes.filter(change => change.row == @rows.size + 1)
   side = @plan.first_side.in_row(@rows.size + 1)
-  left = @end().count()
+  held = @next_needle()
+  left = held.count()
   not @is_finished() and match snag {
     :unreadable(_) => read_pattern(@plan.pattern) fails _
     :clash(clash) => find_clash(@pattern, @plan.first_side, @plan.first_pattern_row) == clash
-    :too_few(part) => (part == :whole and left == 0) or is_short(@end(), part, due, side)
+    :too_few(part) => (part == :whole and left == 0) or is_short(held, part, due, side)
     :too_many => left + growth_of(due) > max_stitches
-    :no_neck => due.any(change => change.at_neck)
+    :no_neck => not @plan.is_divided_in(@rows.size + 1) and due.any(change => change.at_neck)
+    :empty_half(half) => @plan.divides_in(@rows.size + 1)
+      and half != :whole
+      and held.of(half).count() <= @plan.neck_in(@rows.size + 1, half)
     :too_long => @rows.size == max_rows and @has_shaping_after(max_rows)
   }
 }
@@ -172,9 +186,19 @@ fn Guide.add_row(edit self, edit margins: HeldMargins, make_ups: [MakeUp]) -> Sn
 
   number = @rows.size + 1
   if number > max_rows { return :too_long }
-  if @end().count() == 0 { return :too_few(:whole) }
 
   side = @plan.first_side.in_row(number)
+  held = @next_needle()
+  is_dividing = @plan.divides_in(number)
+  if is_dividing {
+    for half in held.parts(side) {
+      if held.of(half).count() <= @plan.neck_in(number, half) { return :empty_half(half) }
+    }
+
+    margins = margins.divided(held)
+  }
+
+  if held.count() == 0 { return :too_few(:whole) }
   plain = @plan.ground.stitch(side)
   repeat = if @pattern_row(number) is some(line) {
     @pattern[line - 1].repeat
@@ -183,10 +207,10 @@ fn Guide.add_row(edit self, edit margins: HeldMargins, make_ups: [MakeUp]) -> Sn
   }
 
   due = @changes.filter(change => change.row == number)
-  if due.any(change => change.at_neck) { return :no_neck }
+  if held is :whole(_) and due.any(change => change.at_neck) { return :no_neck }
   owed = make_ups.filter(it => it.missed.row <= number < it.row).map(it => it.missed)
   margins = margins.owing(owed, due, number)
-  row = Course(side, @end(), due, repeat, plain, margins, false) catch shortage {
+  row = Course(side, held, due, repeat, plain, margins, is_dividing) catch shortage {
     return :too_few(shortage.part)
   }
 
@@ -216,6 +240,9 @@ pub fn Guide.needle_after(self, rows: Int) -> Held {
 }
 
 pub fn Guide.end(self) -> Held { @needle_after(@rows.size) }
+
+// What the row after the last would be worked on.
+pub fn Guide.next_needle(self) -> Held { @plan.needle_for(@rows.size + 1, @end(), @start) }
 
 // The steps of each row use exactly the stitches that the steps of the row before it made.
 pub proof fn rows_meet(guide: Guide, index: Int) {

@@ -13,7 +13,8 @@ pub fn lines_of(section: Section, plan: Plan) -> List<Line> {
   row = section.row
   plain = plan.ground.stitch(row.side)
   var lines = List<Line>(), made = 0
-  for step in shown_steps(row, plain) {
+  joining: List<Step> = if section.joins_ball { [:join_ball] } else { [] }
+  for step in joining + shown_steps(row, plain) {
     made += step.makes()
     causes = row.changes.filter(change => is_cause(change, step))
     lines.push(Line {
@@ -43,7 +44,8 @@ pub fn write_row(section: Section, plan: Plan) -> Text {
 
 // The names of the instructions that these changes come from.
 pub fn names(changes: [Change], plan: Plan) -> Text {
-  involved = plan.shapings.filter(shaping => changes.any(change => change.shaping_id == shaping.id))
+  involved =
+    plan.instructions().filter(shaping => changes.any(change => change.shaping_id == shaping.id))
   involved.map(shaping => shaping.name).join(" and ")
 }
 
@@ -72,7 +74,7 @@ pub fn glossary(row: Course, plan: Plan) -> List<Term> {
 
 fn is_cause(change: Change, step: Step) -> Bool {
   (edge, action) = match step {
-    :plain(_) | :repeat(_, _) => return false
+    :join_ball | :plain(_) | :repeat(_, _) => return false
     :decrease(at, _) => (at, Action.decrease)
     :increase(at, _) | :loop_on(at, _) => (at, Action.increase)
     :cast_on(at, _) => (at, Action.cast_on)
@@ -84,7 +86,7 @@ fn is_cause(change: Change, step: Step) -> Bool {
 
 fn note(step: Step, causes: Str) -> Text {
   match step {
-    :plain(_) | :repeat(_, _) => ""
+    :join_ball | :plain(_) | :repeat(_, _) => ""
     :decrease(_, count) | :bind_off_and_slip(_, count) | :bind_off_all(_, count) =>
       "{causes} −{count}"
     :increase(_, count) | :loop_on(_, count) => "{causes} +{count}"

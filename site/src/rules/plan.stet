@@ -1,4 +1,6 @@
 // Everything that the knitter copies from her pattern.
+import ./division { Division }
+import ./held { Held, Part }
 import ./needle { Needle, RowNumber, Side, StitchCount }
 import ./pattern { read_pattern, repeat_width }
 import ./shaping { Change, Shaping }
@@ -29,29 +31,51 @@ pub data Plan {
   // A stitch at which a repeat begins, counted from the right edge. With none, they're centered.
   repeat_start: StitchCount? = none,
   shapings: List<Shaping> = [],
+  division: Division? = none,
 } where shapings.all(shaping => shapings.count(other => other.id == shaping.id) == 1)
+
+// The shaping that she entered, and then the neck's bind-off if there is one.
+pub fn Plan.instructions(self) -> List<Shaping> {
+  claim every shaping in result { result.count(other => other.id == shaping.id) == 1 }
+  claim if @division is some(division) and division.stitches > 0 {
+    result.last() is some(neck)
+      and result == @shapings + [neck]
+      and division.bind_off(neck.id, @first_side.in_row(division.row)) == neck
+  } else {
+    result == @shapings
+  }
+
+  division = @division else return @shapings
+
+  // New instructions are numbered from 1, so adding one doesn't change the neck's id or color.
+  var id = 0
+  while @shapings.any(shaping => shaping.id == id) { id -= 1 }
+  neck = division.bind_off(id, @first_side.in_row(division.row)) else return @shapings
+  @shapings + [neck]
+}
 
 pub fn Plan.changes(self) -> List<Change> {
   // Merging the instructions leaves each with just its own changes, and adds none.
-  claim every shaping in @shapings {
+  claim every shaping in @instructions() {
     shaping.comes_to(result.filter(change => change.shaping_id == shaping.id), @first_side)
   }
 
   claim every change in result {
-    any shaping in @shapings { shaping.owns(change) }
+    any shaping in @instructions() { shaping.owns(change) }
   }
 
-  claim every shaping in @shapings {
+  claim every shaping in @instructions() {
     result.count(change => change.shaping_id == shaping.id) == shaping.changes_asked()
   }
 
   claim every change in result { change.is_in_reach(@first_side) }
 
-  changes = @shapings.flat_map(shaping => shaping.changes(@first_side))
-  prove every shaping in @shapings {
+  instructions = @instructions()
+  changes = instructions.flat_map(shaping => shaping.changes(@first_side))
+  prove every shaping in instructions {
     changes.filter(change => change.shaping_id == shaping.id) == shaping.changes(@first_side)
   } by {
-    merging_keeps(@shapings, shaping, @first_side)
+    merging_keeps(instructions, shaping, @first_side)
   }
 
   changes
@@ -96,6 +120,33 @@ pub fn Plan.start(self, width: Int) -> Needle {
   Needle { right, left: @stitches - right }
 }
 
+// Whether this row works two halves.
+pub fn Plan.is_divided_in(self, row: Int) -> Bool {
+  @division is some(division) and division.row <= row
+}
+
+pub fn Plan.divides_in(self, row: Int) -> Bool {
+  @division is some(division) and division.row == row
+}
+
+// What a row is worked on, if the one before it left `held`, and the piece began with `start`.
+pub fn Plan.needle_for(self, row: Int, held: Held, start: Needle) -> Held {
+  if @division is some(division) and division.row == row {
+    return division.halves(held.of(:whole), start, @first_side.in_row(row))
+  }
+
+  held
+}
+
+// How many of the stitches that a part has, as a row begins, are the neck's and not its own.
+pub fn Plan.neck_in(self, row: Int, part: Part) -> Int {
+  if @division is some(division) and division.row == row {
+    return division.neck_in(part, @first_side.in_row(row))
+  }
+
+  0
+}
+
 // A file may have any ids, so there may be none above the highest.
 pub fn Plan.unused_id(self) -> Int {
   var id = @shapings.size + 1
@@ -115,9 +166,10 @@ pub fn Plan.put(edit self, shaping: Shaping) {
 // aren't reversed. That takes their width, so this is none if the pattern can't be read.
 pub fn Plan.mirrored(self) -> Plan? {
   shapings = @shapings.map(shaping => Shaping { ..shaping, edges: shaping.edges.opposite() })
+  division = @division.map(it => Division { ..it, is_mirrored: not it.is_mirrored })
   pattern = read_pattern(@pattern) catch _ { return none }
   width = repeat_width(pattern)
   start = @start(width)
-  if (start.left - start.right) % width == 0 { return Plan { ..self, shapings } }
-  Plan { ..self, shapings, repeat_start: start.left.floor_mod(width) + 1 }
+  if (start.left - start.right) % width == 0 { return Plan { ..self, shapings, division } }
+  Plan { ..self, shapings, division, repeat_start: start.left.floor_mod(width) + 1 }
 }

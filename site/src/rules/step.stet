@@ -3,6 +3,7 @@ import ./needle { Edge }
 import ./repeat { Repeat }
 
 pub type Step =
+  | join_ball
   | plain(count: Size)
   | repeat(repeat: Repeat, times: Size)
   | decrease(edge: Edge, count: Size)
@@ -22,7 +23,7 @@ pub fn Step.uses(self) -> Int {
     :bind_off_and_slip(_, count) | :bind_off_all(_, count) => count
     :repeat(repeat, times) => times * repeat.width
     :decrease(_, count) => 2 * count
-    :loop_on(_, _) | :cast_on(_, _) => 0
+    :join_ball | :loop_on(_, _) | :cast_on(_, _) => 0
     :bind_off(_, count) => count + 1
   }
 }
@@ -34,13 +35,14 @@ pub fn Step.makes(self) -> Int {
     :repeat(repeat, times) => times * repeat.width
     :increase(_, count) => 2 * count
     :bind_off(_, _) => 1
-    :bind_off_and_slip(_, _) | :bind_off_all(_, _) => 0
+    :join_ball | :bind_off_and_slip(_, _) | :bind_off_all(_, _) => 0
   }
 }
 
 // The number in the step's words.
 pub fn Step.count(self) -> Int {
   match self {
+    :join_ball => 1
     :plain(count) | :repeat(_, count) | :decrease(_, count) | :increase(_, count) => count
     :loop_on(_, count) | :cast_on(_, count) => count
     :bind_off(_, count) | :bind_off_and_slip(_, count) | :bind_off_all(_, count) => count

@@ -1,6 +1,7 @@
 // Puts rows and shaping instructions into a knitter's words.
 import ./clash { Clash, Label }
 import ./guide { Guide }
+import ./held { Part }
 import ./needle { Edge, Side, max_rows, max_stitches }
 import ./notation { with_times, write_run, write_stitches }
 import ./plan { Plan }
@@ -41,6 +42,7 @@ table decrease_stitch(edge: Edge, plain: Stitch) -> Stitch {
 // The stitches that a step works, as many times over as its count. A loop passes for a plain one.
 pub fn stitches_of(step: Step, plain: Stitch) -> List<Stitch> {
   match step {
+    :join_ball => []
     :plain(_) | :loop_on(_, _) | :cast_on(_, _) => [plain]
     :bind_off(_, _) | :bind_off_and_slip(_, _) | :bind_off_all(_, _) => [plain]
     :repeat(repeat, _) => repeat.stitches
@@ -52,6 +54,7 @@ pub fn stitches_of(step: Step, plain: Stitch) -> List<Stitch> {
 pub fn write_step(step: Step, plain: Stitch) -> Text {
   stitches = stitches_of(step, plain)
   match step {
+    :join_ball => "join a second ball"
     :loop_on(_, count) => "loop on {count}"
     :cast_on(_, count) => "cast on {count}"
     :bind_off(_, count) => "bind off {count}"
@@ -80,14 +83,37 @@ pub fn write_snag(guide: Guide) -> Text? {
     :unreadable(message) => message
     :clash(clash) => write_clash(clash, guide.plan)
     :too_few(_) if left == 0 =>
-      "Row {row - 1} binds off the last stitch, but there is still shaping to come."
-    :too_few(_) => "The shaping in row {row} needs more stitches than the {left} on the needle."
+      "Row {row - 1} binds off the last stitch, but {write_unfinished(guide)}."
+    :too_few(:whole) =>
+      "The shaping in row {row} needs more stitches than the {left} on the needle."
+    :too_few(half) => {
+      own = guide.next_needle().of(half).count() - guide.plan.neck_in(row, half)
+      if own == 0 {
+        return "Row {row} shapes {write_part(half)}, which is already all bound off."
+      }
+
+      "The shaping in row {row} needs more stitches than the {own} in {write_part(half)}."
+    }
     :too_many =>
       "Row {row} would leave more than {max_stitches} stitches, which is this guide's limit."
     :too_long => "The shaping runs past row {max_rows}, which is this guide's limit."
+    :no_neck if guide.plan.division is some(division) =>
+      "Row {row} shapes a neck edge, but the piece isn't divided until row {division.row}."
     :no_neck => "Row {row} shapes a neck edge, but the piece isn't divided."
+    :empty_half(half) => "Dividing in row {row} would leave {write_part(half)} with no stitches."
   }
 }
+
+// What's still to do, though no stitches are left.
+fn write_unfinished(guide: Guide) -> Text {
+  if guide.plan.division is none { return "there is still shaping to come" }
+  if guide.end() is :whole(_) { return "the piece is still to be divided" }
+  to_come = guide.changes.filter(change => change.row > guide.rows.size)
+  halves = guide.end().parts(:right_side).filter(half => to_come.any(change => half.has(change)))
+  "there is still shaping to come for {halves.map(write_part).join(" and ")}"
+}
+
+pub fn write_part(part: Part) -> Text { "the {part.label.lower_ascii()}" }
 
 const odd_length_advice = "With an odd number of lines, the repeat would change sides the second time round. Add a line to make the number even."
 
