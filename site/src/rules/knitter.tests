@@ -1,6 +1,9 @@
 // A model knitter, who knows nothing of how the guide works. She reads the words of each row and
 // works them, stitch by stitch, on a needle whose stitches remember which column they stand in.
+import ./course { Section }
+import ./division { Division }
 import ./guide { Guide }
+import ./held { Part }
 import ./lines { lines_of }
 import ./plan { EdgeStitches, Ground, Plan }
 import ./needle { Edge, Side }
@@ -102,24 +105,76 @@ fn Needles.work(edit self, words: Str, motif: Motif?, plain_stitch: Str) {
   @right.grow_by(made, unsettled)
 }
 
-// She writes out her own list of what's to be done, and corrects it when she misses something.
-data Knitter { plan: Plan, motifs: List<Motif>, jobs: List<Change>, make_ups: List<MakeUp> = [] }
+// She writes out her own list of what's to be done, and corrects it when she misses something. The
+// columns from `from` up to `to` are the ones that she's looking at, as they were cast on.
+data Knitter {
+  plan: Plan,
+  motifs: List<Motif>,
+  jobs: List<Change>,
+  make_ups: List<MakeUp> = [],
+  from: Int = 0,
+  to: Int,
+}
+
+table edges_meant(edges: Edges) -> List<Edge> {
+  :right or :left_neck => [:right]
+  :left or :right_neck => [:left]
+  else                 => [:right, :left]
+}
 
 fn Knitter.new(plan: Plan, chart: Chart) -> Knitter {
   var jobs = List<Change>()
   for shaping in plan.shapings {
     Shaping { id, action, stitches, .. } = shaping
-    for edge in Edge.all {
-      if shaping.edges.name != edge.name and shaping.edges != :both { continue }
+    at_neck = shaping.edges.name.contains("neck")
+    for edge in edges_meant(shaping.edges) {
       for time in 0..shaping.times {
         var row = shaping.first_row + time * shaping.interval
         if action is :bind_off | :cast_on and is_turned(plan, row) == (edge == :right) { row += 1 }
-        jobs.push(Change { shaping_id: id, row, edge, action, stitches })
+        jobs.push(Change { shaping_id: id, row, edge, action, stitches, at_neck })
       }
     }
   }
 
-  Knitter { plan: Plan { ..plan, pattern: chart.text() }, motifs: chart.motifs(), jobs }
+  if plan.division is some(Division { row, stitches, .. }) and stitches > 0 {
+    edge = if is_turned(plan, row) { Edge.left } else { :right }
+    jobs.push(Change { shaping_id: -1, row, edge, action: :bind_off, stitches, at_neck: true })
+  }
+
+  Knitter {
+    plan: Plan { ..plan, pattern: chart.text() },
+    motifs: chart.motifs(),
+    jobs,
+    to: plan.stitches,
+  }
+}
+
+fn is_in(job: Change, part: Part) -> Bool {
+  if part == :whole { return not job.at_neck }
+  ((job.edge == :right) != job.at_neck) == (part == :right_half)
+}
+
+// She looks at one part alone, as if it had been a piece of its own from the start.
+fn Knitter.at(self, part: Part) -> Knitter {
+  jobs = @jobs.filter(job => is_in(job, part))
+  var looking = Knitter { ..self, jobs, make_ups: @make_ups.filter(it => is_in(it.missed, part)) }
+  division = @plan.division else return looking
+
+  // She deals the stitches beside the neck out to the two halves, one each.
+  beside = @plan.stitches - division.stitches
+  odd = beside.floor_mod(2)
+  neck = (beside - odd) / 2 + if division.is_mirrored { odd } else { 0 }
+  parting = if is_turned(@plan, division.row) { neck + division.stitches } else { neck }
+  if part == :right_half { looking.to = parting }
+  if part == :left_half { looking.from = parting }
+  looking
+}
+
+fn Knitter.dividing_row(self) -> Int { @plan.division?.row else Int.max_value() }
+
+fn Knitter.parts_in(self, row: Int) -> List<Part> {
+  if row < @dividing_row() { return [:whole] }
+  if is_turned(@plan, row) { [:left_half, :right_half] } else { [:right_half, :left_half] }
 }
 
 fn is_turned(plan: Plan, row: Int) -> Bool { (row % 2 == 1) != (plan.first_side == :right_side) }
@@ -167,8 +222,11 @@ fn Knitter.least_moved(self, edge: Edge, row: Int) -> Int {
 
 // The columns that should be on the needle after a row, from the right edge.
 fn Knitter.columns_after(self, row: Int) -> List<Int> {
-  first = -@moved(:right, row)
-  List.filled_by(@plan.stitches + @moved(:left, row) - first, i => first + i)
+  List.filled_by(@count_after(row), i => @from - @moved(:right, row) + i)
+}
+
+fn Knitter.count_after(self, row: Int) -> Int {
+  @to - @from + @moved(:right, row) + @moved(:left, row)
 }
 
 // To center the repeats, she fits in as many as she can and halves the other stitches.
@@ -182,55 +240,74 @@ fn Knitter.repeat_column(self) -> Int {
 // The stitch that a decrease left, at an edge that hasn't been widened since.
 data Scar { edge: Edge, column: Int }
 
+// The columns from `first` up to `end` have no excuse to be plain. An excuse lasts until its edge
+// is widened.
+data Memory { scars: List<Scar> = [], first: Int = Int.min_value(), end: Int = Int.max_value() }
+
 // Returns how many rows she was given.
 fn Knitter.knit(self) -> Int {
   guide = Guide(@plan, @make_ups)
-  var scars = List<Scar>()
-
-  // The columns that have no excuse to be plain. An excuse lasts until its edge is widened.
-  var first = Int.min_value(), end = Int.max_value()
+  looks = Part.all.map(part => @at(part))
+  var memories = Part.all.map(_ => Memory {})
   for index, row in guide.rows {
     number = index + 1
-    var needles = Needles { left: @columns_after(index) }
-    var wanted = @columns_after(number)
-    if is_turned(@plan, number) {
-      needles.left.reverse()
-      wanted.reverse()
+    is_dividing = number == @dividing_row()
+    if is_dividing {
+      memories = List.filled(memories.size, copy memories[Int(Part.whole)])
     }
 
-    motif = @motif_for(number)
-    for line in lines_of(row.sections[0], @plan) {
-      needles.work(line.text, motif, plain_stitch(@plan.ground, is_turned(@plan, number)))
-      expect line.made == needles.right.size
+    expect not @is_impossible(number)
+    expect row.sections.map(section => section.part)
+      == @parts_in(number).filter(part => looks[Int(part)].count_after(index) > 0)
+    for turn, section in row.sections {
+      at = Int(section.part)
+      looks[at].work(section, number, is_dividing and turn == 1, edit memories[at])
     }
-
-    expect needles.left.is_empty() and needles.right.size == wanted.size
-    for (edge, at) in needles.decreases_at { scars.push(Scar { edge, column: wanted[at] }) }
-    for edge in Edge.all {
-      expect needles.decreases_at.count(it => it.0 == edge) == @decreased(edge, number)
-      if @is_widened(edge, number) { scars.retain(scar => scar.edge != edge) }
-    }
-
-    first = max(first, @excused(:right, number) - @least_moved(:right, number))
-    end = min(end, @plan.stitches + @least_moved(:left, number) - @excused(:left, number))
-    if not Edge.all.any(edge => @has_two_kinds(edge, number)) { needles.plain += needles.shaped }
-    if motif is some(repeat) {
-      @check_decreases(needles)
-      @check_repeats(needles, wanted, repeat.width, scars)
-      @check_plain(needles.plain.sorted(), first, end, repeat.width)
-    }
-
-    for scar in scars {
-      if scar.edge == :right { first = max(first, scar.column + 1) }
-      if scar.edge == :left { end = min(end, scar.column) }
-    }
-
-    if @is_widened(:right, number) { first = Int.min_value() }
-    if @is_widened(:left, number) { end = Int.max_value() }
   }
 
   @check_ending(guide.rows.size, guide.snag is none)
   guide.rows.size
+}
+
+fn Knitter.work(self, section: Section, number: Int, joins: Bool, edit memory: Memory) {
+  var needles = Needles { left: @columns_after(number - 1) }
+  var wanted = @columns_after(number)
+  if is_turned(@plan, number) {
+    needles.left.reverse()
+    wanted.reverse()
+  }
+
+  motif = @motif_for(number)
+  lines = lines_of(section, @plan)
+  expect (lines[0].text == "join a second ball") == joins
+  for line in lines[if joins { 1 } else { 0 }..] {
+    needles.work(line.text, motif, plain_stitch(@plan.ground, is_turned(@plan, number)))
+    expect line.made == needles.right.size
+  }
+
+  expect needles.left.is_empty() and needles.right.size == wanted.size
+  for (edge, at) in needles.decreases_at { memory.scars.push(Scar { edge, column: wanted[at] }) }
+  for edge in Edge.all {
+    expect needles.decreases_at.count(it => it.0 == edge) == @decreased(edge, number)
+    if @is_widened(edge, number) { memory.scars.retain(scar => scar.edge != edge) }
+  }
+
+  memory.first = max(memory.first, @from + @excused(:right, number) - @least_moved(:right, number))
+  memory.end = min(memory.end, @to + @least_moved(:left, number) - @excused(:left, number))
+  if not Edge.all.any(edge => @has_two_kinds(edge, number)) { needles.plain += needles.shaped }
+  if motif is some(repeat) {
+    @check_decreases(needles)
+    @check_repeats(needles, wanted, repeat.width, memory.scars)
+    @check_plain(needles.plain.sorted(), memory.first, memory.end, repeat.width)
+  }
+
+  for scar in memory.scars {
+    if scar.edge == :right { memory.first = max(memory.first, scar.column + 1) }
+    if scar.edge == :left { memory.end = min(memory.end, scar.column) }
+  }
+
+  if @is_widened(:right, number) { memory.first = Int.min_value() }
+  if @is_widened(:left, number) { memory.end = Int.max_value() }
 }
 
 fn Knitter.motif_for(self, row: Int) -> Motif? {
@@ -292,15 +369,27 @@ fn Knitter.excused(self, edge: Edge, row: Int) -> Int {
   @plan.edge_stitches + (tapered.max() else 0) + extra
 }
 
-// She has done everything, or else has run short of stitches.
+// Whether a row shapes a neck that isn't there, or divides off a half that has no stitches.
+fn Knitter.is_impossible(self, row: Int) -> Bool {
+  if row < @dividing_row() { return @jobs.any(job => job.at_neck and job.row == row) }
+  if row > @dividing_row() { return false }
+  counts = @parts_in(row).map(half => @at(half).count_after(row - 1))
+  counts[0] <= 0 or counts[1] <= (@plan.division?.stitches else 0)
+}
+
+// She has done everything, or else can't do the next row, or has run short of stitches.
 fn Knitter.check_ending(self, rows: Int, is_finished: Bool) {
-  left = @columns_after(rows).size
-  last_job = @jobs.map(job => job.row).max() else 0
+  left = @count_after(rows)
+  last_job = max(@jobs.map(job => job.row).max() else 0, @plan.division?.row else 0)
   if is_finished {
     expect rows == if left == 0 { last_job } else { max(@plan.rows, last_job) }
   } else {
     expect rows < last_job
-    expect left <= 2 * @jobs.filter(job => job.row == rows + 1).sum(job => job.stitches)
+    expect left == 0 or @is_impossible(rows + 1) or @parts_in(rows + 1).any(part => {
+      looking = @at(part)
+      due = looking.jobs.filter(job => job.row == rows + 1).sum(job => job.stitches)
+      due > 0 and looking.count_after(rows) <= 2 * due
+    })
   }
 }
 
@@ -344,12 +433,98 @@ test "following the words uses every stitch, moves each edge as asked, and stack
   }
 
   if start is some(column) { plan.repeat_start = 1 + Int(column) }
+  knit_every_chart(plan, slips)
+}
+
+fn knit_every_chart(plan: Plan, slips: [Slip]) {
   for chart in Chart.all {
     var knitter = Knitter(plan, chart)
     _ = knitter.knit()
     for slip in slips[..min(slips.size, 4)] { knitter.miss(slip) }
     _ = knitter.knit()
   }
+}
+
+type Neck = Int where 0 <= it <= 12
+type Beside = Int where 0 <= it <= 60
+type Border = Int where 0 <= it <= 3
+type DividingRow = Int where 1 <= it <= 10
+
+table neck_edges(edges: Edges) -> Edges {
+  :right => :right_neck
+  :left  => :left_neck
+  else   => :both_necks
+}
+
+test "in a divided piece, each half does all of that too, and the repeats keep their columns" (
+  at_sides: List<Instruction>,
+  at_neck: List<Instruction>,
+  slips: List<Slip>,
+  beside: Beside,
+  neck: Neck,
+  row: DividingRow,
+  is_mirrored: Bool,
+  edge_stitches: Border,
+  start: u8?,
+  first_side: Side,
+  ground: Ground,
+) {
+  set_time_limit(120s)
+  var plan = Plan {
+    stitches: 1 + neck + beside,
+    rows: 20,
+    first_side,
+    edge_stitches,
+    ground,
+    repeat_start: start.map(column => 1 + Int(column)),
+    division: Division { row, stitches: neck, is_mirrored },
+  }
+
+  for Instruction { action, edges, stitches, first_row, interval, times } in at_sides[..min(
+    at_sides.size,
+    3,
+  )] {
+    plan.put(Shaping {
+      id: plan.unused_id(),
+      name: "",
+      action,
+      edges,
+      stitches,
+      first_row,
+      interval,
+      times,
+    })
+  }
+
+  // Some of these begin in the row before the division.
+  for it in at_neck[..min(at_neck.size, 3)] {
+    Instruction { action, stitches, interval, times, .. } = it
+    (edges, first_row) = (neck_edges(it.edges), max(1, row + (it.first_row % 5) - 1))
+    plan.put(Shaping {
+      id: plan.unused_id(),
+      name: "",
+      action,
+      edges,
+      stitches,
+      first_row,
+      interval,
+      times,
+    })
+  }
+
+  knit_every_chart(plan, slips)
+}
+
+test "she can knit the largest divided piece, with a make-up across the division" {
+  shapings: List<Shaping> = [
+    Shaping { id: 1, name: "", edges: :both, first_row: 1, interval: 4, times: 150 },
+    Shaping { id: 2, name: "", edges: :both_necks, first_row: 12, interval: 12, times: 50 },
+  ]
+
+  plan = Plan { stitches: 500, rows: 600, shapings, division: Division { row: 10, stitches: 21 } }
+  var knitter = Knitter(plan, :fan)
+  knitter.miss(Slip { pick: 2, rows_late: 3 })
+  expect knitter.knit() == 600
 }
 
 test "she can knit the largest piece, with shaping all the way and a late make-up" {
