@@ -7,7 +7,7 @@ fn armhole(row: Int) -> Change {
 
 fn stitches_at(edit piece: Piece, rows_done: Size) -> Int? {
   piece.set_rows_done(rows_done)
-  count(piece.guide(), piece.progress)?.stitches
+  count(piece.guide(), piece.progress)?.stitches()
 }
 
 test "a make-up that's missed in its turn is unpicked one mistake at a time" {

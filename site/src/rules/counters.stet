@@ -1,11 +1,14 @@
 // The counters that a knitter would otherwise keep on paper.
 import ./guide { Guide }
+import ./held { Held }
 import ./progress { Progress }
 import ./shaping { Change, Shaping, growth_of, rows_of }
 
 part proofs/counters
 
-pub data Counters { rows_done: Size, stitches: Int, tallies: List<Tally> }
+pub data Counters { rows_done: Size, held: Held, tallies: List<Tally> }
+
+pub fn Counters.stitches(self) -> Int { @held.count() }
 
 // How far one instruction has got. `done` and `total` count stitches.
 pub data Tally { shaping: Shaping, done: Int, total: Int, rows: List<Int>, next_row: Int? }
@@ -40,7 +43,12 @@ pub fn count(guide: Guide, progress: Progress) -> Counters? {
 fn count_at(guide: Guide, rows_done: Size) -> Counters {
   proved require rows_done <= guide.rows.size
   claim result.rows_done == rows_done
-  claim if guide.rows.get(result.rows_done) is some(next) { result.stitches == next.before.count() }
+  claim if guide.rows.get(result.rows_done) is some(next) {
+    result.stitches() == next.before.count()
+      and (result.held == next.before or guide.plan.divides_in(rows_done + 1))
+  }
+
+  claim (result.held is :halves(_, _)) == guide.plan.is_divided_in(rows_done)
   claim result.tallies.map(tally => tally.shaping) == guide.plan.instructions()
   claim every tally in result.tallies { tally.is_true_of(guide.changes, result.rows_done) }
 
@@ -52,13 +60,13 @@ fn count_at(guide: Guide, rows_done: Size) -> Counters {
   }
 
   // The tallies never disagree with the needle.
-  claim result.stitches == guide.plan.stitches + result.tallies.sum(tally => tally.growth())
+  claim result.stitches() == guide.plan.stitches + result.tallies.sum(tally => tally.growth())
 
   proof needle_follows_changes(guide, rows_done)
   proof shares_add_up(guide.plan.instructions(), guide.changes, rows_done)
   Counters {
     rows_done,
-    stitches: guide.needle_after(rows_done).count(),
+    held: guide.needle_after(rows_done),
     tallies: guide.plan.instructions().map(shaping => tally(shaping, guide.changes, rows_done)),
   }
 }

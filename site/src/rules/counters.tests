@@ -28,7 +28,7 @@ test "each instruction has its own tally" {
   var progress = Progress()
   progress.knit_to(7)
   counters = counted(sleeve(), progress)
-  expect counters.stitches == 20
+  expect counters.stitches() == 20
   expect counters.tallies.map(it => (it.done, it.total)) == [(6, 6), (4, 6)]
   expect counters.tallies[0].next_row is none and counters.tallies[1].next_row == 11
   expect counters.tallies[1].rows == [3, 7, 11]
@@ -41,7 +41,7 @@ test "a missed decrease leaves its tally until it's made up, and the total stays
   progress.make_up(Change { shaping_id: 2, row: 7, edge: :left, action: :decrease, stitches: 1 })
   counters = counted(Guide(plan, progress.make_ups), progress)
   cap = counters.tallies[1]
-  expect counters.stitches == 21 and (cap.done, cap.total) == (3, 6)
+  expect counters.stitches() == 21 and (cap.done, cap.total) == (3, 6)
   expect cap.next_row == 9 and cap.rows == [3, 7, 9, 11]
 }
 

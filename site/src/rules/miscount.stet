@@ -1,7 +1,9 @@
 // Works out where a wrong stitch count may have come from. `surplus` is how many more stitches were
-// counted than expected, and is below zero if there are too few.
+// counted than expected, and is below zero if there are too few. `part` is what was counted,
+// which is one half once the dividing row is done.
 import ./course { Course }
 import ./guide { Guide }
+import ./held { Part }
 import ./pattern { repeat_width }
 import ./shaping { Change, rows_of }
 
@@ -20,10 +22,18 @@ pub data Diagnosis {
 
 // Looks at the rows after `since`, up to `rows_done`. Rows that match exactly come first, and then
 // the later ones.
-pub fn diagnose(guide: Guide, since: Size, rows_done: Size, surplus: Int) -> Diagnosis {
+pub fn diagnose(
+  guide: Guide,
+  since: Size,
+  rows_done: Size,
+  surplus: Int,
+  part: Part = :whole,
+) -> Diagnosis {
   // Grouping and ordering lose nothing that the search found, and put it under the right row.
   claim every change in guide.changes {
-    if since < change.row <= rows_done and could_explain(change, surplus) {
+    if since < change.row <= rows_done
+        and could_explain(change, surplus)
+        and bears_on(guide, change, part) {
       any suspect in result.suspects { suspect.row == change.row and suspect.changes.has(change) }
     }
   }
@@ -32,24 +42,32 @@ pub fn diagnose(guide: Guide, since: Size, rows_done: Size, surplus: Int) -> Dia
     since < suspect.row <= rows_done and every change in suspect.changes {
       guide.changes.has(change)
         and change.row == suspect.row
+        and bears_on(guide, change, part)
         and if change.growth() < 0 { surplus > 0 } else { surplus < 0 }
     }
   }
 
-  missed = could_be_missed(guide.changes, since, rows_done, surplus)
+  bearing = guide.changes.filter(it => part.has(it) or not guide.plan.is_divided_in(it.row))
+  missed = could_be_missed(bearing, since, rows_done, surplus)
   suspects =
     rows_of(missed).map(row => Suspect { row, changes: missed.filter(it => it.row == row) })
   prove every change in missed {
     suspects.any(suspect => suspect.row == change.row and suspect.changes.has(change))
   }
 
-  in_lace = guide.rows[since..rows_done].sum(lace_decreases)
+  in_lace = guide.rows[since..rows_done].sum(row => lace_decreases(row, part))
   latest_first = List.filled_by(rows_done - since, back => rows_done - back)
   Diagnosis {
     suspects: suspects.sorted_by(suspect => (not is_exact(suspect, surplus.abs()), -suspect.row)),
-    lace_rows: latest_first.filter(row => lace_decreases(guide.rows[row - 1]) > 0),
+    lace_rows: latest_first.filter(row => lace_decreases(guide.rows[row - 1], part) > 0),
     is_explained: missed.sum(change => change.stitches) + in_lace >= surplus.abs(),
   }
+}
+
+// Before the dividing row, a slip at either edge can carry across to either half.
+spec fn bears_on(guide: Guide, change: Change, part: Part) -> Bool {
+  division = guide.plan.division else return true
+  change.row < division.row or part.has(change)
 }
 
 spec fn could_explain(change: Change, surplus: Int) -> Bool {
@@ -76,8 +94,8 @@ fn is_exact(suspect: Suspect, off_by: Int) -> Bool {
 }
 
 // A repeat is balanced, so its increases come to the same number.
-fn lace_decreases(course: Course) -> Int {
-  row = course.row_of(:whole) else return 0
+fn lace_decreases(course: Course, part: Part) -> Int {
+  row = course.row_of(part) else return 0
   row.repeats * row.repeat.stitches.sum(stitch => max(0, Int(stitch.uses) - stitch.makes))
 }
 
@@ -85,27 +103,27 @@ fn lace_decreases(course: Course) -> Int {
 pub data Landmark { row: Int, right: Int, left: Int }
 
 // Counting from the latest repeats out to each edge shows which edge has the mistake.
-pub fn landmark(guide: Guide, rows_done: Size) -> Landmark? {
+pub fn landmark(guide: Guide, rows_done: Size, part: Part = :whole) -> Landmark? {
   // She has knitted those repeats and can tell them from plain, and the counts fill the needle.
   claim if result is some(mark) {
     mark.row <= rows_done
-      and guide.rows[mark.row - 1].row_of(:whole) is some(marked)
+      and guide.rows[mark.row - 1].row_of(part) is some(marked)
       and marked.repeats > 0
       and marked.repeat.stitches.any(stitch => stitch != guide.plan.ground.stitch(marked.side))
       and mark.right + marked.repeats * marked.repeat.width + mark.left
-        == guide.needle_after(rows_done).count()
+        == guide.needle_after(rows_done).of(part).count()
   }
 
   width = repeat_width(guide.pattern)
   if width == 1 { return none }
   index = try guide.rows[..rows_done].find_last_where(course => {
-    row = course.row_of(:whole) else return false
+    row = course.row_of(part) else return false
     plain = guide.plan.ground.stitch(row.side)
     row.repeats > 0 and row.repeat.width == width and row.repeat.stitches.any(it => it != plain)
   })
 
-  row = try guide.rows[index].row_of(:whole)
-  needle = guide.needle_after(rows_done).of(:whole)
+  row = try guide.rows[index].row_of(part)
+  needle = guide.needle_after(rows_done).of(part)
   edge = row.side.first_edge
   first = row.opening.sum(step => step.makes()) + needle.reach(edge) - row.after.reach(edge)
   last = needle.count() - first - row.repeats * width

@@ -1,7 +1,10 @@
 // The example front binds off 5 in row 13. It decreases at the armhole in rows 15, 19, 23 and 27,
 // and at the neck in rows 15, 21 and 27. Its odd rows are lace.
 import ./plan { Plan }
+import ./progress { MakeUp }
 import ./samples
+import ./vests { once, shaped, uneven_vest, vest }
+import ./division
 
 fn front() -> Plan { samples.cardigan_front().plan }
 
@@ -36,4 +39,38 @@ test "the landmark passes over a row that's all plain, however it was typed" {
   pattern = "k4, yo, ssk, k2\n{each("purl", "p8")}"
   plan = Plan { stitches: 17, repeat_start: 9, pattern, shapings: [arm] }
   expect landmark(Guide(plan), 2) == Landmark { row: 1, right: 9, left: 1 }
+}
+
+test "a half is suspected of its own shaping, and of the other edge's only before dividing" {
+  guide = Guide(shaped(vest, [
+    shaping.Shaping { ..once(:decrease, 1, :right, 2), interval: 1, times: 3 },
+  ]))
+  expect diagnose(guide, 0, 4, 1, :right_half).suspects.map(it => it.row) == [4, 3, 2]
+  expect diagnose(guide, 0, 4, 1, :left_half).suspects.map(it => (it.row, it.stitches()))
+    == [(2, 1), (3, 6)]
+}
+
+test "a half's hints leave out the other half's repeats" {
+  // From row 5 on, the right half has no room for a repeat.
+  guide = Guide(shaped(vest, [once(:bind_off, 7, :right, 5)]))
+  expect diagnose(guide, 0, 8, -1, :right_half).lace_rows == [3, 1]
+  expect diagnose(guide, 0, 8, -1, :left_half).lace_rows == [7, 5, 3, 1]
+  expect landmark(guide, 4, :right_half) == Landmark { row: 3, right: 1, left: 3 }
+  expect landmark(guide, 8, :right_half) is none
+  expect landmark(guide, 8, :left_half) == Landmark { row: 7, right: 3, left: 1 }
+}
+
+test "repeats that run across the neck aren't counted from" {
+  guide = Guide(Plan { ..vest, division: division.Division { row: 2, stitches: 6 } })
+  expect landmark(guide, 2, each(Part.right_half, Part.left_half)) is none
+}
+
+test "a make-up from before the division stays in its own half, and the neck doesn't move" {
+  plan = uneven_vest()
+  (planned, mended) = (Guide(plan), Guide(plan, [MakeUp { missed: plan.changes()[0], row: 9 }]))
+  expect mended.rows[2].sections.map(it => it.row.after.count()) == [12, 12]
+  expect [8, 9].map(row => mended.needle_after(row).of(:right_half).count()) == [11, 10]
+  for at in 2..10 {
+    expect mended.rows[at].row_of(:left_half) == planned.rows[at].row_of(:left_half)
+  }
 }

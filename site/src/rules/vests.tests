@@ -35,6 +35,15 @@ pub fn bound_off_vest() -> Plan {
   shaped(vest, [once(:bind_off, 3, :both_necks, 5), once(:bind_off, 9, :both, 7)])
 }
 
+// After eight rows, the right half has 10 stitches and the left 11.
+pub fn uneven_vest() -> Plan {
+  shaped(vest, [
+    Shaping { ..once(:decrease, 1, :right, 1), name: "Armhole" },
+    Shaping { ..once(:decrease, 1, :right_neck, 5), name: "Right neck" },
+    Shaping { ..once(:decrease, 1, :left_neck, 7), name: "Left neck" },
+  ])
+}
+
 pub fn lace_pullover() -> Plan {
   division = Division { row: 25, stitches: 12 }
   shaped(Plan { stitches: 98, rows: 69, pattern: Swatch.diamonds.pattern(), division }, [

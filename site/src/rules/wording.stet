@@ -6,7 +6,7 @@ import ./needle { Edge, Side, max_rows, max_stitches }
 import ./notation { with_times, write_run, write_stitches }
 import ./plan { Plan }
 import ./row { Row }
-import ./shaping { Shaping }
+import ./shaping { Change, Shaping }
 import ./step { Step, add, are_workable, made_by, used_by }
 import ./stitch { Stitch }
 
@@ -74,6 +74,11 @@ pub fn write_shaping(shaping: Shaping) -> Text {
   if shaping.times == 1 { return "{what} in row {shaping.first_row}." }
   which = if shaping.interval == 1 { "row" } else { "{ordinal(shaping.interval)} row" }
   "{with_times("{what} every {which},", shaping.times)}, from row {shaping.first_row}."
+}
+
+pub fn write_edge(change: Change) -> Text {
+  if not change.at_neck { return "{change.edge.name} edge" }
+  if change.edge == :left { "right half's neck edge" } else { "left half's neck edge" }
 }
 
 // Why the guide stops short, if it does.

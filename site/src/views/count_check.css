@@ -1,6 +1,7 @@
-form { display: flex; flex-direction: row; align-items: center; gap: .5rem }
+form { display: flex; flex-flow: row wrap; align-items: center; gap: .5rem }
 form label { white-space: nowrap; font-weight: 400 }
-form input { width: 4.5rem }
+#counted { width: 4.5rem }
+.halves { display: flex; flex-wrap: wrap; gap: .25rem .9rem }
 
 .suspects { list-style: none; margin: 0; padding: 0 }
 .suspects li {

@@ -1,4 +1,6 @@
 import test_tabs { BrowserTab, css, open_tab }
+import ../rules/vests { uneven_vest }
+import ./opening { open_at }
 
 with test_tabs
 
@@ -166,4 +168,53 @@ test "no make-up is offered for a bind-off, or for more stitches than are over" 
   check(tab, "42")
   tab.click("Look before row 15")
   expect tab.count(css(".slip")) == 6 and tab.count(css(".slips button")) == 5
+}
+
+test "she's asked which half she counted just when the dividing row is done" {
+  tab = open_at(uneven_vest(), 2)
+  check(tab, "29")
+  expect tab.texts(css(".finding")) == ["That's just what the guide expects. Carry on."]
+  expect not tab.is_visible("in the left half")
+  tab.click("Row done")
+  check(tab, "12")
+  expect tab.count(css(".finding")) == 0
+  tab.click("in the left half")
+  tab.click("Check")
+  expect tab.texts(css(".finding"))
+    == ["That's just what the guide expects in the left half. Carry on."]
+  tab.click("in the right half")
+  expect tab.count(css(".finding")) == 0
+}
+
+test "the other edge's earlier shaping is listed for a half, but can't be made up there" {
+  tab = open_at(uneven_vest(), 8)
+  tab.click("in the left half")
+  check(tab, "12")
+  expect tab.texts(css(".finding"))
+    == ["That's 1 stitch too many in the left half. Look for a missed decrease in these rows."]
+  expect tab.texts(css(".suspects h3")) == ["Row 7", "Row 1", "Row 3"]
+  expect tab.texts(css(".slip")) == [
+    "Left neck: decrease 1, left half's neck edge",
+    "Armhole: decrease 1, right edge",
+    "Center neck: bind off 6, left half's neck edge",
+  ]
+  expect tab.has_text(
+    css(".hints"),
+    "in the left half still line up, count outward from those of row 7. You should find 2 at the neck edge and 1 at the left,",
+  )
+  expect tab.count(css(".slips button")) == 1
+  tab.click("Make it up now: Left neck, row 7, left half's neck edge")
+  tab.reload()
+  tab.click("in the left half")
+  check(tab, "12")
+  expect tab.has_text(css(".finding"), "just what the guide expects")
+}
+
+test "a half's own decrease from before the division can be made up" {
+  tab = open_at(uneven_vest(), 8)
+  tab.click("in the right half")
+  check(tab, "11")
+  expect tab.texts(css(".suspects h3")) == ["Row 5", "Row 1"]
+  tab.click("Make it up now: Armhole, row 1, right edge")
+  expect tab.has_text(css(".finding"), "just what the guide expects in the right half")
 }

@@ -34,7 +34,7 @@ pub view RowCard() {
       <p class="alert danger" role="alert">"{snag} You can mend that under Instructions."</p>
       if work.counters is not none { <MakeUps/> }
     } else if work.counters is some(counters) {
-      <Ending left={counters.stitches}/>
+      <Ending left={counters.stitches()}/>
     }
     if work.counters is none { <KeptPlace/> }
   </section>
