@@ -54,8 +54,9 @@ button[aria-pressed=true] { background: color-mix(in srgb, var(--yarn) 45%, var(
 
 .all-rows h2, .tag, .slip { overflow-wrap: anywhere }
 .all-rows td.written { white-space: normal; font: 1.1rem/1.35 var(--font-heading) }
-.all-rows button { white-space: nowrap }
-.all-rows tr:has([aria-current]) { --row-background: color-mix(in srgb, var(--yarn) 26%, var(--card)) }
+.all-rows button, .continued { white-space: nowrap }
+.half-name { font: 600 .9rem var(--font-sans) }
+.all-rows tr:has([aria-current], .current) { --row-background: color-mix(in srgb, var(--yarn) 26%, var(--card)) }
 .all-rows tr:has(.knitted) :is(td, button) { color: var(--muted-foreground) }
 
 @media print {

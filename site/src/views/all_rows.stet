@@ -7,31 +7,52 @@ import ../rules/needle { max_rows }
 import ../rules/wording { write_count, write_snag }
 import ../work
 
-data WrittenRow { number: Int, side: Text, words: Text, shaping: Text, stitches: Int }
+// Each half has a line of its own, and `turn` is 1 for the second.
+data WrittenRow {
+  number: Int,
+  turn: Int,
+  side: Text,
+  half: Text,
+  words: Text,
+  shaping: Text,
+  stitches: Int,
+}
+
 WrittenRow is fields.Fields
 
-fn written_row(number: Int) -> WrittenRow {
-  row = work.guide.rows[number - 1]
-  WrittenRow {
-    number,
-    side: row.side.short,
-    words: write_row(row.sections[0], work.plan),
-    shaping: names(row.changes, work.plan),
-    stitches: row.after.count(),
+fn written_rows() -> List<WrittenRow> {
+  var written = List<WrittenRow>()
+  for index, row in work.guide.rows {
+    for turn, section in row.sections {
+      written.push(WrittenRow {
+        number: index + 1,
+        turn,
+        side: row.side.short,
+        half: if section.part == :whole { "" } else { section.part.label },
+        words: write_row(section, work.plan),
+        shaping: names(section.row.changes, work.plan),
+        stitches: section.row.after.count(),
+      })
+    }
   }
+
+  written
 }
 
 pub view AllRowsScreen(on.choose: Int) {
-  live rows = List.filled_by(work.guide.rows.size, index => written_row(index + 1))
+  live rows = written_rows()
   live columns = [
     data_table.column("number", "Row", sortable: false),
     data_table.column("words", "Work", sortable: false, cell_class: "written"),
     data_table.column("shaping", "Shaping", sortable: false),
     data_table.column("stitches", "Stitches after", sortable: false, numeric: true),
   ]
-  live sheet = data_table.table(@rows, row => "{row.number}", @columns, query: data_table.Query {
-    page_size: max_rows,
-  })
+  live sheet = data_table.table(
+    @rows,
+    row => "{row.number} {row.half}".trim(),
+    @columns,
+    query: data_table.Query { page_size: 2 * max_rows },
+  )
 
   <div class="card stack all-rows">
     <header>
@@ -49,7 +70,18 @@ pub view AllRowsScreen(on.choose: Int) {
     if write_snag(work.guide) is some(snag) { <p class="alert danger">{snag}</p> }
     <data_table.Table table={@sheet} label="Rows" empty="There are no rows yet.">
       view cell(row, field) {
-        if field == "number" {
+        if field == "words" and not row.half.is_empty() {
+          <b class="half-name">"{row.half}: "</b>
+          {row.words}
+        } else if field == "number" and row.turn > 0 {
+          <span
+            class="continued"
+            class.knitted={row.number <= work.rows_done}
+            class.current={row.number == work.rows_done + 1}
+          >
+            "Row {row.number}, continued"
+          </span>
+        } else if field == "number" {
           <button
             class="link"
             class.knitted={row.number <= work.rows_done}

@@ -1,4 +1,6 @@
 import test_tabs { css, open_tab }
+import ../rules/vests { bound_off_vest }
+import ./opening { open_at }
 
 with test_tabs
 
@@ -31,4 +33,23 @@ test "there's nothing to unpick or to blame at row 1" {
   tab.type("Between rows, I count", "51")
   tab.click("Check")
   expect tab.has_text(css(".finding"), "check your starting count")
+}
+
+test "each half is written out under its name, with its own shaping and count" {
+  tab = open_at(bound_off_vest(), 3)
+  tab.click("All rows")
+  expect tab.count(css("td.written")) == 2 + 2 * 5 + 1 and tab.count(css(".knitted")) == 4
+  expect tab.texts(css("td"))[8..16] == [
+    "Row 3 (RS)",
+    "Right half: k1, [k2, yo, k2tog] twice, k3",
+    "",
+    "12",
+    "Row 3, continued",
+    "Left half: join a second ball, bind off 6 (1 on the right needle), k2, [k2, yo, k2tog] twice, k1",
+    "Center neck",
+    "12",
+  ]
+  expect tab.texts(css("td.written")).last() == "Left half: bind off the last 9"
+  tab.click("Knit from row 6")
+  expect tab.texts(css(".counts dd")) == ["9", "9", "12", "9"]
 }

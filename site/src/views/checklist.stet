@@ -1,15 +1,28 @@
-// The steps of a row. Ticking one ticks all before it, so one tap keeps the knitter's place when
-// she has to put the work down.
-import ../rules/lines { Line }
+// The steps of a row, or of one half. Ticking one ticks all before it, in either half, so one tap
+// keeps the knitter's place when she has to put the work down.
+import ../rules/course { Course, Section }
+import ../rules/lines { lines_of }
 import ../work
 import ./threads { thread }
 
-pub view Checklist(lines: [Line]) {
-  live words = lines.map(line => line.text)
-  live done = common_start(@words, work.piece.ticked)
+// The halves often read alike, so a half's name goes with each of its steps.
+fn naming(section: Section) -> Text {
+  if section.part == :whole { "" } else { "{section.part.label}: " }
+}
+
+fn words_to_tick(section: Section) -> List<Text> {
+  lines_of(section, work.plan).map(line => naming(section) + line.text)
+}
+
+// `turn` is which of the row's sections to list.
+pub view Checklist(row: Course, turn: Int) {
+  live section = row.sections[turn]
+  live earlier = row.sections[..turn].flat_map(it => words_to_tick(it))
+  live words = @earlier + words_to_tick(@section)
+  live done = common_start(@words, work.piece.ticked) - @earlier.size
 
   fn tick(count: Int) {
-    ticked: List<Text> = @words[..count]
+    ticked: List<Text> = @words[..@earlier.size + count]
     work.change_piece(it => it.ticked = copy ticked)
   }
 
@@ -18,7 +31,7 @@ pub view Checklist(lines: [Line]) {
       <span>"Tick a step to keep your place"</span><span>"Stitches so far"</span>
     </p>
     <ol class="steps">
-      for index, line in lines key index {
+      for index, line in lines_of(@section, work.plan) key index {
         <li
           class="thread-{line.shaping_id.map(thread) else 0}"
           class.repeat={line.step is :repeat(_, _)}
@@ -26,7 +39,7 @@ pub view Checklist(lines: [Line]) {
           <label class="step">
             <input
               type="checkbox"
-              aria-label="Step {index + 1}: {line.text}"
+              aria-label="{naming(@section)}Step {index + 1}: {line.text}"
               checked={index < @done}
               on.change={tick(if checked { index + 1 } else { index })}
             />

@@ -1,4 +1,7 @@
 import test_tabs { css, open_tab }
+import ../rules/vests { vest }
+import ./opening { open_at }
+import ../rules/plan
 
 with test_tabs
 
@@ -21,4 +24,25 @@ test "a step that an edit has changed loses its tick" {
   tab.type("A repeat begins at stitch", "3")
   tab.click("Knit")
   expect tab.count(css(".steps :checked")) == 2
+}
+
+test "ticks run on from one half into the other" {
+  tab = open_at(vest, 2)
+  tab.click("Left half: Step 1: join a second ball")
+  tab.reload()
+  expect tab.count(css(".steps :checked")) == 4
+  tab.click("Left half: Step 1: join a second ball")
+  expect tab.count(css(".steps :checked")) == 3
+  tab.click("Right half: Step 2: [k2, yo, k2tog] twice")
+  expect tab.count(css(".steps :checked")) == 1
+}
+
+test "a tick stays with its half, though the other reads the same" {
+  tab = open_at(plan.Plan { ..vest, pattern: "", ground: :garter }, 3)
+  tab.click("Left half: Step 1: k12")
+  expect not tab.is_checked("Right half: Step 1: k12")
+  tab.click("Instructions")
+  tab.type("Row 1 is on the", "Wrong side")
+  tab.click("Knit")
+  expect tab.texts(css(".half h3"))[0] == "Right half" and tab.count(css(".steps :checked")) == 0
 }

@@ -5,6 +5,8 @@ import test_tabs { BrowserTab, css, open_tab }
 import ../rules/basket { Basket, Piece }
 import ../rules/plan { Plan }
 import ../rules/shaping { Shaping }
+import ../rules/vests { bound_off_vest, tapered_vest, vest }
+import ./opening { open_at }
 
 with test_tabs
 
@@ -198,4 +200,61 @@ test "a loop is an increase to the tallies, the count check and make-ups" {
   tab.click("Make it up now: Sides, row 3, right edge")
   expect tab.texts(css(".counts dd")) == ["25", "26"]
   expect tab.texts(css(".steps strong")) == ["loop on 1", "[p1, k4, p1] 4 times", "p1"]
+}
+
+test "the dividing row gives each half's steps and counts under its name" {
+  tab = open_at(vest, 2)
+  expect tab.texts(css(".half h3")) == ["Right half", "Left half"]
+  expect tab.texts(css(".half:nth-of-type(1) .steps strong"))
+    == ["k1", "[k2, yo, k2tog] twice", "k3"]
+  expect tab.texts(css(".half:nth-of-type(2) .steps strong"))
+    == ["join a second ball", "bind off 6", "k2", "[k2, yo, k2tog] twice", "k1"]
+  expect tab.texts(css(".steps .made")) == ["1", "9", "12", "0", "1", "3", "11", "12"]
+  expect tab.texts(css(".counts dd")) == ["12", "12", "18", "12"]
+  expect tab.is_visible("Now, with the neck's 6")
+  expect tab.texts(css(".steps .tag")) == ["Center neck −6, which leaves 1 on the right needle"]
+  tab.click("Row done")
+  expect tab.texts(css(".half h3")) == ["Left half", "Right half"]
+  expect tab.texts(css(".steps strong")) == ["p12", "p12"]
+}
+
+test "the needle has the first half at its tip, and then a gap" {
+  tab = open_at(vest, 3)
+  expect tab.texts(css(".needle-strip text")) == ["12", "Left half", "12", "Right half"]
+  first = tab.attribute(css(".needle-strip g:nth-of-type(1) .loops"), "d") else ""
+  second = tab.attribute(css(".needle-strip g:nth-of-type(2) .loops"), "d") else ""
+  expect first.starts_with("M165-") and second.ends_with("M115-5v10")
+}
+
+test "unpicking across the division brings back each screen, and the piece is whole again" {
+  tab = open_at(tapered_vest(), 2)
+  var screens = List<Text>()
+  for _ in 0..3 {
+    screens.push(tab.screen())
+    tab.click("Row done")
+  }
+
+  expect tab.texts(css(".tally"))
+    == ["4 of 4 decreased · done", "2 of 4 decreased · next in row 7", "6 of 6 bound off · done"]
+  for screen in reverse screens {
+    tab.click("Unpick a row")
+    expect tab.screen() == screen
+  }
+
+  expect tab.texts(css(".tally")) == [
+    "2 of 4 decreased · next in row 5",
+    "0 of 4 decreased · next in row 5",
+    "0 of 6 bound off · this row",
+  ]
+  tab.click("Unpick a row")
+  expect tab.count(css(".half")) == 0 and tab.texts(css(".counts dd")) == ["28", "28"]
+}
+
+test "a divided piece ends with each half's count, or with the last half bound off" {
+  expect open_at(vest, 10)
+    .has_text(css(".ending"), "12 stitches in the right half and 12 stitches in the left half.")
+  tab = open_at(bound_off_vest(), 7)
+  expect tab.texts(css(".half h3")) == ["Left half"] and tab.texts(css(".counts dd")) == ["9", "0"]
+  tab.click("Row done")
+  expect tab.is_visible("Finished") and tab.has_text(css(".ending"), "every stitch is bound off")
 }

@@ -3,3 +3,5 @@
 .needle-strip .loops { stroke: var(--thread) }
 text { fill: var(--muted-foreground); font-size: 11px; text-anchor: middle }
 .break { stroke: #3d2c14; stroke-width: 3; stroke-linecap: round; stroke-dasharray: 0 10 }
+.divided { max-height: 4.8rem }
+.divided text { font-size: 14px }

@@ -1,45 +1,66 @@
 // The stitches that are waiting on the left needle, each in the color of the step that will use it.
 // The tip is on the right, as it is in the knitter's hand.
-import ../rules/lines { Line }
+import ../rules/course { Course }
+import ../rules/lines { Line, lines_of }
+import ../work
 import ./glyphs { loops_path, stitch_width }
 import ./threads { thread }
 
-// A longer run is drawn with a break in it, so that a wide piece's edges can still be made out.
+// A longer run is drawn with a break in it, so that a wide piece's edges can still be made out. Two
+// halves share it.
 const longest_run = 24
 const break_width = 4
 
-fn drawn_width(line: Line) -> Int { min(line.step.uses(), longest_run) }
+// The bare needle between two halves.
+const gap_width = 4
 
-pub view NeedleStrip(lines: [Line]) {
-  width = lines.sum(drawn_width) * stitch_width
+fn drawn_width(line: Line, longest: Int) -> Int { min(line.step.uses(), longest) }
+
+pub view NeedleStrip(row: Course) {
+  longest = longest_run / row.sections.size
+  lines = row.sections.map(section => lines_of(section, work.plan))
+  widths = lines.map(own => own.sum(line => drawn_width(line, longest)))
+  width = (widths.sum() + gap_width * (widths.size - 1)) * stitch_width
+  top = if row.before is :whole(_) { -10 } else { -24 }
 
   <svg
     class="needle-strip"
+    class.divided={row.before is :halves(_, _)}
     role="img"
     aria-label="The left needle"
-    viewBox="-24 -10 {width + 56} 34"
+    viewBox="-24 {top} {width + 56} {24 - top}"
   >
     <path class="rod" d="M-16 -3H{width + 6}l24 3l-24 3H-16z"/>
     <circle class="rod" cx="-16" r="7"/>
-    for index, line in lines key index {
-      if line.step.uses() == 0 { continue }
-      first = lines[index + 1..].sum(drawn_width)
-      <g
-        class="thread-{line.shaping_id.map(thread) else 0}"
-        class.repeat={line.step is :repeat(_, _)}
-      >
-        <Run first={first} count={line.step.uses()}/>
-        <text x={(2 * first + drawn_width(line)) * stitch_width / 2} y="21">{label(line)}</text>
-      </g>
+    for turn, section in row.sections {
+      from = widths[turn + 1..].sum(later => later + gap_width)
+      <Runs lines={lines[turn]} from={from} longest={longest}/>
+      if section.part != :whole {
+        <text class="name" x={(2 * from + widths[turn]) * stitch_width / 2} y="-12">{section.part.label}</text>
+      }
     }
   </svg>
 }
 
-view Run(first: Int, count: Int) {
-  if count <= longest_run {
+view Runs(lines: [Line], from: Int, longest: Int) {
+  for index, line in lines key index {
+    if line.step.uses() == 0 { continue }
+    first = from + lines[index + 1..].sum(later => drawn_width(later, longest))
+    <g
+      class="thread-{line.shaping_id.map(thread) else 0}"
+      class.repeat={line.step is :repeat(_, _)}
+    >
+      <Run first={first} count={line.step.uses()} longest={longest}/>
+      <text x={(2 * first + drawn_width(line, longest)) * stitch_width / 2} y="21">{label(line)}</text>
+    </g>
+  }
+}
+
+view Run(first: Int, count: Int, longest: Int) {
+  if count <= longest {
     <path class="loops" d={loops_path(first, count)}/>
   } else {
-    half = (longest_run - break_width) / 2
+    half = (longest - break_width) / 2
     <path class="loops" d={loops_path(first, half) + loops_path(first + half + break_width, half)}/>
     <path
       class="break"

@@ -10,6 +10,10 @@ h2 small { font-size: 1.1rem; font-weight: 400; color: var(--muted-foreground); 
 .counts dt { font-size: .8rem; font-weight: 400; color: var(--muted-foreground) }
 .counts dd { margin: 0; font: 600 1.9rem/1.1 var(--font-heading) }
 
+.half { border-top: 1px solid var(--border); padding-top: .6rem }
+.half header { display: flex; flex-wrap: wrap; align-items: end; justify-content: space-between; gap: .25rem 1rem; margin-bottom: .4rem }
+.half h3 { margin: 0; font: 600 1.3rem/1.3 var(--font-heading) }
+
 .make-up { display: flex; flex-wrap: wrap; justify-content: space-between; gap: .25rem 1rem }
 .ending { font: 1.25rem/1.45 var(--font-heading) }
 

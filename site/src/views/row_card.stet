@@ -1,8 +1,10 @@
 // The row that's to be knitted next, spelled out.
 import icons { Icon }
-import ../rules/lines { glossary, lines_of, names }
+import ../rules/lines { glossary, names }
 import ../rules/course { Course }
-import ../rules/wording { write_count, write_snag }
+import ../rules/held { Held }
+import ../rules/row { Row }
+import ../rules/wording { write_count, write_part, write_snag }
 import ../work
 import ./checklist { Checklist }
 import ./needle_strip { NeedleStrip }
@@ -22,10 +24,23 @@ pub view RowCard() {
     </header>
     if work.current_row is some(row) {
       <div class="needle">
-        <Counts row={row}/><NeedleStrip lines={lines_of(row.sections[0], work.plan)}/>
+        if row.before is :whole(_) { <Counts row={row.sections[0].row}/> }
+        <NeedleStrip row={row}/>
       </div>
       <MakeUps/>
-      <Checklist lines={lines_of(row.sections[0], work.plan)}/>
+      for turn, section in row.sections {
+        if section.part == :whole {
+          <Checklist row={row} turn={turn}/>
+        } else {
+          <section class="half" aria-label={section.part.label}>
+            <header>
+              <h3>{section.part.label}</h3>
+              <Counts row={section.row} neck={work.plan.neck_in(work.rows_done + 1, section.part)}/>
+            </header>
+            <Checklist row={row} turn={turn}/>
+          </section>
+        }
+      }
       <Glossary row={row}/>
       if write_snag(work.guide) is some(snag) {
         <p class="alert warning snag-ahead">"There's a snag ahead. {snag}"</p>
@@ -34,7 +49,7 @@ pub view RowCard() {
       <p class="alert danger" role="alert">"{snag} You can mend that under Instructions."</p>
       if work.counters is not none { <MakeUps/> }
     } else if work.counters is some(counters) {
-      <Ending left={counters.stitches()}/>
+      <Ending held={counters.held}/>
     }
     if work.counters is none { <KeptPlace/> }
   </section>
@@ -62,9 +77,13 @@ view Heading() {
   </hgroup>
 }
 
-view Counts(row: Course) {
+// `neck` is how many of the stitches are waiting to be bound off for the division.
+view Counts(row: Row, neck: Int = 0) {
   <dl class="counts">
-    <div><dt>"On the needle now"</dt><dd>{row.before.count()}</dd></div>
+    <div>
+      <dt>if neck == 0 { "On the needle now" } else { "Now, with the neck's {neck}" }</dt>
+      <dd>{row.before.count()}</dd>
+    </div>
     <div><dt>"After this row"</dt><dd>{row.after.count()}</dd></div>
   </dl>
 }
@@ -103,13 +122,17 @@ view KeptPlace() {
   </p>
 }
 
-view Ending(left: Int) {
+view Ending(held: Held) {
   <p class="ending">
     "You've knitted {work.rows_done.with_noun("row", "rows")}, and "
-    if left == 0 {
+    if held.count() == 0 {
       "every stitch is bound off. Break the yarn and draw it through the last loop."
+    } else if held is :whole(_) {
+      "should have {write_count(held.count())} on the needle."
     } else {
-      "should have {write_count(left)} on the needle."
+      halves = held.parts(:right_side).filter(half => held.of(half).count() > 0)
+      counts = halves.map(half => "{write_count(held.of(half).count())} in {write_part(half)}")
+      "should have {counts.join(" and ")}."
     }
   </p>
 }
