@@ -1,6 +1,7 @@
 import ./guide { Guide }
 import ./plan { Plan }
 import ./shaping { Shaping }
+import ./vests
 
 table symbol(look: Look) -> u8 {
   :smooth      => 'v'
@@ -48,4 +49,19 @@ test "a loop is drawn at its edge, and a stitch that's slipped back only in its 
     "     vvv-vvv-     ",
     "v>ovv>ovv>ovv     ",
   ]
+}
+
+// Where a row's eyelets are.
+fn holes(guide: Guide, number: Int) -> List<Int> {
+  found = guide.rows[number - 1].sections.flat_map(section => marks(section.row, :k))
+  found.filter(mark => mark.look == :hole).map(mark => mark.x)
+}
+
+test "the diamonds run straight up into both shoulders" {
+  guide = Guide(vests.lace_pullover())
+  for number in 25..=63 by 2 {
+    below = holes(guide, (number - 1) % 8 + 1)
+    expect holes(guide, number).all(x => below.has(x))
+    expect guide.rows[number - 1].sections.all(section => section.row.repeats >= 2)
+  }
 }

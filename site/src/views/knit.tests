@@ -258,3 +258,20 @@ test "a divided piece ends with each half's count, or with the last half bound o
   tab.click("Row done")
   expect tab.is_visible("Finished") and tab.has_text(css(".ending"), "every stitch is bound off")
 }
+
+test "the picture has a gap in the fabric and on the needle" {
+  // The marker is one stitch in from the right edge.
+  tab = open_at(vest, 4)
+  expect tab.count(css(".course:nth-of-type(2) rect")) == 1
+  for (turn, x) in [(1, "-110"), (2, "-290")] {
+    half = css(".course:nth-of-type(3) rect:nth-of-type({turn})")
+    expect tab.attribute(half, "x") == x and tab.attribute(half, "width") == "120"
+  }
+
+  expect tab.attribute(css(".course:nth-of-type(3) .pin"), "cx") == "-161"
+  expect tab.count(css(".neck-edge")) == 2 * 8
+  right = tab.attribute(css(".fabric .loops:nth-of-type(2)"), "d") else ""
+  left = tab.attribute(css(".fabric .loops:nth-of-type(3)"), "d") else ""
+  expect right.starts_with("M-105-") and left.ends_with("M-175-5v10")
+  expect right.count("M") == 12 and left.count("M") == 12
+}

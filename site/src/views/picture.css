@@ -10,6 +10,7 @@ rect { fill: var(--shadow); shape-rendering: crispEdges }
 .layer-flat { fill: var(--tone) }
 .layer-raised { fill: color-mix(in srgb, var(--tone) 92%, white); stroke: var(--shadow); stroke-width: .9 }
 .layer-holes { fill: var(--card) }
+.neck-edge { stroke: var(--card); stroke-width: 2.5px; vector-effect: non-scaling-stroke }
 .pin { fill: var(--thread); stroke: var(--thread); stroke-width: 1.5 }
 .ahead .pin { fill: var(--card) }
 text { fill: var(--muted-foreground); text-anchor: end }
