@@ -1,7 +1,11 @@
 import json
 import test_tabs { css, open_tab }
 import ./rules/basket { Basket }
+import ./rules/division { Division }
+import ./rules/plan { Plan }
 import ./rules/samples
+import ./rules/vests { lace_pullover }
+import ./views/opening { open_at }
 
 with test_tabs
 
@@ -22,6 +26,21 @@ test "every screen fits a phone, even with a long name" {
   tab.type("Between rows, I count", "42")
   tab.press_in("Between rows, I count", "enter")
   expect tab.is_visible("Row 15") and not tab.overflows_horizontally(css("html"))
+}
+
+test "a divided piece fits a phone too" {
+  set_time_limit(120s)
+  tab = open_at(lace_pullover(), 26)
+  tab.resize(360, 740)
+  for screen in ["Instructions", "All rows", "Knit"] {
+    tab.click(screen)
+    expect not tab.overflows_horizontally(css("html"))
+  }
+
+  tab.type("Between rows, I count", "36")
+  tab.click("in the left half")
+  tab.click("Check")
+  expect tab.is_visible("Row 25") and not tab.overflows_horizontally(css("html"))
 }
 
 test "a snag is announced before the knitter gets to it" {
@@ -59,6 +78,15 @@ test "the largest piece can be drawn, listed and knitted" {
   expect tab.count(css(".course")) == 100 and tab.count(css(".course.ahead")) == 2
 }
 
+test "so can the largest divided piece, with a line for each half" {
+  set_time_limit(120s)
+  tab = open_at(Plan { stitches: 500, rows: 600, division: Division { row: 1, stitches: 100 } }, 0)
+  tab.click("All rows")
+  expect tab.count(css("td.written")) == 1200
+  tab.click("Knit from row 600")
+  expect tab.texts(css(".steps strong")) == ["p200", "p200"]
+}
+
 test "nothing breaks when things are pressed at random" {
   set_time_limit(120s)
   tab = open_tab("/")
@@ -91,6 +119,7 @@ test "no press in a tab that has fallen behind changes what another tab saved" {
     "Instructions/Remove Neck",
     "Instructions/Add shaping/Save",
     "Instructions/Edit Neck/Save",
+    "Instructions/Add a division/Save",
     "Pieces: Example: cardigan front/Make a copy",
     "Pieces: Example: cardigan front/Delete this piece",
     "Pieces: Example: cardigan front/Delete this piece/Undo",
@@ -140,4 +169,19 @@ test "the pieces that an earlier version saved are all carried on" {
   expect tab.texts(css(".row-card h2")) == ["Row 9 of 40"]
   tab.click(css(".piece-menu"))
   expect tab.texts(test_tabs.role(:menuitemradio)) == ["Back", "Front"]
+}
+
+test "a piece that was saved before there were divisions keeps its make-up" {
+  tab = open_tab("/")
+  shaping = `{"id":1,"name":"Side","edges":"left","first_row":1}`
+  missed = `{"shaping_id":1,"row":1,"edge":"left","action":"decrease","stitches":1}`
+  progress = `{"rows_done":2,"make_ups":[{"missed":` + missed + `,"row":3}]}`
+  piece = `{"name":"Back","plan":{"shapings":[`
+    + shaping
+    + `]},"progress":`
+    + progress
+    + `,"ticked":["k37"]}`
+  tab.store(:unsent, "knitting-basket", `{"pieces":[` + piece + `]}`)
+  tab.reload()
+  expect tab.texts(css(".steps strong")) == ["k37", "k2tog", "k1"] and tab.is_checked("Step 1: k37")
 }

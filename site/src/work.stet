@@ -106,6 +106,10 @@ pub fn remove_shaping(shaping: Shaping) {
   )
 }
 
+pub fn remove_division() {
+  change_with_undo("Removed the division.", it => it.plan.division = none)
+}
+
 // A change that would be a nuisance to reverse by hand.
 data Undoable { message: Text, before: Basket, after: Basket }
 

@@ -1,5 +1,6 @@
 // Puts rows and shaping instructions into a knitter's words.
 import ./clash { Clash, Label }
+import ./division { Division }
 import ./guide { Guide }
 import ./held { Part }
 import ./needle { Edge, Side, max_rows, max_stitches }
@@ -74,6 +75,18 @@ pub fn write_shaping(shaping: Shaping) -> Text {
   if shaping.times == 1 { return "{what} in row {shaping.first_row}." }
   which = if shaping.interval == 1 { "row" } else { "{ordinal(shaping.interval)} row" }
   "{with_times("{what} every {which},", shaping.times)}, from row {shaping.first_row}."
+}
+
+pub fn write_division(division: Division, starting: Int) -> Text {
+  parting = match division.stitches {
+    0 => "at the center"
+    1 => "and bind off the center stitch"
+    else => "and bind off the center {division.stitches} stitches"
+  }
+
+  what = "In row {division.row}, join a second ball {parting}. Then work both halves at once."
+  if (starting - division.stitches) % 2 == 0 { return what }
+  "{what} The odd stitch goes to {write_part(if division.is_mirrored { :right_half } else { :left_half })}."
 }
 
 pub fn write_edge(change: Change) -> Text {

@@ -4,6 +4,7 @@ import ../rules/basket { Yarn }
 import ../rules/wording { write_count, write_snag }
 import ../work
 import ./backup { Backup }
+import ./division_form { DivisionCard }
 import ./pattern_form { PatternForm }
 import ./picture { Picture }
 import ./shaping_list { ShapingList }
@@ -18,6 +19,7 @@ pub view InstructionsScreen() {
       }
       <Start/>
       <ShapingList/>
+      <DivisionCard/>
       <PatternForm/>
       <Backup/>
     </div>

@@ -36,7 +36,9 @@ pub view NeedleStrip(row: Course) {
       from = widths[turn + 1..].sum(later => later + gap_width)
       <Runs lines={lines[turn]} from={from} longest={longest}/>
       if section.part != :whole {
-        <text class="name" x={(2 * from + widths[turn]) * stitch_width / 2} y="-12">{section.part.label}</text>
+        <text class="name" x={(2 * from + widths[turn]) * stitch_width / 2} y="-12">
+          {section.part.label}
+        </text>
       }
     }
   </svg>
@@ -51,7 +53,9 @@ view Runs(lines: [Line], from: Int, longest: Int) {
       class.repeat={line.step is :repeat(_, _)}
     >
       <Run first={first} count={line.step.uses()} longest={longest}/>
-      <text x={(2 * first + drawn_width(line, longest)) * stitch_width / 2} y="21">{label(line)}</text>
+      <text x={(2 * first + drawn_width(line, longest)) * stitch_width / 2} y="21">
+        {label(line)}
+      </text>
     </g>
   }
 }

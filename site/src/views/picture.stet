@@ -40,7 +40,11 @@ pub view Picture(from: Int, to: Int, rows_done: Int? = none) {
         transform="translate(0 {-number * row_height})"
       >
         for section in row.sections {
-          <Stitches row={section.row} plain={work.plan.ground.stitch(row.side)} is_detailed={is_detailed}/>
+          <Stitches
+            row={section.row}
+            plain={work.plan.ground.stitch(row.side)}
+            is_detailed={is_detailed}
+          />
         }
         // These go over both halves, which may meet or overlap.
         for section in row.sections {

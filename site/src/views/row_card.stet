@@ -81,7 +81,9 @@ view Heading() {
 view Counts(row: Row, neck: Int = 0) {
   <dl class="counts">
     <div>
-      <dt>if neck == 0 { "On the needle now" } else { "Now, with the neck's {neck}" }</dt>
+      <dt>
+        if neck == 0 { "On the needle now" } else { "Now, with the neck's {neck}" }
+      </dt>
       <dd>{row.before.count()}</dd>
     </div>
     <div><dt>"After this row"</dt><dd>{row.after.count()}</dd></div>

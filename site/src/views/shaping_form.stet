@@ -55,9 +55,12 @@ pub view ShapingForm(draft: Shaping, on.close) {
         </label>
         <label class="double">
           "Where"
-          <select value={edit @edges}>
+          <select aria-label="Where" value={edit @edges}>
             for choice in Edges.all { <option value={choice.name}>{place(choice)}</option> }
           </select>
+          if work.plan.division is not none {
+            <small>"The first three choices are the outer edges."</small>
+          }
         </label>
         <label>"First in row" <input required inputmode="numeric" value={edit @first_row}/></label>
         <label>"Every … rows" <input required inputmode="numeric" value={edit @interval}/></label>
