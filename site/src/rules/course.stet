@@ -1,10 +1,10 @@
 // One row across all that's on the needle. Once that's divided, each half has a Row of its own.
-import ./held { Held, Part, halves_in_order }
+import ./held { Held, Part, halves_in_order, parts_add_up }
 import ./margins { HeldMargins }
 import ./needle { Side }
 import ./repeat { Repeat }
 import ./row { Row, has_room }
-import ./shaping { Change, growth_of }
+import ./shaping { Change, growth_of, totals_add_up }
 import ./stitch { Stitch }
 
 pub data Section { key part: Part, row: Row, joins_ball: Bool }
@@ -26,12 +26,24 @@ pub type Course {
       and section.row.after == @after.of(section.part)
       and section.row.changes == @changes.filter(change => section.part.has(change))
   }
+  // Shaping is never made at the other edge.
+  claim every section in @sections { moves_right_edge(section.row) }
+  // Between them, the sections use and make all that's on the needle.
+  claim @sections.sum(section => section.row.before.right + section.row.before.left)
+    == @before.total()
+  claim @sections.sum(section => section.row.after.right + section.row.after.left) == @after.total()
+  claim @after.total() >= 0
   // A half that's all bound off stays so.
   claim (@after is :whole(_)) == (@before is :whole(_))
   claim every part in @before.parts(@side) {
     @before.of(part).count() != 0 or @after.of(part) == @before.of(part)
   }
-  claim @after.count() == @before.count() + growth_of(@changes)
+  claim @after.total() == @before.total() + growth_of(@changes)
+
+spec fn moves_right_edge(row: Row) -> Bool {
+  row.after.right
+    == row.before.right + growth_of(row.changes.filter(change => change.edge == :right))
+}
 
 pub data Shortage { part: Part }
 
@@ -45,14 +57,26 @@ pub fn Course.new(
   is_dividing: Bool,
 ) -> Course {
   proved require before is :halves(_, _) or changes.all(change => not change.at_neck)
+  proved require changes.all(
+    change => not change.action.begins_row or change.edge == side.first_edge
+  )
   claim if succeeds {
     result.side == side and result.before == before and result.changes == changes
+  }
+
+  claim if succeeds {
+    every section in result.sections {
+      section.row.repeat == repeat and section.row.keeps_clear(margins.outer.border)
+    }
   }
 
   claim if fails shortage { is_short(before, shortage.part, changes, side) }
 
   var sections = List<Section>(), after = before
-  for part in before.parts(side) {
+  for at, part in before.parts(side) {
+    invariant after.total()
+      == before.total() + before.parts(side)[..at].sum(done => done.share(changes))
+
     own = changes.filter(change => part.has(change))
     if before.of(part).count() == 0 {
       if own.is_empty() { continue }
@@ -63,6 +87,7 @@ pub fn Course.new(
       fail Shortage { part }
     }
 
+    proof totals_add_up(row.changes, side)
     after = after.replacing(part, row.after)
     sections.push(Section {
       part,
@@ -71,6 +96,7 @@ pub fn Course.new(
     })
   }
 
+  proof parts_add_up(changes)
   Course { side, changes, before, after, sections }
 }
 

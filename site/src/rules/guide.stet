@@ -8,7 +8,6 @@ import ./pattern { PatternRow, read_pattern, repeat_width }
 import ./plan { Plan }
 import ./progress { MakeUp, after_make_ups, as_worked, in_effect }
 import ./repeat { Repeat }
-import ./row { Row }
 import ./shaping { Change, growth_of }
 import ./step { made_by, used_by }
 
@@ -52,17 +51,24 @@ pub type Guide {
       @start,
     )
   }
+  claim every i, row in @rows {
+    row.before.count() == if i == 0 { @start.count() } else { @rows[i - 1].after.count() }
+  }
   claim every i, row in @rows { (row.before is :halves(_, _)) == @plan.is_divided_in(i + 1) }
+  // Dividing leaves each half a stitch of its own, apart from the neck's.
+  claim every i, row in @rows {
+    if @plan.divides_in(i + 1) {
+      every half in row.before.parts(row.side) {
+        row.before.of(half).count() > @plan.neck_in(i + 1, half)
+      }
+    }
+  }
   // Each row has all the changes that are due in it, and no others.
   claim every i, row in @rows {
     row.changes == @changes.filter(change => change.row == i + 1)
   }
   claim every row in @rows {
     row.after.count() == row.before.count() + growth_of(row.changes)
-  }
-  // Shaping is never made at the other edge.
-  claim every row in @rows {
-    every section in row.sections { moves_right_edge(section.row) }
   }
   // The edge stitches stay out of the repeats.
   claim every row in @rows {
@@ -80,11 +86,6 @@ pub type Guide {
       }
     }
   }
-
-spec fn moves_right_edge(row: Row) -> Bool {
-  row.after.right
-    == row.before.right + growth_of(row.changes.filter(change => change.edge == :right))
-}
 
 spec fn follows(row: Course, line: PatternRow) -> Bool {
   row.sections.all(section => section.row.repeat == line.repeat)
@@ -191,10 +192,8 @@ fn Guide.add_row(edit self, edit margins: HeldMargins, make_ups: [MakeUp]) -> Sn
   held = @next_needle()
   is_dividing = @plan.divides_in(number)
   if is_dividing {
-    for half in held.parts(side) {
-      if held.of(half).count() <= @plan.neck_in(number, half) { return :empty_half(half) }
-    }
-
+    empty = held.parts(side).first_where(it => held.of(it).count() <= @plan.neck_in(number, it))
+    if empty is some(half) { return :empty_half(half) }
     margins = margins.divided(held)
   }
 
@@ -244,9 +243,12 @@ pub fn Guide.end(self) -> Held { @needle_after(@rows.size) }
 // What the row after the last would be worked on.
 pub fn Guide.next_needle(self) -> Held { @plan.needle_for(@rows.size + 1, @end(), @start) }
 
-// The steps of each row use exactly the stitches that the steps of the row before it made.
+// The steps of each row use exactly the stitches that the steps of the row before it made. So do
+// those of each half.
 pub proof fn rows_meet(guide: Guide, index: Int) {
   require 1 <= index < guide.rows.size
+  claim guide.rows[index].sections.sum(it => it.row.before.right + it.row.before.left)
+    == guide.rows[index - 1].sections.sum(it => it.row.after.right + it.row.after.left)
   claim every before in guide.rows[index - 1].sections {
     every after in guide.rows[index].sections {
       if before.part == after.part and before.row.steps() returns earlier {

@@ -1,4 +1,5 @@
 import ./needle { Side }
+import ./row { Row }
 import ./shaping { Action, Shaping }
 
 const armhole = Shaping {

@@ -1,6 +1,6 @@
 // All that's held on the needle, which is in one part until it's divided for the neck.
 import ./needle { Edge, Needle, Side }
-import ./shaping { Change }
+import ./shaping { Change, growth_of }
 
 // The stitches that are worked with one ball. `neck` is which of their edges is at the neck.
 pub table Part | label: Str    | neck: Edge? {
@@ -20,6 +20,18 @@ pub fn Part.has(self, change: Change) -> Bool {
   change.at_neck == (@neck == change.edge)
 }
 
+pub spec fn Part.share(self, changes: [Change]) -> Int {
+  growth_of(changes.filter(change => @has(change)))
+}
+
+// Each change is in just one half, and all but the neck's are in the whole.
+pub proof fn parts_add_up(changes: [Change]) {
+  claim Part.right_half.share(changes) + Part.left_half.share(changes) == growth_of(changes)
+  claim if changes.all(change => not change.at_neck) {
+    Part.whole.share(changes) == growth_of(changes)
+  }
+}
+
 pub table halves_in_order(side: Side) -> (Part, Part) {
   :right_side => (:right_half, :left_half)
   :wrong_side => (:left_half, :right_half)
@@ -32,6 +44,14 @@ pub fn Held.count(self) -> Int {
   match self {
     :whole(needle) => needle.count()
     :halves(right, left) => right.count() + left.count()
+  }
+}
+
+// The same count for proofs, where it can't overflow.
+pub spec fn Held.total(self) -> Int {
+  match self {
+    :whole(needle) => needle.right + needle.left
+    :halves(right, left) => right.right + right.left + left.right + left.left
   }
 }
 
