@@ -223,7 +223,7 @@ test "the needle has the first half at its tip, and then a gap" {
   expect tab.texts(css(".needle-strip text")) == ["12", "Left half", "12", "Right half"]
   first = tab.attribute(css(".needle-strip g:nth-of-type(1) .loops"), "d") else ""
   second = tab.attribute(css(".needle-strip g:nth-of-type(2) .loops"), "d") else ""
-  expect first.starts_with("M165-") and second.ends_with("M115-5v10")
+  expect first.starts_with("M195-") and second.ends_with("M115-5v10")
 }
 
 test "unpicking across the division brings back each screen, and the piece is whole again" {

@@ -11,8 +11,8 @@ import ./threads { thread }
 const longest_run = 24
 const break_width = 4
 
-// The bare needle between two halves.
-const gap_width = 4
+// The bare needle between two halves, which has to look wider than a break.
+const gap_width = 7
 
 fn drawn_width(line: Line, longest: Int) -> Int { min(line.step.uses(), longest) }
 
@@ -21,22 +21,27 @@ pub view NeedleStrip(row: Course) {
   lines = row.sections.map(section => lines_of(section, work.plan))
   widths = lines.map(own => own.sum(line => drawn_width(line, longest)))
   width = (widths.sum() + gap_width * (widths.size - 1)) * stitch_width
-  top = if row.before is :whole(_) { -10 } else { -24 }
+  is_whole = row.before is :whole(_)
+
+  // Two halves make a long needle, so their words grow with it, and can still be read on a phone.
+  font_size = if is_whole { 11 } else { (width / 30).clamp(11, 16) }
+  top = if is_whole { -10 } else { -12 - font_size }
 
   <svg
     class="needle-strip"
-    class.divided={row.before is :halves(_, _)}
+    class.divided={not is_whole}
+    font-size={font_size}
     role="img"
     aria-label="The left needle"
-    viewBox="-24 {top} {width + 56} {24 - top}"
+    viewBox="-24 {top} {width + 56} {13 + font_size - top}"
   >
     <path class="rod" d="M-16 -3H{width + 6}l24 3l-24 3H-16z"/>
     <circle class="rod" cx="-16" r="7"/>
     for turn, section in row.sections {
       from = widths[turn + 1..].sum(later => later + gap_width)
-      <Runs lines={lines[turn]} from={from} longest={longest}/>
+      <Runs lines={lines[turn]} from={from} longest={longest} baseline={10 + font_size}/>
       if section.part != :whole {
-        <text class="name" x={(2 * from + widths[turn]) * stitch_width / 2} y="-12">
+        <text x={(2 * from + widths[turn]) * stitch_width / 2} y="-12">
           {section.part.label}
         </text>
       }
@@ -44,7 +49,7 @@ pub view NeedleStrip(row: Course) {
   </svg>
 }
 
-view Runs(lines: [Line], from: Int, longest: Int) {
+view Runs(lines: [Line], from: Int, longest: Int, baseline: Int) {
   for index, line in lines key index {
     if line.step.uses() == 0 { continue }
     first = from + lines[index + 1..].sum(later => drawn_width(later, longest))
@@ -53,7 +58,7 @@ view Runs(lines: [Line], from: Int, longest: Int) {
       class.repeat={line.step is :repeat(_, _)}
     >
       <Run first={first} count={line.step.uses()} longest={longest}/>
-      <text x={(2 * first + drawn_width(line, longest)) * stitch_width / 2} y="21">
+      <text x={(2 * first + drawn_width(line, longest)) * stitch_width / 2} y={baseline}>
         {label(line)}
       </text>
     </g>
