@@ -94,6 +94,11 @@ test "nothing breaks when things are pressed at random" {
   tab.run_random_steps(60)
 }
 
+test "nor in a divided piece" {
+  set_time_limit(120s)
+  open_at(lace_pullover(), 25).run_random_steps(60)
+}
+
 test "a tab that missed a change catches up, and doesn't knit a row of the wrong piece" {
   tab = open_tab("/")
   tab.store(

@@ -34,6 +34,9 @@ pub fn Division.halves(self, needle: Needle, start: Needle, side: Side) -> Held 
 
 // How many of a half's stitches are the neck's, as the dividing row begins.
 pub fn Division.neck_in(self, half: Part, side: Side) -> Int {
+  spec is_second = half == if side == :right_side { Part.left_half } else { :right_half }
+  claim result == if is_second { @stitches } else { 0 }
+
   if half == halves_in_order(side).1 { @stitches } else { 0 }
 }
 

@@ -131,6 +131,12 @@ pub fn Plan.divides_in(self, row: Int) -> Bool {
 
 // What a row is worked on, if the one before it left `held`, and the piece began with `start`.
 pub fn Plan.needle_for(self, row: Int, held: Held, start: Needle) -> Held {
+  claim if @division is some(division) and division.row == row {
+    result == division.halves(held.of(:whole), start, @first_side.in_row(row))
+  } else {
+    result == held
+  }
+
   if @division is some(division) and division.row == row {
     return division.halves(held.of(:whole), start, @first_side.in_row(row))
   }

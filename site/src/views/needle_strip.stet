@@ -41,9 +41,7 @@ pub view NeedleStrip(row: Course) {
       from = widths[turn + 1..].sum(later => later + gap_width)
       <Runs lines={lines[turn]} from={from} longest={longest} baseline={10 + font_size}/>
       if section.part != :whole {
-        <text x={(2 * from + widths[turn]) * stitch_width / 2} y="-12">
-          {section.part.label}
-        </text>
+        <text x={(2 * from + widths[turn]) * stitch_width / 2} y="-12">{section.part.label}</text>
       }
     }
   </svg>
