@@ -21,29 +21,31 @@ It opens partway through an example. Press **New piece** to enter your own.
 
 ## The rules that it keeps
 
-**Each row uses exactly the stitches that the row before it left.** It's proved that a row's steps use up the needle, make the count that's given for them, and never ask for zero or fewer of anything. Putting steps into words is only tested.
+**Each row uses exactly the stitches that the row before it left.** It's proved that a row's steps use up the needle, make the count that's given for them, and never ask for zero or fewer of anything. In a divided piece, that's proved of each half, and of the two together. Putting steps into words is only tested.
 
-**You get all the shaping that you entered, and no other.** It's proved that "every 4th row, 6 times" is scheduled six times at each of its edges, in the right rows, and that merging the instructions loses and adds nothing. It's also proved that the guide follows that schedule, apart from your make-ups, and that each row moves each edge by just what's due. Which steps move it, and their order, are only tested.
+**Dividing loses no stitch and shifts no repeat.** It's proved that the rows have two halves from the dividing row on and not before, and that in that row the halves and the neck use the whole needle, with at least one stitch for each half. It's proved that the neck is centered on the starting stitches, with any odd stitch on the side that the piece says, whatever shaping or make-ups came first. It's also proved that each half that has stitches is worked once in a row, with its own shaping and the same pattern line, and that its repeats lie within its own stitches and are measured from the same fixed point as before. So none spans the gap. Which half comes first, and joining the second ball, are only tested.
 
-**The guide stops only when it's finished, or at a real snag.** It's proved that a guide with no snag has all the shaping, and all your rows unless every stitch is bound off first, and that no guide runs on beyond those. It's also proved that a snag is real: the pattern couldn't be read or has a clash, the next row has too few stitches, or it would pass 500 stitches or 600 rows. The snag's wording is only tested.
+**You get all the shaping that you entered, and no other.** It's proved that "every 4th row, 6 times" is scheduled six times at each of its edges, in the right rows, and that merging the instructions loses and adds nothing. That includes the neck edges and the neck's own bind-off. It's also proved that the guide follows that schedule, apart from your make-ups, and that each row moves each edge by just what's due. Which steps move it, and their order, are only tested.
+
+**The guide stops only when it's finished, or at a real snag.** It's proved that a guide with no snag has all the shaping and any division, and all your rows unless every stitch is bound off first, and that no guide runs on beyond those. It's also proved that a snag is real: the pattern couldn't be read or has a clash, the next row has too few stitches, in the half that it blames if there are two, or it would shape a neck edge that isn't there, divide off a half with no stitches, or pass 500 stitches or 600 rows. The snag's wording is only tested.
 
 **A repeat that no longer fits at an edge becomes plain stitches, without shifting the rest.** It's proved that the repeats are the ones that were read from your pattern, that they're whole, and that they always begin a whole number of repeats from one fixed point in the fabric, which is where you put it or else centers them. It's also proved that they stay out of the edge stitches and the margins, that less than one repeat is left plain beyond an edge's margin and shaping, and that a row goes without repeats only if none fits. Reading the stitch pattern, and finding its widest line, are only tested.
 
 **Binding off or increasing doesn't turn a repeat plain,** where that's the edge's only shaping in the row, unless some of the repeat's own stitches are bound off or become edge stitches. For a single row whose line isn't all plain, it's proved that such an edge costs no repeat beyond those stitches and its margin. That the guide tells each row the right plain stitch and margins is only tested, as are the choice between a kfb and a loop, and that other rows have no loop or slip.
 
-**A repeat that a decrease has broken doesn't come back until that edge is widened.** That's only tested as a whole. For a single row, it's proved that the next margin has room for the edge stitches and those that decreases left, shrinks no faster than the edge unless that's widened, and grows no further than the shaping calls for. Handing margins from row to row, and how much a missed decrease adds, aren't proved.
+**A repeat that a decrease has broken doesn't come back until that edge is widened.** That's only tested as a whole. For a single row, it's proved that the next margin has room for the edge stitches and those that decreases left, shrinks no faster than the edge unless that's widened, and grows no further than the shaping calls for. Handing margins from row to row and to each half, and how much a missed decrease adds, aren't proved.
 
 **A line that's labeled for one side is never given on the other.** It's proved that the rows alternate sides, take the pattern's lines in turn, and are each on the side that was read from their line's label. It's also proved that the check of the sides objects only if some line would fall on the other side, and that it blames the two settings just when changing either would put every line on its side. Reading the side from a label, and wording the refusal, are only tested.
 
 **A refusal never loses your place,** and nor does a snag or an edit that ends the guide before it. That's only tested. Unpicking, the tallies and the count check wait until the guide reaches your place again, or you choose an earlier row under All rows. It's proved that the counters are never those of another row than yours.
 
-**The tallies agree with the needle.** It's proved that each instruction has a tally, which counts just its own stitches in the rows that are done, out of the total that you entered, and gives its next row until it reaches that total. It's also proved that the starting count and the tallies add up to what's on the needle. All of that holds with make-ups too.
+**The tallies agree with the needle.** It's proved that each instruction has a tally, as does a neck that binds off any stitches. Each counts just its own stitches in the rows that are done, out of the total that you entered, and gives its next row until it reaches that total. It's also proved that the starting count and the tallies add up to what's on the needle, in both halves together. All of that holds with make-ups too.
 
-**Unpicking restores every counter.** No counter is stored: they're all worked out from your place. It's proved that however you knit on from a place, unpick, and make up or take back mistakes in those later rows, unpicking to that place gives back the same piece and counters, with no steps ticked. That supposes that you haven't edited the instructions meanwhile. It's also proved that a mistake is forgotten just when its own row is unpicked.
+**Unpicking restores every counter.** No counter is stored: they're all worked out from your place. It's proved that however you knit on from a place, unpick, and make up or take back mistakes in those later rows, unpicking to that place gives back the same piece and counters, with no steps ticked, across a division too. That supposes that you haven't edited the instructions meanwhile. It's also proved that a mistake is forgotten just when its own row is unpicked.
 
-For a wrong count, it's proved that the list has any one recent shaping change that was left out, wholly or in part, under its own row, and never one that's still to come or would have the opposite effect. It's proved that the repeats that you're told to count from were knitted and aren't plain. The list's order, and the rest of the hints, are only tested. It's proved that a make-up only puts shaping off, never loses or doubles it, and is refused just when it would cut the guide short.
+For a wrong count, it's proved that the list has any one recent shaping change that was left out, wholly or in part, under its own row, and never one that's still to come or would have the opposite effect. For a half, that's proved of its own shaping and all from before the dividing row, and that no other is listed. Offering a make-up only for its own is only tested. It's proved that the repeats that you're told to count from were knitted and aren't plain. The list's order, and the rest of the hints, are only tested. It's proved that a make-up only puts shaping off, never loses or doubles it, and is refused just when it would cut the guide short.
 
-The proofs cover calls that return, so they don't rule out a panic. They take on trust how many stitches each kind of stitch and step uses. As a second opinion, a model knitter (`knitter.tests`) follows the printed words of generated plans of up to 40 rows, and of one of the largest size. She tries four stitch patterns and none, centered or not, with and without make-ups. No proof reaches `work.stet` or the views, so which rule a button calls, and the screens, pictures, mirroring, saving and files, are only tested. Printing and "Keep the screen on" have no tests.
+The proofs cover calls that return, so they don't rule out a panic. They take on trust how many stitches each kind of stitch and step uses. As a second opinion, a model knitter (`knitter.tests`) follows the printed words of generated plans of up to 40 rows, whole and divided, and of one of each at the largest size. She tries four stitch patterns and none, centered or not, with and without make-ups. No proof reaches `work.stet` or the views, so which rule a button calls, and the screens, pictures, mirroring, saving and files, are only tested. Printing and "Keep the screen on" have no tests.
 
 ## Decisions and limits
 
@@ -67,6 +69,7 @@ The proofs cover calls that return, so they don't rule out a panic. They take on
 - Deleting a piece doesn't ask first. It has an Undo, for ten seconds or until the next change, which includes opening another piece.
 - Pieces that can't be read get a warning until the next change, and no download. The browser keeps their text, but the page has no way to get it back.
 - Pieces are saved in the storage area `:unsent`, which outlasts a killed browser. Any in `:local` are shown until the first change, and are then left as they were, so a build that only knows `:local` wouldn't see later work.
+- A build from before divisions would drop a piece's division, and couldn't read pieces that have shaping at a neck edge.
 - A picture of more than 25,000 stitches shows only the outline.
 
 ### Dividing for the neck
@@ -84,6 +87,6 @@ The proofs cover calls that return, so they don't rule out a panic. They take on
 
 ## The code
 
-`site/src/rules` has the rules and their claims, with no vars or views. Start at `row.stet` and `guide.stet`. Its folder `proofs` has the lemmas about tallies and unpicking. `site/src/work.stet` has the state, and `site/src/views` has the screens.
+`site/src/rules` has the rules and their claims, with no vars or views. Start at `row.stet`, which works one ball's stitches, `course.stet`, which puts the halves of a row together, and `guide.stet`. Its folder `proofs` has the lemmas about tallies and unpicking. `site/src/work.stet` has the state, and `site/src/views` has the screens.
 
 The page uses Stet's look, icons, tabs, menus, dialog, toasts, shortcuts, uploads and data table. It leaves out `sortable`, since the order of instructions means nothing; `zoomable`, since the picture is an overview and isn't knitted from; `tooltips`, since abbreviations are spelled out under the row, where a touch screen shows them too; and `panes` and `combobox`, since there's nothing to resize and every list of choices is short.
