@@ -13,11 +13,11 @@ It's written in Stet, whose pages are experimental. It has been tried only in Ch
 
 It opens partway through an example. Press **New piece** to enter your own.
 
-- **Instructions** takes the starting count, each shaping instruction by itself, and one repeat of the stitch pattern, with a line for each row, such as `Row 1 (RS): k2, (yo, k2tog) twice`. It also takes a division for the neck: its row, and how many stitches it binds off. You can download a piece there, or open one.
+- **Instructions** takes the starting count, each shaping instruction by itself, and one repeat of the stitch pattern, with a line for each row, such as `Row 1 (RS): k2, (yo, k2tog) twice`. **Repeats across** keeps the pattern to a panel of so many repeats, on a plain ground. The screen also takes a division for the neck: its row, and how many stitches it binds off. You can download a piece there, or open one.
 - **Knit** shows the next row. Press **Row done** (N) or **Unpick a row** (U), and tick a step if you have to stop partway. From the dividing row on, a row has each half's steps and count under its name.
 - **Is your count off?** (C) lists the rows, of the last 12, where a missed decrease or increase would explain what you counted. You can look further back, unpick to one of them, or make it up in the next row. Once the dividing row is done, you say which half you counted.
 - **All rows** writes out the whole piece, to print or to pick up from.
-- The menu of pieces can make a mirrored copy, for the other front, once the stitch pattern can be read. The shaping, the repeats and any halves change places, but each repeat's own stitches aren't reversed.
+- The menu of pieces can make a mirrored copy, for the other front, once the stitch pattern can be read and any panel fits. The shaping, the repeats and any halves change places, but each repeat's own stitches aren't reversed.
 
 ## The rules that it keeps
 
@@ -84,6 +84,16 @@ The proofs cover calls that return, so they don't rule out a panic. They take on
 - Ticks run through both halves in the order that they're worked. Row done and Unpick take the whole row.
 - A wrong count in one half lists that half's shaping, and the other outer edge's from before the dividing row, which can't be made up in this half. The neck's bind-off is listed for the half that worked it. Repeats from before the dividing row are suspected for either half, but aren't counted from unless they all lie in this one.
 - The picture keeps every stitch in its column, so halves that are widened past each other at the neck overlap, as the fabric would.
+
+### A panel
+
+- A piece has at most one panel, in one stitch pattern. "Repeats across" takes 1 to 500. Left empty, it gives as many repeats as fit. With no stitch pattern, the number is kept and has no effect, and choosing a ready-made pattern keeps it too.
+- The panel is that many times as wide as the widest line. A shorter line is repeated across the panel and no further. The rest of the row is plain, apart from its shaping.
+- The panel is centered on the starting stitches, with any odd stitch on the left, or else begins at "A repeat begins at stitch" and runs toward the left edge. It stays at that place in the fabric. Shaping that reaches it turns its repeats plain by the usual rules, and widening never adds to it.
+- If it doesn't lie between the edge stitches of the starting stitches, the pattern is refused, as an unreadable one is. The refusal gives the panel's width, and says what to change. A clash of sides is reported first.
+- A mirrored copy has the panel as far from the opposite edge. Unless that's where it already is, the copy has "A repeat begins at stitch" filled in.
+- The number is for the whole row, so the two halves of a divided piece share the one panel. Where they're widened past each other at the neck, a repeat that both have room for is worked only by the half that had room first, until its neck edge loses that repeat or it's all bound off. So there, one half's shaping or make-ups can change the other's repeats. If both find room in the same row, only one gets it.
+- The count check counts outward from a panel even if its lines are one stitch wide. It doesn't count from a panel's repeats that have since left the needle, or that half of it, even if it has been widened over them again.
 
 ## The code
 
