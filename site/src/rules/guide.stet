@@ -4,6 +4,7 @@ import ./course { Course, is_short }
 import ./held { Held, Part }
 import ./margins { HeldMargins }
 import ./needle { Needle, max_rows, max_stitches }
+import ./panel { Panel }
 import ./pattern { PatternRow, read_pattern, repeat_width }
 import ./plan { Plan }
 import ./progress { MakeUp, after_make_ups, as_worked, in_effect }
@@ -25,6 +26,7 @@ pub type Guide {
   pub readonly plan: Plan,
   pub readonly changes: List<Change>,
   pub readonly pattern: List<PatternRow>,
+  pub readonly panel: Panel? = none,
   pub readonly start: Needle,
   pub readonly rows: List<Course> = [],
   pub readonly snag: Snag? = none,
@@ -104,7 +106,7 @@ pub fn Guide.new(take plan: Plan, make_ups: [MakeUp] = []) -> Guide {
     result.pattern.is_empty()
   }
 
-  claim result.start == plan.start(repeat_width(result.pattern))
+  claim result.start == plan.start(repeat_width(result.pattern), panel: plan.panel(result.pattern))
 
   // It stops only when it's finished or has met a real snag, and has no row that isn't called for.
   claim if result.snag is some(snag) { result.is_stopped_by(snag) } else { result.is_finished() }
@@ -129,14 +131,15 @@ pub fn Guide.new(take plan: Plan, make_ups: [MakeUp] = []) -> Guide {
     }
   }
 
-  start = plan.start(repeat_width(pattern))
+  panel = plan.panel(pattern)
+  start = plan.start(repeat_width(pattern), panel: panel)
   if find_clash(pattern, plan.first_side, plan.first_pattern_row) is some(clash) {
-    return Guide { start, plan, changes, pattern, snag: :clash(clash) }
+    return Guide { start, plan, changes, pattern, panel, snag: :clash(clash) }
   }
 
   last_change = max(changes.map(change => change.row).max() else 0, plan.division?.row else 0)
   last_row = max(plan.rows, last_change)
-  var guide = Guide { start, plan, changes, pattern }
+  var guide = Guide { start, plan, changes, pattern, panel }
   var margins = HeldMargins(guide.plan.edge_stitches)
   while guide.rows.size < last_row and guide.snag is none {
     if guide.end().count() == 0 and guide.rows.size >= last_change { break }
@@ -209,7 +212,8 @@ fn Guide.add_row(edit self, edit margins: HeldMargins, make_ups: [MakeUp]) -> Sn
   if held is :whole(_) and due.any(change => change.at_neck) { return :no_neck }
   owed = make_ups.filter(it => it.missed.row <= number < it.row).map(it => it.missed)
   margins = margins.owing(owed, due, number)
-  row = Course(side, held, due, repeat, plain, margins, is_dividing) catch shortage {
+  kept_plain = if @panel is some(panel) { margins.around(panel, held) } else { margins }
+  row = Course(side, held, due, repeat, plain, kept_plain, is_dividing) catch shortage {
     return :too_few(shortage.part)
   }
 

@@ -1,6 +1,7 @@
 // How many stitches at each edge are kept out of the repeats.
 import ./held { Held, Part }
 import ./needle { Edge }
+import ./panel { Panel }
 import ./shaping { Change, total }
 import ./taper { Taper }
 
@@ -116,6 +117,19 @@ pub fn HeldMargins.owing(self, owed: [Change], due: [Change], row: Int) -> HeldM
     outer: @outer.owing(at_outer(owed), at_outer(due), row),
     neck: @neck.owing(at_neck(owed), at_neck(due), row),
   }
+}
+
+// The margins for one row of a piece that has a panel, which take in all that's outside it.
+pub fn HeldMargins.around(self, panel: Panel, held: Held) -> HeldMargins {
+  (right, left) = (held.of(:right_half), held.of(:left_half))
+  HeldMargins {
+    outer: @outer.at_least(right.right, left.left - panel.width()),
+    neck: @neck.at_least(left.right, right.left - panel.width()),
+  }
+}
+
+fn Margins.at_least(self, right: Int, left: Int) -> Margins {
+  Margins { ..self, right: max(@right, right), left: max(@left, left) }
 }
 
 fn at_outer(changes: [Change]) -> List<Change> { changes.filter(change => not change.at_neck) }

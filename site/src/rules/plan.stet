@@ -2,7 +2,8 @@
 import ./division { Division }
 import ./held { Held, Part }
 import ./needle { Needle, RowNumber, Side, StitchCount }
-import ./pattern { read_pattern, repeat_width }
+import ./panel { Panel, RepeatCount }
+import ./pattern { PatternRow, read_pattern, repeat_width }
 import ./shaping { Change, Shaping }
 import ./stitch { Stitch }
 
@@ -30,6 +31,8 @@ pub data Plan {
   first_pattern_row: RowNumber = 1,
   // A stitch at which a repeat begins, counted from the right edge. With none, they're centered.
   repeat_start: StitchCount? = none,
+  // How many repeats make up a panel. With none, there are as many as fit.
+  repeats_across: RepeatCount? = none,
   shapings: List<Shaping> = [],
   division: Division? = none,
 } where shapings.all(shaping => shapings.count(other => other.id == shaping.id) == 1)
@@ -102,21 +105,34 @@ proof fn merging_keeps(shapings: [Shaping], one: Shaping, side: Side) {
   }
 }
 
+// There's no panel without a stitch pattern.
+pub fn Plan.panel(self, pattern: [PatternRow]) -> Panel? {
+  if pattern.is_empty() { return none }
+  Panel { repeats: try @repeats_across, repeat_width: repeat_width(pattern) }
+}
+
 // The needle before the first row, for a repeat of this width.
-pub fn Plan.start(self, width: Int) -> Needle {
+pub fn Plan.start(self, width: Int, panel: Panel? = none) -> Needle {
   require width >= 1
   claim result.count() == @stitches
   claim if @repeat_start is some(stitch) { result.right == stitch - 1 }
 
   // Centered repeats leave as few stitches over as they can, and any odd one is on the left.
-  claim if @repeat_start is none {
+  claim if @repeat_start is none and panel is none {
     on_right = (result.right - @edge_stitches).floor_mod(width)
     on_left = (result.left - @edge_stitches).floor_mod(width)
     on_right <= on_left <= on_right + 1 and on_right + on_left < width
   }
 
-  left_over = (@stitches - 2 * @edge_stitches).floor_mod(width)
-  right = if @repeat_start is some(stitch) { stitch - 1 } else { @edge_stitches + left_over / 2 }
+  // A centered panel has as many stitches on each side, and any odd one on the left.
+  claim if @repeat_start is none and panel is some(centered) {
+    result.right <= result.left - centered.width() <= result.right + 1
+  }
+
+  inside = @stitches - 2 * @edge_stitches
+  left_over = if panel is some(it) { inside - it.width() } else { inside.floor_mod(width) }
+  centered = @edge_stitches + left_over.floor_div(2)
+  right = if @repeat_start is some(stitch) { stitch - 1 } else { centered }
   Needle { right, left: @stitches - right }
 }
 

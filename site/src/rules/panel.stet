@@ -1,0 +1,9 @@
+// So many repeats side by side, on a plain ground. A panel begins at the marker, and runs toward
+// the left edge.
+
+pub type RepeatCount = Int where 1 <= it <= 500, "Enter from 1 to 500 repeats."
+
+// `repeat_width` is that of the pattern's widest line.
+pub data Panel { repeats: RepeatCount, repeat_width: Int } where repeat_width >= 1
+
+pub fn Panel.width(self) -> Int { @repeats * @repeat_width }

@@ -1,0 +1,71 @@
+import ./guide { Guide }
+import ./lines { write_row }
+import ./plan { Plan }
+import ./progress { MakeUp }
+import ./shaping { Shaping }
+import ./sleeves { sleeve }
+import ./vests { once, shaped }
+
+// Each row in words, with a bar between two halves.
+fn written(plan: Plan, make_ups: [MakeUp] = []) -> List<Text> {
+  Guide(plan, make_ups).rows.map(row => row.sections.map(it => write_row(it, plan)).join(" | "))
+}
+
+test "a row has only so many repeats, in the center" {
+  expect written(sleeve())[..3] == [
+    "p11, [p2, k4, p2] once, p11",
+    "k11, [k2, p4, k2] once, k11",
+    "p11, [p2, C4F, p2] once, p11",
+  ]
+  expect written(Plan { ..sleeve(), repeats_across: 2 })[0] == "p7, [p2, k4, p2] twice, p7"
+  expect written(Plan { ..sleeve(), repeats_across: none })[0] == "p3, [p2, k4, p2] 3 times, p3"
+}
+
+test "an odd stitch is on the left" {
+  expect written(Plan { ..sleeve(), stitches: 31 })[..2]
+    == ["p11, [p2, k4, p2] once, p12", "k12, [k2, p4, k2] once, k11"]
+}
+
+test "a panel runs toward the left edge from the stitch where it begins" {
+  expect written(Plan { ..sleeve(), repeats_across: 2, repeat_start: 4 })[..2]
+    == ["p3, [p2, k4, p2] twice, p11", "k11, [k2, p4, k2] twice, k3"]
+}
+
+test "a shorter line is repeated across the panel and no further" {
+  pattern = "Row 1 (RS): k2, yo, k2tog\npurl"
+  expect written(Plan { ..sleeve(), stitches: 20, pattern, repeats_across: 2 })[..2]
+    == ["p6, [k2, yo, k2tog] twice, p6", "k6, p8, k6"]
+}
+
+test "with no stitch pattern, the number has no effect" {
+  plain = Plan { stitches: 20, pattern: each("", " \n"), repeat_start: each(none, some(1)) }
+  guide = Guide(Plan { ..plain, repeats_across: each(1, 2, 500) })
+  expect guide.rows == Guide(plain).rows and guide.snag is none
+}
+
+test "increases add to the ground, and never to the panel" {
+  rows = written(shaped(sleeve(), [Shaping { ..once(:increase, 1, :both, 3), times: 8 }]))
+  expect rows[2] == "pfb, p10, [p2, C4F, p2] once, p10, pfb"
+  expect rows[3] == "k12, [k2, p4, k2] once, k12"
+  expect rows[18] == "p19, [p2, k4, p2] once, p19"
+}
+
+test "a repeat that shaping reaches turns plain, and comes back only in its own columns" {
+  plan = Plan { ..sleeve(), repeats_across: 2, repeat_start: 2 }
+  rows = written(shaped(plan, [once(:decrease, 1, :right, 1), once(:cast_on, 12, :right, 3)]))
+  expect rows[..4] == [
+    "p1, ssp, p6, [p2, k4, p2] once, p13",
+    "k13, [k2, p4, k2] once, k8",
+    "cast on 12 (and work them plain), p8, [p2, C4F, p2] once, p13",
+    "k13, [k2, p4, k2] twice, k12",
+  ]
+}
+
+test "a missed decrease doesn't move the panel" {
+  plan = shaped(sleeve(), [once(:decrease, 1, :right, 1)])
+  expect written(plan, make_ups: [MakeUp { missed: plan.changes()[0], row: 3 }])[1..4] == [
+    "k11, [k2, p4, k2] once, k11",
+    "p1, ssp, p8, [p2, C4F, p2] once, p11",
+    "k11, [k2, p4, k2] once, k10",
+  ]
+}
