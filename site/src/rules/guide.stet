@@ -16,6 +16,7 @@ import ./step { made_by, used_by }
 pub type Snag =
   | unreadable(message: Text)
   | clash(Clash)
+  | misfit(Panel)
   | too_few(Part)
   | too_many
   | too_long
@@ -137,6 +138,10 @@ pub fn Guide.new(take plan: Plan, make_ups: [MakeUp] = []) -> Guide {
     return Guide { start, plan, changes, pattern, panel, snag: :clash(clash) }
   }
 
+  if panel is some(it) and not it.fits(start, plan.edge_stitches) {
+    return Guide { start, plan, changes, pattern, panel, snag: :misfit(it) }
+  }
+
   last_change = max(changes.map(change => change.row).max() else 0, plan.division?.row else 0)
   last_row = max(plan.rows, last_change)
   var guide = Guide { start, plan, changes, pattern, panel }
@@ -167,6 +172,7 @@ spec fn Guide.is_stopped_by(self, snag: Snag) -> Bool {
   not @is_finished() and match snag {
     :unreadable(_) => read_pattern(@plan.pattern) fails _
     :clash(clash) => find_clash(@pattern, @plan.first_side, @plan.first_pattern_row) == clash
+    :misfit(panel) => @panel == panel and not panel.fits(@start, @plan.edge_stitches)
     :too_few(part) => (part == :whole and left == 0) or is_short(held, part, due, side)
     :too_many => left + growth_of(due) > max_stitches
     :no_neck => not @plan.is_divided_in(@rows.size + 1) and due.any(change => change.at_neck)
@@ -183,7 +189,7 @@ fn Guide.add_row(edit self, edit margins: HeldMargins, make_ups: [MakeUp]) -> Sn
   claim margins.outer.border == @plan.edge_stitches
   claim identical(self, Guide { ..old self, rows: @rows })
   claim if result is some(snag) {
-    identical(self, old self) and @is_stopped_by(snag) and snag is not :unreadable(_) | :clash(_)
+    identical(self, old self) and @is_stopped_by(snag) and snag is not :unreadable(_) | :clash(_) | :misfit(_)
   } else {
     @rows.size == old @rows.size + 1
   }
@@ -225,7 +231,7 @@ fn Guide.add_row(edit self, edit margins: HeldMargins, make_ups: [MakeUp]) -> Sn
 }
 
 // Whether the stitch pattern is at fault, which leaves the guide with no rows at all.
-pub fn Guide.is_refused(self) -> Bool { @snag is some(:unreadable(_) | :clash(_)) }
+pub fn Guide.is_refused(self) -> Bool { @snag is some(:unreadable(_) | :clash(_) | :misfit(_)) }
 
 // Which line of the stitch pattern a row follows, counting both from 1.
 pub fn Guide.pattern_row(self, number: Int) -> Int? {

@@ -5,6 +5,7 @@ import ./progress { MakeUp }
 import ./shaping { Shaping }
 import ./sleeves { sleeve }
 import ./vests { once, shaped }
+import ./wording { write_snag }
 
 // Each row in words, with a bar between two halves.
 fn written(plan: Plan, make_ups: [MakeUp] = []) -> List<Text> {
@@ -68,4 +69,37 @@ test "a missed decrease doesn't move the panel" {
     "p1, ssp, p8, [p2, C4F, p2] once, p11",
     "k11, [k2, p4, k2] once, k10",
   ]
+}
+
+fn refusal(plan: Plan) -> Text {
+  guide = Guide(plan)
+  expect guide.is_refused() and guide.rows.is_empty()
+  write_snag(guide) else panic("no reason is given")
+}
+
+test "a panel may touch the edge stitches, but not take one" {
+  expect written(Plan { ..sleeve(), repeat_start: 2 })[0] == "p1, [p2, k4, p2] once, p21"
+  expect written(Plan { ..sleeve(), repeat_start: 22 })[0] == "p21, [p2, k4, p2] once, p1"
+  expect written(Plan { ..sleeve(), stitches: 10 })[0] == "p1, [p2, k4, p2] once, p1"
+  stitch = each(1, 23, 500)
+  expect refusal(Plan { ..sleeve(), repeat_start: stitch })
+    == "The panel is 8 stitches wide, and from stitch {stitch} it wouldn't lie between the edge stitches. Set “A repeat begins at stitch” to a number from 2 to 22, or empty it to center the panel."
+}
+
+test "a refusal gives the panel's width, and a change that would mend it" {
+  too_wide = "The panel is 32 stitches wide, but there's room for 28 between the edge stitches."
+  four = Plan { ..sleeve(), repeats_across: 4, repeat_start: each(none, some(2), some(6)) }
+  expect refusal(four) == "{too_wide} Set “Repeats across” to 3 or fewer."
+  expect refusal(Plan { ..four, repeat_start: 7 })
+    == "{too_wide} Set “Repeats across” to 3 or fewer, and empty “A repeat begins at stitch” to center the panel."
+  expect refusal(Plan { ..four, stitches: 17 }).ends_with("Set “Repeats across” to 1.")
+  expect refusal(Plan { ..sleeve(), stitches: 10, repeat_start: 3 }).contains("stitch” to 2, or")
+  expect refusal(Plan { ..sleeve(), stitches: 9 })
+    == "The panel is 8 stitches wide, but there's room for 7 between the edge stitches. Raise “Starting stitches”, or use a narrower stitch pattern."
+  expect refusal(Plan { ..sleeve(), stitches: 1 }).contains("there's room for 0 between")
+}
+
+test "a panel has to fit the starting stitches, however soon they're added to" {
+  plan = shaped(Plan { ..sleeve(), repeats_across: 4 }, [once(:cast_on, 10, :both, 1)])
+  expect refusal(plan).starts_with("The panel is 32 stitches wide")
 }

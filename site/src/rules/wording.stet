@@ -5,6 +5,7 @@ import ./guide { Guide }
 import ./held { Part }
 import ./needle { Edge, Side, max_rows, max_stitches }
 import ./notation { with_times, write_run, write_stitches }
+import ./panel { Panel, RepeatCount }
 import ./plan { Plan }
 import ./row { Row }
 import ./shaping { Change, Shaping }
@@ -100,6 +101,7 @@ pub fn write_snag(guide: Guide) -> Text? {
   match try guide.snag {
     :unreadable(message) => message
     :clash(clash) => write_clash(clash, guide.plan)
+    :misfit(panel) => write_misfit(panel, guide.plan)
     :too_few(_) if left == 0 =>
       "Row {row - 1} binds off the last stitch, but {write_unfinished(guide)}."
     :too_few(:whole) =>
@@ -158,6 +160,28 @@ fn write_label(label: Label) -> Text {
 }
 
 fn write_side(side: Side) -> Text { side.label.lower_ascii() }
+
+fn write_misfit(panel: Panel, plan: Plan) -> Text {
+  wide = "The panel is {write_count(panel.width())} wide"
+  room = max(0, plan.stitches - 2 * plan.edge_stitches)
+  if plan.repeat_start is some(stitch) and panel.width() <= room {
+    (first, last) = (plan.edge_stitches + 1, plan.edge_stitches + 1 + room - panel.width())
+    choice = if first == last { "{first}" } else { "a number from {first} to {last}" }
+    return "{wide}, and from stitch {stitch} it wouldn't lie between the edge stitches. "
+      + "Set “A repeat begins at stitch” to {choice}, or empty it to center the panel."
+  }
+
+  too_wide = "{wide}, but there's room for {room} between the edge stitches."
+  most = RepeatCount.of(room / panel.repeat_width)
+    else return "{too_wide} Raise “Starting stitches”, or use a narrower stitch pattern."
+  advice = "{too_wide} Set “Repeats across” to {most}{if most > 1 { " or fewer" } else { "" }}"
+  narrower = Panel { ..panel, repeats: most }
+  if narrower.fits(plan.start(panel.repeat_width, panel: narrower), plan.edge_stitches) {
+    return "{advice}."
+  }
+
+  "{advice}, and empty “A repeat begins at stitch” to center the panel."
+}
 
 // Of a long list, only the first rows and the last are named.
 pub fn write_rows(rows: [Int]) -> Text {
