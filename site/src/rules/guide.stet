@@ -189,7 +189,9 @@ fn Guide.add_row(edit self, edit margins: HeldMargins, make_ups: [MakeUp]) -> Sn
   claim margins.outer.border == @plan.edge_stitches
   claim identical(self, Guide { ..old self, rows: @rows })
   claim if result is some(snag) {
-    identical(self, old self) and @is_stopped_by(snag) and snag is not :unreadable(_) | :clash(_) | :misfit(_)
+    identical(self, old self)
+      and @is_stopped_by(snag)
+      and snag is not :unreadable(_) | :clash(_) | :misfit(_)
   } else {
     @rows.size == old @rows.size + 1
   }

@@ -103,3 +103,24 @@ test "a panel has to fit the starting stitches, however soon they're added to" {
   plan = shaped(Plan { ..sleeve(), repeats_across: 4 }, [once(:cast_on, 10, :both, 1)])
   expect refusal(plan).starts_with("The panel is 32 stitches wide")
 }
+
+fn mirror_of(plan: Plan) -> Plan { plan.mirrored() else panic("it can't be mirrored") }
+
+test "a mirrored copy has the panel as far from the opposite edge" {
+  expect written(mirror_of(Plan { ..sleeve(), stitches: 31 }))[0] == "p12, [p2, k4, p2] once, p11"
+  expect written(mirror_of(Plan { ..sleeve(), repeats_across: 2, repeat_start: 4 }))[0]
+    == "p11, [p2, k4, p2] twice, p3"
+  expect mirror_of(sleeve()) == sleeve()
+}
+
+test "wherever a panel is, it's mirrored just when it isn't refused" {
+  pattern = "k2, p2\npurl"
+  sized = Plan { stitches: each(8..=15), edge_stitches: each(0..=2), pattern, repeats_across: 2 }
+  for stitch in 0..=16 {
+    plan = Plan { ..sized, repeat_start: if stitch == 0 { none } else { stitch } }
+    expect (plan.mirrored() is none) == Guide(plan).is_refused()
+    mirror = plan.mirrored() else continue
+    expect Guide(mirror).rows[0].sections[0].row.steps()
+      == Guide(plan).rows[0].sections[0].row.steps().reversed()
+  }
+}

@@ -185,13 +185,22 @@ pub fn Plan.put(edit self, shaping: Shaping) {
 }
 
 // The plan for the opposite front or shoulder. The repeats move to match, but their own stitches
-// aren't reversed. That takes their width, so this is none if the pattern can't be read.
+// aren't reversed. That takes their width, so this is none if the pattern can't be read, and it is
+// if a panel doesn't fit.
 pub fn Plan.mirrored(self) -> Plan? {
   shapings = @shapings.map(shaping => Shaping { ..shaping, edges: shaping.edges.opposite() })
   division = @division.map(it => Division { ..it, is_mirrored: not it.is_mirrored })
   pattern = read_pattern(@pattern) catch _ { return none }
   width = repeat_width(pattern)
-  start = @start(width)
-  if (start.left - start.right) % width == 0 { return Plan { ..self, shapings, division } }
-  Plan { ..self, shapings, division, repeat_start: start.left.floor_mod(width) + 1 }
+  start = @start(width, panel: @panel(pattern))
+  var mirror = Plan { ..self, shapings, division }
+  if @panel(pattern) is some(panel) {
+    if not panel.fits(start, @edge_stitches) { return none }
+    on_left = start.left - panel.width()
+    if on_left != start.right { mirror.repeat_start = on_left + 1 }
+  } else if (start.left - start.right) % width != 0 {
+    mirror.repeat_start = start.left.floor_mod(width) + 1
+  }
+
+  mirror
 }
