@@ -146,9 +146,12 @@ pub fn Guide.new(take plan: Plan, make_ups: [MakeUp] = []) -> Guide {
   last_row = max(plan.rows, last_change)
   var guide = Guide { start, plan, changes, pattern, panel }
   var margins = HeldMargins(guide.plan.edge_stitches)
+
+  // Two halves would part a panel at the center, until one of them is widened past that.
+  var split = guide.plan.stitches / 2 - guide.start.right
   while guide.rows.size < last_row and guide.snag is none {
     if guide.end().count() == 0 and guide.rows.size >= last_change { break }
-    guide.snag = guide.add_row(edit margins, put_off)
+    guide.snag = guide.add_row(edit margins, edit split, put_off)
   }
 
   guide
@@ -183,7 +186,12 @@ spec fn Guide.is_stopped_by(self, snag: Snag) -> Bool {
   }
 }
 
-fn Guide.add_row(edit self, edit margins: HeldMargins, make_ups: [MakeUp]) -> Snag? {
+fn Guide.add_row(
+  edit self,
+  edit margins: HeldMargins,
+  edit split: Int,
+  make_ups: [MakeUp],
+) -> Snag? {
   proved require find_clash(@pattern, @plan.first_side, @plan.first_pattern_row) is none
   proved require not @is_finished() and margins.outer.border == @plan.edge_stitches
   claim margins.outer.border == @plan.edge_stitches
@@ -220,7 +228,13 @@ fn Guide.add_row(edit self, edit margins: HeldMargins, make_ups: [MakeUp]) -> Sn
   if held is :whole(_) and due.any(change => change.at_neck) { return :no_neck }
   owed = make_ups.filter(it => it.missed.row <= number < it.row).map(it => it.missed)
   margins = margins.owing(owed, due, number)
-  kept_plain = if @panel is some(panel) { margins.around(panel, held) } else { margins }
+  var kept_plain = margins
+  if @panel is some(panel) {
+    favored = if @plan.division?.is_mirrored == true { Part.right_half } else { :left_half }
+    split = margins.split_of(panel, held, split, favored)
+    kept_plain = margins.around(panel, held, split)
+  }
+
   row = Course(side, held, due, repeat, plain, kept_plain, is_dividing) catch shortage {
     return :too_few(shortage.part)
   }

@@ -119,12 +119,22 @@ pub fn HeldMargins.owing(self, owed: [Change], due: [Change], row: Int) -> HeldM
   }
 }
 
-// The margins for one row of a piece that has a panel, which take in all that's outside it.
-pub fn HeldMargins.around(self, panel: Panel, held: Held) -> HeldMargins {
+// Where the two halves part a panel in this row, if they did so at `split` in the row before.
+pub fn HeldMargins.split_of(self, panel: Panel, held: Held, split: Int, favored: Part) -> Int {
+  (right, left) = (held.of(:right_half), held.of(:left_half))
+  if held is :whole(_) { return split }
+  if right.count() == 0 { return 0 }
+  if left.count() == 0 { return panel.width() }
+  panel.move_split(split, right.left - @neck.left, @neck.right - left.right, favored)
+}
+
+// The margins for one row of a piece that has a panel. They take in all that's outside it, or
+// outside a half's share of it.
+pub fn HeldMargins.around(self, panel: Panel, held: Held, split: Int) -> HeldMargins {
   (right, left) = (held.of(:right_half), held.of(:left_half))
   HeldMargins {
     outer: @outer.at_least(right.right, left.left - panel.width()),
-    neck: @neck.at_least(left.right, right.left - panel.width()),
+    neck: @neck.at_least(left.right + max(split, 0), right.left - min(split, panel.width())),
   }
 }
 

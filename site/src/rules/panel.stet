@@ -1,5 +1,6 @@
 // So many repeats side by side, on a plain ground. A panel begins at the marker, and runs toward
 // the left edge.
+import ./held { Part }
 import ./needle { Needle }
 
 pub type RepeatCount = Int where 1 <= it <= 500, "Enter from 1 to 500 repeats."
@@ -12,4 +13,19 @@ pub fn Panel.width(self) -> Int { @repeats * @repeat_width }
 // Whether the panel lies between the edge stitches of this needle.
 pub fn Panel.fits(self, needle: Needle, edge_stitches: Int) -> Bool {
   needle.right >= edge_stitches and needle.left - @width() >= edge_stitches
+}
+
+// Halves that are widened past each other could both work the same repeat. So the right half has
+// the panel up to a `split`, and the left half has the rest. This moves the split for a row in
+// which the right half's repeats could run up to `right_to`, and the left half's could run on from
+// `left_from`. All of these count stitches to the left of the marker.
+pub fn Panel.move_split(self, split: Int, right_to: Int, left_from: Int, favored: Part) -> Int {
+  at = split.clamp(min(right_to, left_from), max(right_to, left_from))
+
+  // A repeat that it would cut goes to a half that has room for all of it.
+  from = at - at.floor_mod(@repeat_width)
+  to = from + @repeat_width
+  (suits_right, suits_left) = (at != from and to <= right_to, left_from <= from)
+  if suits_right and (favored == :right_half or not suits_left) { return to }
+  if suits_left { from } else { at }
 }

@@ -1,4 +1,6 @@
+import ./division { Division }
 import ./guide { Guide }
+import ./held { Part }
 import ./lines { write_row }
 import ./plan { Plan }
 import ./progress { MakeUp }
@@ -123,4 +125,55 @@ test "wherever a panel is, it's mirrored just when it isn't refused" {
     expect Guide(mirror).rows[0].sections[0].row.steps()
       == Guide(plan).rows[0].sections[0].row.steps().reversed()
   }
+}
+
+fn divided(plan: Plan, neck: Int) -> Plan {
+  Plan { ..plan, division: Division { row: 3, stitches: neck } }
+}
+
+test "the halves share the one panel, and a repeat that the neck cuts turns plain" {
+  expect written(divided(Plan { ..sleeve(), repeats_across: 3 }, 2))[2..4] == [
+    "p3, [p2, C4F, p2] once, p3 | join a second ball, bind off 2 (1 on the right needle), p2, [p2, C4F, p2] once, p3",
+    "k3, [k2, p4, k2] once, k3 | k3, [k2, p4, k2] once, k3",
+  ]
+  expect written(divided(sleeve(), 0))[3] == "k15 | k15"
+  expect written(divided(Plan { ..sleeve(), repeat_start: 3 }, 0))[3]
+    == "k15 | k5, [k2, p4, k2] once, k2"
+}
+
+test "a shorter line is worked in what each half has of the panel" {
+  plan = Plan { ..sleeve(), pattern: "Row 1 (RS): k6, yo, k2tog\npurl" }
+  expect written(divided(plan, 0))[3] == "k11, p3, k1 | k1, p3, k11"
+}
+
+// For each row from the dividing row on, how many repeats the right half has, and the left.
+fn shares(plan: Plan) -> List<Text> {
+  Guide(plan).rows[2..].map(row => {
+    counts = [Part.right_half, Part.left_half].map(half => row.row_of(half)?.repeats else 0)
+    "{counts[0]}{counts[1]}"
+  })
+}
+
+fn wrap(shapings: [Shaping]) -> Plan { shaped(divided(Plan { ..sleeve(), rows: 12 }, 0), shapings) }
+
+test "a half that's widened over the panel works it, until it loses it to the other" {
+  (right, left) = (once(:cast_on, 6, :right_neck, 4), once(:cast_on, 6, :left_neck, 7))
+  expect shares(wrap([right])).join(" ") == "00 00 10 10 10 10 10 10 10 10"
+  expect shares(wrap([left])).join(" ") == "00 00 00 00 00 01 01 01 01 01"
+  expect shares(wrap([right, left])) == shares(wrap([right]))
+  expect shares(wrap([left, Shaping { ..right, first_row: 8 }])) == shares(wrap([left]))
+  for loss in [once(:bind_off, 6, :right_neck, 10), once(:bind_off, 21, :right, 9)] {
+    expect shares(wrap([right, left, loss])).last() == "01"
+  }
+}
+
+test "a half that's widened over the other's panel gets no copy of it" {
+  plan = Plan { ..wrap([once(:cast_on, 20, :left_neck, 5)]), repeat_start: 3 }
+  expect shares(plan).all(share => share == "10")
+}
+
+test "if both halves reach a repeat at once, one has it for good, and in a mirrored copy the other" {
+  plan = wrap([Shaping { ..once(:increase, 1, :both_necks, 4), interval: 1, times: 7 }])
+  expect shares(plan).join(" ") == "00 00 00 00 00 00 01 01 01 01"
+  expect shares(mirror_of(plan)).join(" ") == "00 00 00 00 00 00 10 10 10 10"
 }
