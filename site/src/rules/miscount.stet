@@ -4,7 +4,9 @@
 import ./course { Course }
 import ./guide { Guide }
 import ./held { Part }
+import ./needle { Needle }
 import ./pattern { repeat_width }
+import ./row { Row }
 import ./shaping { Change, rows_of }
 
 // A row, and those of its changes that would put the count off in this direction if missed.
@@ -115,7 +117,7 @@ pub fn landmark(guide: Guide, rows_done: Size, part: Part = :whole) -> Landmark?
   }
 
   width = repeat_width(guide.pattern)
-  if width == 1 { return none }
+  if width == 1 and guide.panel is none { return none }
   index = try guide.rows[..rows_done].find_last_where(course => {
     row = course.row_of(part) else return false
     plain = guide.plan.ground.stitch(row.side)
@@ -123,11 +125,22 @@ pub fn landmark(guide: Guide, rows_done: Size, part: Part = :whole) -> Landmark?
   })
 
   row = try guide.rows[index].row_of(part)
-  needle = guide.needle_after(rows_done).of(part)
+
+  // An edge may be widened back over a panel's columns for many rows, and work no repeat there.
+  later = guide.rows[index + 1..rows_done]
+  if guide.panel is not none and later.any(it => beside(row, it.before.of(part)) is none) {
+    return none
+  }
+
+  (right, left) = try beside(row, guide.needle_after(rows_done).of(part))
+  Landmark { row: index + 1, right, left }
+}
+
+// The stitches to the right and left of a row's repeats, on a later needle that has all of those.
+fn beside(row: Row, needle: Needle) -> (Int, Int)? {
   edge = row.side.first_edge
   first = row.opening.sum(step => step.makes()) + needle.reach(edge) - row.after.reach(edge)
-  last = needle.count() - first - row.repeats * width
+  last = needle.count() - first - row.repeats * row.repeat.width
   if first < 0 or last < 0 { return none }
-  (right, left) = if edge == :right { (first, last) } else { (last, first) }
-  Landmark { row: index + 1, right, left }
+  if edge == :right { (first, last) } else { (last, first) }
 }
