@@ -102,5 +102,16 @@ view Placement() {
       />
       <small>"Counted from the right edge, before row 1."</small>
     </label>
+    <label>
+      "Repeats across"
+      <input
+        inputmode="numeric"
+        placeholder="As many as fit"
+        aria-label="Repeats across"
+        value={work.plan.repeats_across}
+        on.change={work.change_piece(it => it.plan.repeats_across = value)}
+      />
+      <small>"For a panel, with plain stitches on each side."</small>
+    </label>
   </div>
 }

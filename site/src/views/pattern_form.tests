@@ -1,4 +1,7 @@
 import test_tabs { BrowserTab, css, open_tab }
+import ../rules/plan { Plan }
+import ../rules/sleeves { sleeve }
+import ./opening { open_at }
 
 with test_tabs
 
@@ -187,4 +190,87 @@ test "a saved piece whose count runs into a bracket keeps its typing and its pla
   enter(tab, pattern_field, "k2, (yo, k2tog) 3 times")
   tab.click("Knit")
   expect tab.texts(css(".row-card h2")) == ["Row 8 of 40"]
+}
+
+const across_field = "Repeats across"
+
+fn choose(tab: BrowserTab, item: Str) {
+  tab.click(css(".piece-menu"))
+  tab.click(item)
+}
+
+test "one cable up a sleeve is in the rows, on the needle, in the picture and in the hints" {
+  tab = new_piece()
+  expect tab.value(across_field) == ""
+  expect tab.attribute(across_field, "placeholder") == "As many as fit"
+  enter(tab, "Starting stitches", "30")
+  tab.click("Rope cable")
+  enter(tab, across_field, "1")
+  expect rows(tab)[2] == "Row 3 (RS): p11, [p2, C4F, p2] once, p11"
+
+  tab.click("Knit")
+  for _ in 0..2 { tab.click("Row done") }
+  expect tab.texts(css(".steps strong")) == ["p11", "[p2, C4F, p2] once", "p11"]
+  expect tab.texts(css(".needle-strip text")) == ["11", "8", "11"]
+  crossings = tab.attribute(css(".course:nth-of-type(3) .layer-raised"), "d") else ""
+  expect crossings.bytes.count(byte => byte == 'M') == 1 and crossings.starts_with("M-60 0")
+  tab.type("Between rows, I count", "31")
+  tab.click("Check")
+  expect tab.has_text(css(".hints"), "You should find 11 at the right edge and 11 at the left")
+
+  tab.click("Instructions")
+  enter(tab, across_field, "2")
+  expect rows(tab)[0] == "Row 1 (RS): p7, [p2, k4, p2] twice, p7"
+  enter(tab, across_field, "")
+  expect rows(tab)[0] == "Row 1 (RS): p3, [p2, k4, p2] 3 times, p3"
+}
+
+test "a panel that's too wide is refused, and her place is kept" {
+  tab = open_at(sleeve(), 3)
+  tab.click("Instructions")
+  enter(tab, across_field, "4")
+  expect refusal(tab).starts_with("The panel is 32 stitches wide")
+  choose(tab, "Make a mirrored copy")
+  expect tab.has_text(css(".toast"), "Mend the stitch pattern first")
+
+  enter(tab, across_field, "3")
+  for typed in ["0", "501", "1.5"] { enter(tab, across_field, typed) }
+  tab.click("Knit")
+  expect tab.texts(css(".row-card h2")) == ["Row 4 of 20"]
+  expect tab.texts(css(".steps strong")) == ["k3", "[k2, p4, k2] 3 times", "k3"]
+}
+
+test "the number is kept when the stitch pattern is deleted" {
+  pattern = "Row 1 (RS): k2, yo, k2tog\npurl"
+  tab = open_at(Plan { ..sleeve(), stitches: 20, pattern, repeats_across: 2 }, 0)
+  tab.click("Instructions")
+  enter(tab, pattern_field, "")
+  expect rows(tab)[0] == "Row 1 (RS): p20" and tab.value(across_field) == "2"
+}
+
+test "the number outlasts a ready-made pattern, a reload and a download" {
+  (tab, phone) = (open_at(sleeve(), 0), open_tab("/", browser: "phone"))
+  tab.click("Instructions")
+  tab.click("Diamond lace")
+  tab.click("Download this piece")
+  phone.click("Instructions")
+  phone.add_file("piece.json", "application/json", tab.downloads()[0].body)
+  phone.type("Open a file", "piece.json")
+  tab.reload()
+  for device in [tab, phone] {
+    expect rows(device)[0] == "Row 1 (RS): k11, [k4, yo, ssk, k2] once, k11"
+    expect device.value(across_field) == "1"
+  }
+}
+
+test "the examples, and a piece that was saved before there were panels, have the box empty" {
+  tab = open_tab("/")
+  tab.click("Instructions")
+  expect tab.value(across_field) == ""
+  choose(tab, "Example: cabled sleeve")
+  expect tab.value(across_field) == ""
+  piece = `{"name":"Back","plan":{"stitches":18,"pattern":"k2, p2","repeat_start":2}}`
+  tab.store(:unsent, "knitting-basket", `{"pieces":[` + piece + `]}`)
+  tab.reload()
+  expect rows(tab)[0] == "Row 1 (RS): k1, [k2, p2] 4 times, k1" and tab.value(across_field) == ""
 }
