@@ -229,12 +229,38 @@ fn Knitter.count_after(self, row: Int) -> Int {
   @to - @from + @moved(:right, row) + @moved(:left, row)
 }
 
-// To center the repeats, she fits in as many as she can and halves the other stitches.
+fn Knitter.widest(self) -> Int { @motifs.map(motif => motif.width).max() else 1 }
+
+// To center the repeats, she fits in as many as she's told to, or else as many as she can, and
+// halves the other stitches.
 fn Knitter.repeat_column(self) -> Int {
   if @plan.repeat_start is some(stitch) { return stitch - 1 }
-  width = @motifs.map(motif => motif.width).max() else 1
-  repeats = (@plan.stitches - 2 * @plan.edge_stitches).floor_div(width)
-  (@plan.stitches - repeats * width) / 2
+  repeats =
+    @plan.repeats_across else (@plan.stitches - 2 * @plan.edge_stitches).floor_div(@widest())
+  (@plan.stitches - repeats * @widest()) / 2
+}
+
+// The panel's first column, and the one after its last.
+fn Knitter.panel(self) -> (Int, Int)? {
+  if @motifs.is_empty() { return none }
+  across = try @plan.repeats_across
+  (@repeat_column(), @repeat_column() + across * @widest())
+}
+
+// The columns in which a part has to keep up the pattern. It may leave the other half a repeat of
+// the widest line that's all past that half's neck edge, and any of a shorter line that's partly
+// so.
+fn Knitter.must_pattern(self, part: Part, row: Int) -> (Int, Int) {
+  (first, end) = @panel() else return (Int.min_value(), Int.max_value())
+  if part == :whole { return (first, end) }
+  other = @at(if part == :right_half { :left_half } else { :right_half })
+  if other.count_after(row - 1) == 0 { return (first, end) }
+  overlap = if @motif_for(row)?.width == @widest() { @widest() - 1 } else { 0 }
+  if part == :right_half {
+    return (first, min(end, other.from - other.moved(:right, row - 1) + overlap))
+  }
+
+  (max(first, other.to + other.moved(:left, row - 1) - overlap), end)
 }
 
 // The stitch that a decrease left, at an edge that hasn't been widened since.
@@ -247,6 +273,13 @@ data Memory { scars: List<Scar> = [], first: Int = Int.min_value(), end: Int = I
 // Returns how many rows she was given.
 fn Knitter.knit(self) -> Int {
   guide = Guide(@plan, @make_ups)
+  if @panel() is some((first, end))
+      and (first < @plan.edge_stitches or end > @plan.stitches - @plan.edge_stitches) {
+    expect guide.is_refused() and guide.rows.is_empty()
+    return 0
+  }
+
+  expect not guide.is_refused()
   looks = Part.all.map(part => @at(part))
   var memories = Part.all.map(_ => Memory {})
   for index, row in guide.rows {
@@ -259,9 +292,22 @@ fn Knitter.knit(self) -> Int {
     expect not @is_impossible(number)
     expect row.sections.map(section => section.part)
       == @parts_in(number).filter(part => looks[Int(part)].count_after(index) > 0)
+    var patterned = List<Int>()
     for turn, section in row.sections {
-      at = Int(section.part)
-      looks[at].work(section, number, is_dividing and turn == 1, edit memories[at])
+      (at, owed) = (Int(section.part), @must_pattern(section.part, number))
+      patterned += looks[at].work(
+        section,
+        number,
+        is_dividing and turn == 1,
+        owed,
+        edit memories[at],
+      )
+    }
+
+    // Each of a panel's columns is worked at most once in a row, and no other has the pattern.
+    if @panel() is some((first, end)) {
+      expect patterned.all(column => first <= column < end)
+        and Set.of(patterned).size == patterned.size
     }
   }
 
@@ -269,7 +315,15 @@ fn Knitter.knit(self) -> Int {
   guide.rows.size
 }
 
-fn Knitter.work(self, section: Section, number: Int, joins: Bool, edit memory: Memory) {
+// Returns the columns that she worked in pattern.
+fn Knitter.work(
+  self,
+  section: Section,
+  number: Int,
+  joins: Bool,
+  owed: (Int, Int),
+  edit memory: Memory,
+) -> List<Int> {
   var needles = Needles { left: @columns_after(number - 1) }
   var wanted = @columns_after(number)
   if is_turned(@plan, number) {
@@ -298,7 +352,12 @@ fn Knitter.work(self, section: Section, number: Int, joins: Bool, edit memory: M
   if motif is some(repeat) {
     @check_decreases(needles)
     @check_repeats(needles, wanted, repeat.width, memory.scars)
-    @check_plain(needles.plain.sorted(), memory.first, memory.end, repeat.width)
+    @check_plain(
+      needles.plain.sorted(),
+      max(memory.first, owed.0),
+      min(memory.end, owed.1),
+      repeat.width,
+    )
   }
 
   for scar in memory.scars {
@@ -308,6 +367,7 @@ fn Knitter.work(self, section: Section, number: Int, joins: Bool, edit memory: M
 
   if @is_widened(:right, number) { memory.first = Int.min_value() }
   if @is_widened(:left, number) { memory.end = Int.max_value() }
+  needles.repeats_at.flat_map(at => wanted[at..at + (motif?.width else 0)])
 }
 
 fn Knitter.motif_for(self, row: Int) -> Motif? {
@@ -406,6 +466,11 @@ data Instruction {
   times: Few,
 }
 
+fn Instruction.as_shaping(self, id: Int) -> Shaping {
+  Instruction { action, edges, stitches, first_row, interval, times } = self
+  Shaping { id, name: "", action, edges, stitches, first_row, interval, times }
+}
+
 test "following the words uses every stitch, moves each edge as asked, and stacks the repeats" (
   instructions: List<Instruction>,
   slips: List<Slip>,
@@ -417,10 +482,7 @@ test "following the words uses every stitch, moves each edge as asked, and stack
   first_side: Side,
   ground: Ground,
 ) {
-  shapings = List.filled_by(min(instructions.size, 4), id => {
-    Instruction { action, edges, stitches, first_row, interval, times } = instructions[id]
-    Shaping { id, name: "", action, edges, stitches, first_row, interval, times }
-  })
+  shapings = List.filled_by(min(instructions.size, 4), id => instructions[id].as_shaping(id))
 
   var plan = Plan {
     stitches: 1 + Int(extra),
@@ -437,12 +499,14 @@ test "following the words uses every stitch, moves each edge as asked, and stack
 }
 
 fn knit_every_chart(plan: Plan, slips: [Slip]) {
-  for chart in Chart.all {
-    var knitter = Knitter(plan, chart)
-    _ = knitter.knit()
-    for slip in slips[..min(slips.size, 4)] { knitter.miss(slip) }
-    _ = knitter.knit()
-  }
+  for chart in Chart.all { knit_chart(plan, chart, slips) }
+}
+
+fn knit_chart(plan: Plan, chart: Chart, slips: [Slip]) {
+  var knitter = Knitter(plan, chart)
+  _ = knitter.knit()
+  for slip in slips[..min(slips.size, 4)] { knitter.miss(slip) }
+  _ = knitter.knit()
 }
 
 type Neck = Int where 0 <= it <= 12
@@ -515,6 +579,53 @@ test "in a divided piece, each half does all of that too, and the repeats keep t
   knit_every_chart(plan, slips)
 }
 
+// Few stitches lie beside the panel, so that the shaping reaches it.
+test "a panel keeps to its columns and fills them, in a whole piece or shared by two halves" (
+  at_sides: List<Instruction>,
+  at_neck: List<Instruction>,
+  slips: List<Slip>,
+  across: Few,
+  beside: Neck,
+  start: Neck?,
+  neck: Border,
+  row: DividingRow,
+  is_mirrored: Bool,
+  edge_stitches: Border,
+  first_side: Side,
+) {
+  set_time_limit(120s)
+  var whole = Plan {
+    rows: 20,
+    first_side,
+    edge_stitches,
+    repeats_across: across,
+    repeat_start: start.map(column => 1 + column / 2),
+  }
+
+  for it in at_sides[..min(at_sides.size, 3)] { whole.put(it.as_shaping(whole.unused_id())) }
+  var divided = Plan { ..whole, division: Division { row, stitches: neck, is_mirrored } }
+
+  // Both necks are widened, so that the halves come to overlap.
+  widening = Instruction {
+    action: :increase,
+    edges: :both,
+    stitches: 1 + neck,
+    first_row: 1,
+    interval: 1,
+    times: 5,
+  }
+
+  for it in [widening] + at_neck[..min(at_neck.size, 3)] {
+    shaping = it.as_shaping(divided.unused_id())
+    divided.put(Shaping { ..shaping, edges: neck_edges(it.edges), first_row: row + it.first_row })
+  }
+
+  for chart in Chart.all {
+    stitches = across * Knitter(whole, chart).widest() + edge_stitches + beside
+    for plan in [whole, divided] { knit_chart(Plan { ..plan, stitches }, chart, slips) }
+  }
+}
+
 test "she can knit the largest divided piece, with a make-up across the division" {
   shapings: List<Shaping> = [
     Shaping { id: 1, name: "", edges: :both, first_row: 1, interval: 4, times: 150 },
@@ -544,4 +655,23 @@ test "she can knit the largest piece, with shaping all the way and a late make-u
   var knitter = Knitter(Plan { stitches: 500, rows: 600, edge_stitches: 10, shapings }, :fan)
   knitter.miss(Slip { pick: 149, rows_late: 3 })
   expect knitter.knit() == 600
+}
+
+test "she can knit the largest piece with a panel, as its halves are widened past each other" {
+  shapings: List<Shaping> = [
+    Shaping { id: 1, name: "", edges: :both, first_row: 1, interval: 4, times: 150 },
+    Shaping {
+      id: 2,
+      name: "",
+      action: :increase,
+      edges: :both_necks,
+      first_row: 12,
+      interval: 4,
+      times: 145,
+    },
+  ]
+
+  division = Division { row: 10, stitches: 21 }
+  plan = Plan { stitches: 500, rows: 600, repeats_across: 37, shapings, division }
+  expect Knitter(plan, :fan).knit() == 600
 }
