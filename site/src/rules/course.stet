@@ -45,6 +45,11 @@ spec fn moves_right_edge(row: Row) -> Bool {
     == row.before.right + growth_of(row.changes.filter(change => change.edge == :right))
 }
 
+// How many stitches the row works in pattern, in both halves together.
+pub spec fn Course.in_repeats(self) -> Int {
+  @sections.sum(section => section.row.repeats * section.row.repeat.width)
+}
+
 pub data Shortage { part: Part }
 
 pub fn Course.new(
@@ -66,8 +71,14 @@ pub fn Course.new(
 
   claim if succeeds {
     every section in result.sections {
-      section.row.repeat == repeat and section.row.keeps_clear(margins.outer.border)
+      section.row.repeat == repeat
+        and section.row.keeps_clear(margins.outer.border)
+        and section.row.keeps_out_of(margins.of(section.part))
     }
+  }
+
+  claim if succeeds {
+    result.in_repeats() <= before.parts(side).sum(part => margins.room_in(before, part))
   }
 
   claim if fails shortage { is_short(before, shortage.part, changes, side) }
@@ -76,6 +87,8 @@ pub fn Course.new(
   for at, part in before.parts(side) {
     invariant after.total()
       == before.total() + before.parts(side)[..at].sum(done => done.share(changes))
+    invariant sections.sum(section => section.row.repeats * section.row.repeat.width)
+      <= before.parts(side)[..at].sum(done => margins.room_in(before, done))
 
     own = changes.filter(change => part.has(change))
     if before.of(part).count() == 0 {

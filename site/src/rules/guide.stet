@@ -33,6 +33,7 @@ pub type Guide {
   pub readonly snag: Snag? = none,
 }
   claim @start.count() == @plan.stitches
+  claim @panel == @plan.panel(@pattern)
   // Make-ups or not, each instruction has as many changes as it asks for, and there are no others.
   claim every shaping in @plan.instructions() {
     @changes.count(change => change.shaping_id == shaping.id) == shaping.changes_asked()
@@ -77,6 +78,16 @@ pub type Guide {
   claim every row in @rows {
     every section in row.sections { section.row.keeps_clear(@plan.edge_stitches) }
   }
+  // No repeat strays from a panel's place in the fabric.
+  claim if @panel is some(panel) {
+    every row in @rows {
+      every section in row.sections { section.row.keeps_within(panel.width()) }
+    }
+  }
+  // No row has more repeats than she asked for, counting by the widest line.
+  claim if @plan.repeats_across is some(across) and not @pattern.is_empty() {
+    every row in @rows { row.in_repeats() <= across * repeat_width(@pattern) }
+  }
   // The rows alternate sides, and take the pattern's lines in turn. A line that's labeled for one
   // side is never given on the other.
   claim every i, row in @rows { row.side == @plan.first_side.in_row(i + 1) }
@@ -115,6 +126,10 @@ pub fn Guide.new(take plan: Plan, make_ups: [MakeUp] = []) -> Guide {
   claim if read_pattern(plan.pattern) fails problem { result.snag == :unreadable(problem.message) }
   claim if find_clash(result.pattern, plan.first_side, plan.first_pattern_row) is some(clash) {
     result.snag == :clash(clash)
+  }
+
+  claim if result.panel is some(panel) and not panel.fits(result.start, plan.edge_stitches) {
+    result.is_refused()
   }
 
   claim if result.is_refused() { result.rows.is_empty() }

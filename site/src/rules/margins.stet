@@ -1,6 +1,6 @@
 // How many stitches at each edge are kept out of the repeats.
 import ./held { Held, Part }
-import ./needle { Edge }
+import ./needle { Edge, Side }
 import ./panel { Panel }
 import ./shaping { Change, total }
 import ./taper { Taper }
@@ -101,6 +101,11 @@ pub fn HeldMargins.of(self, part: Part) -> Margins {
   }
 }
 
+// How many of a part's stitches lie between its margins.
+pub spec fn HeldMargins.room_in(self, held: Held, part: Part) -> Int {
+  max(0, held.of(part).right + held.of(part).left - @of(part).right - @of(part).left)
+}
+
 // A margin that's wider than its half runs on into the other, where its stitches stay plain.
 pub fn HeldMargins.divided(self, halves: Held) -> HeldMargins {
   right = max(@outer.border, @outer.right - halves.of(:right_half).count())
@@ -131,6 +136,17 @@ pub fn HeldMargins.split_of(self, panel: Panel, held: Held, split: Int, favored:
 // The margins for one row of a piece that has a panel. They take in all that's outside it, or
 // outside a half's share of it.
 pub fn HeldMargins.around(self, panel: Panel, held: Held, split: Int) -> HeldMargins {
+  claim result.outer.border == @outer.border
+  claim every side: Side {
+    held.parts(side).sum(part => result.room_in(held, part)) <= panel.width()
+  }
+
+  // Until the piece is divided, they keep nothing more out of the panel itself.
+  claim if held is :whole(needle) {
+    result.outer.right == max(@outer.right, needle.right)
+      and result.outer.left == max(@outer.left, needle.left - panel.width())
+  }
+
   (right, left) = (held.of(:right_half), held.of(:left_half))
   HeldMargins {
     outer: @outer.at_least(right.right, left.left - panel.width()),

@@ -107,6 +107,11 @@ proof fn merging_keeps(shapings: [Shaping], one: Shaping, side: Side) {
 
 // There's no panel without a stitch pattern.
 pub fn Plan.panel(self, pattern: [PatternRow]) -> Panel? {
+  claim (result is none) == (@repeats_across is none or pattern.is_empty())
+  claim if result is some(panel) and @repeats_across is some(across) {
+    panel.width() == across * repeat_width(pattern)
+  }
+
   if pattern.is_empty() { return none }
   Panel { repeats: try @repeats_across, repeat_width: repeat_width(pattern) }
 }
@@ -188,6 +193,15 @@ pub fn Plan.put(edit self, shaping: Shaping) {
 // aren't reversed. That takes their width, so this is none if the pattern can't be read, and it is
 // if a panel doesn't fit.
 pub fn Plan.mirrored(self) -> Plan? {
+  // A panel is as far from the right edge as it was from the left.
+  claim if result is some(copied) and read_pattern(@pattern) returns lines {
+    if @panel(lines) is some(panel) {
+      copied.panel(lines) == panel
+        and copied.start(panel.repeat_width, panel: panel).right
+          == @start(panel.repeat_width, panel: panel).left - panel.width()
+    }
+  }
+
   shapings = @shapings.map(shaping => Shaping { ..shaping, edges: shaping.edges.opposite() })
   division = @division.map(it => Division { ..it, is_mirrored: not it.is_mirrored })
   pattern = read_pattern(@pattern) catch _ { return none }

@@ -43,6 +43,18 @@ pub spec fn Row.keeps_clear(self, edge_stitches: Int) -> Bool {
       and min(made_by(@opening), made_by(@closing)) >= edge_stitches)
 }
 
+pub spec fn Row.keeps_out_of(self, margins: Margins) -> Bool {
+  @repeats == 0
+    or (used_by(@opening) >= margins.at(@side.first_edge)
+      and used_by(@closing) >= margins.at(@side.last_edge))
+}
+
+// Whether the repeats are all among this many stitches to the left of the marker.
+pub spec fn Row.keeps_within(self, width: Int) -> Bool {
+  on_right = used_by(if @side == :right_side { @opening } else { @closing })
+  @repeats == 0 or 0 <= on_right - @before.right <= width - @repeats * @repeat.width
+}
+
 pub data TooFewStitches {}
 
 // Casting on and binding off at the same edge cancel out.
