@@ -97,7 +97,7 @@ test "a refusal gives the panel's width, and a change that would mend it" {
   expect refusal(Plan { ..four, stitches: 17 }).ends_with("Set “Repeats across” to 1.")
   expect refusal(Plan { ..sleeve(), stitches: 10, repeat_start: 3 }).contains("stitch” to 2, or")
   expect refusal(Plan { ..sleeve(), stitches: 9 })
-    == "The panel is 8 stitches wide, but there's room for 7 between the edge stitches. Raise “Starting stitches”, or use a narrower stitch pattern."
+    == "The panel is 8 stitches wide, but there's room for 7 between the edge stitches. Even one repeat won't fit, so raise “Starting stitches”, or use a narrower stitch pattern."
   expect refusal(Plan { ..sleeve(), stitches: 1 }).contains("there's room for 0 between")
 }
 

@@ -173,7 +173,7 @@ fn write_misfit(panel: Panel, plan: Plan) -> Text {
 
   too_wide = "{wide}, but there's room for {room} between the edge stitches."
   most = RepeatCount.of(room / panel.repeat_width)
-    else return "{too_wide} Raise “Starting stitches”, or use a narrower stitch pattern."
+    else return "{too_wide} Even one repeat won't fit, so raise “Starting stitches”, or use a narrower stitch pattern."
   advice = "{too_wide} Set “Repeats across” to {most}{if most > 1 { " or fewer" } else { "" }}"
   narrower = Panel { ..panel, repeats: most }
   if narrower.fits(plan.start(panel.repeat_width, panel: narrower), plan.edge_stitches) {
