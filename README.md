@@ -27,9 +27,11 @@ It opens partway through an example. Press **New piece** to enter your own.
 
 **You get all the shaping that you entered, and no other.** It's proved that "every 4th row, 6 times" is scheduled six times at each of its edges, in the right rows, and that merging the instructions loses and adds nothing. That includes the neck edges and the neck's own bind-off. It's also proved that the guide follows that schedule, apart from your make-ups, and that each row moves each edge by just what's due. Which steps move it, and their order, are only tested.
 
-**The guide stops only when it's finished, or at a real snag.** It's proved that a guide with no snag has all the shaping and any division, and all your rows unless every stitch is bound off first, and that no guide runs on beyond those. It's also proved that a snag is real: the pattern couldn't be read or has a clash, the next row has too few stitches, in the half that it blames if there are two, or it would shape a neck edge that isn't there, divide off a half with no stitches, or pass 500 stitches or 600 rows. The snag's wording is only tested.
+**The guide stops only when it's finished, or at a real snag.** It's proved that a guide with no snag has all the shaping and any division, and all your rows unless every stitch is bound off first, and that no guide runs on beyond those. It's also proved that a snag is real: the pattern couldn't be read, has a clash or has a panel that doesn't fit, the next row has too few stitches, in the half that it blames if there are two, or it would shape a neck edge that isn't there, divide off a half with no stitches, or pass 500 stitches or 600 rows. The snag's wording is only tested.
 
-**A repeat that no longer fits at an edge becomes plain stitches, without shifting the rest.** It's proved that the repeats are the ones that were read from your pattern, that they're whole, and that they always begin a whole number of repeats from one fixed point in the fabric, which is where you put it or else centers them. It's also proved that they stay out of the edge stitches and the margins, that less than one repeat is left plain beyond an edge's margin and shaping, and that a row goes without repeats only if none fits. Reading the stitch pattern, and finding its widest line, are only tested.
+**A repeat that no longer fits at an edge becomes plain stitches, without shifting the rest.** It's proved that the repeats are the ones that were read from your pattern, that they're whole, and that they always begin a whole number of repeats from one fixed point in the fabric, which is where you put it or else centers them or their panel. It's also proved that they stay out of the edge stitches and the margins, that less than one repeat is left plain beyond an edge's margin and shaping, and that a row goes without repeats only if none fits. With a panel, the margins there take in all that's outside it, or outside a half's share. Reading the stitch pattern, and finding its widest line, are only tested.
+
+**No row has more repeats than you asked for.** It's proved that a row's repeats, in both halves together, cover no more stitches than that many of the widest line, and that none lies outside the panel's place in the fabric, whatever the shaping and make-ups. It's proved that the panel is centered or begins where you put it, that one that doesn't lie between the edge stitches is refused and gives no rows, and that a mirrored plan has it as far from the opposite edge. For a single row, it's proved that the rule for sharing a panel costs nothing to halves that don't overlap, gives a repeat to a half whose neck edge leaves room for it, and lets that half keep it. That the guide works all of the panel that fits, and hands the sharing from row to row, are only tested. So are finding the widest line, the refusal's wording, and that a piece with the box empty reads as it always did.
 
 **Binding off or increasing doesn't turn a repeat plain,** where that's the edge's only shaping in the row, unless some of the repeat's own stitches are bound off or become edge stitches. For a single row whose line isn't all plain, it's proved that such an edge costs no repeat beyond those stitches and its margin. That the guide tells each row the right plain stitch and margins is only tested, as are the choice between a kfb and a loop, and that other rows have no loop or slip.
 
@@ -45,7 +47,7 @@ It opens partway through an example. Press **New piece** to enter your own.
 
 For a wrong count, it's proved that the list has any one recent shaping change that was left out, wholly or in part, under its own row, and never one that's still to come or would have the opposite effect. For a half, that's proved of its own shaping and all from before the dividing row, and that no other is listed. Offering a make-up only for its own is only tested. It's proved that the repeats that you're told to count from were knitted and aren't plain. The list's order, and the rest of the hints, are only tested. It's proved that a make-up only puts shaping off, never loses or doubles it, and is refused just when it would cut the guide short.
 
-The proofs cover calls that return, so they don't rule out a panic. They take on trust how many stitches each kind of stitch and step uses. As a second opinion, a model knitter (`knitter.tests`) follows the printed words of generated plans of up to 40 rows, whole and divided, and of one of each at the largest size. She tries four stitch patterns and none, centered or not, with and without make-ups. No proof reaches `work.stet` or the views, so which rule a button calls, and the screens, pictures, mirroring, saving and files, are only tested. Printing and "Keep the screen on" have no tests.
+The proofs cover calls that return, so they don't rule out a panic. They take on trust how many stitches each kind of stitch and step uses. As a second opinion, a model knitter (`knitter.tests`) follows the printed words of generated plans of up to 40 rows, whole and divided, and of one of each at the largest size. She tries four stitch patterns and none, centered or not, with and without a panel, and with and without make-ups. No proof reaches `work.stet` or the views, so which rule a button calls, and the screens, pictures, the rest of mirroring, saving and files, are only tested. Printing and "Keep the screen on" have no tests.
 
 ## Decisions and limits
 
@@ -69,6 +71,7 @@ The proofs cover calls that return, so they don't rule out a panic. They take on
 - Deleting a piece doesn't ask first. It has an Undo, for ten seconds or until the next change, which includes opening another piece.
 - Pieces that can't be read get a warning until the next change, and no download. The browser keeps their text, but the page has no way to get it back.
 - Pieces are saved in the storage area `:unsent`, which outlasts a killed browser. Any in `:local` are shown until the first change, and are then left as they were, so a build that only knows `:local` wouldn't see later work.
+- A build from before panels would drop "Repeats across", and fill the row.
 - A build from before divisions would drop a piece's division, and couldn't read pieces that have shaping at a neck edge.
 - A picture of more than 25,000 stitches shows only the outline.
 
@@ -92,11 +95,11 @@ The proofs cover calls that return, so they don't rule out a panic. They take on
 - The panel is centered on the starting stitches, with any odd stitch on the left, or else begins at "A repeat begins at stitch" and runs toward the left edge. It stays at that place in the fabric. Shaping that reaches it turns its repeats plain by the usual rules, and widening never adds to it.
 - If it doesn't lie between the edge stitches of the starting stitches, the pattern is refused, as an unreadable one is. The refusal gives the panel's width, and says what to change. A clash of sides is reported first.
 - A mirrored copy has the panel as far from the opposite edge. Unless that's where it already is, the copy has "A repeat begins at stitch" filled in.
-- The number is for the whole row, so the two halves of a divided piece share the one panel. Where they're widened past each other at the neck, a repeat that both have room for is worked only by the half that had room first, until its neck edge loses that repeat or it's all bound off. So there, one half's shaping or make-ups can change the other's repeats. If both find room in the same row, only one gets it.
+- The number is for the whole row, so the two halves of a divided piece share the one panel. Where they're widened past each other at the neck, a repeat that both have room for is worked only by the half that had room first, until its neck edge loses that repeat or it's all bound off. Until then the other works it plain, even if an outer edge has cut it from the first. So there, one half's shaping or make-ups can change the other's repeats. If both find room in the same row, only one gets it.
 - The count check counts outward from a panel even if its lines are one stitch wide. It doesn't count from a panel's repeats that have since left the needle, or that half of it, even if it has been widened over them again.
 
 ## The code
 
-`site/src/rules` has the rules and their claims, with no vars or views. Start at `row.stet`, which works one ball's stitches, `course.stet`, which puts the halves of a row together, and `guide.stet`. Its folder `proofs` has the lemmas about tallies and unpicking. `site/src/work.stet` has the state, and `site/src/views` has the screens.
+`site/src/rules` has the rules and their claims, with no vars or views. Start at `row.stet`, which works one ball's stitches, `course.stet`, which puts the halves of a row together, and `guide.stet`. A panel reaches a row only as wider margins, in `margins.stet`. Its folder `proofs` has the lemmas about tallies and unpicking. `site/src/work.stet` has the state, and `site/src/views` has the screens.
 
 The page uses Stet's look, icons, tabs, menus, dialog, toasts, shortcuts, uploads and data table. It leaves out `sortable`, since the order of instructions means nothing; `zoomable`, since the picture is an overview and isn't knitted from; `tooltips`, since abbreviations are spelled out under the row, where a touch screen shows them too; and `panes` and `combobox`, since there's nothing to resize and every list of choices is short.
