@@ -190,8 +190,8 @@ pub fn Plan.put(edit self, shaping: Shaping) {
 }
 
 // The plan for the opposite front or shoulder. The repeats move to match, but their own stitches
-// aren't reversed. That takes their width, so this is none if the pattern can't be read, and it is
-// if a panel doesn't fit.
+// aren't reversed. That takes their width, so this is none if the pattern can't be read. A panel
+// that doesn't fit has no mirror image either.
 pub fn Plan.mirrored(self) -> Plan? {
   // A panel is as far from the right edge as it was from the left.
   claim if result is some(copied) and read_pattern(@pattern) returns lines {
