@@ -21,33 +21,46 @@ It opens partway through an example. Press **New piece** to enter your own.
 
 ## The rules that it keeps
 
-**Each row uses exactly the stitches that the row before it left.** It's proved that a row's steps use up the needle, make the count that's given for them, and never ask for zero or fewer of anything. In a divided piece, that's proved of each half, and of the two together. Putting steps into words is only tested.
+Each rule says how much of it is proved. The gaps that several share come last. REVIEWS.md has the known bugs.
 
-**Dividing loses no stitch and shifts no repeat.** It's proved that the rows have two halves from the dividing row on and not before, and that in that row the halves and the neck use the whole needle, with at least one stitch for each half. It's proved that the neck is centered on the starting stitches, with any odd stitch on the side that the piece says, whatever shaping or make-ups came first. It's also proved that each half that has stitches is worked once in a row, with its own shaping and the same pattern line, and that its repeats lie within its own stitches and are measured from the same fixed point as before. So none spans the gap. Which half comes first, and joining the second ball, are only tested.
+**Each row uses exactly the stitches that the row before it left.** It's proved that a row's steps use up the needle, make the count that's given for them, and never ask for zero or fewer of anything. In a divided piece, that's proved of each half, and of the two together.
+
+**Dividing loses no stitch and shifts no repeat.** It's proved that the rows have two halves from the dividing row on, and not before. In that row, the halves and the neck use the whole needle, and each half gets at least one stitch. The neck is centered on the starting stitches, with any odd stitch on the side that the piece says, whatever shaping or make-ups came first. Each half that has stitches is worked once in a row, with its own shaping and the same pattern line. Its repeats stay in their old columns, and none spans the gap. All of that is proved. Which half comes first, and joining the second ball, are only tested.
 
 **You get all the shaping that you entered, and no other.** It's proved that "every 4th row, 6 times" is scheduled six times at each of its edges, in the right rows, and that merging the instructions loses and adds nothing. That includes the neck edges and the neck's own bind-off. It's also proved that the guide follows that schedule, apart from your make-ups, and that each row moves each edge by just what's due. Which steps move it, and their order, are only tested.
 
-**The guide stops only when it's finished, or at a real snag.** It's proved that a guide with no snag has all the shaping and any division, and all your rows unless every stitch is bound off first, and that no guide runs on beyond those. It's also proved that a snag is real: the pattern couldn't be read, has a clash or has a panel that doesn't fit, the next row has too few stitches, in the half that it blames if there are two, or it would shape a neck edge that isn't there, divide off a half with no stitches, or pass 500 stitches or 600 rows. The snag's wording is only tested.
+**The guide stops only when it's finished, or at a real snag.** It's proved that a guide with no snag has all the shaping and any division, and all your rows unless every stitch is bound off first, and that no guide runs on beyond those. It's also proved that a snag is real. Either the stitch pattern is refused, or the next row has too few stitches, in the half that's blamed if there are two, or that row would shape a neck edge that isn't there, divide off a half with no stitches, or pass 500 stitches or 600 rows.
 
-**A repeat that no longer fits at an edge becomes plain stitches, without shifting the rest.** It's proved that the repeats are the ones that were read from your pattern, that they're whole, and that they always begin a whole number of repeats from one fixed point in the fabric, which is where you put it or else centers them or their panel. It's also proved that they stay out of the edge stitches and the margins, that less than one repeat is left plain beyond an edge's margin and shaping, and that a row goes without repeats only if none fits. With a panel, the margins there take in all that's outside it, or outside a half's share. Reading the stitch pattern, and finding its widest line, are only tested.
+**A repeat that no longer fits at an edge becomes plain stitches, without shifting the rest.** It's proved that the repeats are the ones that were read from your pattern, that they're whole, and that they stay out of the edge stitches. It's proved that they stay in the same columns from row to row, which are where you put them, or else centered.
 
-**No row has more repeats than you asked for.** It's proved that a row's repeats, in both halves together, cover no more stitches than that many of the widest line, and that none lies outside the panel's place in the fabric, whatever the shaping and make-ups. It's proved that the panel is centered or begins where you put it, that one that doesn't lie between the edge stitches is refused and gives no rows, and that a mirrored plan has it as far from the opposite edge. For a single row, it's proved that the rule for sharing a panel costs nothing to halves that don't overlap, gives a repeat to a half whose neck edge leaves room for it, and lets that half keep it. That the guide works all of the panel that fits, and hands the sharing from row to row, are only tested. So are finding the widest line, the refusal's wording, and that a piece with the box empty reads as it always did.
+**A repeat that fits is worked.** That's only partly proved. Each edge has a *margin* of stitches that are kept plain: the edge stitches, those that decreases have left, and any outside a panel. For a single row, it's proved that every repeat that fits between the margins and the shaping is worked, but not that the margins are as narrow as they could be. An increase can widen one too, so increasing by more than the edge stitches in one row can keep a repeat plain for the rest of the piece (REVIEWS.md, bug 1).
 
-**Binding off or increasing doesn't turn a repeat plain,** where that's the edge's only shaping in the row, unless some of the repeat's own stitches are bound off or become edge stitches. For a single row whose line isn't all plain, it's proved that such an edge costs no repeat beyond those stitches and its margin. That the guide tells each row the right plain stitch and margins is only tested, as are the choice between a kfb and a loop, and that other rows have no loop or slip.
+**No row has more repeats than you asked for.** It's proved that a row's repeats, in both halves together, cover no more stitches than that many of the widest line, and that none lies outside the panel, whatever the shaping and make-ups. It's proved that the panel is centered or begins where you put it, that one that doesn't lie between the edge stitches is refused and gives no rows, and that a mirrored copy has it as far from the opposite edge. The rule by which two halves share a panel is proved for one row at a time: halves that don't overlap cost each other nothing, a repeat goes to a half whose neck edge leaves room for it, and that half keeps it while it has room. That the guide applies this rule rightly is only tested, and so is that a piece with the box empty reads as it always did.
 
-**A repeat that a decrease has broken doesn't come back until that edge is widened.** That's only tested as a whole. For a single row, it's proved that the next margin has room for the edge stitches and those that decreases left, shrinks no faster than the edge unless that's widened, and grows no further than the shaping calls for. Handing margins from row to row and to each half, and how much a missed decrease adds, aren't proved.
+**Binding off or increasing doesn't turn a repeat plain,** where that's the edge's only shaping in the row, unless some of the repeat's own stitches are bound off or become edge stitches. For a single row whose line isn't all plain, it's proved that such an edge costs no repeat beyond those stitches and its margin. The choice between a kfb and a loop is only tested, and so is that other rows have no loop or slip.
 
-**A line that's labeled for one side is never given on the other.** It's proved that the rows alternate sides, take the pattern's lines in turn, and are each on the side that was read from their line's label. It's also proved that the check of the sides objects only if some line would fall on the other side, and that it blames the two settings just when changing either would put every line on its side. Reading the side from a label, and wording the refusal, are only tested.
+**A repeat that a decrease has broken doesn't come back until that edge is widened.** That's only tested as a whole. For a single row, it's proved that the next margin has room for the edge stitches and those that decreases left, and shrinks no faster than the edge does, unless the edge is widened.
+
+**A line that's labeled for one side is never given on the other.** It's proved that the rows alternate sides, take the pattern's lines in turn, and are each on the side that was read from their line's label. It's also proved that a pattern is refused for its sides only if some line would fall on the side opposite to its label, and that you're told to change "Row 1 is on the" or "Begin at pattern row" just when either would mend it.
 
 **A refusal never loses your place,** and nor does a snag or an edit that ends the guide before it. That's only tested. Unpicking, the tallies and the count check wait until the guide reaches your place again, or you choose an earlier row under All rows. It's proved that the counters are never those of another row than yours.
 
 **The tallies agree with the needle.** It's proved that each instruction has a tally, as does a neck that binds off any stitches. Each counts just its own stitches in the rows that are done, out of the total that you entered, and gives its next row until it reaches that total. It's also proved that the starting count and the tallies add up to what's on the needle, in both halves together. All of that holds with make-ups too.
 
-**Unpicking restores every counter.** No counter is stored: they're all worked out from your place. It's proved that however you knit on from a place, unpick, and make up or take back mistakes in those later rows, unpicking to that place gives back the same piece and counters, with no steps ticked, across a division too. That supposes that you haven't edited the instructions meanwhile. It's also proved that a mistake is forgotten just when its own row is unpicked.
+**Unpicking restores every counter.** No counter is stored: they're all worked out from your place. It's proved that however you knit on from a place, unpicking to it gives back the same piece and counters, with no steps ticked, across a division too. That supposes that you haven't edited the instructions meanwhile, and that any mistake that you've made up or taken back was in the rows that you unpick. It's also proved that a mistake is forgotten just when its own row is unpicked.
 
-For a wrong count, it's proved that the list has any one recent shaping change that was left out, wholly or in part, under its own row, and never one that's still to come or would have the opposite effect. For a half, that's proved of its own shaping and all from before the dividing row, and that no other is listed. Offering a make-up only for its own is only tested. It's proved that the repeats that you're told to count from were knitted and aren't plain. The list's order, and the rest of the hints, are only tested. It's proved that a make-up only puts shaping off, never loses or doubles it, and is refused just when it would cut the guide short.
+**A wrong count lists the rows that could explain it.** It's proved that if you left out one recent shaping change, wholly or in part, it's listed under its own row, and that the list has none that's still to come or would have the opposite effect. For a half, that's proved of its own shaping and all from before the dividing row, and no other is listed. It's proved that the repeats that you're told to count from aren't plain, and are in a finished row as the guide now gives it. The list's order, the numbers to count at each edge, the other hints and which make-ups are offered are only tested.
 
-The proofs cover calls that return, so they don't rule out a panic. They take on trust how many stitches each kind of stitch and step uses. As a second opinion, a model knitter (`knitter.tests`) follows the printed words of generated plans of up to 40 rows, whole and divided, and of one of each at the largest size. She tries four stitch patterns and none, centered or not, with and without a panel, and with and without make-ups. No proof reaches `work.stet` or the views, so which rule a button calls, and the screens, pictures, the rest of mirroring, saving and files, are only tested. Printing and "Keep the screen on" have no tests.
+**A make-up only puts shaping off.** It's proved that it never loses or doubles any, and is refused just when it would cut the guide short. It isn't proved that it leaves the repeats alone. The guide works all the rows out again, and can then show a repeat that you never knitted, and tell you to count from it (REVIEWS.md, bug 2).
+
+These gaps apply to all of the rules:
+
+- Reading the stitch pattern, its labels and its widest line is only tested. So is putting steps, snags and refusals into words.
+- What's proved of a single row supposes that the guide gives it the right margins and plain stitch. That's only tested, from row to row, in each half, around a panel and after a missed decrease.
+- No proof reaches `work.stet` or the views. So which rule a button calls, and the screens, pictures, saving and files, are only tested, as is mirroring apart from the panel's place. Printing and "Keep the screen on" have no tests.
+- The proofs don't rule out a panic, and they take on trust how many stitches each kind of stitch and step uses.
+
+As a second opinion, a model knitter (`knitter.tests`) follows the printed words of generated plans of up to 40 rows, whole and divided, and of one of each at the largest size. She tries four stitch patterns and none, centered or not, with and without a panel, and with and without make-ups.
 
 ## Decisions and limits
 
