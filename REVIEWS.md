@@ -30,3 +30,36 @@ README.md or the claims allow each of these, and each could hurt a knitter.
 - **A mirrored copy can have a snag that its original doesn't,** since its bind-offs wait for other rows. With 12 stitches, decrease 1 at the right edge and bind off 11 at the left, both in row 3. The original ends in row 4, and the copy stops before row 3, and says why.
 - **Halves that cross at the neck don't match if there's a panel.** With 26 stitches, one centered 8-stitch repeat, a division in row 2 that binds off nothing, and 8 cast on at each neck edge in row 3, the left half has the repeat and the right half stays plain.
 - **Two ways of losing pieces, which the owner has already accepted, are still there.** Opening another piece ends the Undo of a deletion. Damaged storage hides every piece, and the warning goes at the next press.
+
+## 2027-01-08, second review, at 35acdcb
+
+I looked where the review above didn't, in Chromium, and found two more bugs in make-ups. They're numbered on from its two. I found them by comparing the rows before and after some 8,000 single make-ups, on plans with 1 to 3 edge stitches, and then followed each by pressing the page's own buttons.
+
+These held:
+
+- Random presses on the Knit screen, in 483 plans. The steps, the needle, the picture's stitch count, the tallies and the count check always agreed.
+- Sample pages of two printouts, one in dark mode and one of a divided piece, and the three screens at a phone's width.
+- "Keep the screen on", when it's granted, slow, missing, or on plain HTTP. I didn't see a real screen stay lit.
+- Held keys, keys in the menu, double clicks, typing in the middle of a pattern, and leaving a number half entered.
+- Blocked storage, and an edit in another tab while a count check is open.
+- A 450 x 600 piece with a 100 x 200 repeat and 12 instructions. Each press that I timed took under a second.
+
+### Bugs
+
+**3. Making up a missed decrease in a row that has its own decrease can end a cable for the rest of the piece.** Press New piece, and enter 30 stitches and Rope cable, with 1 repeat across, beginning at stitch 6. Decrease 1 at the right edge every 2nd row, 3 times, from row 1. The cable runs to row 40. Go to row 5, count 29, and press "Make it up now" for row 3.
+
+- Right: row 9 is still "p2, [p2, C4F, p2] once, p17", or else she's warned first. The needle has the same 27 stitches, so the cable fits as it did. README.md says that "A make-up only puts shaping off", and making it up one row later does keep the cable.
+- Seen: row 5 is "p1, ssp twice, p24", and rows 6 to 40 are all plain. The page says only that it makes up the decrease, and "Carry on".
+- The rule that a decrease's stitch stays plain permits this, but she didn't ask for two in one row. It happens with no panel too, and with 3 edge stitches. Unlike bug 1, there's no increase.
+
+**4. Making up a missed increase can take a repeat out of rows that she has already knitted, and the count check then misleads her.** Open "Example: cabled sleeve". Rows 48 to 50 have six repeats. Suppose that she missed row 47's increase at the right edge, and knitted all six in their columns, with no stitch to spare at that edge. Go to row 51, count 49, and press "Make it up now" for row 47's right edge. Then count 48.
+
+- Right: the hint says to find 0 stitches at the right edge, or gives no number. The page told her to knit six repeats, and six and one edge stitch are all 49 stitches.
+- Seen: rows 48 to 50 now have five repeats, and the hint says "count outward from those of row 50. You should find 8 at the right edge". Row 51 becomes "pfb, p7, [p2, C4F, p2] 5 times, p1", so the sixth cable misses its crossing, with no warning. It's back in row 52.
+- This is bug 2's opposite, and needs only one instruction and the usual settings. About 1 in 30 of all the make-ups that I tried took a repeat out of a finished row. Rarely, a missed decrease did so too, where a cast-on shared its row.
+
+### For the owner to decide
+
+- **A short line such as `purl` overrides the plain stitches beside the repeats.** With 24 stitches, Diamond lace and plain stitches in reverse stockinette, row 1 is "p4, […] twice, p4" and row 2 is "k1, p22, k1". So three stitches at each side are purled in every row, and come out as garter stitch. README.md allows it, since a short line "is fitted by its own width". Should it stop where the widest line's repeats do?
+- **Removing two instructions in a row loses the first.** Neither asks, and Undo offers only the second. The next instruction's Remove button moves under the pointer, so a second press there removes it. A true double click is safe.
+- **A number that's out of range doesn't give its limit.** With 600 starting stitches, 11 edge stitches or 501 repeats across, the box goes back to its old value, and the notice says only "This isn't valid."
