@@ -408,14 +408,19 @@ fn Knitter.check_plain(self, plain: [Int], first: Int, end: Int, width: Int) {
   }
 }
 
-// She'll excuse the edge stitches, those of the largest decrease or increase so far, even if she
-// missed it, and the extra ones that she still has to decrease. An increase that has an edge to
-// itself is no excuse in its own row.
+// She'll excuse the edge stitches, those of the largest decrease so far, even if she missed it, and
+// the extra ones that she still has to decrease. An increase is an excuse only beside a decrease,
+// or in its own row if that has other shaping at its edge. With no edge stitches, it excuses one.
 fn Knitter.excused(self, edge: Edge, row: Int) -> Int {
-  var tapered = List.filled(row + 1, 0)
+  var tapered = List.filled(row + 1, 0), outermost = 0
   for job in @jobs + @make_ups.map(it => it.missed) {
-    if job.action == :increase and job.row == row and not @has_two_kinds(edge, row) { continue }
-    if is_taper(job) and job.edge == edge and job.row <= row { tapered[job.row] += job.stitches }
+    if not is_taper(job) or job.edge != edge or job.row > row { continue }
+    is_crowded = @decreased(edge, job.row) > 0 or (job.row == row and @has_two_kinds(edge, row))
+    if job.action == :decrease or is_crowded {
+      tapered[job.row] += job.stitches
+    } else if job.row < row and @plan.edge_stitches == 0 {
+      outermost = 1
+    }
   }
 
   // With no edge stitches, the one that's left from binding off pushes the decreases inward.
@@ -426,7 +431,7 @@ fn Knitter.excused(self, edge: Edge, row: Int) -> Int {
 
   owed = @make_ups.filter(it => it.missed.row <= row < it.row).map(it => it.missed)
   extra = owed.filter(job => job.edge == edge and not widens(job)).sum(job => job.stitches)
-  @plan.edge_stitches + (tapered.max() else 0) + extra
+  @plan.edge_stitches + max(outermost, tapered.max() else 0) + extra
 }
 
 // Whether a row shapes a neck that isn't there, or divides off a half that has no stitches.

@@ -45,6 +45,16 @@ pub fn Margins.after(self, changes: [Change]) -> Margins {
     result.at(edge) <= max(@at(edge), max(@border, left_by_bind_off) + shaped + pushed)
   }
 
+  // An edge that's widened, and not decreased, keeps only its border plain from then on. With no
+  // border, it keeps the one stitch that a further increase could be made in.
+  claim every edge: Edge {
+    increased = total(changes, edge, :increase)
+    is_widened = increased + total(changes, edge, :cast_on) > total(changes, edge, :bind_off)
+    if is_widened and total(changes, edge, :decrease) == 0 {
+      result.at(edge) == if @border == 0 and increased > 0 { 1 } else { @border }
+    }
+  }
+
   Margins { ..self, right: @margin_after(changes, :right), left: @margin_after(changes, :left) }
 }
 
