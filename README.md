@@ -33,7 +33,7 @@ Each rule says how much of it is proved. The gaps that several share come last. 
 
 **A repeat that no longer fits at an edge becomes plain stitches, without shifting the rest.** It's proved that the repeats are the ones that were read from your pattern, that they're whole, and that they stay out of the edge stitches. It's proved that they stay in the same columns from row to row, which are where you put them, or else centered.
 
-**A repeat that fits is worked.** That's only partly proved. Each edge has a *margin* of stitches that are kept plain: the edge stitches, those that decreases have left, and any outside a panel. For a single row, it's proved that every repeat that fits between the margins and the shaping is worked, but not that the margins are as narrow as they could be. An increase can widen one too, so increasing by more than the edge stitches in one row can keep a repeat plain for the rest of the piece (REVIEWS.md, bug 1).
+**A repeat that fits is worked.** That's only partly proved. Each edge has a *margin* of stitches that are kept plain: the edge stitches, those that decreases have left, and any outside a panel. For a single row, it's proved that every repeat that fits between the margins and the shaping is worked, but not that the margins are always as narrow as they could be. It's proved that a row that widens an edge, and has no decrease there, leaves just the edge stitches as that edge's margin, however many it adds. With no edge stitches, an increase leaves one.
 
 **No row has more repeats than you asked for.** It's proved that a row's repeats, in both halves together, cover no more stitches than that many of the widest line, and that none lies outside the panel, whatever the shaping and make-ups. It's proved that the panel is centered or begins where you put it, that one that doesn't lie between the edge stitches is refused and gives no rows, and that a mirrored copy has it as far from the opposite edge. The rule by which two halves share a panel is proved for one row at a time: halves that don't overlap cost each other nothing, a repeat goes to a half whose neck edge leaves room for it, and that half keeps it while it has room. That the guide applies this rule rightly is only tested, and so is that a piece with the box empty reads as it always did.
 
@@ -74,7 +74,7 @@ As a second opinion, a model knitter (`knitter.tests`) follows the printed words
 - The ready-made patterns and the examples have their first line labeled as a right-side row. Choosing a ready-made pattern begins at its row 1, or at its last row if the piece begins on the wrong side.
 - Decreases are made just inside the edge stitches, and the stitch that one leaves stays plain until that edge is widened, by a row that adds more there than it takes away. That's the margin, which stops a broken cable from coming back a row later.
 - An increase is a kfb or pfb, outside any decrease, in an edge stitch or another that would be plain in that row anyway. If there are too few of those, the rest are backward loops at the very edge: "loop on 1". A loop uses no stitch, is drawn as a plain one, and is an increase to the tallies, the count check and make-ups.
-- With no edge stitches, the outermost stitch stays plain after an increase, even if it would complete a repeat.
+- From the row after an edge is widened with no decrease, every repeat that fits inside the edge stitches is worked. With no edge stitches, just the outermost stitch stays plain after an increase, even if it would complete a repeat.
 - If the stitch that a bind-off leaves on the right needle is the first of a repeat that would otherwise be worked, it's slipped back and the repeat is worked: "bind off 6 and slip 1 back".
 - Nothing is looped on or slipped back in a row whose pattern line is all plain stitches. Nor is it at an edge that has two kinds of shaping in that row, counting make-ups, so a repeat there can still turn plain for that one row.
 - Binding off and casting on begin a row, so they wait one row if the yarn is at the other edge. A cast-on and a bind-off at one edge of one row cancel out, and the tallies count both.

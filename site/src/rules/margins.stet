@@ -46,7 +46,7 @@ pub fn Margins.after(self, changes: [Change]) -> Margins {
   }
 
   // An edge that's widened, and not decreased, keeps only its border plain from then on. With no
-  // border, it keeps the one stitch that a further increase could be made in.
+  // border, an increase keeps just the outermost stitch.
   claim every edge: Edge {
     increased = total(changes, edge, :increase)
     is_widened = increased + total(changes, edge, :cast_on) > total(changes, edge, :bind_off)
@@ -62,6 +62,7 @@ fn Margins.margin_after(self, changes: [Change], edge: Edge) -> Int {
   taper = Taper.at(edge, changes)
   added = total(changes, edge, :cast_on) - total(changes, edge, :bind_off)
   growth = added + taper.growth()
+  if growth > 0 and taper.fewer == 0 { return max(@border, min(taper.more, 1)) }
   if growth > 0 { return max(@border, taper.more) + taper.fewer }
 
   carried = max(@border, @at(edge) + growth)
