@@ -4,6 +4,7 @@ import ./lines { write_row }
 import ./plan { Plan }
 import ./samples { Swatch }
 import ./shaping { Shaping }
+import ./sleeves { sleeve }
 import ./vests { once, shaped }
 
 pub fn diamonds(stitches: Int) -> Plan { Plan { stitches, pattern: Swatch.diamonds.pattern() } }
@@ -11,6 +12,12 @@ pub fn diamonds(stitches: Int) -> Plan { Plan { stitches, pattern: Swatch.diamon
 // The last increase, in row 15, makes just enough room for a third repeat.
 pub fn lace_piece() -> Plan {
   shaped(diamonds(18), [Shaping { ..once(:increase, 1, :right, 1), name: "Side", times: 8 }])
+}
+
+// The last decrease, in row 5, comes right up to the cable.
+pub fn cable_piece() -> Plan {
+  plan = Plan { ..sleeve(), rows: 40, repeat_start: 6 }
+  shaped(plan, [Shaping { ..once(:decrease, 1, :right, 1), name: "Side", times: 3 }])
 }
 
 // A row in words, with a bar between two halves.

@@ -1,4 +1,5 @@
 import test_tabs { BrowserTab, css, open_tab }
+import ../rules/pieces { cable_piece }
 import ../rules/vests { uneven_vest }
 import ./opening { open_at }
 
@@ -217,4 +218,38 @@ test "a half's own decrease from before the division can be made up" {
   expect tab.texts(css(".suspects h3")) == ["Row 5", "Row 1"]
   tab.click("Make it up now: Armhole, row 1, right edge")
   expect tab.has_text(css(".finding"), "just what the guide expects in the right half")
+}
+
+fn steps(tab: BrowserTab) -> Text { tab.texts(css(".steps strong")).join(", ") }
+
+const side_3 = "Make it up now: Side, row 3, right edge"
+
+// Making row 3's decrease up in row 5 would end the cable.
+fn asked_about_cable() -> BrowserTab {
+  tab = open_at(cable_piece(), 4)
+  check(tab, "29")
+  tab.click(side_3)
+  tab
+}
+
+test "a make-up that would end a cable says so first, and is made if she confirms" {
+  tab = asked_about_cable()
+  expect steps(tab) == "p1, ssp, [p2, k4, p2] once, p17"
+  expect tab.has_text(css("dialog"), "Row 5 would lose a repeat")
+  expect tab.has_text(css("dialog"), "make it up in a later row, or unpick to row 3")
+  tab.click("Make it up anyway")
+  expect steps(tab) == "p1, ssp twice, p24" and tab.count(css("dialog")) == 0
+}
+
+test "if she declines, nothing changes, and a row later it takes one press" {
+  tab = asked_about_cable()
+  expect tab.count(css("dialog")) == 1
+  if each(true, false) { tab.click("Cancel") } else { tab.press("escape") }
+  expect steps(tab) == "p1, ssp, [p2, k4, p2] once, p17" and tab.count(css(".make-up")) == 0
+  tab.click("Row done")
+  check(tab, "28")
+  tab.click(side_3)
+  expect steps(tab) == "k17, [k2, p4, k2] once, ssk, k1" and tab.count(css("dialog")) == 0
+  for _ in 6..9 { tab.click("Row done") }
+  expect steps(tab) == "p2, [p2, C4F, p2] once, p17"
 }
