@@ -2,6 +2,7 @@
 import json { Json }
 import ./counters { Counters, count }
 import ./guide { Guide }
+import ./loss { loses_repeat_in }
 import ./plan { Plan }
 import ./progress { MakeUp, Progress }
 import ./shaping { Change }
@@ -58,6 +59,11 @@ pub fn Piece.make_up(edit self, missed: Change) -> Bool {
   claim @progress.rows_done == old @progress.rows_done
   claim @guide().rows.size >= (old self).guide().rows.size
   claim result or (old self).with_make_up(missed).guide().rows.size < @guide().rows.size
+
+  // No row that's still to be knitted loses a repeat.
+  claim every row: Int {
+    row <= @progress.rows_done or not loses_repeat_in((old self).guide(), @guide(), row)
+  }
 
   var mended = copy self
   mended.progress.make_up(missed)

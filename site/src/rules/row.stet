@@ -55,6 +55,13 @@ pub spec fn Row.keeps_within(self, width: Int) -> Bool {
   @repeats == 0 or 0 <= on_right - @before.right <= width - @repeats * @repeat.width
 }
 
+// Whether a repeat is worked in the stitch that has this many between it and the marker, to its
+// right.
+pub spec fn Row.has_repeat_in(self, column: Int) -> Bool {
+  on_right = used_by(if @side == :right_side { @opening } else { @closing })
+  on_right <= @before.right + column < on_right + @repeats * @repeat.width
+}
+
 pub data TooFewStitches {}
 
 // Casting on and binding off at the same edge cancel out.
