@@ -15,7 +15,7 @@ It opens partway through an example. Press **New piece** to enter your own.
 
 - **Instructions** takes the starting count, each shaping instruction by itself, and one repeat of the stitch pattern, with a line for each row, such as `Row 1 (RS): k2, (yo, k2tog) twice`. **Repeats across** keeps the pattern to a panel of so many repeats, on a plain ground. The screen also takes a division for the neck: its row, and how many stitches it binds off. You can download a piece there, or open one.
 - **Knit** shows the next row. Press **Row done** (N) or **Unpick a row** (U), and tick a step if you have to stop partway. From the dividing row on, a row has each half's steps and count under its name.
-- **Is your count off?** (C) lists the rows, of the last 12, where a missed decrease or increase would explain what you counted. You can look further back, unpick to one of them, or make it up in the next row. Once the dividing row is done, you say which half you counted.
+- **Is your count off?** (C) lists the rows, of the last 12, where a missed decrease or increase would explain what you counted. You can look further back, unpick to one of them, or make it up in the next row. If that would cost a repeat, you're asked first. Once the dividing row is done, you say which half you counted.
 - **All rows** writes out the whole piece, to print or to pick up from.
 - The menu of pieces can make a mirrored copy, for the other front, once the stitch pattern can be read and any panel fits. The shaping, the repeats and any halves change places, but each repeat's own stitches aren't reversed.
 
@@ -53,6 +53,8 @@ Each rule says how much of it is proved. The gaps that several share come last. 
 
 **A make-up only puts shaping off.** It's proved that it never loses or doubles any, and is refused just when it would cut the guide short. It isn't proved that it leaves the repeats alone. The guide works all the rows out again, and can then show a repeat that you never knitted, and tell you to count from it (REVIEWS.md, bug 2).
 
+**A make-up never costs a later row a repeat without asking you first.** That's checked on every make-up, by comparing the guide with it and without. It's proved that the check misses no stitch of a repeat in any row that's still to be knitted, in either half, that it stops a make-up only for a real loss, and that it names the first such row. A line that's all plain stitches doesn't count. That the page then asks, and goes ahead only if you confirm, is only tested.
+
 These gaps apply to all of the rules:
 
 - Reading the stitch pattern, its labels and its widest line is only tested. So is putting steps, snags and refusals into words.
@@ -80,6 +82,7 @@ As a second opinion, a model knitter (`knitter.tests`) follows the printed words
 - Binding off and casting on begin a row, so they wait one row if the yarn is at the other edge. A cast-on and a bind-off at one edge of one row cancel out, and the tallies count both.
 - If the shaping can't be knitted, the guide stops before that row and says why. In judging that, each increase needs a stitch, even if it could be looped on.
 - Once you've made up a missed decrease, the rows since then count the extra stitch, since it's really there. It makes no room for a repeat, so one that a bind-off would have cut into stays plain. Unpicking the row that missed it forgets the mistake.
+- A make-up that would cost a repeat names the first row to lose one, and suggests a later row or unpicking. Confirming does nothing if another tab has changed the pieces since you were asked.
 - A mirrored copy doesn't reverse its repeats. So cables twist the same way on both fronts, and an off-center motif, such as Diamond lace's, sits a stitch away from its mirror image.
 - Deleting a piece doesn't ask first. It has an Undo, for ten seconds or until the next change, which includes opening another piece.
 - Pieces that can't be read get a warning until the next change, and no download. The browser keeps their text, but the page has no way to get it back.

@@ -1,6 +1,7 @@
 // The page's state: the saved pieces, and the guide to the one that's open. Views read it here, and
 // change it only through these functions.
 import storage
+import widgets/dialog
 import widgets/toasts
 import ./rules/basket { Basket, Piece }
 import ./rules/counters { count }
@@ -82,13 +83,30 @@ pub fn go_to_row(row: Int) {
 
 fn set_rows_done(rows: Size) { change_piece(it => it.set_rows_done(rows)) }
 
-pub fn make_up(missed: Change) {
+pub action make_up(missed: Change) {
+  skip if running
+
   if has_fallen_behind() { return }
-  if not @store.change(it => it.pieces[it.open].make_up(missed)) {
-    toasts.show(
+  match @store.change(it => it.pieces[it.open].make_up(missed)) {
+    :made_up => {}
+    :no_room => toasts.show(
       "Row {@rows_done + 1} has no room for that. Unpick a row, and make it up there.",
       kind: :warning,
     )
+    :would_lose(row) => {
+      asked_of = copy @basket
+      is_agreed = await dialog.confirm(
+        "Row {row} would lose a repeat",
+        detail: "Making this up now would turn a repeat into plain stitches in row {row}, and perhaps in later rows too. You could make it up in a later row, or unpick to row {missed.row}.",
+        accept: "Make it up anyway",
+        is_destructive: true,
+      )
+
+      // Her answer is only good for the piece as it was when she was asked.
+      if is_agreed and @basket == asked_of {
+        change_piece(it => _ = it.make_up(missed, accepts_loss: true))
+      }
+    }
   }
 }
 

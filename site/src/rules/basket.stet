@@ -2,7 +2,7 @@
 import json { Json }
 import ./counters { Counters, count }
 import ./guide { Guide }
-import ./loss { loses_repeat_in }
+import ./loss { first_loss, loses_repeat_in }
 import ./plan { Plan }
 import ./progress { MakeUp, Progress }
 import ./shaping { Change }
@@ -49,27 +49,45 @@ pub fn Piece.set_rows_done(edit self, rows: Size) {
 
 fn Piece.guide(self) -> Guide { Guide(@plan, @progress.make_ups) }
 
-// Returns false, and changes nothing, if the next row has no room for more shaping.
-pub fn Piece.make_up(edit self, missed: Change) -> Bool {
+// What came of trying a make-up. `would_lose` has the first row that it would take a repeat from.
+pub type Mending = made_up | no_room | would_lose(row: Int)
+
+// Changes nothing if the next row has no room for more shaping, or if a repeat would be lost and
+// she hasn't agreed to that.
+pub fn Piece.make_up(edit self, missed: Change, accepts_loss: Bool = false) -> Mending {
   spec with_it = old @progress.make_ups + [MakeUp { missed, row: old @progress.rows_done + 1 }]
-  claim if result { @progress.make_ups == with_it } else { identical(self, old self) }
+  claim if result == :made_up { @progress.make_ups == with_it } else { identical(self, old self) }
   claim identical(self, Piece { ..old self, progress: @progress })
 
   // It keeps her place, and is refused just when it would cut the guide short.
   claim @progress.rows_done == old @progress.rows_done
   claim @guide().rows.size >= (old self).guide().rows.size
-  claim result or (old self).with_make_up(missed).guide().rows.size < @guide().rows.size
+  claim result != :no_room or (old self).with_make_up(missed).guide().rows.size < @guide().rows.size
 
-  // No row that's still to be knitted loses a repeat.
-  claim every row: Int {
+  // No row that's still to be knitted loses a repeat, unless she has agreed.
+  claim accepts_loss or every row: Int {
     row <= @progress.rows_done or not loses_repeat_in((old self).guide(), @guide(), row)
+  }
+
+  // She's asked only about a real loss, and is told the first row that would have one.
+  claim if result is :would_lose(first) {
+    not accepts_loss
+      and first > @progress.rows_done
+      and every row in @progress.rows_done + 1..=first {
+        loses_repeat_in(@guide(), (old self).with_make_up(missed).guide(), row) == (row == first)
+      }
   }
 
   var mended = copy self
   mended.progress.make_up(missed)
-  if mended.guide().rows.size < @guide().rows.size { return false }
+  (before, after) = (@guide(), mended.guide())
+  if after.rows.size < before.rows.size { return :no_room }
+  if not accepts_loss and first_loss(before, after, @progress.rows_done) is some(row) {
+    return :would_lose(row)
+  }
+
   @progress = mended.progress
-  true
+  :made_up
 }
 
 spec fn Piece.with_make_up(self, missed: Change) -> Piece {

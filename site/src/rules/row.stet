@@ -55,11 +55,19 @@ pub spec fn Row.keeps_within(self, width: Int) -> Bool {
   @repeats == 0 or 0 <= on_right - @before.right <= width - @repeats * @repeat.width
 }
 
-// Whether a repeat is worked in the stitch that has this many between it and the marker, to its
-// right.
+// Whether a repeat is worked in a column. Those are counted from 0, leftward from the marker.
 pub spec fn Row.has_repeat_in(self, column: Int) -> Bool {
   on_right = used_by(if @side == :right_side { @opening } else { @closing })
   on_right <= @before.right + column < on_right + @repeats * @repeat.width
+}
+
+// The first column of the repeats, and the one after their last.
+pub fn Row.columns(self) -> (Int, Int) {
+  claim every column: Int { @has_repeat_in(column) == (result.0 <= column < result.1) }
+
+  on_right = (if @side == :right_side { @opening } else { @closing }).sum(step => step.uses())
+  first = on_right - @before.right
+  (first, first + @repeats * @repeat.width)
 }
 
 pub data TooFewStitches {}

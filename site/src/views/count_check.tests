@@ -1,4 +1,6 @@
+import json
 import test_tabs { BrowserTab, css, open_tab }
+import ../rules/basket { Basket, Piece }
 import ../rules/pieces { cable_piece }
 import ../rules/vests { uneven_vest }
 import ./opening { open_at }
@@ -252,4 +254,21 @@ test "if she declines, nothing changes, and a row later it takes one press" {
   expect steps(tab) == "k17, [k2, p4, k2] once, ssk, k1" and tab.count(css("dialog")) == 0
   for _ in 6..9 { tab.click("Row done") }
   expect steps(tab) == "p2, [p2, C4F, p2] once, p17"
+}
+
+test "the keys don't move her place while she's being asked" {
+  tab = asked_about_cable()
+  tab.press(each("n", "u"))
+  expect tab.texts(css(".row-card h2")) == ["Row 5 of 40"] and tab.count(css("dialog")) == 1
+}
+
+test "a yes makes nothing up if another tab has moved on since she was asked" {
+  tab = asked_about_cable()
+  var theirs = Piece { name: "Vest", plan: cable_piece() }
+  theirs.set_rows_done(3)
+  saved = json.encode(Basket { pieces: [theirs] })
+  tab.store(:unsent, "knitting-basket", saved, is_heard: each(true, false))
+  tab.click("Make it up anyway")
+  expect tab.stored(:unsent, "knitting-basket") == saved
+  expect tab.texts(css(".row-card h2")) == ["Row 4 of 40"]
 }

@@ -9,9 +9,9 @@ spec fn Piece.moved_to(self, rows: Size) -> Piece {
 }
 
 // This is none if the make-up is refused, which changes nothing.
-fn Piece.made_up(self, missed: Change) -> Piece? {
+fn Piece.made_up(self, missed: Change, accepts_loss: Bool) -> Piece? {
   var changed = self
-  if not changed.make_up(missed) { return none }
+  if changed.make_up(missed, accepts_loss) != :made_up { return none }
   changed
 }
 
@@ -43,10 +43,15 @@ pub proof fn moving_can_be_unpicked(earlier: Piece, now: Piece, rows: Size) {
   forgetting_in_stages(now.progress.make_ups, rows, earlier.progress.rows_done)
 }
 
-pub proof fn making_up_can_be_unpicked(earlier: Piece, now: Piece, missed: Change) {
+pub proof fn making_up_can_be_unpicked(
+  earlier: Piece,
+  now: Piece,
+  missed: Change,
+  accepts_loss: Bool,
+) {
   require now.unpicks_to(earlier) and not missed.action.begins_row
   require earlier.progress.rows_done < missed.row <= now.progress.rows_done
-  claim if now.made_up(missed) returns some(mended) { mended.unpicks_to(earlier) }
+  claim if now.made_up(missed, accepts_loss) returns some(mended) { mended.unpicks_to(earlier) }
 }
 
 pub proof fn taking_back_can_be_unpicked(earlier: Piece, now: Piece, make_up: MakeUp) {
