@@ -84,6 +84,10 @@ pub type Guide {
       every section in row.sections { section.row.keeps_within(panel.width()) }
     }
   }
+  // However short its line, a row has the pattern in whole repeats of the widest, in their columns.
+  claim every row in @rows {
+    every section in row.sections { section.row.lines_up_with(repeat_width(@pattern)) }
+  }
   // No row has more repeats than she asked for, counting by the widest line.
   claim if @plan.repeats_across is some(across) and not @pattern.is_empty() {
     every row in @rows { row.in_repeats() <= across * repeat_width(@pattern) }

@@ -9,6 +9,8 @@ import ./plan { EdgeStitches, Ground, Plan }
 import ./needle { Edge, Side }
 import ./progress { MakeUp }
 import ./shaping { Action, Change, Edges, Shaping }
+import ./step { Step }
+import ./stitch { Stitch }
 
 // A line of a stitch pattern, and its width as she counts it.
 data Motif { words: Text, width: Int }
@@ -512,6 +514,22 @@ fn knit_chart(plan: Plan, chart: Chart, slips: [Slip]) {
   _ = knitter.knit()
   for slip in slips[..min(slips.size, 4)] { knitter.miss(slip) }
   _ = knitter.knit()
+  knitter.check_typed_out()
+}
+
+// A shorter line gives the same stitches as that line typed out to the widest one's width.
+fn Knitter.check_typed_out(self) {
+  if @motifs.all(motif => motif.width == @widest()) { return }
+  lines = @motifs.map(motif => "({motif.words}) {@widest() / motif.width} times")
+  in_full = Guide(Plan { ..@plan, pattern: lines.join("\n") }, @make_ups)
+  expect stitches_in(Guide(@plan, @make_ups)) == stitches_in(in_full)
+}
+
+fn stitches_in(guide: Guide) -> List<(List<Step>, List<Stitch>, List<Step>)> {
+  guide.rows.flat_map(course => course.sections).map(section => {
+    row = section.row
+    (row.opening, List.filled(row.repeats, row.repeat.stitches).flat_map(it => it), row.closing)
+  })
 }
 
 type Neck = Int where 0 <= it <= 12

@@ -55,6 +55,13 @@ pub spec fn Row.keeps_within(self, width: Int) -> Bool {
   @repeats == 0 or 0 <= on_right - @before.right <= width - @repeats * @repeat.width
 }
 
+// Whether the repeats begin and end a whole number of these widths from the marker.
+pub spec fn Row.lines_up_with(self, width: Int) -> Bool {
+  @repeats == 0
+    or ((@before.reach(@side.first_edge) - used_by(@opening)).floor_mod(width) == 0
+      and (@repeats * @repeat.width).floor_mod(width) == 0)
+}
+
 // Whether a repeat is worked in a column. Those are counted from 0, leftward from the marker.
 pub spec fn Row.has_repeat_in(self, column: Int) -> Bool {
   on_right = used_by(if @side == :right_side { @opening } else { @closing })
