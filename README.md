@@ -33,6 +33,8 @@ Each rule says how much of it is proved. The gaps that several share come last. 
 
 **A repeat that no longer fits at an edge becomes plain stitches, without shifting the rest.** It's proved that the repeats are the ones that were read from your pattern, that they're whole, and that they stay out of the edge stitches. It's proved that they stay in the same columns from row to row, which are where you put them, or else centered.
 
+**A shorter line gives the same stitches as that line typed out in full.** It's proved that every row has the pattern only in whole repeats of the widest line, and in their columns, with or without a panel. That the two guides then match stitch for stitch is only tested.
+
 **A repeat that fits is worked.** That's only partly proved. Each edge has a *margin* of stitches that are kept plain: the edge stitches, those that decreases have left, and any outside a panel. For a single row, it's proved that every repeat that fits between the margins and the shaping is worked, but not that the margins are always as narrow as they could be. It's proved that a row that widens an edge, and has no decrease there, leaves just the edge stitches as that edge's margin, however many it adds. With no edge stitches, an increase leaves one.
 
 **No row has more repeats than you asked for.** It's proved that a row's repeats, in both halves together, cover no more stitches than that many of the widest line, and that none lies outside the panel, whatever the shaping and make-ups. It's proved that the panel is centered or begins where you put it, that one that doesn't lie between the edge stitches is refused and gives no rows, and that a mirrored copy has it as far from the opposite edge. The rule by which two halves share a panel is proved for one row at a time: halves that don't overlap cost each other nothing, a repeat goes to a half whose neck edge leaves room for it, and that half keeps it while it has room. That the guide applies this rule rightly is only tested, and so is that a piece with the box empty reads as it always did.
@@ -67,7 +69,7 @@ As a second opinion, a model knitter (`knitter.tests`) follows the printed words
 ## Decisions and limits
 
 - A piece is knitted flat and shaped at its edges, with up to 500 stitches and 600 rows. Right and left are as seen from the right side.
-- Each line of a repeat has to make as many stitches as it uses, up to 100. A shorter line, such as `purl`, has to divide evenly into the widest, and is fitted by its own width.
+- Each line of a repeat has to make as many stitches as it uses, up to 100. A shorter line, such as `purl`, has to divide evenly into the widest. It's worked on just the stitches that it would cover if it were typed out to that width, and is worded as it was typed.
 - A count repeats the one stitch or bracketed group just before it. After a comma it's refused, unless it stands alone after a group. It's also refused if it runs into an opening bracket with no comma between, as in `k2 3(yo, k2tog)`. `k 2` and `knit 2` are only spellings of k2, and likewise for purl and slip, so a bracket may follow those. `across` has to end a line and cover all of it, so `k2, p2 across` is read, and `k1, (yo, k2tog) across` is refused.
 - A line may have a label with its own number, as in `Row 2 (WS): purl`. A number there is ignored if it's followed by the whole word st, sts, stitch or stitches, in any letter case, with or without a space, as in `Row 1 (8 sts)`. It needn't match the line's width. In a label with no other number for its row, `1st` or `21st` is that number.
 - A label names a side if it has the whole words RS, WS, right side or wrong side, in any letter case. Punctuation counts as a space, so "right-side" does too. A label with both sides names neither.
@@ -107,7 +109,7 @@ As a second opinion, a model knitter (`knitter.tests`) follows the printed words
 ### A panel
 
 - A piece has at most one panel, in one stitch pattern. "Repeats across" takes 1 to 500. Left empty, it gives as many repeats as fit. With no stitch pattern, the number is kept and has no effect, and choosing a ready-made pattern keeps it too.
-- The panel is that many times as wide as the widest line. A shorter line is repeated across the panel and no further. The rest of the row is plain, apart from its shaping.
+- The panel is that many times as wide as the widest line. A shorter line is worked just where a whole repeat of the widest would be. The rest of the row is plain, apart from its shaping.
 - The panel is centered on the starting stitches, with any odd stitch on the left, or else begins at "A repeat begins at stitch" and runs toward the left edge. It stays at that place in the fabric. Shaping that reaches it turns its repeats plain by the usual rules, and widening never adds to it.
 - If it doesn't lie between the edge stitches of the starting stitches, the pattern is refused, as an unreadable one is. The refusal gives the panel's width, and says what to change. A clash of sides is reported first.
 - A mirrored copy has the panel as far from the opposite edge. Unless that's where it already is, the copy has "A repeat begins at stitch" filled in.

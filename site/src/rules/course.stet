@@ -60,7 +60,9 @@ pub fn Course.new(
   plain: Stitch,
   margins: HeldMargins,
   is_dividing: Bool,
+  copies: Int = 1,
 ) -> Course {
+  require copies >= 1
   proved require before is :halves(_, _) or changes.all(change => not change.at_neck)
   proved require changes.all(
     change => not change.action.begins_row or change.edge == side.first_edge
@@ -72,6 +74,7 @@ pub fn Course.new(
   claim if succeeds {
     every section in result.sections {
       section.row.repeat == repeat
+        and section.row.lines_up_with(copies * repeat.width)
         and section.row.keeps_clear(margins.outer.border)
         and section.row.keeps_out_of(margins.of(section.part))
     }
@@ -96,7 +99,7 @@ pub fn Course.new(
       fail Shortage { part }
     }
 
-    row = Row(side, before.of(part), own, repeat, plain, margins.of(part)) catch _ {
+    row = Row(side, before.of(part), own, repeat, plain, margins.of(part), copies) catch _ {
       fail Shortage { part }
     }
 

@@ -34,6 +34,7 @@ pub type Guide {
 }
   claim @start.count() == @plan.stitches
   claim @panel == @plan.panel(@pattern)
+  claim every line in @pattern { repeat_width(@pattern) % line.repeat.width == 0 }
   // Make-ups or not, each instruction has as many changes as it asks for, and there are no others.
   claim every shaping in @plan.instructions() {
     @changes.count(change => change.shaping_id == shaping.id) == shaping.changes_asked()
@@ -254,7 +255,8 @@ fn Guide.add_row(
     kept_plain = margins.around(panel, held, split)
   }
 
-  row = Course(side, held, due, repeat, plain, kept_plain, is_dividing) catch shortage {
+  copies = repeat_width(@pattern) / repeat.width
+  row = Course(side, held, due, repeat, plain, kept_plain, is_dividing, copies) catch shortage {
     return :too_few(shortage.part)
   }
 

@@ -249,15 +249,14 @@ fn Knitter.panel(self) -> (Int, Int)? {
   (@repeat_column(), @repeat_column() + across * @widest())
 }
 
-// The columns in which a part has to keep up the pattern. It may leave the other half a repeat of
-// the widest line that's all past that half's neck edge, and any of a shorter line that's partly
-// so.
+// The columns in which a part has to keep up the pattern. It may leave the other half a repeat
+// that's all past that half's neck edge.
 fn Knitter.must_pattern(self, part: Part, row: Int) -> (Int, Int) {
   (first, end) = @panel() else return (Int.min_value(), Int.max_value())
   if part == :whole { return (first, end) }
   other = @at(if part == :right_half { :left_half } else { :right_half })
   if other.count_after(row - 1) == 0 { return (first, end) }
-  overlap = if @motif_for(row)?.width == @widest() { @widest() - 1 } else { 0 }
+  overlap = @widest() - 1
   if part == :right_half {
     return (first, min(end, other.from - other.moved(:right, row - 1) + overlap))
   }
@@ -358,7 +357,7 @@ fn Knitter.work(
       needles.plain.sorted(),
       max(memory.first, owed.0),
       min(memory.end, owed.1),
-      repeat.width,
+      @widest(),
     )
   }
 

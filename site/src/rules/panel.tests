@@ -141,9 +141,10 @@ test "the halves share the one panel, and a repeat that the neck cuts turns plai
     == "k15 | k5, [k2, p4, k2] once, k2"
 }
 
-test "a shorter line is worked in what each half has of the panel" {
+test "a shorter line is worked only in the whole repeats that each half has of the panel" {
   plan = Plan { ..sleeve(), pattern: "Row 1 (RS): k6, yo, k2tog\npurl" }
-  expect written(divided(plan, 0))[3] == "k11, p3, k1 | k1, p3, k11"
+  expect written(divided(plan, 0))[3] == "k15 | k15"
+  expect written(divided(Plan { ..plan, repeats_across: 3 }, 0))[3] == "k3, p8, k4 | k4, p8, k3"
 }
 
 // For each row from the dividing row on, how many repeats the right half has, and the left.

@@ -13,6 +13,10 @@ pub data PatternProblem { message: Text }
 
 // Blank text has no rows, and stands for plain knitting.
 pub fn read_pattern(text: Str) -> List<PatternRow> {
+  claim if succeeds {
+    result.all(row => repeat_width(result) % row.repeat.width == 0)
+  }
+
   var rows = List<PatternRow>()
   for line in text.lines() {
     if not line.is_blank() { rows.push(read_row(line, rows.size + 1)) }

@@ -79,7 +79,8 @@ pub fn Row.columns(self) -> (Int, Int) {
 
 pub data TooFewStitches {}
 
-// Casting on and binding off at the same edge cancel out.
+// Casting on and binding off at the same edge cancel out. A shorter line is fitted as if it had
+// been typed out to the widest one's width, which takes so many `copies` of it.
 pub fn Row.new(
   side: Side,
   before: Needle,
@@ -87,12 +88,16 @@ pub fn Row.new(
   take repeat: Repeat,
   plain: Stitch,
   margins: Margins,
+  copies: Int = 1,
 ) -> Row {
+  require copies >= 1
+  spec widest = copies * (old repeat).width
   claim if succeeds {
     result.side == side
       and result.before == before
       and result.changes == changes
       and result.repeat == repeat
+      and result.lines_up_with(widest)
   }
 
   // A row is refused just if its shaping alone, with no border, needs more stitches than there are.
@@ -103,8 +108,8 @@ pub fn Row.new(
 
   // Beyond its margin, or what its shaping takes up, an edge has less than one repeat in plain.
   claim if succeeds {
-    used_by(result.opening) < reserved(changes, side.first_edge, margins) + repeat.width
-      and used_by(result.closing) < reserved(changes, side.last_edge, margins) + repeat.width
+    used_by(result.opening) < reserved(changes, side.first_edge, margins) + widest
+      and used_by(result.closing) < reserved(changes, side.last_edge, margins) + widest
   }
 
   // The repeats reach as near to each edge as they may.
@@ -112,8 +117,7 @@ pub fn Row.new(
   spec at_start = off_limits(old changes, side.first_edge, margins, is_patterned)
   spec at_end = off_limits(old changes, side.last_edge, margins, is_patterned)
   claim if succeeds and result.repeats > 0 {
-    used_by(result.opening) < at_start + repeat.width
-      and used_by(result.closing) < at_end + repeat.width
+    used_by(result.opening) < at_start + widest and used_by(result.closing) < at_end + widest
   }
 
   // No repeat reaches into a margin, or makes one of the stitches of the border.
@@ -126,7 +130,7 @@ pub fn Row.new(
 
   // A row goes without repeats only if the first one that could begin has no room to end.
   claim if succeeds and result.repeats == 0 {
-    at_start + (before.reach(side.first_edge) - at_start).floor_mod(repeat.width) + repeat.width
+    at_start + (before.reach(side.first_edge) - at_start).floor_mod(widest) + widest
       > before.count() - at_end
   }
 
@@ -140,18 +144,18 @@ pub fn Row.new(
   first_clear = clearance(begun, start, margins, not is_plain and can_give_way(changes, first))
   last_clear = clearance(:plain(0), end, margins, not is_plain and can_give_way(changes, last))
   room = max(0, before.count() - first_clear - last_clear)
-  middle = fit(room, before.reach(first) - first_clear, repeat.width)
+  middle = fit(room, before.reach(first) - first_clear, copies * repeat.width)
+  repeats = middle.repeats * copies
   lead = first_clear + middle.before
 
   // The shaping makes do with the stitches that the repeats leave it.
-  if middle.repeats > 0 {
+  if repeats > 0 {
     if begun is :bind_off(_, _) and lead == -added { begun = :bind_off_and_slip(first, lead) }
     start = start.within(lead)
     end = end.within(middle.after + last_clear)
   }
 
-  var spare =
-    before.count() - begun.uses() - start.uses() - middle.repeats * repeat.width - end.uses()
+  var spare = before.count() - begun.uses() - start.uses() - repeats * repeat.width - end.uses()
   first_border = set_aside(edit spare, margins.border - begun.makes() - start.more)
   last_border = set_aside(edit spare, margins.border - end.more)
   first_gap = set_aside(edit spare, lead - begun.uses() - first_border - start.uses())
@@ -159,7 +163,7 @@ pub fn Row.new(
   opening = start.inward(begun, first_border, first_gap)
   closing = end.outward(spare, last_border)
   after = before.grown(first, added + start.growth()).grown(last, end.growth())
-  Row { side, changes, before, after, opening, repeat, repeats: middle.repeats, closing }
+  Row { side, changes, before, after, opening, repeat, repeats, closing }
 }
 
 // A decrease needs two stitches, and an increase one, even if it's looped on. Binding off needs one

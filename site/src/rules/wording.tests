@@ -13,7 +13,7 @@ test "rows are spelled out for the side that they're on" {
     "k1, [k2, yo, k2tog] 3 times, k1",
     "p1, p2tog, p8, ssp, p1",
     "k1, ssk, k1, [k2, yo, k2tog] once, k1, k2tog, k1",
-    "p2, k6, p2",
+    "p3, k4, p3",
     "k3, [k2, yo, k2tog] once, k3",
     "p10",
   ]
