@@ -2,6 +2,7 @@ import json
 import test_tabs { BrowserTab, css, open_tab }
 import ../rules/basket { Basket, Piece }
 import ../rules/pieces { cable_piece }
+import ../rules/samples { first_basket }
 import ../rules/vests { uneven_vest }
 import ./opening { open_at }
 
@@ -271,4 +272,18 @@ test "a yes makes nothing up if another tab has moved on since she was asked" {
   tab.click("Make it up anyway")
   expect tab.stored(:unsent, "knitting-basket") == saved
   expect tab.texts(css(".row-card h2")) == ["Row 4 of 40"]
+}
+
+test "after a missed increase, she works the cable that she has, and counts outward from it" {
+  tab = open_at(first_basket().pieces[1].plan, 50)
+  check(tab, "49")
+  tab.click("Make it up now: Arm, row 47, right edge")
+  expect tab.count(css("dialog")) == 0
+  expect steps(tab) == "loop on 1, [p2, C4F, p2] 6 times, p1"
+  expect tab.texts(css(".counts dd")) == ["49", "50"]
+  check(tab, "48")
+  expect tab.has_text(
+    css(".hints"),
+    "those of row 50. You should find 0 at the right edge and 1 at the left",
+  )
 }
