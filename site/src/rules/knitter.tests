@@ -184,7 +184,7 @@ fn is_turned(plan: Plan, row: Int) -> Bool { (row % 2 == 1) != (plan.first_side 
 fn is_taper(job: Change) -> Bool { job.action is :decrease | :increase }
 fn widens(job: Change) -> Bool { job.action is :increase | :cast_on }
 
-type Few = Int where 1 <= it <= 5
+pub type Few = Int where 1 <= it <= 5
 
 // Picks one of her decreases and increases, which she works some rows late.
 data Slip { pick: u8, rows_late: Few }
@@ -461,9 +461,9 @@ fn Knitter.check_ending(self, rows: Int, is_finished: Bool) {
 
 type Rows = Int where 1 <= it <= 40
 
-type OuterEdges = Edges where not it.at_neck
+pub type OuterEdges = Edges where not it.at_neck
 
-data Instruction {
+pub data Instruction {
   action: Action,
   edges: OuterEdges,
   stitches: Few,
@@ -472,7 +472,7 @@ data Instruction {
   times: Few,
 }
 
-fn Instruction.as_shaping(self, id: Int) -> Shaping {
+pub fn Instruction.as_shaping(self, id: Int) -> Shaping {
   Instruction { action, edges, stitches, first_row, interval, times } = self
   Shaping { id, name: "", action, edges, stitches, first_row, interval, times }
 }
@@ -531,12 +531,12 @@ fn stitches_in(guide: Guide) -> List<(List<Step>, List<Stitch>, List<Step>)> {
   })
 }
 
-type Neck = Int where 0 <= it <= 12
+pub type Neck = Int where 0 <= it <= 12
 type Beside = Int where 0 <= it <= 60
-type Border = Int where 0 <= it <= 3
+pub type Border = Int where 0 <= it <= 3
 type DividingRow = Int where 1 <= it <= 10
 
-table neck_edges(edges: Edges) -> Edges {
+pub table neck_edges(edges: Edges) -> Edges {
   :right => :right_neck
   :left  => :left_neck
   else   => :both_necks

@@ -1,11 +1,16 @@
 // What a make-up does to the rows that she has already knitted.
 import ./basket { Mending, Piece }
+import ./course { Course }
+import ./division { Division }
 import ./guide { Guide }
+import ./held { Part }
+import ./knitter { Border, Few, Instruction, Neck, neck_edges }
 import ./miscount { Landmark, landmark }
-import ./needle { Edge }
+import ./needle { Edge, Side }
 import ./pieces { diamonds, lace_piece, words }
-import ./plan { Plan }
+import ./plan { Ground, Plan }
 import ./samples { first_basket }
+import ./shaping { Action, Change, Shaping }
 import ./vests { once, shaped }
 
 fn at_row(plan: Plan, row: Int) -> Piece {
@@ -70,4 +75,134 @@ test "making up an increase in a row that has its own takes one press" {
   var piece = at_row(lace_piece(), 15)
   mending = mend(edit piece, 13, :right)
   expect mending == :made_up
+}
+
+// A narrow repeat is seldom far from an edge. The last line is all plain stitches.
+const eyelets = "k1, yo, k2tog\nk1, p2\nsl1\npurl"
+const eyelet_width = 3
+
+// One repeat, by the half that works it and its first column.
+data Spot { part: Part, column: Int }
+
+fn spots(course: Course) -> List<Spot> {
+  plain = Ground.stockinette.stitch(course.side)
+  patterned = course.sections.filter(it => it.row.repeat.stitches != [plain])
+  patterned.flat_map(section => {
+    (first, end) = section.row.columns()
+    List.filled_by((end - first) / eyelet_width, at => Spot {
+      part: section.part,
+      column: first + at * eyelet_width,
+    })
+  })
+}
+
+// Whether her stitches are enough for this repeat and the row's shaping, with no edge stitches.
+// Only shaping that has an edge to itself can loop on or slip back.
+fn has_stitches_for(course: Course, spot: Spot) -> Bool {
+  needle = course.before.of(spot.part)
+  Edge.all.all(edge => {
+    due = course.changes.filter(change => change.edge == edge and spot.part.has(change))
+    bound_off = max(0, stitches(due, :bind_off) - stitches(due, :cast_on))
+    is_alone = due.all(change => change.action == due[0].action)
+    worked_into = if is_alone { 0 } else { min(bound_off, 1) + stitches(due, :increase) }
+    beside = if edge == :right {
+      needle.right + spot.column
+    } else {
+      needle.left - spot.column - eyelet_width
+    }
+
+    beside >= bound_off + 2 * stitches(due, :decrease) + worked_into
+  })
+}
+
+fn stitches(changes: [Change], action: Action) -> Int {
+  changes.filter(change => change.action == action).sum(change => change.stitches)
+}
+
+type Move = knit(Few) | unpick(Few) | make_up(pick: u8)
+
+// She notes the repeats of each row as she knits it, and goes ahead with every make-up.
+fn sit_and_knit(plan: Plan, moves: [Move]) {
+  var piece = Piece { name: "", plan }, told = List<List<Spot>>()
+  for move in [Move.knit(5)] + moves {
+    guide = guide_to(piece)
+    match move {
+      :knit(rows) =>
+        told += guide.rows[told.size..min(told.size + rows, guide.rows.size)].map(spots)
+      :unpick(rows) => told.truncate(max(0, told.size - rows))
+      :make_up(pick) => {
+        missable = guide.changes.filter(it => it.row <= told.size and not it.action.begins_row)
+        if missable.is_empty() or told.size == guide.rows.size { continue }
+        missed = missable[pick % missable.size]
+        _ = piece.make_up(missed, accepts_loss: true)
+        check_make_up(guide, guide_to(piece), missed, told.size)
+      }
+    }
+
+    piece.set_rows_done(told.size)
+    check_told(guide_to(piece), told)
+  }
+}
+
+// The finished rows keep just the repeats that they had stitches for, and the row that makes up an
+// increase keeps those too.
+fn check_make_up(before: Guide, after: Guide, missed: Change, rows_done: Int) {
+  for index in 0..=rows_done {
+    now = after.rows[index]
+    kept = spots(before.rows[index]).filter(spot => has_stitches_for(now, spot))
+    if index < rows_done { expect spots(now) == kept }
+    if missed.action == :increase { expect kept.all(spot => spots(now).has(spot)) }
+  }
+}
+
+// No finished row shows a repeat that she wasn't told to knit, and no count starts from one.
+fn check_told(guide: Guide, told: [List<Spot>]) {
+  for index, knitted in told {
+    expect spots(guide.rows[index]).all(spot => knitted.has(spot))
+  }
+
+  held = guide.needle_after(told.size)
+  for part in held.parts(:right_side) {
+    mark = landmark(guide, told.size, part) else continue
+    columns = told[mark.row - 1].map(spot => spot.column)
+    expect columns.has(mark.right - held.of(part).right)
+    expect columns.has(held.of(part).left - mark.left - eyelet_width)
+  }
+}
+
+type Instructions = List<Instruction> where it.size <= 4
+type Moves = List<Move> where it.size <= 16
+
+test "however she knits, unpicks and makes up, the finished rows have the repeats she was told" (
+  at_sides: Instructions,
+  at_neck: Instructions,
+  moves: Moves,
+  beside: Neck,
+  edge_stitches: Border,
+  first_side: Side,
+  across: Few?,
+  neck: Border,
+  dividing_row: Few,
+) {
+  set_time_limit(120s)
+  var plan = Plan {
+    stitches: (across else 6) * eyelet_width + 2 * edge_stitches + beside,
+    rows: 20,
+    first_side,
+    edge_stitches,
+    pattern: eyelets,
+    repeats_across: across,
+  }
+
+  for it in at_sides { plan.put(it.as_shaping(plan.unused_id())) }
+  sit_and_knit(plan, moves)
+
+  plan.division = Division { row: dividing_row, stitches: neck }
+  for it in at_neck {
+    shaping = it.as_shaping(plan.unused_id())
+    first_row = dividing_row + it.first_row
+    plan.put(Shaping { ..shaping, edges: neck_edges(it.edges), first_row })
+  }
+
+  sit_and_knit(plan, moves)
 }
