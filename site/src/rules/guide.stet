@@ -23,6 +23,9 @@ pub type Snag =
   | no_neck
   | empty_half(Part)
 
+// What a row hands on to the next. `split` is where two halves part a panel.
+data Carried { margins: HeldMargins, split: Int }
+
 pub type Guide {
   pub readonly plan: Plan,
   pub readonly changes: List<Change>,
@@ -31,7 +34,11 @@ pub type Guide {
   pub readonly start: Needle,
   pub readonly rows: List<Course> = [],
   pub readonly snag: Snag? = none,
+  make_ups: List<MakeUp> = [],
+  carried: List<Carried> = [],
 }
+  claim @carried.size == @rows.size
+  claim every it in @carried { it.margins.outer.border == @plan.edge_stitches }
   claim @start.count() == @plan.stitches
   claim @panel == @plan.panel(@pattern)
   claim every line in @pattern { repeat_width(@pattern) % line.repeat.width == 0 }
@@ -162,19 +169,35 @@ pub fn Guide.new(take plan: Plan, make_ups: [MakeUp] = []) -> Guide {
     return Guide { start, plan, changes, pattern, panel, snag: :misfit(it) }
   }
 
-  last_change = max(changes.map(change => change.row).max() else 0, plan.division?.row else 0)
-  last_row = max(plan.rows, last_change)
-  var guide = Guide { start, plan, changes, pattern, panel }
-  var margins = HeldMargins(guide.plan.edge_stitches)
-
-  // Two halves would part a panel at the center, until one of them is widened past that.
-  var split = guide.plan.stitches / 2 - guide.start.right
-  while guide.rows.size < last_row and guide.snag is none {
-    if guide.end().count() == 0 and guide.rows.size >= last_change { break }
-    guide.snag = guide.add_row(edit margins, edit split, put_off)
+  // She knitted from the guide as it stood, until each make-up in turn changed it.
+  var guide = Guide { start, plan, changes: planned, pattern, panel }, furthest = 0
+  for make_up in put_off {
+    furthest = max(furthest, make_up.row)
+    guide.work_to(furthest)
+    guide.put_off(make_up)
   }
 
+  guide.work_to(Int.max_value())
   guide
+}
+
+// Adds rows up to this one, unless the guide is finished or meets a snag first.
+fn Guide.work_to(edit self, row: Int) {
+  last_change = max(@changes.map(change => change.row).max() else 0, @plan.division?.row else 0)
+  last_row = min(row, max(@plan.rows, last_change))
+  while @rows.size < last_row and @snag is none {
+    if @end().count() == 0 and @rows.size >= last_change { break }
+    @snag = @add_row()
+  }
+}
+
+// Moves a missed change to its new row, and drops the rows that have to be worked out again.
+fn Guide.put_off(edit self, make_up: MakeUp) {
+  @changes = as_worked(@changes, [make_up])
+  @make_ups.push(make_up)
+  @rows.truncate(make_up.missed.row - 1)
+  @carried.truncate(make_up.missed.row - 1)
+  @snag = none
 }
 
 spec fn Guide.has_shaping_after(self, row: Int) -> Bool {
@@ -206,16 +229,10 @@ spec fn Guide.is_stopped_by(self, snag: Snag) -> Bool {
   }
 }
 
-fn Guide.add_row(
-  edit self,
-  edit margins: HeldMargins,
-  edit split: Int,
-  make_ups: [MakeUp],
-) -> Snag? {
+fn Guide.add_row(edit self) -> Snag? {
   proved require find_clash(@pattern, @plan.first_side, @plan.first_pattern_row) is none
-  proved require not @is_finished() and margins.outer.border == @plan.edge_stitches
-  claim margins.outer.border == @plan.edge_stitches
-  claim identical(self, Guide { ..old self, rows: @rows })
+  proved require not @is_finished()
+  claim identical(self, Guide { ..old self, rows: @rows, carried: @carried })
   claim if result is some(snag) {
     identical(self, old self)
       and @is_stopped_by(snag)
@@ -227,6 +244,9 @@ fn Guide.add_row(
   number = @rows.size + 1
   if number > max_rows { return :too_long }
 
+  // Two halves would part a panel at the center, until one of them is widened past that.
+  var margins = @carried.last()?.margins else HeldMargins(@plan.edge_stitches)
+  var split = @carried.last()?.split else (@plan.stitches / 2 - @start.right)
   side = @plan.first_side.in_row(number)
   held = @next_needle()
   is_dividing = @plan.divides_in(number)
@@ -246,7 +266,7 @@ fn Guide.add_row(
 
   due = @changes.filter(change => change.row == number)
   if held is :whole(_) and due.any(change => change.at_neck) { return :no_neck }
-  owed = make_ups.filter(it => it.missed.row <= number < it.row).map(it => it.missed)
+  owed = @make_ups.filter(it => it.missed.row <= number < it.row).map(it => it.missed)
   margins = margins.owing(owed, due, number)
   var kept_plain = margins
   if @panel is some(panel) {
@@ -262,7 +282,7 @@ fn Guide.add_row(
 
   if row.after.count() > max_stitches { return :too_many }
   proof sides_hold(@pattern, @plan.first_side, @plan.first_pattern_row, @rows.size)
-  margins = margins.after(row.changes)
+  @carried.push(Carried { margins: margins.after(row.changes), split })
   @rows.push(row)
   none
 }
