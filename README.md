@@ -31,7 +31,7 @@ Each rule says how much of it is proved. The gaps that several share come last. 
 
 **The guide stops only when it's finished, or at a real snag.** It's proved that a guide with no snag has all the shaping and any division, and all your rows unless every stitch is bound off first, and that no guide runs on beyond those. It's also proved that a snag is real. Either the stitch pattern is refused, or the next row has too few stitches, in the half that's blamed if there are two, or that row would shape a neck edge that isn't there, divide off a half with no stitches, or pass 500 stitches or 600 rows.
 
-**A repeat that no longer fits at an edge becomes plain stitches, without shifting the rest.** It's proved that the repeats are the ones that were read from your pattern, that they're whole, and that they stay out of the edge stitches. It's proved that they stay in the same columns from row to row, which are where you put them, or else centered.
+**A repeat that no longer fits at an edge becomes plain stitches, without shifting the rest.** It's proved that the repeats are the ones that were read from your pattern, that they're whole, and that they stay out of the edge stitches, but for as many as a missed increase has left that edge short. It's proved that they stay in the same columns from row to row, which are where you put them, or else centered.
 
 **A shorter line gives the same stitches as that line typed out in full.** It's proved that every row has the pattern only in whole repeats of the widest line, and in their columns, with or without a panel. That the two guides then match stitch for stitch is only tested.
 
@@ -41,7 +41,7 @@ Each rule says how much of it is proved. The gaps that several share come last. 
 
 **Binding off or increasing doesn't turn a repeat plain,** where that's the edge's only shaping in the row, unless some of the repeat's own stitches are bound off or become edge stitches. For a single row whose line isn't all plain, it's proved that such an edge costs no repeat beyond those stitches and its margin. The choice between a kfb and a loop is only tested, and so is that other rows have no loop or slip.
 
-**A repeat that a decrease has broken doesn't come back until that edge is widened.** That's only tested as a whole. For a single row, it's proved that the next margin has room for the edge stitches and those that decreases left, and shrinks no faster than the edge does, unless the edge is widened.
+**A repeat that a decrease has broken doesn't come back until that edge is widened,** apart from one that you knitted while an increase there was missing. That's only tested as a whole. For a single row, it's proved that the next margin has room for the edge stitches and those that decreases left, and shrinks no faster than the edge does, unless the edge is widened.
 
 **A line that's labeled for one side is never given on the other.** It's proved that the rows alternate sides, take the pattern's lines in turn, and are each on the side that was read from their line's label. It's also proved that a pattern is refused for its sides only if some line would fall on the side opposite to its label, and that you're told to change "Row 1 is on the" or "Begin at pattern row" just when either would mend it.
 
@@ -53,7 +53,9 @@ Each rule says how much of it is proved. The gaps that several share come last. 
 
 **A wrong count lists the rows that could explain it.** It's proved that if you left out one recent shaping change, wholly or in part, it's listed under its own row, and that the list has none that's still to come or would have the opposite effect. For a half, that's proved of its own shaping and all from before the dividing row, and no other is listed. It's proved that the repeats that you're told to count from aren't plain, and are in a finished row as the guide now gives it. The list's order, the numbers to count at each edge, the other hints and which make-ups are offered are only tested.
 
-**A make-up only puts shaping off.** It's proved that it never loses or doubles any, and is refused just when it would cut the guide short. It isn't proved that it leaves the repeats alone. The guide works all the rows out again, and can then show a repeat that you never knitted, and tell you to count from it (REVIEWS.md, bug 2).
+**A make-up only puts shaping off.** It's proved that it never loses or doubles any, and is refused just when it would cut the guide short.
+
+**A finished row keeps the repeats that you were told to knit, and the count check counts only from those.** That's only tested, by knitting, unpicking and making up at random (`make_ups.tests`).
 
 **A make-up never costs a later row a repeat without asking you first.** That's checked on every make-up, by comparing the guide with it and without. It's proved that the check misses no stitch of a repeat in any row that's still to be knitted, in either half, that it stops a make-up only for a real loss, and that it names the first such row. A line that's all plain stitches doesn't count. That the page then asks, and goes ahead only if you confirm, is only tested.
 
@@ -83,8 +85,6 @@ As a second opinion, a model knitter (`knitter.tests`) follows the printed words
 - Nothing is looped on or slipped back in a row whose pattern line is all plain stitches. Nor is it at an edge that has two kinds of shaping in that row, counting make-ups, so a repeat there can still turn plain for that one row.
 - Binding off and casting on begin a row, so they wait one row if the yarn is at the other edge. A cast-on and a bind-off at one edge of one row cancel out, and the tallies count both.
 - If the shaping can't be knitted, the guide stops before that row and says why. In judging that, each increase needs a stitch, even if it could be looped on.
-- Once you've made up a missed decrease, the rows since then count the extra stitch, since it's really there. It makes no room for a repeat, so one that a bind-off would have cut into stays plain. Unpicking the row that missed it forgets the mistake.
-- A make-up that would cost a repeat names the first row to lose one, and suggests a later row or unpicking. Confirming does nothing if another tab has changed the pieces since you were asked.
 - A mirrored copy doesn't reverse its repeats. So cables twist the same way on both fronts, and an off-center motif, such as Diamond lace's, sits a stitch away from its mirror image.
 - Deleting a piece doesn't ask first. It has an Undo, for ten seconds or until the next change, which includes opening another piece.
 - Pieces that can't be read get a warning until the next change, and no download. The browser keeps their text, but the page has no way to get it back.
@@ -92,6 +92,15 @@ As a second opinion, a model knitter (`knitter.tests`) follows the printed words
 - A build from before panels would drop "Repeats across", and fill the row.
 - A build from before divisions would drop a piece's division, and couldn't read pieces that have shaping at a neck edge.
 - A picture of more than 25,000 stitches shows only the outline.
+
+### Making up a missed stitch
+
+- Once you've made up a missed decrease, the rows since then count the extra stitch, since it's really there. It makes no room for a repeat, so one that a bind-off would have cut into stays plain.
+- A make-up never adds a repeat to a finished row. That row keeps each repeat that you were told to knit, in its columns, even where a missed increase leaves it short of edge stitches. It's shown as plain only if your stitches were too few for that repeat and the row's shaping.
+- The row that makes up an increase keeps the repeats that it was to have in the same way, and loops on where there's no plain stitch to increase in. If that edge has two kinds of shaping there, it can't loop on, and may lose one. Edge stitches stay out of the repeats everywhere else.
+- A make-up that would cost a later row a repeat names the first such row, and suggests a later row or unpicking. Confirming does nothing if another tab has changed the pieces since you were asked.
+- Unpicking the row that missed a stitch forgets the mistake. Until then, a row that you unpick is given again as it's now shown.
+- What you were told isn't stored. It's worked out from the instructions and your make-ups, in the order that you made them. So editing the instructions, or pressing "It wasn't missed", changes the finished rows too.
 
 ### Dividing for the neck
 
@@ -118,6 +127,6 @@ As a second opinion, a model knitter (`knitter.tests`) follows the printed words
 
 ## The code
 
-`site/src/rules` has the rules and their claims, with no vars or views. Start at `row.stet`, which works one ball's stitches, `course.stet`, which puts the halves of a row together, and `guide.stet`. A panel reaches a row only as wider margins, in `margins.stet`. Its folder `proofs` has the lemmas about tallies and unpicking. `site/src/work.stet` has the state, and `site/src/views` has the screens.
+`site/src/rules` has the rules and their claims, with no vars or views. Start at `row.stet`, which works one ball's stitches, `course.stet`, which puts the halves of a row together, and `guide.stet`. A panel reaches a row only as wider margins, in `margins.stet`, and so do the repeats that it had before a make-up, in `told.stet`. Its folder `proofs` has the lemmas about tallies and unpicking. `site/src/work.stet` has the state, and `site/src/views` has the screens.
 
 The page uses Stet's look, icons, tabs, menus, dialog, toasts, shortcuts, uploads and data table. It leaves out `sortable`, since the order of instructions means nothing; `zoomable`, since the picture is an overview and isn't knitted from; `tooltips`, since abbreviations are spelled out under the row, where a touch screen shows them too; and `panes` and `combobox`, since there's nothing to resize and every list of choices is short.

@@ -1,7 +1,7 @@
 // One row across all that's on the needle. Once that's divided, each half has a Row of its own.
 import ./held { Held, Part, halves_in_order, parts_add_up }
 import ./margins { HeldMargins }
-import ./needle { Side }
+import ./needle { Edge, Side }
 import ./repeat { Repeat }
 import ./row { Row, has_room }
 import ./shaping { Change, growth_of, totals_add_up }
@@ -75,8 +75,10 @@ pub fn Course.new(
     every section in result.sections {
       section.row.repeat == repeat
         and section.row.lines_up_with(copies * repeat.width)
-        and section.row.keeps_clear(margins.outer.border)
         and section.row.keeps_out_of(margins.of(section.part))
+        and every edge: Edge {
+          section.row.keeps_clear(edge, margins.of(section.part).border_at(edge))
+        }
     }
   }
 

@@ -3,14 +3,15 @@ import ./clash { Clash, find_clash, sides_hold }
 import ./course { Course, is_short }
 import ./held { Held, Part }
 import ./margins { HeldMargins }
-import ./needle { Needle, max_rows, max_stitches }
+import ./needle { Edge, Needle, max_rows, max_stitches }
 import ./panel { Panel }
 import ./pattern { PatternRow, read_pattern, repeat_width }
 import ./plan { Plan }
-import ./progress { MakeUp, after_make_ups, as_worked, in_effect }
+import ./progress { MakeUp, after_make_ups, as_worked, in_effect, lacking }
 import ./repeat { Repeat }
 import ./shaping { Change, growth_of }
 import ./step { made_by, used_by }
+import ./told { Told }
 
 // Why the row after a guide's last one can't be knitted.
 pub type Snag =
@@ -82,9 +83,16 @@ pub type Guide {
   claim every row in @rows {
     row.after.count() == row.before.count() + growth_of(row.changes)
   }
-  // The edge stitches stay out of the repeats.
-  claim every row in @rows {
-    every section in row.sections { section.row.keeps_clear(@plan.edge_stitches) }
+  // The edge stitches stay out of the repeats, but for as many as a missed increase has cost her.
+  claim every i, row in @rows {
+    every section in row.sections {
+      every edge: Edge {
+        section.row.keeps_clear(
+          edge,
+          @plan.edge_stitches - lacking(@make_ups, i + 1, edge, section.part.neck == edge),
+        )
+      }
+    }
   }
   // No repeat strays from a panel's place in the fabric.
   claim if @panel is some(panel) {
@@ -170,34 +178,43 @@ pub fn Guide.new(take plan: Plan, make_ups: [MakeUp] = []) -> Guide {
   }
 
   // She knitted from the guide as it stood, until each make-up in turn changed it.
-  var guide = Guide { start, plan, changes: planned, pattern, panel }, furthest = 0
+  var guide = Guide { start, plan, changes: planned, pattern, panel }
+  var told = Map<Int, Told>(), furthest = 0
   for make_up in put_off {
-    furthest = max(furthest, make_up.row)
-    guide.work_to(furthest)
-    guide.put_off(make_up)
+    furthest = max(furthest, make_up.last_told())
+    guide.work_to(furthest, told)
+    told = guide.put_off(make_up)
   }
 
-  guide.work_to(Int.max_value())
+  guide.work_to(Int.max_value(), told)
   guide
 }
 
 // Adds rows up to this one, unless the guide is finished or meets a snag first.
-fn Guide.work_to(edit self, row: Int) {
+fn Guide.work_to(edit self, row: Int, told: Map<Int, Told>) {
   last_change = max(@changes.map(change => change.row).max() else 0, @plan.division?.row else 0)
   last_row = min(row, max(@plan.rows, last_change))
   while @rows.size < last_row and @snag is none {
     if @end().count() == 0 and @rows.size >= last_change { break }
-    @snag = @add_row()
+    @snag = @add_row(told.get(@rows.size + 1))
   }
 }
 
-// Moves a missed change to its new row, and drops the rows that have to be worked out again.
-fn Guide.put_off(edit self, make_up: MakeUp) {
+// Moves a missed change to its new row. The rows from the missed one on have to be worked out
+// again, so they're taken out, and returned by their numbers.
+fn Guide.put_off(edit self, make_up: MakeUp) -> Map<Int, Told> {
+  var told = Map<Int, Told>()
+  for number in make_up.missed.row..=@rows.size {
+    (course, split) = (@rows[number - 1], @carried[number - 1].split)
+    told[number] = Told { course, split, is_finished: number < make_up.row }
+  }
+
   @changes = as_worked(@changes, [make_up])
   @make_ups.push(make_up)
   @rows.truncate(make_up.missed.row - 1)
   @carried.truncate(make_up.missed.row - 1)
   @snag = none
+  told
 }
 
 spec fn Guide.has_shaping_after(self, row: Int) -> Bool {
@@ -229,7 +246,7 @@ spec fn Guide.is_stopped_by(self, snag: Snag) -> Bool {
   }
 }
 
-fn Guide.add_row(edit self) -> Snag? {
+fn Guide.add_row(edit self, told: read Told?) -> Snag? {
   proved require find_clash(@pattern, @plan.first_side, @plan.first_pattern_row) is none
   proved require not @is_finished()
   claim identical(self, Guide { ..old self, rows: @rows, carried: @carried })
@@ -269,10 +286,14 @@ fn Guide.add_row(edit self) -> Snag? {
   owed = @make_ups.filter(it => it.missed.row <= number < it.row).map(it => it.missed)
   margins = margins.owing(owed, due, number)
   var kept_plain = margins
+  if told is some(it) and repeat.stitches.any(stitch => stitch != plain) {
+    kept_plain = it.margins(margins.short_of(@make_ups, number), held, owed)
+  }
+
   if @panel is some(panel) {
     favored = if @plan.division?.is_mirrored == true { Part.right_half } else { :left_half }
-    split = margins.split_of(panel, held, split, favored)
-    kept_plain = margins.around(panel, held, split)
+    split = told?.split else margins.split_of(panel, held, split, favored)
+    kept_plain = kept_plain.around(panel, held, split)
   }
 
   copies = repeat_width(@pattern) / repeat.width

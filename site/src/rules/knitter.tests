@@ -203,6 +203,25 @@ fn Knitter.moved(self, edge: Edge, row: Int) -> Int {
   done.sum(job => if widens(job) { job.stitches } else { -job.stitches })
 }
 
+// How many stitches an edge is still short of after a row, for increases that she missed.
+fn Knitter.short(self, edge: Edge, row: Int) -> Int {
+  owed = @make_ups.filter(it => it.missed.row <= row < it.row).map(it => it.missed)
+  owed.filter(job => job.edge == edge and widens(job)).sum(job => job.stitches)
+}
+
+// Whether a stretch of a row's new stitches is inside the edge stitches, less any that she's short.
+fn Knitter.is_inside(self, row: Int, from: Int, to: Int) -> Bool {
+  (first, last) = if is_turned(@plan, row) { (Edge.left, Edge.right) } else { (:right, :left) }
+  from >= @plan.edge_stitches - @short(first, row)
+    and @count_after(row) - to >= @plan.edge_stitches - @short(last, row)
+}
+
+// Until a slip is made up, a row has the repeats that she was told before, and not all that fit.
+// make_ups.tests checks which those are.
+fn Knitter.is_as_told(self, row: Int) -> Bool {
+  @make_ups.any(it => it.missed.row <= row < it.row or (row == it.row and widens(it.missed)))
+}
+
 fn Knitter.is_widened(self, edge: Edge, row: Int) -> Bool {
   @moved(edge, row) > @moved(edge, row - 1)
 }
@@ -250,7 +269,7 @@ fn Knitter.panel(self) -> (Int, Int)? {
 }
 
 // The columns in which a part has to keep up the pattern. It may leave the other half a repeat
-// that's all past that half's neck edge.
+// that's all past that half's neck edge, or would be but for a missed increase.
 fn Knitter.must_pattern(self, part: Part, row: Int) -> (Int, Int) {
   (first, end) = @panel() else return (Int.min_value(), Int.max_value())
   if part == :whole { return (first, end) }
@@ -258,14 +277,23 @@ fn Knitter.must_pattern(self, part: Part, row: Int) -> (Int, Int) {
   if other.count_after(row - 1) == 0 { return (first, end) }
   overlap = @widest() - 1
   if part == :right_half {
-    return (first, min(end, other.from - other.moved(:right, row - 1) + overlap))
+    neck = other.from - other.moved(:right, row - 1) - other.short(:right, row - 1)
+    return (first, min(end, neck + overlap))
   }
 
-  (max(first, other.to + other.moved(:left, row - 1) - overlap), end)
+  neck = other.to + other.moved(:left, row - 1) + other.short(:left, row - 1)
+  (max(first, neck - overlap), end)
 }
 
-// The stitch that a decrease left, at an edge that hasn't been widened since.
-data Scar { edge: Edge, column: Int }
+// The stitch that a decrease left, at an edge that hasn't been widened since. A missed increase may
+// have pushed it into a repeat, even the other half's, which she knits until `made_up_in`.
+data Scar { edge: Edge, column: Int, made_up_in: Int }
+
+fn Knitter.scar(self, edge: Edge, column: Int, row: Int) -> Scar {
+  owed =
+    @make_ups.filter(it => it.missed.edge == edge and widens(it.missed) and it.missed.row < row)
+  Scar { edge, column, made_up_in: owed.map(it => it.row).max() else 0 }
+}
 
 // The columns from `first` up to `end` have no excuse to be plain. An excuse lasts until its edge
 // is widened.
@@ -341,7 +369,7 @@ fn Knitter.work(
   }
 
   expect needles.left.is_empty() and needles.right.size == wanted.size
-  for (edge, at) in needles.decreases_at { memory.scars.push(Scar { edge, column: wanted[at] }) }
+  for (edge, at) in needles.decreases_at { memory.scars.push(@scar(edge, wanted[at], number)) }
   for edge in Edge.all {
     expect needles.decreases_at.count(it => it.0 == edge) == @decreased(edge, number)
     if @is_widened(edge, number) { memory.scars.retain(scar => scar.edge != edge) }
@@ -351,14 +379,10 @@ fn Knitter.work(
   memory.end = min(memory.end, @to + @least_moved(:left, number) - @excused(:left, number))
   if not Edge.all.any(edge => @has_two_kinds(edge, number)) { needles.plain += needles.shaped }
   if motif is some(repeat) {
-    @check_decreases(needles)
-    @check_repeats(needles, wanted, repeat.width, memory.scars)
-    @check_plain(
-      needles.plain.sorted(),
-      max(memory.first, owed.0),
-      min(memory.end, owed.1),
-      @widest(),
-    )
+    @check_decreases(needles, number)
+    @check_repeats(needles, number, wanted, repeat.width, memory.scars)
+    (first, end) = (max(memory.first, owed.0), min(memory.end, owed.1))
+    if not @is_as_told(number) { @check_plain(needles.plain.sorted(), first, end, @widest()) }
   }
 
   for scar in memory.scars {
@@ -383,20 +407,27 @@ table plain_stitch(ground: Ground, is_wrong_side: Bool) -> Str {
 }
 
 // A row that has room for a repeat has room for its edge stitches, outside the decreases.
-fn Knitter.check_decreases(self, needles: Needles) {
+fn Knitter.check_decreases(self, needles: Needles, row: Int) {
   if needles.repeats_at.is_empty() { return }
-  for (_, at) in needles.decreases_at {
-    expect @plan.edge_stitches <= at < needles.right.size - @plan.edge_stitches
-  }
+  for (_, at) in needles.decreases_at { expect @is_inside(row, at, at + 1) }
 }
 
-// Each repeat stands on the one below it, inside the edge stitches, and clear of the scars.
-fn Knitter.check_repeats(self, needles: Needles, wanted: [Int], width: Int, scars: [Scar]) {
+// Each repeat stands on the one below it, inside the edge stitches, and clear of the scars. At an
+// edge that's short, she has knitted it over those.
+fn Knitter.check_repeats(
+  self,
+  needles: Needles,
+  row: Int,
+  wanted: [Int],
+  width: Int,
+  scars: [Scar],
+) {
   for at in needles.repeats_at {
     expect needles.right[at..at + width] == wanted[at..at + width]
     expect (min(wanted[at], wanted[at + width - 1]) - @repeat_column()) % width == 0
-    expect @plan.edge_stitches <= at <= wanted.size - width - @plan.edge_stitches
-    expect not scars.any(scar => wanted[at..at + width].has(scar.column))
+    expect @is_inside(row, at, at + width)
+    binding = scars.filter(scar => row >= scar.made_up_in and @short(scar.edge, row - 1) == 0)
+    expect not binding.any(scar => wanted[at..at + width].has(scar.column))
   }
 }
 

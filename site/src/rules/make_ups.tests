@@ -77,6 +77,49 @@ test "making up an increase in a row that has its own takes one press" {
   expect mending == :made_up
 }
 
+test "the next row keeps a repeat that the missed increase was to make room for" {
+  var piece = at_row(cabled_sleeve(), 48)
+  mending = mend(edit piece, 47, :right)
+  expect mending == :made_up
+  expect words(guide_to(piece), 48) == "k1, [k2, p4, k2] 6 times, loop on 1"
+}
+
+test "increases that were missed at both edges are made up in one row, and cost neither repeat" {
+  var piece = at_row(cabled_sleeve(), 51)
+  right = mend(edit piece, 47, :right)
+  left = mend(edit piece, 47, :left)
+  expect right == :made_up and left == :made_up
+  expect words(guide_to(piece), 50) == "[k2, p4, k2] 6 times"
+  expect words(guide_to(piece), 51) == "loop on 1, [p2, C4F, p2] 6 times, loop on 1"
+}
+
+test "a finished row's decrease takes the edge stitch's place, before it costs a repeat" {
+  plan = shaped(Plan { stitches: 12, pattern: "k2, p2", repeat_start: 2 }, [
+    Shaping { ..once(:increase, 1, :right, 1), interval: 1, times: 2 },
+    once(:decrease, 1, :right, 3),
+  ])
+  var piece = at_row(plan, 5)
+  expect words(guide_to(piece), 3) == "k1, ssk, [k2, p2] twice, k3"
+  _ = mend(edit piece, 1, :right)
+  expect words(guide_to(piece), 3) == "ssk, [k2, p2] twice, k3"
+  _ = mend(edit piece, 2, :right)
+  expect words(guide_to(piece), 3) == "k1, ssk, k2, [k2, p2] once, k3"
+}
+
+test "a row that she has unpicked gains no repeat from a make-up at its other edge" {
+  bare = Plan { ..diamonds(20), rows: 10, edge_stitches: 0, repeat_start: 1 }
+  plan = shaped(bare, [
+    once(:decrease, 1, :right, 1),
+    once(:increase, 1, :right, 3),
+    once(:decrease, 1, :left, 2),
+  ])
+  var piece = at_row(plan, 7)
+  _ = mend(edit piece, 1, :right)
+  piece.set_rows_done(3)
+  _ = mend(edit piece, 2, :left)
+  expect words(guide_to(piece), 5) == "k9, [k1, k2tog, yo, k3, yo, ssk] once, k3"
+}
+
 // A narrow repeat is seldom far from an edge. The last line is all plain stitches.
 const eyelets = "k1, yo, k2tog\nk1, p2\nsl1\npurl"
 const eyelet_width = 3

@@ -2,13 +2,21 @@
 import ./held { Held, Part }
 import ./needle { Edge, Side }
 import ./panel { Panel }
+import ./progress { MakeUp, lacking }
 import ./shaping { Change, total }
 import ./taper { Taper }
 
 // Decreases are made inside a `border` of plain stitches, as far as there's room for one. Increases
 // are made in the border itself, so that they don't break a repeat. `right` and `left` hold even in
-// a row that has no shaping.
-pub data Margins { border: Size, right: Int, left: Int } where right >= border and left >= border
+// a row that has no shaping. An edge that lacks some stitches, for a missed increase, may have that
+// many fewer in its border.
+pub data Margins {
+  border: Size,
+  right: Int,
+  left: Int,
+  right_lacks: Size = 0,
+  left_lacks: Size = 0,
+} where right >= max(0, border - right_lacks) and left >= max(0, border - left_lacks)
 
 pub fn Margins.new(border: Size) -> Margins {
   claim result.border == border and every edge: Edge { result.at(edge) == border }
@@ -19,6 +27,13 @@ pub fn Margins.new(border: Size) -> Margins {
 pub fn Margins.at(self, edge: Edge) -> Int {
   if edge == :right { @right } else { @left }
 }
+
+pub fn Margins.lacks(self, edge: Edge) -> Int {
+  if edge == :right { @right_lacks } else { @left_lacks }
+}
+
+// How much of the border a repeat has to leave.
+pub fn Margins.border_at(self, edge: Edge) -> Int { max(0, @border - @lacks(edge)) }
 
 // The margins for the next row, once these changes have been worked.
 pub fn Margins.after(self, changes: [Change]) -> Margins {
@@ -107,8 +122,8 @@ pub fn HeldMargins.new(border: Size) -> HeldMargins {
 pub fn HeldMargins.of(self, part: Part) -> Margins {
   match part {
     :whole => @outer
-    :right_half => Margins { ..@outer, left: @neck.left }
-    :left_half => Margins { ..@outer, right: @neck.right }
+    :right_half => Margins { ..@outer, left: @neck.left, left_lacks: @neck.left_lacks }
+    :left_half => Margins { ..@outer, right: @neck.right, right_lacks: @neck.right_lacks }
   }
 }
 
@@ -132,6 +147,22 @@ pub fn HeldMargins.owing(self, owed: [Change], due: [Change], row: Int) -> HeldM
   HeldMargins {
     outer: @outer.owing(at_outer(owed), at_outer(due), row),
     neck: @neck.owing(at_neck(owed), at_neck(due), row),
+  }
+}
+
+// Notes what each edge lacks as this row begins.
+pub fn HeldMargins.short_of(self, make_ups: [MakeUp], row: Int) -> HeldMargins {
+  HeldMargins {
+    outer: @outer.short_of(make_ups, row, at_neck: false),
+    neck: @neck.short_of(make_ups, row, at_neck: true),
+  }
+}
+
+fn Margins.short_of(self, make_ups: [MakeUp], row: Int, at_neck: Bool) -> Margins {
+  Margins {
+    ..self,
+    right_lacks: lacking(make_ups, row, :right, at_neck),
+    left_lacks: lacking(make_ups, row, :left, at_neck),
   }
 }
 

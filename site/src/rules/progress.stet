@@ -1,10 +1,17 @@
 // The knitter's place in a piece. No counter is kept here. They're all worked out from this, in
 // counters.stet, so none can be left behind when she unpicks.
 import json { Json }
+import ./needle { Edge }
 import ./shaping { Change }
 
 // A decrease or an increase that was missed, and the later row that it's worked in instead.
 pub data MakeUp { missed: Change, row: Int } where missed.row < row and not missed.action.begins_row
+
+// The last row that keeps the repeats she was told. One that makes up an increase still begins
+// short of stitches, so it's among them.
+pub fn MakeUp.last_told(self) -> Int {
+  if @missed.action == :increase { @row } else { @row - 1 }
+}
 
 pub type Progress { pub readonly rows_done: Size = 0, pub readonly make_ups: List<MakeUp> = [] }
   // A mistake is remembered only while it's in the fabric.
@@ -98,6 +105,17 @@ pub fn in_effect(planned: [Change], make_ups: [MakeUp]) -> List<MakeUp> {
   }
 
   kept
+}
+
+// How many stitches an edge lacks as a row begins, for increases that are yet to be made up.
+pub fn lacking(make_ups: [MakeUp], row: Int, edge: Edge, at_neck: Bool) -> Int {
+  claim result >= 0
+
+  make_ups.sum(it => {
+    is_here = it.missed.edge == edge and it.missed.at_neck == at_neck
+    is_owed = it.missed.action == :increase and it.missed.row < row <= it.row
+    if is_here and is_owed { it.missed.stitches } else { 0 }
+  })
 }
 
 pub fn Progress.make_ups_due(self, planned: [Change]) -> List<MakeUp> {

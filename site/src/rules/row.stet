@@ -36,11 +36,10 @@ pub type Row {
   claim @before.reach(@side.first_edge) - used_by(@opening)
     == @after.reach(@side.first_edge) - made_by(@opening)
 
-// Whether this many stitches at each end are outside the repeats, both before the row and after it.
-pub spec fn Row.keeps_clear(self, edge_stitches: Int) -> Bool {
-  @repeats == 0
-    or (min(used_by(@opening), used_by(@closing)) >= edge_stitches
-      and min(made_by(@opening), made_by(@closing)) >= edge_stitches)
+// Whether this many stitches at an edge are outside the repeats, both before the row and after it.
+pub spec fn Row.keeps_clear(self, edge: Edge, edge_stitches: Int) -> Bool {
+  steps = if edge == @side.first_edge { @opening } else { @closing }
+  @repeats == 0 or min(used_by(steps), made_by(steps)) >= edge_stitches
 }
 
 pub spec fn Row.keeps_out_of(self, margins: Margins) -> Bool {
@@ -124,8 +123,10 @@ pub fn Row.new(
   claim if succeeds and result.repeats > 0 {
     used_by(result.opening) >= margins.at(side.first_edge)
       and used_by(result.closing) >= margins.at(side.last_edge)
-      and made_by(result.opening) >= margins.border + total(changes, side.first_edge, :decrease)
-      and made_by(result.closing) >= margins.border + total(changes, side.last_edge, :decrease)
+      and made_by(result.opening)
+        >= margins.border_at(side.first_edge) + total(changes, side.first_edge, :decrease)
+      and made_by(result.closing)
+        >= margins.border_at(side.last_edge) + total(changes, side.last_edge, :decrease)
   }
 
   // A row goes without repeats only if the first one that could begin has no room to end.
@@ -148,16 +149,19 @@ pub fn Row.new(
   repeats = middle.repeats * copies
   lead = first_clear + middle.before
 
-  // The shaping makes do with the stitches that the repeats leave it.
+  // The shaping makes do with the stitches that the repeats leave it, and then so do the borders.
+  var at_first = margins.border - begun.makes() - start.more, at_last = margins.border - end.more
   if repeats > 0 {
     if begun is :bind_off(_, _) and lead == -added { begun = :bind_off_and_slip(first, lead) }
     start = start.within(lead)
     end = end.within(middle.after + last_clear)
+    at_first = min(at_first, lead - begun.uses() - start.uses())
+    at_last = min(at_last, middle.after + last_clear - end.uses())
   }
 
   var spare = before.count() - begun.uses() - start.uses() - repeats * repeat.width - end.uses()
-  first_border = set_aside(edit spare, margins.border - begun.makes() - start.more)
-  last_border = set_aside(edit spare, margins.border - end.more)
+  first_border = set_aside(edit spare, at_first)
+  last_border = set_aside(edit spare, at_last)
   first_gap = set_aside(edit spare, lead - begun.uses() - first_border - start.uses())
 
   opening = start.inward(begun, first_border, first_gap)
@@ -187,10 +191,11 @@ fn can_give_way(changes: [Change], edge: Edge) -> Bool {
 
 // How many stitches at an edge are kept out of this row's repeats.
 fn clearance(begun: Step, taper: Taper, margins: Margins, gives_way: Bool) -> Int {
+  border = margins.border_at(taper.edge)
   needed = if gives_way {
-    begun.uses() - begun.makes() + margins.border
+    begun.uses() - begun.makes() + border
   } else {
-    begun.uses() + max(0, margins.border - begun.makes() - taper.more) + taper.uses()
+    begun.uses() + max(0, border - begun.makes() - taper.more) + taper.uses()
   }
 
   max(needed, margins.at(taper.edge))
@@ -204,7 +209,7 @@ fn set_aside(edit spare: Int, wanted: Int) -> Int {
 }
 
 spec fn reserved(changes: [Change], edge: Edge, margins: Margins) -> Int {
-  max(taken_up(changes, edge, margins.border), margins.at(edge))
+  max(taken_up(changes, edge, margins.border_at(edge)), margins.at(edge))
 }
 
 // The stitches at an edge that a repeat can't have. Binding off or increasing, by itself, costs a
@@ -213,7 +218,10 @@ spec fn off_limits(changes: [Change], edge: Edge, margins: Margins, is_patterned
   bound_off = total(changes, edge, :bind_off)
   is_alone = total(changes, edge, :decrease) + total(changes, edge, :cast_on) == 0
     and min(bound_off, total(changes, edge, :increase)) == 0
-  if is_patterned and is_alone { return max(bound_off + margins.border, margins.at(edge)) }
+  if is_patterned and is_alone {
+    return max(bound_off + margins.border_at(edge), margins.at(edge))
+  }
+
   reserved(changes, edge, margins)
 }
 

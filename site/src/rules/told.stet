@@ -1,0 +1,44 @@
+// A make-up changes the stitches of rows that she has already been given. Their repeats are in the
+// fabric, so they're taken from what she was told, and aren't fitted afresh.
+import ./course { Course }
+import ./held { Held, Part }
+import ./margins { HeldMargins, Margins }
+import ./needle { Edge }
+import ./shaping { Change }
+
+// A row as it stood before the latest make-up. `split` is where its halves parted a panel.
+pub data Told { course: Course, split: Int, is_finished: Bool }
+
+// The margins for working this row again on the needle that she really had, while `owed` has been
+// missed and not yet made up.
+pub fn Told.margins(self, usual: HeldMargins, held: Held, owed: [Change]) -> HeldMargins {
+  HeldMargins {
+    outer: Margins {
+      ..usual.outer,
+      right: @margin(usual.outer, held, owed, :right_half, :right),
+      left: @margin(usual.outer, held, owed, :left_half, :left),
+    },
+    neck: Margins {
+      ..usual.neck,
+      right: @margin(usual.neck, held, owed, :left_half, :right),
+      left: @margin(usual.neck, held, owed, :right_half, :left),
+    },
+  }
+}
+
+fn Told.margin(self, usual: Margins, held: Held, owed: [Change], half: Part, edge: Edge) -> Int {
+  told = @beside_repeats(held, half, edge)
+  if @is_finished or usual.lacks(edge) > 0 { return max(told, usual.border_at(edge)) }
+
+  // In a row that she has unpicked since, an extra stitch still makes no room for a repeat.
+  has_extra = owed.any(change => half.has(change) and change.edge == edge)
+  if has_extra { max(told, usual.at(edge)) } else { usual.at(edge) }
+}
+
+// How many of her stitches lie between an edge and the repeats that she was told to knit.
+fn Told.beside_repeats(self, held: Held, half: Part, edge: Edge) -> Int {
+  needle = held.of(half)
+  row = @course.row_of(half) else return needle.count()
+  (first, end) = row.columns()
+  if edge == :right { needle.right + first } else { needle.left - end }
+}
