@@ -269,20 +269,19 @@ fn Knitter.panel(self) -> (Int, Int)? {
 }
 
 // The columns in which a part has to keep up the pattern. It may leave the other half a repeat
-// that's all past that half's neck edge, or would be but for a missed increase.
+// that's all past that half's neck edge.
 fn Knitter.must_pattern(self, part: Part, row: Int) -> (Int, Int) {
+  if @is_as_told(row) { return (0, 0) }
   (first, end) = @panel() else return (Int.min_value(), Int.max_value())
   if part == :whole { return (first, end) }
   other = @at(if part == :right_half { :left_half } else { :right_half })
   if other.count_after(row - 1) == 0 { return (first, end) }
   overlap = @widest() - 1
   if part == :right_half {
-    neck = other.from - other.moved(:right, row - 1) - other.short(:right, row - 1)
-    return (first, min(end, neck + overlap))
+    return (first, min(end, other.from - other.moved(:right, row - 1) + overlap))
   }
 
-  neck = other.to + other.moved(:left, row - 1) + other.short(:left, row - 1)
-  (max(first, neck - overlap), end)
+  (max(first, other.to + other.moved(:left, row - 1) - overlap), end)
 }
 
 // The stitch that a decrease left, at an edge that hasn't been widened since. A missed increase may
@@ -382,7 +381,7 @@ fn Knitter.work(
     @check_decreases(needles, number)
     @check_repeats(needles, number, wanted, repeat.width, memory.scars)
     (first, end) = (max(memory.first, owed.0), min(memory.end, owed.1))
-    if not @is_as_told(number) { @check_plain(needles.plain.sorted(), first, end, @widest()) }
+    @check_plain(needles.plain.sorted(), first, end, @widest())
   }
 
   for scar in memory.scars {
@@ -390,8 +389,15 @@ fn Knitter.work(
     if scar.edge == :left { memory.end = min(memory.end, scar.column) }
   }
 
-  if @is_widened(:right, number) { memory.first = Int.min_value() }
-  if @is_widened(:left, number) { memory.end = Int.max_value() }
+  // A widened edge has only the next row's excuses, which reach into the far half if that divides.
+  if @is_widened(:right, number) {
+    memory.first = @from + @excused(:right, number + 1) - @moved(:right, number)
+  }
+
+  if @is_widened(:left, number) {
+    memory.end = @to + @moved(:left, number) - @excused(:left, number + 1)
+  }
+
   needles.repeats_at.flat_map(at => wanted[at..at + (motif?.width else 0)])
 }
 
@@ -677,6 +683,18 @@ test "a panel keeps to its columns and fills them, in a whole piece or shared by
     stitches = across * Knitter(whole, chart).widest() + edge_stitches + beside
     for plan in [whole, divided] { knit_chart(Plan { ..plan, stitches }, chart, slips) }
   }
+}
+
+test "she can knit a piece whose decreases, in a row that widens it, reach past the division" {
+  shapings: List<Shaping> = [
+    Shaping { id: 1, name: "", stitches: 2, edges: :right, first_row: 1, interval: 1, times: 2 },
+    Shaping { id: 2, name: "", action: :cast_on, stitches: 5, edges: :both, first_row: 3 },
+    Shaping { id: 3, name: "", stitches: 3, edges: :right, first_row: 4 },
+  ]
+
+  plan = Plan { stitches: 6, rows: 8, first_side: :wrong_side, edge_stitches: 0, shapings }
+  divided = Plan { ..plan, repeats_across: 2, division: Division { row: 5, stitches: 0 } }
+  expect Knitter(divided, :rib).knit() == 8
 }
 
 test "she can knit the largest divided piece, with a make-up across the division" {
