@@ -181,7 +181,7 @@ pub fn Guide.new(take plan: Plan, make_ups: [MakeUp] = []) -> Guide {
   var guide = Guide { start, plan, changes: planned, pattern, panel }
   var told = Map<Int, Told>(), furthest = 0
   for make_up in put_off {
-    furthest = max(furthest, make_up.last_told())
+    furthest = max(furthest, make_up.row)
     guide.work_to(furthest, told)
     told = guide.put_off(make_up)
   }
@@ -203,14 +203,15 @@ fn Guide.work_to(edit self, row: Int, told: Map<Int, Told>) {
 // Moves a missed change to its new row. The rows from the missed one on have to be worked out
 // again, so they're taken out, and returned by their numbers.
 fn Guide.put_off(edit self, make_up: MakeUp) -> Map<Int, Told> {
+  @make_ups.push(make_up)
   var told = Map<Int, Told>()
   for number in make_up.missed.row..=@rows.size {
+    if not @make_ups.any(it => it.spans(number)) { continue }
     (course, split) = (@rows[number - 1], @carried[number - 1].split)
-    told[number] = Told { course, split, is_finished: number < make_up.row }
+    told[number] = Told { course, split, is_finished: number < make_up.row, made_up: make_up.missed }
   }
 
   @changes = as_worked(@changes, [make_up])
-  @make_ups.push(make_up)
   @rows.truncate(make_up.missed.row - 1)
   @carried.truncate(make_up.missed.row - 1)
   @snag = none

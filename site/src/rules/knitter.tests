@@ -697,6 +697,21 @@ test "she can knit a piece whose decreases, in a row that widens it, reach past 
   expect Knitter(divided, :rib).knit() == 8
 }
 
+test "a row between two make-ups is fitted afresh, whichever of them comes first in the list" {
+  shapings: List<Shaping> = [
+    Shaping { id: 1, name: "", action: :increase, edges: :both_necks, first_row: 2, interval: 1, times: 5 },
+    Shaping { id: 2, name: "", action: :increase, edges: :left_neck, first_row: 2, interval: 4, times: 5 },
+    Shaping { id: 3, name: "", edges: :left_neck, first_row: 6 },
+    Shaping { id: 4, name: "", stitches: 2, edges: :left_neck, first_row: 4 },
+  ]
+
+  plan = Plan { stitches: 10, rows: 18, first_side: :wrong_side, edge_stitches: 0, shapings }
+  divided = Plan { ..plan, repeats_across: 3, division: Division { row: 1, stitches: 0 } }
+  var knitter = Knitter(divided, :rib)
+  for pick in each([11, 16], [16, 11]) { knitter.miss(Slip { pick: u8(pick), rows_late: 1 }) }
+  expect knitter.knit() == 18
+}
+
 test "she can knit the largest divided piece, with a make-up across the division" {
   shapings: List<Shaping> = [
     Shaping { id: 1, name: "", edges: :both, first_row: 1, interval: 4, times: 150 },

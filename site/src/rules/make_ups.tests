@@ -120,6 +120,30 @@ test "a row that she has unpicked gains no repeat from a make-up at its other ed
   expect words(guide_to(piece), 5) == "k9, [k1, k2tog, yo, k3, yo, ssk] once, k3"
 }
 
+test "nor does it lose one" {
+  plan = shaped(Plan { stitches: 20, pattern: "k1, p2" }, [
+    once(:increase, 1, :right, 1),
+    Shaping { ..once(:decrease, 1, :left, 2), times: 2 },
+    Shaping { ..once(:cast_on, 1, :left, 1), interval: 1, times: 3 },
+  ])
+  var piece = at_row(plan, 6)
+  _ = piece.make_up(plan.changes()[1], accepts_loss: true)
+  piece.set_rows_done(4)
+  mending = mend(edit piece, 1, :right)
+  expect mending == :made_up
+}
+
+test "she's asked if a missed increase has pushed decreases into the other half's repeat" {
+  bare = Plan { stitches: 18, first_side: :wrong_side, edge_stitches: 0, pattern: "k1, p2" }
+  plan = shaped(Plan { ..bare, division: Division { row: 5, stitches: 0 } }, [
+    once(:decrease, 4, :left, 4),
+    Shaping { ..once(:increase, 2, :both, 1), interval: 3, times: 2 },
+  ])
+  var piece = at_row(plan, 6)
+  mending = mend(edit piece, 1, :left)
+  expect mending == :would_lose(6)
+}
+
 // A narrow repeat is seldom far from an edge. The last line is all plain stitches.
 const eyelets = "k1, yo, k2tog\nk1, p2\nsl1\npurl"
 const eyelet_width = 3
@@ -187,14 +211,16 @@ fn sit_and_knit(plan: Plan, moves: [Move]) {
   }
 }
 
-// The finished rows keep just the repeats that they had stitches for, and the row that makes up an
+// The finished rows keep just the repeats that they had stitches for, and the half that makes up an
 // increase keeps those too.
 fn check_make_up(before: Guide, after: Guide, missed: Change, rows_done: Int) {
   for index in 0..=rows_done {
     now = after.rows[index]
     kept = spots(before.rows[index]).filter(spot => has_stitches_for(now, spot))
     if index < rows_done { expect spots(now) == kept }
-    if missed.action == :increase { expect kept.all(spot => spots(now).has(spot)) }
+    if missed.action == :increase {
+      expect kept.all(spot => not spot.part.has(missed) or spots(now).has(spot))
+    }
   }
 }
 

@@ -7,10 +7,10 @@ import ./shaping { Change }
 // A decrease or an increase that was missed, and the later row that it's worked in instead.
 pub data MakeUp { missed: Change, row: Int } where missed.row < row and not missed.action.begins_row
 
-// The last row that keeps the repeats she was told. One that makes up an increase still begins
-// short of stitches, so it's among them.
-pub fn MakeUp.last_told(self) -> Int {
-  if @missed.action == :increase { @row } else { @row - 1 }
+// Whether the row is one that keeps the repeats she was told. The row that makes up an increase
+// still begins short of stitches, so it's among them.
+pub fn MakeUp.spans(self, row: Int) -> Bool {
+  @missed.row <= row < @row or (row == @row and @missed.action == :increase)
 }
 
 pub type Progress { pub readonly rows_done: Size = 0, pub readonly make_ups: List<MakeUp> = [] }

@@ -6,8 +6,9 @@ import ./margins { HeldMargins, Margins }
 import ./needle { Edge }
 import ./shaping { Change }
 
-// A row as it stood before the latest make-up. `split` is where its halves parted a panel.
-pub data Told { course: Course, split: Int, is_finished: Bool }
+// A row as it stood before her latest make-up, which was of `made_up`. `split` is where its halves
+// parted a panel.
+pub data Told { course: Course, split: Int, is_finished: Bool, made_up: Change }
 
 // The margins for working this row again on the needle that she really had, while `owed` has been
 // missed and not yet made up.
@@ -26,14 +27,15 @@ pub fn Told.margins(self, usual: HeldMargins, held: Held, owed: [Change]) -> Hel
   }
 }
 
+// An edge keeps what she was told in a finished row, and while it lacks an increase. So does one with
+// an extra stitch, in a row that she has unpicked, unless the latest make-up has shaped it since.
 fn Told.margin(self, usual: Margins, held: Held, owed: [Change], half: Part, edge: Edge) -> Int {
-  told = @beside_repeats(held, half, edge)
-  if @is_finished or usual.lacks(edge) > 0 { return max(told, usual.border_at(edge)) }
-
-  // In a row that she has unpicked since, an extra stitch still makes no room for a repeat.
-  has_extra = owed.any(change => half.has(change) and change.edge == edge)
-  if has_extra { max(told, usual.at(edge)) } else { usual.at(edge) }
+  is_untouched = owed.any(it => is_at(it, half, edge)) and not is_at(@made_up, half, edge)
+  if not (@is_finished or usual.lacks(edge) > 0 or is_untouched) { return usual.at(edge) }
+  max(@beside_repeats(held, half, edge), usual.border_at(edge))
 }
+
+fn is_at(change: Change, half: Part, edge: Edge) -> Bool { half.has(change) and change.edge == edge }
 
 // How many of her stitches lie between an edge and the repeats that she was told to knit.
 fn Told.beside_repeats(self, held: Held, half: Part, edge: Edge) -> Int {
