@@ -122,3 +122,21 @@ test suits {
   "1st and 3rd rows", 1    => false
   "Row (11st)", 11         => false
 }
+
+test "a label for several rows is refused, and its line is named" {
+  label = each("Row 2 and all even rows", "Row 2 and EVERY alt row")
+  expect complaint("Row 1: k2, yo, k2tog\n{label}: purl\nRow 3: yo, k2tog, k2")
+    == "Pattern row 2 is labeled “{label}”. Give every row its own line, labeled with just its own number."
+}
+
+test "two numbers in a label aren't run together" {
+  twelve = "knit\n".repeat(12)
+  label = each("Rows 1 and 3", "Row 1 & 3")
+  expect complaint("{twelve}{label}: k4").starts_with("Pattern row 13 is labeled “{label}”.")
+  expect read_pattern("{twelve}Row 13: k4").size == 13
+}
+
+test "a stitch count or an ordinal doesn't make a label one for several rows" {
+  rows = read_pattern("Row 1 (RS, 8 sts): k4, yo, ssk, k2\n2nd row (WS): purl")
+  expect repeat_width(rows) == 8 and rows.size == 2
+}

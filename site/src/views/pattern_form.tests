@@ -274,3 +274,15 @@ test "the examples, and a piece that was saved before there were panels, have th
   tab.reload()
   expect rows(tab)[0] == "Row 1 (RS): k1, [k2, p2] 4 times, k1" and tab.value(across_field) == ""
 }
+
+test "a saved piece with a label for several rows is refused, and keeps its typing and its place" {
+  pattern = "Row 1: k2, yo, k2tog\nRow 2 and all even rows: purl\nRow 3: yo, k2tog, k2"
+  tab = open_at(Plan { pattern }, 6)
+  expect tab.has_text(css(".row-card"), "Pattern row 2 is labeled “Row 2 and all even rows”.")
+  expect tab.texts(css(".kept-place")) == ["You've knitted 6 rows, and your place is kept."]
+  tab.click("Instructions")
+  expect tab.value(css("textarea")) == pattern
+  tab.type(css("textarea"), pattern.replace(" and all even rows", "") + "\nRow 4: purl")
+  tab.click("Knit")
+  expect tab.texts(css(".row-card h2")) == ["Row 7 of 40"]
+}
