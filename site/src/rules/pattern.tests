@@ -140,3 +140,41 @@ test "a stitch count or an ordinal doesn't make a label one for several rows" {
   rows = read_pattern("Row 1 (RS, 8 sts): k4, yo, ssk, k2\n2nd row (WS): purl")
   expect repeat_width(rows) == 8 and rows.size == 2
 }
+
+type Digit = Int where 1 <= it <= 3
+
+// The first two words speak of several rows, and the others only look as if they might.
+const label_words: List<Text> = ["rows", "every", "row", "arrows", "everyday", "rowset", "and"]
+const label_gaps: List<Text> = [" ", ", ", "-", " & ", "/", "\u{a0}", ") ("]
+
+type LabelPart = number(Digit) | count(u8) | word(pick: u8, is_upper: Bool)
+type LabelParts = List<LabelPart> where it.size <= 4
+
+test "a label suits just the line whose number is its only one, and none if it's for several" (
+  parts: LabelParts,
+  gap: u8,
+) {
+  var pieces = List<Text>(), numbers = List<Int>(), is_plural = false
+  for part in parts {
+    match part {
+      :number(number) => {
+        pieces.push("{number}")
+        numbers.push(number)
+      }
+      :count(stitches) => pieces.push("{stitches} sts")
+      :word(pick, is_upper) => {
+        word = label_words[pick % label_words.size]
+        pieces.push(if is_upper { word.upper_ascii() } else { word })
+        is_plural = is_plural or pick % label_words.size < 2
+      }
+    }
+  }
+
+  label = pieces.join(label_gaps[gap % label_gaps.size])
+  for line in [1, 2, 3, 11, 12, 13, 21, 123] {
+    refusal = complaint("k8\n".repeat(line - 1) + "{label}: k8")
+    expect refusal.is_empty() == (numbers == [line] and not is_plural)
+    expect refusal.is_empty() or refusal.starts_with("Pattern row {line} is labeled")
+    expect refusal.ends_with("just its own number.") == (is_plural or numbers.size > 1)
+  }
+}
