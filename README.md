@@ -74,6 +74,7 @@ As a second opinion, a model knitter (`knitter.tests`) follows the printed words
 - Each line of a repeat has to make as many stitches as it uses, up to 100. A shorter line, such as `purl`, has to divide evenly into the widest. It's worked on just the stitches that it would cover if it were typed out to that width, and is worded as it was typed.
 - A count repeats the one stitch or bracketed group just before it. After a comma it's refused, unless it stands alone after a group. It's also refused if it runs into an opening bracket with no comma between, as in `k2 3(yo, k2tog)`. `k 2` and `knit 2` are only spellings of k2, and likewise for purl and slip, so a bracket may follow those. `across` has to end a line and cover all of it, so `k2, p2 across` is read, and `k1, (yo, k2tog) across` is refused.
 - A line may have a label with its own number, as in `Row 2 (WS): purl`. A number there is ignored if it's followed by the whole word st, sts, stitch or stitches, in any letter case, with or without a space, as in `Row 1 (8 sts)`. It needn't match the line's width. In a label with no other number for its row, `1st` or `21st` is that number.
+- A label for several rows is refused. That's any that has the whole word "rows" or "every", in any letter case, or more than one number apart from stitch counts. The refusal names the line, and says to give every row its own line, labeled with just its own number. A saved piece keeps its typing and its place.
 - A label names a side if it has the whole words RS, WS, right side or wrong side, in any letter case. Punctuation counts as a space, so "right-side" does too. A label with both sides names neither.
 - If a line would ever fall on the side opposite to its label, however short the piece, the pattern is refused and no row is offered. Your typing, settings and place stay as they are. The refusal names a line and its side, and says what would mend it: "Row 1 is on the" or "Begin at pattern row" where changing one would help, and otherwise an even number of lines, labels that alternate, or both.
 - A pattern that names no side isn't checked. Its lines are worked in turn on whichever side comes, so it can come out on the inside. That goes for saved pieces too, including one that has a ready-made pattern with no label. Label a line, or choose the pattern again, to have it checked.

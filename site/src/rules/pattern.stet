@@ -54,42 +54,54 @@ fn read_row(line: Str, number: Int) -> PatternRow {
   PatternRow { repeat, side: side_named(label) }
 }
 
-// Patterns often print only the odd rows. Reading "Row 3" as the second row would put it on the
-// wrong side, so a label has to have the line's own number.
+// Patterns often print only the odd rows, or one line for all the even ones. Reading "Row 3" as the
+// second row would put it on the wrong side, so a label has to have the line's own number, and
+// speak of no other row.
 fn split_label(line: Str, number: Int) -> (Str, Str) {
   (label, some(rest)) = line.cut(':') else return ("", line)
-  if not is_numbered(label.lower_ascii(), number) {
-    fail problem(
-      number,
-      "is labeled “{label.trim()}”. Give every row a line of its own, even a plain one.",
-    )
+  if label_advice(label.lower_ascii(), number) is some(advice) {
+    fail problem(number, "is labeled “{label.trim()}”. {advice}")
   }
 
   (label, rest)
 }
 
-fn is_numbered(label: Str, number: Int) -> Bool {
-  digits = digits_outside_counts(label)
-  if not digits.is_empty() { return digits == "{number}" }
+// What to do about a label that doesn't suit its line.
+fn label_advice(label: Str, number: Int) -> Str? {
+  (words, numbers) = (words_of(label), numbers_outside_counts(label))
+  is_plural = words.any(word => word is "rows" | "every")
 
   // With no other number, the "st" of "1st row" makes an ordinal, and isn't the word for a stitch.
-  words_of(label).filter(word => word.ends_with("1st")) == ["{number}st"] and number % 100 != 11
+  firsts = words.filter(word => word.ends_with("1st"))
+  is_own = if numbers.is_empty() {
+    firsts == ["{number}st"] and number % 100 != 11
+  } else {
+    numbers == ["{number}"]
+  }
+
+  if is_own and not is_plural { return none }
+  if is_plural or numbers.size + firsts.size > 1 {
+    "Give every row its own line, labeled with just its own number."
+  } else {
+    "Give every row a line of its own, even a plain one."
+  }
 }
 
-// Leaves out the digits of any stitch count, such as "8 sts".
-fn digits_outside_counts(label: Str) -> Text {
-  var digits = "", run = ""
+// Leaves out the number of any stitch count, such as "8 sts".
+fn numbers_outside_counts(label: Str) -> List<Text> {
+  var numbers = List<Text>(), run = ""
   for (at, character) in unicode.char_indices(label) {
     if character.is_digit() {
       run.push_char(character)
     } else if not run.is_empty() {
       (word, _) = unicode.split_prefix_where(unicode.trim(label[at..]), unicode.is_word_char)
-      if word is not "st" | "sts" | "stitch" | "stitches" { digits.add(run) }
+      if word is not "st" | "sts" | "stitch" | "stitches" { numbers.push(run) }
       run.clear()
     }
   }
 
-  digits + run
+  if not run.is_empty() { numbers.push(run) }
+  numbers
 }
 
 fn words_of(label: Str) -> List<Str> {

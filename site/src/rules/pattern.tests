@@ -120,6 +120,8 @@ test suits {
   "2nd row (8 sts)", 2     => true
   "1st row", 2             => false
   "1st and 3rd rows", 1    => false
+  "1st and 3rd row", 1     => false
+  "Every 1st row", 1       => false
   "Row (11st)", 11         => false
 }
 

@@ -60,7 +60,7 @@ test "a pattern that would be inside out is refused until either setting is chan
 
 test "an odd number of lines is refused, even in a piece that ends before they come round" {
   tab = new_piece()
-  typed = "Row 1: yo, k2tog\nRow 2 and all WS rows: purl\nRow 3: k2tog, yo"
+  typed = "Row 1: yo, k2tog\nRow 2 (WS): purl\nRow 3: k2tog, yo"
   enter(tab, pattern_field, typed)
   for length in ["3", "40"] {
     enter(tab, "Rows, at least", length)
