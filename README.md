@@ -55,7 +55,7 @@ Each rule says how much of it is proved. The gaps that several share come last. 
 
 **A make-up only puts shaping off.** It's proved that it never loses or doubles any, and is refused just when it would cut the guide short.
 
-**A finished row keeps the repeats that you were told to knit, and the count check counts only from those.** That's only tested, by knitting, unpicking and making up at random (`make_ups.tests`).
+**A finished row keeps the repeats that you were told to knit, and the count check counts only from those.** That's only tested as a whole, by knitting, unpicking and making up at random (`make_ups.tests`). For a single finished row, it's proved that working it out again gives it no repeat beyond those that it's handed as told. That it's handed the right ones, and keeps all that you had stitches for, is only tested.
 
 **A make-up never costs a later row a repeat without asking you first.** That's checked on every make-up, by comparing the guide with it and without. It's proved that the check misses no stitch of a repeat in any row that's still to be knitted, in either half, that it stops a make-up only for a real loss, and that it names the first such row. A line that's all plain stitches doesn't count. That the page then asks, and goes ahead only if you confirm, is only tested.
 

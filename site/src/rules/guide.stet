@@ -1,13 +1,14 @@
 // Works a whole plan out into rows.
 import ./clash { Clash, find_clash, sides_hold }
-import ./course { Course, is_short }
+import ./course { Course, Section, is_short }
 import ./held { Held, Part }
+import ./loss { keeps_repeats }
 import ./margins { HeldMargins }
 import ./needle { Edge, Needle, max_rows, max_stitches }
 import ./panel { Panel }
 import ./pattern { PatternRow, read_pattern, repeat_width }
 import ./plan { Plan }
-import ./progress { MakeUp, after_make_ups, as_worked, in_effect, lacking }
+import ./progress { MakeUp, after_make_ups, as_worked, earlier_rows_stay, in_effect, lacking }
 import ./repeat { Repeat }
 import ./shaping { Change, growth_of }
 import ./step { made_by, used_by }
@@ -39,7 +40,9 @@ pub type Guide {
   carried: List<Carried> = [],
 }
   claim @carried.size == @rows.size
-  claim every it in @carried { it.margins.outer.border == @plan.edge_stitches }
+  claim every it in @carried {
+    it.margins.outer.border == @plan.edge_stitches and it.margins.lack_nothing()
+  }
   claim @start.count() == @plan.stitches
   claim @panel == @plan.panel(@pattern)
   claim every line in @pattern { repeat_width(@pattern) % line.repeat.width == 0 }
@@ -85,14 +88,7 @@ pub type Guide {
   }
   // The edge stitches stay out of the repeats, but for as many as a missed increase has cost her.
   claim every i, row in @rows {
-    every section in row.sections {
-      every edge: Edge {
-        section.row.keeps_clear(
-          edge,
-          @plan.edge_stitches - lacking(@make_ups, i + 1, edge, section.part.neck == edge),
-        )
-      }
-    }
+    every section in row.sections { clears_edges(section, i + 1, @plan.edge_stitches, @make_ups) }
   }
   // No repeat strays from a panel's place in the fabric.
   claim if @panel is some(panel) {
@@ -120,6 +116,20 @@ pub type Guide {
       }
     }
   }
+
+spec fn clears_edges(section: Section, row: Int, edge_stitches: Int, make_ups: [MakeUp]) -> Bool {
+  on_right = lacking(make_ups, row, :right, section.part == :left_half)
+  on_left = lacking(make_ups, row, :left, section.part == :right_half)
+  section.row.keeps_clear(:right, edge_stitches - on_right)
+    and section.row.keeps_clear(:left, edge_stitches - on_left)
+}
+
+// One more make-up leaves no edge lacking fewer stitches.
+proof fn stays_clear(section: Section, row: Int, edge_stitches: Int, make_ups: [MakeUp]) {
+  require not make_ups.is_empty()
+  require clears_edges(section, row, edge_stitches, make_ups[..make_ups.size - 1])
+  claim clears_edges(section, row, edge_stitches, make_ups)
+}
 
 spec fn follows(row: Course, line: PatternRow) -> Bool {
   row.sections.all(section => section.row.repeat == line.repeat)
@@ -153,6 +163,7 @@ pub fn Guide.new(take plan: Plan, make_ups: [MakeUp] = []) -> Guide {
   }
 
   claim if result.is_refused() { result.rows.is_empty() }
+  claim result.is_refused() or result.make_ups == in_effect(plan.changes(), make_ups)
 
   planned = plan.changes()
   put_off = in_effect(planned, make_ups)
@@ -180,7 +191,10 @@ pub fn Guide.new(take plan: Plan, make_ups: [MakeUp] = []) -> Guide {
   // She knitted from the guide as it stood, until each make-up in turn changed it.
   var guide = Guide { start, plan, changes: planned, pattern, panel }
   var told = Map<Int, Told>(), furthest = 0
-  for make_up in put_off {
+  for at, make_up in put_off {
+    invariant guide.is_under_way() and guide.make_ups == put_off[..at]
+    invariant guide.changes == after_make_ups(guide.plan.changes(), put_off[..at])
+
     furthest = max(furthest, make_up.row)
     guide.work_to(furthest, told)
     told = guide.put_off(make_up)
@@ -192,6 +206,11 @@ pub fn Guide.new(take plan: Plan, make_ups: [MakeUp] = []) -> Guide {
 
 // Adds rows up to this one, unless the guide is finished or meets a snag first.
 fn Guide.work_to(edit self, row: Int, told: Map<Int, Told>) {
+  proved require @is_under_way()
+  claim identical(self, Guide { ..old self, rows: @rows, carried: @carried, snag: @snag })
+  claim @is_under_way()
+  claim @snag is not none or @rows.size >= row or @is_finished()
+
   last_change = max(@changes.map(change => change.row).max() else 0, @plan.division?.row else 0)
   last_row = min(row, max(@plan.rows, last_change))
   while @rows.size < last_row and @snag is none {
@@ -203,19 +222,51 @@ fn Guide.work_to(edit self, row: Int, told: Map<Int, Told>) {
 // Moves a missed change to its new row. The rows from the missed one on have to be worked out
 // again, so they're taken out, and returned by their numbers.
 fn Guide.put_off(edit self, make_up: MakeUp) -> Map<Int, Told> {
+  proved require @is_under_way() and @changes.has(make_up.missed)
+  claim @is_under_way()
+  claim @changes == after_make_ups(old @changes, [make_up])
+  claim @make_ups == old @make_ups + [make_up]
+  claim @plan == old @plan and @pattern == old @pattern and @start == old @start
+
   @make_ups.push(make_up)
   var told = Map<Int, Told>()
   for number in make_up.missed.row..=@rows.size {
     if not @make_ups.any(it => it.spans(number)) { continue }
     (course, split) = (@rows[number - 1], @carried[number - 1].split)
-    told[number] = Told { course, split, is_finished: number < make_up.row, made_up: make_up.missed }
+    told[number] = Told {
+      course,
+      split,
+      is_finished: number < make_up.row,
+      made_up: make_up.missed,
+    }
   }
 
+  spec earlier = @changes
   @changes = as_worked(@changes, [make_up])
   @rows.truncate(make_up.missed.row - 1)
   @carried.truncate(make_up.missed.row - 1)
+  prove every i, row in @rows {
+    row.changes == @changes.filter(change => change.row == i + 1)
+  } by {
+    earlier_rows_stay(earlier, make_up, i + 1)
+  }
+
+  prove every i, row in @rows {
+    every section in row.sections { clears_edges(section, i + 1, @plan.edge_stitches, @make_ups) }
+  } by {
+    stays_clear(section, i + 1, @plan.edge_stitches, @make_ups)
+  }
+
   @snag = none
   told
+}
+
+// Its pattern is sound, every row so far is called for, and any snag is real.
+spec fn Guide.is_under_way(self) -> Bool {
+  find_clash(@pattern, @plan.first_side, @plan.first_pattern_row) is none
+    and not @is_refused()
+    and (@rows.size <= @plan.rows or @has_shaping_after(@rows.size - 1))
+    and if @snag is some(snag) { @is_stopped_by(snag) } else { true }
 }
 
 spec fn Guide.has_shaping_after(self, row: Int) -> Bool {
@@ -259,6 +310,12 @@ fn Guide.add_row(edit self, told: read Told?) -> Snag? {
     @rows.size == old @rows.size + 1
   }
 
+  // A finished row is given no repeat that she wasn't told to knit.
+  claim if result is none and told is some(it) and it.is_finished {
+    row = @rows[@rows.size - 1]
+    keeps_repeats(row, it.course, @plan.ground.stitch(row.side))
+  }
+
   number = @rows.size + 1
   if number > max_rows { return :too_long }
 
@@ -297,12 +354,38 @@ fn Guide.add_row(edit self, told: read Told?) -> Snag? {
     kept_plain = kept_plain.around(panel, held, split)
   }
 
+  prove if told is some(it) and it.is_finished and repeat.stitches.any(stitch => stitch != plain) {
+    every part: Part {
+      (part == :whole) != (held is :whole(_)) or it.bounds(kept_plain.of(part), held.of(part), part)
+    }
+  }
+
+  prove every edge: Edge {
+    kept_plain.outer.lacks(edge) <= lacking(@make_ups, number, edge, false)
+      and kept_plain.neck.lacks(edge) <= lacking(@make_ups, number, edge, true)
+  }
+
   copies = repeat_width(@pattern) / repeat.width
   row = Course(side, held, due, repeat, plain, kept_plain, is_dividing, copies) catch shortage {
     return :too_few(shortage.part)
   }
 
   if row.after.count() > max_stitches { return :too_many }
+  prove if told is some(it) and it.is_finished and repeat.stitches.any(stitch => stitch != plain) {
+    every section in row.sections {
+      it.bounds(kept_plain.of(section.part), section.row.before, section.part)
+    }
+  }
+
+  prove if told is some(it) and it.is_finished { keeps_repeats(row, it.course, plain) }
+  prove every section in row.sections {
+    clears_edges(section, number, @plan.edge_stitches, @make_ups)
+  }
+
+  prove if @panel is some(panel) {
+    every section in row.sections { section.row.keeps_within(panel.width()) }
+  }
+
   proof sides_hold(@pattern, @plan.first_side, @plan.first_pattern_row, @rows.size)
   @carried.push(Carried { margins: margins.after(row.changes), split })
   @rows.push(row)

@@ -699,8 +699,24 @@ test "she can knit a piece whose decreases, in a row that widens it, reach past 
 
 test "a row between two make-ups is fitted afresh, whichever of them comes first in the list" {
   shapings: List<Shaping> = [
-    Shaping { id: 1, name: "", action: :increase, edges: :both_necks, first_row: 2, interval: 1, times: 5 },
-    Shaping { id: 2, name: "", action: :increase, edges: :left_neck, first_row: 2, interval: 4, times: 5 },
+    Shaping {
+      id: 1,
+      name: "",
+      action: :increase,
+      edges: :both_necks,
+      first_row: 2,
+      interval: 1,
+      times: 5,
+    },
+    Shaping {
+      id: 2,
+      name: "",
+      action: :increase,
+      edges: :left_neck,
+      first_row: 2,
+      interval: 4,
+      times: 5,
+    },
     Shaping { id: 3, name: "", edges: :left_neck, first_row: 6 },
     Shaping { id: 4, name: "", stitches: 2, edges: :left_neck, first_row: 4 },
   ]

@@ -4,7 +4,7 @@ import ./guide { Guide }
 import ./stitch { Stitch }
 
 // Whether every stitch that one row works in pattern is worked so in the other, by the same half.
-spec fn keeps_repeats(before: Course, after: Course, plain: Stitch) -> Bool {
+pub spec fn keeps_repeats(before: Course, after: Course, plain: Stitch) -> Bool {
   every section in before.sections {
     every column: Int {
       if section.row.has_repeat_in(column) and section.row.repeat.stitches.any(it => it != plain) {

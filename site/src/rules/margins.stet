@@ -127,6 +127,10 @@ pub fn HeldMargins.of(self, part: Part) -> Margins {
   }
 }
 
+pub spec fn HeldMargins.lack_nothing(self) -> Bool {
+  every edge: Edge { @outer.lacks(edge) == 0 and @neck.lacks(edge) == 0 }
+}
+
 // How many of a part's stitches lie between its margins.
 pub spec fn HeldMargins.room_in(self, held: Held, part: Part) -> Int {
   max(0, held.of(part).right + held.of(part).left - @of(part).right - @of(part).left)
@@ -179,6 +183,16 @@ pub fn HeldMargins.split_of(self, panel: Panel, held: Held, split: Int, favored:
 // outside a half's share of it.
 pub fn HeldMargins.around(self, panel: Panel, held: Held, split: Int) -> HeldMargins {
   claim result.outer.border == @outer.border
+  claim every part: Part {
+    result.of(part).right >= @of(part).right and result.of(part).left >= @of(part).left
+  }
+
+  claim every part: Part {
+    (part == :whole) != (held is :whole(_))
+      or (result.of(part).right >= held.of(part).right
+        and result.of(part).left >= held.of(part).left - panel.width())
+  }
+
   claim every side: Side {
     held.parts(side).sum(part => result.room_in(held, part)) <= panel.width()
   }

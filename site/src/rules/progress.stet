@@ -95,9 +95,23 @@ pub spec fn after_make_ups(planned: [Change], make_ups: [MakeUp]) -> [Change] {
   earlier.with_item_at(at, Change { ..last.missed, row: last.row })
 }
 
+// A make-up changes nothing that's due before the row that was missed.
+pub proof fn earlier_rows_stay(changes: [Change], make_up: MakeUp, row: Int) {
+  require row < make_up.missed.row
+  claim after_make_ups(changes, [make_up]).filter(change => change.row == row)
+    == changes.filter(change => change.row == row)
+
+  if changes.find(make_up.missed) is some(at) {
+    moved = Change { ..make_up.missed, row: make_up.row }
+    prove after_make_ups(changes, [make_up]) == changes[..at] + [moved] + changes[at + 1..]
+    prove changes == changes[..at] + [make_up.missed] + changes[at + 1..]
+  }
+}
+
 // The make-ups whose instructions still ask for what was missed.
 pub fn in_effect(planned: [Change], make_ups: [MakeUp]) -> List<MakeUp> {
   claim after_make_ups(planned, result) == after_make_ups(planned, make_ups)
+  claim every at, make_up in result { after_make_ups(planned, result[..at]).has(make_up.missed) }
 
   var kept = List<MakeUp>()
   for make_up in make_ups {

@@ -209,7 +209,7 @@ fn set_aside(edit spare: Int, wanted: Int) -> Int {
 }
 
 spec fn reserved(changes: [Change], edge: Edge, margins: Margins) -> Int {
-  max(taken_up(changes, edge, margins.border_at(edge)), margins.at(edge))
+  max(taken_up(changes, edge, margins.border), margins.at(edge))
 }
 
 // The stitches at an edge that a repeat can't have. Binding off or increasing, by itself, costs a
@@ -222,7 +222,7 @@ spec fn off_limits(changes: [Change], edge: Edge, margins: Margins, is_patterned
     return max(bound_off + margins.border_at(edge), margins.at(edge))
   }
 
-  reserved(changes, edge, margins)
+  max(taken_up(changes, edge, margins.border_at(edge)), margins.at(edge))
 }
 
 spec fn taken_up(changes: [Change], edge: Edge, edge_stitches: Int) -> Int {
