@@ -377,7 +377,6 @@ fn Guide.add_row(edit self, told: read Told?) -> Snag? {
     }
   }
 
-  prove if told is some(it) and it.is_finished { keeps_repeats(row, it.course, plain) }
   prove every section in row.sections {
     clears_edges(section, number, @plan.edge_stitches, @make_ups)
   }

@@ -100,12 +100,6 @@ pub proof fn earlier_rows_stay(changes: [Change], make_up: MakeUp, row: Int) {
   require row < make_up.missed.row
   claim after_make_ups(changes, [make_up]).filter(change => change.row == row)
     == changes.filter(change => change.row == row)
-
-  if changes.find(make_up.missed) is some(at) {
-    moved = Change { ..make_up.missed, row: make_up.row }
-    prove after_make_ups(changes, [make_up]) == changes[..at] + [moved] + changes[at + 1..]
-    prove changes == changes[..at] + [make_up.missed] + changes[at + 1..]
-  }
 }
 
 // The make-ups whose instructions still ask for what was missed.
