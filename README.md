@@ -21,7 +21,7 @@ It opens partway through an example. Press **New piece** to enter your own.
 
 ## The rules that it keeps
 
-Each rule says how much of it is proved. The gaps that several share come last. REVIEWS.md has the known bugs.
+Each rule says how much of it is proved. The gaps that several share come last.
 
 **Each row uses exactly the stitches that the row before it left.** It's proved that a row's steps use up the needle, make the count that's given for them, and never ask for zero or fewer of anything. In a divided piece, that's proved of each half, and of the two together.
 
@@ -66,7 +66,7 @@ These gaps apply to all of the rules:
 - No proof reaches `work.stet` or the views. So which rule a button calls, and the screens, pictures, saving and files, are only tested, as is mirroring apart from the panel's place. Printing and "Keep the screen on" have no tests.
 - The proofs don't rule out a panic, and they take on trust how many stitches each kind of stitch and step uses.
 
-As a second opinion, a model knitter (`knitter.tests`) follows the printed words of generated plans of up to 40 rows, whole and divided, and of one of each at the largest size. She tries four stitch patterns and none, centered or not, with and without a panel, and with and without make-ups.
+As a second opinion, a model knitter (`knitter.tests`) follows the printed words of generated plans of up to 40 rows, whole and divided, and of one of each at the largest size. She tries four stitch patterns and none, centered or not, with and without a panel, and with and without make-ups. In the rows between a slip and its make-up, she leaves it to `make_ups.tests` to say which repeats are worked.
 
 ## Decisions and limits
 
@@ -101,7 +101,7 @@ As a second opinion, a model knitter (`knitter.tests`) follows the printed words
 - The row that makes up an increase keeps the repeats that it was to have in the same way, and loops on where there's no plain stitch to increase in. If that edge has two kinds of shaping there, it can't loop on, and may lose one. Edge stitches stay out of the repeats everywhere else.
 - A make-up that would cost a later row a repeat names the first such row, and suggests a later row or unpicking. Confirming does nothing if another tab has changed the pieces since you were asked.
 - Unpicking the row that missed a stitch forgets the mistake. Until then, a row that you unpick is given again as it's now shown.
-- What you were told isn't stored. It's worked out from the instructions and your make-ups, in the order that you made them. So editing the instructions, or pressing "It wasn't missed", changes the finished rows too.
+- What you were told isn't stored. It's worked out from the instructions and your make-ups, in the order that you made them. So editing the instructions, or pressing "It wasn't missed", changes the finished rows too, and a piece from an earlier build has all its rows worked out by today's rules.
 
 ### Dividing for the neck
 
@@ -128,6 +128,6 @@ As a second opinion, a model knitter (`knitter.tests`) follows the printed words
 
 ## The code
 
-`site/src/rules` has the rules and their claims, with no vars or views. Start at `row.stet`, which works one ball's stitches, `course.stet`, which puts the halves of a row together, and `guide.stet`. A panel reaches a row only as wider margins, in `margins.stet`, and so do the repeats that it had before a make-up, in `told.stet`. Its folder `proofs` has the lemmas about tallies and unpicking. `site/src/work.stet` has the state, and `site/src/views` has the screens.
+`site/src/rules` has the rules and their claims, with no vars or views. Start at `row.stet`, which works one ball's stitches, `course.stet`, which puts the halves of a row together, and `guide.stet`. A panel reaches a row only as wider margins, in `margins.stet`. The repeats that a row had before a make-up reach it as margins too, in `told.stet`, and `loss.stet` finds any that a make-up would cost. The folder `proofs` has the lemmas about tallies and unpicking. `site/src/work.stet` has the state, and `site/src/views` has the screens.
 
 The page uses Stet's look, icons, tabs, menus, dialog, toasts, shortcuts, uploads and data table. It leaves out `sortable`, since the order of instructions means nothing; `zoomable`, since the picture is an overview and isn't knitted from; `tooltips`, since abbreviations are spelled out under the row, where a touch screen shows them too; and `panes` and `combobox`, since there's nothing to resize and every list of choices is short.

@@ -1,5 +1,7 @@
 # Reviews
 
+Bugs 1 to 4 below are fixed, and the owner has answered every question. Labels for several rows are now refused, a short line stops where the widest line's repeats do, and the rest stands as it was. README.md has today's rules.
+
 ## 2027-01-08, at 49f3168
 
 I drove the built page in Chromium. A model of my own followed the words under All rows for some 4,400 random plans, with panels, divisions, make-ups and mirrored copies. No count was wrong, and no repeat shifted or left its panel. I also tried odd pattern text and numbers, two tabs, a killed browser, full and damaged storage, good and bad files, Undo, knitting and unpicking all 89 rows of the sleeve, and a divided 500 x 600 piece, on which each press took under a second. I didn't try "Keep the screen on", and only counted the pages of a printout.
