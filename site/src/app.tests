@@ -2,9 +2,9 @@ import json
 import test_tabs { css, open_tab }
 import ./rules/basket { Basket }
 import ./rules/division { Division }
+import ./rules/pieces { lace_pullover }
 import ./rules/plan { Plan }
 import ./rules/samples
-import ./rules/vests { lace_pullover }
 import ./views/opening { open_at }
 
 with test_tabs

@@ -1,9 +1,9 @@
 // The example front has 26 rows done and 40 stitches. Its armhole decreases in rows 23 and 27.
 import ./division { Division }
+import ./helpers { knitted_to, shaped }
 import ./pieces { cable_piece }
 import ./samples { cardigan_front }
 import ./shaping { Shaping }
-import ./vests { shaped }
 
 fn armhole(row: Int) -> Change {
   Change { shaping_id: 2, row, edge: :right, action: :decrease, stitches: 1 }
@@ -33,8 +33,7 @@ test "a make-up that's missed in its turn is unpicked one mistake at a time" {
 
 // Tries to make up row 3's change in row 5.
 fn tried(plan: Plan) -> Mending {
-  var piece = Piece { name: "", plan }
-  piece.set_rows_done(4)
+  var piece = knitted_to(plan, 4)
   piece.make_up(plan.changes()[1])
 }
 

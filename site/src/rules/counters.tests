@@ -1,6 +1,6 @@
 import ./plan { Plan }
 
-fn sleeve() -> Guide {
+fn plain_cap() -> Guide {
   plan = Plan {
     stitches: 30,
     rows: 20,
@@ -27,7 +27,7 @@ fn counted(guide: Guide, progress: Progress) -> Counters {
 test "each instruction has its own tally" {
   var progress = Progress()
   progress.knit_to(7)
-  counters = counted(sleeve(), progress)
+  counters = counted(plain_cap(), progress)
   expect counters.stitches() == 20
   expect counters.tallies.map(it => (it.done, it.total)) == [(6, 6), (4, 6)]
   expect counters.tallies[0].next_row is none and counters.tallies[1].next_row == 11
@@ -35,7 +35,7 @@ test "each instruction has its own tally" {
 }
 
 test "a missed decrease leaves its tally until it's made up, and the total stays" {
-  plan = sleeve().plan
+  plan = plain_cap().plan
   var progress = Progress()
   progress.knit_to(8)
   progress.make_up(Change { shaping_id: 2, row: 7, edge: :left, action: :decrease, stitches: 1 })
@@ -46,7 +46,7 @@ test "a missed decrease leaves its tally until it's made up, and the total stays
 }
 
 test "unpicking shows the counters that were written down on the way up" (moves: List<Bool>) {
-  guide = sleeve()
+  guide = plain_cap()
   var progress = Progress(), notebook = List<Counters?>()
   for is_knitting in moves {
     if is_knitting {

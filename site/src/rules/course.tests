@@ -1,8 +1,7 @@
 import ./held { divide }
 import ./needle { Edge, Needle }
+import ./pieces { eyelet_repeat }
 import ./shaping { Action }
-
-fn eyelets() -> Repeat { Repeat([:k, :yo, :k2tog, :k]) }
 
 // Eighteen stitches, parted in the middle of the second of their four repeats.
 const halves = divide(Needle { right: 1, left: 17 }, 6)
@@ -12,20 +11,20 @@ fn at_neck(edge: Edge, action: Action, stitches: Int) -> Change {
 }
 
 fn worked(side: Side, before: Held, changes: List<Change>) -> Course {
-  Course(side, before, changes, eyelets(), :k, HeldMargins(1), false)
+  Course(side, before, changes, eyelet_repeat(), :k, HeldMargins(1), false)
 }
 
 test "each half has its own edge stitches and shaping, and the repeat between them turns plain" {
   course = worked(:right_side, halves, [at_neck(:right, :decrease, 1)])
   expect course.sections.map(section => section.row.steps()) == [
-    [:plain(1), :repeat(eyelets(), 1), :plain(2)],
-    [:plain(1), :decrease(:right, 1), :plain(3), :repeat(eyelets(), 1), :plain(1)],
+    [:plain(1), :repeat(eyelet_repeat(), 1), :plain(2)],
+    [:plain(1), :decrease(:right, 1), :plain(3), :repeat(eyelet_repeat(), 1), :plain(1)],
   ]
   expect course.after == :halves(Needle { right: 1, left: 6 }, Needle { right: -7, left: 17 })
 }
 
 test "the left half is first on the wrong side, and the second half joins a ball when dividing" {
-  course = Course(:wrong_side, halves, [], eyelets(), :k, HeldMargins(1), true)
+  course = Course(:wrong_side, halves, [], eyelet_repeat(), :k, HeldMargins(1), true)
   expect course.sections.map(it => (it.part, it.joins_ball))
     == [(:left_half, false), (:right_half, true)]
 }

@@ -1,17 +1,10 @@
 import ./counters { count }
 import ./guide { Guide }
-import ./lines { write_row }
+import ./helpers { once, shaped, words_and_counts }
+import ./pieces { bound_off_vest, four_cables, lace_pullover, tapered_vest, vest }
 import ./plan { Plan }
 import ./progress { Progress }
-import ./vests { bound_off_vest, lace_pullover, once, shaped, tapered_vest, vest }
 import ./wording { write_snag }
-
-// Each half's words, and how many stitches they leave, in the order that they're worked.
-fn written(plan: Plan, number: Int) -> List<Text> {
-  Guide(plan).rows[number - 1].sections.map(it => {
-    "{it.part.label}: {write_row(it, plan)} = {it.row.after.count()}"
-  })
-}
 
 fn counts(guide: Guide, number: Int) -> List<Int> {
   guide.rows[number - 1].sections.map(it => it.row.after.count())
@@ -20,21 +13,21 @@ fn counts(guide: Guide, number: Int) -> List<Int> {
 test "from the dividing row on, each row works both halves" {
   expect Guide(vest).rows[..2] == Guide(Plan { ..vest, division: none }).rows[..2]
   right = "Right half: k1, [k2, yo, k2tog] twice, k3 = 12"
-  expect written(vest, 3) == [
+  expect words_and_counts(vest, 3) == [
     right,
     "Left half: join a second ball, bind off 6 (1 on the right needle), k2, [k2, yo, k2tog] twice, k1 = 12",
   ]
-  expect written(vest, 4) == ["Left half: p12 = 12", "Right half: p12 = 12"]
-  expect written(vest, 5) == [right, "Left half: k3, [k2, yo, k2tog] twice, k1 = 12"]
+  expect words_and_counts(vest, 4) == ["Left half: p12 = 12", "Right half: p12 = 12"]
+  expect words_and_counts(vest, 5) == [right, "Left half: k3, [k2, yo, k2tog] twice, k1 = 12"]
 }
 
 test "the armholes carry on across the division, and neck decreases lean as at any edge" {
   expect counts(Guide(tapered_vest()), 3) == [11, 11]
-  expect written(tapered_vest(), 5) == [
+  expect words_and_counts(tapered_vest(), 5) == [
     "Right half: k1, ssk, k1, [k2, yo, k2tog] once, k2tog, k1 = 9",
     "Left half: k1, ssk, [k2, yo, k2tog] once, k1, k2tog, k1 = 9",
   ]
-  expect written(tapered_vest(), 7)
+  expect words_and_counts(tapered_vest(), 7)
     == ["Right half: k6, k2tog, k1 = 8", "Left half: k1, ssk, k6 = 8"]
 }
 
@@ -50,47 +43,38 @@ test "the neck has a tally, and unpicking the dividing row makes the piece whole
 
 test "a bind-off waits for its own half's yarn, and a half that's bound off drops out" {
   plan = bound_off_vest()
-  expect written(plan, 5) == [
+  expect words_and_counts(plan, 5) == [
     "Right half: k1, [k2, yo, k2tog] twice, k3 = 12",
     "Left half: bind off 3 (1 on the right needle), k3, [k2, yo, k2tog] once, k1 = 9",
   ]
-  expect written(plan, 6)
+  expect words_and_counts(plan, 6)
     == ["Left half: p9 = 9", "Right half: bind off 3 (1 on the right needle), p8 = 9"]
-  expect written(plan, 7)
+  expect words_and_counts(plan, 7)
     == ["Right half: bind off the last 9 = 0", "Left half: k4, [k2, yo, k2tog] once, k1 = 9"]
-  expect written(plan, 8) == ["Left half: bind off the last 9 = 0"]
+  expect words_and_counts(plan, 8) == ["Left half: bind off the last 9 = 0"]
   expect Guide(plan).rows.size == 8 and Guide(plan).snag is none
 }
 
 test "on the wrong side, the right half binds off the neck, and may slip a stitch back" {
-  cables = Plan {
-    stitches: 30,
-    rows: 8,
-    edge_stitches: 0,
-    ground: :reverse_stockinette,
-    pattern: "Row 1 (RS): p1, k4, p1\nk1, p4, k1\np1, C4F, p1\nk1, p4, k1",
-    repeat_start: 1,
-    division: Division { row: 4, stitches: 6 },
-  }
-
+  cables = Plan { ..four_cables, stitches: 30, division: Division { row: 4, stitches: 6 } }
   plan = shaped(cables, [once(:bind_off, 6, :both, 3)])
   expect counts(Guide(plan), 3) == [24]
-  expect written(plan, 4) == [
+  expect words_and_counts(plan, 4) == [
     "Left half: bind off 6 and slip 1 back, [k1, p4, k1] once = 6",
     "Right half: join a second ball, bind off 6 and slip 1 back, [k1, p4, k1] once = 6",
   ]
-  expect written(plan, 7)
+  expect words_and_counts(plan, 7)
     == ["Right half: [p1, C4F, p1] once = 6", "Left half: [p1, C4F, p1] once = 6"]
 }
 
 test "a neck may bind off nothing, and a mirrored copy has the odd stitch in the other half" {
   slit = Plan { stitches: 21, division: Division { row: 3, stitches: 0 } }
   plan = shaped(slit, [once(:decrease, 1, :both_necks, 3)])
-  expect written(plan, 3)
+  expect words_and_counts(plan, 3)
     == ["Right half: k7, k2tog, k1 = 9", "Left half: join a second ball, k1, ssk, k8 = 10"]
   expect count(Guide(plan), Progress())?.tallies.size == 1
   mirror = plan.mirrored() else panic("there's no pattern to misread")
-  expect written(mirror, 3)
+  expect words_and_counts(mirror, 3)
     == ["Right half: k8, k2tog, k1 = 10", "Left half: join a second ball, k1, ssk, k7 = 9"]
   expect mirror.mirrored() == plan
 }
@@ -114,17 +98,17 @@ test "the guide runs on to the dividing row, even if that binds off nothing" {
 
 test "other shaping at the neck joins its bind-off in the dividing row, or cancels it" {
   plain = Plan { ..vest, pattern: "" }
-  expect written(shaped(plain, [once(:bind_off, 2, :left_neck, 3)]), 3)[1]
+  expect words_and_counts(shaped(plain, [once(:bind_off, 2, :left_neck, 3)]), 3)[1]
     == "Left half: join a second ball, bind off 8 (1 on the right needle), k9 = 10"
-  expect written(shaped(plain, [once(:cast_on, 7, :left_neck, 3)]), 3)[1]
+  expect words_and_counts(shaped(plain, [once(:cast_on, 7, :left_neck, 3)]), 3)[1]
     == "Left half: join a second ball, cast on 1 (and work them plain), k18 = 19"
 }
 
 test "a repeat that an outer decrease broke doesn't come back in the other half" {
   ribs = Plan { stitches: 24, edge_stitches: 0, pattern: "k1, p1", repeat_start: 1 }
   plan = shaped(ribs, [once(:decrease, 8, :right, 1)])
-  expect written(plan, 3) == ["Whole piece: k8, [k1, p1] 4 times = 16"]
-  expect written(Plan { ..plan, division: Division { row: 3, stitches: 0 } }, 3)
+  expect words_and_counts(plan, 3) == ["k8, [k1, p1] 4 times = 16"]
+  expect words_and_counts(Plan { ..plan, division: Division { row: 3, stitches: 0 } }, 3)
     == ["Right half: k4 = 4", "Left half: join a second ball, k4, [k1, p1] 4 times = 12"]
 }
 

@@ -1,7 +1,7 @@
 import ./guide { Guide }
+import ./pieces { lace_pullover }
 import ./plan { Plan }
 import ./shaping { Shaping }
-import ./vests
 
 table symbol(look: Look) -> u8 {
   :smooth      => 'v'
@@ -58,7 +58,7 @@ fn holes(guide: Guide, number: Int) -> List<Int> {
 }
 
 test "the diamonds run straight up into both shoulders" {
-  guide = Guide(vests.lace_pullover())
+  guide = Guide(lace_pullover())
   for number in 25..=63 by 2 {
     below = holes(guide, (number - 1) % 8 + 1)
     expect holes(guide, number).all(x => below.has(x))

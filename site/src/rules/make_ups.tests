@@ -4,20 +4,14 @@ import ./course { Course }
 import ./division { Division }
 import ./guide { Guide }
 import ./held { Part }
+import ./helpers { knitted_to, once, shaped, words }
 import ./knitter { Border, Few, Instruction, Neck, neck_edges }
 import ./miscount { Landmark, landmark }
 import ./needle { Edge, Side }
-import ./pieces { diamonds, lace_piece, words }
+import ./pieces { diamonds, lace_piece }
 import ./plan { Ground, Plan }
-import ./samples { first_basket }
+import ./samples { cabled_sleeve }
 import ./shaping { Action, Change, Shaping }
-import ./vests { once, shaped }
-
-fn at_row(plan: Plan, row: Int) -> Piece {
-  var piece = Piece { name: "", plan }
-  piece.set_rows_done(row - 1)
-  piece
-}
 
 fn guide_to(piece: Piece) -> Guide { Guide(piece.plan, piece.progress.make_ups) }
 
@@ -26,10 +20,8 @@ fn mend(edit piece: Piece, row: Int, edge: Edge, accepts_loss: Bool = false) -> 
   piece.make_up(missed else panic("that row has no shaping there"), accepts_loss)
 }
 
-fn cabled_sleeve() -> Plan { first_basket().pieces[1].plan }
-
 test "a missed increase leaves the finished rows their cables, though they lack an edge stitch" {
-  var piece = at_row(cabled_sleeve(), 51)
+  var piece = knitted_to(cabled_sleeve().plan, 50)
   mending = mend(edit piece, 47, :right)
   expect mending == :made_up
   guide = guide_to(piece)
@@ -46,7 +38,7 @@ test "a missed increase leaves the finished rows their cables, though they lack 
 test "a missed decrease gives a finished row no repeat that she didn't knit" {
   bare = Plan { ..diamonds(16), rows: 10, edge_stitches: 0 }
   var piece =
-    at_row(shaped(bare, [once(:decrease, 1, :right, 1), once(:increase, 1, :right, 3)]), 7)
+    knitted_to(shaped(bare, [once(:decrease, 1, :right, 1), once(:increase, 1, :right, 3)]), 6)
   mending = mend(edit piece, 1, :right)
   expect mending == :made_up
   expect words(guide_to(piece), 5) == "k9, [k1, k2tog, yo, k3, yo, ssk] once"
@@ -54,7 +46,7 @@ test "a missed decrease gives a finished row no repeat that she didn't knit" {
 }
 
 test "a finished row's repeat is shown as plain only if her stitches were too few for it" {
-  var piece = at_row(lace_piece(), 19)
+  var piece = knitted_to(lace_piece(), 18)
   first = mend(edit piece, 15, :right)
   expect first == :made_up
   expect [17, 19].map(row => words(guide_to(piece), row))
@@ -72,20 +64,20 @@ test "a finished row's repeat is shown as plain only if her stitches were too fe
 }
 
 test "making up an increase in a row that has its own takes one press" {
-  var piece = at_row(lace_piece(), 15)
+  var piece = knitted_to(lace_piece(), 14)
   mending = mend(edit piece, 13, :right)
   expect mending == :made_up
 }
 
 test "the next row keeps a repeat that the missed increase was to make room for" {
-  var piece = at_row(cabled_sleeve(), 48)
+  var piece = knitted_to(cabled_sleeve().plan, 47)
   mending = mend(edit piece, 47, :right)
   expect mending == :made_up
   expect words(guide_to(piece), 48) == "k1, [k2, p4, k2] 6 times, loop on 1"
 }
 
 test "increases that were missed at both edges are made up in one row, and cost neither repeat" {
-  var piece = at_row(cabled_sleeve(), 51)
+  var piece = knitted_to(cabled_sleeve().plan, 50)
   right = mend(edit piece, 47, :right)
   left = mend(edit piece, 47, :left)
   expect right == :made_up and left == :made_up
@@ -98,7 +90,7 @@ test "a finished row's decrease takes the edge stitch's place, before it costs a
     Shaping { ..once(:increase, 1, :right, 1), interval: 1, times: 2 },
     once(:decrease, 1, :right, 3),
   ])
-  var piece = at_row(plan, 5)
+  var piece = knitted_to(plan, 4)
   expect words(guide_to(piece), 3) == "k1, ssk, [k2, p2] twice, k3"
   _ = mend(edit piece, 1, :right)
   expect words(guide_to(piece), 3) == "ssk, [k2, p2] twice, k3"
@@ -113,7 +105,7 @@ test "a row that she has unpicked gains no repeat from a make-up at its other ed
     once(:increase, 1, :right, 3),
     once(:decrease, 1, :left, 2),
   ])
-  var piece = at_row(plan, 7)
+  var piece = knitted_to(plan, 6)
   _ = mend(edit piece, 1, :right)
   piece.set_rows_done(3)
   _ = mend(edit piece, 2, :left)
@@ -126,7 +118,7 @@ test "nor does it lose one" {
     Shaping { ..once(:decrease, 1, :left, 2), times: 2 },
     Shaping { ..once(:cast_on, 1, :left, 1), interval: 1, times: 3 },
   ])
-  var piece = at_row(plan, 6)
+  var piece = knitted_to(plan, 5)
   _ = piece.make_up(plan.changes()[1], accepts_loss: true)
   piece.set_rows_done(4)
   mending = mend(edit piece, 1, :right)
@@ -139,14 +131,14 @@ test "she's asked if a missed increase has pushed decreases into the other half'
     once(:decrease, 4, :left, 4),
     Shaping { ..once(:increase, 2, :both, 1), interval: 3, times: 2 },
   ])
-  var piece = at_row(plan, 6)
+  var piece = knitted_to(plan, 5)
   mending = mend(edit piece, 1, :left)
   expect mending == :would_lose(6)
 }
 
 // A narrow repeat is seldom far from an edge. The last line is all plain stitches.
-const eyelets = "k1, yo, k2tog\nk1, p2\nsl1\npurl"
-const eyelet_width = 3
+const narrow_lace = "k1, yo, k2tog\nk1, p2\nsl1\npurl"
+const narrow_width = 3
 
 // One repeat, by the half that works it and its first column.
 data Spot { part: Part, column: Int }
@@ -156,9 +148,9 @@ fn spots(course: Course) -> List<Spot> {
   patterned = course.sections.filter(it => it.row.repeat.stitches != [plain])
   patterned.flat_map(section => {
     (first, end) = section.row.columns()
-    List.filled_by((end - first) / eyelet_width, at => Spot {
+    List.filled_by((end - first) / narrow_width, at => Spot {
       part: section.part,
-      column: first + at * eyelet_width,
+      column: first + at * narrow_width,
     })
   })
 }
@@ -175,7 +167,7 @@ fn has_stitches_for(course: Course, spot: Spot) -> Bool {
     beside = if edge == :right {
       needle.right + spot.column
     } else {
-      needle.left - spot.column - eyelet_width
+      needle.left - spot.column - narrow_width
     }
 
     beside >= bound_off + 2 * stitches(due, :decrease) + worked_into
@@ -190,7 +182,7 @@ type Move = knit(Few) | unpick(Few) | make_up(pick: u8)
 
 // She notes the repeats of each row as she knits it, and goes ahead with every make-up.
 fn sit_and_knit(plan: Plan, moves: [Move]) {
-  var piece = Piece { name: "", plan }, told = List<List<Spot>>()
+  var piece = knitted_to(plan, 0), told = List<List<Spot>>()
   for move in [Move.knit(5)] + moves {
     guide = guide_to(piece)
     match move {
@@ -235,7 +227,7 @@ fn check_told(guide: Guide, told: [List<Spot>]) {
     mark = landmark(guide, told.size, part) else continue
     columns = told[mark.row - 1].map(spot => spot.column)
     expect columns.has(mark.right - held.of(part).right)
-    expect columns.has(held.of(part).left - mark.left - eyelet_width)
+    expect columns.has(held.of(part).left - mark.left - narrow_width)
   }
 }
 
@@ -255,11 +247,11 @@ test "however she knits, unpicks and makes up, the finished rows have the repeat
 ) {
   set_time_limit(120s)
   var plan = Plan {
-    stitches: (across else 6) * eyelet_width + 2 * edge_stitches + beside,
+    stitches: (across else 6) * narrow_width + 2 * edge_stitches + beside,
     rows: 20,
     first_side,
     edge_stitches,
-    pattern: eyelets,
+    pattern: narrow_lace,
     repeats_across: across,
   }
 

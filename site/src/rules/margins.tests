@@ -1,9 +1,9 @@
 import ./guide { Guide }
-import ./pieces { diamonds, lace_piece, words }
+import ./helpers { once, shaped, words }
+import ./pieces { diamonds, lace_piece }
 import ./plan { Plan }
 import ./progress { MakeUp }
 import ./shaping { Shaping }
-import ./vests { once, shaped }
 
 test "making up an increase in a row that has its own costs no repeat" {
   plan = lace_piece()

@@ -1,11 +1,11 @@
 // The example front binds off 5 in row 13. It decreases at the armhole in rows 15, 19, 23 and 27,
 // and at the neck in rows 15, 21 and 27. Its odd rows are lace.
+import ./division
+import ./helpers { once, shaped }
+import ./pieces { cable_panel, uneven_vest, vest }
 import ./plan { Plan }
 import ./progress { MakeUp }
 import ./samples
-import ./sleeves { sleeve }
-import ./vests { once, shaped, uneven_vest, vest }
-import ./division
 
 fn front() -> Plan { samples.cardigan_front().plan }
 
@@ -77,20 +77,25 @@ test "a make-up from before the division stays in its own half, and the neck doe
 }
 
 test "the hints follow a panel" {
-  expect landmark(Guide(Plan { ..sleeve(), repeat_start: 4 }), 2)
+  expect landmark(Guide(Plan { ..cable_panel(), repeat_start: 4 }), 2)
     == Landmark { row: 2, right: 3, left: 19 }
-  lace = Guide(Plan { ..sleeve(), pattern: "k2, yo, k2tog\npurl", repeats_across: 2 })
+  lace = Guide(Plan { ..cable_panel(), pattern: "k2, yo, k2tog\npurl", repeats_across: 2 })
   expect diagnose(lace, 0, 4, 4).is_explained and not diagnose(lace, 0, 4, 5).is_explained
 }
 
 test "a panel can be counted from even if its lines are one stitch wide" {
-  stripe = Plan { ..sleeve(), pattern: "knit\npurl", repeats_across: 5 }
+  stripe = Plan { ..cable_panel(), pattern: "knit\npurl", repeats_across: 5 }
   expect landmark(Guide(stripe), 2) == Landmark { row: 2, right: 12, left: 13 }
   expect landmark(Guide(Plan { ..stripe, repeats_across: none }), 2) is none
 }
 
 test "a half doesn't count from the other's panel, even once it's widened over it" {
-  plan = Plan { ..sleeve(), repeat_start: 3, division: division.Division { row: 3, stitches: 0 } }
+  plan = Plan {
+    ..cable_panel(),
+    repeat_start: 3,
+    division: division.Division { row: 3, stitches: 0 },
+  }
+
   guide = Guide(shaped(plan, [once(:cast_on, 20, :left_neck, each(3, 5))]))
   expect landmark(guide, each(3..=8), :left_half) is none
   expect landmark(guide, 8, :right_half) == Landmark { row: 8, right: 2, left: 5 }

@@ -1,42 +1,37 @@
 import ./division { Division }
 import ./guide { Guide }
 import ./held { Part }
-import ./lines { write_row }
+import ./helpers { all_words, once, shaped }
+import ./pieces { cable_panel }
 import ./plan { Plan }
 import ./progress { MakeUp }
 import ./shaping { Shaping }
-import ./sleeves { sleeve }
-import ./vests { once, shaped }
 import ./wording { write_snag }
 
-// Each row in words, with a bar between two halves.
-fn written(plan: Plan, make_ups: [MakeUp] = []) -> List<Text> {
-  Guide(plan, make_ups).rows.map(row => row.sections.map(it => write_row(it, plan)).join(" | "))
-}
-
 test "a row has only so many repeats, in the center" {
-  expect written(sleeve())[..3] == [
+  expect all_words(cable_panel())[..3] == [
     "p11, [p2, k4, p2] once, p11",
     "k11, [k2, p4, k2] once, k11",
     "p11, [p2, C4F, p2] once, p11",
   ]
-  expect written(Plan { ..sleeve(), repeats_across: 2 })[0] == "p7, [p2, k4, p2] twice, p7"
-  expect written(Plan { ..sleeve(), repeats_across: none })[0] == "p3, [p2, k4, p2] 3 times, p3"
+  expect all_words(Plan { ..cable_panel(), repeats_across: 2 })[0] == "p7, [p2, k4, p2] twice, p7"
+  expect all_words(Plan { ..cable_panel(), repeats_across: none })[0]
+    == "p3, [p2, k4, p2] 3 times, p3"
 }
 
 test "an odd stitch is on the left" {
-  expect written(Plan { ..sleeve(), stitches: 31 })[..2]
+  expect all_words(Plan { ..cable_panel(), stitches: 31 })[..2]
     == ["p11, [p2, k4, p2] once, p12", "k12, [k2, p4, k2] once, k11"]
 }
 
 test "a panel runs toward the left edge from the stitch where it begins" {
-  expect written(Plan { ..sleeve(), repeats_across: 2, repeat_start: 4 })[..2]
+  expect all_words(Plan { ..cable_panel(), repeats_across: 2, repeat_start: 4 })[..2]
     == ["p3, [p2, k4, p2] twice, p11", "k11, [k2, p4, k2] twice, k3"]
 }
 
 test "a shorter line is repeated across the panel and no further" {
   pattern = "Row 1 (RS): k2, yo, k2tog\npurl"
-  expect written(Plan { ..sleeve(), stitches: 20, pattern, repeats_across: 2 })[..2]
+  expect all_words(Plan { ..cable_panel(), stitches: 20, pattern, repeats_across: 2 })[..2]
     == ["p6, [k2, yo, k2tog] twice, p6", "k6, p8, k6"]
 }
 
@@ -47,15 +42,15 @@ test "with no stitch pattern, the number has no effect" {
 }
 
 test "increases add to the ground, and never to the panel" {
-  rows = written(shaped(sleeve(), [Shaping { ..once(:increase, 1, :both, 3), times: 8 }]))
+  rows = all_words(shaped(cable_panel(), [Shaping { ..once(:increase, 1, :both, 3), times: 8 }]))
   expect rows[2] == "pfb, p10, [p2, C4F, p2] once, p10, pfb"
   expect rows[3] == "k12, [k2, p4, k2] once, k12"
   expect rows[18] == "p19, [p2, k4, p2] once, p19"
 }
 
 test "a repeat that shaping reaches turns plain, and comes back only in its own columns" {
-  plan = Plan { ..sleeve(), repeats_across: 2, repeat_start: 2 }
-  rows = written(shaped(plan, [once(:decrease, 1, :right, 1), once(:cast_on, 12, :right, 3)]))
+  plan = Plan { ..cable_panel(), repeats_across: 2, repeat_start: 2 }
+  rows = all_words(shaped(plan, [once(:decrease, 1, :right, 1), once(:cast_on, 12, :right, 3)]))
   expect rows[..4] == [
     "p1, ssp, p6, [p2, k4, p2] once, p13",
     "k13, [k2, p4, k2] once, k8",
@@ -65,8 +60,8 @@ test "a repeat that shaping reaches turns plain, and comes back only in its own 
 }
 
 test "a missed decrease doesn't move the panel" {
-  plan = shaped(sleeve(), [once(:decrease, 1, :right, 1)])
-  expect written(plan, make_ups: [MakeUp { missed: plan.changes()[0], row: 3 }])[1..4] == [
+  plan = shaped(cable_panel(), [once(:decrease, 1, :right, 1)])
+  expect all_words(plan, make_ups: [MakeUp { missed: plan.changes()[0], row: 3 }])[1..4] == [
     "k11, [k2, p4, k2] once, k11",
     "p1, ssp, p8, [p2, C4F, p2] once, p11",
     "k11, [k2, p4, k2] once, k10",
@@ -80,39 +75,41 @@ fn refusal(plan: Plan) -> Text {
 }
 
 test "a panel may touch the edge stitches, but not take one" {
-  expect written(Plan { ..sleeve(), repeat_start: 2 })[0] == "p1, [p2, k4, p2] once, p21"
-  expect written(Plan { ..sleeve(), repeat_start: 22 })[0] == "p21, [p2, k4, p2] once, p1"
-  expect written(Plan { ..sleeve(), stitches: 10 })[0] == "p1, [p2, k4, p2] once, p1"
+  expect all_words(Plan { ..cable_panel(), repeat_start: 2 })[0] == "p1, [p2, k4, p2] once, p21"
+  expect all_words(Plan { ..cable_panel(), repeat_start: 22 })[0] == "p21, [p2, k4, p2] once, p1"
+  expect all_words(Plan { ..cable_panel(), stitches: 10 })[0] == "p1, [p2, k4, p2] once, p1"
   stitch = each(1, 23, 500)
-  expect refusal(Plan { ..sleeve(), repeat_start: stitch })
+  expect refusal(Plan { ..cable_panel(), repeat_start: stitch })
     == "The panel is 8 stitches wide, and from stitch {stitch} it wouldn't lie between the edge stitches. Set “A repeat begins at stitch” to a number from 2 to 22, or empty it to center the panel."
 }
 
 test "a refusal gives the panel's width, and a change that would mend it" {
   too_wide = "The panel is 32 stitches wide, but there's room for 28 between the edge stitches."
-  four = Plan { ..sleeve(), repeats_across: 4, repeat_start: each(none, some(2), some(6)) }
+  four = Plan { ..cable_panel(), repeats_across: 4, repeat_start: each(none, some(2), some(6)) }
   expect refusal(four) == "{too_wide} Set “Repeats across” to 3 or fewer."
   expect refusal(Plan { ..four, repeat_start: 7 })
     == "{too_wide} Set “Repeats across” to 3 or fewer, and empty “A repeat begins at stitch” to center the panel."
   expect refusal(Plan { ..four, stitches: 17 }).ends_with("Set “Repeats across” to 1.")
-  expect refusal(Plan { ..sleeve(), stitches: 10, repeat_start: 3 }).contains("stitch” to 2, or")
-  expect refusal(Plan { ..sleeve(), stitches: 9 })
+  expect refusal(Plan { ..cable_panel(), stitches: 10, repeat_start: 3 })
+    .contains("stitch” to 2, or")
+  expect refusal(Plan { ..cable_panel(), stitches: 9 })
     == "The panel is 8 stitches wide, but there's room for 7 between the edge stitches. Even one repeat won't fit, so raise “Starting stitches”, or use a narrower stitch pattern."
-  expect refusal(Plan { ..sleeve(), stitches: 1 }).contains("there's room for 0 between")
+  expect refusal(Plan { ..cable_panel(), stitches: 1 }).contains("there's room for 0 between")
 }
 
 test "a panel has to fit the starting stitches, however soon they're added to" {
-  plan = shaped(Plan { ..sleeve(), repeats_across: 4 }, [once(:cast_on, 10, :both, 1)])
+  plan = shaped(Plan { ..cable_panel(), repeats_across: 4 }, [once(:cast_on, 10, :both, 1)])
   expect refusal(plan).starts_with("The panel is 32 stitches wide")
 }
 
 fn mirror_of(plan: Plan) -> Plan { plan.mirrored() else panic("it can't be mirrored") }
 
 test "a mirrored copy has the panel as far from the opposite edge" {
-  expect written(mirror_of(Plan { ..sleeve(), stitches: 31 }))[0] == "p12, [p2, k4, p2] once, p11"
-  expect written(mirror_of(Plan { ..sleeve(), repeats_across: 2, repeat_start: 4 }))[0]
-    == "p11, [p2, k4, p2] twice, p3"
-  expect mirror_of(sleeve()) == sleeve()
+  expect all_words(mirror_of(Plan { ..cable_panel(), stitches: 31 }))[0]
+    == "p12, [p2, k4, p2] once, p11"
+  off_center = Plan { ..cable_panel(), repeats_across: 2, repeat_start: 4 }
+  expect all_words(mirror_of(off_center))[0] == "p11, [p2, k4, p2] twice, p3"
+  expect mirror_of(cable_panel()) == cable_panel()
 }
 
 test "wherever a panel is, it's mirrored just when it isn't refused" {
@@ -132,19 +129,19 @@ fn divided(plan: Plan, neck: Int) -> Plan {
 }
 
 test "the halves share the one panel, and a repeat that the neck cuts turns plain" {
-  expect written(divided(Plan { ..sleeve(), repeats_across: 3 }, 2))[2..4] == [
+  expect all_words(divided(Plan { ..cable_panel(), repeats_across: 3 }, 2))[2..4] == [
     "p3, [p2, C4F, p2] once, p3 | join a second ball, bind off 2 (1 on the right needle), p2, [p2, C4F, p2] once, p3",
     "k3, [k2, p4, k2] once, k3 | k3, [k2, p4, k2] once, k3",
   ]
-  expect written(divided(sleeve(), 0))[3] == "k15 | k15"
-  expect written(divided(Plan { ..sleeve(), repeat_start: 3 }, 0))[3]
+  expect all_words(divided(cable_panel(), 0))[3] == "k15 | k15"
+  expect all_words(divided(Plan { ..cable_panel(), repeat_start: 3 }, 0))[3]
     == "k15 | k5, [k2, p4, k2] once, k2"
 }
 
 test "a shorter line is worked only in the whole repeats that each half has of the panel" {
-  plan = Plan { ..sleeve(), pattern: "Row 1 (RS): k6, yo, k2tog\npurl" }
-  expect written(divided(plan, 0))[3] == "k15 | k15"
-  expect written(divided(Plan { ..plan, repeats_across: 3 }, 0))[3] == "k3, p8, k4 | k4, p8, k3"
+  plan = Plan { ..cable_panel(), pattern: "Row 1 (RS): k6, yo, k2tog\npurl" }
+  expect all_words(divided(plan, 0))[3] == "k15 | k15"
+  expect all_words(divided(Plan { ..plan, repeats_across: 3 }, 0))[3] == "k3, p8, k4 | k4, p8, k3"
 }
 
 // For each row from the dividing row on, how many repeats the right half has, and the left.
@@ -155,7 +152,9 @@ fn shares(plan: Plan) -> List<Text> {
   })
 }
 
-fn wrap(shapings: [Shaping]) -> Plan { shaped(divided(Plan { ..sleeve(), rows: 12 }, 0), shapings) }
+fn wrap(shapings: [Shaping]) -> Plan {
+  shaped(divided(Plan { ..cable_panel(), rows: 12 }, 0), shapings)
+}
 
 test "a half that's widened over the panel works it, until it loses it to the other" {
   (right, left) = (once(:cast_on, 6, :right_neck, 4), once(:cast_on, 6, :left_neck, 7))

@@ -1,9 +1,9 @@
 import ./guide { Guide }
-import ./pieces { diamonds, words }
+import ./helpers { once, shaped, words }
+import ./pieces { diamonds }
 import ./plan { Plan }
 import ./samples { Swatch }
 import ./shaping { Shaping }
-import ./vests { once, shaped }
 
 test "a shorter line stops where the widest line's repeats do" {
   reversed = Guide(Plan { ..diamonds(24), ground: :reverse_stockinette })

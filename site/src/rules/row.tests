@@ -1,6 +1,4 @@
-fn eyelets() -> Repeat { Repeat([:k, :yo, :k2tog, :k]) }
-
-fn bordered(border: Size) -> Margins { Margins(border) }
+import ./pieces { eyelet_repeat }
 
 fn change(edge: Edge, action: shaping.Action, stitches: Int) -> Change {
   Change { shaping_id: 1, row: 1, edge, action, stitches }
@@ -10,74 +8,74 @@ fn change(edge: Edge, action: shaping.Action, stitches: Int) -> Change {
 const full = Needle { right: 1, left: 13 }
 
 test "a row without shaping is whole repeats between the edge stitches" {
-  row = Row(:right_side, full, [], eyelets(), :k, bordered(1))
-  expect row.steps() == [:plain(1), :repeat(eyelets(), 3), :plain(1)]
+  row = Row(:right_side, full, [], eyelet_repeat(), :k, Margins(1))
+  expect row.steps() == [:plain(1), :repeat(eyelet_repeat(), 3), :plain(1)]
 }
 
 test "a decrease turns the repeat that it bites into plain, and leaves the others in place" {
-  row = Row(:right_side, full, [change(:right, :decrease, 1)], eyelets(), :k, bordered(1))
+  row = Row(:right_side, full, [change(:right, :decrease, 1)], eyelet_repeat(), :k, Margins(1))
   expect row.steps()
-    == [:plain(1), :decrease(:right, 1), :plain(2), :repeat(eyelets(), 2), :plain(1)]
+    == [:plain(1), :decrease(:right, 1), :plain(2), :repeat(eyelet_repeat(), 2), :plain(1)]
   expect row.after == Needle { right: 0, left: 13 }
 }
 
 test "a wrong-side row begins at the left edge, and an increase is made in the edge stitch" {
-  row = Row(:wrong_side, full, [change(:right, :increase, 1)], eyelets(), :k, bordered(1))
-  expect row.steps() == [:plain(1), :repeat(eyelets(), 3), :increase(:right, 1)]
+  row = Row(:wrong_side, full, [change(:right, :increase, 1)], eyelet_repeat(), :k, Margins(1))
+  expect row.steps() == [:plain(1), :repeat(eyelet_repeat(), 3), :increase(:right, 1)]
   expect row.after == Needle { right: 2, left: 13 }
 }
 
 test "the stitch that's left from binding off is the edge stitch" {
-  row = Row(:right_side, full, [change(:right, :bind_off, 4)], eyelets(), :k, bordered(1))
-  expect row.steps() == [:bind_off(:right, 4), :repeat(eyelets(), 2), :plain(1)]
+  row = Row(:right_side, full, [change(:right, :bind_off, 4)], eyelet_repeat(), :k, Margins(1))
+  expect row.steps() == [:bind_off(:right, 4), :repeat(eyelet_repeat(), 2), :plain(1)]
 }
 
 test "the last row can bind off every stitch, but no more" {
-  row = Row(:right_side, full, [change(:right, :bind_off, 14)], eyelets(), :k, bordered(1))
+  row = Row(:right_side, full, [change(:right, :bind_off, 14)], eyelet_repeat(), :k, Margins(1))
   expect row.steps() == [:bind_off_all(:right, 14)]
   expect Row(
     :right_side,
     full,
     [change(:right, :bind_off, 15)],
-    eyelets(),
+    eyelet_repeat(),
     :k,
-    bordered(1),
+    Margins(1),
   ) fails TooFewStitches {}
 }
 
 test "edge stitches give way to decreases at a point" {
   both = [change(:right, :decrease, 1), change(:left, :decrease, 1)]
-  row = Row(:right_side, Needle { right: 1, left: 3 }, both, eyelets(), :k, bordered(2))
+  row = Row(:right_side, Needle { right: 1, left: 3 }, both, eyelet_repeat(), :k, Margins(2))
   expect row.steps() == [:decrease(:right, 1), :decrease(:left, 1)]
   expect Row(
     :right_side,
     Needle { right: 1, left: 2 },
     both,
-    eyelets(),
+    eyelet_repeat(),
     :k,
-    bordered(2),
+    Margins(2),
   ) fails TooFewStitches {}
 }
 
 test "a row with no room for a repeat is one run of plain stitches" {
-  expect Row(:right_side, Needle { right: 3, left: 4 }, [], eyelets(), :k, bordered(1)).steps()
+  expect Row(:right_side, Needle { right: 3, left: 4 }, [], eyelet_repeat(), :k, Margins(1)).steps()
     == [:plain(7)]
 }
 
 test "a repeat that would fit but for the edge stitches is left plain" {
-  row = Row(each(Side.all), full, [], eyelets(), :k, bordered(2))
-  expect row.steps() == [:plain(5), :repeat(eyelets(), 1), :plain(5)]
+  row = Row(each(Side.all), full, [], eyelet_repeat(), :k, Margins(2))
+  expect row.steps() == [:plain(5), :repeat(eyelet_repeat(), 1), :plain(5)]
 }
 
 test "increases are made in the stitches that would be plain anyway, and the rest are looped on" {
-  (side, margins) = (each(Side.all), bordered(each(0..=2)))
+  (side, margins) = (each(Side.all), Margins(each(0..=2)))
   for right in 4..8 {
     for left in 4..8 {
-      unshaped = Row(side, Needle { right, left }, [], eyelets(), :k, margins)
+      unshaped = Row(side, Needle { right, left }, [], eyelet_repeat(), :k, margins)
       if unshaped.repeats == 0 { continue }
       for more in 1..=4 {
         both = [change(:right, :increase, more), change(:left, :increase, more)]
-        row = Row(side, unshaped.before, both, eyelets(), :k, margins)
+        row = Row(side, unshaped.before, both, eyelet_repeat(), :k, margins)
         expect row.repeats == unshaped.repeats
         check_increases(row.opening, unshaped.opening, side.first_edge, more)
         check_increases(row.closing.reversed(), unshaped.closing, side.last_edge, more)

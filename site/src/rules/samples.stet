@@ -60,7 +60,7 @@ fn labeled(pattern: Str) -> Text {
   if pattern.starts_with(first_label) { pattern } else { first_label + pattern }
 }
 
-pub fn first_basket() -> Basket { Basket { pieces: [cardigan_front(), sleeve()] } }
+pub fn first_basket() -> Basket { Basket { pieces: [cardigan_front(), cabled_sleeve()] } }
 
 pub fn is_example(plan: Plan) -> Bool {
   with_label = Plan { ..plan, pattern: labeled(plan.pattern) }
@@ -97,7 +97,7 @@ pub fn cardigan_front() -> Piece {
   Piece { name: "Example: cardigan front", plan, progress }
 }
 
-fn sleeve() -> Piece {
+pub fn cabled_sleeve() -> Piece {
   shapings: List<Shaping> = [
     Shaping {
       id: 1,

@@ -1,15 +1,10 @@
-const sides = Shaping { id: 1, name: "Sides", edges: :both, first_row: 2, interval: 1, times: 2 }
+import ./helpers { all_words }
 
-fn written(plan: Plan) -> List<Text> {
-  Guide(plan).rows.map(row => {
-    plain = plan.ground.stitch(row.side)
-    shown_steps(row.sections[0].row, plain).map(step => write_step(step, plain)).join(", ")
-  })
-}
+const sides = Shaping { id: 1, name: "Sides", edges: :both, first_row: 2, interval: 1, times: 2 }
 
 test "rows are spelled out for the side that they're on" {
   pattern = "k2, yo, k2tog\npurl\nk2, yo, k2tog\nknit"
-  expect written(Plan { stitches: 14, rows: 6, pattern, shapings: [sides] }) == [
+  expect all_words(Plan { stitches: 14, rows: 6, pattern, shapings: [sides] }) == [
     "k1, [k2, yo, k2tog] 3 times, k1",
     "p1, p2tog, p8, ssp, p1",
     "k1, ssk, k1, [k2, yo, k2tog] once, k1, k2tog, k1",

@@ -1,5 +1,5 @@
 import test_tabs { css, open_tab }
-import ../rules/vests { bound_off_vest }
+import ../rules/pieces { bound_off_vest }
 import ./opening { open_at }
 
 with test_tabs

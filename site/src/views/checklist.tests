@@ -1,7 +1,7 @@
 import test_tabs { css, open_tab }
-import ../rules/vests { vest }
-import ./opening { open_at }
+import ../rules/pieces { vest }
 import ../rules/plan
+import ./opening { open_at }
 
 with test_tabs
 

@@ -1,9 +1,8 @@
 import json
 import test_tabs { BrowserTab, css, open_tab }
 import ../rules/basket { Basket, Piece }
-import ../rules/pieces { cable_piece }
-import ../rules/samples { first_basket }
-import ../rules/vests { uneven_vest }
+import ../rules/pieces { cable_piece, uneven_vest }
+import ../rules/samples { cabled_sleeve }
 import ./opening { open_at }
 
 with test_tabs
@@ -275,7 +274,7 @@ test "a yes makes nothing up if another tab has moved on since she was asked" {
 }
 
 test "after a missed increase, she works the cable that she has, and counts outward from it" {
-  tab = open_at(first_basket().pieces[1].plan, 50)
+  tab = open_at(cabled_sleeve().plan, 50)
   check(tab, "49")
   tab.click("Make it up now: Arm, row 47, right edge")
   expect tab.count(css("dialog")) == 0

@@ -1,6 +1,6 @@
 import test_tabs { BrowserTab, css, open_tab }
+import ../rules/pieces { lace_pullover, tapered_vest, vest }
 import ../rules/plan { Plan }
-import ../rules/vests { lace_pullover, tapered_vest, vest }
 import ./opening { open_at }
 
 with test_tabs

@@ -3,9 +3,9 @@
 import json
 import test_tabs { BrowserTab, css, open_tab }
 import ../rules/basket { Basket, Piece }
+import ../rules/pieces { bound_off_vest, tapered_vest, vest }
 import ../rules/plan { Plan }
 import ../rules/shaping { Shaping }
-import ../rules/vests { bound_off_vest, tapered_vest, vest }
 import ./opening { open_at }
 
 with test_tabs

@@ -1,6 +1,6 @@
 import test_tabs { BrowserTab, css, open_tab }
+import ../rules/pieces { cable_panel }
 import ../rules/plan { Plan }
-import ../rules/sleeves { sleeve }
 import ./opening { open_at }
 
 with test_tabs
@@ -226,7 +226,7 @@ test "one cable up a sleeve is in the rows, on the needle, in the picture and in
 }
 
 test "a panel that's too wide is refused, and her place is kept" {
-  tab = open_at(sleeve(), 3)
+  tab = open_at(cable_panel(), 3)
   tab.click("Instructions")
   enter(tab, across_field, "4")
   expect refusal(tab).starts_with("The panel is 32 stitches wide")
@@ -242,14 +242,14 @@ test "a panel that's too wide is refused, and her place is kept" {
 
 test "the number is kept when the stitch pattern is deleted" {
   pattern = "Row 1 (RS): k2, yo, k2tog\npurl"
-  tab = open_at(Plan { ..sleeve(), stitches: 20, pattern, repeats_across: 2 }, 0)
+  tab = open_at(Plan { ..cable_panel(), stitches: 20, pattern, repeats_across: 2 }, 0)
   tab.click("Instructions")
   enter(tab, pattern_field, "")
   expect rows(tab)[0] == "Row 1 (RS): p20" and tab.value(across_field) == "2"
 }
 
 test "the number outlasts a ready-made pattern, a reload and a download" {
-  (tab, phone) = (open_at(sleeve(), 0), open_tab("/", browser: "phone"))
+  (tab, phone) = (open_at(cable_panel(), 0), open_tab("/", browser: "phone"))
   tab.click("Instructions")
   tab.click("Diamond lace")
   tab.click("Download this piece")
