@@ -5,7 +5,7 @@ import ./rules/division { Division }
 import ./rules/pieces { lace_pullover }
 import ./rules/plan { Plan }
 import ./rules/samples
-import ./views/opening { open_at }
+import ./views/browsing { open_at }
 
 with test_tabs
 

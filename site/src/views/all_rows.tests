@@ -1,6 +1,6 @@
 import test_tabs { css, open_tab }
 import ../rules/pieces { bound_off_vest }
-import ./opening { open_at }
+import ./browsing { open_at }
 
 with test_tabs
 

@@ -1,7 +1,7 @@
 import test_tabs { css, open_tab }
 import ../rules/pieces { vest }
 import ../rules/plan
-import ./opening { open_at }
+import ./browsing { open_at }
 
 with test_tabs
 

@@ -1,9 +1,10 @@
 import json
 import test_tabs { BrowserTab, css, open_tab }
 import ../rules/basket { Basket, Piece }
+import ../rules/helpers { knitted_to }
 import ../rules/pieces { cable_piece, uneven_vest }
 import ../rules/samples { cabled_sleeve }
-import ./opening { open_at }
+import ./browsing { open_at }
 
 with test_tabs
 
@@ -264,9 +265,7 @@ test "the keys don't move her place while she's being asked" {
 
 test "a yes makes nothing up if another tab has moved on since she was asked" {
   tab = asked_about_cable()
-  var theirs = Piece { name: "Vest", plan: cable_piece() }
-  theirs.set_rows_done(3)
-  saved = json.encode(Basket { pieces: [theirs] })
+  saved = json.encode(Basket { pieces: [knitted_to(cable_piece(), 3)] })
   tab.store(:unsent, "knitting-basket", saved, is_heard: each(true, false))
   tab.click("Make it up anyway")
   expect tab.stored(:unsent, "knitting-basket") == saved

@@ -1,7 +1,7 @@
 import test_tabs { BrowserTab, css, open_tab }
 import ../rules/pieces { lace_pullover, tapered_vest, vest }
 import ../rules/plan { Plan }
-import ./opening { open_at }
+import ./browsing { choose, open_at }
 
 with test_tabs
 
@@ -63,8 +63,7 @@ test "removing the division can be undone" {
 
 test "a mirrored copy keeps its odd stitch in the right half when it's edited" {
   tab = open_at(vest, 0)
-  tab.click(css(".piece-menu"))
-  tab.click("Make a mirrored copy")
+  choose(tab, "Make a mirrored copy")
   enter(tab, "Edit the division", "1", "5")
   tab.click("Save")
   expect tab.has_text(css(".division"), "The odd stitch goes to the right half.")

@@ -1,8 +1,7 @@
 import test_tabs { css, open_tab }
+import ./browsing { pattern_field }
 
 with test_tabs
-
-const pattern_field = "One repeat, with a line for each row"
 
 test "the start and the stitch pattern reach the rows" {
   tab = open_tab("/")

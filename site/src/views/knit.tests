@@ -1,12 +1,10 @@
 // The first visit opens the example front at row 27. It began with 50 stitches, and has lost 5 at
 // the underarm, 3 at the armhole (rows 15, 19 and 23) and 2 at the neck (rows 15 and 21).
-import json
 import test_tabs { BrowserTab, css, open_tab }
-import ../rules/basket { Basket, Piece }
-import ../rules/pieces { bound_off_vest, tapered_vest, vest }
-import ../rules/plan { Plan }
+import ../rules/helpers { shaped }
+import ../rules/pieces { bound_off_vest, four_cables, tapered_vest, vest }
 import ../rules/shaping { Shaping }
-import ./opening { open_at }
+import ./browsing { open_at }
 
 with test_tabs
 
@@ -141,30 +139,9 @@ const sides = Shaping {
   times: 2,
 }
 
-// Four cables with no edge stitches, opened at row 3, where they cross.
-fn open_cables(shaping: Shaping) -> BrowserTab {
-  plan = Plan {
-    stitches: 24,
-    rows: 8,
-    edge_stitches: 0,
-    ground: :reverse_stockinette,
-    pattern: "Row 1 (RS): p1, k4, p1\nk1, p4, k1\np1, C4F, p1\nk1, p4, k1",
-    repeat_start: 1,
-    shapings: [shaping],
-  }
-
-  tab = open_tab("/")
-  tab.store(:unsent, "knitting-basket", json.encode(Basket {
-    pieces: [Piece { name: "Cables", plan }],
-  }))
-
-  tab.reload()
-  for _ in 0..2 { tab.click("Row done") }
-  tab
-}
-
 test "slipping a stitch back is spelled out, explained and drawn" {
-  tab = open_cables(Shaping { ..sides, action: :bind_off, stitches: 6, times: 1 })
+  underarms = Shaping { ..sides, action: :bind_off, stitches: 6, times: 1 }
+  tab = open_at(shaped(four_cables, [underarms]), 2)
   expect tab.texts(css(".steps strong")) == ["bind off 6 and slip 1 back", "[p1, C4F, p1] 3 times"]
   expect tab.texts(css(".steps .made")) == ["0", "18"]
   expect tab.texts(css(".steps .tag")) == ["Sides −6"]
@@ -176,7 +153,7 @@ test "slipping a stitch back is spelled out, explained and drawn" {
 }
 
 test "looping on is spelled out, explained and drawn" {
-  tab = open_cables(sides)
+  tab = open_at(shaped(four_cables, [sides]), 2)
   expect tab.texts(css(".steps strong")) == ["loop on 1", "[p1, C4F, p1] 4 times", "loop on 1"]
   expect tab.texts(css(".steps .made")) == ["1", "25", "26"]
   expect tab.texts(css(".steps .tag")) == ["Sides +1", "Sides +1"]
@@ -190,7 +167,7 @@ test "looping on is spelled out, explained and drawn" {
 }
 
 test "a loop is an increase to the tallies, the count check and make-ups" {
-  tab = open_cables(sides)
+  tab = open_at(shaped(four_cables, [sides]), 2)
   for _ in 3..5 { tab.click("Row done") }
   expect tab.texts(css(".tally")) == ["2 of 4 increased · next in row 7"]
   tab.type("Between rows, I count", "25")

@@ -1,11 +1,10 @@
 import test_tabs { BrowserTab, css, open_tab }
 import ../rules/pieces { cable_panel }
 import ../rules/plan { Plan }
-import ./opening { open_at }
+import ./browsing { choose, open_at, pattern_field }
 
 with test_tabs
 
-const pattern_field = "One repeat, with a line for each row"
 const side_field = "Row 1 is on the"
 const begin_field = "Begin at pattern row"
 
@@ -193,11 +192,6 @@ test "a saved piece whose count runs into a bracket keeps its typing and its pla
 }
 
 const across_field = "Repeats across"
-
-fn choose(tab: BrowserTab, item: Str) {
-  tab.click(css(".piece-menu"))
-  tab.click(item)
-}
 
 test "one cable up a sleeve is in the rows, on the needle, in the picture and in the hints" {
   tab = new_piece()

@@ -1,11 +1,7 @@
 import test_tabs { BrowserTab, css, open_tab, role }
+import ./browsing { choose }
 
 with test_tabs
-
-fn choose(tab: BrowserTab, item: Str) {
-  tab.click(css(".piece-menu"))
-  tab.click(item)
-}
 
 test "a new piece is entered from nothing, and each piece keeps its own place" {
   tab = open_tab("/")
