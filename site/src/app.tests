@@ -28,7 +28,7 @@ test "every screen fits a phone, even with a long name" {
   expect tab.is_visible("Row 15") and not tab.overflows_horizontally(css("html"))
 }
 
-test "a divided piece fits a phone too" {
+test "every screen of a divided piece fits a phone" {
   set_time_limit(120s)
   tab = open_at(lace_pullover(), 26)
   tab.resize(360, 740)
@@ -78,7 +78,7 @@ test "the largest piece can be drawn, listed and knitted" {
   expect tab.count(css(".course")) == 100 and tab.count(css(".course.ahead")) == 2
 }
 
-test "so can the largest divided piece, with a line for each half" {
+test "the largest divided piece can be listed and knitted, with a line for each half" {
   set_time_limit(120s)
   tab = open_at(Plan { stitches: 500, rows: 600, division: Division { row: 1, stitches: 100 } }, 0)
   tab.click("All rows")
@@ -94,7 +94,7 @@ test "nothing breaks when things are pressed at random" {
   tab.run_random_steps(60)
 }
 
-test "nor in a divided piece" {
+test "nothing breaks in a divided piece when things are pressed at random" {
   set_time_limit(120s)
   open_at(lace_pullover(), 25).run_random_steps(60)
 }

@@ -45,7 +45,7 @@ test "she's told of the first row that would lose a repeat, and a plain line has
   expect tried(Plan { ..cable_piece(), pattern: "" }) == :made_up
 }
 
-test "she's asked about a repeat in either half" {
+test "she's asked before a make-up costs a repeat in either half" {
   divided = Plan { ..cable_piece(), stitches: 40, division: Division { row: 1, stitches: 0 } }
   neck = Shaping { ..divided.shapings[0], edges: :left_neck }
   expect tried(divided) == :would_lose(5)

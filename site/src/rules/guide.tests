@@ -87,7 +87,7 @@ test "a repeat that a decrease has broken doesn't come back" {
   expect repeats == repeats.sorted().reversed()
 }
 
-test "nor does it come back when a large decrease is followed by smaller shaping" {
+test "a broken repeat doesn't come back when a large decrease is followed by smaller shaping" {
   large = Shaping { ..armhole, stitches: each(1..=4), times: 1 }
   small = Shaping {
     ..large,
@@ -104,7 +104,7 @@ test "nor does it come back when a large decrease is followed by smaller shaping
   }
 }
 
-test "nor when the decrease follows a bind-off, with no edge stitches" {
+test "a broken repeat doesn't come back when the decrease follows a bind-off, with no edge stitches" {
   shapings: List<Shaping> = [
     Shaping { ..armhole, times: 1 },
     Shaping { ..top, stitches: 2, first_row: 1 },
@@ -113,7 +113,7 @@ test "nor when the decrease follows a bind-off, with no edge stitches" {
   expect Guide(plan).whole_rows().map(row => row.repeats) == [2, 2]
 }
 
-test "nor when an edge gains stitches in a row that leaves it no wider" {
+test "a broken repeat doesn't come back when an edge gains stitches in a row that leaves it no wider" {
   large = Shaping { ..armhole, stitches: 3, times: 1 }
   off = Shaping { ..top, stitches: 2 }
   shapings: List<Shaping> = [large, off, Shaping { ..off, id: 4, action: :cast_on }]

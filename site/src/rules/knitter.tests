@@ -579,7 +579,7 @@ pub table neck_edges(edges: Edges) -> Edges {
   else   => :both_necks
 }
 
-test "in a divided piece, each half does all of that too, and the repeats keep their columns" (
+test "each half of a divided piece uses its stitches, moves as asked, and keeps its repeats' columns" (
   at_sides: List<Instruction>,
   at_neck: List<Instruction>,
   slips: List<Slip>,

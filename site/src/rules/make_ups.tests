@@ -112,7 +112,7 @@ test "a row that she has unpicked gains no repeat from a make-up at its other ed
   expect words(guide_to(piece), 5) == "k9, [k1, k2tog, yo, k3, yo, ssk] once, k3"
 }
 
-test "nor does it lose one" {
+test "a row that she has unpicked loses no repeat to a make-up at its other edge" {
   plan = shaped(Plan { stitches: 20, pattern: "k1, p2" }, [
     once(:increase, 1, :right, 1),
     Shaping { ..once(:decrease, 1, :left, 2), times: 2 },

@@ -13,7 +13,7 @@ test "making up an increase in a row that has its own costs no repeat" {
   expect guide.rows[15..] == Guide(plan).rows[15..]
 }
 
-test "nor does increasing by more than the edge stitches" {
+test "increasing by more than the edge stitches costs no later repeat" {
   plan = shaped(diamonds(18), [Shaping { ..once(:increase, 2, :right, 1), times: 4 }])
   expect words(Guide(plan), 9) == "k1, [k4, yo, ssk, k2] 3 times, k1"
 }
@@ -26,7 +26,7 @@ test "with no edge stitches, an increase keeps just the outermost stitch plain" 
   expect words(Guide(completed), 7) == "k8, [k3, yo, sk2p, yo, k2] twice"
 }
 
-test "an increase that shares its row with a cast-on costs no later repeat either" {
+test "an increase that shares its row with a cast-on costs no later repeat" {
   plan = shaped(diamonds(18), [once(:cast_on, 6, :right, 1), once(:increase, 2, :right, 1)])
   expect words(Guide(plan), 9) == "k1, [k4, yo, ssk, k2] 3 times, k1"
 }

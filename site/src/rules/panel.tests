@@ -8,7 +8,7 @@ import ./progress { MakeUp }
 import ./shaping { Shaping }
 import ./wording { write_snag }
 
-test "a row has only so many repeats, in the center" {
+test "a row has only its panel's repeats, in the center" {
   expect all_words(cable_panel())[..3] == [
     "p11, [p2, k4, p2] once, p11",
     "k11, [k2, p4, k2] once, k11",
@@ -19,7 +19,7 @@ test "a row has only so many repeats, in the center" {
     == "p3, [p2, k4, p2] 3 times, p3"
 }
 
-test "an odd stitch is on the left" {
+test "a centered panel has any odd stitch on its left" {
   expect all_words(Plan { ..cable_panel(), stitches: 31 })[..2]
     == ["p11, [p2, k4, p2] once, p12", "k12, [k2, p4, k2] once, k11"]
 }
@@ -35,7 +35,7 @@ test "a shorter line is repeated across the panel and no further" {
     == ["p6, [k2, yo, k2tog] twice, p6", "k6, p8, k6"]
 }
 
-test "with no stitch pattern, the number has no effect" {
+test "with no stitch pattern, the number of repeats across has no effect" {
   plain = Plan { stitches: 20, pattern: each("", " \n"), repeat_start: each(none, some(1)) }
   guide = Guide(Plan { ..plain, repeats_across: each(1, 2, 500) })
   expect guide.rows == Guide(plain).rows and guide.snag is none

@@ -13,13 +13,13 @@ test "a shorter line stops where the widest line's repeats do" {
     == "p7, k36, p7"
 }
 
-test "it's worded as it was typed, and joins the plain stitches if it's all plain" {
+test "a shorter line is worded as it was typed, and joins the plain stitches if it's all plain" {
   expect words(Guide(diamonds(24)), 2) == "p24"
   ribbed = Plan { ..diamonds(24), pattern: Swatch.diamonds.pattern().replace("purl", "k1, p1") }
   expect words(Guide(ribbed), 2) == "p4, [k1, p1] 8 times, p4"
 }
 
-test "it isn't worked over a repeat of a panel that shaping has broken" {
+test "a shorter line isn't worked over a repeat of a panel that shaping has broken" {
   pattern = "Row 1 (RS): k4, yo, ssk, k2\npurl"
   plan = Plan { stitches: 44, ground: :reverse_stockinette, pattern, repeats_across: 2 }
   guide = Guide(shaped(plan, [Shaping { ..once(:decrease, 1, :left, 3), times: 15 }]))

@@ -2,7 +2,7 @@ fn places(shaping: Shaping, first_side: Side) -> List<(Int, Edge)> {
   shaping.changes(first_side).map(change => (change.row, change.edge))
 }
 
-test "every fourth row, three times" {
+test "shaping every fourth row, three times, falls in three rows that are four apart" {
   armhole = Shaping { id: 1, name: "Armhole", edges: :left, first_row: 3, interval: 4, times: 3 }
   expect places(armhole, :right_side) == [(3, :left), (7, :left), (11, :left)]
 }

@@ -22,7 +22,7 @@ test "a file carries a piece and its place to another device" {
   expect phone.texts(css(".row-card h2")) == ["Row 28 of 69"]
 }
 
-test "any other file is refused" {
+test "a file that isn't a piece is refused" {
   shaping = `{"id":1,"name":"","edges":"left","first_row":1}`
   twins = `{"name":"","plan":{"shapings":[` + "{shaping},{shaping}" + `]}}`
   for text in [twins, "socks", `{"name":"a package"}`, `{"name":"","plan":{"stitches":0}}`] {

@@ -38,7 +38,7 @@ test "one stitch too many lists the recent decreases" {
   expect tab.texts(css(".suspects h3")).last() == "Row 13"
 }
 
-test "two too many puts the row with two decreases first" {
+test "two stitches too many puts the row with two decreases first" {
   tab = open_tab("/")
   check(tab, "42")
   expect tab.texts(css(".suspects h3"))[..2] == ["Row 15", "Row 23"]
@@ -244,7 +244,7 @@ test "a make-up that would end a cable says so first, and is made if she confirm
   expect steps(tab) == "p1, ssp twice, p24" and tab.count(css("dialog")) == 0
 }
 
-test "if she declines, nothing changes, and a row later it takes one press" {
+test "declining a make-up changes nothing, and a row later it takes one press" {
   tab = asked_about_cable()
   expect tab.count(css("dialog")) == 1
   if each(true, false) { tab.click("Cancel") } else { tab.press("escape") }
@@ -257,13 +257,13 @@ test "if she declines, nothing changes, and a row later it takes one press" {
   expect steps(tab) == "p2, [p2, C4F, p2] once, p17"
 }
 
-test "the keys don't move her place while she's being asked" {
+test "the keys don't move her place while she's being asked about a make-up" {
   tab = asked_about_cable()
   tab.press(each("n", "u"))
   expect tab.texts(css(".row-card h2")) == ["Row 5 of 40"] and tab.count(css("dialog")) == 1
 }
 
-test "a yes makes nothing up if another tab has moved on since she was asked" {
+test "confirming a make-up does nothing if another tab has moved on since she was asked" {
   tab = asked_about_cable()
   saved = json.encode(Basket { pieces: [knitted_to(cable_piece(), 3)] })
   tab.store(:unsent, "knitting-basket", saved, is_heard: each(true, false))

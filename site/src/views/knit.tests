@@ -66,7 +66,7 @@ test "when a snag cuts the guide short of her place, one unpick doesn't lose man
   expect tab.texts(css(".row-card h2")) == ["Row 27 of 69"]
 }
 
-test "nor is her count checked against the row where the guide stops" {
+test "when a snag cuts the guide short of her place, her count isn't checked against its last row" {
   tab = open_tab("/")
   tab.click("Instructions")
   tab.type("Starting stitches", "8")

@@ -234,7 +234,7 @@ test "a panel that's too wide is refused, and her place is kept" {
   expect tab.texts(css(".steps strong")) == ["k3", "[k2, p4, k2] 3 times", "k3"]
 }
 
-test "the number is kept when the stitch pattern is deleted" {
+test "the number of repeats across is kept when the stitch pattern is deleted" {
   pattern = "Row 1 (RS): k2, yo, k2tog\npurl"
   tab = open_at(Plan { ..cable_panel(), stitches: 20, pattern, repeats_across: 2 }, 0)
   tab.click("Instructions")
@@ -242,7 +242,7 @@ test "the number is kept when the stitch pattern is deleted" {
   expect rows(tab)[0] == "Row 1 (RS): p20" and tab.value(across_field) == "2"
 }
 
-test "the number outlasts a ready-made pattern, a reload and a download" {
+test "the number of repeats across outlasts a ready-made pattern, a reload and a download" {
   (tab, phone) = (open_at(cable_panel(), 0), open_tab("/", browser: "phone"))
   tab.click("Instructions")
   tab.click("Diamond lace")
@@ -257,7 +257,7 @@ test "the number outlasts a ready-made pattern, a reload and a download" {
   }
 }
 
-test "the examples, and a piece that was saved before there were panels, have the box empty" {
+test "the examples, and a piece from before there were panels, have “Repeats across” empty" {
   tab = open_tab("/")
   tab.click("Instructions")
   expect tab.value(across_field) == ""
