@@ -1,6 +1,6 @@
 import ./guide { Guide }
-import ./helpers { words_and_counts }
-import ./pieces { four_cables }
+import ./helpers { all_words, once, shaped, words_and_counts }
+import ./pieces { eyelet_lines, four_cables }
 import ./shaping { Edges, Shaping }
 
 fn in_row_3(action: Action, stitches: Int, edges: Edges) -> Shaping {
@@ -100,4 +100,13 @@ test "edge stitches that increases would crowd out are kept, if looping on makes
   expect words_and_counts(Plan { ..four_cables, stitches: 14, edge_stitches: 2, shapings }, 3) == [
     "bind off 1 (1 on the right needle), p1, ssp, p1, [p1, C4F, p1] once, pfb twice, loop on 8 = 22",
   ]
+}
+
+test "increases beside a purl line are looped on in garter stitch, but not in stockinette" {
+  bare = Plan { stitches: 12, edge_stitches: 0, pattern: eyelet_lines }
+  plan = shaped(bare, [once(:increase, 1, :both, 2)])
+  lace = "k1, [k2, yo, k2tog] 3 times, k1"
+  expect all_words(Plan { ..plan, ground: :garter })[1..4]
+    == ["loop on 1, p12, loop on 1", lace, "k1, p12, k1"]
+  expect all_words(plan)[1..4] == ["pfb, p10, pfb", lace, "p14"]
 }

@@ -6,6 +6,8 @@ import ./repeat { Repeat }
 import ./samples { Swatch }
 import ./shaping { Shaping }
 
+pub const eyelet_lines = "k2, yo, k2tog\npurl"
+
 pub fn eyelet_repeat() -> Repeat { Repeat([:k, :yo, :k2tog, :k]) }
 
 pub fn diamonds(stitches: Int) -> Plan { Plan { stitches, pattern: Swatch.diamonds.pattern() } }

@@ -21,3 +21,11 @@ pub fn choose(tab: BrowserTab, item: Str) {
   tab.click(css(".piece-menu"))
   tab.click(item)
 }
+
+// The words under All rows, with a line for each half. This ends on the Knit screen.
+pub fn listed_rows(tab: BrowserTab) -> List<Text> {
+  tab.click("All rows")
+  listed = tab.texts(css("td.written"))
+  tab.click("Knit")
+  listed
+}

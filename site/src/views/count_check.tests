@@ -1,10 +1,13 @@
 import json
 import test_tabs { BrowserTab, css, open_tab }
 import ../rules/basket { Basket, Piece }
-import ../rules/helpers { knitted_to }
-import ../rules/pieces { cable_piece, uneven_vest }
+import ../rules/division { Division }
+import ../rules/helpers { knitted_to, once, shaped }
+import ../rules/pieces { cable_panel, cable_piece, eyelet_lines, uneven_vest }
+import ../rules/plan { Plan }
 import ../rules/samples { cabled_sleeve }
-import ./browsing { open_at }
+import ../rules/shaping { Shaping }
+import ./browsing { choose, listed_rows, open_at }
 
 with test_tabs
 
@@ -284,4 +287,78 @@ test "after a missed increase, she works the cable that she has, and counts outw
     css(".hints"),
     "those of row 50. You should find 0 at the right edge and 1 at the left",
   )
+}
+
+test "a missed increase of two leaves an edge with no edge stitches until it's looped on" {
+  bare = Plan {
+    stitches: 20,
+    rows: 10,
+    edge_stitches: 2,
+    ground: :reverse_stockinette,
+    pattern: eyelet_lines,
+  }
+
+  tab = open_at(
+    shaped(bare, [Shaping { ..once(:increase, 2, :left, 1), name: "Side", times: 2 }]),
+    5,
+  )
+  expect listed_rows(tab)[3] == "k2, p20, k2"
+  check(tab, "22")
+  tab.click("Make it up now: Side, row 3, left edge")
+  expect tab.count(css("dialog")) == 0 and tab.texts(css(".counts dd")) == ["22", "24"]
+  expect listed_rows(tab)[3..6] == ["p20, k2", "p2, [k2, yo, k2tog] 5 times", "loop on 2, p20, k2"]
+  check(tab, "21")
+  expect tab.has_text(css(".hints"), "row 5. You should find 2 at the right edge and 0 at the left")
+}
+
+test "a missed increase at one half's neck is looped on there, and leaves the other half alone" {
+  division = Division { row: 1, stitches: 4 }
+  ribs = Plan { stitches: 20, rows: 10, pattern: "k2, p2", repeat_start: 2, division }
+  neck = Shaping { ..once(:increase, 1, :right_neck, 3), name: "Neck", times: 2 }
+  tab = open_at(shaped(ribs, [neck]), 6)
+  left_half = "Left half: k1, [k2, p2] once, k3"
+  expect listed_rows(tab)[13] == left_half
+  tab.click("in the right half")
+  check(tab, "9")
+  tab.click("Make it up now: Neck, row 5, right half's neck edge")
+  expect tab.count(css("dialog")) == 0 and tab.texts(css(".counts dd"))[..2] == ["9", "10"]
+  expect listed_rows(tab)[11..14]
+    == ["Right half: [k2, p2] twice, p1", "Right half: k1, [k2, p2] twice, loop on 1", left_half]
+  tab.click("in the right half")
+  check(tab, "8")
+  expect tab.has_text(css(".hints"), "row 6. You should find 1 at the right edge and 0 at the neck")
+}
+
+test "a panel that a missed increase was to bring back is kept through the make-up" {
+  narrow = Plan { ..cable_panel(), stitches: 10, rows: 40 }
+  increase = Shaping { ..once(:increase, 1, :right, 3), name: "Side" }
+  tab = open_at(shaped(narrow, [once(:decrease, 1, :right, 1), increase]), 5)
+  planned = listed_rows(tab)
+  expect planned[1] == "k9" and planned[3] == "k1, [k2, p4, k2] once, k1"
+  check(tab, "9")
+  tab.click(side_3)
+  expect tab.count(css("dialog")) == 0
+  mended = listed_rows(tab)
+  expect mended[4..6] == ["[p2, k4, p2] once, p1", "k1, [k2, p4, k2] once, loop on 1"]
+  expect mended[8] == "p1, [p2, C4F, p2] once, p1"
+}
+
+test "a confirmed make-up outlasts a reload, and taking it back brings the cable back" {
+  tab = asked_about_cable()
+  tab.click("Make it up anyway")
+  tab.reload()
+  expect steps(tab) == "p1, ssp twice, p24" and tab.count(css("dialog")) == 0
+  tab.click("It wasn't missed")
+  expect steps(tab) == "p1, ssp, [p2, k4, p2] once, p17"
+  expect listed_rows(tab)[8] == "p2, [p2, C4F, p2] once, p17"
+}
+
+test "a copy begins at row 1, with none of its original's make-ups" {
+  tab = asked_about_cable()
+  tab.click("Make it up anyway")
+  choose(tab, "Make a copy")
+  expect tab.texts(css(".row-card h2")) == ["Row 1 of 40"]
+  expect listed_rows(tab)[4] == "p1, ssp, [p2, k4, p2] once, p17"
+  for _ in 1..5 { tab.click("Row done") }
+  expect tab.count(css(".make-up")) == 0
 }
