@@ -3,8 +3,9 @@ import json { Json }
 import ./counters { Counters, count }
 import ./guide { Guide }
 import ./loss { first_loss, loses_repeat_in }
+import ./make_ups { MakeUp }
 import ./plan { Plan }
-import ./progress { MakeUp, Progress }
+import ./progress { Progress }
 import ./shaping { Change }
 
 part proofs/basket

@@ -3,16 +3,15 @@ import ./clash { Clash, find_clash, sides_hold }
 import ./course { Course, Section, is_short }
 import ./held { Held, Part }
 import ./loss { keeps_repeats }
+import ./make_ups { MakeUp, Told, after_make_ups, as_worked, earlier_rows_stay, in_effect, lacking }
 import ./margins { HeldMargins }
 import ./needle { Edge, Needle, max_rows, max_stitches }
 import ./panel { Panel }
 import ./pattern { PatternRow, read_pattern, repeat_width }
 import ./plan { Plan }
-import ./progress { MakeUp, after_make_ups, as_worked, earlier_rows_stay, in_effect, lacking }
 import ./repeat { Repeat }
 import ./shaping { Change, growth_of }
 import ./step { made_by, used_by }
-import ./told { Told }
 
 // Why the row after a guide's last one can't be knitted.
 pub type Snag =

@@ -2,8 +2,8 @@
 import ./basket { Piece }
 import ./guide { Guide }
 import ./lines { write_row }
+import ./make_ups { MakeUp }
 import ./plan { Plan }
-import ./progress { MakeUp }
 import ./shaping { Action, Edges, Shaping }
 
 pub fn once(action: Action, stitches: Int, edges: Edges, first_row: Int) -> Shaping {

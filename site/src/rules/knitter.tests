@@ -5,9 +5,9 @@ import ./division { Division }
 import ./guide { Guide }
 import ./held { Part }
 import ./lines { lines_of }
-import ./plan { EdgeStitches, Ground, Plan }
+import ./make_ups { MakeUp }
 import ./needle { Edge, Side }
-import ./progress { MakeUp }
+import ./plan { EdgeStitches, Ground, Plan }
 import ./shaping { Action, Change, Edges, Shaping }
 import ./step { Step }
 import ./stitch { Stitch }

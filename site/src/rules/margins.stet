@@ -1,8 +1,8 @@
 // How many stitches at each edge are kept out of the repeats.
 import ./held { Held, Part }
+import ./make_ups { MakeUp, lacking }
 import ./needle { Edge, Side }
 import ./panel { Panel }
-import ./progress { MakeUp, lacking }
 import ./shaping { Change, total }
 import ./taper { Taper }
 

@@ -1,8 +1,8 @@
 import ./guide { Guide }
 import ./helpers { once, shaped, words }
+import ./make_ups { MakeUp }
 import ./pieces { diamonds, lace_piece }
 import ./plan { Plan }
-import ./progress { MakeUp }
 import ./shaping { Shaping }
 
 test "making up an increase in a row that has its own costs no repeat" {

@@ -2,9 +2,9 @@
 // and at the neck in rows 15, 21 and 27. Its odd rows are lace.
 import ./division
 import ./helpers { once, shaped }
+import ./make_ups { MakeUp }
 import ./pieces { cable_panel, uneven_vest, vest }
 import ./plan { Plan }
-import ./progress { MakeUp }
 import ./samples
 
 fn front() -> Plan { samples.cardigan_front().plan }

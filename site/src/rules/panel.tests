@@ -2,9 +2,9 @@ import ./division { Division }
 import ./guide { Guide }
 import ./held { Part }
 import ./helpers { all_words, once, shaped }
+import ./make_ups { MakeUp }
 import ./pieces { cable_panel }
 import ./plan { Plan }
-import ./progress { MakeUp }
 import ./shaping { Shaping }
 import ./wording { write_snag }
 

@@ -1,17 +1,9 @@
-// The knitter's place in a piece. No counter is kept here. They're all worked out from this, in
-// counters.stet, so none can be left behind when she unpicks.
+// The knitter's place in a piece, and the make-ups that she has made on the way. No counter is kept
+// here. They're all worked out from this, in counters.stet, so none can be left behind when she
+// unpicks.
 import json { Json }
-import ./needle { Edge }
+import ./make_ups { MakeUp, in_effect }
 import ./shaping { Change }
-
-// A decrease or an increase that was missed, and the later row that it's worked in instead.
-pub data MakeUp { missed: Change, row: Int } where missed.row < row and not missed.action.begins_row
-
-// Whether the row is one that keeps the repeats she was told. The row that makes up an increase
-// still begins short of stitches, so it's among them.
-pub fn MakeUp.spans(self, row: Int) -> Bool {
-  @missed.row <= row < @row or (row == @row and @missed.action == :increase)
-}
 
 pub type Progress { pub readonly rows_done: Size = 0, pub readonly make_ups: List<MakeUp> = [] }
   // A mistake is remembered only while it's in the fabric.
@@ -56,74 +48,6 @@ pub fn Progress.take_back(edit self, make_up: MakeUp) {
   }
 
   if @make_ups.find(make_up) is some(at) { _ = @make_ups.remove(at) }
-}
-
-// The changes as they're really worked. A make-up does nothing if its instruction has been edited
-// so that it no longer asks for what was missed.
-pub fn as_worked(planned: [Change], make_ups: [MakeUp]) -> List<Change> {
-  // No shaping is lost or doubled. It's only put off.
-  claim result.size == planned.size
-  claim every i, change in planned {
-    result[i] == Change { ..change, row: result[i].row } and result[i].row >= change.row
-  }
-
-  claim result == after_make_ups(planned, make_ups)
-
-  // A change that nobody missed stays in its row.
-  claim every i, change in planned {
-    result[i] == change or any make_up in make_ups { make_up.missed == change }
-  }
-
-  var changes: List<Change> = planned
-  for make_up in make_ups {
-    if changes.find(make_up.missed) is some(at) { changes[at].row = make_up.row }
-  }
-
-  changes
-}
-
-// Each make-up, in turn, moves one change to its own row.
-pub spec fn after_make_ups(planned: [Change], make_ups: [MakeUp]) -> [Change] {
-  claim every id: Int {
-    result.count(change => change.shaping_id == id)
-      == planned.count(change => change.shaping_id == id)
-  }
-
-  last = make_ups.last() else return planned
-  earlier = after_make_ups(planned, make_ups[..make_ups.size - 1])
-  at = earlier.find(last.missed) else return earlier
-  earlier.with_item_at(at, Change { ..last.missed, row: last.row })
-}
-
-// A make-up changes nothing that's due before the row that was missed.
-pub proof fn earlier_rows_stay(changes: [Change], make_up: MakeUp, row: Int) {
-  require row < make_up.missed.row
-  claim after_make_ups(changes, [make_up]).filter(change => change.row == row)
-    == changes.filter(change => change.row == row)
-}
-
-// The make-ups whose instructions still ask for what was missed.
-pub fn in_effect(planned: [Change], make_ups: [MakeUp]) -> List<MakeUp> {
-  claim after_make_ups(planned, result) == after_make_ups(planned, make_ups)
-  claim every at, make_up in result { after_make_ups(planned, result[..at]).has(make_up.missed) }
-
-  var kept = List<MakeUp>()
-  for make_up in make_ups {
-    if as_worked(planned, kept).has(make_up.missed) { kept.push(make_up) }
-  }
-
-  kept
-}
-
-// How many stitches an edge lacks as a row begins, for increases that are yet to be made up.
-pub fn lacking(make_ups: [MakeUp], row: Int, edge: Edge, at_neck: Bool) -> Int {
-  claim result >= 0
-
-  make_ups.sum(it => {
-    is_here = it.missed.edge == edge and it.missed.at_neck == at_neck
-    is_owed = it.missed.action == :increase and it.missed.row < row <= it.row
-    if is_here and is_owed { it.missed.stitches } else { 0 }
-  })
 }
 
 pub fn Progress.make_ups_due(self, planned: [Change]) -> List<MakeUp> {
