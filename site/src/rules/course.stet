@@ -1,6 +1,6 @@
 // One row across all that's on the needle. Once that's divided, each half has a Row of its own.
+import ./bounds { HeldBounds }
 import ./held { Held, Part, halves_in_order, parts_add_up }
-import ./margins { HeldMargins }
 import ./needle { Edge, Side }
 import ./repeat { Repeat }
 import ./row { Row, has_room }
@@ -58,7 +58,7 @@ pub fn Course.new(
   take changes: List<Change>,
   repeat: Repeat,
   plain: Stitch,
-  margins: HeldMargins,
+  bounds: HeldBounds,
   is_dividing: Bool,
   copies: Int = 1,
 ) -> Course {
@@ -75,15 +75,15 @@ pub fn Course.new(
     every section in result.sections {
       section.row.repeat == repeat
         and section.row.lines_up_with(copies * repeat.width)
-        and section.row.keeps_out_of(margins.of(section.part))
+        and section.row.keeps_out_of(bounds.of(section.part))
         and every edge: Edge {
-          section.row.keeps_clear(edge, margins.of(section.part).border_at(edge))
+          section.row.keeps_clear(edge, bounds.of(section.part).at(edge).fewest_edge_stitches())
         }
     }
   }
 
   claim if succeeds {
-    result.in_repeats() <= before.parts(side).sum(part => margins.room_in(before, part))
+    result.in_repeats() <= before.parts(side).sum(part => bounds.room_in(before, part))
   }
 
   claim if fails shortage { is_short(before, shortage.part, changes, side) }
@@ -93,7 +93,7 @@ pub fn Course.new(
     invariant after.total()
       == before.total() + before.parts(side)[..at].sum(done => done.share(changes))
     invariant sections.sum(section => section.row.repeats * section.row.repeat.width)
-      <= before.parts(side)[..at].sum(done => margins.room_in(before, done))
+      <= before.parts(side)[..at].sum(done => bounds.room_in(before, done))
 
     own = changes.filter(change => part.has(change))
     if before.of(part).count() == 0 {
@@ -101,7 +101,7 @@ pub fn Course.new(
       fail Shortage { part }
     }
 
-    row = Row(side, before.of(part), own, repeat, plain, margins.of(part), copies) catch _ {
+    row = Row(side, before.of(part), own, repeat, plain, bounds.of(part), copies) catch _ {
       fail Shortage { part }
     }
 

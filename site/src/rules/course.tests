@@ -1,4 +1,5 @@
 import ./held { divide }
+import ./margins { HeldMargins }
 import ./needle { Edge, Needle }
 import ./pieces { eyelet_repeat }
 import ./shaping { Action }
@@ -6,12 +7,14 @@ import ./shaping { Action }
 // Eighteen stitches, parted in the middle of the second of their four repeats.
 const halves = divide(Needle { right: 1, left: 17 }, 6)
 
+const one_edge_stitch = HeldBounds(HeldMargins(1))
+
 fn at_neck(edge: Edge, action: Action, stitches: Int) -> Change {
   Change { shaping_id: 1, row: 1, edge, action, stitches, at_neck: true }
 }
 
 fn worked(side: Side, before: Held, changes: List<Change>) -> Course {
-  Course(side, before, changes, eyelet_repeat(), :k, HeldMargins(1), false)
+  Course(side, before, changes, eyelet_repeat(), :k, one_edge_stitch, false)
 }
 
 test "each half has its own edge stitches and shaping, and the repeat between them turns plain" {
@@ -24,7 +27,7 @@ test "each half has its own edge stitches and shaping, and the repeat between th
 }
 
 test "the left half is first on the wrong side, and the second half joins a ball when dividing" {
-  course = Course(:wrong_side, halves, [], eyelet_repeat(), :k, HeldMargins(1), true)
+  course = Course(:wrong_side, halves, [], eyelet_repeat(), :k, one_edge_stitch, true)
   expect course.sections.map(it => (it.part, it.joins_ball))
     == [(:left_half, false), (:right_half, true)]
 }

@@ -1,9 +1,12 @@
 // Works a whole plan out into rows.
+import ./bounds { HeldBounds }
 import ./clash { Clash, find_clash, sides_hold }
 import ./course { Course, Section, is_short }
 import ./held { Held, Part }
 import ./loss { keeps_repeats }
-import ./make_ups { MakeUp, Told, after_make_ups, as_worked, earlier_rows_stay, in_effect, lacking }
+import ./make_ups {
+  Debts, MakeUp, Told, after_make_ups, as_worked, earlier_rows_stay, in_effect, lacking,
+}
 import ./margins { HeldMargins }
 import ./needle { Edge, Needle, max_rows, max_stitches }
 import ./panel { Panel }
@@ -39,9 +42,7 @@ pub type Guide {
   carried: List<Carried> = [],
 }
   claim @carried.size == @rows.size
-  claim every it in @carried {
-    it.margins.outer.border == @plan.edge_stitches and it.margins.lack_nothing()
-  }
+  claim every it in @carried { it.margins.outer.edge_stitches == @plan.edge_stitches }
   claim @start.count() == @plan.stitches
   claim @panel == @plan.panel(@pattern)
   claim every line in @pattern { repeat_width(@pattern) % line.repeat.width == 0 }
@@ -340,39 +341,37 @@ fn Guide.add_row(edit self, told: read Told?) -> Snag? {
 
   due = @changes.filter(change => change.row == number)
   if held is :whole(_) and due.any(change => change.at_neck) { return :no_neck }
-  owed = @make_ups.filter(it => it.missed.row <= number < it.row).map(it => it.missed)
-  margins = margins.owing(owed, due, number)
-  var kept_plain = margins
+  debts = Debts(@make_ups, number)
+  margins = debts.widen(margins, due)
+  var bounds = HeldBounds(margins)
   if told is some(it) and repeat.stitches.any(stitch => stitch != plain) {
-    kept_plain = it.margins(margins.short_of(@make_ups, number), held, owed)
+    bounds = it.bounds(margins, held, debts)
   }
 
   if @panel is some(panel) {
     favored = if @plan.division?.is_mirrored == true { Part.right_half } else { :left_half }
     split = told?.split else margins.split_of(panel, held, split, favored)
-    kept_plain = kept_plain.around(panel, held, split)
+    bounds = bounds.around(panel, held, split)
   }
 
   prove if told is some(it) and it.is_finished and repeat.stitches.any(stitch => stitch != plain) {
-    every part: Part {
-      (part == :whole) != (held is :whole(_)) or it.bounds(kept_plain.of(part), held.of(part), part)
-    }
+    it.covers(bounds, held)
   }
 
   prove every edge: Edge {
-    kept_plain.outer.lacks(edge) <= lacking(@make_ups, number, edge, false)
-      and kept_plain.neck.lacks(edge) <= lacking(@make_ups, number, edge, true)
+    bounds.outer.at(edge).lacking <= lacking(@make_ups, number, edge, false)
+      and bounds.neck.at(edge).lacking <= lacking(@make_ups, number, edge, true)
   }
 
   copies = repeat_width(@pattern) / repeat.width
-  row = Course(side, held, due, repeat, plain, kept_plain, is_dividing, copies) catch shortage {
+  row = Course(side, held, due, repeat, plain, bounds, is_dividing, copies) catch shortage {
     return :too_few(shortage.part)
   }
 
   if row.after.count() > max_stitches { return :too_many }
   prove if told is some(it) and it.is_finished and repeat.stitches.any(stitch => stitch != plain) {
     every section in row.sections {
-      it.bounds(kept_plain.of(section.part), section.row.before, section.part)
+      it.covers_part(section.part, bounds.of(section.part), section.row.before)
     }
   }
 

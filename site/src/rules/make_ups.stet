@@ -1,19 +1,28 @@
-// What a make-up does to the guide. It moves a missed change to a later row, and so changes the
-// stitches of rows that she has already been given. Their repeats are in the fabric, so they're
-// taken from what she was told, and aren't fitted afresh.
+// All that a make-up does to the guide, which takes them one at a time, in the order she made them.
+//
+// 1. It moves the change that she missed to a later row (`as_worked`).
+// 2. Until then, that edge has more stitches than it should, or fewer (`Debt`).
+// 3. So the rows in between are worked out again. Their repeats are already in the fabric, so those
+//    are taken from what she was told, and aren't fitted afresh (`Told`).
+import ./bounds { Bound, Bounds, HeldBounds }
 import ./course { Course }
 import ./held { Held, Part }
 import ./margins { HeldMargins, Margins }
 import ./needle { Edge, Needle }
-import ./shaping { Change }
+import ./shaping { Change, total }
 
 // A decrease or an increase that was missed, and the later row that it's worked in instead.
 pub data MakeUp { missed: Change, row: Int } where missed.row < row and not missed.action.begins_row
 
+// A change that's missed in row 3 and made up in row 6 is owed as rows 3 to 5 end, and as rows 4 to
+// 6 begin.
+fn MakeUp.is_owed_after(self, row: Int) -> Bool { @missed.row <= row < @row }
+fn MakeUp.is_owed_before(self, row: Int) -> Bool { @missed.row < row <= @row }
+
 // Whether the row is one that keeps the repeats she was told. The row that makes up an increase
 // still begins short of stitches, so it's among them.
 pub fn MakeUp.spans(self, row: Int) -> Bool {
-  @missed.row <= row < @row or (row == @row and @missed.action == :increase)
+  @is_owed_after(row) or (@is_owed_before(row) and @missed.action == :increase)
 }
 
 // The changes as they're really worked. A make-up does nothing if its instruction has been edited
@@ -73,8 +82,59 @@ pub fn in_effect(planned: [Change], make_ups: [MakeUp]) -> List<MakeUp> {
   kept
 }
 
+// What one edge is owed in one row.
+data Debt {
+  // How many stitches it's short as the row begins, for missed increases.
+  lacking: Size = 0,
+  // How many it has over as the row ends, for missed decreases, and how many this row missed.
+  extra: Size = 0,
+  just_missed: Size = 0,
+  // Whether anything is left for a later row to make up.
+  outlasts_row: Bool = false,
+}
+
+fn Debt.add(edit self, make_up: MakeUp, row: Int) {
+  missed = make_up.missed
+  if make_up.is_owed_after(row) { @outlasts_row = true }
+  if missed.action == :increase {
+    if make_up.is_owed_before(row) { @lacking += missed.stitches }
+  } else if make_up.is_owed_after(row) {
+    @extra += missed.stitches
+    if missed.row == row { @just_missed += missed.stitches }
+  }
+}
+
+// What each of the outer edges and the neck edges is owed in one row.
+pub type Debts {
+  outer_right: Debt = Debt {},
+  outer_left: Debt = Debt {},
+  neck_right: Debt = Debt {},
+  neck_left: Debt = Debt {},
+}
+
+pub fn Debts.new(make_ups: [MakeUp], row: Int) -> Debts {
+  claim result.lack_just(make_ups, row)
+  claim if make_ups.all(it => not it.missed.row <= row < it.row) { result.have_no_extra() }
+
+  var debts = Debts {}
+  for make_up in make_ups {
+    debts.at(make_up.missed.edge, make_up.missed.at_neck).add(make_up, row)
+  }
+
+  debts
+}
+
+fn Debts.at(self, edge: Edge, at_neck: Bool) -> edit Debt {
+  match (edge, at_neck) {
+    (:right, false) => @outer_right
+    (:left, false) => @outer_left
+    (:right, true) => @neck_right
+    (:left, true) => @neck_left
+  }
+}
+
 // How many stitches an edge lacks as a row begins, for increases that are yet to be made up.
-pub fn lacking(make_ups: [MakeUp], row: Int, edge: Edge, at_neck: Bool) -> Int {
+pub spec fn lacking(make_ups: [MakeUp], row: Int, edge: Edge, at_neck: Bool) -> Int {
   claim result >= 0
 
   make_ups.sum(it => {
@@ -84,52 +144,98 @@ pub fn lacking(make_ups: [MakeUp], row: Int, edge: Edge, at_neck: Bool) -> Int {
   })
 }
 
+pub spec fn Debts.lack_just(self, make_ups: [MakeUp], row: Int) -> Bool {
+  every edge: Edge {
+    @at(edge, false).lacking == lacking(make_ups, row, edge, false)
+      and @at(edge, true).lacking == lacking(make_ups, row, edge, true)
+  }
+}
+
+spec fn Debts.have_no_extra(self) -> Bool {
+  every edge: Edge { @at(edge, false).extra == 0 and @at(edge, true).extra == 0 }
+}
+
+// Takes the stitches that missed decreases have left into the margins of a row that works `due`.
+pub fn Debts.widen(self, margins: HeldMargins, due: [Change]) -> HeldMargins {
+  claim result.outer.edge_stitches == margins.outer.edge_stitches
+  claim every edge: Edge {
+    result.outer.at(edge) >= margins.outer.at(edge)
+      and result.neck.at(edge) >= margins.neck.at(edge)
+  }
+
+  claim if @have_no_extra() { result == margins }
+
+  HeldMargins {
+    outer: Margins {
+      ..margins.outer,
+      right: @margin(margins.outer, due, :right, at_neck: false),
+      left: @margin(margins.outer, due, :left, at_neck: false),
+    },
+    neck: Margins {
+      ..margins.neck,
+      right: @margin(margins.neck, due, :right, at_neck: true),
+      left: @margin(margins.neck, due, :left, at_neck: true),
+    },
+  }
+}
+
+// She knitted the row as if every decrease had been made, so a missed one makes no room for a
+// repeat. It keeps out both of its stitches in its own row, and the extra one after that.
+fn Debts.margin(self, usual: Margins, due: [Change], edge: Edge, at_neck: Bool) -> Int {
+  debt = @at(edge, at_neck)
+  if debt.extra == 0 { return usual.at(edge) }
+  own = due.filter(change => change.at_neck == at_neck)
+  bound_off = max(0, total(own, edge, :bind_off) - total(own, edge, :cast_on))
+  shaped = bound_off + 2 * total(own, edge, :decrease)
+  max(usual.at(edge), usual.edge_stitches + shaped + debt.just_missed + debt.extra)
+}
+
 // A row as it stood before her latest make-up, which was of `made_up`. `split` is where its halves
 // parted a panel.
 pub data Told { course: Course, split: Int, is_finished: Bool, made_up: Change }
 
-// The margins for working this row again on the needle that she really had, while `owed` has been
-// missed and not yet made up.
-pub fn Told.margins(self, usual: HeldMargins, held: Held, owed: [Change]) -> HeldMargins {
+// The bounds for working this row again, on the needle that she really had.
+pub fn Told.bounds(self, margins: HeldMargins, held: Held, debts: Debts) -> HeldBounds {
   require (held is :whole(_)) == (@course.before is :whole(_))
-  claim result.outer.border == usual.outer.border
   claim every edge: Edge {
-    result.outer.lacks(edge) == usual.outer.lacks(edge)
-      and result.neck.lacks(edge) == usual.neck.lacks(edge)
+    (outer, neck) = (result.outer.at(edge), result.neck.at(edge))
+    outer.edge_stitches == margins.outer.edge_stitches
+      and neck.edge_stitches == margins.outer.edge_stitches
+      and outer.lacking == debts.at(edge, false).lacking
+      and neck.lacking == debts.at(edge, true).lacking
   }
 
-  // In a finished row, there's room between them only for the repeats that she was told to knit.
-  claim if @is_finished {
-    every part: Part {
-      (part == :whole) != (held is :whole(_)) or @bounds(result.of(part), held.of(part), part)
-    }
-  }
+  claim if @is_finished { @covers(result, held) }
 
-  HeldMargins {
-    outer: Margins {
-      ..usual.outer,
-      right: @margin(usual.outer, held, owed, :right_half, :right),
-      left: @margin(usual.outer, held, owed, :left_half, :left),
+  usual = HeldBounds(margins)
+  HeldBounds {
+    outer: Bounds {
+      right: @bound(usual, held, debts, :right_half, :right),
+      left: @bound(usual, held, debts, :left_half, :left),
     },
-    neck: Margins {
-      ..usual.neck,
-      right: @margin(usual.neck, held, owed, :left_half, :right),
-      left: @margin(usual.neck, held, owed, :right_half, :left),
+    neck: Bounds {
+      right: @bound(usual, held, debts, :left_half, :right),
+      left: @bound(usual, held, debts, :right_half, :left),
     },
   }
 }
 
-// An edge keeps what she was told in a finished row, and while it lacks an increase. So does one
-// with an extra stitch, in a row that she has unpicked, unless the latest make-up has shaped it
-// since.
-fn Told.margin(self, usual: Margins, held: Held, owed: [Change], half: Part, edge: Edge) -> Int {
-  is_untouched = owed.any(it => is_at(it, half, edge)) and not is_at(@made_up, half, edge)
-  if not (@is_finished or usual.lacks(edge) > 0 or is_untouched) { return usual.at(edge) }
-  max(@beside_repeats(held, half, edge), usual.border_at(edge))
+fn Told.bound(self, usual: HeldBounds, held: Held, debts: Debts, half: Part, edge: Edge) -> Bound {
+  at_neck = half.neck == edge
+  (bound, debt) = (usual.of(half).at(edge), debts.at(edge, at_neck))
+  if not @stands_at(edge, at_neck, debt) { return bound }
+  short = Bound { ..bound, lacking: debt.lacking }
+  Bound { ..short, plain: max(@beside_repeats(held, half, edge), short.fewest_edge_stitches()) }
 }
 
-fn is_at(change: Change, half: Part, edge: Edge) -> Bool {
-  half.has(change) and change.edge == edge
+// Whether the repeats end where she was told at this edge. If not, they're fitted to its margin.
+fn Told.stands_at(self, edge: Edge, at_neck: Bool, debt: Debt) -> Bool {
+  // She has knitted them, or else the edge is short, and its margin would cost her one.
+  if @is_finished or debt.lacking > 0 { return true }
+
+  // If this row is still to be knitted, and a later one makes something up, she has unpicked it.
+  // It's given again as it was last shown, unless her latest make-up changes this very edge.
+  debt.outlasts_row and not (@made_up.edge == edge and @made_up.at_neck == at_neck)
 }
 
 // How many of her stitches lie between an edge and the repeats that she was told to knit.
@@ -140,8 +246,15 @@ fn Told.beside_repeats(self, held: Held, half: Part, edge: Edge) -> Int {
   if edge == :right { needle.right + first } else { needle.left - end }
 }
 
-pub spec fn Told.bounds(self, margins: Margins, needle: Needle, part: Part) -> Bool {
-  (first, end) = (margins.right - needle.right, needle.left - margins.left)
+// Whether the repeats that she was told to knit cover all the room between the bounds.
+pub spec fn Told.covers(self, bounds: HeldBounds, held: Held) -> Bool {
+  every part: Part {
+    (part == :whole) != (held is :whole(_)) or @covers_part(part, bounds.of(part), held.of(part))
+  }
+}
+
+pub spec fn Told.covers_part(self, part: Part, bounds: Bounds, needle: Needle) -> Bool {
+  (first, end) = (bounds.right.plain - needle.right, needle.left - bounds.left.plain)
   first >= end
     or (@course.row_of(part) is some(row)
       and row.has_repeat_in(first)

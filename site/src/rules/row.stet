@@ -1,5 +1,5 @@
 // Merges all the shaping that's due in one row with that row of the stitch pattern.
-import ./margins { Margins }
+import ./bounds { Bounds }
 import ./needle { Edge, Needle, Side }
 import ./repeat { Repeat, fit }
 import ./shaping { Change, total }
@@ -42,10 +42,10 @@ pub spec fn Row.keeps_clear(self, edge: Edge, edge_stitches: Int) -> Bool {
   @repeats == 0 or min(used_by(steps), made_by(steps)) >= edge_stitches
 }
 
-pub spec fn Row.keeps_out_of(self, margins: Margins) -> Bool {
+pub spec fn Row.keeps_out_of(self, bounds: Bounds) -> Bool {
   @repeats == 0
-    or (used_by(@opening) >= margins.at(@side.first_edge)
-      and used_by(@closing) >= margins.at(@side.last_edge))
+    or (used_by(@opening) >= bounds.at(@side.first_edge).plain
+      and used_by(@closing) >= bounds.at(@side.last_edge).plain)
 }
 
 // Whether the repeats are all among this many stitches to the left of the marker.
@@ -86,7 +86,7 @@ pub fn Row.new(
   take changes: List<Change>,
   take repeat: Repeat,
   plain: Stitch,
-  margins: Margins,
+  bounds: Bounds,
   copies: Int = 1,
 ) -> Row {
   require copies >= 1
@@ -107,26 +107,28 @@ pub fn Row.new(
 
   // Beyond its margin, or what its shaping takes up, an edge has less than one repeat in plain.
   claim if succeeds {
-    used_by(result.opening) < reserved(changes, side.first_edge, margins) + widest
-      and used_by(result.closing) < reserved(changes, side.last_edge, margins) + widest
+    used_by(result.opening) < reserved(changes, side.first_edge, bounds) + widest
+      and used_by(result.closing) < reserved(changes, side.last_edge, bounds) + widest
   }
 
   // The repeats reach as near to each edge as they may.
   spec is_patterned = (old repeat).stitches.any(stitch => stitch != plain)
-  spec at_start = off_limits(old changes, side.first_edge, margins, is_patterned)
-  spec at_end = off_limits(old changes, side.last_edge, margins, is_patterned)
+  spec at_start = off_limits(old changes, side.first_edge, bounds, is_patterned)
+  spec at_end = off_limits(old changes, side.last_edge, bounds, is_patterned)
   claim if succeeds and result.repeats > 0 {
     used_by(result.opening) < at_start + widest and used_by(result.closing) < at_end + widest
   }
 
   // No repeat reaches into a margin, or makes one of the stitches of the border.
   claim if succeeds and result.repeats > 0 {
-    used_by(result.opening) >= margins.at(side.first_edge)
-      and used_by(result.closing) >= margins.at(side.last_edge)
+    used_by(result.opening) >= bounds.at(side.first_edge).plain
+      and used_by(result.closing) >= bounds.at(side.last_edge).plain
       and made_by(result.opening)
-        >= margins.border_at(side.first_edge) + total(changes, side.first_edge, :decrease)
+        >= bounds.at(side.first_edge).fewest_edge_stitches()
+          + total(changes, side.first_edge, :decrease)
       and made_by(result.closing)
-        >= margins.border_at(side.last_edge) + total(changes, side.last_edge, :decrease)
+        >= bounds.at(side.last_edge).fewest_edge_stitches()
+          + total(changes, side.last_edge, :decrease)
   }
 
   // A row goes without repeats only if the first one that could begin has no room to end.
@@ -142,15 +144,16 @@ pub fn Row.new(
   if begun.uses() + start.uses() + end.uses() > before.count() { fail TooFewStitches {} }
 
   is_plain = repeat.stitches.all(stitch => stitch == plain)
-  first_clear = clearance(begun, start, margins, not is_plain and can_give_way(changes, first))
-  last_clear = clearance(:plain(0), end, margins, not is_plain and can_give_way(changes, last))
+  first_clear = clearance(begun, start, bounds, not is_plain and can_give_way(changes, first))
+  last_clear = clearance(:plain(0), end, bounds, not is_plain and can_give_way(changes, last))
   room = max(0, before.count() - first_clear - last_clear)
   middle = fit(room, before.reach(first) - first_clear, copies * repeat.width)
   repeats = middle.repeats * copies
   lead = first_clear + middle.before
 
   // The shaping makes do with the stitches that the repeats leave it, and then so do the borders.
-  var at_first = margins.border - begun.makes() - start.more, at_last = margins.border - end.more
+  var at_first = bounds.at(first).edge_stitches - begun.makes() - start.more
+  var at_last = bounds.at(last).edge_stitches - end.more
   if repeats > 0 {
     if begun is :bind_off(_, _) and lead == -added { begun = :bind_off_and_slip(first, lead) }
     start = start.within(lead)
@@ -190,15 +193,15 @@ fn can_give_way(changes: [Change], edge: Edge) -> Bool {
 }
 
 // How many stitches at an edge are kept out of this row's repeats.
-fn clearance(begun: Step, taper: Taper, margins: Margins, gives_way: Bool) -> Int {
-  border = margins.border_at(taper.edge)
+fn clearance(begun: Step, taper: Taper, bounds: Bounds, gives_way: Bool) -> Int {
+  border = bounds.at(taper.edge).fewest_edge_stitches()
   needed = if gives_way {
     begun.uses() - begun.makes() + border
   } else {
     begun.uses() + max(0, border - begun.makes() - taper.more) + taper.uses()
   }
 
-  max(needed, margins.at(taper.edge))
+  max(needed, bounds.at(taper.edge).plain)
 }
 
 // Takes as many of the wanted stitches as can be spared.
@@ -208,21 +211,21 @@ fn set_aside(edit spare: Int, wanted: Int) -> Int {
   taken
 }
 
-spec fn reserved(changes: [Change], edge: Edge, margins: Margins) -> Int {
-  max(taken_up(changes, edge, margins.border), margins.at(edge))
+spec fn reserved(changes: [Change], edge: Edge, bounds: Bounds) -> Int {
+  max(taken_up(changes, edge, bounds.at(edge).edge_stitches), bounds.at(edge).plain)
 }
 
 // The stitches at an edge that a repeat can't have. Binding off or increasing, by itself, costs a
 // pattern only those that are bound off or become the border.
-spec fn off_limits(changes: [Change], edge: Edge, margins: Margins, is_patterned: Bool) -> Int {
+spec fn off_limits(changes: [Change], edge: Edge, bounds: Bounds, is_patterned: Bool) -> Int {
   bound_off = total(changes, edge, :bind_off)
   is_alone = total(changes, edge, :decrease) + total(changes, edge, :cast_on) == 0
     and min(bound_off, total(changes, edge, :increase)) == 0
   if is_patterned and is_alone {
-    return max(bound_off + margins.border_at(edge), margins.at(edge))
+    return max(bound_off + bounds.at(edge).fewest_edge_stitches(), bounds.at(edge).plain)
   }
 
-  max(taken_up(changes, edge, margins.border_at(edge)), margins.at(edge))
+  max(taken_up(changes, edge, bounds.at(edge).fewest_edge_stitches()), bounds.at(edge).plain)
 }
 
 spec fn taken_up(changes: [Change], edge: Edge, edge_stitches: Int) -> Int {
