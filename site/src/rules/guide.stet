@@ -148,7 +148,7 @@ pub fn Guide.new(take plan: Plan, make_ups: [MakeUp] = []) -> Guide {
     result.pattern.is_empty()
   }
 
-  claim result.start == plan.start(repeat_width(result.pattern), panel: plan.panel(result.pattern))
+  claim result.start == plan.start(result.pattern)
 
   // It stops only when it's finished or has met a real snag, and has no row that isn't called for.
   claim if result.snag is some(snag) { result.is_stopped_by(snag) } else { result.is_finished() }
@@ -170,7 +170,7 @@ pub fn Guide.new(take plan: Plan, make_ups: [MakeUp] = []) -> Guide {
   changes = as_worked(planned, put_off)
   pattern = read_pattern(plan.pattern) catch problem {
     return Guide {
-      start: plan.start(1),
+      start: plan.start([]),
       plan,
       changes,
       pattern: [],
@@ -179,7 +179,7 @@ pub fn Guide.new(take plan: Plan, make_ups: [MakeUp] = []) -> Guide {
   }
 
   panel = plan.panel(pattern)
-  start = plan.start(repeat_width(pattern), panel: panel)
+  start = plan.start(pattern)
   if find_clash(pattern, plan.first_side, plan.first_pattern_row) is some(clash) {
     return Guide { start, plan, changes, pattern, panel, snag: :clash(clash) }
   }
@@ -344,9 +344,7 @@ fn Guide.add_row(edit self, told: read Told?) -> Snag? {
   debts = Debts(@make_ups, number)
   margins = debts.widen(margins, due)
   var bounds = HeldBounds(margins)
-  if told is some(it) and repeat.stitches.any(stitch => stitch != plain) {
-    bounds = it.bounds(margins, held, debts)
-  }
+  if told is some(it) and not repeat.is_all(plain) { bounds = it.bounds(margins, held, debts) }
 
   if @panel is some(panel) {
     favored = if @plan.division?.is_mirrored == true { Part.right_half } else { :left_half }

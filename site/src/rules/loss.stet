@@ -42,7 +42,7 @@ fn is_kept(before: Course, after: Course, plain: Stitch) -> Bool {
   claim result == keeps_repeats(before, after, plain)
 
   for section in before.sections {
-    if section.row.repeats == 0 or section.row.repeat.stitches.all(it => it == plain) { continue }
+    if section.row.repeats == 0 or section.row.repeat.is_all(plain) { continue }
     (first, end) = section.row.columns()
     prove section.row.has_repeat_in(first) and section.row.has_repeat_in(end - 1)
     row = after.row_of(section.part) else return false

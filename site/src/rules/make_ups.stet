@@ -242,8 +242,8 @@ fn Told.stands_at(self, edge: Edge, at_neck: Bool, debt: Debt) -> Bool {
 fn Told.beside_repeats(self, held: Held, half: Part, edge: Edge) -> Int {
   needle = held.of(half)
   row = @course.row_of(half) else return needle.count()
-  (first, end) = row.columns()
-  if edge == :right { needle.right + first } else { needle.left - end }
+  (right, left) = row.beside_repeats(needle)
+  if edge == :right { right } else { left }
 }
 
 // Whether the repeats that she was told to knit cover all the room between the bounds.

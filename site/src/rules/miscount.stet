@@ -121,7 +121,7 @@ pub fn landmark(guide: Guide, rows_done: Size, part: Part = :whole) -> Landmark?
   index = try guide.rows[..rows_done].find_last_where(course => {
     row = course.row_of(part) else return false
     plain = guide.plan.ground.stitch(row.side)
-    row.repeats > 0 and row.repeat.width == width and row.repeat.stitches.any(it => it != plain)
+    row.repeats > 0 and row.repeat.width == width and not row.repeat.is_all(plain)
   })
 
   row = try guide.rows[index].row_of(part)
@@ -138,9 +138,6 @@ pub fn landmark(guide: Guide, rows_done: Size, part: Part = :whole) -> Landmark?
 
 // The stitches to the right and left of a row's repeats, on a later needle that has all of those.
 fn beside(row: Row, needle: Needle) -> (Int, Int)? {
-  edge = row.side.first_edge
-  first = row.opening.sum(step => step.makes()) + needle.reach(edge) - row.after.reach(edge)
-  last = needle.count() - first - row.repeats * row.repeat.width
-  if first < 0 or last < 0 { return none }
-  if edge == :right { (first, last) } else { (last, first) }
+  (right, left) = row.beside_repeats(needle)
+  if right < 0 or left < 0 { none } else { (right, left) }
 }

@@ -116,26 +116,30 @@ pub fn Plan.panel(self, pattern: [PatternRow]) -> Panel? {
   Panel { repeats: try @repeats_across, repeat_width: repeat_width(pattern) }
 }
 
-// The needle before the first row, for a repeat of this width.
-pub fn Plan.start(self, width: Int, panel: Panel? = none) -> Needle {
-  require width >= 1
+// The needle before the first row, with its marker placed for this stitch pattern.
+pub fn Plan.start(self, pattern: [PatternRow]) -> Needle {
   claim result.count() == @stitches
   claim if @repeat_start is some(stitch) { result.right == stitch - 1 }
 
   // Centered repeats leave as few stitches over as they can, and any odd one is on the left.
-  claim if @repeat_start is none and panel is none {
+  claim if @repeat_start is none and @panel(pattern) is none {
+    width = repeat_width(pattern)
     on_right = (result.right - @edge_stitches).floor_mod(width)
     on_left = (result.left - @edge_stitches).floor_mod(width)
     on_right <= on_left <= on_right + 1 and on_right + on_left < width
   }
 
   // A centered panel has as many stitches on each side, and any odd one on the left.
-  claim if @repeat_start is none and panel is some(centered) {
+  claim if @repeat_start is none and @panel(pattern) is some(centered) {
     result.right <= result.left - centered.width() <= result.right + 1
   }
 
   inside = @stitches - 2 * @edge_stitches
-  left_over = if panel is some(it) { inside - it.width() } else { inside.floor_mod(width) }
+  left_over = match @panel(pattern) {
+    some(panel) => inside - panel.width()
+    none => inside.floor_mod(repeat_width(pattern))
+  }
+
   centered = @edge_stitches + left_over.floor_div(2)
   right = if @repeat_start is some(stitch) { stitch - 1 } else { centered }
   Needle { right, left: @stitches - right }
@@ -197,8 +201,7 @@ pub fn Plan.mirrored(self) -> Plan? {
   claim if result is some(copied) and read_pattern(@pattern) returns lines {
     if @panel(lines) is some(panel) {
       copied.panel(lines) == panel
-        and copied.start(panel.repeat_width, panel: panel).right
-          == @start(panel.repeat_width, panel: panel).left - panel.width()
+        and copied.start(lines).right == @start(lines).left - panel.width()
     }
   }
 
@@ -206,7 +209,7 @@ pub fn Plan.mirrored(self) -> Plan? {
   division = @division.map(it => Division { ..it, is_mirrored: not it.is_mirrored })
   pattern = read_pattern(@pattern) catch _ { return none }
   width = repeat_width(pattern)
-  start = @start(width, panel: @panel(pattern))
+  start = @start(pattern)
   var mirror = Plan { ..self, shapings, division }
   if @panel(pattern) is some(panel) {
     if not panel.fits(start, @edge_stitches) { return none }

@@ -3,7 +3,8 @@ test "once its pattern is mended, a mirrored plan has its repeats as far in from
   pattern = each(mended, "1 WS: {mended}", "k2, yo, k2to", "k3, yo", "k2, yo, k2tog\np3")
   plan = Plan { stitches: each(20..24), repeat_start: each(none, some(1), some(2)), pattern }
   if plan.mirrored() is some(mirror) {
-    expect (mirror.start(4).right - plan.start(4).left) % 4 == 0
+    lines = read_pattern(mended)
+    expect (mirror.start(lines).right - plan.start(lines).left) % 4 == 0
   } else {
     expect read_pattern(pattern) fails _
   }

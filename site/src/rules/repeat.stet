@@ -29,6 +29,9 @@ pub fn Repeat.plain(stitch: Stitch) -> Repeat {
   Repeat { stitches: [stitch], width: 1 }
 }
 
+// Whether the repeat is nothing but this stitch.
+pub fn Repeat.is_all(self, stitch: Stitch) -> Bool { @stitches.all(it => it == stitch) }
+
 // A stretch of a row: some plain stitches, some whole repeats, and some more plain stitches.
 pub data Fit { before: Int, repeats: Int, after: Int }
 

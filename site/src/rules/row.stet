@@ -76,6 +76,13 @@ pub fn Row.columns(self) -> (Int, Int) {
   (first, first + @repeats * @repeat.width)
 }
 
+// How many of a needle's stitches lie to the right of these repeats, and to their left. One is
+// below zero if that edge has cut into them.
+pub fn Row.beside_repeats(self, needle: Needle) -> (Int, Int) {
+  (first, end) = @columns()
+  (needle.right + first, needle.left - end)
+}
+
 pub data TooFewStitches {}
 
 // Casting on and binding off at the same edge cancel out. A shorter line is fitted as if it had
@@ -143,7 +150,7 @@ pub fn Row.new(
   var begun = beginning(first, added, before.count())
   if begun.uses() + start.uses() + end.uses() > before.count() { fail TooFewStitches {} }
 
-  is_plain = repeat.stitches.all(stitch => stitch == plain)
+  is_plain = repeat.is_all(plain)
   first_clear = clearance(begun, start, bounds, not is_plain and can_give_way(changes, first))
   last_clear = clearance(:plain(0), end, bounds, not is_plain and can_give_way(changes, last))
   room = max(0, before.count() - first_clear - last_clear)

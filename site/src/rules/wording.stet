@@ -22,7 +22,7 @@ pub fn shown_steps(row: Row, plain: Stitch) -> List<Step> {
   }
 
   steps = row.steps()
-  if row.repeat.stitches.any(stitch => stitch != plain) { return steps }
+  if not row.repeat.is_all(plain) { return steps }
   var joined = List<Step>()
   for at, step in steps {
     invariant used_by(joined) == used_by(steps[..at]) and made_by(joined) == made_by(steps[..at])
@@ -101,7 +101,7 @@ pub fn write_snag(guide: Guide) -> Text? {
   match try guide.snag {
     :unreadable(message) => message
     :clash(clash) => write_clash(clash, guide.plan)
-    :misfit(panel) => write_misfit(panel, guide.plan)
+    :misfit(panel) => write_misfit(panel, guide)
     :too_few(_) if left == 0 =>
       "Row {row - 1} binds off the last stitch, but {write_unfinished(guide)}."
     :too_few(:whole) =>
@@ -161,7 +161,8 @@ fn write_label(label: Label) -> Text {
 
 fn write_side(side: Side) -> Text { side.label.lower_ascii() }
 
-fn write_misfit(panel: Panel, plan: Plan) -> Text {
+fn write_misfit(panel: Panel, guide: Guide) -> Text {
+  plan = guide.plan
   wide = "The panel is {write_count(panel.width())} wide"
   room = max(0, plan.stitches - 2 * plan.edge_stitches)
   if plan.repeat_start is some(stitch) and panel.width() <= room {
@@ -175,10 +176,8 @@ fn write_misfit(panel: Panel, plan: Plan) -> Text {
   most = RepeatCount.of(room / panel.repeat_width)
     else return "{too_wide} Even one repeat won't fit, so raise “Starting stitches”, or use a narrower stitch pattern."
   advice = "{too_wide} Set “Repeats across” to {most}{if most > 1 { " or fewer" } else { "" }}"
-  narrower = Panel { ..panel, repeats: most }
-  if narrower.fits(plan.start(panel.repeat_width, panel: narrower), plan.edge_stitches) {
-    return "{advice}."
-  }
+  start = Plan { ..plan, repeats_across: most }.start(guide.pattern)
+  if Panel { ..panel, repeats: most }.fits(start, plan.edge_stitches) { return "{advice}." }
 
   "{advice}, and empty “A repeat begins at stitch” to center the panel."
 }
