@@ -2,10 +2,9 @@
 import ./bounds { HeldBounds }
 import ./held { Held, Part, halves_in_order, parts_add_up }
 import ./needle { Edge, Side }
-import ./repeat { Repeat }
+import ./repeat { Stitching }
 import ./row { Row, has_room }
 import ./shaping { Change, growth_of, totals_add_up }
-import ./stitch { Stitch }
 
 pub data Section { key part: Part, row: Row, joins_ball: Bool }
 
@@ -56,13 +55,10 @@ pub fn Course.new(
   side: Side,
   before: Held,
   take changes: List<Change>,
-  repeat: Repeat,
-  plain: Stitch,
+  stitching: Stitching,
   bounds: HeldBounds,
   is_dividing: Bool,
-  copies: Int = 1,
 ) -> Course {
-  require copies >= 1
   proved require before is :halves(_, _) or changes.all(change => not change.at_neck)
   proved require changes.all(
     change => not change.action.begins_row or change.edge == side.first_edge
@@ -73,8 +69,8 @@ pub fn Course.new(
 
   claim if succeeds {
     every section in result.sections {
-      section.row.repeat == repeat
-        and section.row.lines_up_with(copies * repeat.width)
+      section.row.repeat == stitching.repeat
+        and section.row.lines_up_with(stitching.widest)
         and section.row.keeps_out_of(bounds.of(section.part))
         and every edge: Edge {
           section.row.keeps_clear(edge, bounds.of(section.part).at(edge).fewest_edge_stitches())
@@ -101,7 +97,7 @@ pub fn Course.new(
       fail Shortage { part }
     }
 
-    row = Row(side, before.of(part), own, repeat, plain, bounds.of(part), copies) catch _ {
+    row = Row(side, before.of(part), own, stitching, bounds.of(part)) catch _ {
       fail Shortage { part }
     }
 

@@ -1,7 +1,7 @@
 import ./held { divide }
 import ./margins { HeldMargins }
 import ./needle { Edge, Needle }
-import ./pieces { eyelet_repeat }
+import ./pieces { eyelet_repeat, eyelets_on_knit }
 import ./shaping { Action }
 
 // Eighteen stitches, parted in the middle of the second of their four repeats.
@@ -14,7 +14,7 @@ fn at_neck(edge: Edge, action: Action, stitches: Int) -> Change {
 }
 
 fn worked(side: Side, before: Held, changes: List<Change>) -> Course {
-  Course(side, before, changes, eyelet_repeat(), :k, one_edge_stitch, false)
+  Course(side, before, changes, eyelets_on_knit(), one_edge_stitch, false)
 }
 
 test "each half has its own edge stitches and shaping, and the repeat between them turns plain" {
@@ -27,7 +27,7 @@ test "each half has its own edge stitches and shaping, and the repeat between th
 }
 
 test "the left half is first on the wrong side, and the second half joins a ball when dividing" {
-  course = Course(:wrong_side, halves, [], eyelet_repeat(), :k, one_edge_stitch, true)
+  course = Course(:wrong_side, halves, [], eyelets_on_knit(), one_edge_stitch, true)
   expect course.sections.map(it => (it.part, it.joins_ball))
     == [(:left_half, false), (:right_half, true)]
 }

@@ -12,7 +12,7 @@ import ./needle { Edge, Needle, max_rows, max_stitches }
 import ./panel { Panel }
 import ./pattern { PatternRow, read_pattern, repeat_width }
 import ./plan { Plan }
-import ./repeat { Repeat }
+import ./repeat { Repeat, Stitching }
 import ./shaping { Change, growth_of }
 import ./step { made_by, used_by }
 
@@ -361,8 +361,8 @@ fn Guide.add_row(edit self, told: read Told?) -> Snag? {
       and bounds.neck.at(edge).lacking <= lacking(@make_ups, number, edge, true)
   }
 
-  copies = repeat_width(@pattern) / repeat.width
-  row = Course(side, held, due, repeat, plain, bounds, is_dividing, copies) catch shortage {
+  stitching = Stitching { repeat, plain, widest: repeat_width(@pattern) }
+  row = Course(side, held, due, stitching, bounds, is_dividing) catch shortage {
     return :too_few(shortage.part)
   }
 

@@ -2,13 +2,17 @@
 import ./division { Division }
 import ./helpers { once, shaped }
 import ./plan { Plan }
-import ./repeat { Repeat }
+import ./repeat { Repeat, Stitching }
 import ./samples { Swatch }
 import ./shaping { Shaping }
 
 pub const eyelet_lines = "k2, yo, k2tog\npurl"
 
 pub fn eyelet_repeat() -> Repeat { Repeat([:k, :yo, :k2tog, :k]) }
+
+pub fn eyelets_on_knit() -> Stitching {
+  Stitching { repeat: eyelet_repeat(), plain: :k, widest: 4 }
+}
 
 pub fn diamonds(stitches: Int) -> Plan { Plan { stitches, pattern: Swatch.diamonds.pattern() } }
 

@@ -32,6 +32,11 @@ pub fn Repeat.plain(stitch: Stitch) -> Repeat {
 // Whether the repeat is nothing but this stitch.
 pub fn Repeat.is_all(self, stitch: Stitch) -> Bool { @stitches.all(it => it == stitch) }
 
+// What a row is worked in, apart from its shaping: a line of the stitch pattern, and the plain
+// stitch that stands in for it. `widest` is the width of the pattern's widest line.
+pub data Stitching { repeat: Repeat, plain: Stitch, widest: Int }
+  where widest >= 1 and widest % repeat.width == 0
+
 // A stretch of a row: some plain stitches, some whole repeats, and some more plain stitches.
 pub data Fit { before: Int, repeats: Int, after: Int }
 

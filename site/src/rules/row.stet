@@ -1,11 +1,10 @@
 // Merges all the shaping that's due in one row with that row of the stitch pattern.
 import ./bounds { Bounds }
+import ./flank { Flank }
 import ./needle { Edge, Needle, Side }
-import ./repeat { Repeat, fit }
+import ./repeat { Repeat, Stitching, fit }
 import ./shaping { Change, total }
 import ./step { Step, add, are_workable, has_no_repeat, made_by, used_by }
-import ./stitch { Stitch }
-import ./taper { Taper }
 
 // A row is the steps before its repeats, the repeats, and the steps after them.
 pub type Row {
@@ -85,48 +84,45 @@ pub fn Row.beside_repeats(self, needle: Needle) -> (Int, Int) {
 
 pub data TooFewStitches {}
 
-// Casting on and binding off at the same edge cancel out. A shorter line is fitted as if it had
-// been typed out to the widest one's width, which takes so many `copies` of it.
 pub fn Row.new(
   side: Side,
   before: Needle,
   take changes: List<Change>,
-  take repeat: Repeat,
-  plain: Stitch,
+  stitching: Stitching,
   bounds: Bounds,
-  copies: Int = 1,
 ) -> Row {
-  require copies >= 1
-  spec widest = copies * (old repeat).width
+  spec widest = stitching.widest
   claim if succeeds {
     result.side == side
       and result.before == before
       and result.changes == changes
-      and result.repeat == repeat
+      and result.repeat == stitching.repeat
       and result.lines_up_with(widest)
   }
 
-  // A row is refused just if its shaping alone, with no border, needs more stitches than there are.
+  // A row is refused just if its shaping alone, with no edge stitches, needs more than there are.
   claim succeeds == has_room(before.count(), changes, side)
   claim if fails {
-    taken_up(changes, side.first_edge, 0) + taken_up(changes, side.last_edge, 0) > before.count()
+    shaping_width(changes, side.first_edge, 0) + shaping_width(changes, side.last_edge, 0)
+      > before.count()
   }
 
-  // Beyond its margin, or what its shaping takes up, an edge has less than one repeat in plain.
+  // Beyond its bound, or what its shaping takes up, an edge has less than one repeat in plain.
   claim if succeeds {
-    used_by(result.opening) < reserved(changes, side.first_edge, bounds) + widest
-      and used_by(result.closing) < reserved(changes, side.last_edge, bounds) + widest
+    used_by(result.opening) < shaping_or_bound(changes, side.first_edge, bounds) + widest
+      and used_by(result.closing) < shaping_or_bound(changes, side.last_edge, bounds) + widest
   }
 
   // The repeats reach as near to each edge as they may.
-  spec is_patterned = (old repeat).stitches.any(stitch => stitch != plain)
-  spec at_start = off_limits(old changes, side.first_edge, bounds, is_patterned)
-  spec at_end = off_limits(old changes, side.last_edge, bounds, is_patterned)
+  spec is_patterned = stitching.repeat.stitches.any(stitch => stitch != stitching.plain)
+  spec first_barred = barred_to_repeats(old changes, side.first_edge, bounds, is_patterned)
+  spec last_barred = barred_to_repeats(old changes, side.last_edge, bounds, is_patterned)
   claim if succeeds and result.repeats > 0 {
-    used_by(result.opening) < at_start + widest and used_by(result.closing) < at_end + widest
+    used_by(result.opening) < first_barred + widest
+      and used_by(result.closing) < last_barred + widest
   }
 
-  // No repeat reaches into a margin, or makes one of the stitches of the border.
+  // No repeat passes a bound, or makes one of the edge stitches.
   claim if succeeds and result.repeats > 0 {
     used_by(result.opening) >= bounds.at(side.first_edge).plain
       and used_by(result.closing) >= bounds.at(side.last_edge).plain
@@ -140,44 +136,53 @@ pub fn Row.new(
 
   // A row goes without repeats only if the first one that could begin has no room to end.
   claim if succeeds and result.repeats == 0 {
-    at_start + (before.reach(side.first_edge) - at_start).floor_mod(widest) + widest
-      > before.count() - at_end
+    first_barred + (before.reach(side.first_edge) - first_barred).floor_mod(widest) + widest
+      > before.count() - last_barred
   }
 
-  (first, last) = (side.first_edge, side.last_edge)
-  var start = Taper.at(first, changes), end = Taper.at(last, changes)
-  added = total(changes, first, :cast_on) - total(changes, first, :bind_off)
-  var begun = beginning(first, added, before.count())
-  if begun.uses() + start.uses() + end.uses() > before.count() { fail TooFewStitches {} }
+  Stitching { repeat, plain, .. } = stitching
+  begun = beginning(side.first_edge, changes, before.count())
+  has_pattern = not repeat.is_all(plain)
+  var first = Flank(side.first_edge, begun, changes, bounds, has_pattern)
+  var last = Flank(side.last_edge, :plain(0), changes, bounds, has_pattern)
+  if first.uses() + last.uses() > before.count() { fail TooFewStitches {} }
 
-  is_plain = repeat.is_all(plain)
-  first_clear = clearance(begun, start, bounds, not is_plain and can_give_way(changes, first))
-  last_clear = clearance(:plain(0), end, bounds, not is_plain and can_give_way(changes, last))
-  room = max(0, before.count() - first_clear - last_clear)
-  middle = fit(room, before.reach(first) - first_clear, copies * repeat.width)
-  repeats = middle.repeats * copies
-  lead = first_clear + middle.before
-
-  // The shaping makes do with the stitches that the repeats leave it, and then so do the borders.
-  var at_first = bounds.at(first).edge_stitches - begun.makes() - start.more
-  var at_last = bounds.at(last).edge_stitches - end.more
+  // The repeats have first call on the stitches. A shorter line is fitted as if it had been typed
+  // out to the widest one's width.
+  room = max(0, before.count() - first.clearance - last.clearance)
+  middle = fit(room, before.reach(side.first_edge) - first.clearance, stitching.widest)
+  repeats = middle.repeats * (stitching.widest / repeat.width)
+  before_repeats = first.clearance + middle.before
   if repeats > 0 {
-    if begun is :bind_off(_, _) and lead == -added { begun = :bind_off_and_slip(first, lead) }
-    start = start.within(lead)
-    end = end.within(middle.after + last_clear)
-    at_first = min(at_first, lead - begun.uses() - start.uses())
-    at_last = min(at_last, middle.after + last_clear - end.uses())
+    first.squeeze_into(before_repeats)
+    last.squeeze_into(last.clearance + middle.after)
   }
 
-  var spare = before.count() - begun.uses() - start.uses() - repeats * repeat.width - end.uses()
-  first_border = set_aside(edit spare, at_first)
-  last_border = set_aside(edit spare, at_last)
-  first_gap = set_aside(edit spare, lead - begun.uses() - first_border - start.uses())
+  // The rest are plain. They go to the edge stitches, and then to the gaps beside the repeats.
+  var spare = before.count() - first.uses() - repeats * repeat.width - last.uses()
+  first.edge_stitches = set_aside(edit spare, first.edge_stitches)
+  last.edge_stitches = set_aside(edit spare, last.edge_stitches)
+  gap = set_aside(edit spare, before_repeats - first.uses() - first.edge_stitches)
 
-  opening = start.inward(begun, first_border, first_gap)
-  closing = end.outward(spare, last_border)
-  after = before.grown(first, added + start.growth()).grown(last, end.growth())
+  opening = first.taper.inward(first.outermost, first.edge_stitches, gap)
+  closing = last.taper.outward(spare, last.edge_stitches)
+  after = before.grown(side.first_edge, first.growth()).grown(side.last_edge, last.growth())
   Row { side, changes, before, after, opening, repeat, repeats, closing }
+}
+
+// The casting on or binding off that begins a row, where the two cancel out. It's an empty step if
+// there is none.
+fn beginning(edge: Edge, changes: [Change], on_needle: Int) -> Step {
+  added = total(changes, edge, :cast_on) - total(changes, edge, :bind_off)
+  if added >= 0 { return :cast_on(edge, added) }
+  if -added == on_needle { :bind_off_all(edge, on_needle) } else { :bind_off(edge, -added) }
+}
+
+// Takes as many of the wanted stitches as can be spared.
+fn set_aside(edit spare: Int, wanted: Int) -> Int {
+  taken = min(max(wanted, 0), spare)
+  spare -= taken
+  taken
 }
 
 // A decrease needs two stitches, and an increase one, even if it's looped on. Binding off needs one
@@ -191,60 +196,38 @@ pub spec fn has_room(on_needle: Int, changes: [Change], side: Side) -> Bool {
   bound_off + kept + 2 * fewer + more <= on_needle
 }
 
-// Binding off and increasing can be done without a repeat's stitches, if they have an edge to
-// themselves.
-fn can_give_way(changes: [Change], edge: Edge) -> Bool {
-  total(changes, edge, :decrease) == 0
-    and total(changes, edge, :cast_on) == 0
-    and (total(changes, edge, :bind_off) == 0 or total(changes, edge, :increase) == 0)
+// The stitches that an edge's shaping and its edge stitches take up, if nothing is looped on or
+// slipped back.
+spec fn shaping_width(changes: [Change], edge: Edge, edge_stitches: Int) -> Int {
+  bound_off = total(changes, edge, :bind_off)
+  outside = if bound_off > 0 { bound_off + max(edge_stitches, 1) } else { edge_stitches }
+  outside + 2 * total(changes, edge, :decrease) + total(changes, edge, :increase)
 }
 
-// How many stitches at an edge are kept out of this row's repeats.
-fn clearance(begun: Step, taper: Taper, bounds: Bounds, gives_way: Bool) -> Int {
-  border = bounds.at(taper.edge).fewest_edge_stitches()
-  needed = if gives_way {
-    begun.uses() - begun.makes() + border
-  } else {
-    begun.uses() + max(0, border - begun.makes() - taper.more) + taper.uses()
-  }
-
-  max(needed, bounds.at(taper.edge).plain)
+// That width with all of the edge stitches, or the bound if it's wider. This is the most that an
+// edge needs, even in a row that has no repeat to give way to.
+spec fn shaping_or_bound(changes: [Change], edge: Edge, bounds: Bounds) -> Int {
+  max(shaping_width(changes, edge, bounds.at(edge).edge_stitches), bounds.at(edge).plain)
 }
 
-// Takes as many of the wanted stitches as can be spared.
-fn set_aside(edit spare: Int, wanted: Int) -> Int {
-  taken = min(max(wanted, 0), spare)
-  spare -= taken
-  taken
-}
-
-spec fn reserved(changes: [Change], edge: Edge, bounds: Bounds) -> Int {
-  max(taken_up(changes, edge, bounds.at(edge).edge_stitches), bounds.at(edge).plain)
-}
-
-// The stitches at an edge that a repeat can't have. Binding off or increasing, by itself, costs a
-// pattern only those that are bound off or become the border.
-spec fn off_limits(changes: [Change], edge: Edge, bounds: Bounds, is_patterned: Bool) -> Int {
+// What an edge still needs once it has given way to a repeat. It does without any edge stitches
+// that it lacks. Binding off or increasing, by itself, costs a pattern only the stitches that are
+// bound off or become edge stitches.
+spec fn barred_to_repeats(
+  changes: [Change],
+  edge: Edge,
+  bounds: Bounds,
+  is_patterned: Bool,
+) -> Int {
+  bound = bounds.at(edge)
   bound_off = total(changes, edge, :bind_off)
   is_alone = total(changes, edge, :decrease) + total(changes, edge, :cast_on) == 0
     and min(bound_off, total(changes, edge, :increase)) == 0
   if is_patterned and is_alone {
-    return max(bound_off + bounds.at(edge).fewest_edge_stitches(), bounds.at(edge).plain)
+    return max(bound_off + bound.fewest_edge_stitches(), bound.plain)
   }
 
-  max(taken_up(changes, edge, bounds.at(edge).fewest_edge_stitches()), bounds.at(edge).plain)
-}
-
-spec fn taken_up(changes: [Change], edge: Edge, edge_stitches: Int) -> Int {
-  bound_off = total(changes, edge, :bind_off)
-  border = if bound_off > 0 { bound_off + max(edge_stitches, 1) } else { edge_stitches }
-  border + 2 * total(changes, edge, :decrease) + total(changes, edge, :increase)
-}
-
-// The casting on or binding off that begins a row. It's an empty step if there is none.
-fn beginning(edge: Edge, added: Int, on_needle: Int) -> Step {
-  if added >= 0 { return :cast_on(edge, added) }
-  if -added == on_needle { :bind_off_all(edge, on_needle) } else { :bind_off(edge, -added) }
+  max(shaping_width(changes, edge, bound.fewest_edge_stitches()), bound.plain)
 }
 
 // The whole row, in the order that it's worked.

@@ -1,12 +1,12 @@
 import ./margins { Margins }
-import ./pieces { eyelet_repeat }
+import ./pieces { eyelet_repeat, eyelets_on_knit }
 
 fn change(edge: Edge, action: shaping.Action, stitches: Int) -> Change {
   Change { shaping_id: 1, row: 1, edge, action, stitches }
 }
 
 fn worked(side: Side, before: Needle, changes: [Change], edge_stitches: Size = 1) -> Row {
-  Row(side, before, changes, eyelet_repeat(), :k, Bounds(Margins(edge_stitches)))
+  Row(side, before, changes, eyelets_on_knit(), Bounds(Margins(edge_stitches)))
 }
 
 // Fourteen stitches, which are an edge stitch, three repeats of four, and an edge stitch.

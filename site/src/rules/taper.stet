@@ -18,17 +18,17 @@ pub fn Taper.uses(self) -> Int { 2 * @fewer + @more - @looped }
 pub fn Taper.growth(self) -> Int { @more - @fewer }
 
 // The steps from the start of a row to its repeats.
-pub fn Taper.inward(self, take begun: Step, border: Int, plain: Int) -> List<Step> {
-  proved require begun.is_sound() and border >= 0 and plain >= 0
+pub fn Taper.inward(self, take begun: Step, edge_stitches: Int, plain: Int) -> List<Step> {
+  proved require begun.is_sound() and edge_stitches >= 0 and plain >= 0
   claim are_workable(result)
   claim if begun is not :repeat(_, _) { has_no_repeat(result) }
-  claim used_by(result) == begun.uses() + border + @uses() + plain
-  claim made_by(result) == begun.makes() + border + @uses() + @growth() + plain
+  claim used_by(result) == begun.uses() + edge_stitches + @uses() + plain
+  claim made_by(result) == begun.makes() + edge_stitches + @uses() + @growth() + plain
 
   var steps = List<Step>()
   add(edit steps, begun)
   add(edit steps, :loop_on(@edge, @looped))
-  add(edit steps, :plain(border))
+  add(edit steps, :plain(edge_stitches))
   add(edit steps, :increase(@edge, @more - @looped))
   add(edit steps, :decrease(@edge, @fewer))
   add(edit steps, :plain(plain))
@@ -36,17 +36,17 @@ pub fn Taper.inward(self, take begun: Step, border: Int, plain: Int) -> List<Ste
 }
 
 // The steps from the repeats to the end of a row.
-pub fn Taper.outward(self, plain: Int, border: Int) -> List<Step> {
-  proved require border >= 0 and plain >= 0
+pub fn Taper.outward(self, plain: Int, edge_stitches: Int) -> List<Step> {
+  proved require edge_stitches >= 0 and plain >= 0
   claim are_workable(result) and has_no_repeat(result)
-  claim used_by(result) == plain + @uses() + border
-  claim made_by(result) == plain + @uses() + @growth() + border
+  claim used_by(result) == plain + @uses() + edge_stitches
+  claim made_by(result) == plain + @uses() + @growth() + edge_stitches
 
   var steps = List<Step>()
   add(edit steps, :plain(plain))
   add(edit steps, :decrease(@edge, @fewer))
   add(edit steps, :increase(@edge, @more - @looped))
-  add(edit steps, :plain(border))
+  add(edit steps, :plain(edge_stitches))
   add(edit steps, :loop_on(@edge, @looped))
   steps
 }
