@@ -30,6 +30,9 @@ pub type Snag =
 // What a row hands on to the next. `split` is where two halves part a panel.
 data Carried { margins: HeldMargins, split: Int }
 
+// Where a row's repeats may go.
+data Layout { margins: HeldMargins, split: Int, bounds: HeldBounds }
+
 pub type Guide {
   pub readonly plan: Plan,
   pub readonly changes: List<Change>,
@@ -298,6 +301,7 @@ spec fn Guide.is_stopped_by(self, snag: Snag) -> Bool {
   }
 }
 
+// Adds the next row, or else says why it can't be knitted.
 fn Guide.add_row(edit self, told: read Told?) -> Snag? {
   proved require find_clash(@pattern, @plan.first_side, @plan.first_pattern_row) is none
   proved require not @is_finished()
@@ -317,59 +321,20 @@ fn Guide.add_row(edit self, told: read Told?) -> Snag? {
   }
 
   number = @rows.size + 1
-  if number > max_rows { return :too_long }
-
-  // Two halves would part a panel at the center, until one of them is widened past that.
-  var margins = @carried.last()?.margins else HeldMargins(@plan.edge_stitches)
-  var split = @carried.last()?.split else (@plan.stitches / 2 - @start.right)
-  side = @plan.first_side.in_row(number)
-  held = @next_needle()
-  is_dividing = @plan.divides_in(number)
-  if is_dividing {
-    empty = held.parts(side).first_where(it => held.of(it).count() <= @plan.neck_in(number, it))
-    if empty is some(half) { return :empty_half(half) }
-    margins = margins.divided(held)
-  }
-
-  if held.count() == 0 { return :too_few(:whole) }
-  plain = @plan.ground.stitch(side)
-  repeat = if @pattern_row(number) is some(line) {
-    @pattern[line - 1].repeat
-  } else {
-    Repeat.plain(plain)
-  }
-
+  (side, held) = (@plan.first_side.in_row(number), @next_needle())
   due = @changes.filter(change => change.row == number)
-  if held is :whole(_) and due.any(change => change.at_neck) { return :no_neck }
-  debts = Debts(@make_ups, number)
-  margins = debts.widen(margins, due)
-  var bounds = HeldBounds(margins)
-  if told is some(it) and not repeat.is_all(plain) { bounds = it.bounds(margins, held, debts) }
+  if @snag_before(held, due) is some(snag) { return snag }
 
-  if @panel is some(panel) {
-    favored = if @plan.division?.is_mirrored == true { Part.right_half } else { :left_half }
-    split = told?.split else margins.split_of(panel, held, split, favored)
-    bounds = bounds.around(panel, held, split)
-  }
-
-  prove if told is some(it) and it.is_finished and repeat.stitches.any(stitch => stitch != plain) {
-    it.covers(bounds, held)
-  }
-
-  prove every edge: Edge {
-    bounds.outer.at(edge).lacking <= lacking(@make_ups, number, edge, false)
-      and bounds.neck.at(edge).lacking <= lacking(@make_ups, number, edge, true)
-  }
-
-  stitching = Stitching { repeat, plain, widest: repeat_width(@pattern) }
-  row = Course(side, held, due, stitching, bounds, is_dividing) catch shortage {
+  stitching = @stitching_in(number)
+  layout = @lay_out(held, due, stitching, told)
+  row = Course(side, held, due, stitching, layout.bounds, @plan.divides_in(number)) catch shortage {
     return :too_few(shortage.part)
   }
 
   if row.after.count() > max_stitches { return :too_many }
-  prove if told is some(it) and it.is_finished and repeat.stitches.any(stitch => stitch != plain) {
+  prove if told is some(it) and it.is_finished and not stitching.repeat.is_all(stitching.plain) {
     every section in row.sections {
-      it.covers_part(section.part, bounds.of(section.part), section.row.before)
+      it.covers_part(section.part, layout.bounds.of(section.part), section.row.before)
     }
   }
 
@@ -382,9 +347,71 @@ fn Guide.add_row(edit self, told: read Told?) -> Snag? {
   }
 
   proof sides_hold(@pattern, @plan.first_side, @plan.first_pattern_row, @rows.size)
-  @carried.push(Carried { margins: margins.after(row.changes), split })
+  @carried.push(Carried { margins: layout.margins.after(row.changes), split: layout.split })
   @rows.push(row)
   none
+}
+
+// What stops the next row before any of it is worked, if it has this needle and these changes.
+fn Guide.snag_before(self, held: Held, due: [Change]) -> Snag? {
+  number = @rows.size + 1
+  if number > max_rows { return :too_long }
+  if @plan.divides_in(number) {
+    halves = held.parts(@plan.first_side.in_row(number))
+    empty = halves.first_where(it => held.of(it).count() <= @plan.neck_in(number, it))
+    if empty is some(half) { return :empty_half(half) }
+  }
+
+  if held.count() == 0 { return :too_few(:whole) }
+  if held is :whole(_) and due.any(change => change.at_neck) { return :no_neck }
+  none
+}
+
+fn Guide.stitching_in(self, row: Int) -> Stitching {
+  plain = @plan.ground.stitch(@plan.first_side.in_row(row))
+  line = @pattern_row(row) else return Stitching { repeat: Repeat.plain(plain), plain, widest: 1 }
+  Stitching { repeat: @pattern[line - 1].repeat, plain, widest: repeat_width(@pattern) }
+}
+
+// Finds where the next row's repeats may go.
+fn Guide.lay_out(
+  self,
+  held: Held,
+  due: [Change],
+  stitching: Stitching,
+  told: read Told?,
+) -> Layout {
+  number = @rows.size + 1
+  debts = Debts(@make_ups, number)
+
+  // The margins are stitches that shaping has left in the fabric, so they're handed on. Dividing
+  // gives the neck edges theirs afresh, so it comes before a missed decrease widens them.
+  earlier = @last_carried()
+  var margins = earlier.margins, split = earlier.split
+  if @plan.divides_in(number) { margins = margins.divided(held) }
+  margins = debts.widen(margins, due)
+
+  // The bounds are for this row alone. If they were handed on, a repeat that had to be plain here
+  // would stay so after its reason had gone. A plain line has no repeats for her to have been told.
+  var bounds = match told {
+    some(it) if not stitching.repeat.is_all(stitching.plain) => it.bounds(margins, held, debts)
+    else => HeldBounds(margins)
+  }
+
+  // What she was told can move a bound outward, so the panel comes last, where nothing undoes it.
+  if @panel is some(panel) {
+    favored = if @plan.division?.is_mirrored == true { Part.right_half } else { :left_half }
+    split = told?.split else margins.split_of(panel, held, split, favored)
+    bounds = bounds.around(panel, held, split)
+  }
+
+  Layout { margins, split, bounds }
+}
+
+// At first the margins are just the edge stitches. Two halves would part a panel at the center,
+// where the neck is, until one of them is widened past that.
+fn Guide.last_carried(self) -> Carried {
+  @carried.last() else Carried { margins: HeldMargins(@plan.edge_stitches), split: @start.center() }
 }
 
 // Whether the stitch pattern is at fault, which leaves the guide with no rows at all.

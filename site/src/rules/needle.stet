@@ -35,6 +35,9 @@ pub fn Needle.reach(self, edge: Edge) -> Int {
   if edge == :right { @right } else { @left }
 }
 
+// How far the middle of the needle is to the left of the marker. Any odd stitch is beyond it.
+pub fn Needle.center(self) -> Int { @count() / 2 - @right }
+
 pub fn Needle.grown(self, edge: Edge, growth: Int) -> Needle {
   match edge {
     :right => Needle { ..self, right: @right + growth }
