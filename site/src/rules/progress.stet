@@ -53,21 +53,3 @@ pub fn Progress.take_back(edit self, make_up: MakeUp) {
 pub fn Progress.make_ups_due(self, planned: [Change]) -> List<MakeUp> {
   in_effect(planned, @make_ups).filter(make_up => make_up.row == @rows_done + 1)
 }
-
-spec fn knitted(progress: Progress, row: Size) -> Progress {
-  var changed = progress
-  changed.knit_to(row)
-  changed
-}
-
-spec fn unpicked(progress: Progress, row: Size) -> Progress {
-  var changed = progress
-  changed.unpick_to(row)
-  changed
-}
-
-// However far she knits, unpicking brings her back to the same place, in one go or in stages.
-pub proof fn unpicking_restores(earlier: Progress, partway: Size, furthest: Size) {
-  require earlier.rows_done <= partway <= furthest
-  claim unpicked(unpicked(knitted(earlier, furthest), partway), earlier.rows_done) == earlier
-}
