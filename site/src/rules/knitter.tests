@@ -1,21 +1,21 @@
 // A model knitter, who knows nothing of how the guide works. She reads the words of each row and
 // works them, stitch by stitch, on a needle whose stitches remember which column they stand in.
+// Her tests are in knitting.tests.
 import ./course { Section }
 import ./division { Division }
+import ./generators { Few }
 import ./guide { Guide }
 import ./held { Part }
 import ./lines { lines_of }
 import ./make_ups { MakeUp }
-import ./needle { Edge, Side }
-import ./plan { EdgeStitches, Ground, Plan }
-import ./shaping { Action, Change, Edges, Shaping }
-import ./step { Step }
-import ./stitch { Stitch }
+import ./needle { Edge }
+import ./plan { Ground, Plan }
+import ./shaping { Change, Edges, Shaping }
 
 // A line of a stitch pattern, and its width as she counts it.
-data Motif { words: Text, width: Int }
+pub data Motif { words: Text, width: Int }
 
-type Chart = lace | cable | rib | fan | blank
+pub type Chart = lace | cable | rib | fan | blank
 
 // The repeats differ from row to row, so that a row out of turn would show.
 fn Chart.motifs(self) -> List<Motif> {
@@ -109,7 +109,7 @@ fn Needles.work(edit self, words: Str, motif: Motif?, plain_stitch: Str) {
 
 // She writes out her own list of what's to be done, and corrects it when she misses something. The
 // columns from `from` up to `to` are the ones that she's looking at, as they were cast on.
-data Knitter {
+pub data Knitter {
   plan: Plan,
   motifs: List<Motif>,
   jobs: List<Change>,
@@ -124,7 +124,7 @@ table edges_meant(edges: Edges) -> List<Edge> {
   else                 => [:right, :left]
 }
 
-fn Knitter.new(plan: Plan, chart: Chart) -> Knitter {
+pub fn Knitter.new(plan: Plan, chart: Chart) -> Knitter {
   var jobs = List<Change>()
   for shaping in plan.shapings {
     Shaping { id, action, stitches, .. } = shaping
@@ -184,12 +184,10 @@ fn is_turned(plan: Plan, row: Int) -> Bool { (row % 2 == 1) != (plan.first_side 
 fn is_taper(job: Change) -> Bool { job.action is :decrease | :increase }
 fn widens(job: Change) -> Bool { job.action is :increase | :cast_on }
 
-pub type Few = Int where 1 <= it <= 5
-
 // Picks one of her decreases and increases, which she works some rows late.
-data Slip { pick: u8, rows_late: Few }
+pub data Slip { pick: u8, rows_late: Few }
 
-fn Knitter.miss(edit self, slip: Slip) {
+pub fn Knitter.miss(edit self, slip: Slip) {
   tapers = List.filled_by(@jobs.size, at => at).filter(at => is_taper(@jobs[at]))
   if tapers.is_empty() { return }
   edit job = @jobs[tapers[slip.pick % tapers.size]]
@@ -250,7 +248,7 @@ fn Knitter.count_after(self, row: Int) -> Int {
   @to - @from + @moved(:right, row) + @moved(:left, row)
 }
 
-fn Knitter.widest(self) -> Int { @motifs.map(motif => motif.width).max() else 1 }
+pub fn Knitter.widest(self) -> Int { @motifs.map(motif => motif.width).max() else 1 }
 
 // To center the repeats, she fits in as many as she's told to, or else as many as she can, and
 // halves the other stitches.
@@ -299,7 +297,7 @@ fn Knitter.scar(self, edge: Edge, column: Int, row: Int) -> Scar {
 data Memory { scars: List<Scar> = [], first: Int = Int.min_value(), end: Int = Int.max_value() }
 
 // Returns how many rows she was given.
-fn Knitter.knit(self) -> Int {
+pub fn Knitter.knit(self) -> Int {
   guide = Guide(@plan, @make_ups)
   if @panel() is some((first, end))
       and (first < @plan.edge_stitches or end > @plan.stitches - @plan.edge_stitches) {
@@ -494,286 +492,4 @@ fn Knitter.check_ending(self, rows: Int, is_finished: Bool) {
       due > 0 and looking.count_after(rows) <= 2 * due
     })
   }
-}
-
-type Rows = Int where 1 <= it <= 40
-
-pub type OuterEdges = Edges where not it.at_neck
-
-pub data Instruction {
-  action: Action,
-  edges: OuterEdges,
-  stitches: Few,
-  first_row: Few,
-  interval: Few,
-  times: Few,
-}
-
-pub fn Instruction.as_shaping(self, id: Int) -> Shaping {
-  Instruction { action, edges, stitches, first_row, interval, times } = self
-  Shaping { id, name: "", action, edges, stitches, first_row, interval, times }
-}
-
-test "following the words uses every stitch, moves each edge as asked, and stacks the repeats" (
-  instructions: List<Instruction>,
-  slips: List<Slip>,
-  extra: u8,
-  rows: Rows,
-  edge_stitches: EdgeStitches,
-  start: u8?,
-  first_pattern_row: Few,
-  first_side: Side,
-  ground: Ground,
-) {
-  shapings = List.filled_by(min(instructions.size, 4), id => instructions[id].as_shaping(id))
-
-  var plan = Plan {
-    stitches: 1 + Int(extra),
-    rows,
-    first_side,
-    edge_stitches,
-    ground,
-    first_pattern_row,
-    shapings,
-  }
-
-  if start is some(column) { plan.repeat_start = 1 + Int(column) }
-  knit_every_chart(plan, slips)
-}
-
-fn knit_every_chart(plan: Plan, slips: [Slip]) {
-  for chart in Chart.all { knit_chart(plan, chart, slips) }
-}
-
-fn knit_chart(plan: Plan, chart: Chart, slips: [Slip]) {
-  var knitter = Knitter(plan, chart)
-  _ = knitter.knit()
-  for slip in slips[..min(slips.size, 4)] { knitter.miss(slip) }
-  _ = knitter.knit()
-  knitter.check_typed_out()
-}
-
-// A shorter line gives the same stitches as that line typed out to the widest one's width.
-fn Knitter.check_typed_out(self) {
-  if @motifs.all(motif => motif.width == @widest()) { return }
-  lines = @motifs.map(motif => "({motif.words}) {@widest() / motif.width} times")
-  in_full = Guide(Plan { ..@plan, pattern: lines.join("\n") }, @make_ups)
-  expect stitches_in(Guide(@plan, @make_ups)) == stitches_in(in_full)
-}
-
-fn stitches_in(guide: Guide) -> List<(List<Step>, List<Stitch>, List<Step>)> {
-  guide.rows.flat_map(course => course.sections).map(section => {
-    row = section.row
-    (row.opening, List.filled(row.repeats, row.repeat.stitches).flat_map(it => it), row.closing)
-  })
-}
-
-pub type Neck = Int where 0 <= it <= 12
-type Beside = Int where 0 <= it <= 60
-pub type Border = Int where 0 <= it <= 3
-type DividingRow = Int where 1 <= it <= 10
-
-pub table neck_edges(edges: Edges) -> Edges {
-  :right => :right_neck
-  :left  => :left_neck
-  else   => :both_necks
-}
-
-test "each half of a divided piece uses its stitches, moves as asked, and keeps its repeats' columns" (
-  at_sides: List<Instruction>,
-  at_neck: List<Instruction>,
-  slips: List<Slip>,
-  beside: Beside,
-  neck: Neck,
-  row: DividingRow,
-  is_mirrored: Bool,
-  edge_stitches: Border,
-  start: u8?,
-  first_side: Side,
-  ground: Ground,
-) {
-  set_time_limit(120s)
-  var plan = Plan {
-    stitches: 1 + neck + beside,
-    rows: 20,
-    first_side,
-    edge_stitches,
-    ground,
-    repeat_start: start.map(column => 1 + Int(column)),
-    division: Division { row, stitches: neck, is_mirrored },
-  }
-
-  for Instruction { action, edges, stitches, first_row, interval, times } in at_sides[..min(
-    at_sides.size,
-    3,
-  )] {
-    plan.put(Shaping {
-      id: plan.unused_id(),
-      name: "",
-      action,
-      edges,
-      stitches,
-      first_row,
-      interval,
-      times,
-    })
-  }
-
-  // Some of these begin in the row before the division.
-  for it in at_neck[..min(at_neck.size, 3)] {
-    Instruction { action, stitches, interval, times, .. } = it
-    (edges, first_row) = (neck_edges(it.edges), max(1, row + (it.first_row % 5) - 1))
-    plan.put(Shaping {
-      id: plan.unused_id(),
-      name: "",
-      action,
-      edges,
-      stitches,
-      first_row,
-      interval,
-      times,
-    })
-  }
-
-  knit_every_chart(plan, slips)
-}
-
-// Few stitches lie beside the panel, so that the shaping reaches it.
-test "a panel keeps to its columns and fills them, in a whole piece or shared by two halves" (
-  at_sides: List<Instruction>,
-  at_neck: List<Instruction>,
-  slips: List<Slip>,
-  across: Few,
-  beside: Neck,
-  start: Neck?,
-  neck: Border,
-  row: DividingRow,
-  is_mirrored: Bool,
-  edge_stitches: Border,
-  first_side: Side,
-) {
-  set_time_limit(120s)
-  var whole = Plan {
-    rows: 20,
-    first_side,
-    edge_stitches,
-    repeats_across: across,
-    repeat_start: start.map(column => 1 + column / 2),
-  }
-
-  for it in at_sides[..min(at_sides.size, 3)] { whole.put(it.as_shaping(whole.unused_id())) }
-  var divided = Plan { ..whole, division: Division { row, stitches: neck, is_mirrored } }
-
-  // Both necks are widened, so that the halves come to overlap.
-  widening = Instruction {
-    action: :increase,
-    edges: :both,
-    stitches: 1 + neck,
-    first_row: 1,
-    interval: 1,
-    times: 5,
-  }
-
-  for it in [widening] + at_neck[..min(at_neck.size, 3)] {
-    shaping = it.as_shaping(divided.unused_id())
-    divided.put(Shaping { ..shaping, edges: neck_edges(it.edges), first_row: row + it.first_row })
-  }
-
-  for chart in Chart.all {
-    stitches = across * Knitter(whole, chart).widest() + edge_stitches + beside
-    for plan in [whole, divided] { knit_chart(Plan { ..plan, stitches }, chart, slips) }
-  }
-}
-
-test "she can knit a piece whose decreases, in a row that widens it, reach past the division" {
-  shapings: List<Shaping> = [
-    Shaping { id: 1, name: "", stitches: 2, edges: :right, first_row: 1, interval: 1, times: 2 },
-    Shaping { id: 2, name: "", action: :cast_on, stitches: 5, edges: :both, first_row: 3 },
-    Shaping { id: 3, name: "", stitches: 3, edges: :right, first_row: 4 },
-  ]
-
-  plan = Plan { stitches: 6, rows: 8, first_side: :wrong_side, edge_stitches: 0, shapings }
-  divided = Plan { ..plan, repeats_across: 2, division: Division { row: 5, stitches: 0 } }
-  expect Knitter(divided, :rib).knit() == 8
-}
-
-test "a row between two make-ups is fitted afresh, whichever of them comes first in the list" {
-  shapings: List<Shaping> = [
-    Shaping {
-      id: 1,
-      name: "",
-      action: :increase,
-      edges: :both_necks,
-      first_row: 2,
-      interval: 1,
-      times: 5,
-    },
-    Shaping {
-      id: 2,
-      name: "",
-      action: :increase,
-      edges: :left_neck,
-      first_row: 2,
-      interval: 4,
-      times: 5,
-    },
-    Shaping { id: 3, name: "", edges: :left_neck, first_row: 6 },
-    Shaping { id: 4, name: "", stitches: 2, edges: :left_neck, first_row: 4 },
-  ]
-
-  plan = Plan { stitches: 10, rows: 18, first_side: :wrong_side, edge_stitches: 0, shapings }
-  divided = Plan { ..plan, repeats_across: 3, division: Division { row: 1, stitches: 0 } }
-  var knitter = Knitter(divided, :rib)
-  for pick in each([11, 16], [16, 11]) { knitter.miss(Slip { pick: u8(pick), rows_late: 1 }) }
-  expect knitter.knit() == 18
-}
-
-test "she can knit the largest divided piece, with a make-up across the division" {
-  shapings: List<Shaping> = [
-    Shaping { id: 1, name: "", edges: :both, first_row: 1, interval: 4, times: 150 },
-    Shaping { id: 2, name: "", edges: :both_necks, first_row: 12, interval: 12, times: 50 },
-  ]
-
-  plan = Plan { stitches: 500, rows: 600, shapings, division: Division { row: 10, stitches: 21 } }
-  var knitter = Knitter(plan, :fan)
-  knitter.miss(Slip { pick: 2, rows_late: 3 })
-  expect knitter.knit() == 600
-}
-
-test "she can knit the largest piece, with shaping all the way and a late make-up" {
-  shapings: List<Shaping> = [
-    Shaping { id: 1, name: "", edges: :both, first_row: 1, interval: 4, times: 150 },
-    Shaping {
-      id: 2,
-      name: "",
-      action: :increase,
-      edges: :left,
-      first_row: 6,
-      interval: 6,
-      times: 100,
-    },
-  ]
-
-  var knitter = Knitter(Plan { stitches: 500, rows: 600, edge_stitches: 10, shapings }, :fan)
-  knitter.miss(Slip { pick: 149, rows_late: 3 })
-  expect knitter.knit() == 600
-}
-
-test "she can knit the largest piece with a panel, as its halves are widened past each other" {
-  shapings: List<Shaping> = [
-    Shaping { id: 1, name: "", edges: :both, first_row: 1, interval: 4, times: 150 },
-    Shaping {
-      id: 2,
-      name: "",
-      action: :increase,
-      edges: :both_necks,
-      first_row: 12,
-      interval: 4,
-      times: 145,
-    },
-  ]
-
-  division = Division { row: 10, stitches: 21 }
-  plan = Plan { stitches: 500, rows: 600, repeats_across: 37, shapings, division }
-  expect Knitter(plan, :fan).knit() == 600
 }

@@ -2,10 +2,10 @@
 import ./basket { Mending, Piece }
 import ./course { Course }
 import ./division { Division }
+import ./generators { Few, Instruction, UpToThree, UpToTwelve, add_neck_shaping, add_outer_shaping }
 import ./guide { Guide }
 import ./held { Part }
 import ./helpers { knitted_to, once, shaped, words }
-import ./knitter { Border, Few, Instruction, Neck, neck_edges }
 import ./miscount { Landmark, landmark }
 import ./needle { Edge, Side }
 import ./pieces { diamonds, lace_piece }
@@ -238,11 +238,11 @@ test "however she knits, unpicks and makes up, the finished rows have the repeat
   at_sides: Instructions,
   at_neck: Instructions,
   moves: Moves,
-  beside: Neck,
-  edge_stitches: Border,
+  beside: UpToTwelve,
+  edge_stitches: UpToThree,
   first_side: Side,
   across: Few?,
-  neck: Border,
+  neck: UpToThree,
   dividing_row: Few,
 ) {
   set_time_limit(120s)
@@ -255,15 +255,10 @@ test "however she knits, unpicks and makes up, the finished rows have the repeat
     repeats_across: across,
   }
 
-  for it in at_sides { plan.put(it.as_shaping(plan.unused_id())) }
+  add_outer_shaping(edit plan, at_sides)
   sit_and_knit(plan, moves)
 
   plan.division = Division { row: dividing_row, stitches: neck }
-  for it in at_neck {
-    shaping = it.as_shaping(plan.unused_id())
-    first_row = dividing_row + it.first_row
-    plan.put(Shaping { ..shaping, edges: neck_edges(it.edges), first_row })
-  }
-
+  add_neck_shaping(edit plan, at_neck, :after_division)
   sit_and_knit(plan, moves)
 }
