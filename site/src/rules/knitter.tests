@@ -1,8 +1,9 @@
 // A model knitter, who knows nothing of how the guide works. She reads the words of each row and
 // works them, stitch by stitch, on a needle whose stitches remember which column they stand in.
-// Her tests are in knitting.tests.
+// Which stitches she lets be plain is in excuses.tests, and her tests are in knitting.tests.
 import ./course { Section }
 import ./division { Division }
+import ./excuses { Excuses, share_of }
 import ./generators { Few }
 import ./guide { Guide }
 import ./held { Part }
@@ -157,7 +158,7 @@ fn is_in(job: Change, part: Part) -> Bool {
 }
 
 // She looks at one part alone, as if it had been a piece of its own from the start.
-fn Knitter.at(self, part: Part) -> Knitter {
+pub fn Knitter.at(self, part: Part) -> Knitter {
   jobs = @jobs.filter(job => is_in(job, part))
   var looking = Knitter { ..self, jobs, make_ups: @make_ups.filter(it => is_in(it.missed, part)) }
   division = @plan.division else return looking
@@ -181,8 +182,8 @@ fn Knitter.parts_in(self, row: Int) -> List<Part> {
 
 fn is_turned(plan: Plan, row: Int) -> Bool { (row % 2 == 1) != (plan.first_side == :right_side) }
 
-fn is_taper(job: Change) -> Bool { job.action is :decrease | :increase }
-fn widens(job: Change) -> Bool { job.action is :increase | :cast_on }
+pub fn is_taper(job: Change) -> Bool { job.action is :decrease | :increase }
+pub fn widens(job: Change) -> Bool { job.action is :increase | :cast_on }
 
 // Picks one of her decreases and increases, which she works some rows late.
 pub data Slip { pick: u8, rows_late: Few }
@@ -196,13 +197,13 @@ pub fn Knitter.miss(edit self, slip: Slip) {
 }
 
 // How far the instructions have moved an edge outward by the end of a row.
-fn Knitter.moved(self, edge: Edge, row: Int) -> Int {
+pub fn Knitter.moved(self, edge: Edge, row: Int) -> Int {
   done = @jobs.filter(job => job.edge == edge and job.row <= row)
   done.sum(job => if widens(job) { job.stitches } else { -job.stitches })
 }
 
 // How many stitches an edge is still short of after a row, for increases that she missed.
-fn Knitter.short(self, edge: Edge, row: Int) -> Int {
+pub fn Knitter.short(self, edge: Edge, row: Int) -> Int {
   owed = @make_ups.filter(it => it.missed.row <= row < it.row).map(it => it.missed)
   owed.filter(job => job.edge == edge and widens(job)).sum(job => job.stitches)
 }
@@ -214,29 +215,18 @@ fn Knitter.is_inside(self, row: Int, from: Int, to: Int) -> Bool {
     and @count_after(row) - to >= @plan.edge_stitches - @short(last, row)
 }
 
-// Until a slip is made up, a row has the repeats that she was told before, and not all that fit.
-// make_ups.tests checks which those are.
-fn Knitter.is_as_told(self, row: Int) -> Bool {
-  @make_ups.any(it => it.missed.row <= row < it.row or (row == it.row and widens(it.missed)))
-}
-
-fn Knitter.is_widened(self, edge: Edge, row: Int) -> Bool {
+pub fn Knitter.is_widened(self, edge: Edge, row: Int) -> Bool {
   @moved(edge, row) > @moved(edge, row - 1)
 }
 
-fn Knitter.decreased(self, edge: Edge, row: Int) -> Int {
+pub fn Knitter.decreased(self, edge: Edge, row: Int) -> Int {
   due = @jobs.filter(job => job.action == :decrease and job.edge == edge and job.row == row)
   due.sum(job => job.stitches)
 }
 
-fn Knitter.has_two_kinds(self, edge: Edge, row: Int) -> Bool {
+pub fn Knitter.has_two_kinds(self, edge: Edge, row: Int) -> Bool {
   due = @jobs.filter(job => job.edge == edge and job.row == row)
   due.any(job => job.action != due[0].action)
-}
-
-// Where an edge would be without the stitches that this row adds.
-fn Knitter.least_moved(self, edge: Edge, row: Int) -> Int {
-  min(@moved(edge, row - 1) - @decreased(edge, row), @moved(edge, row))
 }
 
 // The columns that should be on the needle after a row, from the right edge.
@@ -244,7 +234,7 @@ fn Knitter.columns_after(self, row: Int) -> List<Int> {
   List.filled_by(@count_after(row), i => @from - @moved(:right, row) + i)
 }
 
-fn Knitter.count_after(self, row: Int) -> Int {
+pub fn Knitter.count_after(self, row: Int) -> Int {
   @to - @from + @moved(:right, row) + @moved(:left, row)
 }
 
@@ -252,7 +242,7 @@ pub fn Knitter.widest(self) -> Int { @motifs.map(motif => motif.width).max() els
 
 // To center the repeats, she fits in as many as she's told to, or else as many as she can, and
 // halves the other stitches.
-fn Knitter.repeat_column(self) -> Int {
+pub fn Knitter.repeat_column(self) -> Int {
   if @plan.repeat_start is some(stitch) { return stitch - 1 }
   repeats =
     @plan.repeats_across else (@plan.stitches - 2 * @plan.edge_stitches).floor_div(@widest())
@@ -260,41 +250,11 @@ fn Knitter.repeat_column(self) -> Int {
 }
 
 // The panel's first column, and the one after its last.
-fn Knitter.panel(self) -> (Int, Int)? {
+pub fn Knitter.panel(self) -> (Int, Int)? {
   if @motifs.is_empty() { return none }
   across = try @plan.repeats_across
   (@repeat_column(), @repeat_column() + across * @widest())
 }
-
-// The columns in which a part has to keep up the pattern. It may leave the other half a repeat
-// that's all past that half's neck edge.
-fn Knitter.must_pattern(self, part: Part, row: Int) -> (Int, Int) {
-  if @is_as_told(row) { return (0, 0) }
-  (first, end) = @panel() else return (Int.min_value(), Int.max_value())
-  if part == :whole { return (first, end) }
-  other = @at(if part == :right_half { :left_half } else { :right_half })
-  if other.count_after(row - 1) == 0 { return (first, end) }
-  overlap = @widest() - 1
-  if part == :right_half {
-    return (first, min(end, other.from - other.moved(:right, row - 1) + overlap))
-  }
-
-  (max(first, other.to + other.moved(:left, row - 1) - overlap), end)
-}
-
-// The stitch that a decrease left, at an edge that hasn't been widened since. A missed increase may
-// have pushed it into a repeat, even the other half's, which she knits until `made_up_in`.
-data Scar { edge: Edge, column: Int, made_up_in: Int }
-
-fn Knitter.scar(self, edge: Edge, column: Int, row: Int) -> Scar {
-  owed =
-    @make_ups.filter(it => it.missed.edge == edge and widens(it.missed) and it.missed.row < row)
-  Scar { edge, column, made_up_in: owed.map(it => it.row).max() else 0 }
-}
-
-// The columns from `first` up to `end` have no excuse to be plain. An excuse lasts until its edge
-// is widened.
-data Memory { scars: List<Scar> = [], first: Int = Int.min_value(), end: Int = Int.max_value() }
 
 // Returns how many rows she was given.
 pub fn Knitter.knit(self) -> Int {
@@ -307,12 +267,12 @@ pub fn Knitter.knit(self) -> Int {
 
   expect not guide.is_refused()
   looks = Part.all.map(part => @at(part))
-  var memories = Part.all.map(_ => Memory {})
+  var excuses = Part.all.map(_ => Excuses {})
   for index, row in guide.rows {
     number = index + 1
     is_dividing = number == @dividing_row()
     if is_dividing {
-      memories = List.filled(memories.size, copy memories[Int(Part.whole)])
+      excuses = List.filled(excuses.size, copy excuses[Int(Part.whole)])
     }
 
     expect not @is_impossible(number)
@@ -320,14 +280,10 @@ pub fn Knitter.knit(self) -> Int {
       == @parts_in(number).filter(part => looks[Int(part)].count_after(index) > 0)
     var patterned = List<Int>()
     for turn, section in row.sections {
-      (at, owed) = (Int(section.part), @must_pattern(section.part, number))
-      patterned += looks[at].work(
-        section,
-        number,
-        is_dividing and turn == 1,
-        owed,
-        edit memories[at],
-      )
+      looking = looks[Int(section.part)]
+      worked = looking.work(section, number, joins: is_dividing and turn == 1)
+      excuses[Int(section.part)].judge(looking, worked, share_of(self, section.part, number))
+      patterned += worked.patterned
     }
 
     // Each of a panel's columns is worked at most once in a row, and no other has the pattern.
@@ -341,15 +297,18 @@ pub fn Knitter.knit(self) -> Int {
   guide.rows.size
 }
 
-// Returns the columns that she worked in pattern.
-fn Knitter.work(
-  self,
-  section: Section,
-  number: Int,
-  joins: Bool,
-  owed: (Int, Int),
-  edit memory: Memory,
-) -> List<Int> {
+// What she did with each column in one part of a row. `shaped` is as in Needles, and `decreased`
+// has the columns that her decreases left.
+pub data Worked {
+  row: Int,
+  patterned: List<Int>,
+  plain: List<Int>,
+  shaped: List<Int>,
+  decreased: List<(Edge, Int)>,
+}
+
+// Follows the words for one part of a row.
+fn Knitter.work(self, section: Section, number: Int, joins: Bool) -> Worked {
   var needles = Needles { left: @columns_after(number - 1) }
   var wanted = @columns_after(number)
   if is_turned(@plan, number) {
@@ -366,37 +325,16 @@ fn Knitter.work(
   }
 
   expect needles.left.is_empty() and needles.right.size == wanted.size
-  for (edge, at) in needles.decreases_at { memory.scars.push(@scar(edge, wanted[at], number)) }
-  for edge in Edge.all {
-    expect needles.decreases_at.count(it => it.0 == edge) == @decreased(edge, number)
-    if @is_widened(edge, number) { memory.scars.retain(scar => scar.edge != edge) }
+  width = motif?.width else 0
+  @check_decreases(needles, number)
+  @check_repeats(needles, number, wanted, width)
+  Worked {
+    row: number,
+    patterned: needles.repeats_at.flat_map(at => wanted[at..at + width]),
+    plain: needles.plain,
+    shaped: needles.shaped,
+    decreased: needles.decreases_at.map(((edge, at)) => (edge, wanted[at])),
   }
-
-  memory.first = max(memory.first, @from + @excused(:right, number) - @least_moved(:right, number))
-  memory.end = min(memory.end, @to + @least_moved(:left, number) - @excused(:left, number))
-  if not Edge.all.any(edge => @has_two_kinds(edge, number)) { needles.plain += needles.shaped }
-  if motif is some(repeat) {
-    @check_decreases(needles, number)
-    @check_repeats(needles, number, wanted, repeat.width, memory.scars)
-    (first, end) = (max(memory.first, owed.0), min(memory.end, owed.1))
-    @check_plain(needles.plain.sorted(), first, end, @widest())
-  }
-
-  for scar in memory.scars {
-    if scar.edge == :right { memory.first = max(memory.first, scar.column + 1) }
-    if scar.edge == :left { memory.end = min(memory.end, scar.column) }
-  }
-
-  // A widened edge has only the next row's excuses, which reach into the far half if that divides.
-  if @is_widened(:right, number) {
-    memory.first = @from + @excused(:right, number + 1) - @moved(:right, number)
-  }
-
-  if @is_widened(:left, number) {
-    memory.end = @to + @moved(:left, number) - @excused(:left, number + 1)
-  }
-
-  needles.repeats_at.flat_map(at => wanted[at..at + (motif?.width else 0)])
 }
 
 fn Knitter.motif_for(self, row: Int) -> Motif? {
@@ -410,64 +348,24 @@ table plain_stitch(ground: Ground, is_wrong_side: Bool) -> Str {
   _                    | _     => "k"
 }
 
-// A row that has room for a repeat has room for its edge stitches, outside the decreases.
+// Each edge has the decreases that are due. A row that has room for a repeat has room for its edge
+// stitches, outside those.
 fn Knitter.check_decreases(self, needles: Needles, row: Int) {
+  for edge in Edge.all {
+    expect needles.decreases_at.count(it => it.0 == edge) == @decreased(edge, row)
+  }
+
   if needles.repeats_at.is_empty() { return }
   for (_, at) in needles.decreases_at { expect @is_inside(row, at, at + 1) }
 }
 
-// Each repeat stands on the one below it, inside the edge stitches, and clear of the scars. At an
-// edge that's short, she has knitted it over those.
-fn Knitter.check_repeats(
-  self,
-  needles: Needles,
-  row: Int,
-  wanted: [Int],
-  width: Int,
-  scars: [Scar],
-) {
+// Each repeat stands on the one below it, inside the edge stitches.
+fn Knitter.check_repeats(self, needles: Needles, row: Int, wanted: [Int], width: Int) {
   for at in needles.repeats_at {
     expect needles.right[at..at + width] == wanted[at..at + width]
     expect (min(wanted[at], wanted[at + width - 1]) - @repeat_column()) % width == 0
     expect @is_inside(row, at, at + width)
-    binding = scars.filter(scar => row >= scar.made_up_in and @short(scar.edge, row - 1) == 0)
-    expect not binding.any(scar => wanted[at..at + width].has(scar.column))
   }
-}
-
-// No whole repeat is worked plain, unless it's near enough to an edge to have an excuse.
-fn Knitter.check_plain(self, plain: [Int], first: Int, end: Int, width: Int) {
-  for at, column in plain {
-    is_whole =
-      (column - @repeat_column()) % width == 0 and plain.get(at + width - 1) == column + width - 1
-    expect not (is_whole and first <= column <= end - width)
-  }
-}
-
-// She'll excuse the edge stitches, those of the largest decrease so far, even if she missed it, and
-// the extra ones that she still has to decrease. An increase is an excuse only beside a decrease,
-// or in its own row if that has other shaping at its edge. With no edge stitches, it excuses one.
-fn Knitter.excused(self, edge: Edge, row: Int) -> Int {
-  var tapered = List.filled(row + 1, 0), outermost = 0
-  for job in @jobs + @make_ups.map(it => it.missed) {
-    if not is_taper(job) or job.edge != edge or job.row > row { continue }
-    is_crowded = @decreased(edge, job.row) > 0 or (job.row == row and @has_two_kinds(edge, row))
-    if job.action == :decrease or is_crowded {
-      tapered[job.row] += job.stitches
-    } else if job.row < row and @plan.edge_stitches == 0 {
-      outermost = 1
-    }
-  }
-
-  // With no edge stitches, the one that's left from binding off pushes the decreases inward.
-  for at in 1..=row {
-    binds_off = @jobs.any(job => job.action == :bind_off and job.edge == edge and job.row == at)
-    if binds_off and tapered[at] > 0 and @plan.edge_stitches == 0 { tapered[at] += 1 }
-  }
-
-  owed = @make_ups.filter(it => it.missed.row <= row < it.row).map(it => it.missed)
-  extra = owed.filter(job => job.edge == edge and not widens(job)).sum(job => job.stitches)
-  @plan.edge_stitches + max(outermost, tapered.max() else 0) + extra
 }
 
 // Whether a row shapes a neck that isn't there, or divides off a half that has no stitches.
