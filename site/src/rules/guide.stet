@@ -8,7 +8,7 @@ import ./make_ups {
   Debts, MakeUp, Told, after_make_ups, as_worked, earlier_rows_stay, in_effect, lacking,
 }
 import ./margins { HeldMargins }
-import ./needle { Edge, Needle, max_rows, max_stitches }
+import ./needle { Needle, max_rows, max_stitches }
 import ./panel { Panel }
 import ./pattern { PatternRow, read_pattern, repeat_width }
 import ./plan { Plan }

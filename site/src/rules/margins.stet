@@ -1,7 +1,7 @@
 // An edge's margin is the stitches there that stay plain from row to row: the edge stitches, and
 // any that its shaping has left.
 import ./held { Held, Part }
-import ./needle { Edge, Side }
+import ./needle { Edge }
 import ./panel { Panel }
 import ./shaping { Change, total }
 import ./taper { Taper }

@@ -1,6 +1,6 @@
 import json
 import test_tabs { BrowserTab, css, open_tab }
-import ../rules/basket { Basket, Piece }
+import ../rules/basket { Basket }
 import ../rules/division { Division }
 import ../rules/helpers { knitted_to, once, shaped }
 import ../rules/pieces { cable_panel, cable_piece, eyelet_lines, uneven_vest }

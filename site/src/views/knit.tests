@@ -1,6 +1,6 @@
 // The first visit opens the example front at row 27. It began with 50 stitches, and has lost 5 at
 // the underarm, 3 at the armhole (rows 15, 19 and 23) and 2 at the neck (rows 15 and 21).
-import test_tabs { BrowserTab, css, open_tab }
+import test_tabs { css, open_tab }
 import ../rules/helpers { shaped }
 import ../rules/pieces { bound_off_vest, four_cables, tapered_vest, vest }
 import ../rules/shaping { Shaping }
