@@ -5,12 +5,40 @@ import ./rules/division { Division }
 import ./rules/pieces { lace_pullover }
 import ./rules/plan { Plan }
 import ./rules/samples
-import ./views/browsing { open_at }
+import ./views/browsing { open_at, pattern_field }
 
 with test_tabs
 
 // Pieces are saved in the first, and may have been left in the second.
 const areas: List<test_tabs.TabStorageArea> = [:unsent, :local]
+
+test "the first piece in README.md gives the rows that are shown there" {
+  tab = open_tab("/")
+  tab.click("New piece")
+  tab.type("Starting stitches", "26")
+  tab.type("Rows, at least", "12")
+  for (name, interval, times) in [("Armhole", "4", "3"), ("Neck", "6", "2")] {
+    tab.click("Add shaping")
+    tab.type("Name", name)
+    if name == "Neck" { tab.type("Where", "Left edge (end of RS rows)") }
+    tab.type("First in row", "3")
+    tab.type("Every … rows", interval)
+    tab.type("Times in all", times)
+    tab.click("Save")
+  }
+
+  tab.type(pattern_field, "Row 1 (RS): k2, yo, k2tog\nRow 2 (WS): purl")
+  tab.click("All rows")
+  cells = tab.texts(css("td"))
+  expect cells.size == 12 * 4
+  expect [1, 2, 3, 7, 9].map(row => cells[4 * row - 4..4 * row].join(" | ")) == [
+    "Row 1 (RS) | k1, [k2, yo, k2tog] 6 times, k1 |  | 26",
+    "Row 2 (WS) | p26 |  | 26",
+    "Row 3 (RS) | k1, ssk, k2, [k2, yo, k2tog] 4 times, k2, k2tog, k1 | Armhole and Neck | 24",
+    "Row 7 (RS) | k1, ssk, k1, [k2, yo, k2tog] 4 times, k4 | Armhole | 23",
+    "Row 9 (RS) | k3, [k2, yo, k2tog] 4 times, k1, k2tog, k1 | Neck | 22",
+  ]
+}
 
 test "every screen fits a phone, even with a long name" {
   set_time_limit(120s)
