@@ -165,6 +165,8 @@ pub fn Debts.widen(self, margins: HeldMargins, due: [Change]) -> HeldMargins {
 
   claim if @have_no_extra() { result == margins }
 
+  extra = @outer_right.extra + @outer_left.extra + @neck_right.extra + @neck_left.extra
+  if extra == 0 { return margins }
   HeldMargins {
     outer: Margins {
       ..margins.outer,

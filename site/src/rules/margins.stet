@@ -94,6 +94,7 @@ pub fn HeldMargins.divided(self, halves: Held) -> HeldMargins {
 }
 
 pub fn HeldMargins.after(self, changes: [Change]) -> HeldMargins {
+  if changes.is_empty() { return self }
   HeldMargins { outer: @outer.after(at_outer(changes)), neck: @neck.after(at_neck(changes)) }
 }
 
