@@ -232,11 +232,12 @@ fn Told.bound(self, usual: HeldBounds, held: Held, debts: Debts, half: Part, edg
 
 // Whether the repeats end where she was told at this edge. If not, they're fitted to its margin.
 fn Told.stands_at(self, edge: Edge, at_neck: Bool, debt: Debt) -> Bool {
-  // She has knitted them, or else the edge is short, and its margin would cost her one.
+  // She has knitted them, or else the edge is short, and its margin could cost her one.
   if @is_finished or debt.lacking > 0 { return true }
 
-  // If this row is still to be knitted, and a later one makes something up, she has unpicked it.
-  // It's given again as it was last shown, unless her latest make-up changes this very edge.
+  // Otherwise the row is still to be knitted. If the edge is owed something beyond it, then she has
+  // unpicked to here since an earlier make-up, and the row is given again as it was last shown. But
+  // if her latest make-up is at this edge too, its shaping has changed, and it's fitted afresh.
   debt.outlasts_row and not (@made_up.edge == edge and @made_up.at_neck == at_neck)
 }
 
